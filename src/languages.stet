@@ -1,0 +1,70 @@
+// How each language writes its comments, and the strings in which a comment marker means nothing.
+
+pub table Language | extensions: Str {
+  c                | "c h cc cpp cxx hh hpp hxx"
+  css              | "css"
+  go               | "go"
+  java             | "java"
+  kotlin           | "kt kts"
+  python           | "py pyi pyw"
+  stet             | "stet tests"
+  toml             | "toml"
+}
+
+pub data Quote {
+  open: Text,
+  close: Text,
+  escapes: Bool = true,  // whether a backslash hides the next character
+  spans_lines: Bool = false,
+  hole: Text = "",  // what begins code inside the string. It ends with an opening bracket.
+}
+
+// Literals that need more than a pair of quotes to describe them.
+pub type Literal = character
+
+// A marker is empty if the language has no such comment. The first quote that matches is used.
+pub data Syntax {
+  line_marker: Text = "//",
+  block_open: Text = "/*",
+  block_close: Text = "*/",
+  blocks_nest: Bool = false,
+  quotes: List<Quote>,
+  literals: List<Literal> = [],
+}
+
+fn short(mark: Str) -> Quote { Quote { open: mark, close: mark } }
+fn long(mark: Str) -> Quote { Quote { ..short(mark), spans_lines: true } }
+fn raw(mark: Str) -> Quote { Quote { ..long(mark), escapes: false } }
+fn Quote.with_hole(self, hole: Str) -> Quote { Quote { ..self, hole } }
+
+fn with_hashes(quotes: [Quote]) -> Syntax { Syntax { line_marker: "#", block_open: "", quotes } }
+
+pub fn Language.syntax(self) -> Syntax {
+  match self {
+    :c => Syntax { quotes: [short(`"`)], literals: [:character] }
+    :css => Syntax { line_marker: "", quotes: [short(`"`), short("'")] }
+    :go => Syntax { quotes: [short(`"`), raw("`")], literals: [:character] }
+    :java => Syntax { quotes: [long(`"""`), short(`"`)], literals: [:character] }
+    :kotlin => Syntax {
+      blocks_nest: true,
+      quotes: [raw(`"""`).with_hole(`${`), short(`"`).with_hole(`${`), short("`")],
+      literals: [:character],
+    }
+    :python => with_hashes([long(`"""`), long("'''"), short(`"`), short("'")])
+    :stet => Syntax {
+      block_open: "",
+      quotes: [long(`"""`), short(`"`).with_hole(`{`), raw("`")],
+      literals: [:character],
+    }
+    :toml =>
+      with_hashes([long(`"""`), raw("'''"), short(`"`), Quote { ..short("'"), escapes: false }])
+  }
+}
+
+pub fn detect(file_name: Str) -> Language? {
+  extension = (try file_name.cut_last('.').1).lower_ascii()
+  Language.all.first_where(language => language.extensions.words().has(extension))
+}
+
+expect detect("src/a.b/main.CPP") == :c
+expect detect("notes.txt") is none and detect("go") is none

@@ -1,0 +1,40 @@
+import ./languages { Language }
+
+fn found(language: Language, source: Str) -> List<Text> {
+  find_comments(source, language.syntax()).map(comment => Text(source[comment.start..comment.end]))
+}
+
+test "line and block comments" {
+  expect found(:c, "a; // one /*\r\n/* two // \n */ b; /**/")
+    == ["// one /*", "/* two // \n */", "/**/"]
+  expect found(:css, "a \{ b: url(//host) } /* one */") == ["/* one */"]
+}
+
+test "only some languages nest block comments" {
+  expect found(:kotlin, "/* a /* b */ c */") == ["/* a /* b */ c */"]
+  expect found(:java, "/* a /* b */ c */") == ["/* a /* b */"]
+}
+
+test "a marker in a string isn't a comment" {
+  expect found(:c, `f("/* \" //", '"', '\'', 1'000); // yes`) == ["// yes"]
+  expect found(:c, "\"a\\\r\n// no\" // yes") == ["// yes"]
+  expect found(:go, "s := `\n// no\n\\` // yes") == ["// yes"]
+  expect found(:java, "\"\"\"\n// no \"\n\"\"\" // yes") == ["// yes"]
+  expect found(:python, "'''\n# no \\''' \n''' # yes") == ["# yes"]
+  expect found(:toml, "a = 'C:\\' # yes\nb = '''\n# no\n'''") == ["# yes"]
+}
+
+test "a string goes on after the code inside it" {
+  expect found(:kotlin, `"a ${f("}") { "//" } /* no */} // no" // yes`) == ["// yes"]
+  expect found(:stet, `"\{ {f("//")} //" // yes`) == ["// yes"]
+}
+
+test "a lone quote ends with its line" {
+  expect found(:c, "#error can't say \"no\n// yes") == ["// yes"]
+}
+
+test "a file that ends inside a string or a comment is refused" {
+  expect found(:c, "a\n/* b") fails Unclosed { line_number: 2 }
+  expect found(:python, "\n\n'''a\n") fails Unclosed { line_number: 3 }
+  expect found(:kotlin, `"${a`) fails Unclosed { line_number: 1 }
+}
