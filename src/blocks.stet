@@ -1,0 +1,182 @@
+// Groups a file's comments into blocks, and parts each line's text from its margins.
+import ./page { Page }
+import ./scanner { Comment }
+
+// One line of a comment. In the file, it's `prefix`, `text`, `suffix` and a line ending.
+pub data Line {
+  start: Size,        // its offset in the file
+  prefix: Str,        // white space and the comment marker
+  text: Str,          // empty if the line is blank
+  suffix: Str,        // white space and the end of a block comment
+  indent: Size,       // where the text starts, for comparing with the block's other lines
+  next_prefix: Text,  // how a new line would begin, to have its text under this one's
+}
+
+pub fn Line.end(self) -> Size { @start + @prefix.size + @text.size + @suffix.size }
+pub fn Line.is_blank(self) -> Bool { @text.is_empty() }
+
+pub type Setting =
+  | own_lines
+  | beside_code
+  | uneven_stars  // only some lines of a block comment have a star in the margin
+
+// A block comment, or line comments that follow one another with the same margin.
+pub data Block { lines: List<Line>, setting: Setting }
+
+// A whole line of the file, without its line ending.
+data Row { start: Size, text: Str }
+
+// A comment's structure shouldn't depend on the user's tab width. With wide tabs, the tab that
+// marks sample code in Go is clearly deeper than a space.
+const wide_tabs = Page { tab_width: 8 }
+
+const blanks = ascii_set(" \t")
+const stars = ascii_set("*")
+const byte_order_mark = "\u{feff}"
+
+pub fn group(source: Str, comments: [Comment]) -> List<Block> {
+  var blocks = List<Block>(), takes_more = false, last_row_end = -1
+  for comment in comments {
+    // The line's first comment stands for all of those on it.
+    if comment.end <= last_row_end { continue }
+
+    rows = rows_of(source, comment)
+    (first, last) = (rows[0], rows[rows.size - 1])
+    shares_first_row = first.start <= last_row_end
+    last_row_end = last.start + last.text.size
+    if shares_first_row
+        or not source[first.start..comment.start].is_blank()
+        or not source[comment.end..last_row_end].is_blank() {
+      lines = rows[if shares_first_row { 1 } else { 0 }..].map(row => split(row, 0, row.text.size))
+      blocks.push(Block { lines, setting: :beside_code })
+      takes_more = not comment.is_block()
+      continue
+    }
+
+    if comment.is_block() {
+      blocks.push(block_comment(rows, comment))
+    } else {
+      line = split(first, marker_end(first.text, comment.start - first.start), first.text.size)
+      if takes_more and blocks[blocks.size - 1].goes_on_with(line, source) {
+        blocks[blocks.size - 1].lines.push(line)
+      } else {
+        blocks.push(Block { lines: [line], setting: :own_lines })
+      }
+    }
+
+    takes_more = not comment.is_block()
+  }
+
+  blocks
+}
+
+fn rows_of(source: Str, comment: Comment) -> List<Row> {
+  var start = (source[..comment.start].find_last('\n') else -1) + 1
+  if start == 0 and source.starts_with(byte_order_mark) { start = byte_order_mark.size }
+  var rows = List<Row>()
+  while start < comment.end {
+    text = source[start..].cut('\n').0
+    rows.push(Row { start, text: text.trim_suffix("\r") })
+    start += text.size + 1
+  }
+
+  rows
+}
+
+// The row's margins end at `left` and begin again at `right`.
+fn split(row: Row, left: Size, right: Size) -> Line {
+  inside = row.text[left..right]
+  text_start = right - inside.trim_start().size
+  text = inside.trim()
+  prefix = row.text[..text_start]
+  Line {
+    start: row.start,
+    prefix,
+    text,
+    suffix: row.text[text_start + text.size..],
+    indent: wide_tabs.column_after(row.text[..left]) + wide_tabs.column_after(prefix[left..]),
+    next_prefix: prefix,
+  }
+}
+
+// A marker may be repeated, as in "///", and flagged, as in "//!" or "#:".
+fn marker_end(row: Str, start: Size) -> Size {
+  var end = start
+  while row.get(end) == row[start] { end += 1 }
+  if row.get(end) is '!' { end += 1 }
+  if row.get(end) is '<' | ':' and row.get(end + 1) is none | ' ' { end += 1 }
+  end
+}
+
+fn Block.goes_on_with(self, line: Line, source: Str) -> Bool {
+  last = @lines[@lines.size - 1]
+  if source[last.end()..line.start] is not "\n" | "\r\n" { return false }
+  if @setting is :own_lines { return last.prefix.trim_end() == line.prefix.trim_end() }
+
+  // A remark beside code goes on in the comments that are indented past that code.
+  line.prefix.skip(0, blanks) > @lines[0].prefix.size + 8
+}
+
+fn block_comment(rows: [Row], comment: Comment) -> Block {
+  (first, last) = (rows[0], rows[rows.size - 1])
+  indentation = first.text[..comment.start - first.start]
+  (opener_end, closer_start) = inner_bounds(first, last, comment)
+
+  // A star is part of the margin if it's under the opener or above the closer. Others are bullets.
+  may_have_stars = first.text[indentation.size] == '/'
+  last_star_column = wide_tabs.column_after(indentation) + 1
+  before_closer = last.text[..closer_start]
+  closer_column = if before_closer.is_blank() { wide_tabs.column_after(before_closer) } else { 0 }
+
+  var lines = List<Line>(), starred = 0, bare = 0
+  for at, row in rows {
+    text = if at == rows.size - 1 { before_closer } else { row.text }
+    start = text.skip(0, blanks)
+    column = wide_tabs.column_after(text[..start])
+    var left: Size = 0
+    if at == 0 {
+      left = opener_end
+    } else if may_have_stars
+        and text.get(start) == '*'
+        and (column <= last_star_column or column == closer_column) {
+      left = text.skip(start, stars)
+      starred += 1
+    } else if not text.is_blank() {
+      bare += 1
+    }
+
+    lines.push(split(row, left, text.size))
+  }
+
+  margin = if may_have_stars and bare == 0 {
+    " * "
+  } else {
+    " ".repeat(lines[0].prefix.size - indentation.size)
+  }
+
+  lines[0].next_prefix = indentation + margin
+  align_first_line(edit lines)
+  Block { lines, setting: if starred > 0 and bare > 0 { :uneven_stars } else { :own_lines } }
+}
+
+// Returns where the opener ends in the first row, and where the closer starts in the last. Extra
+// stars belong to them, as in "/**" and "**/".
+fn inner_bounds(first: Row, last: Row, comment: Comment) -> (Size, Size) {
+  closer_start = comment.end - comment.closer_size - last.start
+  is_one_row = first.start == last.start
+  opening = if is_one_row { first.text[..closer_start] } else { first.text }
+  var opener_end = opening.skip(comment.start - first.start + comment.opener_size, stars)
+  if opening.get(opener_end) is '!' { opener_end += 1 }
+  from = if is_one_row { opener_end } else { 0 }
+  (opener_end, from + last.text[from..closer_start].trim_end_chars(stars).size)
+}
+
+// An opener may be wider than the margin below it, and its text still counts as flush with that.
+fn align_first_line(edit lines: List<Line>) {
+  below = lines[1..].filter(line => not line.is_blank())
+  flush = below.min_by(line => line.indent) else return
+  if flush.indent <= lines[0].indent {
+    lines[0].indent = flush.indent
+    lines[0].next_prefix = flush.prefix
+  }
+}
