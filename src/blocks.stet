@@ -5,14 +5,15 @@ import ./scanner { Comment }
 // One line of a comment. In the file, it's `prefix`, `text`, `suffix` and a line ending.
 pub data Line {
   start: Size,        // its offset in the file
-  prefix: Str,        // white space and the comment marker
-  text: Str,          // empty if the line is blank
-  suffix: Str,        // white space and the end of a block comment
+  prefix: Text,       // white space and the comment marker
+  text: Text,         // empty if the line is blank
+  suffix: Text,       // white space and the end of a block comment
   indent: Size,       // where the text starts, for comparing with the block's other lines
   next_prefix: Text,  // how a new line would begin, to have its text under this one's
 }
 
 pub fn Line.end(self) -> Size { @start + @prefix.size + @text.size + @suffix.size }
+pub fn Line.whole(self) -> Text { "{@prefix}{@text}{@suffix}" }
 pub fn Line.is_blank(self) -> Bool { @text.is_empty() }
 
 pub type Setting =

@@ -3,6 +3,7 @@ import unicode
 import ./breaks { Room, Span }
 import ./markers
 import ./page { Page }
+import ./wording { ends_sentence }
 
 pub data Paragraph {
   first_prefix: Str,  // all that's before the first word: indent, comment marker and bullet
@@ -15,11 +16,6 @@ pub data Paragraph {
 data Word { text: Str, gap: Size }
 
 const blanks = ascii_set(" \t")
-const closers = ascii_set(`"')]*_`)
-
-pub fn ends_sentence(text: Str) -> Bool {
-  text.trim_end_chars(closers).bytes.last() is '.' | '!' | '?' or text.ends_with("。")
-}
 
 // Returns the new lines, without line endings.
 pub fn Paragraph.refill(self, page: Page) -> List<Text> {

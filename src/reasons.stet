@@ -1,0 +1,17 @@
+// What a stretch of comment can be judged to be, and why.
+
+pub table Kind | may_refill: Bool {
+  prose        | true
+  list         | true
+  quotation    | true
+  table        | false
+  drawing      | false
+  code         | false
+}
+
+// `keeps_lines` is for text whose line breaks matter, although its kind could be refilled.
+pub table Reason | kind: Kind | keeps_lines: Bool | explanation: Str {
+  sentences      | :prose     | false             | "reads as running text"
+  beside_code    | :code      | true              | "shares a line with code"
+  uneven_stars   | :drawing   | true              | "only some lines have a star in the margin"
+}

@@ -1,0 +1,79 @@
+// Decides what to do with each stretch of a file's comments, and makes the new file.
+import ./blocks { Line }
+import ./classify { Stretch }
+import ./languages { Language }
+import ./page { Page }
+import ./paragraph { Paragraph }
+import ./scanner
+
+// With less room than this, a paragraph would become a column of single words.
+const min_room = 10
+
+pub type Outcome =
+  | keeps_shape
+  | fits
+  | no_room      // its margins leave almost nothing of the width
+  | unbreakable  // no breaks would bring it any closer to the width
+  | refilled(List<Text>)
+
+pub data Finding { stretch: Stretch, outcome: Outcome }
+
+pub fn review(source: Str, language: Language, page: Page) -> List<Finding> fails scanner.Unclosed {
+  var findings = List<Finding>()
+  for block in blocks.group(source, scanner.find_comments(source, language.syntax())) {
+    for stretch in classify.stretches(block) {
+      findings.push(Finding { outcome: decide(stretch, page), stretch })
+    }
+  }
+
+  findings
+}
+
+fn decide(stretch: Stretch, page: Page) -> Outcome {
+  if stretch.reason.keeps_lines or not stretch.reason.kind.may_refill { return :keeps_shape }
+  excess = stretch.lines.sum(line => page.excess(line.whole()))
+  if excess == 0 { return :fits }
+
+  paragraph = paragraph_of(stretch)
+  if page.width - page.column_after(paragraph.prefix) < min_room { return :no_room }
+
+  // A refill leaves the least excess that there can be, so a second run finds nothing to improve.
+  lines = paragraph.refill(page)
+  if lines.sum(line => page.excess(line)) < excess { :refilled(lines) } else { :unbreakable }
+}
+
+fn paragraph_of(stretch: Stretch) -> Paragraph {
+  lines = stretch.lines
+  Paragraph {
+    first_prefix: lines[0].prefix,
+    prefix: if lines.size > 1 { lines[1].prefix } else { lines[0].next_prefix },
+    texts: lines.map(line => line.text),
+    suffix: lines[lines.size - 1].suffix,
+  }
+}
+
+// Returns the file with its refilled paragraphs in place of the old ones.
+pub fn apply(source: Str, findings: [Finding]) -> Text {
+  var output = "", copied: Size = 0
+  for finding in findings {
+    :refilled(new_lines) = finding.outcome else continue
+    old_lines = finding.stretch.lines
+    output.add(source[copied..old_lines[0].start])
+    copied = old_lines[old_lines.size - 1].end()
+    output.add(new_lines.join(line_ending(source, copied)))
+  }
+
+  output.add(source[copied..])
+  output
+}
+
+// Returns the line ending at `at`, or the one before it if the file ends there.
+fn line_ending(source: Str, at: Size) -> Str {
+  is_crlf = if at < source.size {
+    source[at] == '\r'
+  } else {
+    source.cut_last('\n').0.ends_with("\r") and source.has('\n')
+  }
+
+  if is_crlf { "\r\n" } else { "\n" }
+}

@@ -1,0 +1,55 @@
+import ./page { Width }
+
+fn rewrapped(source: Str, width: Width = 30, language: Language = :c) -> Text {
+  apply(source, review(source, language, Page { width }))
+}
+
+fn is_untouched(source: Str, width: Width = 30, language: Language = :c) -> Bool {
+  rewrapped(source, width, language) == source
+}
+
+test "only the paragraph that's too long is refilled" {
+  before = """
+    // A ragged one
+    // that
+    // fits.
+    //
+    // This one goes on for rather too long,
+    // so it is refilled.
+    char *text = "// This string goes on for too long as well.";
+    """
+  expect rewrapped(before) == """
+    // A ragged one
+    // that
+    // fits.
+    //
+    // This one goes on for
+    // rather too long,
+    // so it is refilled.
+    char *text = "// This string goes on for too long as well.";
+    """
+}
+
+test "a line of exactly the width fits" {
+  expect is_untouched("// aaaa bbbb cccc\n", 17)
+  expect not is_untouched("// aaaa bbbb cccc\n", 16)
+}
+
+test "line endings, tabs and a byte-order mark are kept" {
+  expect rewrapped("\u{feff}\t# aaaa bbbb cccc dddd\r\nx\n", 20, :python)
+    == "\u{feff}\t# aaaa bbbb\r\n\t# cccc dddd\r\nx\n"
+  expect rewrapped("x\r\n// aaaa bbbb cccc dddd", 20) == "x\r\n// aaaa bbbb\r\n// cccc dddd"
+}
+
+test "a block comment keeps its style" {
+  expect rewrapped("/** aaaa bbbb cccc dddd */", 20) == "/** aaaa bbbb\n * cccc dddd */"
+  expect rewrapped("/*\n * aaaa bbbb cccc dddd\n */", 20) == "/*\n * aaaa bbbb\n * cccc dddd\n */"
+  expect rewrapped("/* aaaa bbbb cccc dddd\n   eeee.  */", 20)
+    == "/* aaaa bbbb cccc\n   dddd eeee.  */"
+}
+
+test "what can't be improved is left as it is" {
+  expect is_untouched("// https://example.com/a/very/long/address\n")
+  expect is_untouched("                    // aaaa bbbb cccc dddd\n")
+  expect is_untouched("int a;  // aaaa bbbb cccc dddd eeee ffff\n")
+}

@@ -1,0 +1,42 @@
+// Tells from a line's words whether its sentence goes on in the next line.
+import unicode
+
+// Text that's narrower than this didn't end for lack of room.
+const short_width = 44
+
+const closers = ascii_set(`"')]*_`)
+
+// A sentence, a title or a table's row seldom ends with one of these.
+const connectives: Set<Text> = Set.of(
+  """
+    a an the and or but nor of to in on at by for from with without into as than that which whose
+    if when because unless is are was were be been has have can may must should will would not its
+    their this these we
+    """.words()
+    .map(word => Text(word))
+)
+
+pub fn first_word(text: Str) -> Str { text.words().first() else "" }
+
+pub fn is_connective(word: Str) -> Bool { connectives.has(word) }
+
+pub fn ends_sentence(text: Str) -> Bool {
+  if text.ends_with("e.g.") or text.ends_with("i.e.") { return false }
+  text.trim_end_chars(closers).bytes.last() is '.' | '!' | '?' or text.ends_with("。")
+}
+
+// Whether the text ends a sentence or introduces what's below it.
+pub fn comes_to_stop(text: Str) -> Bool { ends_sentence(text) or text.ends_with(":") }
+
+pub fn is_capitalized(text: Str) -> Bool {
+  text.first_chars(1).char_list().any(c => unicode.is_upper(c))
+}
+
+pub fn is_short(text: Str) -> Bool { unicode.display_width(text) < short_width }
+
+// Whether the text's last word calls for another.
+pub fn dangles(text: Str) -> Bool {
+  text.ends_with(",") or is_connective(text.words().last() else "")
+}
+
+pub fn is_url(text: Str) -> Bool { text.contains("://") and not text.has(' ') }
