@@ -16,6 +16,19 @@ pub fn Line.end(self) -> Size { @start + @prefix.size + @text.size + @suffix.siz
 pub fn Line.whole(self) -> Text { "{@prefix}{@text}{@suffix}" }
 pub fn Line.is_blank(self) -> Bool { @text.is_empty() }
 
+// Returns the same line, with the first `size` bytes of its text counted as margin.
+pub fn Line.after(self, size: Size) -> Line {
+  text = @text[size..].trim_start()
+  margin = @text[..@text.size - text.size]
+  Line {
+    ..self,
+    prefix: @prefix + margin,
+    text,
+    indent: wide_tabs.column_after(margin, @indent),
+    next_prefix: @next_prefix + margin,
+  }
+}
+
 pub type Setting =
   | own_lines
   | beside_code

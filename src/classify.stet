@@ -1,10 +1,14 @@
 // Divides a block of comment into stretches, and judges what each one is.
 import ./blocks { Block, Line }
+import ./items
+import ./markers
 import ./reasons { Reason }
 import ./wording
 
+const blanks = ascii_set(" \t")
+
 // Lines that are judged together. One that may be refilled is a single paragraph.
-pub data Stretch { lines: List<Line>, reason: Reason }
+pub data Stretch { lines: List<Line>, reason: Reason, lead: items.Lead = items.Lead {} }
 
 pub fn stretches(block: Block) -> List<Stretch> {
   match block.setting {
@@ -14,37 +18,77 @@ pub fn stretches(block: Block) -> List<Stretch> {
   }
 }
 
-fn divide(lines: [Line]) -> List<Stretch> {
+fn divide(lines: [Line], is_quoted: Bool = false) -> List<Stretch> {
   var found = List<Stretch>(), at = 0
   while at < lines.size {
-    if lines[at].is_blank() {
+    rest = lines[at..]
+    if rest[0].is_blank() {
       at += 1
-      continue
+    } else if not is_quoted and quote_marks(rest[0].text) is some(marks) {
+      size = rest.find_where(
+        line => quote_marks(line.text) != marks or line.indent != rest[0].indent
+      ) else rest.size
+      found.append(quotation(rest[..size], marks))
+      at += size
+    } else {
+      stretch = paragraph(rest)
+      at += stretch.lines.size
+      found.push(stretch)
     }
-
-    var end = at + 1
-    while end < lines.size and goes_on(lines[at..end], lines[end]) { end += 1 }
-    found.push(Stretch { lines: lines[at..end], reason: :sentences })
-    at = end
   }
 
   found
 }
 
-// Whether `next` belongs to the paragraph that has these lines so far.
-fn goes_on(lines: [Line], next: Line) -> Bool {
-  last = lines[lines.size - 1]
-  if next.is_blank() or is_deliberate_break(last, next) { return false }
-  if next.indent == last.indent { return true }
+// Returns the ">" marks of all the levels of quotation that the text begins with.
+pub fn quote_marks(text: Str) -> Str? {
+  var size = 0
+  for word in text.words() {
+    if word is not ">" | ">>" { break }
+    size = text.skip(size, blanks) + word.size
+  }
 
-  // The second line sets a hanging indent, or ends a first line's indent.
-  lines.size == 1
-    and is_mid_sentence(last.text)
-    and (next.indent > last.indent or not wording.is_capitalized(next.text))
+  if size > 0 { text[..size] } else { none }
 }
 
-fn is_mid_sentence(text: Str) -> Bool {
-  not wording.comes_to_stop(text) and (wording.dangles(text) or not wording.is_short(text))
+// A quotation may hold a list, a table or code, so its marks become margin and the rest is judged.
+fn quotation(lines: [Line], marks: Str) -> List<Stretch> {
+  var found = divide(lines.map(line => line.after(marks.size)), is_quoted: true)
+  for edit stretch in found {
+    if stretch.reason is :sentences { stretch.reason = :quoted }
+  }
+
+  found
+}
+
+// Returns the paragraph or the list item that starts with the first line.
+fn paragraph(lines: [Line]) -> Stretch {
+  lead = items.lead_of(lines[0].text)
+  var size = 1
+  while size < lines.size and goes_on(lines[..size], lead, lines[size..]) { size += 1 }
+  Stretch { lines: lines[..size], reason: lead.reason, lead }
+}
+
+// Whether the first line of `rest` belongs to the paragraph that has these lines so far.
+fn goes_on(lines: [Line], lead: items.Lead, rest: [Line]) -> Bool {
+  (last, next) = (lines[lines.size - 1], rest[0])
+  if next.is_blank() or is_deliberate_break(last, next) { return false }
+  if quote_marks(next.text) is not none or items.interrupts(lead, last, rest) { return false }
+  if lines.size > 1 { return next.indent == last.indent }
+
+  // A marker that's alone on its line doesn't take words from the next.
+  if not last.text.has(' ') and not markers.may_begin_line(last.text) { return false }
+
+  // The second line sets a hanging indent, or ends a first line's indent.
+  is_mid_sentence = wording.is_mid_sentence(last.text)
+  if next.indent > last.indent {
+    return is_mid_sentence
+      or lead.reason is :tag
+      or (lead.size > 0 and next.indent <= last.indent + lead.width(last))
+  }
+
+  if next.indent == last.indent and lead.reason is not :item { return true }
+  is_mid_sentence and (wording.dangles(last.text) or not wording.is_capitalized(next.text))
 }
 
 // Tells a break that the author chose from one that an edit left behind.

@@ -25,3 +25,31 @@ test "a paragraph may have a hanging indent, or an indented first line" {
   expect judged([long, "    and goes on", "    over here."]) == [(:sentences, 3)]
   expect judged(["  {long}", "and goes on."]) == [(:sentences, 2)]
 }
+
+test "each item of a list is a stretch, with the lines that hang from it" {
+  expect judged([long, "- {long}.", "  More.", "  * inner", "2) {long}", "lazy.", "After."])
+    == [(:sentences, 1), (:item, 2), (:item, 1), (:item, 2), (:sentences, 1)]
+  expect judged(["- {long}", "The list is over."]) == [(:item, 1), (:sentences, 1)]
+}
+
+test "a number that ends a sentence isn't an item, unless a list starts there" {
+  expect judged([long, "1999. It goes on."]) == [(:sentences, 2)]
+  expect judged([long, "1. first"]) == [(:sentences, 1), (:item, 1)]
+  expect judged([long, "7. seventh", "8. eighth"]) == [(:sentences, 1), (:item, 1), (:item, 1)]
+}
+
+test "tags and terms are items" {
+  expect judged([long, "@param a {long}", "@p a again", "@return b"])
+    == [(:sentences, 1), (:tag, 2), (:tag, 1)]
+  expect judged([long, "size: {long}", "name - {long}"])
+    == [(:sentences, 1), (:definition, 1), (:definition, 1)]
+  expect judged([long, "follows: nothing."]) == [(:sentences, 2)]
+  expect judged([long, "TODO: more."]) == [(:sentences, 1), (:sentences, 1)]
+}
+
+test "a quotation is divided like any other text" {
+  expect judged([long, "> {long}", "> goes on.", ">", "> - item", "> > deeper"])
+    == [(:sentences, 1), (:quoted, 2), (:item, 1), (:quoted, 1)]
+}
+
+expect judged(["42.", "is alone"]) == [(:sentences, 1), (:sentences, 1)]

@@ -6,10 +6,10 @@ import ./page { Page }
 import ./wording { ends_sentence }
 
 pub data Paragraph {
-  first_prefix: Str,  // all that's before the first word: indent, comment marker and bullet
-  prefix: Text,       // the same for the other lines
-  texts: List<Str>,   // what's between the margins of each old line
-  suffix: Str = "",   // what follows the last word, such as the end of a block comment
+  first_prefix: Text,  // all that's before the first word: indent, comment marker and bullet
+  prefix: Text,        // the same for the other lines
+  texts: List<Str>,    // what's between the margins of each old line
+  suffix: Str = "",    // what follows the last word, such as the end of a block comment
 }
 
 // `gap` is the number of spaces before the word, unless it begins a line.

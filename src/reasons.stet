@@ -12,6 +12,10 @@ pub table Kind | may_refill: Bool {
 // `keeps_lines` is for text whose line breaks matter, although its kind could be refilled.
 pub table Reason | kind: Kind | keeps_lines: Bool | explanation: Str {
   sentences      | :prose     | false             | "reads as running text"
+  item           | :list      | false             | "starts with a bullet or a number"
+  tag            | :list      | false             | "starts with a documentation tag"
+  definition     | :list      | false             | "starts with a term that it defines"
+  quoted         | :quotation | false             | "each line starts with >"
   beside_code    | :code      | true              | "shares a line with code"
   uneven_stars   | :drawing   | true              | "only some lines have a star in the margin"
 }

@@ -44,10 +44,13 @@ fn decide(stretch: Stretch, page: Page) -> Outcome {
 
 fn paragraph_of(stretch: Stretch) -> Paragraph {
   lines = stretch.lines
+  (first, lead) = (lines[0], stretch.lead)
+  var texts = lines.map(line => line.text[..])
+  texts[0] = first.text[lead.size..]
   Paragraph {
-    first_prefix: lines[0].prefix,
-    prefix: if lines.size > 1 { lines[1].prefix } else { lines[0].next_prefix },
-    texts: lines.map(line => line.text),
+    first_prefix: first.prefix + first.text[..lead.size],
+    prefix: if lines.size > 1 { lines[1].prefix } else { first.next_prefix + lead.hanging_indent },
+    texts,
     suffix: lines[lines.size - 1].suffix,
   }
 }

@@ -53,3 +53,21 @@ test "what can't be improved is left as it is" {
   expect is_untouched("                    // aaaa bbbb cccc dddd\n")
   expect is_untouched("int a;  // aaaa bbbb cccc dddd eeee ffff\n")
 }
+
+test "a new line hangs under its item's text" {
+  expect rewrapped("// - aaaa bbbb cccc dddd", 20) == "// - aaaa bbbb\n//   cccc dddd"
+  expect rewrapped("//  10.  aaaa bbbb cccc dddd", 20) == "//  10.  aaaa bbbb\n//       cccc dddd"
+  expect rewrapped("// - [ ] aaaa bbbb cccc dddd", 20) == "// - [ ] aaaa bbbb\n//       cccc dddd"
+  expect rewrapped("// @return aaaa bbbb cccc", 20) == "// @return aaaa\n//     bbbb cccc"
+  expect rewrapped("// @param a  bbbb cccc dddd", 24) == "// @param a  bbbb cccc\n//           dddd"
+}
+
+test "an item keeps the hanging indent that it has" {
+  expect rewrapped("// @return aaaa bbbb cccc\n//   dddd", 20)
+    == "// @return aaaa\n//   bbbb cccc dddd"
+}
+
+test "each line of a quotation gets its marks" {
+  expect rewrapped("// > > aaaa bbbb cccc dddd", 20) == "// > > aaaa bbbb\n// > > cccc dddd"
+  expect rewrapped("// > - aaaa bbbb cccc dddd", 20) == "// > - aaaa bbbb\n// >   cccc dddd"
+}

@@ -39,4 +39,8 @@ pub fn dangles(text: Str) -> Bool {
   text.ends_with(",") or is_connective(text.words().last() else "")
 }
 
+pub fn is_mid_sentence(text: Str) -> Bool {
+  not comes_to_stop(text) and (dangles(text) or not is_short(text))
+}
+
 pub fn is_url(text: Str) -> Bool { text.contains("://") and not text.has(' ') }

@@ -1,0 +1,108 @@
+// Recognizes the start of a list's item: a bullet, a number, a documentation tag or a term.
+import unicode
+import ./blocks { Line }
+import ./markers
+import ./reasons { Reason }
+import ./wording
+
+// What comes before a paragraph's first ordinary word, which is `size` bytes of its first line.
+// `hanging_indent` is for a paragraph that has no second line yet to show where it hangs.
+pub data Lead { reason: Reason = :sentences, size: Size = 0, hanging_indent: Text = "" }
+
+const blanks = ascii_set(" \t")
+const usual_hanging_indent = "    "
+
+// A marker that's wider than this leaves too little room for text to be aligned after it.
+const max_aligned_width = 32
+
+pub fn Lead.width(self, line: Line) -> Int { unicode.display_width(line.text[..@size]) }
+
+pub fn lead_of(text: Str) -> Lead {
+  word = wording.first_word(text)
+  size = after_words(text, 1)
+  if size == text.size { return Lead {} }
+  if markers.is_list_marker(word) {
+    has_checkbox = ["[ ] ", "[x] ", "[X] "].any(box => text[size..].starts_with(box))
+    return aligned(:item, text, if has_checkbox { text.skip(size + 3, blanks) } else { size })
+  }
+
+  if is_tag(word) { return tag_lead(text) }
+
+  // "TODO:" and "Note:" open ordinary paragraphs.
+  if markers.is_label(word) and wording.is_capitalized(word) { return Lead { size } }
+  term_words = term_word_count(text) else return Lead {}
+  Lead {
+    reason: :definition,
+    size: after_words(text, term_words),
+    hanging_indent: usual_hanging_indent,
+  }
+}
+
+// Returns where the text goes on after this many words.
+fn after_words(text: Str, count: Int) -> Size {
+  var at: Size = 0
+  for _ in 0..count {
+    at = text.skip(at + wording.first_word(text[at..]).size, blanks)
+  }
+
+  at
+}
+
+// A lead whose later lines hang under the text that follows it.
+fn aligned(reason: Reason, text: Str, size: Size) -> Lead {
+  parts = text[..size].split('\t').map(part => " ".repeat(unicode.display_width(part)))
+  Lead { reason, size, hanging_indent: parts.join("\t") }
+}
+
+// Such as "@param", "\brief", ":returns:" or "<li>". Some tags only mark up a word of a sentence.
+fn is_tag(word: Str) -> Bool {
+  if word.starts_with("<li>") { return true }
+  if word.size < 2 or word[0] is not '@' | '\\' | ':' or not word[1].is_letter() { return false }
+  if word[0] == ':' { return not word.has('`') }
+  word[1..] is not "a" | "b" | "c" | "e" | "em" | "p" | "ref" | "link"
+}
+
+// If extra spaces line the description up, as in "@param size  how many", it hangs there.
+fn tag_lead(text: Str) -> Lead {
+  for count in reverse 1..=3 {
+    size = after_words(text, count)
+    head = text[..size]
+    if size <= max_aligned_width
+        and (head.ends_with("  ") or head.ends_with("\t"))
+        and not wording.ends_sentence(head.trim_end()) {
+      return aligned(:tag, text, size)
+    }
+  }
+
+  Lead { reason: :tag, size: after_words(text, 1), hanging_indent: usual_hanging_indent }
+}
+
+// Counts the words that name a term, as in "size: how many" or "size - how many".
+fn term_word_count(text: Str) -> Int? {
+  words = text.words_n(3)
+  if words.size >= 2 and markers.is_label(words[0]) { return 1 }
+  if words.size == 3 and words[1] is "-" | "--" | "–" | "—" | ":" | "->" | "=>" { return 2 }
+  if words.size == 3 and words[1].starts_with("(") and words[1].ends_with("):") { 2 } else { none }
+}
+
+// Whether the first line of `rest` starts an item, and doesn't just go on from `last` with a word
+// that looks like a marker. `current` is the lead of the paragraph that `last` is in.
+pub fn interrupts(current: Lead, last: Line, rest: [Line]) -> Bool {
+  next = rest[0]
+  word = wording.first_word(next.text)
+  goes_on = wording.is_mid_sentence(last.text) and next.indent == last.indent
+  if markers.is_bullet(word) or is_tag(word) or word.starts_with("<p>") { return true }
+  if markers.ordinal(word) is some(count) {
+    return not goes_on
+      or count is "0" | "1" | "a" | "A" | "i"
+      or (current.reason is :item and last.indent == next.indent and not wording.dangles(last.text))
+      or rest.get(1) is some(below) and markers.ordinal(wording.first_word(below.text)) is not none
+  }
+
+  if term_word_count(next.text) is none { return false }
+  if wording.dangles(last.text) and next.indent >= last.indent { return false }
+  not goes_on
+    or term_word_count(last.text) is not none
+    or (markers.is_label(word) and wording.is_capitalized(word))
+    or (rest.get(1) is some(below) and term_word_count(below.text) is not none)
+}
