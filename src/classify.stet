@@ -1,5 +1,6 @@
 // Divides a block of comment into stretches, and judges what each one is.
 import ./blocks { Block, Line }
+import ./figures
 import ./items
 import ./markers
 import ./reasons { Reason }
@@ -19,19 +20,21 @@ pub fn stretches(block: Block) -> List<Stretch> {
 }
 
 fn divide(lines: [Line], is_quoted: Bool = false) -> List<Stretch> {
+  marks = figures.mark(lines)
   var found = List<Stretch>(), at = 0
   while at < lines.size {
     rest = lines[at..]
     if rest[0].is_blank() {
       at += 1
-    } else if not is_quoted and quote_marks(rest[0].text) is some(marks) {
+    } else if not is_quoted and quote_marks(rest[0].text) is some(quote) {
       size = rest.find_where(
-        line => quote_marks(line.text) != marks or line.indent != rest[0].indent
+        line => quote_marks(line.text) != quote or line.indent != rest[0].indent
       ) else rest.size
-      found.append(quotation(rest[..size], marks))
+      found.append(quotation(rest[..size], quote))
       at += size
     } else {
-      stretch = paragraph(rest)
+      stretch =
+        figure(rest, marks[at..]) else heading(rest, marks[at..]) else paragraph(rest, marks[at..])
       at += stretch.lines.size
       found.push(stretch)
     }
@@ -61,11 +64,37 @@ fn quotation(lines: [Line], marks: Str) -> List<Stretch> {
   found
 }
 
+fn figure(lines: [Line], marks: [Reason?]) -> Stretch? {
+  size = marks.find_where(mark => mark is none) else marks.size
+  if size == 0 { return none }
+  Stretch { lines: lines[..size], reason: figures.reason_for(marks[..size]) }
+}
+
+fn heading(lines: [Line], marks: [Reason?]) -> Stretch? {
+  if is_heading(lines, marks) { Stretch { lines: lines[..1], reason: :heading } } else { none }
+}
+
+// Whether the first line starts with "#" marks, or has a rule of about its own length under it.
+fn is_heading(lines: [Line], marks: [Reason?]) -> Bool {
+  text = lines[0].text
+  if wording.first_word(text).bytes.all(byte => byte == '#') { return true }
+  lines.size > 1
+    and marks[1] is :rule
+    and not wording.ends_sentence(text)
+    and (lines[1].text.size - text.char_count()).abs() <= 2
+}
+
 // Returns the paragraph or the list item that starts with the first line.
-fn paragraph(lines: [Line]) -> Stretch {
+fn paragraph(lines: [Line], marks: [Reason?]) -> Stretch {
   lead = items.lead_of(lines[0].text)
   var size = 1
-  while size < lines.size and goes_on(lines[..size], lead, lines[size..]) { size += 1 }
+  while size < lines.size
+      and marks[size] is none
+      and not is_heading(lines[size..], marks[size..])
+      and goes_on(lines[..size], lead, lines[size..]) {
+    size += 1
+  }
+
   Stretch { lines: lines[..size], reason: lead.reason, lead }
 }
 

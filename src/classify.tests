@@ -53,3 +53,44 @@ test "a quotation is divided like any other text" {
 }
 
 expect judged(["42.", "is alone"]) == [(:sentences, 1), (:sentences, 1)]
+
+test "a table is told from the prose that touches it" {
+  expect judged([long, "name     size", "a.txt    12", "long.txt 345", long])
+    == [(:sentences, 1), (:columns, 3), (:sentences, 1)]
+  expect judged(["{long}:", "-v  {long}", "-q  {long}", "    and more.", "    and more."])
+    == [(:sentences, 1), (:columns, 4)]
+  expect judged([long, "a\tb"]) == [(:sentences, 1), (:columns, 1)]
+  expect judged(["key {long}", "--- -----", "one {long}"]) == [(:columns, 3)]
+}
+
+test "tables with bars" {
+  expect judged([long, "| a | b |", "|---|---|", "| 1 | {long} |"]) == [(:sentences, 1), (:bars, 3)]
+  expect judged(["+---+---+", "| a | b |", "| 1 | 2 |", "+---+---+"]) == [(:bars, 4)]
+  expect judged(["state | {long}", "done | {long}"]) == [(:bars, 2)]
+}
+
+test "a table that nothing lines up in" {
+  expect judged(["{long}:", "red warm", "blue cold"]) == [(:sentences, 1), (:short_rows, 2)]
+  expect judged([long, "id name", "1 ann", "That is all."])
+    == [(:sentences, 1), (:short_rows, 2), (:sentences, 1)]
+}
+
+test "stray spaces, a bar or an arrow don't make prose into a figure" {
+  expect judged(["{long}.  So", "{long}.  And", "{long} here   too."]) == [(:sentences, 3)]
+  expect judged(["{long} a | b", "{long} a -> b -> c."]) == [(:sentences, 2)]
+  expect judged(["1.   {long}", "2.   {long}"]) == [(:item, 1), (:item, 1)]
+}
+
+test "a drawing takes in its labels" {
+  expect judged(["{long}:", "  root", "  / \\", " a   b"]) == [(:sentences, 1), (:strokes, 3)]
+  expect judged([long, "client --> proxy --> server"]) == [(:sentences, 1), (:arrows, 1)]
+  expect judged(["src", "└── {long}"]) == [(:strokes, 2)]
+  expect judged([long, "     ^ here"]) == [(:strokes, 2)]
+  expect judged(["{long} //"]) == [(:frame, 1)]
+}
+
+test "a heading stays on its line, and a rule doesn't take in prose" {
+  expect judged([long, "=".repeat(long.size), long]) == [(:heading, 1), (:rule, 1), (:sentences, 1)]
+  expect judged([long, "## {long}", long]) == [(:sentences, 1), (:heading, 1), (:sentences, 1)]
+  expect judged(["-----", long, "-----"]) == [(:rule, 1), (:sentences, 1), (:rule, 1)]
+}

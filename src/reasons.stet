@@ -16,6 +16,14 @@ pub table Reason | kind: Kind | keeps_lines: Bool | explanation: Str {
   tag            | :list      | false             | "starts with a documentation tag"
   definition     | :list      | false             | "starts with a term that it defines"
   quoted         | :quotation | false             | "each line starts with >"
+  heading        | :prose     | true              | "a heading, which has to stay on one line"
+  columns        | :table     | true              | "its text is lined up in columns"
+  bars           | :table     | true              | "bars divide it into cells"
+  short_rows     | :table     | true              | "short rows that aren't sentences"
+  strokes        | :drawing   | true              | "has lines drawn with symbols"
+  arrows         | :drawing   | true              | "is joined up by arrows"
+  frame          | :drawing   | true              | "has a border on its right"
+  rule           | :drawing   | true              | "a dividing line"
   beside_code    | :code      | true              | "shares a line with code"
   uneven_stars   | :drawing   | true              | "only some lines have a star in the margin"
 }

@@ -71,3 +71,15 @@ test "each line of a quotation gets its marks" {
   expect rewrapped("// > > aaaa bbbb cccc dddd", 20) == "// > > aaaa bbbb\n// > > cccc dddd"
   expect rewrapped("// > - aaaa bbbb cccc dddd", 20) == "// > - aaaa bbbb\n// >   cccc dddd"
 }
+
+test "the table under a refilled paragraph is untouched" {
+  table_rows = "// code  meaning\n// 404   nothing was found at that address\n"
+  expect rewrapped("// These are the codes that it can return:\n" + table_rows)
+    == "// These are the codes\n// that it can return:\n" + table_rows
+}
+
+test "banners are untouched" {
+  expect is_untouched("/***** aaaa bbbb cccc dddd eeee ffff *****/")
+  expect is_untouched("/*\n * aaaa bbbb cccc dddd eeee ffff *\n */")
+  expect is_untouched("## aaaa bbbb cccc dddd eeee ffff ##", language: :python)
+}

@@ -32,6 +32,10 @@ pub fn is_capitalized(text: Str) -> Bool {
   text.first_chars(1).char_list().any(c => unicode.is_upper(c))
 }
 
+pub fn is_lowercase(text: Str) -> Bool {
+  text.first_chars(1).char_list().any(c => unicode.is_lower(c))
+}
+
 pub fn is_short(text: Str) -> Bool { unicode.display_width(text) < short_width }
 
 // Whether the text's last word calls for another.
