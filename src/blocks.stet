@@ -16,6 +16,10 @@ pub fn Line.end(self) -> Size { @start + @prefix.size + @text.size + @suffix.siz
 pub fn Line.whole(self) -> Text { "{@prefix}{@text}{@suffix}" }
 pub fn Line.is_blank(self) -> Bool { @text.is_empty() }
 
+pub fn Line.touches_marker(self) -> Bool {
+  @prefix.bytes.last() is some(last) and not last.is_space()
+}
+
 // Returns the same line, with the first `size` bytes of its text counted as margin.
 pub fn Line.after(self, size: Size) -> Line {
   text = @text[size..].trim_start()

@@ -4,9 +4,13 @@ import ./figures
 import ./items
 import ./markers
 import ./reasons { Reason }
+import ./samples
 import ./wording
 
 const blanks = ascii_set(" \t")
+
+// Markdown takes text that's indented this far for code.
+const sample_indent = 4
 
 // Lines that are judged together. One that may be refilled is a single paragraph.
 pub data Stretch { lines: List<Line>, reason: Reason, lead: items.Lead = items.Lead {} }
@@ -19,28 +23,131 @@ pub fn stretches(block: Block) -> List<Stretch> {
   }
 }
 
+// Fences come first, since anything at all may be between them.
 fn divide(lines: [Line], is_quoted: Bool = false) -> List<Stretch> {
+  margin = margin_of(lines) else return []
+  var found = List<Stretch>(), start = 0, at = 0
+  while at < lines.size {
+    (reason, size) = samples.delimited(lines[at..]) else {
+      at += 1
+      continue
+    }
+
+    found.append(divide_unfenced(lines[start..at], margin, is_quoted))
+    found.push(Stretch { lines: without_last_blanks(lines[at..at + size]), reason })
+    at += size
+    start = at
+  }
+
+  found + divide_unfenced(lines[start..], margin, is_quoted)
+}
+
+// Returns the indent of the comment's ordinary text. A line with no space after its marker is
+// usually a directive or a rule, so it doesn't make the others count as indented.
+fn margin_of(lines: [Line]) -> Size? {
+  texts = lines.filter(line => not line.is_blank())
+  texts.filter(line => not line.touches_marker()).map(line => line.indent).min()
+    else texts.map(line => line.indent).min()
+}
+
+fn without_last_blanks(lines: [Line]) -> [Line] {
+  lines[..(lines.find_last_where(line => not line.is_blank()) else -1) + 1]
+}
+
+fn divide_unfenced(lines: [Line], margin: Size, is_quoted: Bool) -> List<Stretch> {
   marks = figures.mark(lines)
-  var found = List<Stretch>(), at = 0
+
+  // Where the text of each list item that's still open starts. Indents are measured from the last.
+  var item_margins = List<Size>(), found = List<Stretch>(), at = 0
   while at < lines.size {
     rest = lines[at..]
-    if rest[0].is_blank() {
+    first = rest[0]
+    if first.is_blank() {
       at += 1
-    } else if not is_quoted and quote_marks(rest[0].text) is some(quote) {
-      size = rest.find_where(
-        line => quote_marks(line.text) != quote or line.indent != rest[0].indent
-      ) else rest.size
+      continue
+    }
+
+    while item_margins.last() is some(inner) and inner > first.indent { _ = item_margins.pop() }
+    depth = first.indent - (item_margins.last() else margin)
+    if not is_quoted and depth < sample_indent and quote_marks(first.text) is some(quote) {
+      size = rest.find_where(line => quote_marks(line.text) != quote or line.indent != first.indent)
+        else rest.size
       found.append(quotation(rest[..size], quote))
       at += size
-    } else {
-      stretch =
-        figure(rest, marks[at..]) else heading(rest, marks[at..]) else paragraph(rest, marks[at..])
-      at += stretch.lines.size
-      found.push(stretch)
+      continue
     }
+
+    stretch = next_stretch(rest, marks[at..], depth)
+    if stretch.reason is :item { item_margins.push(first.indent + stretch.lead.width(first)) }
+    if is_section_title(stretch) and rest.size > 1 and rest[1].indent > first.indent {
+      item_margins.push(rest[1].indent)
+    }
+
+    at += stretch.lines.size
+    found.push(stretch)
   }
 
   found
+}
+
+// What's indented under one of these is text, and not a sample.
+fn is_section_title(stretch: Stretch) -> Bool {
+  stretch.lines.size == 1
+    and stretch.lines[0].text is "Args:" | "Arguments:" | "Parameters:" | "Returns:" | "Raises:"
+      | "Note:" | "Notes:"
+}
+
+// Judges the stretch that starts with the first line, which is indented by `depth`.
+fn next_stretch(lines: [Line], marks: [Reason?], depth: Int) -> Stretch {
+  first = lines[0]
+  if samples.is_directive(first) { return Stretch { lines: lines[..1], reason: :directive } }
+  if samples.is_statement(first.text) and marks[0] is not :strokes { return code(lines, depth) }
+  if marks[0] is :short_rows and samples.resembles_code(first.text) { return code(lines, depth) }
+  if figure(lines, marks) is some(stretch) { return stretch }
+
+  lead = items.lead_of(first.text)
+  text = first.text[lead.size..]
+  if lead.reason is :item
+      and (depth < sample_indent or samples.is_clearly_prose(text))
+      and not samples.resembles_code(text) {
+    return paragraph(lines, marks)
+  }
+
+  if depth >= sample_indent or (depth > 1 and not samples.is_clearly_prose(text)) {
+    return code(lines, depth)
+  }
+
+  if is_heading(lines, marks) { return Stretch { lines: lines[..1], reason: :heading } }
+  if lead.reason is not :tag and samples.resembles_code(text) { return code(lines, depth) }
+  paragraph(lines, marks)
+}
+
+// An indented sample ends where its indent does. Other code goes on until prose clearly resumes.
+fn code(lines: [Line], depth: Int) -> Stretch {
+  first = lines[0]
+  if depth >= sample_indent {
+    least = first.indent - depth + sample_indent
+    size = lines.find_where(line => not line.is_blank() and line.indent < least) else lines.size
+    return Stretch { lines: without_last_blanks(lines[..size]), reason: :indented }
+  }
+
+  var size = 1, brackets = samples.open_brackets(first.text)
+  while size < lines.size and not lines[size].is_blank() {
+    line = lines[size]
+    is_inside = line.indent > first.indent or (brackets > 0 and line.indent == first.indent)
+    starts_item = items.lead_of(line.text).reason is :item | :tag
+    if not is_inside
+        and (line.indent < first.indent and depth > 1
+          or starts_item
+          or samples.is_clearly_prose(line.text)) {
+      break
+    }
+
+    brackets += samples.open_brackets(line.text)
+    size += 1
+  }
+
+  Stretch { lines: lines[..size], reason: :syntax }
 }
 
 // Returns the ">" marks of all the levels of quotation that the text begins with.
@@ -68,10 +175,6 @@ fn figure(lines: [Line], marks: [Reason?]) -> Stretch? {
   size = marks.find_where(mark => mark is none) else marks.size
   if size == 0 { return none }
   Stretch { lines: lines[..size], reason: figures.reason_for(marks[..size]) }
-}
-
-fn heading(lines: [Line], marks: [Reason?]) -> Stretch? {
-  if is_heading(lines, marks) { Stretch { lines: lines[..1], reason: :heading } } else { none }
 }
 
 // Whether the first line starts with "#" marks, or has a rule of about its own length under it.
@@ -103,13 +206,19 @@ fn goes_on(lines: [Line], lead: items.Lead, rest: [Line]) -> Bool {
   (last, next) = (lines[lines.size - 1], rest[0])
   if next.is_blank() or is_deliberate_break(last, next) { return false }
   if quote_marks(next.text) is not none or items.interrupts(lead, last, rest) { return false }
+  if samples.is_directive(next) or samples.is_statement(next.text) { return false }
+
+  // In the middle of a sentence, a line may happen to be full of names and symbols.
+  is_mid_sentence = wording.is_mid_sentence(last.text)
+  expects_text =
+    is_mid_sentence and (next.indent <= last.indent + lead.width(lines[0]) or lead.size > 0)
+  if not expects_text and samples.resembles_code(next.text) { return false }
   if lines.size > 1 { return next.indent == last.indent }
 
   // A marker that's alone on its line doesn't take words from the next.
   if not last.text.has(' ') and not markers.may_begin_line(last.text) { return false }
 
   // The second line sets a hanging indent, or ends a first line's indent.
-  is_mid_sentence = wording.is_mid_sentence(last.text)
   if next.indent > last.indent {
     return is_mid_sentence
       or lead.reason is :tag

@@ -94,3 +94,41 @@ test "a heading stays on its line, and a rule doesn't take in prose" {
   expect judged([long, "## {long}", long]) == [(:sentences, 1), (:heading, 1), (:sentences, 1)]
   expect judged(["-----", long, "-----"]) == [(:rule, 1), (:sentences, 1), (:rule, 1)]
 }
+
+test "anything may be between fences" {
+  (open, close) = each(("```c", "```"), ("~~~", "~~~"), ("<pre>", "</pre>"), ("@code", "@endcode"))
+  expect judged([long, open, long, "", "- a", close, long])
+    == [(:sentences, 1), (:fenced, 5), (:sentences, 1)]
+  expect judged([open, long]) == [(:fenced, 2)]
+}
+
+test "marked examples" {
+  expect judged([">>> f()", long, "", long]) == [(:session, 2), (:sentences, 1)]
+  expect judged(["@example", long, "", "@return it"]) == [(:session, 2), (:tag, 1)]
+}
+
+test "an indented sample is code, whatever it says" {
+  expect judged(["Use:", "", "    {long}", "", "    {long}", long])
+    == [(:sentences, 1), (:indented, 3), (:sentences, 1)]
+}
+
+test "text that's indented under an item or a section isn't a sample" {
+  expect judged(["10. Item", "", "    {long}", "", "        {long}"])
+    == [(:item, 1), (:sentences, 1), (:indented, 1)]
+  expect judged(["Args:", "    size: {long}"]) == [(:sentences, 1), (:definition, 1)]
+}
+
+test "disabled code goes on until prose resumes" {
+  expect judged([long, "if (a) \{", "  {long}", "}", "return b", long])
+    == [(:sentences, 1), (:syntax, 4), (:sentences, 1)]
+}
+
+test "a sentence goes on through a line that's full of names" {
+  expect judged([long, "read_all(), a.txt, b.txt, (c + d) and", "more."]) == [(:sentences, 3)]
+}
+
+test "a directive keeps its own line" {
+  directive =
+    each("eslint-disable-next-line {long}", "go:generate {long}", "[1]: https://a.example")
+  expect judged([long, directive, long]) == [(:sentences, 1), (:directive, 1), (:sentences, 1)]
+}

@@ -24,6 +24,11 @@ pub table Reason | kind: Kind | keeps_lines: Bool | explanation: Str {
   arrows         | :drawing   | true              | "is joined up by arrows"
   frame          | :drawing   | true              | "has a border on its right"
   rule           | :drawing   | true              | "a dividing line"
+  fenced         | :code      | true              | "is between fences or tags"
+  session        | :code      | true              | "is marked as an example"
+  indented       | :code      | true              | "is indented as a sample"
+  syntax         | :code      | true              | "has the words and symbols of code"
+  directive      | :code      | true              | "is for another tool to read"
   beside_code    | :code      | true              | "shares a line with code"
   uneven_stars   | :drawing   | true              | "only some lines have a star in the margin"
 }
