@@ -6,6 +6,7 @@ import io
 import system
 import ./languages { Language }
 import ./page { Page, TabWidth, Width }
+import ./preview
 import ./rewrap
 import ./scanner
 
@@ -13,6 +14,7 @@ import ./scanner
 // sample code keep their shape.
 data Options {
   files: Files,
+  preview: Bool,            // explain each classification and show the changes, but save nothing
   width: Width = 80,        // refill paragraphs that go past this column
   tab_width: TabWidth = 4,  // the columns between tab stops
   language: Language?,      // the files' language, if their names don't tell
@@ -21,11 +23,11 @@ data Options {
 type Files = List<cli.File> where it.size > 0
 
 Options is cli.Cli {
-  files as "FILE", width as "-w --width", language as "-l --language"
+  files as "FILE", preview as "-p --preview", width as "-w --width", language as "-l --language"
 }
 
 table Refusal      | message: Str {
-  missing          | "no such file"
+  missing          | "no such file or folder"
   not_text         | "it isn't UTF-8 text"
   unknown_language | "can't tell its language, so name one with --language"
 }
@@ -35,6 +37,13 @@ fn text_of(bytes: [u8]) -> Str { bytes.utf8() else fail Refusal.not_text }
 fn review(file: cli.File, source: Str, options: Options) -> List<rewrap.Finding> {
   language = options.language else languages.detect(file.text()) else fail Refusal.unknown_language
   rewrap.review(source, language, Page { width: options.width, tab_width: options.tab_width })
+}
+
+fn preview_file(file: cli.File, options: Options) {
+  bytes = io.read(file.path())
+  source = text_of(bytes)
+  report = preview.explain(file.text(), source, review(file, source, options))
+  if not report.is_empty() { Console.print(report.trim_suffix("\n")) }
 }
 
 // If an editor saves the file meanwhile, the update starts again from what it saved.
@@ -52,12 +61,16 @@ fn rewrap_file(file: cli.File, options: Options) {
   }
 }
 
+fn process(file: cli.File, options: Options) {
+  if options.preview { preview_file(file, options) } else { rewrap_file(file, options) }
+}
+
 // A file that can't be rewrapped doesn't stop the others.
 fn main() -> u8 {
   options = cli.read<Options>("rewrap") catch e { return cli.report(e) }
   var exit_code: u8 = 0
   for file in options.files {
-    rewrap_file(file, options) catch e {
+    process(file, options) catch e {
       problem = match e {
         Refusal(refusal) => "{file.text()}: {refusal.message}"
         scanner.Unclosed(unclosed) =>

@@ -21,6 +21,24 @@ test "a file is saved in place, and only if it has to change" with scenarios {
   })
 }
 
+test "a preview shows the change and doesn't make it" with scenarios {
+  with_tool(() => {
+    expect run_command("--preview -w 20 a.c") == CommandResult {
+      stdout: """
+        a.c:1: prose (reads as running text): refilled
+          - // aaaa bbbb cccc dddd
+          + // aaaa bbbb
+          + // cccc dddd
+
+        """,
+    }
+
+    expect read_file("a.c") == long
+    expect run_command("-p gone.c")
+      == CommandResult { exit_code: 1, stderr: "rewrap: gone.c: no such file or folder\n" }
+  })
+}
+
 test "the language and the tab width can be chosen" with scenarios {
   with_tool(() => {
     write_file("build", "\t# aaaa bbbb cccc\n")
@@ -38,7 +56,7 @@ test "a file that can't be rewrapped is reported, and doesn't stop the others" w
     expect run_command("-w 20 gone.c notes.txt open.c latin.c a.c") == CommandResult {
       exit_code: 1,
       stderr: """
-        rewrap: gone.c: no such file
+        rewrap: gone.c: no such file or folder
         rewrap: notes.txt: can't tell its language, so name one with --language
         rewrap: open.c:3: a string or a comment starts here and never ends
         rewrap: latin.c: it isn't UTF-8 text

@@ -1,0 +1,48 @@
+// Explains what each stretch was judged to be, and shows what would change.
+import ./rewrap { Finding, Outcome }
+
+pub fn explain(file_name: Str, source: Str, findings: [Finding]) -> Text {
+  var report = "", line_number = 1, counted: Size = 0
+  for finding in findings {
+    (lines, reason) = (finding.stretch.lines, finding.stretch.reason)
+    line_number += source.bytes[counted..lines[0].start].count(byte => byte == '\n')
+    counted = lines[0].start
+    place = if lines.size == 1 {
+      "{line_number}"
+    } else {
+      "{line_number}-{line_number + lines.size - 1}"
+    }
+
+    report.add(
+      printable(
+        "{file_name}:{place}: {reason.kind.name} ({reason.explanation}): {verdict(finding.outcome)}"
+      )
+    )
+    if finding.outcome is :refilled(new_lines) {
+      for line in lines { report.add(printable("  - {line.whole()}")) }
+      for line in new_lines { report.add(printable("  + {line}")) }
+    } else {
+      for line in lines { report.add(printable("    {line.whole()}")) }
+    }
+  }
+
+  report
+}
+
+table verdict(outcome: Outcome) -> Str {
+  :keeps_shape => "left as it is"
+  :fits        => "fits"
+  :no_room     => "too long, but indented too far to refill"
+  :unbreakable => "too long, but no break would help"
+  :refilled(_) => "refilled"
+}
+
+// Ends the line, and keeps a file's control characters from reaching the terminal.
+fn printable(line: Str) -> Text {
+  var shown = ""
+  for c in line.chars {
+    shown.push_char(if c != '\t' and c.is_unsafe_to_print() { '\u{fffd}' } else { c })
+  }
+
+  shown + "\n"
+}
