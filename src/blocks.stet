@@ -141,7 +141,6 @@ fn block_comment(rows: [Row], comment: Comment) -> Block {
   (opener_end, closer_start) = inner_bounds(first, last, comment)
 
   // A star is part of the margin if it's under the opener or above the closer. Others are bullets.
-  may_have_stars = first.text[indentation.size] == '/'
   last_star_column = wide_tabs.column_after(indentation) + 1
   before_closer = last.text[..closer_start]
   closer_column = if before_closer.is_blank() { wide_tabs.column_after(before_closer) } else { 0 }
@@ -154,9 +153,7 @@ fn block_comment(rows: [Row], comment: Comment) -> Block {
     var left: Size = 0
     if at == 0 {
       left = opener_end
-    } else if may_have_stars
-        and text.get(start) == '*'
-        and (column <= last_star_column or column == closer_column) {
+    } else if text.get(start) == '*' and (column <= last_star_column or column == closer_column) {
       left = text.skip(start, stars)
       starred += 1
     } else if not text.is_blank() {
@@ -166,11 +163,7 @@ fn block_comment(rows: [Row], comment: Comment) -> Block {
     lines.push(split(row, left, text.size))
   }
 
-  margin = if may_have_stars and bare == 0 {
-    " * "
-  } else {
-    " ".repeat(lines[0].prefix.size - indentation.size)
-  }
+  margin = if bare == 0 { " * " } else { " ".repeat(lines[0].prefix.size - indentation.size) }
 
   lines[0].next_prefix = indentation + margin
   align_first_line(edit lines)

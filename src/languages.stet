@@ -2,12 +2,17 @@
 
 pub table Language | extensions: Str {
   c                | "c h cc cpp cxx hh hpp hxx"
+  csharp           | "cs"
   css              | "css"
   go               | "go"
   java             | "java"
+  javascript       | "js mjs cjs jsx ts mts cts tsx"
   kotlin           | "kt kts"
   python           | "py pyi pyw"
+  rust             | "rs"
+  sql              | "sql"
   stet             | "stet tests"
+  swift            | "swift"
   toml             | "toml"
 }
 
@@ -20,7 +25,14 @@ pub data Quote {
 }
 
 // Literals that need more than a pair of quotes to describe them.
-pub type Literal = character
+pub type Literal =
+  | character      // 'a'
+  | cpp_raw        // R"end(…)end"
+  | csharp_raw     // @"…" and """…"""
+  | dollar_quoted  // $end$…$end$
+  | regex          // /…/
+  | rust_raw       // r#"…"#
+  | swift_raw      // #"…"#
 
 // A marker is empty if the language has no such comment. The first quote that matches is used.
 pub data Syntax {
@@ -41,20 +53,32 @@ fn with_hashes(quotes: [Quote]) -> Syntax { Syntax { line_marker: "#", block_ope
 
 pub fn Language.syntax(self) -> Syntax {
   match self {
-    :c => Syntax { quotes: [short(`"`)], literals: [:character] }
+    :c => Syntax { quotes: [short(`"`)], literals: [:character, :cpp_raw] }
+    :csharp => Syntax { quotes: [short(`"`)], literals: [:character, :csharp_raw] }
     :css => Syntax { line_marker: "", quotes: [short(`"`), short("'")] }
     :go => Syntax { quotes: [short(`"`), raw("`")], literals: [:character] }
     :java => Syntax { quotes: [long(`"""`), short(`"`)], literals: [:character] }
+    :javascript => Syntax {
+      quotes: [short(`"`), short("'"), long("`").with_hole(`${`)],
+      literals: [:regex],
+    }
     :kotlin => Syntax {
       blocks_nest: true,
       quotes: [raw(`"""`).with_hole(`${`), short(`"`).with_hole(`${`), short("`")],
       literals: [:character],
     }
     :python => with_hashes([long(`"""`), long("'''"), short(`"`), short("'")])
+    :rust => Syntax { blocks_nest: true, quotes: [long(`"`)], literals: [:character, :rust_raw] }
+    :sql => Syntax { line_marker: "--", quotes: [raw("'"), raw(`"`)], literals: [:dollar_quoted] }
     :stet => Syntax {
       block_open: "",
       quotes: [long(`"""`), short(`"`).with_hole(`{`), raw("`")],
       literals: [:character],
+    }
+    :swift => Syntax {
+      blocks_nest: true,
+      quotes: [long(`"""`).with_hole(`\(`), short(`"`).with_hole(`\(`)],
+      literals: [:swift_raw],
     }
     :toml =>
       with_hashes([long(`"""`), raw("'''"), short(`"`), Quote { ..short("'"), escapes: false }])

@@ -1,11 +1,38 @@
 // Recognizes the literals that need more than a pair of quotes to describe them.
 import ./languages { Literal }
 
-// Returns where the literal ends, if one of this kind starts at `at`.
-pub fn end_of(literal: Literal, source: [u8], at: Size) -> Size? {
+// The file ends inside a literal.
+pub data Endless {}
+
+const name_bytes = ascii_set_where(byte => byte is 'a'..='z' | 'A'..='Z' | '0'..='9' | '_')
+const before_operand = ascii_set("(,=:[!&|?\{;+-*%>~^")
+
+// Returns where the literal ends, if one of this kind starts at `at`. The code before it, without
+// the white space and comments in between, ends at `code_end`.
+pub fn end_of(literal: Literal, source: [u8], at: Size, code_end: Size) -> Size? fails Endless {
   match literal {
     :character => character_end(source, at)
+    :cpp_raw => cpp_raw_end(source, at)
+    :csharp_raw => csharp_raw_end(source, at)
+    :dollar_quoted => dollar_quoted_end(source, at)
+    :regex => if source[at] == '/' and expects_operand(source[..code_end]) {
+      regex_end(source, at)
+    } else {
+      none
+    }
+    :rust_raw => rust_raw_end(source, at)
+    :swift_raw => swift_raw_end(source, at)
   }
+}
+
+// Returns where the first `closer` at or after `from` ends.
+fn end_after(source: [u8], from: Size, closer: [u8]) -> Size {
+  from + (source[from..].find_bytes(closer) else fail Endless {}) + closer.size
+}
+
+// Returns the name or the keyword that the code ends with, which may be empty.
+fn last_name(code: [u8]) -> [u8] {
+  code[(code.find_last_where(byte => not name_bytes.has(byte)) else -1) + 1..]
 }
 
 // An apostrophe that doesn't enclose one character is a lifetime, or a separator in a number.
@@ -21,4 +48,75 @@ fn character_end(source: [u8], at: Size) -> Size? {
   }
 
   if source.get(end) == '\'' { end + 1 } else { none }
+}
+
+fn cpp_raw_end(source: [u8], at: Size) -> Size? {
+  if source[at] != '"' or last_name(source[..at]) is not "R" | "LR" | "uR" | "UR" | "u8R" {
+    return none
+  }
+
+  size = try source[at + 1..].first_items(17).find('(')
+  end_after(source, at + 1 + size, concat([")", source[at + 1..at + 1 + size], `"`]))
+}
+
+fn csharp_raw_end(source: [u8], at: Size) -> Size? {
+  if source[at] != '"' { return none }
+  if source[..at].ends_with("@") or source[..at].ends_with("@$") {
+    // Two quotes stand for one.
+    var end = end_after(source, at + 1, `"`)
+    while source.get(end) == '"' { end = end_after(source, end + 1, `"`) }
+    return end
+  }
+
+  opener_end = source.skip(at, `"`)
+  if opener_end - at >= 3 { end_after(source, opener_end, source[at..opener_end]) } else { none }
+}
+
+fn dollar_quoted_end(source: [u8], at: Size) -> Size? {
+  if source[at] != '$' or not last_name(source[..at]).is_empty() { return none }
+  tag_end = source.skip(at + 1, name_bytes)
+  if source.get(tag_end) != '$' or source[at + 1].is_digit() { return none }
+  end_after(source, tag_end + 1, source[at..tag_end + 1])
+}
+
+// Anywhere else, a slash divides.
+fn expects_operand(code: [u8]) -> Bool {
+  last = code.last() else return true
+  if code.ends_with("++") or code.ends_with("--") { return false }
+  before_operand.has(last)
+    or last_name(code) is "return" | "typeof" | "case" | "else" | "in" | "of" | "yield" | "await"
+      | "default"
+}
+
+fn regex_end(source: [u8], start: Size) -> Size? {
+  var at = start + 1, is_in_class = false
+  loop {
+    match try source.get(at) {
+      '\n' => return none
+      '\\' => at += 1
+      '[' => is_in_class = true
+      ']' => is_in_class = false
+      '/' if not is_in_class => return at + 1
+      else => {}
+    }
+
+    at += 1
+  }
+}
+
+fn rust_raw_end(source: [u8], at: Size) -> Size? {
+  if source[at] is not '#' | '"' or last_name(source[..at]) is not "r" | "br" | "cr" { return none }
+  hashes_end = source.skip(at, "#")
+  if source.get(hashes_end) != '"' { return none }
+  end_after(source, hashes_end + 1, concat([`"`, source[at..hashes_end]]))
+}
+
+// This also covers a regular expression between "#/" and "/#".
+fn swift_raw_end(source: [u8], at: Size) -> Size? {
+  if source[at] != '#' { return none }
+  hashes_end = source.skip(at, "#")
+  if source.get(hashes_end) is not '"' | '/' { return none }
+  rest = source[hashes_end..]
+  mark = rest[..if rest.starts_with("\"\"\"\n") or rest.starts_with("\"\"\"\r") { 3 } else { 1 }]
+  end_after(source, hashes_end + mark.size, concat([mark, source[at..hashes_end]]))
 }

@@ -13,7 +13,13 @@ pub data Unclosed { line_number: Int }
 // Code inside a string, as in "${name}". `depth` counts the brackets that are open in it.
 type Hole { quote: read Quote, string_start: Size, depth: Size = 0 }
 
-type Scanner { source: [u8], syntax: read Syntax, at: Size = 0, holes: List<Hole> = [] }
+type Scanner {
+  source: [u8],
+  syntax: read Syntax,
+  at: Size = 0,
+  code_end: Size = 0,  // where the last thing ended that wasn't white space or a comment
+  holes: List<Hole> = [],
+}
 
 pub fn find_comments(source: Str, syntax: Syntax) -> List<Comment> fails Unclosed {
   var scanner = Scanner { source: source.bytes, syntax }, comments = List<Comment>()
@@ -22,7 +28,9 @@ pub fn find_comments(source: Str, syntax: Syntax) -> List<Comment> fails Unclose
       if scanner.holes.is_empty() { comments.push(comment) }
       scanner.at = comment.end
     } else {
+      is_space = source[scanner.at].is_space()
       scanner.skip_token()
+      if not is_space { scanner.code_end = scanner.at }
     }
   }
 
@@ -71,7 +79,8 @@ fn Scanner.block_comment(self) -> Comment {
 fn Scanner.skip_token(edit self) {
   syntax = @syntax
   for literal in syntax.literals {
-    if literals.end_of(literal, @source, @at) is some(end) {
+    found = literals.end_of(literal, @source, @at, @code_end) catch _ { fail @unclosed(@at) }
+    if found is some(end) {
       @at = end
       return
     }

@@ -38,3 +38,20 @@ test "a file that ends inside a string or a comment is refused" {
   expect found(:python, "\n\n'''a\n") fails Unclosed { line_number: 3 }
   expect found(:kotlin, `"${a`) fails Unclosed { line_number: 1 }
 }
+
+test "raw strings" {
+  expect found(:c, "R\"x(\n// no )\"\n)x\" // yes") == ["// yes"]
+  expect found(:csharp, "@\"a \"\"\n// no\\\" // yes\n\"\"\"\"\n\"\"\" // no\n\"\"\"\"")
+    == ["// yes"]
+  expect found(:rust, "fn f<'a>() \{ r#\"\"\n// no\"#; r\"\\\"; \"\n// no\"; r#as } // yes")
+    == ["// yes"]
+  expect found(:swift, "#\"\"\"\n\"# // no\n\"\"\"# \"\\(f(\"//\"))\" // yes") == ["// yes"]
+  expect found(:sql, "'it''s\n-- no' $a$\n-- no $$\n$a$ $1 -- yes") == ["-- yes"]
+  expect found(:rust, "\nr#\"a\"") fails Unclosed { line_number: 2 }
+}
+
+test "JavaScript's templates and regular expressions" {
+  expect found(:javascript, "`\n// no $\{ `\n// no` }\n// no` // yes") == ["// yes"]
+  expect found(:javascript, "a = // one\n /[/*`]\\/`/; return /`/ // two") == ["// one", "// two"]
+  expect found(:javascript, "a++ / b + `/\n// no` / c // yes") == ["// yes"]
+}
