@@ -1,4 +1,5 @@
 // How each language writes its comments, and the strings in which a comment marker means nothing.
+import ./embedded
 
 pub table Language | extensions: Str {
   c                | "c h cc cpp cxx hh hpp hxx"
@@ -10,10 +11,12 @@ pub table Language | extensions: Str {
   kotlin           | "kt kts"
   python           | "py pyi pyw"
   rust             | "rs"
+  shell            | "sh bash"
   sql              | "sql"
   stet             | "stet tests"
   swift            | "swift"
   toml             | "toml"
+  yaml             | "yaml yml"
 }
 
 pub data Quote {
@@ -30,18 +33,22 @@ pub type Literal =
   | cpp_raw        // R"end(…)end"
   | csharp_raw     // @"…" and """…"""
   | dollar_quoted  // $end$…$end$
+  | escape         // \' outside any string
   | regex          // /…/
   | rust_raw       // r#"…"#
   | swift_raw      // #"…"#
+  | yaml_quoted    // "…" or '…' at the start of a value
 
 // A marker is empty if the language has no such comment. The first quote that matches is used.
 pub data Syntax {
   line_marker: Text = "//",
+  marker_starts_word: Bool = false,  // whether "a#b" has no comment in it
   block_open: Text = "/*",
   block_close: Text = "*/",
   blocks_nest: Bool = false,
   quotes: List<Quote>,
   literals: List<Literal> = [],
+  embeds: embedded.Style? = none,
 }
 
 fn short(mark: Str) -> Quote { Quote { open: mark, close: mark } }
@@ -69,6 +76,17 @@ pub fn Language.syntax(self) -> Syntax {
     }
     :python => with_hashes([long(`"""`), long("'''"), short(`"`), short("'")])
     :rust => Syntax { blocks_nest: true, quotes: [long(`"`)], literals: [:character, :rust_raw] }
+    :shell => Syntax {
+      ..with_hashes([
+        Quote { ..long("'"), open: "$'" },
+        raw("'"),
+        long(`"`).with_hole("$("),
+        long("`"),
+      ]),
+      marker_starts_word: true,
+      literals: [:escape],
+      embeds: :here_document,
+    }
     :sql => Syntax { line_marker: "--", quotes: [raw("'"), raw(`"`)], literals: [:dollar_quoted] }
     :stet => Syntax {
       block_open: "",
@@ -82,13 +100,39 @@ pub fn Language.syntax(self) -> Syntax {
     }
     :toml =>
       with_hashes([long(`"""`), raw("'''"), short(`"`), Quote { ..short("'"), escapes: false }])
+    :yaml => Syntax {
+      ..with_hashes([]),
+      marker_starts_word: true,
+      literals: [:yaml_quoted],
+      embeds: :block_scalar,
+    }
   }
 }
 
-pub fn detect(file_name: Str) -> Language? {
+// Goes by the file's extension, or else by the program that its "#!" line names.
+pub fn detect(file_name: Str, source: Str) -> Language? {
+  by_extension(file_name) else by_interpreter(source)
+}
+
+fn by_extension(file_name: Str) -> Language? {
   extension = (try file_name.cut_last('.').1).lower_ascii()
   Language.all.first_where(language => language.extensions.words().has(extension))
 }
 
-expect detect("src/a.b/main.CPP") == :c
-expect detect("notes.txt") is none and detect("go") is none
+fn by_interpreter(source: Str) -> Language? {
+  for word in (try source.strip_prefix("#!")).cut('\n').0.words() {
+    match (word.cut_last('/').1 else word).trim_end_chars(ascii_set("0123456789.")) {
+      "sh" | "bash" | "dash" | "ksh" => return :shell
+      "python" => return :python
+      "node" => return :javascript
+      else => {}
+    }
+  }
+
+  none
+}
+
+expect detect("src/a.b/main.CPP", "") == :c
+expect detect("build", "#!/usr/bin/env python3.11\n") == :python
+expect detect("build", "#!/bin/sh -e\n") == :shell
+expect detect("notes.txt", "") is none and detect("go", "#!/usr/bin/perl\n") is none

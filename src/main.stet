@@ -35,7 +35,8 @@ table Refusal      | message: Str {
 fn text_of(bytes: [u8]) -> Str { bytes.utf8() else fail Refusal.not_text }
 
 fn review(file: cli.File, source: Str, options: Options) -> List<rewrap.Finding> {
-  language = options.language else languages.detect(file.text()) else fail Refusal.unknown_language
+  language =
+    options.language else languages.detect(file.text(), source) else fail Refusal.unknown_language
   rewrap.review(source, language, Page { width: options.width, tab_width: options.tab_width })
 }
 

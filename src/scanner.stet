@@ -1,4 +1,5 @@
 // Finds the comments in a source file.
+import ./embedded
 import ./languages { Quote, Syntax }
 import ./literals
 
@@ -19,6 +20,7 @@ type Scanner {
   at: Size = 0,
   code_end: Size = 0,  // where the last thing ended that wasn't white space or a comment
   holes: List<Hole> = [],
+  bodies: List<embedded.Body> = [],  // those that start when this line ends
 }
 
 pub fn find_comments(source: Str, syntax: Syntax) -> List<Comment> fails Unclosed {
@@ -49,6 +51,10 @@ fn Scanner.has_at(self, at: Size, mark: Str) -> Bool {
 fn Scanner.comment_here(self) -> Comment? {
   if @has_at(@at, @syntax.block_open) { return @block_comment() }
   if not @has_at(@at, @syntax.line_marker) { return none }
+  if @syntax.marker_starts_word
+      and @source[..@at].last() is not none | ' ' | '\t' | '\n' | ';' | '(' {
+    return none
+  }
 
   line = @source[@at..].cut('\n').0
   end = @at + (line.strip_suffix("\r") else line).size
@@ -94,9 +100,22 @@ fn Scanner.skip_token(edit self) {
   }
 
   @at += 1
+  if syntax.embeds is some(style) and embedded.announced(style, @source, start) is some(body) {
+    @bodies.push(body)
+  }
+
+  if @source[start] == '\n' {
+    for body in replace(edit @bodies, []) { @at = body.end(@source, @at) }
+  }
+
+  @count_bracket(@source[start])
+}
+
+// The bracket that closes a hole leads back into its string.
+fn Scanner.count_bracket(edit self, byte: u8) {
   var hole = @holes.pop() else return
-  if @source[start] is '(' | '{' { hole.depth += 1 }
-  if @source[start] is ')' | '}' {
+  if byte is '(' | '{' { hole.depth += 1 }
+  if byte is ')' | '}' {
     if hole.depth == 0 { return @skip_string(hole.quote, hole.string_start) }
     hole.depth -= 1
   }

@@ -55,3 +55,18 @@ test "JavaScript's templates and regular expressions" {
   expect found(:javascript, "a = // one\n /[/*`]\\/`/; return /`/ // two") == ["// one", "// two"]
   expect found(:javascript, "a++ / b + `/\n// no` / c // yes") == ["// yes"]
 }
+
+test "a shell's quotes and here-documents" {
+  expect found(:shell, `echo $# ${a#b} \' '\' $'\'' "$(f "#" ')')" # yes`) == ["# yes"]
+  expect found(:shell, "cat <<A <<-'B C' # one\n# no '\nA\n# no\n\tB C\n# two")
+    == ["# one", "# two"]
+  expect found(:shell, "a=\"$(cat <<\\A\n# \" no\nA\n)\"\n# yes") == ["# yes"]
+  expect found(:shell, "f $((a << b)) <<<c\n# yes") == ["# yes"]
+}
+
+test "YAML's quotes and block scalars" {
+  expect found(:yaml, "a: it's#no\nb: 'it''s\n  # no'\nc: \"\\\"\n  # no\" # yes") == ["# yes"]
+  expect found(:yaml, "- a: &x |- # one\n    # no\n\n    # no\n  # two\n") == ["# one", "# two"]
+  expect found(:yaml, "a: >2\n     b\n  # no\n# yes") == ["# yes"]
+  expect found(:yaml, "a: b |\n  # yes") == ["# yes"]
+}
