@@ -34,16 +34,16 @@ table Refusal      | message: Str {
 
 fn text_of(bytes: [u8]) -> Str { bytes.utf8() else fail Refusal.not_text }
 
-fn review(file: cli.File, source: Str, options: Options) -> List<rewrap.Finding> {
+fn rewrapped(file: cli.File, source: Str, options: Options) -> rewrap.Rewrapped {
   language =
     options.language else languages.detect(file.text(), source) else fail Refusal.unknown_language
-  rewrap.review(source, language, Page { width: options.width, tab_width: options.tab_width })
+  rewrap.run(source, language, Page { width: options.width, tab_width: options.tab_width })
 }
 
 fn preview_file(file: cli.File, options: Options) {
   bytes = io.read(file.path())
   source = text_of(bytes)
-  report = preview.explain(file.text(), source, review(file, source, options))
+  report = preview.explain(file.text(), source, rewrapped(file, source, options).findings)
   if not report.is_empty() { Console.print(report.trim_suffix("\n")) }
 }
 
@@ -52,9 +52,9 @@ fn rewrap_file(file: cli.File, options: Options) {
   var refilled = 0
   io.update(file.path(), contents => {
     source = text_of(contents else fail Refusal.missing)
-    findings = review(file, source, options)
+    rewrap.Rewrapped { text, findings } = rewrapped(file, source, options)
     refilled = findings.count(finding => finding.outcome is :refilled(_))
-    rewrap.apply(source, findings).into_bytes()
+    copy text.bytes
   })
 
   if refilled > 0 {
@@ -76,6 +76,8 @@ fn main() -> u8 {
         Refusal(refusal) => "{file.text()}: {refusal.message}"
         scanner.Unclosed(unclosed) =>
           "{file.text()}:{unclosed.line_number}: a string or a comment starts here and never ends"
+        rewrap.FailedAudit(_) =>
+          "{file.text()}: left as it was, since a bug in rewrap would have damaged it"
         io.Error(error) => "{error.unquoted()}"
       }
 

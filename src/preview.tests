@@ -1,7 +1,7 @@
 import ./page { Page }
 
 fn explained(source: Str) -> Text {
-  explain("a.c", source, rewrap.review(source, :c, Page { width: 24 }))
+  explain("a.c", source, rewrap.run(source, :c, Page { width: 24 }).findings)
 }
 
 test "each stretch has its lines, its kind, a reason and what's done with it" {

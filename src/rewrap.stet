@@ -1,4 +1,5 @@
 // Decides what to do with each stretch of a file's comments, and makes the new file.
+import ./audit
 import ./blocks { Line }
 import ./classify { Stretch }
 import ./languages { Language }
@@ -18,7 +19,21 @@ pub type Outcome =
 
 pub data Finding { stretch: Stretch, outcome: Outcome }
 
-pub fn review(source: Str, language: Language, page: Page) -> List<Finding> fails scanner.Unclosed {
+// `text` is the new file, and `findings` are about the old one.
+pub data Rewrapped { text: Text, findings: List<Finding> }
+
+// The new file didn't read back as the old one did, which only a bug in this program can cause.
+pub data FailedAudit {}
+
+pub fn run(source: Str, language: Language, page: Page) -> Rewrapped
+    fails scanner.Unclosed | FailedAudit {
+  findings = review(source, language, page)
+  text = apply(source, findings)
+  if not audit.is_faithful(source, text, language) { fail FailedAudit {} }
+  Rewrapped { text, findings }
+}
+
+fn review(source: Str, language: Language, page: Page) -> List<Finding> {
   var findings = List<Finding>()
   for block in blocks.group(source, scanner.find_comments(source, language.syntax())) {
     for stretch in classify.stretches(block) {
@@ -56,7 +71,7 @@ fn paragraph_of(stretch: Stretch) -> Paragraph {
 }
 
 // Returns the file with its refilled paragraphs in place of the old ones.
-pub fn apply(source: Str, findings: [Finding]) -> Text {
+fn apply(source: Str, findings: [Finding]) -> Text {
   var output = "", copied: Size = 0
   for finding in findings {
     :refilled(new_lines) = finding.outcome else continue

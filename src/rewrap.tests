@@ -1,7 +1,7 @@
 import ./page { Width }
 
 fn rewrapped(source: Str, width: Width = 30, language: Language = :c) -> Text {
-  apply(source, review(source, language, Page { width }))
+  run(source, language, Page { width }).text
 }
 
 fn is_untouched(source: Str, width: Width = 30, language: Language = :c) -> Bool {
