@@ -36,6 +36,7 @@ pub fn Line.after(self, size: Size) -> Line {
 pub type Setting =
   | own_lines
   | beside_code
+  | tool_input
   | uneven_stars  // only some lines of a block comment have a star in the margin
 
 // A block comment, or line comments that follow one another with the same margin.

@@ -19,6 +19,7 @@ pub fn stretches(block: Block) -> List<Stretch> {
   match block.setting {
     :own_lines => divide(block.lines)
     :beside_code => [Stretch { lines: block.lines, reason: :beside_code }]
+    :tool_input => [Stretch { lines: block.lines, reason: :directive }]
     :uneven_stars => [Stretch { lines: block.lines, reason: :uneven_stars }]
   }
 }

@@ -3,6 +3,13 @@ import unicode
 
 const roman_digits = ascii_set("ivxIVX")
 
+const directive_starts: List<Text> = """
+  +build go: eslint @ts- prettier-ignore biome-ignore NOLINT nolint noqa pylint: mypy: flake8: ruff:
+  pyright: fmt: isort: shellcheck clang-format swiftlint: lint: SPDX- -*- vim: yamllint
+  yaml-language-server: sourceMappingURL= istanbul c8
+  """.words()
+  .map(word => Text(word))
+
 pub fn is_bullet(word: Str) -> Bool {
   word is "-" | "*" | "+" | "•" | "◦" | "‣" | "·" | "–" | "—" | "-#"
 }
@@ -37,17 +44,23 @@ pub fn is_list_marker(word: Str) -> Bool { is_bullet(word) or ordinal(word) is n
 // Such as "Note:" or "TODO(ann):".
 pub fn is_label(word: Str) -> Bool { word.size > 1 and word.ends_with(":") }
 
+// Whether the text starts as an instruction to a compiler, a linter or an editor does.
+pub fn starts_directive(text: Str) -> Bool {
+  directive_starts.any(start => text.starts_with(start))
+}
+
 pub fn is_alphanumeric(c: Char) -> Bool { c.is_digit() or unicode.is_letter(c) }
 
 // Whether a reader, a documentation tool and this program would all still take the word for part of
 // a sentence, if a new line began with it.
 pub fn may_begin_line(word: Str) -> Bool {
-  if is_list_marker(word) or is_label(word) { return false }
+  if is_list_marker(word) or is_label(word) or starts_directive(word) { return false }
 
   // These begin quotations, headings, table rows, tags and fences.
   if word.get(0) is '>' | '#' | '|' | '@' | '\\' | ':' | '<' | '*' | '~' { return false }
   not word.starts_with("```") and word.char_list().any(c => is_alphanumeric(c))
 }
 
-// In C, a backslash at the end of a comment would turn the next line into part of it.
-pub fn may_end_line(word: Str) -> Bool { not word.ends_with("\\") }
+// In C, a backslash at the end of a comment would turn the next line into part of it. A
+// "<pre>" there would turn it into a sample.
+pub fn may_end_line(word: Str) -> Bool { not word.ends_with("\\") and not word.ends_with("<pre>") }

@@ -12,7 +12,9 @@ test "ordinary words are free to begin a line" {
 }
 
 test "other markup can't begin a new line" {
-  expect not may_begin_line(each(">", ">=", "#", "|", "@param", "Note:", "```", "<li>", "---", "$"))
+  expect not may_begin_line(
+    each(">", ">=", "#", "|", "@param", "Note:", "```", "<li>", "---", "$", "noqa")
+  )
 }
 
 expect not may_end_line(`C:\`) and may_end_line(`\n`)

@@ -93,11 +93,11 @@ fn arrange(words: [Word], room: Room, suffix_width: Size, touches_marker: Bool) 
   lines
 }
 
-// With no space after the comment marker, a symbol would become part of it, as "/usr" would of "*".
+// With no space after the comment marker, a symbol would become part of it, as "/usr" would of "*",
+// and "lint:off" would become a directive.
 fn may_break(before: Str, after: Str, touches_marker: Bool) -> Bool {
-  if touches_marker and not after.first_chars(1).char_list().all(c => markers.is_alphanumeric(c)) {
-    return false
-  }
+  starts_with_symbol = not after.first_chars(1).char_list().all(c => markers.is_alphanumeric(c))
+  if touches_marker and (starts_with_symbol or after.has(':')) { return false }
 
   markers.may_end_line(before) and markers.may_begin_line(after)
 }

@@ -2,6 +2,7 @@
 import ./audit
 import ./blocks { Line }
 import ./classify { Stretch }
+import ./go_tools
 import ./languages { Language }
 import ./page { Page }
 import ./paragraph { Paragraph }
@@ -34,8 +35,10 @@ pub fn run(source: Str, language: Language, page: Page) -> Rewrapped
 }
 
 fn review(source: Str, language: Language, page: Page) -> List<Finding> {
+  var found = blocks.group(source, scanner.find_comments(source, language.syntax()))
+  if language is :go { go_tools.mark_inputs(source, edit found) }
   var findings = List<Finding>()
-  for block in blocks.group(source, scanner.find_comments(source, language.syntax())) {
+  for block in found {
     for stretch in classify.stretches(block) {
       findings.push(Finding { outcome: decide(stretch, page), stretch })
     }

@@ -83,3 +83,16 @@ test "banners are untouched" {
   expect is_untouched("/*\n * aaaa bbbb cccc dddd eeee ffff *\n */")
   expect is_untouched("## aaaa bbbb cccc dddd eeee ffff ##", language: :python)
 }
+
+test "comments that Go compiles or compares are untouched" {
+  text = "These words read just like any other prose"
+  expect is_untouched("// {text}\n/* {text} */\nimport \"C\"\n", language: :go)
+  expect is_untouched("\t// Output:\n\t// {text}\n}\n", language: :go)
+  expect not is_untouched("// {text}\n\n/* int a; */\nimport \"C\"\n", language: :go)
+}
+
+test "a line that's for a tool is untouched, and no new one is made" {
+  expect is_untouched("#!/usr/bin/env python with some words after it\n", language: :python)
+  expect is_untouched("//go:generate and some words that come after it\n", language: :go)
+  expect rewrapped("// aaaa bbbb NOLINT cc", 16) == "// aaaa\n// bbbb NOLINT\n// cc"
+}

@@ -23,13 +23,6 @@ const tag_pairs: List<(Text, Text)> = [
   ("@startuml", "@enduml"),
 ]
 
-const directive_starts: List<Text> = """
-  +build go: eslint @ts- prettier-ignore biome-ignore NOLINT nolint noqa pylint: mypy: flake8: ruff:
-  pyright: fmt: isort: shellcheck clang-format swiftlint: lint: SPDX- -*- vim: yamllint
-  yaml-language-server: sourceMappingURL=
-  """.words()
-  .map(word => Text(word))
-
 // Finds a sample whose start and end are marked. Returns its reason and its number of lines.
 pub fn delimited(lines: [Line]) -> (Reason, Size)? {
   text = lines[0].text
@@ -79,9 +72,11 @@ fn size_through(lines: [Line], is_end: fn(Str) -> Bool) -> Size {
 pub fn is_directive(line: Line) -> Bool {
   text = line.text
   word = wording.first_word(text)
-  directive_starts.any(start => text.starts_with(start))
-    or (line.touches_marker()
-      and (line.prefix.ends_with("#!") or word.has(':') and not word.ends_with(":")))
+  is_compact_directive = line.prefix.ends_with("#!")
+    or word is "export" | "line" | "sys" | "sysnb"
+    or (word.has(':') and not word.ends_with(":"))
+  markers.starts_directive(text)
+    or (line.touches_marker() and is_compact_directive)
     or text.starts_with("type: ")
     or text.starts_with("<reference ")
     or text.ends_with("DO NOT EDIT.")
