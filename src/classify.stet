@@ -93,15 +93,16 @@ fn divide_unfenced(lines: [Line], margin: Size, is_quoted: Bool) -> List<Stretch
 
 // What's indented under one of these is text, and not a sample.
 fn is_section_title(stretch: Stretch) -> Bool {
-  stretch.lines.size == 1
-    and stretch.lines[0].text is "Args:" | "Arguments:" | "Parameters:" | "Returns:" | "Raises:"
-      | "Note:" | "Notes:"
+  [line] = stretch.lines else return false
+  line.text is "Args:" | "Arguments:" | "Parameters:" | "Returns:" | "Raises:" | "Note:" | "Notes:"
+    or line.text is "<ul>" | "<ol>" | "<summary>" | "<remarks>"
 }
 
 // Judges the stretch that starts with the first line, which is indented by `depth`.
 fn next_stretch(lines: [Line], marks: [Reason?], depth: Int) -> Stretch {
   first = lines[0]
   if samples.is_directive(first) { return Stretch { lines: lines[..1], reason: :directive } }
+  if items.is_lone_tag(first.text) { return Stretch { lines: lines[..1], reason: :lone_tag } }
   if samples.is_statement(first.text) and marks[0] is not :strokes { return code(lines, depth) }
   if marks[0] is :short_rows and samples.resembles_code(first.text) { return code(lines, depth) }
   if figure(lines, marks) is some(stretch) { return stretch }
@@ -207,7 +208,9 @@ fn goes_on(lines: [Line], lead: items.Lead, rest: [Line]) -> Bool {
   (last, next) = (lines[lines.size - 1], rest[0])
   if next.is_blank() or is_deliberate_break(last, next) { return false }
   if quote_marks(next.text) is not none or items.interrupts(lead, last, rest) { return false }
-  if samples.is_directive(next) or samples.is_statement(next.text) { return false }
+  if items.is_lone_tag(next.text) or samples.is_directive(next) or samples.is_statement(next.text) {
+    return false
+  }
 
   // In the middle of a sentence, a line may happen to be full of names and symbols.
   is_mid_sentence = wording.is_mid_sentence(last.text)

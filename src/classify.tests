@@ -132,3 +132,10 @@ test "a directive keeps its own line" {
     each("eslint-disable-next-line {long}", "go:generate {long}", "[1]: https://a.example")
   expect judged([long, directive, long]) == [(:sentences, 1), (:directive, 1), (:sentences, 1)]
 }
+
+test "HTML and XML tags divide the text between them" {
+  expect judged(["<summary>", long, "</summary>", "<param name='a'>{long}</param>"])
+    == [(:lone_tag, 1), (:sentences, 1), (:lone_tag, 1), (:tag, 1)]
+  expect judged([long, "<p>{long}", "<ul>", "    <li>{long}", "    <li>{long}", "</ul>"])
+    == [(:sentences, 1), (:sentences, 1), (:lone_tag, 1), (:tag, 1), (:tag, 1), (:lone_tag, 1)]
+}

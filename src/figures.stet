@@ -153,6 +153,7 @@ fn is_fragment(text: Str) -> Bool {
   wording.is_short(text)
     and not wording.comes_to_stop(text)
     and not wording.dangles(text)
+    and not items.is_lone_tag(text)
     and items.lead_of(text).reason is not :item | :tag
 }
 

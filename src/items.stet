@@ -9,6 +9,10 @@ import ./wording
 // `hanging_indent` is for a paragraph that has no second line yet to show where it hangs.
 pub data Lead { reason: Reason = :sentences, size: Size = 0, hanging_indent: Text = "" }
 
+const markup_tags: List<Text> = [
+  "<li>", "<summary>", "<remarks>", "<param", "<typeparam", "<returns>", "<exception", "<value>",
+]
+
 const blanks = ascii_set(" \t")
 const usual_hanging_indent = "    "
 
@@ -56,10 +60,15 @@ fn aligned(reason: Reason, text: Str, size: Size) -> Lead {
 
 // Such as "@param", "\brief", ":returns:" or "<li>". Some tags only mark up a word of a sentence.
 fn is_tag(word: Str) -> Bool {
-  if word.starts_with("<li>") { return true }
+  if markup_tags.any(tag => word.starts_with(tag)) { return true }
   if word.size < 2 or word[0] is not '@' | '\\' | ':' or not word[1].is_letter() { return false }
   if word[0] == ':' { return not word.has('`') }
   word[1..] is not "a" | "b" | "c" | "e" | "em" | "p" | "ref" | "link"
+}
+
+// Whether the line has nothing but an HTML or XML tag, such as "</summary>".
+pub fn is_lone_tag(text: Str) -> Bool {
+  text.starts_with("<") and text.find('>') == text.size - 1 and not wording.is_url(text)
 }
 
 // If extra spaces line the description up, as in "@param size  how many", it hangs there.

@@ -24,6 +24,7 @@ pub table Reason | kind: Kind | keeps_lines: Bool | explanation: Str {
   arrows         | :drawing   | true              | "is joined up by arrows"
   frame          | :drawing   | true              | "has a border on its right"
   rule           | :drawing   | true              | "a dividing line"
+  lone_tag       | :code      | true              | "a tag on a line of its own"
   fenced         | :code      | true              | "is between fences or tags"
   session        | :code      | true              | "is marked as an example"
   indented       | :code      | true              | "is indented as a sample"

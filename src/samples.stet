@@ -16,6 +16,7 @@ const tag_pairs: List<(Text, Text)> = [
   ("<pre", "</pre>"),
   ("<code", "</code>"),
   ("<table", "</table>"),
+  ("<example", "</example>"),
   ("@code", "@endcode"),
   (`\code`, `\endcode`),
   ("@verbatim", "@endverbatim"),
