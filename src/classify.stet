@@ -240,9 +240,18 @@ fn is_deliberate_break(last: Line, next: Line) -> Bool {
     return true
   }
 
-  if wording.is_url(last.text) or wording.is_url(next.text) { return true }
+  if wording.is_link(last.text) or wording.is_link(next.text) { return true }
+  if are_parallel(last.text, next.text) { return true }
   if last.text.starts_with("Copyright ") or next.text.starts_with("Copyright ") { return true }
   wording.is_short(last.text)
     and not wording.dangles(last.text)
     and (wording.ends_sentence(last.text) or wording.is_capitalized(next.text))
+}
+
+// Lines that start with the same few words and then differ are a list with no bullets.
+fn are_parallel(above: Str, below: Str) -> Bool {
+  shared = above.common_prefix(below).count(" ")
+  2 <= shared <= 3
+    and not wording.dangles(above)
+    and not wording.is_connective(wording.first_word(below))
 }

@@ -17,8 +17,17 @@ test "ragged lines make one paragraph, which a blank line ends" {
 }
 
 test "a break that the author chose ends a paragraph" {
-  first = each("A summary.", "A title", "{long}:", "{long}  ", "https://example.com/a")
-  expect judged([first, long]) == [(:sentences, 1), (:sentences, 1)]
+  first = each(
+    "A summary.",
+    "A title",
+    "{long}:",
+    "{long}  ",
+    "https://example.com/a",
+    "See also: https://a.example",
+  )
+  expect judged([first, "Next, {long}"]) == [(:sentences, 1), (:sentences, 1)]
+  expect judged(["it cannot be {long}", "it cannot have {long}"])
+    == [(:sentences, 1), (:sentences, 1)]
 }
 
 test "a paragraph may have a hanging indent, or an indented first line" {
@@ -138,4 +147,15 @@ test "HTML and XML tags divide the text between them" {
     == [(:lone_tag, 1), (:sentences, 1), (:lone_tag, 1), (:tag, 1)]
   expect judged([long, "<p>{long}", "<ul>", "    <li>{long}", "    <li>{long}", "</ul>"])
     == [(:sentences, 1), (:sentences, 1), (:lone_tag, 1), (:tag, 1), (:tag, 1), (:lone_tag, 1)]
+}
+
+test "long rows that have only a key to tell them by" {
+  (first, second) = each(("200", "404"), ("-v", "--quiet"), ("MAX_SIZE", "MIN_SIZE"))
+  expect judged(["Keys:", "{first} {long}", "{second} {long}"])
+    == [(:sentences, 1), (:keyed_rows, 2)]
+}
+
+test "prose that only looks a little like a figure" {
+  expect judged(["If |a| {long}", "or |b| {long}", "^mask too."]) == [(:sentences, 3)]
+  expect judged(["#### {long}", "  - {long}"]) == [(:heading, 1), (:item, 1)]
 }

@@ -14,8 +14,7 @@ const rule_marks = ascii_set("-=~_*#+")
 const tab_gap = 8
 
 const strokes: List<Text> = [
-  "+--", "--+", "|--", "--|", "+==", "`--", "\\--", "----", "====", "____", "~~~~", "****", "####",
-  "^^^",
+  "+--", "--+", "|--", "--|", "+==", "`--", "\\--", "----", "====", "____", "~~~~", "****", "^^^",
 ]
 
 // Returns, for each line, why it's part of a figure, or none if it isn't.
@@ -24,6 +23,7 @@ pub fn mark(lines: [Line]) -> List<Reason?> {
   var marks = List.filled_by(lines.size, at => own_mark(lines, stops, at))
   extend_down(lines, stops, edit marks)
   extend_up(lines, stops, edit marks)
+  mark_keyed_rows(lines, edit marks)
   mark_short_rows(lines, edit marks)
   marks
 }
@@ -32,7 +32,7 @@ pub fn mark(lines: [Line]) -> List<Reason?> {
 pub fn reason_for(marks: [Reason?]) -> Reason {
   if marks.has(:arrows) { return :arrows }
   if marks.count(mark => mark is :bars) >= 2 { return :bars }
-  in_order: [Reason; 6] = [:strokes, :frame, :columns, :bars, :short_rows, :rule]
+  in_order: [Reason; 7] = [:strokes, :frame, :columns, :bars, :keyed_rows, :short_rows, :rule]
   in_order.first_where(reason => marks.has(reason)) else panic("a figure has a marked line")
 }
 
@@ -85,8 +85,15 @@ fn has_strokes(text: Str) -> Bool {
   chars = text.char_list()
   strokes.any(stroke => text.contains(stroke))
     or chars.any(c => c is '\u{2500}'..='\u{25a0}')
-    or text.starts_with("^")
+    or text.trim_start_chars("#").contains("####")
+    or is_pointer(text)
     or (chars.any(c => c is '/' | '\\' | '|') and not chars.any(c => markers.is_alphanumeric(c)))
+}
+
+// Such as "^~~ here", which points at the line above.
+fn is_pointer(text: Str) -> Bool {
+  text.starts_with("^")
+    and not wording.first_word(text).char_list().any(c => markers.is_alphanumeric(c))
 }
 
 // Whether the line's right edge is drawn, as that of a box or a banner is.
@@ -98,10 +105,12 @@ fn is_framed(line: Line) -> Bool {
   edge.bytes.all(byte => byte == marker) and (marker is '#' | '*' or edge.size > 1)
 }
 
+// Some prose puts bars around a |name|, with spaces on their outer sides only.
 fn shares_bars(text: Str, other: Str) -> Bool {
+  is_around_name = (text.starts_with("|") or text.contains(" |")) and not text.contains(" | ")
   (text.contains(" | ")
       and (other.contains(" | ") or other.contains("-+-") or other.contains("-|-")))
-    or (other.has('|') and text.find('|') == other.find('|'))
+    or (not is_around_name and text.find('|') == other.find('|'))
 }
 
 // The spaces after a bullet or a tag only set a hanging indent.
@@ -189,10 +198,44 @@ fn extend_up(lines: [Line], stops: [List<Stop>], edit marks: List<Reason?>) {
 
     ends_prose = at >= 2 and marks[at - 2] is none and wording.is_mid_sentence(lines[at - 2].text)
     is_row = not line.text.ends_with(":") and lines_up(stops[at - 1], stops[at])
-    if lines[at].text.starts_with("^") or is_row or (is_fragment(line.text) and not ends_prose) {
+    if is_pointer(lines[at].text) or is_row or (is_fragment(line.text) and not ends_prose) {
       marks[at - 1] = below
     }
   }
+}
+
+type KeyShape = number | option | constant
+
+fn key_shape(text: Str) -> KeyShape? {
+  key = wording.first_word(text)
+  if key.is_empty() or wording.dangles(text) or items.lead_of(text).size > 0 { return none }
+  if key[0].is_digit() { return :number }
+  if key.starts_with("-") { return :option }
+  if key.has('_') and key == key.upper_ascii() { :constant } else { none }
+}
+
+// Marks the tables that have only a key to tell their rows by, as in "404 not found".
+fn mark_keyed_rows(lines: [Line], edit marks: List<Reason?>) {
+  var start = 0
+  while start < lines.size {
+    var end = start + 1
+    if marks[start] is none and key_shape(lines[start].text) is some(shape) {
+      while end < lines.size and marks[end] is none and key_shape(lines[end].text) == shape {
+        end += 1
+      }
+    }
+
+    if end - start >= 3 or (end - start == 2 and is_introduced(lines, start)) {
+      for at in start..end { marks[at] = :keyed_rows }
+    }
+
+    start = end
+  }
+}
+
+// Whether the text above this line has come to a stop.
+fn is_introduced(lines: [Line], at: Size) -> Bool {
+  at == 0 or not wording.is_mid_sentence(lines[at - 1].text)
 }
 
 // Marks the small tables that nothing lines up in, such as "1 apple" over "12 pears". Unlike the
@@ -211,9 +254,8 @@ fn mark_short_rows(lines: [Line], edit marks: List<Reason?>) {
     }
 
     rows = lines[start..end]
-    is_introduced = start == 0 or not wording.is_mid_sentence(lines[start - 1].text)
     has_numbers = rows.any(row => row.text.bytes.any(byte => byte.is_digit()))
-    if rows.size >= 3 or (rows.size == 2 and (is_introduced or has_numbers)) {
+    if rows.size >= 3 or (rows.size == 2 and (is_introduced(lines, start) or has_numbers)) {
       for at in start..end { marks[at] = :short_rows }
     }
 

@@ -19,6 +19,7 @@ pub table Reason | kind: Kind | keeps_lines: Bool | explanation: Str {
   heading        | :prose     | true              | "a heading, which has to stay on one line"
   columns        | :table     | true              | "its text is lined up in columns"
   bars           | :table     | true              | "bars divide it into cells"
+  keyed_rows     | :table     | true              | "each row starts with the same sort of key"
   short_rows     | :table     | true              | "short rows that aren't sentences"
   strokes        | :drawing   | true              | "has lines drawn with symbols"
   arrows         | :drawing   | true              | "is joined up by arrows"

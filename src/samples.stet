@@ -6,7 +6,13 @@ import ./reasons { Reason }
 import ./wording
 
 // How many of a line's words are of each sort. Names are those such as a.txt, max_size or 12.
-data Census { plain: Int = 0, names: Int = 0, symbols: Int = 0, connectives: Int = 0 }
+data Census {
+  plain: Int = 0,
+  names: Int = 0,
+  symbols: Int = 0,
+  connectives: Int = 0,
+  articles: Int = 0,
+}
 
 const openers = ascii_set(`("'[*_`)
 const closers = ascii_set(`)"']*_.,;:!?`)
@@ -99,11 +105,13 @@ pub fn is_statement(text: Str) -> Bool {
   if wording.ends_sentence(text) { return false }
 
   census = census_of(text)
-  is_wordy = census.plain >= 5 and census.plain > 2 * (census.names + census.symbols)
+  is_wordy = census.connectives > 0
+    and census.plain >= 5
+    and census.plain > 2 * (census.names + census.symbols)
   if text.ends_with(";") { return not is_wordy }
   if text.ends_with(":")
       and first is "if" | "elif" | "for" | "while" | "def" | "class" | "with" | "except" {
-    return census.symbols + census.names > 0 and not is_wordy
+    return census.symbols + census.names > 0 and census.articles == 0
   }
 
   if words.size >= 3 and words[1] is "=" | ":=" | "+=" | "-=" { return true }
@@ -121,8 +129,18 @@ pub fn resembles_code(text: Str) -> Bool {
   if wording.is_url(text) { return false }
   census = census_of(text)
   others = census.names + census.symbols
-  if wording.ends_sentence(text) or (wording.is_capitalized(text) and census.plain > others) {
-    return census.symbols > census.plain
+  if wording.ends_sentence(text) { return census.symbols > census.plain }
+  if census.connectives == 0 and text.bytes.count(byte => byte is '(' | '[') >= 3 { return true }
+  if wording.is_capitalized(text)
+      and (census.plain > others or markers.is_label(text) and not text.has(' ')) {
+    return false
+  }
+
+  // Python's operators are English words, but it has no articles.
+  if wording.first_word(text) is "return" | "raise" | "assert" | "yield"
+      and others >= 2
+      and census.articles == 0 {
+    return true
   }
 
   (census.symbols > 0 and census.plain <= 2 * census.symbols)
@@ -159,6 +177,7 @@ fn census_of(text: Str) -> Census {
     } else if is_plain(core) and not word.ends_with("()") {
       census.plain += 1
       if wording.is_connective(core.lower_ascii()) { census.connectives += 1 }
+      if core is "the" | "The" | "an" | "we" | "its" { census.articles += 1 }
     } else if is_symbol(core) {
       census.symbols += 1
     } else {

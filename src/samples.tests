@@ -7,6 +7,8 @@ test "statements" {
       "total = the first value and then all of the others",
       "const name = await load(path)",
       "for item in order.items:",
+      "if user is not None and user.is_admin and not locked and name in names:",
+      "public static final long serial version;",
       "from os import path",
       "$ make all",
       "#include <stdio.h>",
@@ -23,6 +25,8 @@ test "lines that are more like code than prose" {
       `"all of these words are inside of a string",`,
       "docker run --rm image build test deploy",
       "12,ann,4.5,true",
+      "(ADD (SHIFT [c] x) (MASK [d] y))",
+      "return first_name if name is not None and name in names else self.name",
       `<a href="x">link</a>`,
     )
   )

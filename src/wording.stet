@@ -48,3 +48,9 @@ pub fn is_mid_sentence(text: Str) -> Bool {
 }
 
 pub fn is_url(text: Str) -> Bool { text.contains("://") and not text.has(' ') }
+
+// Whether the line is a URL, with at most a short label before it.
+pub fn is_link(text: Str) -> Bool {
+  (label, address) = text.cut_last_text(": ")
+  is_url(address else label) and (address is none or label.words().count() <= 3)
+}
