@@ -178,7 +178,7 @@ fn inner_bounds(first: Row, last: Row, comment: Comment) -> (Size, Size) {
   is_one_row = first.start == last.start
   opening = if is_one_row { first.text[..closer_start] } else { first.text }
   var opener_end = opening.skip(comment.start - first.start + comment.opener_size, stars)
-  if opening.get(opener_end) is '!' { opener_end += 1 }
+  if opening.get(opener_end) is '!' | '-' { opener_end += 1 }
   from = if is_one_row { opener_end } else { 0 }
   (opener_end, from + last.text[from..closer_start].trim_end_chars(stars).size)
 }

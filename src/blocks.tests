@@ -18,6 +18,7 @@ test "line comments make one block while their margins match" {
 test "stars in the margin aren't text, and bullets are" {
   expect shown("/**\n * a\n ** b\n **/") == ["/**[]\n * [a]\n ** [b]\n []**/"]
   expect shown("/* a\n   * b */") == ["/* [a]\n   [* b] */"]
+  expect shown("/*- a */") == ["/*- [a] */"]
   expect shown("/**/\n/***/") == ["/*[]*/", "/**[]*/"]
   expect blocks_of("/*\n * a\n   b\n */")[0].setting == :uneven_stars
 }

@@ -79,9 +79,8 @@ fn divide_unfenced(lines: [Line], margin: Size, is_quoted: Bool) -> List<Stretch
     }
 
     stretch = next_stretch(rest, marks[at..], depth)
-    if stretch.reason is :item { item_margins.push(first.indent + stretch.lead.width(first)) }
-    if is_section_title(stretch) and rest.size > 1 and rest[1].indent > first.indent {
-      item_margins.push(rest[1].indent)
+    if inner_margin(stretch, rest) is some(inner) and inner > first.indent {
+      item_margins.push(inner)
     }
 
     at += stretch.lines.size
@@ -89,6 +88,13 @@ fn divide_unfenced(lines: [Line], margin: Size, is_quoted: Bool) -> List<Stretch
   }
 
   found
+}
+
+// Returns where later text would start if it belonged to this stretch, which `lines` begins with.
+fn inner_margin(stretch: Stretch, lines: [Line]) -> Size? {
+  if stretch.reason is :item { return lines[0].indent + stretch.lead.width(lines[0]) }
+  hangs = stretch.reason is :tag | :definition and stretch.lines.size > 1
+  if hangs or is_section_title(stretch) { lines.get(1)?.indent } else { none }
 }
 
 // What's indented under one of these is text, and not a sample.

@@ -124,6 +124,7 @@ test "an indented sample is code, whatever it says" {
 test "text that's indented under an item or a section isn't a sample" {
   expect judged(["10. Item", "", "    {long}", "", "        {long}"])
     == [(:item, 1), (:sentences, 1), (:indented, 1)]
+  expect judged(["@param a {long}", "      More.", "      {long}"]) == [(:tag, 2), (:sentences, 1)]
   expect judged(["Args:", "    size: {long}"]) == [(:sentences, 1), (:definition, 1)]
 }
 
