@@ -42,6 +42,8 @@ pub type Setting =
 // A block comment, or line comments that follow one another with the same margin.
 pub data Block { lines: List<Line>, setting: Setting }
 
+pub fn Block.end(self) -> Size { @lines[@lines.size - 1].end() }
+
 // A whole line of the file, without its line ending.
 data Row { start: Size, text: Str }
 

@@ -58,8 +58,8 @@ pub fn starts_value(source: [u8], at: Size) -> Bool {
   if before.last() is none | '\n' | ':' | '-' | '?' | '[' | '{' | ',' { return true }
 
   // It may follow an anchor or a tag.
-  before.size < at
-    and before[(before.find_last_where(byte => byte.is_space()) else -1) + 1] is '&' | '!'
+  word = before[(before.find_last_where(byte => byte.is_space()) else -1) + 1..]
+  before.size < at and word.first() is '&' | '!'
 }
 
 // Returns where the body ends, if its first line is at `start`.

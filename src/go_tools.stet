@@ -5,12 +5,11 @@ pub fn mark_inputs(source: Str, edit found: List<Block>) {
   // Where the next block starts, if it's one of these. A preamble may be several blocks.
   var next_input: Size? = none
   for at in reverse 0..found.size {
-    lines = found[at].lines
-    end = lines[lines.size - 1].end()
+    end = found[at].end()
     after = source[end..].trim_start()
     is_preamble = after.starts_with(`import "C"`) or after.starts_with(`"C"`)
     leads_into_input = next_input is some(start) and source[end..start] is "\n" | "\r\n"
-    next_input = if is_preamble or leads_into_input { lines[0].start } else { none }
+    next_input = if is_preamble or leads_into_input { found[at].lines[0].start } else { none }
     if next_input is not none or (after.starts_with("}") and is_example_output(found[at])) {
       found[at].setting = :tool_input
     }

@@ -53,7 +53,7 @@ fn rewrap_file(file: cli.File, options: Options) {
   io.update(file.path(), contents => {
     source = text_of(contents else fail Refusal.missing)
     rewrap.Rewrapped { text, findings } = rewrapped(file, source, options)
-    refilled = findings.count(finding => finding.outcome is :refilled(_))
+    refilled = findings.count(finding => finding.is_refilled())
     copy text.bytes
   })
 

@@ -34,6 +34,7 @@ table verdict(outcome: Outcome) -> Str {
   :fits        => "fits"
   :no_room     => "too long, but indented too far to refill"
   :unbreakable => "too long, but no break would help"
+  :unsettling  => "too long, but new breaks would change how the lines near it are judged"
   :refilled(_) => "refilled"
 }
 

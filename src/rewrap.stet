@@ -1,9 +1,9 @@
 // Decides what to do with each stretch of a file's comments, and makes the new file.
 import ./audit
-import ./blocks { Line }
+import ./blocks { Block }
 import ./classify { Stretch }
 import ./go_tools
-import ./languages { Language }
+import ./languages { Language, Syntax }
 import ./page { Page }
 import ./paragraph { Paragraph }
 import ./scanner
@@ -16,9 +16,12 @@ pub type Outcome =
   | fits
   | no_room      // its margins leave almost nothing of the width
   | unbreakable  // no breaks would bring it any closer to the width
+  | unsettling   // new breaks would change how the lines around it are judged
   | refilled(List<Text>)
 
 pub data Finding { stretch: Stretch, outcome: Outcome }
+
+pub fn Finding.is_refilled(self) -> Bool { @outcome is :refilled(_) }
 
 // `text` is the new file, and `findings` are about the old one.
 pub data Rewrapped { text: Text, findings: List<Finding> }
@@ -35,16 +38,36 @@ pub fn run(source: Str, language: Language, page: Page) -> Rewrapped
 }
 
 fn review(source: Str, language: Language, page: Page) -> List<Finding> {
-  var found = blocks.group(source, scanner.find_comments(source, language.syntax()))
+  syntax = language.syntax()
+  var found = blocks.group(source, scanner.find_comments(source, syntax))
   if language is :go { go_tools.mark_inputs(source, edit found) }
   var findings = List<Finding>()
-  for block in found {
-    for stretch in classify.stretches(block) {
-      findings.push(Finding { outcome: decide(stretch, page), stretch })
-    }
+  for block in found { findings.append(review_block(source, block, syntax, page)) }
+  findings
+}
+
+// A line is judged partly by its neighbors. In the rare comment where new breaks would expose a
+// sample or a table to the next run, nothing is refilled.
+fn review_block(source: Str, block: Block, syntax: Syntax, page: Page) -> List<Finding> {
+  findings = judge(block, page)
+  if not findings.any(finding => finding.is_refilled()) { return findings }
+
+  text = apply(source[..block.end()], findings, start: block.lines[0].start)
+  new_blocks =
+    blocks.group(text, scanner.find_comments(text, syntax) catch _ { fail FailedAudit {} })
+  if new_blocks.all(each => not judge(each, page).any(finding => finding.is_refilled())) {
+    return findings
   }
 
-  findings
+  findings.map(finding => if finding.is_refilled() {
+    Finding { ..finding, outcome: :unsettling }
+  } else {
+    finding
+  })
+}
+
+fn judge(block: Block, page: Page) -> List<Finding> {
+  classify.stretches(block).map(stretch => Finding { stretch, outcome: decide(stretch, page) })
 }
 
 fn decide(stretch: Stretch, page: Page) -> Outcome {
@@ -73,9 +96,9 @@ fn paragraph_of(stretch: Stretch) -> Paragraph {
   }
 }
 
-// Returns the file with its refilled paragraphs in place of the old ones.
-fn apply(source: Str, findings: [Finding]) -> Text {
-  var output = "", copied: Size = 0
+// Returns the file from `start` on, with its refilled paragraphs in place of the old ones.
+fn apply(source: Str, findings: [Finding], start: Size = 0) -> Text {
+  var output = "", copied = start
   for finding in findings {
     :refilled(new_lines) = finding.outcome else continue
     old_lines = finding.stretch.lines

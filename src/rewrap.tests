@@ -96,3 +96,135 @@ test "a line that's for a tool is untouched, and no new one is made" {
   expect is_untouched("//go:generate and some words that come after it\n", language: :go)
   expect rewrapped("// aaaa bbbb NOLINT cc", 16) == "// aaaa\n// bbbb NOLINT\n// cc"
 }
+
+test "a refill never exposes a sample to the next run" {
+  // If the second line were longer, its sentence would seem to go on into the code.
+  source = """
+    // The function then goes on and compares the whole of each of the two long
+    // strings with one another by calling
+    // traits::compare(substring.data(), str.data(), rlen, a[0], b[0])
+    """
+  expect run(source, :c, Page { width: 62 }).findings.map(finding => finding.outcome)
+    == [:unsettling, :keeps_shape]
+}
+
+// Pieces that each part of the classifier reacts to, among enough plain words to need refilling.
+table Piece | text: Str {
+  words     | "some plain words of the usual sort"
+  more      | "Here is another run with a few more"
+  short     | "it"
+  stop      | "end."
+  colon     | "thus:"
+  wide      | "言葉 été"
+  url       | "https://example.com/a/rather/long/address"
+  dash      | "-"
+  star      | "*"
+  number    | "1."
+  year      | "1999."
+  letter    | "(b)"
+  quote     | ">"
+  tag       | "@param"
+  path      | "/usr"
+  call      | "f(x);"
+  slash     | `a\`
+  bar       | "|"
+  rule      | "-----"
+  fence     | "```"
+  gap       | " "
+  tab       | "\t"
+  new_line  | "\n"
+  hanging   | "\n  "
+  indented  | "\n    "
+  blank     | "\n\n"
+}
+
+table Style | opener: Str | margin: Str | closer: Str {
+  slashes   | "// "       | "// "       | ""
+  tight     | "//"        | "//"        | ""
+  starred   | "/*\n * "   | " * "       | "\n */"
+  compact   | "/** "      | " * "       | " */"
+  bare      | "/* "       | "   "       | "  */"
+}
+
+type Columns = Int where 10 <= it <= 90
+
+// Each piece may have plain words before it.
+fn comment_of(pieces: [(Bool, Piece)], style: Style) -> Text {
+  text = pieces
+    .map(((is_padded, piece)) => if is_padded {
+      "{Piece.words.text} {piece.text}"
+    } else {
+      Text(piece.text)
+    })
+    .join(" ")
+  body = text.replace(" \n", "\n").replace("\n ", "\n").replace("\n", "\n{style.margin}")
+  "int a;\n{style.opener}{body}{style.closer}\nint b;\n"
+}
+
+// A line's words, after whatever comment and quotation marks it starts with.
+fn words_of(line: Str) -> List<Str> {
+  line.trim_start_chars(ascii_set("/* >\t")).trim_suffix("*/").words().list()
+}
+
+fn count_marker_lines(source: Str) -> Int {
+  source.lines().count(line => words_of(line).first() is "-" | "1." | "1999." | "(b)")
+}
+
+test "the rules hold for any comment" (pieces: List<(Bool, Piece)>, style: Style, width: Columns) {
+  source = comment_of(pieces, style)
+  Rewrapped { text, findings } = run(source, :c, Page { width })
+
+  // Comment and quotation marks may be added, so this leaves those characters out of both.
+  margins = ascii_set("/*> \t\n")
+  expect text.split_in(margins).filter(word => word.size > 0)
+    == source.split_in(margins).filter(word => word.size > 0)
+  expect text.starts_with("int a;\n") and text.ends_with("\nint b;\n")
+  expect count_marker_lines(text) <= count_marker_lines(source)
+  expect rewrapped(text, width) == text
+
+  var rest = text[..]
+  for finding in findings {
+    old_lines = finding.stretch.lines.map(line => line.whole())
+    is_too_long = old_lines.any(line => Page { width }.excess(line) > 0)
+    if not is_too_long or finding.stretch.reason.kind is :table | :drawing | :code {
+      rest = try rest.cut_text("\n" + old_lines.join("\n")).1
+    }
+  }
+}
+
+table Scrap       | text: Str {
+  quote           | `"`
+  apostrophe      | "'"
+  backtick        | "`"
+  backslash       | `\`
+  open            | "/*"
+  close           | "*/"
+  slashes         | "//"
+  slash           | "/"
+  star            | "*"
+  hash            | "#"
+  dashes          | "--"
+  dollar          | "$"
+  brace           | "\{"
+  end_brace       | "}"
+  bracket         | "("
+  end_bracket     | ")"
+  raw             | "R"
+  small_raw       | "r"
+  at              | "@"
+  shift           | "<<"
+  bar             | ": |"
+  space           | " "
+  line_feed       | "\n"
+  carriage_return | "\r"
+  form_feed       | "\u{c}"
+  accent          | "é"
+  order_mark      | "\u{feff}"
+  words           | " some words that go on past the margin "
+}
+
+test "no file is damaged, in any language" (scraps: List<Scrap>, language: Language) {
+  source = scraps.map(scrap => scrap.text).join("")
+  text = rewrapped(source, 24, language) catch scanner.Unclosed(_) { return }
+  expect rewrapped(text, 24, language) == text
+}
