@@ -17,11 +17,19 @@ pub data Stretch { lines: List<Line>, reason: Reason, lead: items.Lead = items.L
 
 pub fn stretches(block: Block) -> List<Stretch> {
   match block.setting {
+    :own_lines if block.lines.any(line => has_stray_break(line)) => [
+      Stretch { lines: block.lines, reason: :stray_break },
+    ]
     :own_lines => divide(block.lines)
     :beside_code => [Stretch { lines: block.lines, reason: :beside_code }]
     :tool_input => [Stretch { lines: block.lines, reason: :directive }]
     :uneven_stars => [Stretch { lines: block.lines, reason: :uneven_stars }]
   }
+}
+
+// Some languages end a comment at one of these, so what follows it may be live code.
+fn has_stray_break(line: Line) -> Bool {
+  line.whole().char_list().any(c => c is '\r' | '\u{c}' | '\u{85}' | '\u{2028}' | '\u{2029}')
 }
 
 // Fences come first, since anything at all may be between them.

@@ -31,6 +31,7 @@ pub table Reason | kind: Kind | keeps_lines: Bool | explanation: Str {
   indented       | :code      | true              | "is indented as a sample"
   syntax         | :code      | true              | "has the words and symbols of code"
   directive      | :code      | true              | "is for another tool to read"
+  stray_break    | :code      | true              | "has a character that may end a line"
   beside_code    | :code      | true              | "shares a line with code"
   uneven_stars   | :drawing   | true              | "only some lines have a star in the margin"
 }

@@ -228,3 +228,11 @@ test "no file is damaged, in any language" (scraps: List<Scrap>, language: Langu
   text = rewrapped(source, 24, language) catch scanner.Unclosed(_) { return }
   expect rewrapped(text, 24, language) == text
 }
+
+test "code after a lone carriage return doesn't become comment" {
+  expect is_untouched("# Some words that go on past the margin.\rimport os\r", language: :python)
+  expect is_untouched(
+    "// Some words that go on past the margin.\u{2028}start",
+    language: :javascript,
+  )
+}
