@@ -64,10 +64,13 @@ pub fn group(source: Str, comments: [Comment]) -> List<Block> {
     rows = rows_of(source, comment)
     (first, last) = (rows[0], rows[rows.size - 1])
     shares_first_row = first.start <= last_row_end
+    continues_code =
+      ends_with_continuation(source[max(last_row_end, 0)..max(first.start, last_row_end)])
     last_row_end = last.start + last.text.size
     if shares_first_row
-        or not source[first.start..comment.start].is_blank()
-        or not source[comment.end..last_row_end].is_blank() {
+        or continues_code
+        or not is_spacing(source[first.start..comment.start])
+        or not is_spacing(source[comment.end..last_row_end]) {
       lines = rows[if shares_first_row { 1 } else { 0 }..].map(row => split(row, 0, row.text.size))
       blocks.push(Block { lines, setting: :beside_code })
       takes_more = not comment.is_block()
@@ -90,6 +93,12 @@ pub fn group(source: Str, comments: [Comment]) -> List<Block> {
 
   blocks
 }
+
+// Unlike `is_blank`, this takes a no-break space or a byte-order mark for text.
+fn is_spacing(text: Str) -> Bool { text.trim().is_empty() }
+
+// A backslash at the end of a line of code makes the next line a part of it.
+fn ends_with_continuation(code: Str) -> Bool { code.ends_with("\\\n") or code.ends_with("\\\r\n") }
 
 fn rows_of(source: Str, comment: Comment) -> List<Row> {
   var start = (source[..comment.start].find_last('\n') else -1) + 1
@@ -146,7 +155,7 @@ fn block_comment(rows: [Row], comment: Comment) -> Block {
   // A star is part of the margin if it's under the opener or above the closer. Others are bullets.
   last_star_column = wide_tabs.column_after(indentation) + 1
   before_closer = last.text[..closer_start]
-  closer_column = if before_closer.is_blank() { wide_tabs.column_after(before_closer) } else { 0 }
+  closer_column = if is_spacing(before_closer) { wide_tabs.column_after(before_closer) } else { 0 }
 
   var lines = List<Line>(), starred = 0, bare = 0
   for at, row in rows {
@@ -159,7 +168,7 @@ fn block_comment(rows: [Row], comment: Comment) -> Block {
     } else if text.get(start) == '*' and (column <= last_star_column or column == closer_column) {
       left = text.skip(start, stars)
       starred += 1
-    } else if not text.is_blank() {
+    } else if not is_spacing(text) {
       bare += 1
     }
 

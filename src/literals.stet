@@ -116,7 +116,7 @@ fn rust_raw_end(source: [u8], at: Size) -> Size? {
 
 // This also covers a regular expression between "#/" and "/#".
 fn swift_raw_end(source: [u8], at: Size) -> Size? {
-  if source[at] != '#' { return none }
+  if source[at] != '#' or source[..at].ends_with("#") { return none }
   hashes_end = source.skip(at, "#")
   if source.get(hashes_end) is not '"' | '/' { return none }
   rest = source[hashes_end..]

@@ -236,3 +236,12 @@ test "code after a lone carriage return doesn't become comment" {
     language: :javascript,
   )
 }
+
+test "a comment on a continued line of code is untouched" {
+  expect is_untouched(
+    "cat <<END \\\n# Some words that go on past the margin.\nEND\n",
+    language: :shell,
+  )
+}
+
+expect is_untouched("\u{feff}\u{feff}/* Some words that go on past the margin. */")

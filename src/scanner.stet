@@ -51,14 +51,16 @@ fn Scanner.has_at(self, at: Size, mark: Str) -> Bool {
 fn Scanner.comment_here(self) -> Comment? {
   if @has_at(@at, @syntax.block_open) { return @block_comment() }
   if not @has_at(@at, @syntax.line_marker) { return none }
-  if @syntax.marker_starts_word
-      and @source[..@at].last() is not none | ' ' | '\t' | '\n' | ';' | '(' {
-    return none
-  }
+  if @syntax.marker_starts_word and not @is_word_start() { return none }
 
   line = @source[@at..].cut('\n').0
   end = @at + (line.strip_suffix("\r") else line).size
   Comment { start: @at, end, opener_size: @syntax.line_marker.size }
+}
+
+fn Scanner.is_word_start(self) -> Bool {
+  before = @source[..@at]
+  before is "" | "\u{feff}" or before.last() is ' ' | '\t' | '\n' | ';' | '('
 }
 
 fn Scanner.block_comment(self) -> Comment {

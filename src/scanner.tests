@@ -69,5 +69,6 @@ test "YAML's quotes and block scalars" {
   expect found(:yaml, "- a: &x |- # one\n    # no\n\n    # no\n  # two\n") == ["# one", "# two"]
   expect found(:yaml, "a: >2\n     b\n  # no\n# yes") == ["# yes"]
   expect found(:yaml, "\u{c} '").is_empty()
+  expect found(:yaml, "\u{feff}# yes") == ["# yes"]
   expect found(:yaml, "a: b |\n  # yes") == ["# yes"]
 }
