@@ -63,6 +63,10 @@ fn rewrap_file(file: cli.File, options: Options) {
 }
 
 fn process(file: cli.File, options: Options) {
+  // A preview changes no file.
+  claim if options.preview { io.update never called }
+  claim never uses files except [files.read, io.update]
+
   if options.preview { preview_file(file, options) } else { rewrap_file(file, options) }
 }
 

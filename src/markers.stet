@@ -51,9 +51,21 @@ pub fn starts_directive(text: Str) -> Bool {
 
 pub fn is_alphanumeric(c: Char) -> Bool { c.is_digit() or unicode.is_letter(c) }
 
+// What any reader takes for a list marker: a common bullet, or a number or a letter followed by "."
+// or ")". This is apart from the code above, which knows more of them, so as to check it.
+pub spec fn looks_like_marker(word: Str) -> Bool {
+  word is "-" | "*" | "+" | "•"
+    or (word.size >= 2
+      and word[word.size - 1] is '.' | ')'
+      and ((every at in 0..word.size - 1 { word[at] is '0'..='9' })
+        or (word.size == 2 and word[0] is 'a'..='z' | 'A'..='Z')))
+}
+
 // Whether a reader, a documentation tool and this program would all still take the word for part of
 // a sentence, if a new line began with it.
 pub fn may_begin_line(word: Str) -> Bool {
+  claim if looks_like_marker(word) { not result }
+
   if is_list_marker(word) or is_label(word) or starts_directive(word) { return false }
 
   // These begin quotations, headings, table rows, tags and fences.

@@ -69,9 +69,27 @@ fn split_words(texts: [Str]) -> List<Word> {
 
 // Divides the words into lines. The last line also has to hold `suffix_width` columns.
 fn arrange(words: [Word], room: Room, suffix_width: Size, touches_marker: Bool) -> List<[Word]> {
+  // The lines have the same words, in the same order.
+  claim result.flat_map(line => line) == words
+
+  // No line is empty, and no break puts a list marker at the start of one.
+  claim every at, line in result {
+    line.size > 0 and (at == 0 or not markers.looks_like_marker(line[0].text))
+  }
+
   // Words that can't be parted make one span. `firsts` has the first word of each.
   var spans = List<Span>(), firsts = List<Size>(), column: Size = 0
   for at, word in words {
+    invariant firsts.size == spans.size and (firsts.size == 0) == (at == 0)
+    invariant every span, first in firsts {
+      first < at
+        and if span == 0 { first == 0 } else { not markers.looks_like_marker(words[first].text) }
+    }
+
+    invariant every a in 0..firsts.size {
+      every b in a + 1..firsts.size { firsts[a] < firsts[b] }
+    }
+
     start = column + word.gap
     column = start + unicode.display_width(word.text)
     if at == words.size - 1 { column += suffix_width }
@@ -84,8 +102,16 @@ fn arrange(words: [Word], room: Room, suffix_width: Size, touches_marker: Bool) 
   }
 
   var lines = List<[Word]>(), done: Size = 0
-  for end in breaks.choose(spans, room) {
-    next = if end < firsts.size { firsts[end] } else { words.size }
+  ends = breaks.choose(spans, room)
+  for count, end in ends {
+    invariant lines.size == count
+      and done == (firsts.get(breaks.start_of(ends, count)) else words.size)
+    invariant lines.flat_map(line => line) == words[..done]
+    invariant every at, line in lines {
+      line.size > 0 and (at == 0 or not markers.looks_like_marker(line[0].text))
+    }
+
+    next = firsts.get(end) else words.size
     lines.push(words[done..next])
     done = next
   }

@@ -19,7 +19,9 @@ pub type Outcome =
   | unsettling   // new breaks would change how the lines around it are judged
   | refilled(List<Text>)
 
-pub data Finding { stretch: Stretch, outcome: Outcome }
+pub type Finding { pub readonly stretch: Stretch, pub readonly outcome: Outcome }
+  // A table, a drawing or code is never chosen for refilling.
+  claim if @stretch.reason.kind is :table | :drawing | :code { @outcome is :keeps_shape }
 
 pub fn Finding.is_refilled(self) -> Bool { @outcome is :refilled(_) }
 
@@ -31,6 +33,8 @@ pub data FailedAudit {}
 
 pub fn run(source: Str, language: Language, page: Page) -> Rewrapped
     fails scanner.Unclosed | FailedAudit {
+  claim if succeeds { audit.is_faithful(source, result.text, language) }
+
   findings = review(source, language, page)
   text = apply(source, findings)
   if not audit.is_faithful(source, text, language) { fail FailedAudit {} }
@@ -71,6 +75,11 @@ fn judge(block: Block, page: Page) -> List<Finding> {
 }
 
 fn decide(stretch: Stretch, page: Page) -> Outcome {
+  // Only a paragraph that exceeds the width is refilled.
+  claim if result is :refilled(_) {
+    any line in stretch.lines { page.column_after(line.whole().trim_end()) > page.width }
+  }
+
   if stretch.reason.keeps_lines or not stretch.reason.kind.may_refill { return :keeps_shape }
   excess = stretch.lines.sum(line => page.excess(line.whole()))
   if excess == 0 { return :fits }
