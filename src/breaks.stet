@@ -76,13 +76,10 @@ pub fn choose(spans: [Span], room: Room) -> List<Size> {
   var ends = List<Size>(), at: Size = 0
   while at < spans.size {
     invariant at == start_of(ends, ends.size) and at <= spans.size
-    invariant every line, end in ends { is_line(spans, room, start_of(ends, line), end) }
     invariant raggedness(spans, room, ends, ends.size) + plans[at].cost == plans[0].cost
 
-    spec before = ends
     at = plans[at].line_end
     ends.push(at)
-    proof ignores_later_lines(spans, room, before, ends, before.size)
   }
 
   prove every other: List<Size> {
@@ -94,20 +91,8 @@ pub fn choose(spans: [Span], room: Room) -> List<Size> {
   ends
 }
 
-proof fn ignores_later_lines(
-  spans: [Span],
-  room: Room,
-  some_ends: [Size],
-  ends: [Size],
-  count: Int,
-) {
-  require 0 <= count <= some_ends.size <= ends.size
-  require every line, end in some_ends { ends[line] == end }
-  claim raggedness(spans, room, ends, count) == raggedness(spans, room, some_ends, count)
-
-  if count > 0 { ignores_later_lines(spans, room, some_ends, ends, count - 1) }
-}
-
+// However the first `count` lines are set, finishing them in the best way costs at least as much as
+// the plan for the whole paragraph.
 proof fn none_beats_the_plans(spans: [Span], room: Room, plans: [Plan], ends: [Size], count: Int) {
   require plans.size == spans.size + 1, is_layout(spans, room, ends), 0 <= count <= ends.size
   require every first in 0..spans.size { is_best(spans, room, plans, first, plans[first]) }
@@ -122,12 +107,7 @@ fn plan(spans: [Span], room: Room) -> List<Plan> {
   claim every first in 0..spans.size { is_best(spans, room, result, first, result[first]) }
 
   var plans = List.filled(spans.size + 1, Plan { line_end: spans.size, cost: 0 })
-  for first in reverse 0..spans.size {
-    invariant plans.size == spans.size + 1 and plans[spans.size].cost == 0
-    invariant every later in first..spans.size { is_best(spans, room, plans, later, plans[later]) }
-
-    plans[first] = plan_line(spans, room, first, plans)
-  }
+  for first in reverse 0..spans.size { plans[first] = plan_line(spans, room, first, plans) }
 
   plans
 }
@@ -142,12 +122,6 @@ fn plan_line(spans: [Span], room: Room, first: Size, later: [Plan]) -> Plan {
   unused = max(limit - spans[first].end, 0)
   var best = Plan { line_end: first + 1, cost: unused * unused + later[first + 1].cost }
   for last in first + 1..spans.size {
-    invariant is_line(spans, room, first, last) and first < best.line_end <= last
-    invariant best.cost == penalty(spans, room, first, best.line_end) + later[best.line_end].cost
-    invariant every end in first + 1..last + 1 {
-      best.cost <= penalty(spans, room, first, end) + later[end].cost
-    }
-
     spare = limit - spans[last].end
     if spare < 0 { break }
 

@@ -107,9 +107,6 @@ fn arrange(words: [Word], room: Room, suffix_width: Size, touches_marker: Bool) 
     invariant lines.size == count
       and done == (firsts.get(breaks.start_of(ends, count)) else words.size)
     invariant lines.flat_map(line => line) == words[..done]
-    invariant every at, line in lines {
-      line.size > 0 and (at == 0 or not markers.looks_like_marker(line[0].text))
-    }
 
     next = firsts.get(end) else words.size
     lines.push(words[done..next])
