@@ -226,11 +226,18 @@ fn goes_on(lines: [Line], lead: items.Lead, rest: [Line]) -> Bool {
     return false
   }
 
-  // In the middle of a sentence, a line may happen to be full of names and symbols.
+  // A line may happen to be full of names and symbols, but then something shows that a sentence
+  // runs through it. A missing period isn't enough, since many comments have none.
   is_mid_sentence = wording.is_mid_sentence(last.text)
-  expects_text =
-    is_mid_sentence and (next.indent <= last.indent + lead.width(lines[0]) or lead.size > 0)
-  if not expects_text and samples.resembles_code(next.text) { return false }
+  is_aligned = next.indent <= last.indent or lead.size > 0
+  runs_through = wording.dangles(last.text)
+    or wording.dangles(next.text)
+    or wording.ends_sentence(next.text)
+    or samples.has_article(next.text)
+  if samples.resembles_code(next.text) and not (is_mid_sentence and is_aligned and runs_through) {
+    return false
+  }
+
   if lines.size > 1 { return next.indent == last.indent }
 
   // A marker that's alone on its line doesn't take words from the next.
@@ -255,6 +262,10 @@ fn is_deliberate_break(last: Line, next: Line) -> Bool {
   }
 
   if wording.is_link(last.text) or wording.is_link(next.text) { return true }
+  if next.text.strip_prefix("-- ") is some(author) and wording.is_capitalized(author) {
+    return true
+  }
+
   if are_parallel(last.text, next.text) { return true }
   if last.text.starts_with("Copyright ") or next.text.starts_with("Copyright ") { return true }
   wording.is_short(last.text)

@@ -160,3 +160,11 @@ test "prose that only looks a little like a figure" {
   expect judged(["If |a| {long}", "or |b| {long}", "^mask too."]) == [(:sentences, 3)]
   expect judged(["#### {long}", "  - {long}"]) == [(:heading, 1), (:item, 1)]
 }
+
+test "code right under a comment that has no period isn't part of its sentence" {
+  code = each("print(total)", "import os", "return total", "grep -n word notes.txt | sort -u")
+  expect judged([long, code]) == [(:sentences, 1), (:syntax, 1)]
+}
+
+expect judged(["> {long}", "> -- Ann"]) == [(:quoted, 1), (:quoted, 1)]
+expect judged(["+---+   +---+", "| a |   | b |", "+---+   +---+"]) == [(:strokes, 3)]

@@ -41,7 +41,7 @@ fn own_mark(lines: [Line], stops: [List<Stop>], at: Size) -> Reason? {
   text = lines[at].text
   if text.is_empty() { return none }
   if is_rule(text) {
-    return if text.has(' ') { :columns } else { :rule }
+    return if not text.has(' ') { :rule } else if text.has('+') { :strokes } else { :columns }
   }
 
   if has_arrows(text) { return :arrows }

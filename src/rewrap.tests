@@ -102,7 +102,7 @@ test "a refill never exposes a sample to the next run" {
   source = """
     // The function then goes on and compares the whole of each of the two long
     // strings with one another by calling
-    // traits::compare(substring.data(), str.data(), rlen, a[0], b[0])
+    // traits::compare(substring.data(), str.data(), rlen, a[0], b[0],
     """
   expect run(source, :c, Page { width: 62 }).findings.map(finding => finding.outcome)
     == [:unsettling, :keeps_shape]

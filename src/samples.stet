@@ -102,7 +102,9 @@ pub fn is_statement(text: Str) -> Bool {
   }
 
   if first is "#include" | "#define" | "#if" | "#ifdef" | "#ifndef" | "#endif" { return true }
+  if text is "pass" | "break" | "continue" | "else:" | "try:" | "finally:" { return true }
   if wording.ends_sentence(text) { return false }
+  if words.size == 2 and first is "import" | "return" and not wording.dangles(text) { return true }
 
   census = census_of(text)
   is_wordy = census.connectives > 0
@@ -145,7 +147,10 @@ pub fn resembles_code(text: Str) -> Bool {
 
   (census.symbols > 0 and census.plain <= 2 * census.symbols)
     or census.plain * 2 < others
-    or (others > 0 and census.connectives == 0 and wording.is_lowercase(text))
+    or (others > 0
+      and others * 6 >= census.plain
+      and census.connectives == 0
+      and wording.is_lowercase(text))
 }
 
 // Whether the line is prose even if it follows code or is indented like code.
@@ -156,6 +161,8 @@ pub fn is_clearly_prose(text: Str) -> Bool {
     and not is_statement(text)
     and not resembles_code(text)
 }
+
+pub fn has_article(text: Str) -> Bool { census_of(text).articles > 0 }
 
 // How many more brackets the line opens than it closes.
 pub fn open_brackets(text: Str) -> Int {
@@ -211,7 +218,8 @@ fn is_markup(word: Str) -> Bool {
 fn is_plain(word: Str) -> Bool {
   not word.starts_with("-")
     and word.char_list().any(c => unicode.is_letter(c))
-    and word.char_list().all(c => Int(c) > 127 or unicode.is_letter(c) or c is '\'' | '-')
+    and word.char_list()
+      .all(c => Int(c) > 127 or unicode.is_letter(c) or c is '0'..='9' | '\'' | '-')
 }
 
 fn is_symbol(word: Str) -> Bool {

@@ -38,7 +38,10 @@ test "prose that mentions code" {
     "the value is in `a = b[i];` unless it has been freed by then",
     "this only happens when the count is zero and the list is empty;",
     `Fails with "no such file or folder" if it is missing`,
+    "Lorem ipsum dolor sit amet sha256 consectetur 12 adipiscing elit sed do",
     "Gibt die Größe der Datei zurück, oder null",
   )
   expect is_clearly_prose(text)
 }
+
+expect not resembles_code("gibt nach 12 Versuchen auf und meldet dann einen Fehler")
