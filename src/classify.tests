@@ -138,8 +138,12 @@ test "a sentence goes on through a line that's full of names" {
 }
 
 test "a directive keeps its own line" {
-  directive =
-    each("eslint-disable-next-line {long}", "go:generate {long}", "[1]: https://a.example")
+  directive = each(
+    "eslint-disable-next-line {long}",
+    "go:generate {long}",
+    "@section {long}",
+    "[1]: https://a.example",
+  )
   expect judged([long, directive, long]) == [(:sentences, 1), (:directive, 1), (:sentences, 1)]
 }
 

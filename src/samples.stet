@@ -84,10 +84,17 @@ pub fn is_directive(line: Line) -> Bool {
     or (word.has(':') and not word.ends_with(":"))
   markers.starts_directive(text)
     or (line.touches_marker() and is_compact_directive)
+    or is_one_line_command(word)
     or text.starts_with("type: ")
     or text.starts_with("<reference ")
     or text.ends_with("DO NOT EDIT.")
     or (word.starts_with("[") and word.ends_with("]:"))
+}
+
+// Doxygen reads these up to the end of their line.
+fn is_one_line_command(word: Str) -> Bool {
+  name = word.strip_prefix("@") else word.strip_prefix("\\") else return false
+  name is "section" | "subsection" | "page" | "defgroup" | "addtogroup" | "name" | "fn" | "par"
 }
 
 // Whether the line is code even if it comes in the middle of a sentence.
