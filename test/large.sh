@@ -1,0 +1,23 @@
+#!/bin/sh
+# Runs the built program, $PROGRAM, on comments far larger than real ones. Work that grew with the
+# square of a paragraph, a line or a list would run into the time limit.
+set -e
+
+words='some plain words of the usual sort that go on for rather a long way past the margin of a page'
+repeat() { yes "$1" | head -n 30000; }
+
+repeat "// $words" > paragraph.c
+repeat "// - $words" > list.c
+{ printf '// '; repeat "$words" | tr '\n' ' '; echo; } > line.c
+repeat "// cell    $words" > table.c
+
+for name in paragraph list line table; do cp $name.c $name.old; done
+timeout 60 "$PROGRAM" paragraph.c list.c line.c table.c
+
+cmp table.c table.old
+for name in paragraph list line; do
+  awk 'length > 80 { exit 1 }' $name.c
+  tr -s '/ \n' '\n' < $name.old > old_words
+  tr -s '/ \n' '\n' < $name.c > new_words
+  cmp old_words new_words
+done
