@@ -15,3 +15,28 @@
 4. A new line break never makes an ordinary word look like a list marker.
 5. A paragraph that fits is untouched, so a second run changes nothing.
 6. A preview changes no file, and a save never leaves me with half a file.
+
+## Other rules
+- A paragraph ends at a blank line, after a colon, two trailing spaces or `<br>`, and around a URL
+  or a copyright notice that has its own line.
+- A short line ends a paragraph if it ends a sentence, or if the next line starts with a capital.
+  Other short lines are ragged, and are joined.
+- Each list item, documentation tag and defined term is a paragraph of its own.
+- A paragraph keeps the indent of its second line. If it had only one, an item hangs under its text,
+  and a tag or a term hangs by four spaces, unless extra spaces line up the tag's description.
+- A one-line block comment that has to be split gets ` * ` as its margin.
+- A word is never split, so text with no spaces isn't wrapped. A word that can't start a line stays
+  with the one before it, even if the two go past the width.
+- Spaces between the words of a line are kept. Lines that are joined after a sentence get two spaces
+  if the paragraph has two after another.
+- A paragraph is left too long if no breaks would help, or if its margin leaves under ten columns.
+- A whole comment is left too long if new breaks would make the next run refill more of it.
+- Headings and what other tools read are untouched: `#!` lines, linter and compiler directives, cgo
+  preambles and the output of Go's examples.
+- A comment is untouched if only some of its lines have a star in the margin, or if it has a lone
+  carriage return, a form feed or a Unicode line separator.
+- A file is refused if it ends inside a string or a comment, since it may have been misread.
+- Text inside a JSX element isn't told from code, so a line of it that starts with `//` is taken
+  for a comment.
+- Line endings, a byte-order mark, permissions and symbolic links are kept. A file that needs no
+  change isn't rewritten, and each one that changes is named on standard error.
