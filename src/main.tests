@@ -101,3 +101,28 @@ test "an edit that's saved while the file is being rewrapped isn't overwritten" 
     expect read_file("a.c") == wrapped + "int b;\n"
   })
 }
+
+test "link definitions stay as they are, whatever their labels" with scenarios {
+  source = """
+    // Package x follows [the Go memory model] and [the design notes].
+    //
+    // [the Go memory model]: https://go.dev/ref/mem
+    // [the design notes]: https://example.com/project/docs/design/2024/condition-variables.html
+    package x
+
+    """
+  with_tool(() => {
+    write_file("x.go", source)
+    expect run_command("x.go") == CommandResult {}
+    expect read_file("x.go") == source
+    expect run_command("--preview x.go").stdout == """
+      x.go:1: prose (reads as running text): fits
+          // Package x follows [the Go memory model] and [the design notes].
+      x.go:3: code (is for another tool to read): left as it is
+          // [the Go memory model]: https://go.dev/ref/mem
+      x.go:4: code (is for another tool to read): left as it is
+          // [the design notes]: https://example.com/project/docs/design/2024/condition-variables.html
+
+      """
+  })
+}
