@@ -149,14 +149,17 @@ table Style | opener: Str | margin: Str | closer: Str {
 type Columns = Int where 10 <= it <= 90
 
 // Each piece may have plain words before it.
-fn comment_of(pieces: [(Bool, Piece)], style: Style) -> Text {
-  text = pieces
+fn text_of(pieces: [(Bool, Piece)]) -> Text {
+  pieces
     .map(((is_padded, piece)) => if is_padded {
       "{Piece.words.text} {piece.text}"
     } else {
       Text(piece.text)
     })
     .join(" ")
+}
+
+fn comment_of(text: Str, style: Style) -> Text {
   body = text.replace(" \n", "\n").replace("\n ", "\n").replace("\n", "\n{style.margin}")
   "int a;\n{style.opener}{body}{style.closer}\nint b;\n"
 }
@@ -171,7 +174,7 @@ fn count_marker_lines(source: Str) -> Int {
 }
 
 test "the rules hold for any comment" (pieces: List<(Bool, Piece)>, style: Style, width: Columns) {
-  source = comment_of(pieces, style)
+  source = comment_of(text_of(pieces), style)
   Rewrapped { text, findings } = run(source, :c, Page { width })
 
   // Comment and quotation marks may be added, so this leaves those characters out of both.
@@ -190,6 +193,90 @@ test "the rules hold for any comment" (pieces: List<(Bool, Piece)>, style: Style
       rest = try rest.cut_text("\n" + old_lines.join("\n")).1
     }
   }
+}
+
+table Marks | text: Str {
+  unquoted  | ""
+  quoted    | "> "
+  nested    | "> > "
+  doubled   | ">> "
+  tight     | ">"
+}
+
+table LabelWord | text: Str {
+  plain         | "design"
+  article       | "the"
+  capital       | "Go"
+  code          | "`lock()`"
+  number        | "1."
+  dash          | "-"
+  equals        | "="
+  label         | "note:"
+  wide          | "言葉"
+  quote         | `"`
+}
+
+table Gap | text: Str {
+  space   | " "
+  spaces  | "    "
+  tab     | "\t"
+}
+
+table Target   | text: Str {
+  url          | "https://example.com/a/rather/long/address"
+  query        | "../find?name=(a)"
+  path         | "crate::sync::atomic"
+  word         | "the"
+  sentence_end | "index."
+}
+
+table Title   | text: Str {
+  untitled    | ""
+  double      | ` "What a monitor is for"`
+  single      | " 'Ann's guide to it'"
+  parentheses | " (How (and why) we write it)"
+  escaped     | ` "The \" mark"`
+}
+
+// A link definition, built up from the parts that it may have.
+data Link { marks: Marks, label: List<LabelWord>, gap: Gap, target: Target, title: Title }
+
+fn Link.text(self) -> Text {
+  label = @label.map(word => word.text).join(" ")
+  "{@marks.text}[{label}]:{@gap.text}{@target.text}{@title.text}"
+}
+
+test "a link definition keeps its line, whatever is around it" (
+  parts: List<(Link, List<(Bool, Piece)>)>,
+  opening: List<(Bool, Piece)>,
+  style: Style,
+  width: Columns,
+) {
+  lines = [text_of(opening)] + parts.flat_map(((link, below)) => [link.text(), text_of(below)])
+  source = comment_of(lines.filter(line => not line.is_empty()).join("\n"), style)
+  text = rewrapped(source, width)
+  expect text.lines().filter(line => line.contains("]:"))
+    == source.lines().filter(line => line.contains("]:"))
+  expect rewrapped(text, width) == text
+}
+
+test "the prose around a link definition is refilled, in any language" (
+  link: Link,
+  language: Language,
+) {
+  syntax = language.syntax()
+  (open, margin, close) = if syntax.line_marker.is_empty() {
+    ("/*\n", " *", " */\n")
+  } else {
+    ("", syntax.line_marker[..], "")
+  }
+
+  // Wide gaps make a table, which may take in the lines beside it.
+  definition = "{margin} {Link { ..link, gap: :space }.text()}\n"
+  long = "{margin} This one goes on for too long, so it is filled once more.\n"
+  filled = "{margin} This one goes on for too long,\n{margin} so it is filled once more.\n"
+  expect rewrapped(open + long + definition + long + close, 40, language)
+    == open + filled + definition + filled + close
 }
 
 table Scrap       | text: Str {
