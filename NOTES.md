@@ -1,12 +1,9 @@
 # Notes
 
 ## Open questions
-- Do "even line lengths" include a paragraph's last line? Here they do, so a line that's one word
-  too long becomes two half lines, and not a full line and a stray word.
-- Is a Python docstring a comment? Here it isn't. It's a value that the program can read, so it's
-  left alone like any other string.
-- Should a comment that follows code on its line be rewrapped? Here it isn't, since it would have to
-  move, or go on beside other code.
+- Should a refill avoid a break that makes a line of prose read as a link definition? Here it
+  doesn't, so `[for old servers]: the reply may…` can be broken after `the` if the width is narrow.
+  That line is then left alone like any other definition.
 
 ## Rules that must always hold
 1. The words of my comments stay the same, and in the same order.
@@ -15,8 +12,14 @@
 4. A new line break never makes an ordinary word look like a list marker.
 5. A paragraph that fits is untouched, so a second run changes nothing.
 6. A preview changes no file, and a save never leaves me with half a file.
+7. A link definition is never split, joined to another line or otherwise changed, and the prose
+   around it is still refilled.
 
 ## Other rules
+- Even line lengths include a paragraph's last line, so a line that's one word too long becomes two
+  half lines.
+- A Python docstring is left alone, like any other string. So is a comment that follows code on its
+  line.
 - A paragraph ends at a blank line, after a colon, two trailing spaces or `<br>`, and around a URL
   or a copyright notice that has its own line.
 - A short line ends a paragraph if it ends a sentence, or if the next line starts with a capital.
@@ -33,6 +36,14 @@
 - A whole comment is left too long if new breaks would make the next run refill more of it.
 - Headings and what other tools read are untouched: `#!` lines, linter and compiler directives, cgo
   preambles and the output of Go's examples.
+- A link definition is a line whose text, after its margin and any `>` marks, is `[label]:`, white
+  space, a target of one word and perhaps a title in `"…"`, `'…'` or `(…)`. The label has any number
+  of words and no square bracket. A title may hold escaped marks, pairs of marks and apostrophes.
+- A link definition ends the paragraph above it, and the line below is never joined to it. The
+  preview shows it as being for another tool to read, unless it's inside a sample or a table. If it
+  looks like the first line of one, the rest of that sample or table is left alone too.
+- A line that starts with `[word]:` is untouched, whatever follows. One that starts with a bracketed
+  phrase of several words and goes on as a sentence is prose.
 - A comment is untouched if only some of its lines have a star in the margin, or if it has a lone
   carriage return, a form feed or a Unicode line separator.
 - A file is refused if it ends inside a string or a comment, since it may have been misread.

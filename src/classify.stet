@@ -2,6 +2,7 @@
 import ./blocks { Block, Line }
 import ./figures
 import ./items
+import ./links
 import ./markers
 import ./reasons { Reason }
 import ./samples
@@ -64,8 +65,10 @@ fn without_last_blanks(lines: [Line]) -> [Line] {
 }
 
 fn divide_unfenced(lines: [Line], margin: Size, is_quoted: Bool) -> List<Stretch> {
-  marks = figures.mark(lines)
+  divide_marked(lines, figures.mark(lines), margin, is_quoted)
+}
 
+fn divide_marked(lines: [Line], marks: [Reason?], margin: Size, is_quoted: Bool) -> List<Stretch> {
   // Where the text of each list item that's still open starts. Indents are measured from the last.
   var item_margins = List<Size>(), found = List<Stretch>(), at = 0
   while at < lines.size {
@@ -91,11 +94,56 @@ fn divide_unfenced(lines: [Line], margin: Size, is_quoted: Bool) -> List<Stretch
       item_margins.push(inner)
     }
 
-    at += stretch.lines.size
-    found.push(stretch)
+    size = stretch.lines.size
+    if stretch.reason.keeps_lines {
+      found.append(part_leading_links(stretch))
+    } else {
+      found.append(part_at_links(stretch, marks[at..at + size], is_quoted))
+    }
+
+    at += size
   }
 
   found
+}
+
+fn link_definition(line: Line) -> Stretch { Stretch { lines: [line], reason: :directive } }
+
+// A link definition may look like the start of a sample or a table. What's under it keeps that
+// judgment, since it may really be one.
+fn part_leading_links(stretch: Stretch) -> List<Stretch> {
+  var found = List<Stretch>()
+  for at, line in stretch.lines {
+    if links.is_definition(line.text) {
+      found.push(link_definition(line))
+    } else if not line.is_blank() {
+      found.push(Stretch { ..stretch, lines: stretch.lines[at..] })
+      break
+    }
+  }
+
+  found
+}
+
+// A link definition ends the paragraph above it, and the lines under it are judged afresh.
+fn part_at_links(stretch: Stretch, marks: [Reason?], is_quoted: Bool) -> List<Stretch> {
+  lines = stretch.lines
+  var found = List<Stretch>(), at = next_link(lines, 0)
+  if at > 0 { found.push(Stretch { ..stretch, lines: lines[..at] }) }
+  while at < lines.size {
+    end = next_link(lines, at + 1)
+    found.push(link_definition(lines[at]))
+    found.append(divide_marked(lines[at + 1..end], marks[at + 1..end], lines[at].indent, is_quoted))
+    at = end
+  }
+
+  found
+}
+
+// Returns where the first link definition from `start` on is, or else the number of lines.
+fn next_link(lines: [Line], start: Size) -> Size {
+  start
+    + (lines[start..].find_where(line => links.is_definition(line.text)) else lines.size - start)
 }
 
 // Returns where later text would start if it belonged to this stretch, which `lines` begins with.
