@@ -25,6 +25,9 @@ then `out/rewrap --preview --width 50 codes.c` prints:
         //   429   too many requests were sent in the last minute
         //   503   down
 
+A link definition, such as `[the design notes]: docs/design.html "An optional title"`, is left
+exactly as it is, however long, and the prose around it is still refilled.
+
 It knows C and C++, C#, CSS, Go, Java, JavaScript and TypeScript, Kotlin, Python, Rust, shell, SQL,
 Stet, Swift, TOML and YAML, by a file's extension or its `#!` line. Files have to be UTF-8.
 
@@ -44,7 +47,7 @@ indent it four spaces past the text around it, or put it between ` ``` ` lines.
 - Given the widths of the pieces that can't be split, each line fits or is a single piece, and no
   other breaks leave a smaller sum of squares of unused columns.
 - A stretch that's judged to be a table, a drawing or code is never chosen for refilling. Nor is a
-  paragraph whose lines all fit.
+  paragraph whose lines all fit, or a stretch with a line that's recognized as a link definition.
 - A preview changes no file.
 
 **Checked on every run.** Before a file is saved, its new text is read afresh. Every comment has to
@@ -53,6 +56,7 @@ finds comments and their margins with the same code as the rest of the program.
 
 **Only tested**
 - Finding comments, judging stretches, measuring widths and splitting text into words.
+- Recognizing link definitions, and refilling the prose around them.
 - Putting the new lines in the file, with their margins, and leaving the other stretches as they are.
 - Keeping other markup, such as `(iv)`, `>`, `@param` or `Note:`, from starting a new line.
 - That a second run changes nothing.

@@ -16,7 +16,18 @@ const sample_indent = 4
 // Lines that are judged together. One that may be refilled is a single paragraph.
 pub data Stretch { lines: List<Line>, reason: Reason, lead: items.Lead = items.Lead {} }
 
+pub spec fn Stretch.has_link_definition(self) -> Bool {
+  @lines.any(line => links.is_definition(line.text))
+}
+
+// Whether each link definition is in a stretch that can't be refilled.
+spec fn protects_links(found: [Stretch]) -> Bool {
+  found.all(stretch => stretch.reason.keeps_lines or not stretch.has_link_definition())
+}
+
 pub fn stretches(block: Block) -> List<Stretch> {
+  claim protects_links(result)
+
   match block.setting {
     :own_lines if block.lines.any(line => has_stray_break(line)) => [
       Stretch { lines: block.lines, reason: :stray_break },
@@ -35,6 +46,8 @@ fn has_stray_break(line: Line) -> Bool {
 
 // Fences come first, since anything at all may be between them.
 fn divide(lines: [Line], is_quoted: Bool = false) -> List<Stretch> {
+  claim protects_links(result)
+
   margin = margin_of(lines) else return []
   var found = List<Stretch>(), start = 0, at = 0
   while at < lines.size {
@@ -65,10 +78,14 @@ fn without_last_blanks(lines: [Line]) -> [Line] {
 }
 
 fn divide_unfenced(lines: [Line], margin: Size, is_quoted: Bool) -> List<Stretch> {
+  claim protects_links(result)
+
   divide_marked(lines, figures.mark(lines), margin, is_quoted)
 }
 
 fn divide_marked(lines: [Line], marks: [Reason?], margin: Size, is_quoted: Bool) -> List<Stretch> {
+  claim protects_links(result)
+
   // Where the text of each list item that's still open starts. Indents are measured from the last.
   var item_margins = List<Size>(), found = List<Stretch>(), at = 0
   while at < lines.size {
@@ -127,6 +144,8 @@ fn part_leading_links(stretch: Stretch) -> List<Stretch> {
 
 // A link definition ends the paragraph above it, and the lines under it are judged afresh.
 fn part_at_links(stretch: Stretch, marks: [Reason?], is_quoted: Bool) -> List<Stretch> {
+  claim protects_links(result)
+
   lines = stretch.lines
   var found = List<Stretch>(), at = next_link(lines, 0)
   if at > 0 { found.push(Stretch { ..stretch, lines: lines[..at] }) }
@@ -227,6 +246,8 @@ pub fn quote_marks(text: Str) -> Str? {
 
 // A quotation may hold a list, a table or code, so its marks become margin and the rest is judged.
 fn quotation(lines: [Line], marks: Str) -> List<Stretch> {
+  claim protects_links(result)
+
   var found = divide(lines.map(line => line.after(marks.size)), is_quoted: true)
   for edit stretch in found {
     if stretch.reason is :sentences { stretch.reason = :quoted }

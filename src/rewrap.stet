@@ -23,6 +23,9 @@ pub type Finding { pub readonly stretch: Stretch, pub readonly outcome: Outcome 
   // A table, a drawing or code is never chosen for refilling.
   claim if @stretch.reason.kind is :table | :drawing | :code { @outcome is :keeps_shape }
 
+  // Nor is any stretch that holds a link definition.
+  claim if @stretch.has_link_definition() { @outcome is :keeps_shape }
+
 pub fn Finding.is_refilled(self) -> Bool { @outcome is :refilled(_) }
 
 // `text` is the new file, and `findings` are about the old one.
