@@ -10,11 +10,13 @@ repeat "// $words" > paragraph.c
 repeat "// - $words" > list.c
 { printf '// '; repeat "$words" | tr '\n' ' '; echo; } > line.c
 repeat "// cell    $words" > table.c
+repeat "// [the notes on the design]: ../design/notes.html \"$words\"" > links.c
 
-for name in paragraph list line table; do cp $name.c $name.old; done
-timeout 60 "$PROGRAM" paragraph.c list.c line.c table.c
+for name in paragraph list line table links; do cp $name.c $name.old; done
+timeout 60 "$PROGRAM" paragraph.c list.c line.c table.c links.c
 
 cmp table.c table.old
+cmp links.c links.old
 for name in paragraph list line; do
   awk 'length > 80 { exit 1 }' $name.c
   tr -s '/ \n' '\n' < $name.old > old_words
