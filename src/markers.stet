@@ -29,6 +29,8 @@ pub fn ordinal(word: Str) -> Str? {
 
 // Such as 12, 1.2, 2a, b or iv.
 fn is_count(text: Str) -> Bool {
+  claim result == looks_like_count(text)
+
   [first, ..] = text.bytes else return false
   if first.is_digit() {
     return text.bytes[..text.size - 1].all(byte => byte.is_digit() or byte == '.')
@@ -39,7 +41,11 @@ fn is_count(text: Str) -> Bool {
   (text.size == 1 and first.is_letter()) or text.bytes.all(byte => roman_digits.has(byte))
 }
 
-pub fn is_list_marker(word: Str) -> Bool { is_bullet(word) or ordinal(word) is not none }
+pub fn is_list_marker(word: Str) -> Bool {
+  claim result == looks_like_marker(word)
+
+  is_bullet(word) or ordinal(word) is not none
+}
 
 // Such as "Note:" or "TODO(ann):".
 pub fn is_label(word: Str) -> Bool { word.size > 1 and word.ends_with(":") }
@@ -51,14 +57,32 @@ pub fn starts_directive(text: Str) -> Bool {
 
 pub fn is_alphanumeric(c: Char) -> Bool { c.is_digit() or unicode.is_letter(c) }
 
-// What any reader takes for a list marker: a common bullet, or a number or a letter followed by "."
-// or ")". This is apart from the code above, which knows more of them, so as to check it.
-pub spec fn looks_like_marker(word: Str) -> Bool {
-  word is "-" | "*" | "+" | "•"
-    or (word.size >= 2
-      and word[word.size - 1] is '.' | ')'
-      and ((every at in 0..word.size - 1 { word[at] is '0'..='9' })
-        or (word.size == 2 and word[0] is 'a'..='z' | 'A'..='Z')))
+// What a reader takes for a list marker: a bullet, or a count that's written as in "1.", "1)",
+// "1.)", "(1)" or "[1]". This is apart from the code above, so as to check it.
+pub spec fn looks_like_marker(word: [u8]) -> Bool {
+  word is "-" | "*" | "+" | "•" | "◦" | "‣" | "·" | "–" | "—" | "-#"
+    or has_count_between(word, "", ".")
+    or has_count_between(word, "", ")")
+    or has_count_between(word, "", ".)")
+    or has_count_between(word, "(", ")")
+    or has_count_between(word, "[", "]")
+}
+
+spec fn has_count_between(word: [u8], open: [u8], close: [u8]) -> Bool {
+  word.size > open.size + close.size
+    and word.starts_with(open)
+    and word.ends_with(close)
+    and looks_like_count(word[open.size..word.size - close.size])
+}
+
+// A letter, a Roman numeral, or a number such as 12, 1.2 or 2a.
+spec fn looks_like_count(text: [u8]) -> Bool {
+  last = text.last() else return false
+  (text.size == 1 and last is 'a'..='z' | 'A'..='Z')
+    or (every byte in text { byte is 'i' | 'v' | 'x' | 'I' | 'V' | 'X' })
+    or (text[0] is '0'..='9'
+      and last is '0'..='9' | 'a'..='z' | 'A'..='Z'
+      and every at in 0..text.size - 1 { text[at] is '0'..='9' | '.' })
 }
 
 // Whether a reader, a documentation tool and this program would all still take the word for part of

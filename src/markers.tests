@@ -5,6 +5,12 @@ test "bullets and numbers are list markers, and can't begin a new line" {
   expect not may_begin_line(word)
 }
 
+test "so are the rarer ones" {
+  word = each("◦", "‣", "·", "–", "—", "-#", "(iv)", "XII.", "(B)", "[a]", "1.)", "1.2.3)", "(2b)")
+  expect is_list_marker(word)
+  expect not may_begin_line(word)
+}
+
 test "ordinary words are free to begin a line" {
   word = each("a", "I", "42", "1.5", "-1", "end.", "e.g.", "(see", "it)", "`x`", "été", "言葉")
   expect not is_list_marker(word)
