@@ -1,0 +1,164 @@
+// Tries the rules of NOTES.md on drawn comments, in every language. These tests wrote the margins,
+// so they can read a comment back without any of the program's code.
+import ./languages { Language }
+import ./page { Page }
+import ./rewrap
+
+const list_markers: List<Text> = """
+  - * + • ◦ ‣ · – — -# 1. 1999. 42) 3.) (3) [3] 1.2. 1.2) 2a. b. B) (b) [x] iv. (iv) XII)
+  """.words()
+  .map(word => Text(word))
+
+type MarkerIndex = Int where 0 <= it < list_markers.size
+
+table Token | text: Str {
+  words     | "some plain words of the usual sort"
+  more      | "Here is another run with a few more"
+  short     | "it"
+  stop      | "end."
+  label     | "Note:"
+  wide      | "言葉 été"
+  greater   | ">"
+  tag       | "@param"
+  path      | "/usr"
+  call      | "f(x);"
+  cells     | "a    b"
+  bar       | "|"
+  fence     | "```"
+}
+
+type Piece = token(Token) | padded(Token) | marker(MarkerIndex) | padded_marker(MarkerIndex)
+
+fn Piece.text(self) -> Text {
+  match self {
+    :token(token) => token.text
+    :padded(token) => "{Token.words.text} {token.text}"
+    :marker(index) => list_markers[index]
+    :padded_marker(index) => "{Token.words.text} {list_markers[index]}"
+  }
+}
+
+table Inset | text: Str {
+  flush     | ""
+  hanging   | "  "
+  indented  | "    "
+  quoted    | "> "
+  nested    | "> > "
+  doubled   | ">> "
+}
+
+// Lines that start alike.
+data Passage { inset: Inset, lines: List<List<Piece>> }
+
+type Style = spaced | tight | repeated | starred | compact | bare
+
+// How a comment is laid out. `mark` is the character that its margin is drawn with.
+data Frame { opener: Text, margin: Text, closer: Text, mark: Text }
+
+// A language that lacks the style gets one that it has.
+fn frame_of(style: Style, language: Language) -> Frame {
+  syntax = language.syntax()
+  marker = syntax.line_marker
+  if marker.is_empty() or (style is :starred | :compact | :bare and syntax.block_open == "/*") {
+    return match style {
+      :compact => Frame { opener: "/** ", margin: " * ", closer: " */", mark: "*" }
+      :bare => Frame { opener: "/* ", margin: "   ", closer: " */", mark: "*" }
+      else => Frame { opener: "/*\n * ", margin: " * ", closer: "\n */", mark: "*" }
+    }
+  }
+
+  margin = match style {
+    :tight => marker
+    :repeated => "\t{marker}{marker[..1]} "
+    else => "{marker} "
+  }
+
+  Frame { opener: margin, margin, closer: "", mark: marker[..1] }
+}
+
+const code_above = "above  the  comment\n"
+const code_below = "\nbelow  the  comment\n"
+
+fn Frame.around(self, texts: [Text]) -> Text {
+  "{code_above}{@opener}{texts.join("\n{@margin}")}{@closer}{code_below}"
+}
+
+// A word of a comment, and the number of ">" marks that its line starts with.
+data Word { text: Text, depth: Int, begins_line: Bool }
+
+// Returns none unless the code around the comment is intact, and each line has a margin.
+fn Frame.words_in(self, source: Str) -> List<Word>? {
+  whole = source.replace("\r\n", "\n")
+  comment = try (try whole.strip_prefix(code_above)).strip_suffix(code_below)
+  is_block = not @closer.is_empty()
+  inside = if is_block { try (try comment.strip_prefix("/")).strip_suffix("*/") } else { comment }
+
+  var words = List<Word>()
+  for line in inside.lines() {
+    var rest = line.trim_start(), depth = 0, begins_line = true
+    if not is_block and not rest.starts_with(@margin.trim()) { return none }
+    while rest.strip_prefix(@mark) is some(after) { rest = after }
+    for text in rest.words() {
+      if begins_line and text is ">" | ">>" {
+        depth += text.size
+      } else {
+        words.push(Word { text, depth, begins_line })
+        begins_line = false
+      }
+    }
+  }
+
+  words
+}
+
+// Rewraps the file, and checks it word by word. Returns the new one.
+fn checked_rewrap(source: Str, frame: Frame, language: Language, page: Page) -> Text {
+  text = rewrap.run(source, language, page).text
+  old_words = frame.words_in(source) else panic("the test wrote this comment")
+  new_words = frame.words_in(text) else panic("the code or a margin was changed: {text}")
+  expect new_words.map(word => (word.text, word.depth))
+    == old_words.map(word => (word.text, word.depth))
+
+  for at, word in new_words {
+    if word.begins_line and list_markers.has(word.text) { expect old_words[at].begins_line }
+  }
+
+  expect rewrap.run(text, language, page).text == text
+  text
+}
+
+type Columns = Int where 10 <= it <= 90
+
+test "each word keeps its place and its quotation marks, and none becomes a list marker" (
+  passages: List<Passage>,
+  style: Style,
+  language: Language,
+  width: Columns,
+  is_crlf: Bool,
+) {
+  frame = frame_of(style, language)
+  texts = passages.flat_map(
+    passage => passage.lines.map(
+      pieces => passage.inset.text + pieces.map(piece => piece.text()).join(" ")
+    )
+  )
+
+  source = frame.around(texts).replace("\n", if is_crlf { "\r\n" } else { "\n" })
+  text = checked_rewrap(source, frame, language, Page { width })
+  expect text.count("\r\n") == if is_crlf { text.count("\n") } else { 0 }
+}
+
+test "no marker begins a line, wherever it comes in a paragraph" (
+  style: Style,
+  language: Language,
+) {
+  frame = frame_of(style, language)
+  for marker in list_markers {
+    for position in 3..=9 {
+      var words = "Here is one that goes on for too long and is filled.".words().list()
+      words.insert(position, marker)
+      source = frame.around([words.join(" ")])
+      expect checked_rewrap(source, frame, language, Page { width: 28 }) != source
+    }
+  }
+}
