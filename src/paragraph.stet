@@ -4,6 +4,7 @@ import ./breaks { Room, Span }
 import ./markers
 import ./page { Page }
 import ./wording { ends_sentence }
+import ./word_lists { is_word, words_in, words_join, words_of_spaces, words_of_word }
 
 pub data Paragraph {
   first_prefix: Text,  // all that's before the first word: indent, comment marker and bullet
@@ -15,10 +16,50 @@ pub data Paragraph {
 // `gap` is the number of spaces before the word, unless it begins a line.
 data Word { text: Str, gap: Size }
 
-const blanks = ascii_set(" \t")
+const white_space = ascii_set(" \t\n\r\u{c}")
+
+// What a new line has before and after its text.
+pub spec data Margins { first: [u8], rest: [u8], last: [u8] }
+
+pub spec fn Margins.left(self, at: Int) -> [u8] {
+  if at == 0 { @first } else { @rest }
+}
+
+pub spec fn Margins.right(self, at: Int, count: Int) -> [u8] {
+  if at == count - 1 { @last } else { [] }
+}
+
+// What each line has between its margins.
+pub spec fn Margins.texts(self, lines: [Text]) -> List<List<u8>> {
+  range_list(0, lines.size).map(at => between(lines[at], @left(at), @right(at, lines.size)))
+}
+
+spec fn between(line: [u8], left: [u8], right: [u8]) -> [u8] {
+  if left.size + right.size > line.size { [] } else { line[left.size..line.size - right.size] }
+}
+
+// Whether the lines hold just these words, in order, between these margins. Each line has a word,
+// and only the first may begin with a list marker.
+pub spec fn is_filled(lines: [Text], margins: Margins, words: [[u8]]) -> Bool {
+  texts = margins.texts(lines)
+  words_in(texts) == words and every at, line in lines {
+    line.bytes == margins.left(at) + texts[at] + margins.right(at, lines.size)
+      and not texts[at].has('\n')
+      and texts[at].word_list().first() is some(first)
+      and (at == 0 or not markers.looks_like_marker(first))
+  }
+}
+
+spec fn spellings(words: [Word]) -> List<List<u8>> { words.map(word => word.text.bytes) }
 
 // Returns the new lines, without line endings.
 pub fn Paragraph.refill(self, page: Page) -> List<Text> {
+  claim is_filled(
+    result,
+    Margins { first: @first_prefix, rest: @prefix, last: @suffix },
+    words_in(@texts.map(text => text.bytes)),
+  )
+
   words = split_words(@texts)
   room = Room {
     first: page.width - page.column_after(@first_prefix),
@@ -27,40 +68,93 @@ pub fn Paragraph.refill(self, page: Page) -> List<Text> {
 
   touches_marker = @prefix.size > 0 and @prefix.trim_end().size == @prefix.size
   lines = arrange(words, room, page.column_after(@suffix.trim_end()), touches_marker)
+  spec margins = Margins { first: @first_prefix, rest: @prefix, last: @suffix }
+  spec var middles = List<List<u8>>()
   var texts = List<Text>()
   for at, line in lines {
-    var text: Text = if at == 0 { @first_prefix } else { @prefix }
-    for position, word in line {
-      if position > 0 { text.add(" ".repeat(word.gap)) }
-      text.add(word.text)
+    invariant texts.size == at and middles.size == at
+    invariant words_in(middles) == spellings(lines[..at].flat_map(each => each))
+    invariant every done, middle in middles {
+      texts[done].bytes == margins.left(done) + middle + margins.right(done, lines.size)
+        and not middle.has('\n')
+        and middle.word_list() == spellings(lines[done])
     }
 
+    middle = spell_out(line)
+    spec middles = middles + [middle.bytes]
+    var text: Text = if at == 0 { @first_prefix } else { @prefix }
+    text.add(middle)
     if at == lines.size - 1 { text.add(@suffix) }
     texts.push(text)
   }
 
+  prove margins.texts(texts) == middles
   texts
+}
+
+fn spell_out(words: [Word]) -> Text {
+  proved require every word in words { is_word(word.text) and word.gap > 0 }
+  claim result.word_list() == spellings(words)
+  claim not result.has('\n')
+
+  var text = ""
+  for at, word in words {
+    invariant text.word_list() == spellings(words[..at])
+    invariant at > 0 or text.size == 0
+    invariant not text.has('\n')
+
+    spec before = text
+    if at > 0 { text.add(" ".repeat(word.gap)) }
+    proof words_of_spaces(text.bytes[before.size..])
+    proof words_join(before, text.bytes[before.size..])
+    proof words_join(text, word.text)
+    proof words_of_word(word.text)
+    text.add(word.text)
+  }
+
+  text
 }
 
 // Spaces within a line are kept. Where two lines are joined after a sentence, they get two spaces
 // if that's the paragraph's habit.
 fn split_words(texts: [Str]) -> List<Word> {
+  claim spellings(result) == words_in(texts.map(text => text.bytes))
+  claim every word in result { is_word(word.text) and word.gap > 0 }
+
   sentence_gap = if texts.any(text => text.contains(".  ")) { 2 } else { 1 }
   var words = List<Word>()
-  for text in texts {
+  for count, text in texts {
+    invariant spellings(words) == words_in(texts[..count].map(each => each.bytes))
+    invariant every word in words { is_word(word.text) and word.gap > 0 }
+
     var gap: Size = if words.last() is some(last) and ends_sentence(last.text) {
       sentence_gap
     } else {
       1
     }
 
-    var at = text.skip(0, blanks)
+    spec above = spellings(words)
+    var at = text.skip(0, white_space)
+    proof words_of_spaces(text.bytes[..at])
     while at < text.size {
-      (word, _) = text[at..].cut_in(blanks)
+      invariant at <= text.size
+      invariant at == text.size
+        or (gap > 0 and not text[at].is_space() and (at == 0 or text[at - 1].is_space()))
+      invariant spellings(words) == above + text.bytes[..at].word_list()
+      invariant every word in words { is_word(word.text) and word.gap > 0 }
+
+      (word, _) = text[at..].cut_in(white_space)
       words.push(Word { text: word, gap })
       end = at + word.size
-      at = text.skip(end, blanks)
+      spec start = at
+      at = text.skip(end, white_space)
       gap = at - end
+      proof words_of_word(word)
+      proof words_join(text.bytes[..start], word)
+      prove text.bytes[..end] == text.bytes[..start] + word
+      proof words_of_spaces(text.bytes[end..at])
+      proof words_join(text.bytes[..end], text.bytes[end..at])
+      prove text.bytes[..at] == text.bytes[..end] + text.bytes[end..at]
     }
   }
 
@@ -71,6 +165,9 @@ fn split_words(texts: [Str]) -> List<Word> {
 fn arrange(words: [Word], room: Room, suffix_width: Size, touches_marker: Bool) -> List<[Word]> {
   // The lines have the same words, in the same order.
   claim result.flat_map(line => line) == words
+  claim every line in result {
+    every word in line { words.has(word) }
+  }
 
   // No line is empty, and no break puts a list marker at the start of one.
   claim every at, line in result {
