@@ -1,4 +1,5 @@
 // Groups a file's comments into blocks, and parts each line's text from its margins.
+import ./coverage { is_quote_marks, is_same_line }
 import ./page { Page }
 import ./scanner { Comment }
 
@@ -22,6 +23,8 @@ pub fn Line.touches_marker(self) -> Bool {
 
 // Returns the same line, with the first `size` bytes of its text counted as margin.
 pub fn Line.after(self, size: Size) -> Line {
+  claim if size <= @text.size and is_quote_marks(@text.bytes[..size]) { is_same_line(result, self) }
+
   text = @text[size..].trim_start()
   margin = @text[..@text.size - text.size]
   Line {

@@ -1,5 +1,8 @@
 // Divides a block of comment into stretches, and judges what each one is.
+part proofs/classify
+
 import ./blocks { Block, Line }
+import ./coverage { covers, is_quote_marks }
 import ./figures
 import ./items
 import ./links
@@ -25,8 +28,24 @@ spec fn protects_links(found: [Stretch]) -> Bool {
   found.all(stretch => stretch.reason.keeps_lines or not stretch.has_link_definition())
 }
 
+pub spec fn runs_of(found: [Stretch]) -> List<List<Line>> { found.map(stretch => stretch.lines) }
+
+// Whether the stretch is the first of these lines, and perhaps some more.
+spec fn begins(stretch: Stretch, lines: [Line]) -> Bool {
+  0 < stretch.lines.size <= lines.size and stretch.lines == lines[..stretch.lines.size]
+}
+
 pub fn stretches(block: Block) -> List<Stretch> {
+  claim if block.lines.size > 0 { covers(runs_of(result), block.lines) }
   claim protects_links(result)
+
+  prove every reason: Reason {
+    runs_of([Stretch { lines: block.lines, reason }]) == [block.lines]
+  }
+
+  prove if block.lines.size > 0 { covers([block.lines], block.lines) } by {
+    coverage.run_covers_itself(block.lines)
+  }
 
   match block.setting {
     :own_lines if block.lines.any(line => has_stray_break(line)) => [
@@ -46,28 +65,45 @@ fn has_stray_break(line: Line) -> Bool {
 
 // Fences come first, since anything at all may be between them.
 fn divide(lines: [Line], is_quoted: Bool = false) -> List<Stretch> {
-  claim protects_links(result)
+  claim covers(runs_of(result), lines) and protects_links(result)
 
-  margin = margin_of(lines) else return []
+  margin = margin_of(lines) else {
+    proof coverage.blanks_need_no_cover([], lines, 0)
+    return []
+  }
+
   var found = List<Stretch>(), start = 0, at = 0
   while at < lines.size {
+    invariant 0 <= start <= at <= lines.size and covers(runs_of(found), lines[..start])
+    invariant protects_links(found)
+
     (reason, size) = samples.delimited(lines[at..]) else {
       at += 1
       continue
     }
 
-    found.append(divide_unfenced(lines[start..at], margin, is_quoted))
-    found.push(Stretch { lines: without_last_blanks(lines[at..at + size]), reason })
+    above = divide_unfenced(lines[start..at], margin, is_quoted)
+    proof covers_more(found, above, lines, start, at)
+    found.append(above)
+    sample = Stretch { lines: without_last_blanks(lines[at..at + size]), reason }
+    proof covers_one_more(found, sample, lines, at, at + size)
+    found.push(sample)
     at += size
     start = at
   }
 
-  found + divide_unfenced(lines[start..], margin, is_quoted)
+  below = divide_unfenced(lines[start..], margin, is_quoted)
+  proof covers_more(found, below, lines, start, lines.size)
+  found + below
 }
 
 // Returns the indent of the comment's ordinary text. A line with no space after its marker is
 // usually a directive or a rule, so it doesn't make the others count as indented.
 fn margin_of(lines: [Line]) -> Size? {
+  claim if result is none {
+    every line in lines { line.text.size == 0 }
+  }
+
   texts = lines.filter(line => not line.is_blank())
   texts.filter(line => not line.touches_marker()).map(line => line.indent).min()
     else texts.map(line => line.indent).min()
@@ -78,20 +114,24 @@ fn without_last_blanks(lines: [Line]) -> [Line] {
 }
 
 fn divide_unfenced(lines: [Line], margin: Size, is_quoted: Bool) -> List<Stretch> {
-  claim protects_links(result)
+  claim covers(runs_of(result), lines) and protects_links(result)
 
   divide_marked(lines, figures.mark(lines), margin, is_quoted)
 }
 
 fn divide_marked(lines: [Line], marks: [Reason?], margin: Size, is_quoted: Bool) -> List<Stretch> {
-  claim protects_links(result)
+  claim covers(runs_of(result), lines) and protects_links(result)
 
   // Where the text of each list item that's still open starts. Indents are measured from the last.
   var item_margins = List<Size>(), found = List<Stretch>(), at = 0
   while at < lines.size {
+    invariant 0 <= at <= lines.size and covers(runs_of(found), lines[..at])
+    invariant protects_links(found)
+
     rest = lines[at..]
     first = rest[0]
     if first.is_blank() {
+      proof covers_blank(found, lines, at)
       at += 1
       continue
     }
@@ -101,7 +141,9 @@ fn divide_marked(lines: [Line], marks: [Reason?], margin: Size, is_quoted: Bool)
     if not is_quoted and depth < sample_indent and quote_marks(first.text) is some(quote) {
       size = rest.find_where(line => quote_marks(line.text) != quote or line.indent != first.indent)
         else rest.size
-      found.append(quotation(rest[..size], quote))
+      quoted = quotation(lines[at..at + size], quote)
+      proof covers_more(found, quoted, lines, at, at + size)
+      found.append(quoted)
       at += size
       continue
     }
@@ -112,12 +154,15 @@ fn divide_marked(lines: [Line], marks: [Reason?], margin: Size, is_quoted: Bool)
     }
 
     size = stretch.lines.size
-    if stretch.reason.keeps_lines {
-      found.append(part_leading_links(stretch))
+    parts = if stretch.reason.keeps_lines {
+      part_leading_links(stretch)
     } else {
-      found.append(part_at_links(stretch, marks[at..at + size], is_quoted))
+      part_at_links(stretch, marks[at..at + size], is_quoted)
     }
 
+    prove stretch.lines == lines[at..at + size]
+    proof covers_more(found, parts, lines, at, at + size)
+    found.append(parts)
     at += size
   }
 
@@ -129,12 +174,24 @@ fn link_definition(line: Line) -> Stretch { Stretch { lines: [line], reason: :di
 // A link definition may look like the start of a sample or a table. What's under it keeps that
 // judgment, since it may really be one.
 fn part_leading_links(stretch: Stretch) -> List<Stretch> {
+  claim covers(runs_of(result), stretch.lines)
+  claim if stretch.reason.keeps_lines { protects_links(result) }
+
+  lines = stretch.lines
   var found = List<Stretch>()
-  for at, line in stretch.lines {
+  for at, line in lines {
+    invariant covers(runs_of(found), lines[..at])
+    invariant protects_links(found)
+
     if links.is_definition(line.text) {
+      proof covers_one_more(found, link_definition(line), lines, at, at + 1)
       found.push(link_definition(line))
-    } else if not line.is_blank() {
-      found.push(Stretch { ..stretch, lines: stretch.lines[at..] })
+    } else if line.is_blank() {
+      proof covers_blank(found, lines, at)
+    } else {
+      rest = Stretch { ..stretch, lines: lines[at..] }
+      proof covers_one_more(found, rest, lines, at, lines.size)
+      found.push(rest)
       break
     }
   }
@@ -144,15 +201,27 @@ fn part_leading_links(stretch: Stretch) -> List<Stretch> {
 
 // A link definition ends the paragraph above it, and the lines under it are judged afresh.
 fn part_at_links(stretch: Stretch, marks: [Reason?], is_quoted: Bool) -> List<Stretch> {
-  claim protects_links(result)
+  claim covers(runs_of(result), stretch.lines) and protects_links(result)
 
   lines = stretch.lines
   var found = List<Stretch>(), at = next_link(lines, 0)
-  if at > 0 { found.push(Stretch { ..stretch, lines: lines[..at] }) }
+  if at > 0 {
+    above = Stretch { ..stretch, lines: lines[..at] }
+    proof covers_one_more(found, above, lines, 0, at)
+    found.push(above)
+  }
+
   while at < lines.size {
+    invariant 0 <= at <= lines.size and covers(runs_of(found), lines[..at])
+    invariant protects_links(found)
+
     end = next_link(lines, at + 1)
-    found.push(link_definition(lines[at]))
-    found.append(divide_marked(lines[at + 1..end], marks[at + 1..end], lines[at].indent, is_quoted))
+    link = link_definition(lines[at])
+    proof covers_one_more(found, link, lines, at, at + 1)
+    found.push(link)
+    below = divide_marked(lines[at + 1..end], marks[at + 1..end], lines[at].indent, is_quoted)
+    proof covers_more(found, below, lines, at + 1, end)
+    found.append(below)
     at = end
   }
 
@@ -181,6 +250,9 @@ fn is_section_title(stretch: Stretch) -> Bool {
 
 // Judges the stretch that starts with the first line, which is indented by `depth`.
 fn next_stretch(lines: [Line], marks: [Reason?], depth: Int) -> Stretch {
+  proved require lines.size > 0 and lines[0].text.size > 0
+  claim begins(result, lines)
+
   first = lines[0]
   if samples.is_directive(first) { return Stretch { lines: lines[..1], reason: :directive } }
   if items.is_lone_tag(first.text) { return Stretch { lines: lines[..1], reason: :lone_tag } }
@@ -207,6 +279,9 @@ fn next_stretch(lines: [Line], marks: [Reason?], depth: Int) -> Stretch {
 
 // An indented sample ends where its indent does. Other code goes on until prose clearly resumes.
 fn code(lines: [Line], depth: Int) -> Stretch {
+  proved require lines.size > 0 and lines[0].text.size > 0
+  claim begins(result, lines) and result.reason.keeps_lines
+
   first = lines[0]
   if depth >= sample_indent {
     least = first.indent - depth + sample_indent
@@ -235,10 +310,14 @@ fn code(lines: [Line], depth: Int) -> Stretch {
 
 // Returns the ">" marks of all the levels of quotation that the text begins with.
 pub fn quote_marks(text: Str) -> Str? {
+  claim if result is some(marks) { text.starts_with(marks) and is_quote_marks(marks) }
+
   var size = 0
-  for word in text.words() {
-    if word is not ">" | ">>" { break }
-    size = text.skip(size, blanks) + word.size
+  loop {
+    start = text.skip(size, blanks)
+    end = text.skip(start, ">")
+    if end - start is not 1 | 2 or text.get(end) is not none | ' ' | '\t' { break }
+    size = end
   }
 
   if size > 0 { text[..size] } else { none }
@@ -246,13 +325,18 @@ pub fn quote_marks(text: Str) -> Str? {
 
 // A quotation may hold a list, a table or code, so its marks become margin and the rest is judged.
 fn quotation(lines: [Line], marks: Str) -> List<Stretch> {
-  claim protects_links(result)
+  proved require is_quote_marks(marks) and every line in lines { line.text.starts_with(marks) }
+  claim covers(runs_of(result), lines) and protects_links(result)
 
-  var found = divide(lines.map(line => line.after(marks.size)), is_quoted: true)
+  unquoted = lines.map(line => line.after(marks.size))
+  var found = divide(unquoted, is_quoted: true)
+  spec runs = runs_of(found)
+  proof coverage.covers_quoted(runs, unquoted, lines)
   for edit stretch in found {
     if stretch.reason is :sentences { stretch.reason = :quoted }
   }
 
+  prove runs_of(found) == runs
   found
 }
 
@@ -274,6 +358,8 @@ fn is_heading(lines: [Line], marks: [Reason?]) -> Bool {
 
 // Returns the paragraph or the list item that starts with the first line.
 fn paragraph(lines: [Line], marks: [Reason?]) -> Stretch {
+  claim begins(result, lines)
+
   lead = items.lead_of(lines[0].text)
   var size = 1
   while size < lines.size

@@ -32,6 +32,10 @@ const tag_pairs: List<(Text, Text)> = [
 
 // Finds a sample whose start and end are marked. Returns its reason and its number of lines.
 pub fn delimited(lines: [Line]) -> (Reason, Size)? {
+  claim if result is some((reason, size)) {
+    reason.keeps_lines and size > 0 and lines[0].text.size > 0
+  }
+
   text = lines[0].text
   fence = text[..text.skip(0, if text.starts_with("`") { ascii_set("`") } else { ascii_set("~") })]
   is_fence = if fence.starts_with("`") { not text[fence.size..].has('`') } else { fence.size == 3 }
