@@ -2,16 +2,18 @@
 import ./coverage { is_quote_marks, is_same_line }
 import ./page { Page }
 import ./scanner { Comment }
+import ./word_lists { is_trimmed }
 
 // One line of a comment. In the file, it's `prefix`, `text`, `suffix` and a line ending.
-pub data Line {
-  start: Size,        // its offset in the file
-  prefix: Text,       // white space and the comment marker
-  text: Text,         // empty if the line is blank
-  suffix: Text,       // white space and the end of a block comment
-  indent: Size,       // where the text starts, for comparing with the block's other lines
-  next_prefix: Text,  // how a new line would begin, to have its text under this one's
+pub type Line {
+  pub readonly start: Size,  // its offset in the file
+  pub readonly prefix: Text,  // white space and the comment marker
+  pub readonly text: Text,  // empty if the line is blank
+  pub readonly suffix: Text,  // white space and the end of a block comment
+  pub readonly indent: Size,  // where the text starts, for comparing with the block's other lines
+  pub readonly next_prefix: Text,  // how a new line would begin, to have its text under this one's
 }
+  claim is_trimmed(@text) and not @text.has('\n')
 
 pub fn Line.end(self) -> Size { @start + @prefix.size + @text.size + @suffix.size }
 pub fn Line.whole(self) -> Text { "{@prefix}{@text}{@suffix}" }
@@ -48,7 +50,8 @@ pub data Block { lines: List<Line>, setting: Setting }
 pub fn Block.end(self) -> Size { @lines[@lines.size - 1].end() }
 
 // A whole line of the file, without its line ending.
-data Row { start: Size, text: Str }
+type Row { start: Size, text: Str }
+  claim not @text.has('\n')
 
 // A comment's structure shouldn't depend on the user's tab width. With wide tabs, the tab that
 // marks sample code in Go is clearly deeper than a space.

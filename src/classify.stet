@@ -23,10 +23,13 @@ pub spec fn Stretch.has_link_definition(self) -> Bool {
   @lines.any(line => links.is_definition(line.text))
 }
 
-// Whether each link definition is in a stretch that can't be refilled.
-spec fn protects_links(found: [Stretch]) -> Bool {
-  found.all(stretch => stretch.reason.keeps_lines or not stretch.has_link_definition())
+// Whether it would be safe to refill the stretch, or else its reason rules that out.
+pub spec fn Stretch.is_safe(self) -> Bool {
+  @reason.keeps_lines
+    or (not @has_link_definition() and @lines.size > 0 and @lead.suits(@lines[0].text))
 }
+
+spec fn are_safe(found: [Stretch]) -> Bool { found.all(stretch => stretch.is_safe()) }
 
 pub spec fn runs_of(found: [Stretch]) -> List<List<Line>> { found.map(stretch => stretch.lines) }
 
@@ -37,7 +40,7 @@ spec fn begins(stretch: Stretch, lines: [Line]) -> Bool {
 
 pub fn stretches(block: Block) -> List<Stretch> {
   claim if block.lines.size > 0 { covers(runs_of(result), block.lines) }
-  claim protects_links(result)
+  claim are_safe(result)
 
   prove every reason: Reason {
     runs_of([Stretch { lines: block.lines, reason }]) == [block.lines]
@@ -65,7 +68,7 @@ fn has_stray_break(line: Line) -> Bool {
 
 // Fences come first, since anything at all may be between them.
 fn divide(lines: [Line], is_quoted: Bool = false) -> List<Stretch> {
-  claim covers(runs_of(result), lines) and protects_links(result)
+  claim covers(runs_of(result), lines) and are_safe(result)
 
   margin = margin_of(lines) else {
     proof coverage.blanks_need_no_cover([], lines, 0)
@@ -75,7 +78,7 @@ fn divide(lines: [Line], is_quoted: Bool = false) -> List<Stretch> {
   var found = List<Stretch>(), start = 0, at = 0
   while at < lines.size {
     invariant 0 <= start <= at <= lines.size and covers(runs_of(found), lines[..start])
-    invariant protects_links(found)
+    invariant are_safe(found)
 
     (reason, size) = samples.delimited(lines[at..]) else {
       at += 1
@@ -114,19 +117,19 @@ fn without_last_blanks(lines: [Line]) -> [Line] {
 }
 
 fn divide_unfenced(lines: [Line], margin: Size, is_quoted: Bool) -> List<Stretch> {
-  claim covers(runs_of(result), lines) and protects_links(result)
+  claim covers(runs_of(result), lines) and are_safe(result)
 
   divide_marked(lines, figures.mark(lines), margin, is_quoted)
 }
 
 fn divide_marked(lines: [Line], marks: [Reason?], margin: Size, is_quoted: Bool) -> List<Stretch> {
-  claim covers(runs_of(result), lines) and protects_links(result)
+  claim covers(runs_of(result), lines) and are_safe(result)
 
   // Where the text of each list item that's still open starts. Indents are measured from the last.
   var item_margins = List<Size>(), found = List<Stretch>(), at = 0
   while at < lines.size {
     invariant 0 <= at <= lines.size and covers(runs_of(found), lines[..at])
-    invariant protects_links(found)
+    invariant are_safe(found)
 
     rest = lines[at..]
     first = rest[0]
@@ -175,13 +178,13 @@ fn link_definition(line: Line) -> Stretch { Stretch { lines: [line], reason: :di
 // judgment, since it may really be one.
 fn part_leading_links(stretch: Stretch) -> List<Stretch> {
   claim covers(runs_of(result), stretch.lines)
-  claim if stretch.reason.keeps_lines { protects_links(result) }
+  claim if stretch.reason.keeps_lines { are_safe(result) }
 
   lines = stretch.lines
   var found = List<Stretch>()
   for at, line in lines {
     invariant covers(runs_of(found), lines[..at])
-    invariant protects_links(found)
+    invariant are_safe(found)
 
     if links.is_definition(line.text) {
       proof covers_one_more(found, link_definition(line), lines, at, at + 1)
@@ -201,7 +204,8 @@ fn part_leading_links(stretch: Stretch) -> List<Stretch> {
 
 // A link definition ends the paragraph above it, and the lines under it are judged afresh.
 fn part_at_links(stretch: Stretch, marks: [Reason?], is_quoted: Bool) -> List<Stretch> {
-  claim covers(runs_of(result), stretch.lines) and protects_links(result)
+  proved require stretch.lines.size > 0 and stretch.lead.suits(stretch.lines[0].text)
+  claim covers(runs_of(result), stretch.lines) and are_safe(result)
 
   lines = stretch.lines
   var found = List<Stretch>(), at = next_link(lines, 0)
@@ -213,7 +217,7 @@ fn part_at_links(stretch: Stretch, marks: [Reason?], is_quoted: Bool) -> List<St
 
   while at < lines.size {
     invariant 0 <= at <= lines.size and covers(runs_of(found), lines[..at])
-    invariant protects_links(found)
+    invariant are_safe(found)
 
     end = next_link(lines, at + 1)
     link = link_definition(lines[at])
@@ -252,6 +256,7 @@ fn is_section_title(stretch: Stretch) -> Bool {
 fn next_stretch(lines: [Line], marks: [Reason?], depth: Int) -> Stretch {
   proved require lines.size > 0 and lines[0].text.size > 0
   claim begins(result, lines)
+  claim result.reason.keeps_lines or result.lead.suits(lines[0].text)
 
   first = lines[0]
   if samples.is_directive(first) { return Stretch { lines: lines[..1], reason: :directive } }
@@ -326,7 +331,7 @@ pub fn quote_marks(text: Str) -> Str? {
 // A quotation may hold a list, a table or code, so its marks become margin and the rest is judged.
 fn quotation(lines: [Line], marks: Str) -> List<Stretch> {
   proved require is_quote_marks(marks) and every line in lines { line.text.starts_with(marks) }
-  claim covers(runs_of(result), lines) and protects_links(result)
+  claim covers(runs_of(result), lines) and are_safe(result)
 
   unquoted = lines.map(line => line.after(marks.size))
   var found = divide(unquoted, is_quoted: true)
@@ -358,7 +363,8 @@ fn is_heading(lines: [Line], marks: [Reason?]) -> Bool {
 
 // Returns the paragraph or the list item that starts with the first line.
 fn paragraph(lines: [Line], marks: [Reason?]) -> Stretch {
-  claim begins(result, lines)
+  proved require lines.size > 0 and lines[0].text.size > 0
+  claim begins(result, lines) and result.lead.suits(lines[0].text)
 
   lead = items.lead_of(lines[0].text)
   var size = 1

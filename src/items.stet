@@ -3,6 +3,7 @@ import unicode
 import ./blocks { Line }
 import ./markers
 import ./reasons { Reason }
+import ./word_lists { is_trimmed, white_space }
 import ./wording
 
 // What comes before a paragraph's first ordinary word, which is `size` bytes of its first line.
@@ -13,7 +14,6 @@ const markup_tags: List<Text> = [
   "<li>", "<summary>", "<remarks>", "<param", "<typeparam", "<returns>", "<exception", "<value>",
 ]
 
-const blanks = ascii_set(" \t")
 const usual_hanging_indent = "    "
 
 // A marker that's wider than this leaves too little room for text to be aligned after it.
@@ -21,13 +21,20 @@ const max_aligned_width = 32
 
 pub fn Lead.width(self, line: Line) -> Int { unicode.display_width(line.text[..@size]) }
 
+// Whether the lead is whole words of the text, and leaves a word to follow it.
+pub spec fn Lead.suits(self, text: [u8]) -> Bool {
+  @size < text.size and not text[@size].is_space() and (@size == 0 or text[@size - 1].is_space())
+}
+
 pub fn lead_of(text: Str) -> Lead {
+  claim if text.size > 0 and is_trimmed(text) { result.suits(text) }
+
   word = wording.first_word(text)
   size = after_words(text, 1)
   if size == text.size { return Lead {} }
   if markers.is_list_marker(word) {
     has_checkbox = ["[ ] ", "[x] ", "[X] "].any(box => text[size..].starts_with(box))
-    return aligned(:item, text, if has_checkbox { text.skip(size + 3, blanks) } else { size })
+    return aligned(:item, text, if has_checkbox { text.skip(size + 3, white_space) } else { size })
   }
 
   if is_tag(word) { return tag_lead(text) }
@@ -44,9 +51,12 @@ pub fn lead_of(text: Str) -> Lead {
 
 // Returns where the text goes on after this many words.
 fn after_words(text: Str, count: Int) -> Size {
+  claim result <= text.size
+  claim if is_trimmed(text) and result < text.size { Lead { size: result }.suits(text) }
+
   var at: Size = 0
   for _ in 0..count {
-    at = text.skip(at + wording.first_word(text[at..]).size, blanks)
+    at = text.skip(at + wording.first_word(text[at..]).size, white_space)
   }
 
   at
@@ -88,10 +98,14 @@ fn tag_lead(text: Str) -> Lead {
 
 // Counts the words that name a term, as in "size: how many" or "size - how many".
 fn term_word_count(text: Str) -> Int? {
-  words = text.words_n(3)
-  if words.size >= 2 and markers.is_label(words[0]) { return 1 }
-  if words.size == 3 and words[1] is "-" | "--" | "–" | "—" | ":" | "->" | "=>" { return 2 }
-  if words.size == 3 and words[1].starts_with("(") and words[1].ends_with("):") { 2 } else { none }
+  rest = text[after_words(text, 1)..]
+  if rest.is_empty() { return none }
+  if markers.is_label(wording.first_word(text)) { return 1 }
+
+  second = wording.first_word(rest)
+  is_separator = second is "-" | "--" | "–" | "—" | ":" | "->" | "=>"
+  is_type = second.starts_with("(") and second.ends_with("):")
+  if (is_separator or is_type) and after_words(text, 2) < text.size { 2 } else { none }
 }
 
 // Whether the first line of `rest` starts an item, and doesn't just go on from `last` with a word

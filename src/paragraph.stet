@@ -4,7 +4,7 @@ import ./breaks { Room, Span }
 import ./markers
 import ./page { Page }
 import ./wording { ends_sentence }
-import ./word_lists { is_word, words_in, words_join, words_of_spaces, words_of_word }
+import ./word_lists { is_word, white_space, words_in, words_join, words_of_spaces, words_of_word }
 
 pub data Paragraph {
   first_prefix: Text,  // all that's before the first word: indent, comment marker and bullet
@@ -16,10 +16,12 @@ pub data Paragraph {
 // `gap` is the number of spaces before the word, unless it begins a line.
 data Word { text: Str, gap: Size }
 
-const white_space = ascii_set(" \t\n\r\u{c}")
-
 // What a new line has before and after its text.
 pub spec data Margins { first: [u8], rest: [u8], last: [u8] }
+
+pub spec fn Paragraph.margins(self) -> Margins {
+  Margins { first: @first_prefix, rest: @prefix, last: @suffix }
+}
 
 pub spec fn Margins.left(self, at: Int) -> [u8] {
   if at == 0 { @first } else { @rest }
@@ -54,11 +56,7 @@ spec fn spellings(words: [Word]) -> List<List<u8>> { words.map(word => word.text
 
 // Returns the new lines, without line endings.
 pub fn Paragraph.refill(self, page: Page) -> List<Text> {
-  claim is_filled(
-    result,
-    Margins { first: @first_prefix, rest: @prefix, last: @suffix },
-    words_in(@texts.map(text => text.bytes)),
-  )
+  claim is_filled(result, @margins(), words_in(@texts.map(text => text.bytes)))
 
   words = split_words(@texts)
   room = Room {
@@ -68,7 +66,7 @@ pub fn Paragraph.refill(self, page: Page) -> List<Text> {
 
   touches_marker = @prefix.size > 0 and @prefix.trim_end().size == @prefix.size
   lines = arrange(words, room, page.column_after(@suffix.trim_end()), touches_marker)
-  spec margins = Margins { first: @first_prefix, rest: @prefix, last: @suffix }
+  spec margins = @margins()
   spec var middles = List<List<u8>>()
   var texts = List<Text>()
   for at, line in lines {

@@ -1,12 +1,15 @@
 // Decides what to do with each stretch of a file's comments, and makes the new file.
+part proofs/rewrap
+
 import ./audit
 import ./blocks { Block }
 import ./classify { Stretch }
 import ./go_tools
 import ./languages { Language, Syntax }
 import ./page { Page }
-import ./paragraph { Paragraph }
+import ./paragraph { Margins, Paragraph, is_filled }
 import ./scanner
+import ./word_lists { words_in, words_join }
 
 // With less room than this, a paragraph would become a column of single words.
 const min_room = 10
@@ -25,6 +28,26 @@ pub type Finding { pub readonly stretch: Stretch, pub readonly outcome: Outcome 
 
   // Nor is any stretch that holds a link definition.
   claim if @stretch.has_link_definition() { @outcome is :keeps_shape }
+
+  // The new lines have the old lines' words, and no break puts a list marker at the start of one.
+  claim if @outcome is :refilled(new_lines) { is_refill_of(@stretch, new_lines) }
+
+// The new lines keep the first line's left margin and the last line's right one.
+spec fn is_refill_of(stretch: Stretch, new_lines: [Text]) -> Bool {
+  lines = stretch.lines
+  last = lines.last() else return false
+  margins = Margins { first: lines[0].prefix, rest: next_margin(stretch), last: last.suffix }
+  new_lines.size > 0 and is_filled(new_lines, margins, words_in(lines.map(line => line.text.bytes)))
+}
+
+// A later line begins as the second one did, or else hangs under the first.
+spec fn next_margin(stretch: Stretch) -> [u8] {
+  match stretch.lines {
+    [] => []
+    [only] => only.next_prefix.bytes + stretch.lead.hanging_indent.bytes
+    [_, second, ..] => second.prefix
+  }
+}
 
 pub fn Finding.is_refilled(self) -> Bool { @outcome is :refilled(_) }
 
@@ -78,6 +101,9 @@ fn judge(block: Block, page: Page) -> List<Finding> {
 }
 
 fn decide(stretch: Stretch, page: Page) -> Outcome {
+  proved require stretch.is_safe()
+  claim if result is :refilled(new_lines) { is_refill_of(stretch, new_lines) }
+
   // Only a paragraph that exceeds the width is refilled.
   claim if result is :refilled(_) {
     any line in stretch.lines { page.column_after(line.whole().trim_end()) > page.width }
@@ -92,10 +118,13 @@ fn decide(stretch: Stretch, page: Page) -> Outcome {
 
   // A refill leaves the least excess that there can be, so a second run finds nothing to improve.
   lines = paragraph.refill(page)
+  proof lead_is_text(stretch, paragraph, lines)
   if lines.sum(line => page.excess(line)) < excess { :refilled(lines) } else { :unbreakable }
 }
 
 fn paragraph_of(stretch: Stretch) -> Paragraph {
+  claim is_paragraph_of(stretch, result)
+
   lines = stretch.lines
   (first, lead) = (lines[0], stretch.lead)
   var texts = lines.map(line => line.text[..])

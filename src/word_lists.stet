@@ -1,10 +1,16 @@
-// What the claims mean by a text's words, and some facts about them. None of this is built.
+// What a text's words are, and some facts about them for the proofs.
+
+pub const white_space = ascii_set(" \t\n\r\u{c}")
 
 // The words of all these texts, as white space parts them.
 pub spec fn words_in(texts: [[u8]]) -> List<List<u8>> { texts.flat_map(text => text.word_list()) }
 
 pub spec fn is_word(text: [u8]) -> Bool {
   text.size > 0 and every byte in text { not byte.is_space() }
+}
+
+pub spec fn is_trimmed(text: [u8]) -> Bool {
+  text.size == 0 or not (text[0].is_space() or text[text.size - 1].is_space())
 }
 
 pub proof fn words_of_spaces(text: [u8]) {
