@@ -1,6 +1,9 @@
 // Groups a file's comments into blocks, and parts each line's text from its margins.
+part proofs/blocks
+
 import ./coverage { is_quote_marks, is_same_line }
 import ./page { Page }
+import ./places { are_in_order, end_of, has_blank_suffix, is_line_break, is_line_in, is_run_in }
 import ./scanner { Comment }
 import ./word_lists { is_trimmed }
 
@@ -61,33 +64,52 @@ const blanks = ascii_set(" \t")
 const stars = ascii_set("*")
 const byte_order_mark = "\u{feff}"
 
+pub spec fn runs_of(blocks: [Block]) -> List<List<Line>> { blocks.map(block => block.lines) }
+
 pub fn group(source: Str, comments: [Comment]) -> List<Block> {
+  // Each line, with its margins, is just what the file has there, and no two blocks overlap.
+  claim are_in_order(runs_of(result), source, source.size)
+
   var blocks = List<Block>(), takes_more = false, last_row_end = -1
   for comment in comments {
+    invariant last_row_end <= source.size and are_in_order(runs_of(blocks), source, last_row_end)
+    invariant if takes_more {
+      blocks.last() is some(block) and block.lines.last() is some(line) and has_blank_suffix(line)
+    }
+
     // The line's first comment stands for all of those on it.
     if comment.end <= last_row_end { continue }
 
     rows = rows_of(source, comment)
     (first, last) = (rows[0], rows[rows.size - 1])
-    shares_first_row = first.start <= last_row_end
+    shared_rows = rows.find_where(row => row.start > last_row_end)
+      else panic("the comment goes past the last row")
+    spec runs = runs_of(blocks)
+    prove are_in_order(runs, source, rows[shared_rows].start)
     continues_code =
       ends_with_continuation(source[max(last_row_end, 0)..max(first.start, last_row_end)])
     last_row_end = last.start + last.text.size
-    if shares_first_row
+    if shared_rows > 0
         or continues_code
         or not is_spacing(source[first.start..comment.start])
         or not is_spacing(source[comment.end..last_row_end]) {
-      lines = rows[if shares_first_row { 1 } else { 0 }..].map(row => split(row, 0, row.text.size))
+      lines = rows[shared_rows..].map(row => split(row, 0, row.text.size))
+      proof rows_make_run(runs, rows[shared_rows..], lines, source)
       blocks.push(Block { lines, setting: :beside_code })
       takes_more = not comment.is_block()
       continue
     }
 
     if comment.is_block() {
-      blocks.push(block_comment(rows, comment))
+      block = block_comment(rows, comment)
+      proof rows_make_run(runs, rows, block.lines, source)
+      blocks.push(block)
     } else {
       line = split(first, marker_end(first.text, comment.start - first.start), first.text.size)
+      proof rows_make_run(runs, rows[..1], [line], source)
+      prove end_of(line) <= last_row_end by { rows_go_forward(rows, source, rows.size - 1) }
       if takes_more and blocks[blocks.size - 1].goes_on_with(line, source) {
+        proof places.one_more_line(runs, line, source, line.start)
         blocks[blocks.size - 1].lines.push(line)
       } else {
         blocks.push(Block { lines: [line], setting: :own_lines })
@@ -107,10 +129,17 @@ fn is_spacing(text: Str) -> Bool { text.trim().is_empty() }
 fn ends_with_continuation(code: Str) -> Bool { code.ends_with("\\\n") or code.ends_with("\\\r\n") }
 
 fn rows_of(source: Str, comment: Comment) -> List<Row> {
+  claim are_rows_in(result, source)
+
   var start = (source[..comment.start].find_last('\n') else -1) + 1
   if start == 0 and source.starts_with(byte_order_mark) { start = byte_order_mark.size }
   var rows = List<Row>()
   while start < comment.end {
+    invariant start >= 0 and are_rows_in(rows, source)
+    invariant if rows.last() is some(last) and start <= source.size {
+      is_line_break(source, last.start + last.text.size, start)
+    }
+
     text = source[start..].cut('\n').0
     rows.push(Row { start, text: text.trim_suffix("\r") })
     start += text.size + 1
@@ -121,6 +150,9 @@ fn rows_of(source: Str, comment: Comment) -> List<Row> {
 
 // The row's margins end at `left` and begin again at `right`.
 fn split(row: Row, left: Size, right: Size) -> Line {
+  claim is_split(result, row)
+  claim if right == row.text.size { has_blank_suffix(result) }
+
   inside = row.text[left..right]
   text_start = right - inside.trim_start().size
   text = inside.trim()
@@ -154,6 +186,8 @@ fn Block.goes_on_with(self, line: Line, source: Str) -> Bool {
 }
 
 fn block_comment(rows: [Row], comment: Comment) -> Block {
+  claim are_split(result.lines, rows)
+
   (first, last) = (rows[0], rows[rows.size - 1])
   indentation = first.text[..comment.start - first.start]
   (opener_end, closer_start) = inner_bounds(first, last, comment)
@@ -165,6 +199,11 @@ fn block_comment(rows: [Row], comment: Comment) -> Block {
 
   var lines = List<Line>(), starred = 0, bare = 0
   for at, row in rows {
+    invariant lines.size == at
+    invariant every done, line in lines {
+      is_split(line, rows[done]) and (done == rows.size - 1 or has_blank_suffix(line))
+    }
+
     text = if at == rows.size - 1 { before_closer } else { row.text }
     start = text.skip(0, blanks)
     column = wide_tabs.column_after(text[..start])

@@ -1,0 +1,68 @@
+// What it means for lines to stand in a file where they say that they do. None of this is built.
+import ./blocks { Line }
+import ./coverage { are_same_lines, covers, is_quote_marks, is_same_line }
+
+pub spec fn end_of(line: Line) -> Int {
+  line.start + line.prefix.size + line.text.size + line.suffix.size
+}
+
+pub spec fn is_line_in(line: Line, source: [u8]) -> Bool {
+  end_of(line) <= source.size
+    and source[line.start..end_of(line)] == line.prefix.bytes + line.text.bytes + line.suffix.bytes
+}
+
+pub spec fn is_line_break(source: [u8], start: Int, end: Int) -> Bool {
+  0 <= start < end <= source.size
+    and source[end - 1] == '\n'
+    and (end == start + 1 or (end == start + 2 and source[start] == '\r'))
+}
+
+pub spec fn has_blank_suffix(line: Line) -> Bool {
+  every byte in line.suffix.bytes { byte.is_space() }
+}
+
+// Whether the file has these lines one under another, with only white space after any but the last.
+pub spec fn is_run_in(lines: [Line], source: [u8]) -> Bool {
+  lines.size > 0
+    and (every line in lines { is_line_in(line, source) })
+    and every at in 1..lines.size {
+      has_blank_suffix(lines[at - 1])
+        and is_line_break(source, end_of(lines[at - 1]), lines[at].start)
+    }
+}
+
+// Whether the file has these runs in this order, with no overlap, and before the offset `end`.
+pub spec fn are_in_order(runs: [List<Line>], source: [u8], end: Int) -> Bool {
+  decreases runs.size
+
+  last = runs.last() else return true
+  is_run_in(last, source)
+    and last[0].start <= end_of(last[last.size - 1]) <= end
+    and are_in_order(runs[..runs.size - 1], source, last[0].start)
+}
+
+pub proof fn run_goes_forward(lines: [Line], source: [u8], at: Int) {
+  require is_run_in(lines, source), 0 <= at < lines.size
+  decreases at
+  claim lines[0].start <= lines[at].start
+
+  if at > 0 { run_goes_forward(lines, source, at - 1) }
+}
+
+pub proof fn one_more_run(runs: [List<Line>], run: [Line], source: [u8]) {
+  require is_run_in(run, source), are_in_order(runs, source, run[0].start)
+  claim are_in_order(runs + [run], source, end_of(run[run.size - 1]))
+
+  run_goes_forward(run, source, run.size - 1)
+  prove (runs + [run])[..runs.size] == runs
+}
+
+pub proof fn one_more_line(runs: [List<Line>], line: Line, source: [u8], end: Int) {
+  require runs.size > 0, are_in_order(runs, source, end), is_line_in(line, source)
+  require runs[runs.size - 1].last() is some(last)
+    and has_blank_suffix(last)
+    and is_line_break(source, end_of(last), line.start)
+  claim are_in_order(runs[..runs.size - 1] + [runs[runs.size - 1] + [line]], source, end_of(line))
+
+  one_more_run(runs[..runs.size - 1], runs[runs.size - 1] + [line], source)
+}
