@@ -2,6 +2,8 @@
 import ./blocks { Block }
 
 pub fn mark_inputs(source: Str, edit found: List<Block>) {
+  claim blocks.runs_of(found) == blocks.runs_of(old found)
+
   // Where the next block starts, if it's one of these. A preamble may be several blocks.
   var next_input: Size? = none
   for at in reverse 0..found.size {

@@ -66,3 +66,59 @@ pub proof fn one_more_line(runs: [List<Line>], line: Line, source: [u8], end: In
 
   one_more_run(runs[..runs.size - 1], runs[runs.size - 1] + [line], source)
 }
+
+pub proof fn each_is_in_order(runs: [List<Line>], source: [u8], end: Int, at: Int) {
+  require are_in_order(runs, source, end), 0 <= at < runs.size
+  decreases runs.size
+  claim is_run_in(runs[at], source)
+    and runs[at][0].start <= end_of(runs[at][runs[at].size - 1]) <= end
+  claim at == 0 or (runs[at - 1].last() is some(above) and end_of(above) <= runs[at][0].start)
+
+  if at < runs.size - 1 {
+    each_is_in_order(runs[..runs.size - 1], source, runs[runs.size - 1][0].start, at)
+  }
+}
+
+// Runs that cover some lines of the file stand in it as those do.
+pub proof fn cover_is_in_order(
+  above: [List<Line>],
+  runs: [List<Line>],
+  lines: [Line],
+  source: [u8],
+) {
+  require is_run_in(lines, source), covers(runs, lines), are_in_order(above, source, lines[0].start)
+  decreases lines.size
+  claim are_in_order(above + runs, source, end_of(lines[lines.size - 1]))
+
+  last = lines.size - 1
+  if is_quote_marks(lines[last].text) and covers(runs, lines[..last]) {
+    if last > 0 {
+      cover_is_in_order(above, runs, lines[..last], source)
+    } else {
+      prove above + runs == above
+    }
+  } else {
+    (others, run) = (runs[..runs.size - 1], runs[runs.size - 1])
+    start = lines.size - run.size
+    if start > 0 {
+      cover_is_in_order(above, others, lines[..start], source)
+    } else {
+      prove above + others == above
+    }
+
+    prove every at, line in run {
+      end_of(line) == end_of(lines[start + at]) and is_line_in(line, source)
+    } by {
+      same_line_is_in(line, lines[start + at], source)
+    }
+
+    prove is_run_in(run, source)
+    one_more_run(above + others, run, source)
+    prove above + others + [run] == above + runs
+  }
+}
+
+proof fn same_line_is_in(taken: Line, line: Line, source: [u8]) {
+  require is_same_line(taken, line), is_line_in(line, source)
+  claim end_of(taken) == end_of(line) and is_line_in(taken, source)
+}

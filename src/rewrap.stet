@@ -1,13 +1,15 @@
 // Decides what to do with each stretch of a file's comments, and makes the new file.
-part proofs/rewrap
+part specs/rewrap, proofs/rewrap
 
 import ./audit
-import ./blocks { Block }
+import ./blocks { Block, Line }
 import ./classify { Stretch }
+import ./coverage { covers }
 import ./go_tools
 import ./languages { Language, Syntax }
 import ./page { Page }
 import ./paragraph { Margins, Paragraph, is_filled }
+import ./places { are_in_order, end_of }
 import ./scanner
 import ./word_lists { words_in, words_join }
 
@@ -32,23 +34,6 @@ pub type Finding { pub readonly stretch: Stretch, pub readonly outcome: Outcome 
   // The new lines have the old lines' words, and no break puts a list marker at the start of one.
   claim if @outcome is :refilled(new_lines) { is_refill_of(@stretch, new_lines) }
 
-// The new lines keep the first line's left margin and the last line's right one.
-spec fn is_refill_of(stretch: Stretch, new_lines: [Text]) -> Bool {
-  lines = stretch.lines
-  last = lines.last() else return false
-  margins = Margins { first: lines[0].prefix, rest: next_margin(stretch), last: last.suffix }
-  new_lines.size > 0 and is_filled(new_lines, margins, words_in(lines.map(line => line.text.bytes)))
-}
-
-// A later line begins as the second one did, or else hangs under the first.
-spec fn next_margin(stretch: Stretch) -> [u8] {
-  match stretch.lines {
-    [] => []
-    [only] => only.next_prefix.bytes + stretch.lead.hanging_indent.bytes
-    [_, second, ..] => second.prefix
-  }
-}
-
 pub fn Finding.is_refilled(self) -> Bool { @outcome is :refilled(_) }
 
 // `text` is the new file, and `findings` are about the old one.
@@ -59,26 +44,81 @@ pub data FailedAudit {}
 
 pub fn run(source: Str, language: Language, page: Page) -> Rewrapped
     fails scanner.Unclosed | FailedAudit {
+  // Each line that has words, in the comments that were found, is in one stretch. The stretches
+  // hold the file's own bytes.
+  claim if succeeds and blocks_in(source, language) returns found {
+    covers(runs_of(result.findings), found.flat_map(block => block.lines))
+  }
+
+  claim if succeeds { are_in_order(runs_of(result.findings), source, source.size) }
+
+  // The new file is the old one, but for the paragraphs that are refilled.
+  claim if succeeds {
+    result.text.bytes == rewritten(source, result.findings, source.size)
+  }
+
+  // So every other stretch is still in its place, with the same spaces and line breaks.
+  claim if succeeds {
+    every at, finding in result.findings {
+      finding.outcome is :refilled(_)
+        or appears_at(
+          result.text,
+          part_of(source, finding.start(), finding.end()),
+          finding.start() + growth(source, result.findings[..at]),
+        )
+    }
+  }
+
+  // A paragraph that fits is one of those.
+  claim if succeeds { refills_only_overlong(result.findings, page) }
+
   claim if succeeds { audit.is_faithful(source, result.text, language) }
 
-  findings = review(source, language, page)
+  findings = review(source, blocks_in(source, language), language.syntax(), page)
   text = apply(source, findings)
+  prove every at, finding in findings {
+    appears_at(text, finding.replacement(source), finding.start() + growth(source, findings[..at]))
+  } by {
+    replacement_is_in_place(source, findings, source.size, at)
+  }
+
   if not audit.is_faithful(source, text, language) { fail FailedAudit {} }
   Rewrapped { text, findings }
 }
 
-fn review(source: Str, language: Language, page: Page) -> List<Finding> {
-  syntax = language.syntax()
-  var found = blocks.group(source, scanner.find_comments(source, syntax))
+fn blocks_in(source: Str, language: Language) -> List<Block> {
+  claim if succeeds { are_in_order(blocks.runs_of(result), source, source.size) }
+
+  var found = blocks.group(source, scanner.find_comments(source, language.syntax()))
   if language is :go { go_tools.mark_inputs(source, edit found) }
+  found
+}
+
+fn review(source: Str, found: [Block], syntax: Syntax, page: Page) -> List<Finding> {
+  proved require are_in_order(blocks.runs_of(found), source, source.size)
+  claim if succeeds { has_reviewed(source, result, found) }
+  claim if succeeds { refills_only_overlong(result, page) }
+
   var findings = List<Finding>()
-  for block in found { findings.append(review_block(source, block, syntax, page)) }
+  for at, block in found {
+    invariant has_reviewed(source, findings, found[..at])
+    invariant refills_only_overlong(findings, page)
+
+    more = review_block(source, block, syntax, page)
+    proof reviews_one_more(source, findings, more, found, at)
+    findings.append(more)
+  }
+
+  prove found[..found.size] == found
   findings
 }
 
 // A line is judged partly by its neighbors. In the rare comment where new breaks would expose a
 // sample or a table to the next run, nothing is refilled.
 fn review_block(source: Str, block: Block, syntax: Syntax, page: Page) -> List<Finding> {
+  claim if succeeds and block.lines.size > 0 { covers(runs_of(result), block.lines) }
+  claim if succeeds { refills_only_overlong(result, page) }
+
   findings = judge(block, page)
   if not findings.any(finding => finding.is_refilled()) { return findings }
 
@@ -89,15 +129,24 @@ fn review_block(source: Str, block: Block, syntax: Syntax, page: Page) -> List<F
     return findings
   }
 
-  findings.map(finding => if finding.is_refilled() {
+  held_back = findings.map(finding => if finding.is_refilled() {
     Finding { ..finding, outcome: :unsettling }
   } else {
     finding
   })
+
+  prove runs_of(held_back) == runs_of(findings)
+  held_back
 }
 
 fn judge(block: Block, page: Page) -> List<Finding> {
-  classify.stretches(block).map(stretch => Finding { stretch, outcome: decide(stretch, page) })
+  claim if block.lines.size > 0 { covers(runs_of(result), block.lines) }
+  claim refills_only_overlong(result, page)
+
+  stretches = classify.stretches(block)
+  findings = stretches.map(stretch => Finding { stretch, outcome: decide(stretch, page) })
+  prove runs_of(findings) == classify.runs_of(stretches)
+  findings
 }
 
 fn decide(stretch: Stretch, page: Page) -> Outcome {
@@ -105,9 +154,7 @@ fn decide(stretch: Stretch, page: Page) -> Outcome {
   claim if result is :refilled(new_lines) { is_refill_of(stretch, new_lines) }
 
   // Only a paragraph that exceeds the width is refilled.
-  claim if result is :refilled(_) {
-    any line in stretch.lines { page.column_after(line.whole().trim_end()) > page.width }
-  }
+  claim if result is :refilled(_) { is_overlong(stretch, page) }
 
   if stretch.reason.keeps_lines or not stretch.reason.kind.may_refill { return :keeps_shape }
   excess = stretch.lines.sum(line => page.excess(line.whole()))
@@ -139,13 +186,42 @@ fn paragraph_of(stretch: Stretch) -> Paragraph {
 
 // Returns the file from `start` on, with its refilled paragraphs in place of the old ones.
 fn apply(source: Str, findings: [Finding], start: Size = 0) -> Text {
+  claim if start == 0 and are_in_order(runs_of(findings), source, source.size) {
+    result.bytes == rewritten(source, findings, source.size)
+  }
+
+  spec is_whole = start == 0 and are_in_order(runs_of(findings), source, source.size)
   var output = "", copied = start
-  for finding in findings {
+  for at, finding in findings {
+    invariant if is_whole {
+      copied <= reach(findings[..at]) <= source.size
+        and output.bytes + source.bytes[copied..reach(findings[..at])]
+          == rewritten(source, findings[..at], reach(findings[..at]))
+    }
+
+    prove if is_whole { is_next(source, findings, at) } by { each_is_next(source, findings, at) }
+    prove if is_whole {
+      source.bytes[copied..finding.start()]
+        == source.bytes[copied..reach(findings[..at])]
+          + source.bytes[reach(findings[..at])..finding.start()]
+    }
+
+    prove if is_whole {
+      source.bytes[copied..finding.end()]
+        == source.bytes[copied..finding.start()] + source.bytes[finding.start()..finding.end()]
+    }
+
     :refilled(new_lines) = finding.outcome else continue
     old_lines = finding.stretch.lines
     output.add(source[copied..old_lines[0].start])
     copied = old_lines[old_lines.size - 1].end()
     output.add(new_lines.join(line_ending(source, copied)))
+  }
+
+  prove findings[..findings.size] == findings
+  prove if is_whole {
+    source.bytes[copied..]
+      == source.bytes[copied..reach(findings)] + source.bytes[reach(findings)..]
   }
 
   output.add(source[copied..])
@@ -154,6 +230,8 @@ fn apply(source: Str, findings: [Finding], start: Size = 0) -> Text {
 
 // Returns the line ending at `at`, or the one before it if the file ends there.
 fn line_ending(source: Str, at: Size) -> Str {
+  claim result == if has_crlf(source, at) { "\r\n" } else { "\n" }
+
   is_crlf = if at < source.size {
     source[at] == '\r'
   } else {

@@ -1,4 +1,4 @@
-// Why the new file has the old one's words.
+// Why the new file has the old one's words, and all else in its place.
 part of rewrap
 
 spec fn is_paragraph_of(stretch: Stretch, paragraph: Paragraph) -> Bool {
@@ -41,4 +41,90 @@ proof fn lead_is_text(stretch: Stretch, paragraph: Paragraph, new_lines: [Text])
   prove words_in([texts[0]] + texts[1..]) == texts[0].word_list() + words_in(texts[1..])
   prove words_in([lead + texts[0]] + texts[1..]) == lead.word_list() + words_in(texts)
   prove is_filled(new_lines, margins, lead.word_list() + words_in(texts))
+}
+
+// Whether the findings cover these blocks, and reach no further into the file.
+spec fn has_reviewed(source: [u8], findings: [Finding], found: [Block]) -> Bool {
+  block = found.last() else return findings.size == 0
+  covers(runs_of(findings), found.flat_map(each => each.lines))
+    and block.lines.last() is some(last)
+    and end_of(last) <= source.size
+    and are_in_order(runs_of(findings), source, end_of(last))
+}
+
+proof fn reviews_one_more(
+  source: [u8],
+  findings: [Finding],
+  more: [Finding],
+  found: [Block],
+  at: Int,
+) {
+  require are_in_order(blocks.runs_of(found), source, source.size), 0 <= at < found.size
+  require has_reviewed(source, findings, found[..at])
+  require found[at].lines.size == 0 or covers(runs_of(more), found[at].lines)
+  claim has_reviewed(source, findings + more, found[..at + 1])
+
+  (above, lines) = (found[..at].flat_map(block => block.lines), found[at].lines)
+  places.each_is_in_order(blocks.runs_of(found), source, source.size, at)
+  coverage.covers_join(runs_of(findings), above, runs_of(more), lines)
+  places.cover_is_in_order(runs_of(findings), runs_of(more), lines, source)
+  prove runs_of(findings + more) == runs_of(findings) + runs_of(more)
+}
+
+// Where the last of these stretches ends.
+spec fn reach(findings: [Finding]) -> Int {
+  if findings.last() is some(last) { last.end() } else { 0 }
+}
+
+// Whether this stretch comes after the ones before it, and adds its replacement to what they make.
+spec fn is_next(source: [u8], findings: [Finding], at: Int) -> Bool {
+  0 <= at < findings.size
+    and 0 <= reach(findings[..at]) <= findings[at].start() <= findings[at].end() <= source.size
+    and rewritten(source, findings[..at + 1], findings[at].end())
+      == rewritten(source, findings[..at], reach(findings[..at]))
+        + source[reach(findings[..at])..findings[at].start()]
+        + findings[at].replacement(source)
+}
+
+proof fn each_is_next(source: [u8], findings: [Finding], at: Int) {
+  require are_in_order(runs_of(findings), source, source.size), 0 <= at < findings.size
+  claim is_next(source, findings, at)
+
+  places.each_is_in_order(runs_of(findings), source, source.size, at)
+  if at > 0 {
+    places.each_is_in_order(runs_of(findings), source, source.size, at - 1)
+  }
+
+  prove findings[..at + 1][..at] == findings[..at]
+}
+
+proof fn size_of_rewritten(source: [u8], findings: [Finding], end: Int) {
+  require 0 <= end <= source.size, are_in_order(runs_of(findings), source, end)
+  decreases findings.size
+  claim rewritten(source, findings, end).size == end + growth(source, findings)
+
+  last = findings.last() else return
+  above = findings[..findings.size - 1]
+  prove runs_of(findings)[..above.size] == runs_of(above)
+  size_of_rewritten(source, above, last.start())
+}
+
+proof fn replacement_is_in_place(source: [u8], findings: [Finding], end: Int, at: Int) {
+  require 0 <= end <= source.size, are_in_order(runs_of(findings), source, end)
+  require 0 <= at < findings.size
+  decreases findings.size
+  claim appears_at(
+    rewritten(source, findings, end),
+    findings[at].replacement(source),
+    findings[at].start() + growth(source, findings[..at]),
+  )
+
+  (above, last) = (findings[..findings.size - 1], findings[findings.size - 1])
+  prove runs_of(findings)[..above.size] == runs_of(above)
+  if at == above.size {
+    size_of_rewritten(source, above, last.start())
+  } else {
+    replacement_is_in_place(source, above, last.start(), at)
+    prove above[..at] == findings[..at]
+  }
 }
