@@ -314,7 +314,7 @@ fn code(lines: [Line], depth: Int) -> Stretch {
 }
 
 // Returns the ">" marks of all the levels of quotation that the text begins with.
-pub fn quote_marks(text: Str) -> Str? {
+fn quote_marks(text: Str) -> Str? {
   claim if result is some(marks) { text.starts_with(marks) and is_quote_marks(marks) }
 
   var size = 0

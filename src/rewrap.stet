@@ -72,7 +72,9 @@ pub fn run(source: Str, language: Language, page: Page) -> Rewrapped
   // A paragraph that fits is one of those.
   claim if succeeds { refills_only_overlong(result.findings, page) }
 
-  claim if succeeds { audit.is_faithful(source, result.text, language) }
+  claim if succeeds {
+    audit.is_faithful(source, result.text, language, refilled_places(result.findings))
+  }
 
   findings = review(source, blocks_in(source, language), language.syntax(), page)
   text = apply(source, findings)
@@ -82,8 +84,19 @@ pub fn run(source: Str, language: Language, page: Page) -> Rewrapped
     replacement_is_in_place(source, findings, source.size, at)
   }
 
-  if not audit.is_faithful(source, text, language) { fail FailedAudit {} }
+  if not audit.is_faithful(source, text, language, refilled_places(findings)) {
+    fail FailedAudit {}
+  }
+
   Rewrapped { text, findings }
+}
+
+fn refilled_places(findings: [Finding]) -> List<audit.Place> {
+  findings.filter_map(finding => {
+    if not finding.is_refilled() { return none }
+    lines = finding.stretch.lines
+    audit.Place { start: lines[0].start, end: lines[lines.size - 1].end() }
+  })
 }
 
 fn blocks_in(source: Str, language: Language) -> List<Block> {
