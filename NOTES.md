@@ -30,6 +30,7 @@
 - A one-line block comment that has to be split gets ` * ` as its margin.
 - A word is never split, so text with no spaces isn't wrapped. A word that can't start a line stays
   with the one before it, even if the two go past the width.
+- A bullet or a number doesn't start a new line even if a no-break space ties it to the next word.
 - Spaces between the words of a line are kept. Lines that are joined after a sentence get two spaces
   if the paragraph has two after another.
 - A paragraph is left too long if no breaks would help, or if its margin leaves under ten columns.

@@ -92,6 +92,13 @@ pub fn may_begin_line(word: Str) -> Bool {
 
   if is_list_marker(word) or is_label(word) or starts_directive(word) { return false }
 
+  // A no-break space looks like any other, so what comes before it reads as a word of its own.
+  if not word.bytes.is_ascii()
+      and unicode.words(word).first() is some(first)
+      and is_list_marker(first) {
+    return false
+  }
+
   // These begin quotations, headings, table rows, tags and fences.
   if word.get(0) is '>' | '#' | '|' | '@' | '\\' | ':' | '<' | '*' | '~' { return false }
   not word.starts_with("```") and word.char_list().any(c => is_alphanumeric(c))

@@ -97,6 +97,14 @@ test "a line that's for a tool is untouched, and no new one is made" {
   expect rewrapped("// aaaa bbbb NOLINT cc", 16) == "// aaaa\n// bbbb NOLINT\n// cc"
 }
 
+test "a marker that a no-break space ties to the next word doesn't begin a line either" {
+  (marker, space) = (each("–", "-", "3.", "(a)"), each("\u{a0}", "\u{202f}"))
+  expect rewrapped("// Here is one that goes on {marker}{space}as it must for some time.", 34)
+      .lines()
+      .map(line => line.starts_with("// {marker}"))
+    == [false, false]
+}
+
 test "a refill never exposes a sample to the next run" {
   // If the second line were longer, its sentence would seem to go on into the code.
   source = """
