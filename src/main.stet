@@ -10,6 +10,13 @@ import ./preview
 import ./rewrap
 import ./scanner
 
+// A preview changes no file, and any other run changes one only by replacing the whole of it.
+claim never uses files except [files.read, io.update]
+
+claim before io.update(_, _, _, _) {
+  any cli.read<Options>(_, _, _, _, _) returned options { not options.preview }
+}
+
 // Rewraps overlong prose in source comments, and saves the files in place. Tables, drawings and
 // sample code keep their shape.
 data Options {

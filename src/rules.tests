@@ -162,3 +162,33 @@ test "no marker begins a line, wherever it comes in a paragraph" (
     }
   }
 }
+
+table Shape | text: Str {
+  columns   | "code  meaning\n404   nothing at all was found at the address\n503   down"
+  tabbed    | "code\tmeaning\n404\tnothing at all was found at the address"
+  bars      | "| code | what it means to the one who asked |\n| 404 | gone |"
+  drawing   | "+--------+      +--------+      +--------+\n| reader | ---> | filter | ---> | writer |"
+  indented  | "    these words are indented as a sample is,  \n    so they stay"
+  fenced    | "```\nthese words are between fences, so they stay\n\nas they are\n```"
+  statement | "total = count(first, second) + count(third, fourth);"
+  link      | "[the design notes]: https://example.com/a/rather/long/address"
+}
+
+test "what keeps its shape stays byte for byte, while the prose around it is refilled" (
+  shapes: List<Shape>,
+  style: Style,
+  language: Language,
+  is_quoted: Bool,
+  is_crlf: Bool,
+) {
+  frame = frame_of(style, language)
+  (marks, ending) = (if is_quoted { "> " } else { "" }, if is_crlf { "\r\n" } else { "\n" })
+  long = "This one goes on for too long, so it is filled once more."
+  filled = "This one goes on for too long,\nso it is filled once more."
+  sources = [long, filled].map(prose => {
+    text = "Intro.\n\n" + shapes.map(shape => "{shape.text}\n\n{prose}\n\n").join("") + "End."
+    frame.around(text.lines().map(line => marks + line)).replace("\n", ending)
+  })
+
+  expect rewrap.run(sources[0], language, Page { width: 44 }).text == sources[1]
+}
