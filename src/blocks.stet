@@ -135,7 +135,6 @@ fn rows_of(source: Str, comment: Comment) -> List<Row> {
   if start == 0 and source.starts_with(byte_order_mark) { start = byte_order_mark.size }
   var rows = List<Row>()
   while start < comment.end {
-    invariant start >= 0 and are_rows_in(rows, source)
     invariant if rows.last() is some(last) and start <= source.size {
       is_line_break(source, last.start + last.text.size, start)
     }

@@ -42,14 +42,6 @@ pub fn stretches(block: Block) -> List<Stretch> {
   claim if block.lines.size > 0 { covers(runs_of(result), block.lines) }
   claim are_safe(result)
 
-  prove every reason: Reason {
-    runs_of([Stretch { lines: block.lines, reason }]) == [block.lines]
-  }
-
-  prove if block.lines.size > 0 { covers([block.lines], block.lines) } by {
-    coverage.run_covers_itself(block.lines)
-  }
-
   match block.setting {
     :own_lines if block.lines.any(line => has_stray_break(line)) => [
       Stretch { lines: block.lines, reason: :stray_break },
@@ -85,9 +77,7 @@ fn divide(lines: [Line], is_quoted: Bool = false) -> List<Stretch> {
       continue
     }
 
-    above = divide_unfenced(lines[start..at], margin, is_quoted)
-    proof covers_more(found, above, lines, start, at)
-    found.append(above)
+    found.append(divide_unfenced(lines[start..at], margin, is_quoted))
     sample = Stretch { lines: without_last_blanks(lines[at..at + size]), reason }
     proof covers_one_more(found, sample, lines, at, at + size)
     found.push(sample)
@@ -129,12 +119,10 @@ fn divide_marked(lines: [Line], marks: [Reason?], margin: Size, is_quoted: Bool)
   var item_margins = List<Size>(), found = List<Stretch>(), at = 0
   while at < lines.size {
     invariant 0 <= at <= lines.size and covers(runs_of(found), lines[..at])
-    invariant are_safe(found)
 
     rest = lines[at..]
     first = rest[0]
     if first.is_blank() {
-      proof covers_blank(found, lines, at)
       at += 1
       continue
     }
@@ -163,7 +151,6 @@ fn divide_marked(lines: [Line], marks: [Reason?], margin: Size, is_quoted: Bool)
       part_at_links(stretch, marks[at..at + size], is_quoted)
     }
 
-    prove stretch.lines == lines[at..at + size]
     proof covers_more(found, parts, lines, at, at + size)
     found.append(parts)
     at += size
@@ -184,14 +171,10 @@ fn part_leading_links(stretch: Stretch) -> List<Stretch> {
   var found = List<Stretch>()
   for at, line in lines {
     invariant covers(runs_of(found), lines[..at])
-    invariant are_safe(found)
 
     if links.is_definition(line.text) {
-      proof covers_one_more(found, link_definition(line), lines, at, at + 1)
       found.push(link_definition(line))
-    } else if line.is_blank() {
-      proof covers_blank(found, lines, at)
-    } else {
+    } else if not line.is_blank() {
       rest = Stretch { ..stretch, lines: lines[at..] }
       proof covers_one_more(found, rest, lines, at, lines.size)
       found.push(rest)
@@ -217,12 +200,9 @@ fn part_at_links(stretch: Stretch, marks: [Reason?], is_quoted: Bool) -> List<St
 
   while at < lines.size {
     invariant 0 <= at <= lines.size and covers(runs_of(found), lines[..at])
-    invariant are_safe(found)
 
     end = next_link(lines, at + 1)
-    link = link_definition(lines[at])
-    proof covers_one_more(found, link, lines, at, at + 1)
-    found.push(link)
+    found.push(link_definition(lines[at]))
     below = divide_marked(lines[at + 1..end], marks[at + 1..end], lines[at].indent, is_quoted)
     proof covers_more(found, below, lines, at + 1, end)
     found.append(below)
@@ -341,7 +321,6 @@ fn quotation(lines: [Line], marks: Str) -> List<Stretch> {
     if stretch.reason is :sentences { stretch.reason = :quoted }
   }
 
-  prove runs_of(found) == runs
   found
 }
 

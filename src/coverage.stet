@@ -42,18 +42,7 @@ pub proof fn blanks_need_no_cover(runs: [List<Line>], lines: [Line], at: Int) {
   decreases lines.size
   claim covers(runs, lines)
 
-  if at < lines.size {
-    prove lines[..lines.size - 1][..at] == lines[..at]
-    blanks_need_no_cover(runs, lines[..lines.size - 1], at)
-  }
-}
-
-pub proof fn run_covers_itself(lines: [Line]) {
-  require lines.size > 0
-  claim covers([lines], lines)
-
-  prove are_same_lines(lines, lines[0..])
-  prove covers([], lines[..0])
+  if at < lines.size { blanks_need_no_cover(runs, lines[..lines.size - 1], at) }
 }
 
 pub proof fn covers_join(first: [List<Line>], above: [Line], second: [List<Line>], below: [Line]) {
@@ -62,16 +51,11 @@ pub proof fn covers_join(first: [List<Line>], above: [Line], second: [List<Line>
   claim covers(first + second, above + below)
 
   last = below.last() else return
-  (runs, lines) = (first + second, above + below)
   if is_quote_marks(last.text) and covers(second, below[..below.size - 1]) {
     covers_join(first, above, second, below[..below.size - 1])
-    prove lines[..lines.size - 1] == above + below[..below.size - 1]
   } else {
     start = below.size - second[second.size - 1].size
     covers_join(first, above, second[..second.size - 1], below[..start])
-    prove lines[..above.size + start] == above + below[..start]
-    prove lines[above.size + start..] == below[start..]
-    prove runs[..runs.size - 1] == first + second[..second.size - 1]
   }
 }
 
@@ -85,21 +69,9 @@ pub proof fn covers_quoted(runs: [List<Line>], unquoted: [Line], lines: [Line]) 
   end = lines.size - 1
   if is_quote_marks(last.text) and covers(runs, unquoted[..end]) {
     covers_quoted(runs, unquoted[..end], lines[..end])
-    prove is_same_line(last, lines[end])
-    prove is_quote_marks(lines[end].text)
   } else {
     run = runs[runs.size - 1]
     start = lines.size - run.size
     covers_quoted(runs[..runs.size - 1], unquoted[..start], lines[..start])
-    prove every at, taken in run { is_same_line(taken, lines[start + at]) } by {
-      same_line_twice(taken, unquoted[start + at], lines[start + at])
-    }
-
-    prove are_same_lines(run, lines[start..])
   }
-}
-
-proof fn same_line_twice(taken: Line, between: Line, line: Line) {
-  require is_same_line(taken, between), is_same_line(between, line)
-  claim is_same_line(taken, line)
 }

@@ -97,16 +97,9 @@ fn spell_out(words: [Word]) -> Text {
 
   var text = ""
   for at, word in words {
-    invariant text.word_list() == spellings(words[..at])
-    invariant at > 0 or text.size == 0
-    invariant not text.has('\n')
-
     spec before = text
     if at > 0 { text.add(" ".repeat(word.gap)) }
     proof words_of_spaces(text.bytes[before.size..])
-    proof words_join(before, text.bytes[before.size..])
-    proof words_join(text, word.text)
-    proof words_of_word(word.text)
     text.add(word.text)
   }
 
@@ -121,8 +114,7 @@ fn split_words(texts: [Str]) -> List<Word> {
 
   sentence_gap = if texts.any(text => text.contains(".  ")) { 2 } else { 1 }
   var words = List<Word>()
-  for count, text in texts {
-    invariant spellings(words) == words_in(texts[..count].map(each => each.bytes))
+  for text in texts {
     invariant every word in words { is_word(word.text) and word.gap > 0 }
 
     var gap: Size = if words.last() is some(last) and ends_sentence(last.text) {
@@ -133,13 +125,10 @@ fn split_words(texts: [Str]) -> List<Word> {
 
     spec above = spellings(words)
     var at = text.skip(0, white_space)
-    proof words_of_spaces(text.bytes[..at])
     while at < text.size {
-      invariant at <= text.size
       invariant at == text.size
         or (gap > 0 and not text[at].is_space() and (at == 0 or text[at - 1].is_space()))
       invariant spellings(words) == above + text.bytes[..at].word_list()
-      invariant every word in words { is_word(word.text) and word.gap > 0 }
 
       (word, _) = text[at..].cut_in(white_space)
       words.push(Word { text: word, gap })

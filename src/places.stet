@@ -41,20 +41,9 @@ pub spec fn are_in_order(runs: [List<Line>], source: [u8], end: Int) -> Bool {
     and are_in_order(runs[..runs.size - 1], source, last[0].start)
 }
 
-pub proof fn run_goes_forward(lines: [Line], source: [u8], at: Int) {
-  require is_run_in(lines, source), 0 <= at < lines.size
-  decreases at
-  claim lines[0].start <= lines[at].start
-
-  if at > 0 { run_goes_forward(lines, source, at - 1) }
-}
-
 pub proof fn one_more_run(runs: [List<Line>], run: [Line], source: [u8]) {
   require is_run_in(run, source), are_in_order(runs, source, run[0].start)
   claim are_in_order(runs + [run], source, end_of(run[run.size - 1]))
-
-  run_goes_forward(run, source, run.size - 1)
-  prove (runs + [run])[..runs.size] == runs
 }
 
 pub proof fn one_more_line(runs: [List<Line>], line: Line, source: [u8], end: Int) {
@@ -63,8 +52,6 @@ pub proof fn one_more_line(runs: [List<Line>], line: Line, source: [u8], end: In
     and has_blank_suffix(last)
     and is_line_break(source, end_of(last), line.start)
   claim are_in_order(runs[..runs.size - 1] + [runs[runs.size - 1] + [line]], source, end_of(line))
-
-  one_more_run(runs[..runs.size - 1], runs[runs.size - 1] + [line], source)
 }
 
 pub proof fn each_is_in_order(runs: [List<Line>], source: [u8], end: Int, at: Int) {
@@ -92,33 +79,16 @@ pub proof fn cover_is_in_order(
 
   last = lines.size - 1
   if is_quote_marks(lines[last].text) and covers(runs, lines[..last]) {
-    if last > 0 {
-      cover_is_in_order(above, runs, lines[..last], source)
-    } else {
-      prove above + runs == above
-    }
+    if last > 0 { cover_is_in_order(above, runs, lines[..last], source) }
   } else {
     (others, run) = (runs[..runs.size - 1], runs[runs.size - 1])
     start = lines.size - run.size
-    if start > 0 {
-      cover_is_in_order(above, others, lines[..start], source)
-    } else {
-      prove above + others == above
-    }
+    if start > 0 { cover_is_in_order(above, others, lines[..start], source) }
 
     prove every at, line in run {
       end_of(line) == end_of(lines[start + at]) and is_line_in(line, source)
-    } by {
-      same_line_is_in(line, lines[start + at], source)
     }
 
-    prove is_run_in(run, source)
     one_more_run(above + others, run, source)
-    prove above + others + [run] == above + runs
   }
-}
-
-proof fn same_line_is_in(taken: Line, line: Line, source: [u8]) {
-  require is_same_line(taken, line), is_line_in(line, source)
-  claim end_of(taken) == end_of(line) and is_line_in(taken, source)
 }

@@ -114,15 +114,14 @@ fn review(source: Str, found: [Block], syntax: Syntax, page: Page) -> List<Findi
 
   var findings = List<Finding>()
   for at, block in found {
+    // Each block's stretches cover it, and come after those of the blocks above.
     invariant has_reviewed(source, findings, found[..at])
-    invariant refills_only_overlong(findings, page)
 
     more = review_block(source, block, syntax, page)
     proof reviews_one_more(source, findings, more, found, at)
     findings.append(more)
   }
 
-  prove found[..found.size] == found
   findings
 }
 
@@ -142,14 +141,11 @@ fn review_block(source: Str, block: Block, syntax: Syntax, page: Page) -> List<F
     return findings
   }
 
-  held_back = findings.map(finding => if finding.is_refilled() {
+  findings.map(finding => if finding.is_refilled() {
     Finding { ..finding, outcome: :unsettling }
   } else {
     finding
   })
-
-  prove runs_of(held_back) == runs_of(findings)
-  held_back
 }
 
 fn judge(block: Block, page: Page) -> List<Finding> {

@@ -32,17 +32,6 @@ pub proof fn words_join(a: [u8], b: [u8]) {
   start = a.word_start(0)
   if start < a.size {
     end = a.word_end(start + 1)
-    prove (a + b).word_start(0) == start
-    prove (a + b).word_end(start + 1) == end
-    prove (a + b)[end..] == a[end..] + b
-    prove (a + b)[start..end] == a[start..end]
     words_join(a[end..], b)
-  } else if b.word_start(0) < b.size {
-    first = b.word_start(0)
-    end = b.word_end(first + 1)
-    prove (a + b).word_start(0) == a.size + first
-    prove (a + b).word_end(a.size + first + 1) == a.size + end
-    prove (a + b)[a.size + end..] == b[end..]
-    prove (a + b)[a.size + first..a.size + end] == b[first..end]
   }
 }

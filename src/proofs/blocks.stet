@@ -39,8 +39,4 @@ proof fn rows_make_run(runs: [List<Line>], rows: [Row], lines: [Line], source: [
     source,
     rows[rows.size - 1].start + rows[rows.size - 1].text.size,
   )
-
-  prove every at, line in lines { end_of(line) == rows[at].start + rows[at].text.size }
-
-  places.one_more_run(runs, lines, source)
 }

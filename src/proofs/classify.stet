@@ -7,8 +7,6 @@ proof fn covers_more(found: [Stretch], more: [Stretch], lines: [Line], at: Int, 
   claim covers(runs_of(found + more), lines[..end])
 
   coverage.covers_join(runs_of(found), lines[..at], runs_of(more), lines[at..end])
-  prove lines[..end] == lines[..at] + lines[at..end]
-  prove runs_of(found + more) == runs_of(found) + runs_of(more)
 }
 
 // The stretch may stop short of some blank lines.
@@ -18,15 +16,6 @@ proof fn covers_one_more(found: [Stretch], stretch: Stretch, lines: [Line], at: 
   require every blank in at + stretch.lines.size..end { lines[blank].text.size == 0 }
   claim covers(runs_of(found + [stretch]), lines[..end])
 
-  coverage.run_covers_itself(stretch.lines)
-  prove runs_of([stretch]) == [stretch.lines]
   coverage.blanks_need_no_cover([stretch.lines], lines[at..end], stretch.lines.size)
   covers_more(found, [stretch], lines, at, end)
-}
-
-proof fn covers_blank(found: [Stretch], lines: [Line], at: Int) {
-  require 0 <= at < lines.size, covers(runs_of(found), lines[..at]), lines[at].text.size == 0
-  claim covers(runs_of(found), lines[..at + 1])
-
-  prove lines[..at + 1][..at] == lines[..at]
 }

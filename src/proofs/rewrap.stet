@@ -89,13 +89,6 @@ spec fn is_next(source: [u8], findings: [Finding], at: Int) -> Bool {
 proof fn each_is_next(source: [u8], findings: [Finding], at: Int) {
   require are_in_order(runs_of(findings), source, source.size), 0 <= at < findings.size
   claim is_next(source, findings, at)
-
-  places.each_is_in_order(runs_of(findings), source, source.size, at)
-  if at > 0 {
-    places.each_is_in_order(runs_of(findings), source, source.size, at - 1)
-  }
-
-  prove findings[..at + 1][..at] == findings[..at]
 }
 
 proof fn size_of_rewritten(source: [u8], findings: [Finding], end: Int) {
@@ -105,7 +98,6 @@ proof fn size_of_rewritten(source: [u8], findings: [Finding], end: Int) {
 
   last = findings.last() else return
   above = findings[..findings.size - 1]
-  prove runs_of(findings)[..above.size] == runs_of(above)
   size_of_rewritten(source, above, last.start())
 }
 
@@ -120,11 +112,9 @@ proof fn replacement_is_in_place(source: [u8], findings: [Finding], end: Int, at
   )
 
   (above, last) = (findings[..findings.size - 1], findings[findings.size - 1])
-  prove runs_of(findings)[..above.size] == runs_of(above)
   if at == above.size {
     size_of_rewritten(source, above, last.start())
   } else {
     replacement_is_in_place(source, above, last.start(), at)
-    prove above[..at] == findings[..at]
   }
 }
