@@ -28,16 +28,14 @@ pub fn is_faithful(before: Str, after: Str, language: Language, refilled: [Place
   var old_end: Size = 0, new_end: Size = 0, places = refilled
   for at, old_word in old_words {
     new_word = new_words[at]
-    if before[old_word.start..old_word.end] != after[new_word.start..new_word.end]
-        or old_word.margin != new_word.margin {
-      return false
-    }
+    if before[old_word.start..old_word.end] != after[new_word.start..new_word.end] { return false }
 
-    // Code is among what's between the words.
+    // Code and margins are among what's between the words.
     if before[old_end..old_word.start] != after[new_end..new_word.start] {
       while places.first() is some(past) and past.end < old_word.start { places = places[1..] }
       is_refilled = places.first() is some(place) and place.start < old_end
-      if not (is_refilled and old_word.is_joined and new_word.is_joined) { return false }
+      is_joined = old_word.is_joined and new_word.is_joined
+      if not (is_refilled and is_joined and old_word.margin == new_word.margin) { return false }
     }
 
     (old_end, new_end) = (old_word.end, new_word.end)

@@ -12,11 +12,17 @@ repeat "// - $words" > list.c
 repeat "// cell    $words" > table.c
 repeat "// [the notes on the design]: ../design/notes.html \"$words\"" > links.c
 
-for name in paragraph list line table links; do cp $name.c $name.old; done
-timeout 60 "$PROGRAM" paragraph.c list.c line.c table.c links.c
+# A comment beside a very long line of code is kept, and is audited along with the refill below it.
+{ repeat "$words; /* a */" | tr '\n' ' '; cat line.c; printf '\n// %s\n' "$words"; } > beside.c
+
+for name in paragraph list line table links beside; do cp $name.c $name.old; done
+timeout 60 "$PROGRAM" paragraph.c list.c line.c table.c links.c beside.c
 
 cmp table.c table.old
 cmp links.c links.old
+head -n 1 beside.old > old_line
+head -n 1 beside.c | cmp - old_line
+tail -n +2 beside.c | awk 'length > 80 { exit 1 }'
 for name in paragraph list line; do
   awk 'length > 80 { exit 1 }' $name.c
   tr -s '/ \n' '\n' < $name.old > old_words
