@@ -89,3 +89,5 @@ test "only a paragraph that was refilled may have new spaces or breaks" {
   )
   expect not is_faithful(source, wrapped.replace(part, changed), :c, refilled)
 }
+
+expect not accepts("// one\nb = 2;\n", "2", "3")

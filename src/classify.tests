@@ -52,6 +52,7 @@ test "tags and terms are items" {
     == [(:sentences, 1), (:tag, 2), (:tag, 1)]
   expect judged([long, "size: {long}", "name - {long}"])
     == [(:sentences, 1), (:definition, 1), (:definition, 1)]
+  expect judged(["size - n"]) == [(:definition, 1)] and items.lead_of("size -").size == 0
   expect judged([long, "follows: nothing."]) == [(:sentences, 2)]
   expect judged([long, "TODO: more."]) == [(:sentences, 1), (:sentences, 1)]
 }

@@ -48,6 +48,37 @@ test "a block comment keeps its style" {
     == "/* aaaa bbbb cccc\n   dddd eeee.  */"
 }
 
+test "a flagged marker or a far star is margin, for the refill and for the audit" {
+  (opener, margin, closer) = each(
+    ("//! ", "//! ", ""),
+    ("//!< ", "//!< ", ""),
+    ("///< ", "///< ", ""),
+    ("//: ", "//: ", ""),
+    ("/*! > ", " * > ", " */"),
+    ("/*- > ", " * > ", " */"),
+    ("/*\n   * ", "   * ", "\n   */"),
+  )
+  below = "\n{margin}eeee.{closer}"
+  expect rewrapped("{opener}The aaaa and bbbb and cccc and dddd and{below}", 39)
+    == "{opener}The aaaa and bbbb and\n{margin}cccc and dddd and eeee.{closer}"
+}
+
+test "a star is under the opener though one is indented by a tab and the other by spaces" {
+  expect rewrapped("\t/* The aaaa and bbbb and cccc and dddd and\n         * eeee. */", 39)
+    == "\t/* The aaaa and bbbb and cccc\n         * and dddd and eeee. */"
+}
+
+test "no break makes a line go on into the next, or opens a sample" {
+  word = each(`aaaa\`, "<pre>")
+  expect rewrapped("// The aaaa {word} bbbb and cccc.", 20).contains("{word} bbbb")
+}
+
+test "only the refilled paragraphs are let off by the audit" {
+  source = "// aaaa bbbb cccc dddd\n//\n// a    b\n//\n// It fits.\n"
+  expect refilled_places(run(source, :c, Page { width: 20 }).findings)
+    == [audit.Place { start: 0, end: 22 }]
+}
+
 test "what can't be improved is left as it is" {
   expect is_untouched("// https://example.com/a/very/long/address\n")
   expect is_untouched("                    // aaaa bbbb cccc dddd\n")
@@ -95,6 +126,7 @@ test "a line that's for a tool is untouched, and no new one is made" {
   expect is_untouched("#!/usr/bin/env python with some words after it\n", language: :python)
   expect is_untouched("//go:generate and some words that come after it\n", language: :go)
   expect rewrapped("// aaaa bbbb NOLINT cc", 16) == "// aaaa\n// bbbb NOLINT\n// cc"
+  expect rewrapped("//The aaaa and bbbb tool:off and cccc.", 21).contains("bbbb tool:off")
 }
 
 test "a marker that a no-break space ties to the next word doesn't begin a line either" {
@@ -326,10 +358,15 @@ test "no file is damaged, in any language" (scraps: List<Scrap>, language: Langu
 
 test "code after a lone carriage return doesn't become comment" {
   expect is_untouched("# Some words that go on past the margin.\rimport os\r", language: :python)
+  stray = each("\u{c}", "\u{85}", "\u{2028}", "\u{2029}")
   expect is_untouched(
-    "// Some words that go on past the margin.\u{2028}start",
+    "// Some words that go on past the margin.{stray}start",
     language: :javascript,
   )
+}
+
+test "a comment that code follows on its line is untouched" {
+  expect is_untouched("/* Some words that go on past the margin. */ start();")
 }
 
 test "a comment on a continued line of code is untouched" {
