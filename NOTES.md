@@ -4,9 +4,11 @@
 - Should a refill avoid a break that makes a line of prose read as a link definition? Here it
   doesn't, so `[for old servers]: the reply may…` can be broken after `the` if the width is narrow.
   That line is then left alone like any other definition.
+- Are `α)`, `б.` and `(xl)` list markers? Here only the letters a to z and the numerals i, v and x
+  count, so a break can put one of those at the start of a line.
 
 ## Rules that must always hold
-1. The words of my comments stay the same, and in the same order.
+1. The words of my comments stay the same, and in the same order, each as deeply quoted as it was.
 2. Nothing outside my comments changes, even a string that looks like a comment.
 3. What's judged to be a table, a drawing or code is untouched.
 4. A new line break never makes an ordinary word look like a list marker.

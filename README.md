@@ -40,25 +40,44 @@ indent it four spaces past the text around it, or put it between ` ``` ` lines.
 
 ## How far to trust it
 
-**Proved**
-- Dividing a paragraph's words into lines keeps them all, in order.
-- No line that it makes, after a paragraph's first, starts with `-`, `*`, `+` or `•`, or with a
-  number or a letter followed by `.` or `)`, as a word of its own.
+**Proved.** These start from the comments that were found and the margins that were found on their
+lines, and end at the new file's text.
+- The new file is the old one byte for byte, except for the lines of the refilled paragraphs. Every
+  other stretch is still in its place, with the same spaces and line breaks.
+- Each line of those comments is in exactly one stretch, unless it's blank or has only `>` marks.
+  The stretches are the file's own lines, in order, and don't overlap.
+- A stretch that's judged to be a table, a drawing or code is never refilled. Nor is a paragraph
+  whose lines all fit, as the program measures them, or a stretch with a line that's recognized as
+  a link definition.
+- Between their margins, a paragraph's new lines have the same words as its old ones, in the same
+  order. That includes the bullet or tag that it starts with.
+- No new line after a paragraph's first has a list marker as its first word. A marker is a bullet
+  (`-` `*` `+` `•` `◦` `‣` `·` `–` `—` `-#`), or a count that's written as in `1.`, `1)`, `1.)`,
+  `(1)` or `[1]`. A count is a number such as `12`, `1.2` or `2a`, a letter from a to z, or a Roman
+  numeral of i, v and x, in either case.
 - Given the widths of the pieces that can't be split, each line fits or is a single piece, and no
   other breaks leave a smaller sum of squares of unused columns.
-- A stretch that's judged to be a table, a drawing or code is never chosen for refilling. Nor is a
-  paragraph whose lines all fit, or a stretch with a line that's recognized as a link definition.
 - A preview changes no file.
 
-**Checked on every run.** Before a file is saved, its new text is read afresh. Every comment has to
-have the same words in the same order, and all else has to be the same byte for byte. The check
-finds comments and their margins with the same code as the rest of the program.
+The proofs don't say that a paragraph that's too long does get refilled, that what was taken for a
+margin is one, or that a new line's margin is the right one.
+
+**Checked on every run.** Before a file is saved, its new text is read afresh, and it's left as it
+was unless all of this holds:
+- The comments have the same words in the same order. Each word is under as many `>` marks as
+  before, and in a line comment it has the same marker.
+- Only spaces, line breaks and margins have changed, and only between two words of one refilled
+  paragraph. No blank line was lost or added, and code is the same byte for byte.
+
+The check finds margins and quotation marks with code of its own. It finds comments with the same
+code as the rest of the program, so it wouldn't notice a string that was taken for a comment.
 
 **Only tested**
-- Finding comments, judging stretches, measuring widths and splitting text into words.
-- Recognizing link definitions, and refilling the prose around them.
-- Putting the new lines in the file, with their margins, and leaving the other stretches as they are.
-- Keeping other markup, such as `(iv)`, `>`, `@param` or `Note:`, from starting a new line.
+- Finding comments, judging stretches, recognizing link definitions and measuring widths.
+- That a paragraph that's too long is refilled, with its hanging indent and its comment's style.
+- Keeping other markup, such as `@param`, `Note:` or a marker before a no-break space, from starting
+  a new line.
 - That a second run changes nothing.
-- That a crash or a full disk leaves the old file or the new one. An edit that another program saves
-  during a run is kept, unless it comes just as the new file is being written.
+- That the new text is what gets saved, and that a crash or a full disk leaves the old file or the
+  new one. An edit that another program saves during a run is kept, unless it comes just as the new
+  file is being written.
