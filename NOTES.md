@@ -29,6 +29,8 @@
 - Each list item, documentation tag and defined term is a paragraph of its own.
 - A paragraph keeps the indent of its second line. If it had only one, an item hangs under its text,
   and a tag or a term hangs by four spaces, unless extra spaces line up the tag's description.
+- If some lines of a comment have no space after their marker, indents are measured from the others.
+  But if those are all four spaces past a line of words, they're a sample.
 - A one-line block comment that has to be split gets ` * ` as its margin.
 - A word is never split, so text with no spaces isn't wrapped. A word that can't start a line stays
   with the one before it, even if the two go past the width.

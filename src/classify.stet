@@ -91,15 +91,26 @@ fn divide(lines: [Line], is_quoted: Bool = false) -> List<Stretch> {
 }
 
 // Returns the indent of the comment's ordinary text. A line with no space after its marker is
-// usually a directive or a rule, so it doesn't make the others count as indented.
+// usually a directive or a rule, so it doesn't make the others count as indented, unless it's words
+// and they're all indented from it as a sample is.
 fn margin_of(lines: [Line]) -> Size? {
   claim if result is none {
     every line in lines { line.text.size == 0 }
   }
 
   texts = lines.filter(line => not line.is_blank())
-  texts.filter(line => not line.touches_marker()).map(line => line.indent).min()
-    else texts.map(line => line.indent).min()
+  spaced = texts.filter(line => not line.touches_marker()).map(line => line.indent).min()
+    else return texts.map(line => line.indent).min()
+  texts
+      .filter(line => line.indent + sample_indent <= spaced and starts_with_word(line))
+      .map(line => line.indent)
+      .min()
+    else spaced
+}
+
+fn starts_with_word(line: Line) -> Bool {
+  (wording.is_capitalized(line.text) or wording.is_lowercase(line.text))
+    and not samples.is_directive(line)
 }
 
 fn without_last_blanks(lines: [Line]) -> [Line] {

@@ -109,6 +109,14 @@ test "the table under a refilled paragraph is untouched" {
     == "// These are the codes\n// that it can return:\n" + table_rows
 }
 
+test "an indented sample is untouched though the text around it has no space after its marker" {
+  indented = "#    these words are indented as a sample is,\n"
+  expect is_untouched("#Intro.\n#\n" + indented, language: :python)
+
+  // A rule or a directive isn't text, so it doesn't make a sample of what's under it.
+  expect not is_untouched(each("#-----", "#noqa") + "\n#\n" + indented, language: :python)
+}
+
 test "banners are untouched" {
   expect is_untouched("/***** aaaa bbbb cccc dddd eeee ffff *****/")
   expect is_untouched("/*\n * aaaa bbbb cccc dddd eeee ffff *\n */")
