@@ -129,6 +129,7 @@ fn divide_marked(lines: [Line], marks: [Reason?], margin: Size, is_quoted: Bool)
   // Where the text of each list item that's still open starts. Indents are measured from the last.
   var item_margins = List<Size>(), found = List<Stretch>(), at = 0
   while at < lines.size {
+    // The stretches that have been found cover the lines above this one.
     invariant 0 <= at <= lines.size and covers(runs_of(found), lines[..at])
 
     rest = lines[at..]
@@ -210,6 +211,7 @@ fn part_at_links(stretch: Stretch, marks: [Reason?], is_quoted: Bool) -> List<St
   }
 
   while at < lines.size {
+    // The stretches that have been found cover the lines above this one.
     invariant 0 <= at <= lines.size and covers(runs_of(found), lines[..at])
 
     end = next_link(lines, at + 1)
