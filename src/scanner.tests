@@ -72,3 +72,20 @@ test "YAML's quotes and block scalars" {
   expect found(:yaml, "\u{feff}# yes") == ["# yes"]
   expect found(:yaml, "a: b |\n  # yes") == ["# yes"]
 }
+
+test "a shell's string may hold others, and a case statement" {
+  command = each(
+    "echo \"$\{a:-\"it's\"}\" '\n# no\n'",
+    "echo \"$\{a:-\"\n# no\n\"}\"",
+    "echo \"`echo \"it's\"`\" '\n# no\n'",
+    "echo \"$(case a in a) echo \"\n# no\n\";; esac)\"",
+    "echo $\{a%% #*} \"\n# no\n\"",
+    "echo a\\ #\"\n# no\n\"",
+  )
+  expect found(:shell, "{command} # it's") == ["# it's"]
+}
+
+test "a here-document is found, whatever is before it and however its word is quoted" {
+  command = each("grep \"((\" <<A\n# no\nA", "cat <<\"\"\n# no\n", "cat <<\"A\"B\nA\n# no\nAB")
+  expect found(:shell, "{command}\n# yes") == ["# yes"]
+}
