@@ -1,0 +1,69 @@
+// Draws files from the ways that a language writes its strings, and fills those with what could
+// mislead a scanner. The proofs and the audit take the scanner's word for where the comments are,
+// but these tests know, since they put them there.
+import random
+import ./languages { Language }
+import ./scanner
+
+// An opener, any run of the pieces, and a closer. CODE stands for any value.
+data Form { open: Text, pieces: List<Text>, close: Text }
+
+data Grammar { statements: List<Form>, values: List<Form> }
+
+// The pieces are parted by "¦".
+fn form(open: Str, pieces: Str = "", close: Str = "") -> Form {
+  Form { open, pieces: pieces.split_text("¦").map(piece => Text(piece)), close }
+}
+
+fn Grammar.draw(self, forms: [Form], depth: Int, edit rng: random.Rng) -> Text {
+  if depth <= 0 { return "x" }
+  chosen = forms[rng.below(forms.size)]
+  var outline: Text = chosen.open
+  for _ in 0..rng.below(4) { outline.add(chosen.pieces[rng.below(chosen.pieces.size)]) }
+  outline.add(chosen.close)
+
+  var text = ""
+  for at, part in outline.split_text("CODE").list() {
+    if at > 0 { text.add(@draw(@values, depth - 1, edit rng)) }
+    text.add(part)
+  }
+
+  text
+}
+
+// Each statement has a comment under it, and there are no others.
+fn Grammar.check(self, language: Language, seed: Int) {
+  comment = "{language.syntax().line_marker} it's a \" or a `"
+  var rng = random.new(seed)
+  for _ in 0..10 {
+    var source = ""
+    for _ in 0..2 { source.add("{@draw(@statements, 4, edit rng)}\n{comment}\n") }
+    found = scanner.find_comments(source, language.syntax()) catch _ { panic("refused: {source}") }
+    expect (source, found.map(each => source[each.start..each.end]).join("\n"))
+      == (source, "{comment}\n{comment}")
+  }
+}
+
+test "just the comments are found in a shell script" (seed: Int) {
+  grammar = Grammar {
+    statements: [
+      form("echo", " CODE¦ a#b¦ a\\ #b¦ $#¦ \\'¦ case"),
+      form("cat CODE <<A\n", "# no\n¦'\n¦\"\n¦ A\n", "A"),
+      form("cat CODE <<-'A'\\B\"C D\"\n", "# no\n¦A\n¦`\n", "\tABC D"),
+      form("cat <<''\n", "# no\n"),
+      form("((a = (1 << 2) +", " ¦\n", "3 << 4))"),
+    ],
+    values: [
+      form("'", "\n# no\n¦\"¦\\¦((¦)¦$\{¦<<A", "'"),
+      form("$'", "\n# no\n¦\\'¦\"", "'"),
+      form(`"`, "\n# no\n¦'¦\\\"¦((¦}¦$(f CODE)¦`f \"'\"`¦$\{a//'\"'/}", `"`),
+      form(`"${a:-`, "\n# no\n¦\"it's\"¦\"}\"¦$\{b:-\"\n# no\n\"}¦$(f CODE)", `}"`),
+      form(`"$(case CODE in `, "a) f CODE;; ¦(b) f esac;;\n¦c) (f CODE);; ", `esac)"`),
+      form(`"$(f case `, "$\{a} ¦CODE ¦\{ ", `)"`),
+      form("$\{a%%", " #¦*¦(", "}"),
+      form("$((1 << 2))"),
+    ],
+  }
+
+  grammar.check(:shell, seed)
+}
