@@ -26,19 +26,26 @@ fn line_before(source: [u8], at: Size) -> [u8] {
 fn here_document(source: [u8], at: Size) -> Body? {
   if source[at] != '<' or source[..at].ends_with("<") { return none }
   rest = try source[at..].strip_prefix("<<")
+  end_word = try first_word((rest.strip_prefix("-") else rest).trim_start_chars(blanks))
+  :until_line(end_word, rest.starts_with("-"))
+}
 
-  // In arithmetic, it's a shift.
-  (_, arithmetic) = line_before(source, at).cut_bytes("((")
-  if arithmetic is some(inside) and not inside.contains("))") { return none }
-
-  word = (rest.strip_prefix("-") else rest).trim_start_chars(blanks)
-  end_word = if word.first() is some(quote) and quote is '"' | '\'' {
-    copy word[1..].cut(quote).0
-  } else {
-    word[..word.find_in(word_ends) else word.size].filter(byte => byte is not '\\' | '"' | '\'')
+// Returns the word that the code starts with, without its quotes and backslashes.
+fn first_word(code: [u8]) -> List<u8>? {
+  var word = List<u8>(), rest = code
+  while rest.first() is some(byte) and not word_ends.has(byte) {
+    if byte is '"' | '\'' {
+      (quoted, after) = rest[1..].cut(byte)
+      word.extend(quoted)
+      rest = try after
+    } else {
+      if byte == '\\' { rest = rest[1..] }
+      word.push(try rest.first())
+      rest = rest[1..]
+    }
   }
 
-  if end_word.is_empty() { none } else { :until_line(end_word, rest.starts_with("-")) }
+  if rest.size < code.size { word } else { none }
 }
 
 fn block_scalar(source: [u8], at: Size) -> Body? {

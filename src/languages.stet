@@ -24,7 +24,9 @@ pub data Quote {
   close: Text,
   escapes: Bool = true,  // whether a backslash hides the next character
   spans_lines: Bool = false,
-  hole: Text = "",  // what begins code inside the string. It ends with an opening bracket.
+  hole: Text = "",         // what begins code inside the string. It ends with an opening bracket.
+  plain: List<Text> = [],  // what's only text, though it has a quote or a bracket
+  nests: Bool = false,     // whether the language's nested quotes open strings inside this one
 }
 
 // Literals that need more than a pair of quotes to describe them.
@@ -34,6 +36,7 @@ pub type Literal =
   | csharp_raw     // @"…" and """…"""
   | dollar_quoted  // $end$…$end$
   | escape         // \' outside any string
+  | parameter      // ${a%% #*} outside any string
   | regex          // /…/
   | rust_raw       // r#"…"#
   | swift_raw      // #"…"#
@@ -47,6 +50,7 @@ pub data Syntax {
   block_close: Text = "*/",
   blocks_nest: Bool = false,
   quotes: List<Quote>,
+  nested_quotes: List<Quote> = [],
   literals: List<Literal> = [],
   embeds: embedded.Style? = none,
 }
@@ -76,17 +80,7 @@ pub fn Language.syntax(self) -> Syntax {
     }
     :python => with_hashes([long(`"""`), long("'''"), short(`"`), short("'")])
     :rust => Syntax { blocks_nest: true, quotes: [long(`"`)], literals: [:character, :rust_raw] }
-    :shell => Syntax {
-      ..with_hashes([
-        Quote { ..long("'"), open: "$'" },
-        raw("'"),
-        long(`"`).with_hole("$("),
-        long("`"),
-      ]),
-      marker_starts_word: true,
-      literals: [:escape],
-      embeds: :here_document,
-    }
+    :shell => shell_syntax()
     :sql => Syntax { line_marker: "--", quotes: [raw("'"), raw(`"`)], literals: [:dollar_quoted] }
     :stet => Syntax {
       block_open: "",
@@ -106,6 +100,20 @@ pub fn Language.syntax(self) -> Syntax {
       literals: [:yaml_quoted],
       embeds: :block_scalar,
     }
+  }
+}
+
+fn shell_syntax() -> Syntax {
+  double = Quote { ..long(`"`), hole: "$(", nests: true }
+
+  // Shells differ on whether apostrophes quote in here. Those around a double quote are meant to.
+  parameter = Quote { ..double, open: `${`, close: "}", plain: [`'"'`] }
+  Syntax {
+    ..with_hashes([Quote { ..long("'"), open: "$'" }, raw("'"), double, long("`")]),
+    nested_quotes: [double, parameter, long("`")],
+    marker_starts_word: true,
+    literals: [:escape, :parameter],
+    embeds: :here_document,
   }
 }
 

@@ -6,6 +6,7 @@ import ./languages { Literal }
 pub data Endless {}
 
 const name_bytes = ascii_set_where(byte => byte is 'a'..='z' | 'A'..='Z' | '0'..='9' | '_')
+const parameter_stops = ascii_set("}\"'`$\\\n")
 const before_operand = ascii_set("(,=:[!&|?\{;+-*%>~^")
 
 // Returns where the literal ends, if one of this kind starts at `at`. The code before it, without
@@ -17,6 +18,7 @@ pub fn end_of(literal: Literal, source: [u8], at: Size, code_end: Size) -> Size?
     :csharp_raw => csharp_raw_end(source, at)
     :dollar_quoted => dollar_quoted_end(source, at)
     :escape => if source[at] == '\\' { min(at + 2, source.size) } else { none }
+    :parameter => parameter_end(source, at)
     :regex => if source[at] == '/' and expects_operand(source[..code_end]) {
       regex_end(source, at)
     } else {
@@ -80,6 +82,11 @@ fn dollar_quoted_end(source: [u8], at: Size) -> Size? {
   tag_end = source.skip(at + 1, name_bytes)
   if source.get(tag_end) != '$' or source[at + 1].is_digit() { return none }
   end_after(source, tag_end + 1, source[at..tag_end + 1])
+}
+
+// Only its plain text is passed over. Any string or expansion in it is left to the scanner.
+fn parameter_end(source: [u8], at: Size) -> Size? {
+  at + 2 + try (try source[at..].strip_prefix(`${`)).find_in(parameter_stops)
 }
 
 // Anywhere else, a slash divides.

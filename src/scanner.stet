@@ -2,6 +2,7 @@
 import ./embedded
 import ./languages { Quote, Syntax }
 import ./literals
+import ./shell
 
 // A line comment stops before its line ending, and has no closer.
 pub data Comment { start: Size, end: Size, opener_size: Size, closer_size: Size = 0 }
@@ -11,23 +12,38 @@ pub fn Comment.is_block(self) -> Bool { @closer_size > 0 }
 // The file ended inside a string or a comment. It may have been misread, so it isn't safe to edit.
 pub data Unclosed { line_number: Int }
 
-// Code inside a string, as in "${name}". `depth` counts the brackets that are open in it.
-type Hole { quote: read Quote, string_start: Size, depth: Size = 0 }
+type Context =
+  | file
+  | string(read Quote)
+  | hole(read Quote)  // code inside a string, as in "${name}"
+
+// Something that has been opened at `start`, and not yet closed.
+type Level {
+  context: Context,
+  start: Size,
+  brackets: Size = 0,  // those that are open in a hole
+  nesting: shell.Nesting = shell.Nesting {},
+}
 
 type Scanner {
   source: [u8],
   syntax: read Syntax,
   at: Size = 0,
   code_end: Size = 0,  // where the last thing ended that wasn't white space or a comment
-  holes: List<Hole> = [],
+  level: Level,
+  outer: List<Level> = [],           // those around `level`, from the file inward
   bodies: List<embedded.Body> = [],  // those that start when this line ends
 }
 
 pub fn find_comments(source: Str, syntax: Syntax) -> List<Comment> fails Unclosed {
-  var scanner = Scanner { source: source.bytes, syntax }, comments = List<Comment>()
+  var scanner = Scanner { source: source.bytes, syntax, level: Level { context: :file, start: 0 } }
+  var comments = List<Comment>()
   while scanner.at < source.size {
-    if scanner.comment_here() is some(comment) {
-      if scanner.holes.is_empty() { comments.push(comment) }
+    if scanner.level.context is :string(quote) {
+      scanner.skip_text(quote)
+      scanner.code_end = scanner.at
+    } else if scanner.comment_here() is some(comment) {
+      if scanner.outer.is_empty() { comments.push(comment) }
       scanner.at = comment.end
     } else {
       is_space = source[scanner.at].is_space()
@@ -36,9 +52,23 @@ pub fn find_comments(source: Str, syntax: Syntax) -> List<Comment> fails Unclose
     }
   }
 
-  if scanner.holes.first() is some(hole) { fail scanner.unclosed(hole.string_start) }
+  if scanner.level.context is :string(quote) and not quote.spans_lines { scanner.leave() }
+  if not scanner.outer.is_empty() {
+    fail scanner.unclosed(scanner.outer.get(1)?.start else scanner.level.start)
+  }
+
   comments
 }
+
+// Moves past an opener of this size.
+fn Scanner.enter(edit self, take context: Context, opener_size: Size) {
+  from context
+
+  @outer.push(replace(edit @level, Level { context, start: @at }))
+  @at += opener_size
+}
+
+fn Scanner.leave(edit self) { @level = @outer.pop() else panic("the file is never left") }
 
 fn Scanner.unclosed(self, start: Size) -> Unclosed {
   Unclosed { line_number: @source[..start].count(byte => byte == '\n') + 1 }
@@ -58,9 +88,11 @@ fn Scanner.comment_here(self) -> Comment? {
   Comment { start: @at, end, opener_size: @syntax.line_marker.size }
 }
 
+// A space that was escaped counts as code, and doesn't end its word.
 fn Scanner.is_word_start(self) -> Bool {
   before = @source[..@at]
-  before is "" | "\u{feff}" or before.last() is ' ' | '\t' | '\n' | ';' | '('
+  if before.last() is ' ' | '\t' { return @code_end < @at }
+  before is "" | "\u{feff}" or before.last() is '\n' | ';' | '(' | '|' | '&'
 }
 
 fn Scanner.block_comment(self) -> Comment {
@@ -96,13 +128,14 @@ fn Scanner.skip_token(edit self) {
 
   start = @at
   if syntax.quotes.first_where(quote => @has_at(start, quote.open)) is some(quote) {
-    @at += quote.open.size
-    @skip_string(quote, start)
-    return
+    return @enter(:string(quote), quote.open.size)
   }
 
   @at += 1
-  if syntax.embeds is some(style) and embedded.announced(style, @source, start) is some(body) {
+  if syntax.embeds is :here_document { @level.nesting.follow(@source, start) }
+  if syntax.embeds is some(style)
+      and @level.nesting.arithmetic == 0
+      and embedded.announced(style, @source, start) is some(body) {
     @bodies.push(body)
   }
 
@@ -115,40 +148,37 @@ fn Scanner.skip_token(edit self) {
 
 // The bracket that closes a hole leads back into its string.
 fn Scanner.count_bracket(edit self, byte: u8) {
-  var hole = @holes.pop() else return
-  if byte is '(' | '{' { hole.depth += 1 }
-  if byte is ')' | '}' {
-    if hole.depth == 0 { return @skip_string(hole.quote, hole.string_start) }
-    hole.depth -= 1
+  :hole(quote) = @level.context else return
+  if quote.hole.ends_with("(") and byte is not '(' | ')' { return }
+  match byte {
+    '(' | '{' => @level.brackets += 1
+    ')' | '}' if @level.brackets > 0 => @level.brackets -= 1
+    ')' | '}' if @level.nesting.cases == 0 => @leave()
+    else => {}
   }
-
-  @holes.push(hole)
 }
 
-// Moves to the end of the string, or into its next hole. A string that can't span lines ends with
-// its line, since a lone quote may be plain text, as in `#error can't build`.
-fn Scanner.skip_string(edit self, quote: read Quote, start: Size) {
+// Moves past a piece of a string. One that can't span lines ends with its line, since a lone quote
+// may be plain text, as in `#error can't build`.
+fn Scanner.skip_text(edit self, quote: read Quote) {
   from quote
 
-  while @at < @source.size {
-    if @has_at(@at, quote.close) {
-      @at += quote.close.size
-      return
-    }
-
-    if @has_at(@at, quote.hole) {
-      @at += quote.hole.size
-      @holes.push(Hole { quote, string_start: start })
-      return
-    }
-
-    if @source[@at] == '\n' and not quote.spans_lines { return }
-    if quote.escapes and @source[@at] == '\\' and @at + 1 < @source.size {
-      @at += if @source[@at + 1..].starts_with("\r\n") { 2 } else { 1 }
-    }
-
+  (syntax, start) = (@syntax, @at)
+  if quote.plain.first_where(text => @has_at(start, text)) is some(text) {
+    @at += text.size
+  } else if @has_at(start, quote.close) {
+    @at += quote.close.size
+    @leave()
+  } else if @has_at(start, quote.hole) {
+    @enter(:hole(quote), quote.hole.size)
+  } else if quote.nests
+      and syntax.nested_quotes.first_where(each => @has_at(start, each.open)) is some(inner) {
+    @enter(:string(inner), inner.open.size)
+  } else if @source[start] == '\n' and not quote.spans_lines {
+    @leave()
+  } else if quote.escapes and @source[start] == '\\' and start + 1 < @source.size {
+    @at += if @source[start + 1..].starts_with("\r\n") { 3 } else { 2 }
+  } else {
     @at += 1
   }
-
-  if quote.spans_lines { fail @unclosed(start) }
 }
