@@ -89,3 +89,8 @@ test "a here-document is found, whatever is before it and however its word is qu
   command = each("grep \"((\" <<A\n# no\nA", "cat <<\"\"\n# no\n", "cat <<\"A\"B\nA\n# no\nAB")
   expect found(:shell, "{command}\n# yes") == ["# yes"]
 }
+
+test "a quote or a hash in YAML's plain text is only text" {
+  entry = each("a: rock, 'n roll", "a: the\n  '90s", "a: echo -\"b", "a (#12): |\n  # no")
+  expect found(:yaml, "{entry}\nb: |\n  it's \"\n  # no\n# yes") == ["# yes"]
+}
