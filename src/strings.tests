@@ -67,3 +67,25 @@ test "just the comments are found in a shell script" (seed: Int) {
 
   grammar.check(:shell, seed)
 }
+
+test "just the comments are found in YAML" (seed: Int) {
+  grammar = Grammar {
+    statements: [
+      form("a", ", 'b¦ (#1)¦:\"c¦ -¦ [", ": CODE"),
+      form("'a: #': ", "&b ¦!c ", "CODE"),
+      form("a:\n- b: CODE\n  c: CODE"),
+      form("a:\n  - CODE\n  -\n    CODE"),
+      form("? CODE\n: CODE"),
+    ],
+    values: [
+      form("a", ", 'b¦ -\"¦ [¦;#¦:'¦ - |¦\n      'c¦\n\n      \"d"),
+      form("'", "\n      # no\n      ¦''¦\"¦\\¦: |", "'"),
+      form(`"`, "\n      # no\n      ¦\\\"¦'¦\\\\", `"`),
+      form("|", "\n      # no¦\n      '¦\n\n      a: \""),
+      form(">2-\n        a", "\n      # no¦\n      '"),
+      form("[", "it's, ¦a 'b, ¦'\n      # no]', ¦\{\"a\":\"} # no\"}, ¦a\n      'b, ", "]"),
+    ],
+  }
+
+  grammar.check(:yaml, seed)
+}

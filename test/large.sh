@@ -29,3 +29,7 @@ for name in paragraph list line; do
   tr -s '/ \n' '\n' < $name.c > new_words
   cmp old_words new_words
 done
+
+# One long value, with many quotes in it.
+{ printf 'a: '; yes "x'" | head -n 1000000 | tr -d '\n'; } > value.yaml
+timeout 60 "$PROGRAM" value.yaml
