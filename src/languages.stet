@@ -1,5 +1,4 @@
 // How each language writes its comments, and the strings in which a comment marker means nothing.
-import ./embedded
 
 pub table Language | extensions: Str {
   c                | "c h cc cpp cxx hh hpp hxx"
@@ -40,19 +39,20 @@ pub type Literal =
   | regex          // /…/
   | rust_raw       // r#"…"#
   | swift_raw      // #"…"#
-  | yaml_quoted    // "…" or '…' at the start of a value
+
+// The languages whose strings can't be found without following some of their grammar.
+pub type Grammar = shell | yaml
 
 // A marker is empty if the language has no such comment. The first quote that matches is used.
 pub data Syntax {
   line_marker: Text = "//",
-  marker_starts_word: Bool = false,  // whether "a#b" has no comment in it
   block_open: Text = "/*",
   block_close: Text = "*/",
   blocks_nest: Bool = false,
   quotes: List<Quote>,
   nested_quotes: List<Quote> = [],
   literals: List<Literal> = [],
-  embeds: embedded.Style? = none,
+  grammar: Grammar? = none,
 }
 
 fn short(mark: Str) -> Quote { Quote { open: mark, close: mark } }
@@ -94,12 +94,7 @@ pub fn Language.syntax(self) -> Syntax {
     }
     :toml =>
       with_hashes([long(`"""`), raw("'''"), short(`"`), Quote { ..short("'"), escapes: false }])
-    :yaml => Syntax {
-      ..with_hashes([]),
-      marker_starts_word: true,
-      literals: [:yaml_quoted],
-      embeds: :block_scalar,
-    }
+    :yaml => Syntax { ..with_hashes([]), grammar: :yaml }
   }
 }
 
@@ -111,9 +106,8 @@ fn shell_syntax() -> Syntax {
   Syntax {
     ..with_hashes([Quote { ..long("'"), open: "$'" }, raw("'"), double, long("`")]),
     nested_quotes: [double, parameter, long("`")],
-    marker_starts_word: true,
     literals: [:escape, :parameter],
-    embeds: :here_document,
+    grammar: :shell,
   }
 }
 

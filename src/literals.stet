@@ -1,5 +1,4 @@
 // Recognizes the literals that need more than a pair of quotes to describe them.
-import ./embedded
 import ./languages { Literal }
 
 // The file ends inside a literal.
@@ -26,7 +25,6 @@ pub fn end_of(literal: Literal, source: [u8], at: Size, code_end: Size) -> Size?
     }
     :rust_raw => rust_raw_end(source, at)
     :swift_raw => swift_raw_end(source, at)
-    :yaml_quoted => yaml_quoted_end(source, at)
   }
 }
 
@@ -129,16 +127,4 @@ fn swift_raw_end(source: [u8], at: Size) -> Size? {
   rest = source[hashes_end..]
   mark = rest[..if rest.starts_with("\"\"\"\n") or rest.starts_with("\"\"\"\r") { 3 } else { 1 }]
   end_after(source, hashes_end + mark.size, concat([mark, source[at..hashes_end]]))
-}
-
-fn yaml_quoted_end(source: [u8], start: Size) -> Size? {
-  quote = source[start]
-  if quote is not '"' | '\'' or not embedded.starts_value(source, start) { return none }
-  var at = start + 1
-  loop {
-    byte = source.get(at) else fail Endless {}
-    is_escape = if quote == '"' { byte == '\\' } else { source[at..].starts_with("''") }
-    if byte == quote and not is_escape { return at + 1 }
-    at += if is_escape { 2 } else { 1 }
-  }
 }

@@ -1,16 +1,25 @@
 // Finds the comments in a source file.
-import ./embedded
 import ./languages { Quote, Syntax }
 import ./literals
 import ./shell
+import ./yaml_scanner
 
 // A line comment stops before its line ending, and has no closer.
 pub data Comment { start: Size, end: Size, opener_size: Size, closer_size: Size = 0 }
 
 pub fn Comment.is_block(self) -> Bool { @closer_size > 0 }
 
+pub fn line_comment(source: [u8], start: Size, opener_size: Size) -> Comment {
+  line = source[start..].cut('\n').0
+  Comment { start, end: start + (line.strip_suffix("\r") else line).size, opener_size }
+}
+
 // The file ended inside a string or a comment. It may have been misread, so it isn't safe to edit.
 pub data Unclosed { line_number: Int }
+
+pub fn unclosed(source: [u8], start: Size) -> Unclosed {
+  Unclosed { line_number: source[..start].count(byte => byte == '\n') + 1 }
+}
 
 type Context =
   | file
@@ -31,11 +40,13 @@ type Scanner {
   at: Size = 0,
   code_end: Size = 0,  // where the last thing ended that wasn't white space or a comment
   level: Level,
-  outer: List<Level> = [],           // those around `level`, from the file inward
-  bodies: List<embedded.Body> = [],  // those that start when this line ends
+  outer: List<Level> = [],                        // those around `level`, from the file inward
+  here_documents: List<shell.HereDocument> = [],  // those that start when this line ends
 }
 
 pub fn find_comments(source: Str, syntax: Syntax) -> List<Comment> fails Unclosed {
+  if syntax.grammar is :yaml { return yaml_scanner.find_comments(source) }
+
   var scanner = Scanner { source: source.bytes, syntax, level: Level { context: :file, start: 0 } }
   var comments = List<Comment>()
   while scanner.at < source.size {
@@ -54,7 +65,7 @@ pub fn find_comments(source: Str, syntax: Syntax) -> List<Comment> fails Unclose
 
   if scanner.level.context is :string(quote) and not quote.spans_lines { scanner.leave() }
   if not scanner.outer.is_empty() {
-    fail scanner.unclosed(scanner.outer.get(1)?.start else scanner.level.start)
+    fail unclosed(source, scanner.outer.get(1)?.start else scanner.level.start)
   }
 
   comments
@@ -70,10 +81,6 @@ fn Scanner.enter(edit self, take context: Context, opener_size: Size) {
 
 fn Scanner.leave(edit self) { @level = @outer.pop() else panic("the file is never left") }
 
-fn Scanner.unclosed(self, start: Size) -> Unclosed {
-  Unclosed { line_number: @source[..start].count(byte => byte == '\n') + 1 }
-}
-
 fn Scanner.has_at(self, at: Size, mark: Str) -> Bool {
   mark.size > 0 and @source[at] == mark[0] and @source[at..].starts_with(mark)
 }
@@ -81,11 +88,8 @@ fn Scanner.has_at(self, at: Size, mark: Str) -> Bool {
 fn Scanner.comment_here(self) -> Comment? {
   if @has_at(@at, @syntax.block_open) { return @block_comment() }
   if not @has_at(@at, @syntax.line_marker) { return none }
-  if @syntax.marker_starts_word and not @is_word_start() { return none }
-
-  line = @source[@at..].cut('\n').0
-  end = @at + (line.strip_suffix("\r") else line).size
-  Comment { start: @at, end, opener_size: @syntax.line_marker.size }
+  if @syntax.grammar is :shell and not @is_word_start() { return none }
+  line_comment(@source, @at, @syntax.line_marker.size)
 }
 
 // A space that was escaped counts as code, and doesn't end its word.
@@ -100,7 +104,7 @@ fn Scanner.block_comment(self) -> Comment {
   closer_size = @syntax.block_close.size
   var at = @at + opener_size, depth = 1
   while depth > 0 {
-    if at >= @source.size { fail @unclosed(@at) }
+    if at >= @source.size { fail unclosed(@source, @at) }
     if @has_at(at, @syntax.block_close) {
       depth -= 1
       at += closer_size
@@ -119,7 +123,10 @@ fn Scanner.block_comment(self) -> Comment {
 fn Scanner.skip_token(edit self) {
   syntax = @syntax
   for literal in syntax.literals {
-    found = literals.end_of(literal, @source, @at, @code_end) catch _ { fail @unclosed(@at) }
+    found = literals.end_of(literal, @source, @at, @code_end) catch _ {
+      fail unclosed(@source, @at)
+    }
+
     if found is some(end) {
       @at = end
       return
@@ -132,18 +139,16 @@ fn Scanner.skip_token(edit self) {
   }
 
   @at += 1
-  if syntax.embeds is :here_document { @level.nesting.follow(@source, start) }
-  if syntax.embeds is some(style)
-      and @level.nesting.arithmetic == 0
-      and embedded.announced(style, @source, start) is some(body) {
-    @bodies.push(body)
-  }
-
-  if @source[start] == '\n' {
-    for body in replace(edit @bodies, []) { @at = body.end(@source, @at) }
-  }
-
+  if syntax.grammar is :shell { @follow_shell(start) }
   @count_bracket(@source[start])
+}
+
+fn Scanner.follow_shell(edit self, at: Size) {
+  @level.nesting.follow(@source, at)
+  if @level.nesting.here_document(@source, at) is some(document) { @here_documents.push(document) }
+  if @source[at] == '\n' {
+    for document in replace(edit @here_documents, []) { @at = document.end(@source, @at) }
+  }
 }
 
 // The bracket that closes a hole leads back into its string.

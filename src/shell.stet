@@ -30,3 +30,45 @@ fn is_keyword(source: [u8], at: Size, keyword: Str) -> Bool {
   word is "" | "\{" | "!" | "if" | "then" | "elif" | "else" | "while" | "until" | "do"
     or (word == "in" and keyword == "esac")
 }
+
+// Text that starts on the line after the code that announces it.
+pub type HereDocument { end_word: List<u8>, strips_tabs: Bool }
+
+// Returns the here-document that the code at `at` announces, if it does.
+pub fn Nesting.here_document(self, source: [u8], at: Size) -> HereDocument? {
+  if @arithmetic > 0 or source[..at].ends_with("<") { return none }
+  rest = try source[at..].strip_prefix("<<")
+  end_word = try first_word((rest.strip_prefix("-") else rest).trim_start_chars(blanks))
+  HereDocument { end_word, strips_tabs: rest.starts_with("-") }
+}
+
+// Returns the word that the code starts with, without its quotes and backslashes.
+fn first_word(code: [u8]) -> List<u8>? {
+  var word = List<u8>(), rest = code
+  while rest.first() is some(byte) and not word_ends.has(byte) {
+    if byte is '"' | '\'' {
+      (quoted, after) = rest[1..].cut(byte)
+      word.extend(quoted)
+      rest = try after
+    } else {
+      if byte == '\\' { rest = rest[1..] }
+      word.push(try rest.first())
+      rest = rest[1..]
+    }
+  }
+
+  if rest.size < code.size { word } else { none }
+}
+
+// Returns where it ends, if its first line is at `start`.
+pub fn HereDocument.end(self, source: [u8], start: Size) -> Size {
+  var at = start
+  while at < source.size {
+    line = source[at..].cut('\n').0
+    at = min(at + line.size + 1, source.size)
+    text = if @strips_tabs { line.trim_start_chars("\t") } else { line }
+    if (text.strip_suffix("\r") else text) == @end_word { break }
+  }
+
+  at
+}
