@@ -94,3 +94,13 @@ test "a quote or a hash in YAML's plain text is only text" {
   entry = each("a: rock, 'n roll", "a: the\n  '90s", "a: echo -\"b", "a (#12): |\n  # no")
   expect found(:yaml, "{entry}\nb: |\n  it's \"\n  # no\n# yes") == ["# yes"]
 }
+
+test "C#'s and Python's strings go on after the code inside them" {
+  expect found(:csharp, "$@\"\{f(\"a\")}\n// no\n\"; // yes") == ["// yes"]
+  expect found(:python, "f'''\{f('''\n# no\n''')} \{a:#x}''' # yes") == ["# yes"]
+}
+
+test "a long string may end with a quote of its own" {
+  expect found(:toml, "a = ['''a'''', '''\n# no\n'''] # yes") == ["# yes"]
+  expect found(:kotlin, `f("""a"""") // yes`) == ["// yes"]
+}
