@@ -89,3 +89,50 @@ test "just the comments are found in YAML" (seed: Int) {
 
   grammar.check(:yaml, seed)
 }
+
+// For a language whose strings may stand anywhere.
+fn with_values(values: [Form]) -> Grammar {
+  Grammar { statements: [form("f(CODE", ", CODE", ")")], values }
+}
+
+test "just the comments are found in C#" (seed: Int) {
+  holes = `{{¦}}¦{f(CODE)}¦{a[(b ? CODE : c)]:0'//}¦'`
+  values = [
+    form(`"`, `// no¦\"¦\\¦{`, `"`),
+    form(`$"`, "// no¦\\\"¦\\\\¦{holes}", `"`),
+    form(`@"`, "\n// no\n¦\"\"¦\\¦\{", `"`),
+    form(`$@"`, "\n// no\n¦\"\"¦\\¦{holes}", `"`),
+    form(`@$"`, "\n// no\n¦\"\"¦\\¦{holes}", `"`),
+    form("$\"\"\"\n", "// no\n¦\"a¦\\¦\{a}", "\n\"\"\""),
+    form(`'"'`),
+  ]
+  with_values(values).check(:csharp, seed)
+}
+
+test "just the comments are found in Python" (seed: Int) {
+  holes = `{{¦}}¦\{{¦\\¦{f(CODE)}¦{a[1:CODE]!r:#x}¦{a:{f(CODE)}}`
+  values = [
+    form("'''", "\n# no\n¦\\'¦\"¦\{", "'''"),
+    form(`(a if"`, `# no¦{¦'`, `"else b)`),
+    form(`f"`, "\\\n# no¦\\\"¦'¦\{a:'>9}¦{holes}", `"`),
+    form("Rf'''", "\n# no\n¦\\'¦\"¦{holes}", "'''"),
+  ]
+  with_values(values).check(:python, seed)
+}
+
+test "just the comments are found in Kotlin" (seed: Int) {
+  values = [
+    form(`"`, `// no¦\"¦'¦${f { CODE }}`, `"`),
+    form(`"""`, "\n// no\n¦\\¦ \"¦ \"\"¦$\{CODE}", `"""`),
+  ]
+  with_values(values).check(:kotlin, seed)
+}
+
+test "just the comments are found in TOML" (seed: Int) {
+  values = [
+    form("'", `# no¦\¦"`, "'"),
+    form("'''", "\n# no\n¦\\¦ '¦ ''", "'''"),
+    form(`"""`, "\n# no\n¦\\\"¦ \"¦ \"\"", `"""`),
+  ]
+  Grammar { statements: [form("a = [", "CODE, ", "]")], values }.check(:toml, seed)
+}
