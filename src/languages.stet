@@ -21,11 +21,14 @@ pub table Language | extensions: Str {
 pub data Quote {
   open: Text,
   close: Text,
-  escapes: Bool = true,  // whether a backslash hides the next character
+  prefixes: List<Text> = [],  // if there are any, it has to follow one, in either case
+  escapes: Bool = true,       // whether a backslash hides the next character
+  plain: List<Text> = [],     // what's only text, though it has a quote or a bracket
   spans_lines: Bool = false,
-  hole: Text = "",         // what begins code inside the string. It ends with an opening bracket.
-  plain: List<Text> = [],  // what's only text, though it has a quote or a bracket
-  nests: Bool = false,     // whether the language's nested quotes open strings inside this one
+  closes_late: Bool = false,  // whether a run of quotes ends it with its last ones
+  hole: Text = "",            // what begins code inside it. This ends with an opening bracket.
+  has_formats: Bool = false,  // whether a colon ends that code, as in "{size:#x}"
+  nests: Bool = false,        // whether the language's nested quotes open strings inside it
 }
 
 // Literals that need more than a pair of quotes to describe them.
@@ -59,13 +62,27 @@ fn short(mark: Str) -> Quote { Quote { open: mark, close: mark } }
 fn long(mark: Str) -> Quote { Quote { ..short(mark), spans_lines: true } }
 fn raw(mark: Str) -> Quote { Quote { ..long(mark), escapes: false } }
 fn Quote.with_hole(self, hole: Str) -> Quote { Quote { ..self, hole } }
+fn Quote.closing_late(self) -> Quote { Quote { ..self, closes_late: true } }
+
+// Code is between braces, and two braces stand for one.
+fn Quote.formatted(self) -> Quote {
+  Quote { ..self, hole: `{`, has_formats: true, plain: @plain + [`{{`, `\{{`] }
+}
 
 fn with_hashes(quotes: [Quote]) -> Syntax { Syntax { line_marker: "#", block_open: "", quotes } }
 
 pub fn Language.syntax(self) -> Syntax {
   match self {
     :c => Syntax { quotes: [short(`"`)], literals: [:character, :cpp_raw] }
-    :csharp => Syntax { quotes: [short(`"`)], literals: [:character, :csharp_raw] }
+    :csharp => Syntax {
+      quotes: [
+        Quote { ..short(`"`), open: `$"` }.formatted(),
+        Quote { ..raw(`"`), open: `$@"`, plain: [`""`] }.formatted(),
+        Quote { ..raw(`"`), open: `@$"`, plain: [`""`] }.formatted(),
+        short(`"`),
+      ],
+      literals: [:character, :csharp_raw],
+    }
     :css => Syntax { line_marker: "", quotes: [short(`"`), short("'")] }
     :go => Syntax { quotes: [short(`"`), raw("`")], literals: [:character] }
     :java => Syntax { quotes: [long(`"""`), short(`"`)], literals: [:character] }
@@ -75,10 +92,10 @@ pub fn Language.syntax(self) -> Syntax {
     }
     :kotlin => Syntax {
       blocks_nest: true,
-      quotes: [raw(`"""`).with_hole(`${`), short(`"`).with_hole(`${`), short("`")],
+      quotes: [raw(`"""`).with_hole(`${`).closing_late(), short(`"`).with_hole(`${`), short("`")],
       literals: [:character],
     }
-    :python => with_hashes([long(`"""`), long("'''"), short(`"`), short("'")])
+    :python => python_syntax()
     :rust => Syntax { blocks_nest: true, quotes: [long(`"`)], literals: [:character, :rust_raw] }
     :shell => shell_syntax()
     :sql => Syntax { line_marker: "--", quotes: [raw("'"), raw(`"`)], literals: [:dollar_quoted] }
@@ -92,10 +109,20 @@ pub fn Language.syntax(self) -> Syntax {
       quotes: [long(`"""`).with_hole(`\(`), short(`"`).with_hole(`\(`)],
       literals: [:swift_raw],
     }
-    :toml =>
-      with_hashes([long(`"""`), raw("'''"), short(`"`), Quote { ..short("'"), escapes: false }])
+    :toml => with_hashes([
+      long(`"""`).closing_late(),
+      raw("'''").closing_late(),
+      short(`"`),
+      Quote { ..short("'"), escapes: false },
+    ])
     :yaml => Syntax { ..with_hashes([]), grammar: :yaml }
   }
+}
+
+fn python_syntax() -> Syntax {
+  quotes = [long(`"""`), long("'''"), short(`"`), short("'")]
+  prefixes: List<Text> = ["f", "fr", "rf", "t", "tr", "rt"]
+  with_hashes(quotes.flat_map(quote => [Quote { ..quote.formatted(), prefixes }, quote]))
 }
 
 fn shell_syntax() -> Syntax {

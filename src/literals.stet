@@ -34,7 +34,7 @@ fn end_after(source: [u8], from: Size, closer: [u8]) -> Size {
 }
 
 // Returns the name or the keyword that the code ends with, which may be empty.
-fn last_name(code: [u8]) -> [u8] {
+pub fn last_name(code: [u8]) -> [u8] {
   code[(code.find_last_where(byte => not name_bytes.has(byte)) else -1) + 1..]
 }
 
@@ -63,6 +63,7 @@ fn cpp_raw_end(source: [u8], at: Size) -> Size? {
 }
 
 fn csharp_raw_end(source: [u8], at: Size) -> Size? {
+  if source[at..].starts_with(`$"""`) { return csharp_raw_end(source, at + 1) }
   if source[at] != '"' { return none }
   if source[..at].ends_with("@") or source[..at].ends_with("@$") {
     // Two quotes stand for one.

@@ -85,6 +85,12 @@ fn Scanner.has_at(self, at: Size, mark: Str) -> Bool {
   mark.size > 0 and @source[at] == mark[0] and @source[at..].starts_with(mark)
 }
 
+fn Scanner.opens(self, quote: Quote) -> Bool {
+  if not @has_at(@at, quote.open) { return false }
+  name = literals.last_name(@source[..@at])
+  quote.prefixes.is_empty() or quote.prefixes.any(prefix => name.equals_no_case_ascii(prefix))
+}
+
 fn Scanner.comment_here(self) -> Comment? {
   if @has_at(@at, @syntax.block_open) { return @block_comment() }
   if not @has_at(@at, @syntax.line_marker) { return none }
@@ -134,7 +140,7 @@ fn Scanner.skip_token(edit self) {
   }
 
   start = @at
-  if syntax.quotes.first_where(quote => @has_at(start, quote.open)) is some(quote) {
+  if syntax.quotes.first_where(quote => @opens(quote)) is some(quote) {
     return @enter(:string(quote), quote.open.size)
   }
 
@@ -156,9 +162,10 @@ fn Scanner.count_bracket(edit self, byte: u8) {
   :hole(quote) = @level.context else return
   if quote.hole.ends_with("(") and byte is not '(' | ')' { return }
   match byte {
-    '(' | '{' => @level.brackets += 1
-    ')' | '}' if @level.brackets > 0 => @level.brackets -= 1
+    '(' | '[' | '{' => @level.brackets += 1
+    ')' | ']' | '}' if @level.brackets > 0 => @level.brackets -= 1
     ')' | '}' if @level.nesting.cases == 0 => @leave()
+    ':' if quote.has_formats and @level.brackets == 0 => @leave()
     else => {}
   }
 }
@@ -172,12 +179,12 @@ fn Scanner.skip_text(edit self, quote: read Quote) {
   if quote.plain.first_where(text => @has_at(start, text)) is some(text) {
     @at += text.size
   } else if @has_at(start, quote.close) {
+    while quote.closes_late and @source[@at + 1..].starts_with(quote.close) { @at += 1 }
     @at += quote.close.size
     @leave()
   } else if @has_at(start, quote.hole) {
     @enter(:hole(quote), quote.hole.size)
-  } else if quote.nests
-      and syntax.nested_quotes.first_where(each => @has_at(start, each.open)) is some(inner) {
+  } else if quote.nests and syntax.nested_quotes.first_where(each => @opens(each)) is some(inner) {
     @enter(:string(inner), inner.open.size)
   } else if @source[start] == '\n' and not quote.spans_lines {
     @leave()
