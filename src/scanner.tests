@@ -104,3 +104,9 @@ test "a long string may end with a quote of its own" {
   expect found(:toml, "a = ['''a'''', '''\n# no\n'''] # yes") == ["# yes"]
   expect found(:kotlin, `f("""a"""") // yes`) == ["// yes"]
 }
+
+test "SQL's strings are found, whatever its dialect" {
+  value = each(`E'it\'s'`, `'it\'s'`, `'C:\'`, "`it's`", "[it's]", "q'[it's]'")
+  expect found(:sql, "-- one\nselect {value}, '\n-- no\n', {value};\n-- two")
+    == ["-- one", "-- two"]
+}
