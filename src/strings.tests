@@ -31,16 +31,29 @@ fn Grammar.draw(self, forms: [Form], depth: Int, edit rng: random.Rng) -> Text {
   text
 }
 
-// Each statement has a comment under it, and there are no others.
-fn Grammar.check(self, language: Language, seed: Int) {
-  comment = "{language.syntax().line_marker} it's a \" or a `"
-  var rng = random.new(seed)
+const remark = "it's a \" or a `"
+
+// Each statement has the comment under it.
+fn Grammar.files(self, comment: Str, seed: Int) -> List<Text> {
+  var rng = random.new(seed), files = List<Text>()
   for _ in 0..10 {
     var source = ""
     for _ in 0..2 { source.add("{@draw(@statements, 4, edit rng)}\n{comment}\n") }
-    found = scanner.find_comments(source, language.syntax()) catch _ { panic("refused: {source}") }
-    expect (source, found.map(each => source[each.start..each.end]).join("\n"))
-      == (source, "{comment}\n{comment}")
+    files.push(source)
+  }
+
+  files
+}
+
+fn found(language: Language, source: Str) -> List<Text> {
+  comments = scanner.find_comments(source, language.syntax()) catch _ { panic("refused: {source}") }
+  comments.map(comment => Text(source[comment.start..comment.end]))
+}
+
+fn Grammar.check(self, language: Language, seed: Int) {
+  comment = "{language.syntax().line_marker} {remark}"
+  for source in @files(comment, seed) {
+    expect (source, found(language, source).join("\n")) == (source, "{comment}\n{comment}")
   }
 }
 
@@ -135,4 +148,33 @@ test "just the comments are found in TOML" (seed: Int) {
     form(`"""`, "\n# no\n¦\\\"¦ \"¦ \"\"", `"""`),
   ]
   Grammar { statements: [form("a = [", "CODE, ", "]")], values }.check(:toml, seed)
+}
+
+// Where a file could be in either of two dialects, a real comment may be passed over.
+test "no string is taken for a comment in any dialect of SQL" (seed: Int) {
+  standard = form("'", "\n-- no\n¦''¦\\¦\"¦[¦`¦#", "'")
+  escaped = "\n-- no\n¦''¦\\'¦\\\\¦\\\""
+  postgres: List<Form> = [
+    standard,
+    form("E'", escaped, "'"),
+    form("$a$", "\n-- no\n¦'¦$$ ", "$a$"),
+    form("array[CODE] # 1"),
+    form("/* /* */", "'¦ a", " */ CODE"),
+  ]
+  mysql: List<Form> = [
+    form("'", escaped, "'"),
+    form(`"`, escaped, `"`),
+    form("`a", "'¦\\", "`"),
+    form("1 # it's\n"),
+  ]
+  sqlite: List<Form> = [standard, form("[a", "'¦\"", "]"), form("`a", "'", "`"), form("/* /* */ 1")]
+  sql_server: List<Form> = [standard, form("[a", "'¦]]", "]"), form("/* /* */ ' */ 1")]
+  oracle: List<Form> = [standard, form("q'[", "\n-- no\n¦'", "]'"), form("nq'!", "'", "!'")]
+  for values in [postgres, mysql, sqlite, sql_server, oracle] {
+    for source in with_values(values).files("-- {remark}", seed) {
+      comments = found(:sql, "-- first\n{source}")
+      expect comments[0] == "-- first"
+      expect (source, comments.has("-- no")) == (source, false)
+    }
+  }
 }
