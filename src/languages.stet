@@ -56,6 +56,7 @@ pub data Syntax {
   nested_quotes: List<Quote> = [],
   literals: List<Literal> = [],
   grammar: Grammar? = none,
+  dialects: List<Syntax> = [],  // if there are any, a file is read in each of them
 }
 
 fn short(mark: Str) -> Quote { Quote { open: mark, close: mark } }
@@ -98,7 +99,7 @@ pub fn Language.syntax(self) -> Syntax {
     :python => python_syntax()
     :rust => Syntax { blocks_nest: true, quotes: [long(`"`)], literals: [:character, :rust_raw] }
     :shell => shell_syntax()
-    :sql => Syntax { line_marker: "--", quotes: [raw("'"), raw(`"`)], literals: [:dollar_quoted] }
+    :sql => sql_syntax()
     :stet => Syntax {
       block_open: "",
       quotes: [long(`"""`), short(`"`).with_hole(`{`), raw("`")],
@@ -136,6 +137,26 @@ fn shell_syntax() -> Syntax {
     literals: [:escape, :parameter],
     grammar: :shell,
   }
+}
+
+// A file doesn't say which database it's for, and they differ on where a string ends.
+fn sql_syntax() -> Syntax {
+  standard = Syntax { line_marker: "--", quotes: [raw("'"), raw(`"`)], literals: [:dollar_quoted] }
+  escaped = Quote { ..long("'"), prefixes: ["e"], plain: ["''"] }
+  bracketed = Quote { ..raw("["), close: "]", plain: ["]]"] }
+  hash_comment = Quote { open: "#", close: "\n", escapes: false }
+  delimited = ["[]", "()", `{}`, "<>", "!!", "##", "||", "~~"].map(pair => Quote {
+    ..raw("'" + pair[..1]),
+    close: pair[1..] + "'",
+    prefixes: ["q", "nq"],
+  })
+
+  mysql = Syntax { ..standard, quotes: [long("'"), long(`"`), raw("`"), hash_comment] }
+  oracle = Syntax { ..standard, quotes: delimited + standard.quotes }
+  postgres = Syntax { ..standard, quotes: [escaped] + standard.quotes, blocks_nest: true }
+  sqlite = Syntax { ..standard, quotes: [bracketed, raw("`")] + standard.quotes }
+  sql_server = Syntax { ..sqlite, blocks_nest: true }
+  Syntax { ..standard, dialects: [mysql, oracle, postgres, sqlite, sql_server] }
 }
 
 // Goes by the file's extension, or else by the program that its "#!" line names.

@@ -46,7 +46,21 @@ type Scanner {
 
 pub fn find_comments(source: Str, syntax: Syntax) -> List<Comment> fails Unclosed {
   if syntax.grammar is :yaml { return yaml_scanner.find_comments(source) }
+  if syntax.dialects.is_empty() { scan(source, syntax) } else { scan_each(source, syntax.dialects) }
+}
 
+// Returns what's a comment in every dialect that can read the file to its end.
+fn scan_each(source: Str, dialects: [Syntax]) -> List<Comment> {
+  var readings = List<Set<Comment>>(), furthest = 1
+  for dialect in dialects {
+    readings.push(Set.of(scan(source, dialect))) catch e { furthest = max(furthest, e.line_number) }
+  }
+
+  first = readings.first() else fail Unclosed { line_number: furthest }
+  first.keys().filter(comment => readings.all(reading => reading.has(comment)))
+}
+
+fn scan(source: Str, syntax: Syntax) -> List<Comment> {
   var scanner = Scanner { source: source.bytes, syntax, level: Level { context: :file, start: 0 } }
   var comments = List<Comment>()
   while scanner.at < source.size {
