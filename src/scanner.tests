@@ -110,3 +110,14 @@ test "SQL's strings are found, whatever its dialect" {
   expect found(:sql, "-- one\nselect {value}, '\n-- no\n', {value};\n-- two")
     == ["-- one", "-- two"]
 }
+
+test "the text and the attributes of a JSX element aren't comments" {
+  element = each("<pre>\n// no\n</pre>", "<a b=\"\n// no\n\" />", "<p>src/* or `</p>")
+  expect found(:javascript, "a = {element}; // yes") == ["// yes"]
+  expect found(:javascript, "a = <b // one\n>\{/* two */}</b>") == ["// one", "/* two */"]
+}
+
+test "a slash is judged by more than the byte before it" {
+  code = each("if (a) /`/.test(b), `", "\{} /`/.test(b), `", "a.in / 2 + `/", "a! / 2 + `/")
+  expect found(:javascript, "{code}\n// no\n` // `") == ["// `"]
+}
