@@ -178,3 +178,35 @@ test "no string is taken for a comment in any dialect of SQL" (seed: Int) {
     }
   }
 }
+
+fn script_grammar(more_values: [Form]) -> Grammar {
+  values: List<Form> = [
+    form("'", "// no¦\\'¦`¦<a>¦(", "'"),
+    form("`", "\n// no\n¦\\`¦/¦'¦$\{CODE}", "`"),
+    form("/a", "`¦'¦[/*]¦\\/¦\\(¦<b>", "/.test(c)"),
+    form("", "a.in / ¦a! / ¦f(CODE) / ¦a++ / ¦a[0] / ¦a.if(b) / ¦a <b && ¦a << ", "CODE"),
+    form(`() => { return `, "", "CODE }"),
+  ]
+  Grammar {
+    statements: [form("", `if (f(CODE)) ¦while (a) ¦{} `, "CODE;")],
+    values: values + more_values,
+  }
+}
+
+test "just the comments are found in JavaScript and JSX" (seed: Int) {
+  attributes = " a=\"\n// no >\\\"¦ b='\"'¦ c=\{CODE}¦ \{...d}¦\n e"
+  children = "\n// no\n¦/*¦'¦`¦(¦\{CODE}¦<br/>¦<b>)</b>"
+  grammar = script_grammar([
+    form("<a.b", attributes, "/>"),
+    form("<List<Map<a, () => b>>", attributes, ">// no</List>"),
+    form("<p>", children, "</p>"),
+    form("<>", children, "</>"),
+    form("<T,>(a: <U>(b: U) => U) => CODE"),
+    form("<T extends U>(a: T) => CODE"),
+  ])
+  grammar.check(:javascript, seed)
+}
+
+test "just the comments are found in TypeScript, whose casts look like tags" (seed: Int) {
+  script_grammar([form("<a>(CODE + '</a>')")]).check(try languages.detect("a.ts", ""), seed)
+}
