@@ -6,7 +6,7 @@ pub table Language | extensions: Str {
   css              | "css"
   go               | "go"
   java             | "java"
-  javascript       | "js mjs cjs jsx ts mts cts tsx"
+  javascript       | "js mjs cjs jsx tsx"
   kotlin           | "kt kts"
   python           | "py pyi pyw"
   rust             | "rs"
@@ -15,6 +15,7 @@ pub table Language | extensions: Str {
   stet             | "stet tests"
   swift            | "swift"
   toml             | "toml"
+  typescript       | "ts mts cts"
   yaml             | "yaml yml"
 }
 
@@ -39,12 +40,11 @@ pub type Literal =
   | dollar_quoted  // $end$…$end$
   | escape         // \' outside any string
   | parameter      // ${a%% #*} outside any string
-  | regex          // /…/
   | rust_raw       // r#"…"#
   | swift_raw      // #"…"#
 
 // The languages whose strings can't be found without following some of their grammar.
-pub type Grammar = shell | yaml
+pub type Grammar = javascript(has_jsx: Bool) | shell | yaml
 
 // A marker is empty if the language has no such comment. The first quote that matches is used.
 pub data Syntax {
@@ -53,7 +53,7 @@ pub data Syntax {
   block_close: Text = "*/",
   blocks_nest: Bool = false,
   quotes: List<Quote>,
-  nested_quotes: List<Quote> = [],
+  nested_quotes: List<Quote> = [],  // those inside a string that nests, or a JSX tag
   literals: List<Literal> = [],
   grammar: Grammar? = none,
   dialects: List<Syntax> = [],  // if there are any, a file is read in each of them
@@ -87,9 +87,10 @@ pub fn Language.syntax(self) -> Syntax {
     :css => Syntax { line_marker: "", quotes: [short(`"`), short("'")] }
     :go => Syntax { quotes: [short(`"`), raw("`")], literals: [:character] }
     :java => Syntax { quotes: [long(`"""`), short(`"`)], literals: [:character] }
-    :javascript => Syntax {
+    :javascript | :typescript => Syntax {
       quotes: [short(`"`), short("'"), long("`").with_hole(`${`)],
-      literals: [:regex],
+      nested_quotes: [raw(`"`), raw("'")],
+      grammar: :javascript(has_jsx: self is :javascript),
     }
     :kotlin => Syntax {
       blocks_nest: true,

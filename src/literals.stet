@@ -6,11 +6,9 @@ pub data Endless {}
 
 const name_bytes = ascii_set_where(byte => byte is 'a'..='z' | 'A'..='Z' | '0'..='9' | '_')
 const parameter_stops = ascii_set("}\"'`$\\\n")
-const before_operand = ascii_set("(,=:[!&|?\{;+-*%>~^")
 
-// Returns where the literal ends, if one of this kind starts at `at`. The code before it, without
-// the white space and comments in between, ends at `code_end`.
-pub fn end_of(literal: Literal, source: [u8], at: Size, code_end: Size) -> Size? fails Endless {
+// Returns where the literal ends, if one of this kind starts at `at`.
+pub fn end_of(literal: Literal, source: [u8], at: Size) -> Size? fails Endless {
   match literal {
     :character => character_end(source, at)
     :cpp_raw => cpp_raw_end(source, at)
@@ -18,11 +16,6 @@ pub fn end_of(literal: Literal, source: [u8], at: Size, code_end: Size) -> Size?
     :dollar_quoted => dollar_quoted_end(source, at)
     :escape => if source[at] == '\\' { min(at + 2, source.size) } else { none }
     :parameter => parameter_end(source, at)
-    :regex => if source[at] == '/' and expects_operand(source[..code_end]) {
-      regex_end(source, at)
-    } else {
-      none
-    }
     :rust_raw => rust_raw_end(source, at)
     :swift_raw => swift_raw_end(source, at)
   }
@@ -86,31 +79,6 @@ fn dollar_quoted_end(source: [u8], at: Size) -> Size? {
 // Only its plain text is passed over. Any string or expansion in it is left to the scanner.
 fn parameter_end(source: [u8], at: Size) -> Size? {
   at + 2 + try (try source[at..].strip_prefix(`${`)).find_in(parameter_stops)
-}
-
-// Anywhere else, a slash divides.
-fn expects_operand(code: [u8]) -> Bool {
-  last = code.last() else return true
-  if code.ends_with("++") or code.ends_with("--") { return false }
-  before_operand.has(last)
-    or last_name(code) is "return" | "typeof" | "case" | "else" | "in" | "of" | "yield" | "await"
-      | "default"
-}
-
-fn regex_end(source: [u8], start: Size) -> Size? {
-  var at = start + 1, is_in_class = false
-  loop {
-    match try source.get(at) {
-      '\n' => return none
-      '\\' => at += 1
-      '[' => is_in_class = true
-      ']' => is_in_class = false
-      '/' if not is_in_class => return at + 1
-      else => {}
-    }
-
-    at += 1
-  }
 }
 
 fn rust_raw_end(source: [u8], at: Size) -> Size? {

@@ -1,4 +1,5 @@
 // Finds the comments in a source file.
+import ./javascript
 import ./languages { Quote, Syntax }
 import ./literals
 import ./shell
@@ -25,12 +26,16 @@ type Context =
   | file
   | string(read Quote)
   | hole(read Quote)  // code inside a string, as in "${name}"
+  | tag               // the opening tag of a JSX element
+  | element           // what's between its tags
+  | braces            // code inside either of those
 
 // Something that has been opened at `start`, and not yet closed.
 type Level {
   context: Context,
   start: Size,
-  brackets: Size = 0,  // those that are open in a hole
+  is_in_string: Bool = false,
+  brackets: Size = 0,  // those that are open inside it
   nesting: shell.Nesting = shell.Nesting {},
 }
 
@@ -40,7 +45,8 @@ type Scanner {
   at: Size = 0,
   code_end: Size = 0,  // where the last thing ended that wasn't white space or a comment
   level: Level,
-  outer: List<Level> = [],                        // those around `level`, from the file inward
+  outer: List<Level> = [],  // those around `level`, from the file inward
+  history: javascript.History = javascript.History {},
   here_documents: List<shell.HereDocument> = [],  // those that start when this line ends
 }
 
@@ -64,15 +70,18 @@ fn scan(source: Str, syntax: Syntax) -> List<Comment> {
   var scanner = Scanner { source: source.bytes, syntax, level: Level { context: :file, start: 0 } }
   var comments = List<Comment>()
   while scanner.at < source.size {
-    if scanner.level.context is :string(quote) {
-      scanner.skip_text(quote)
-      scanner.code_end = scanner.at
-    } else if scanner.comment_here() is some(comment) {
-      if scanner.outer.is_empty() { comments.push(comment) }
+    if scanner.comment_here() is some(comment) {
+      if not scanner.level.is_in_string { comments.push(comment) }
       scanner.at = comment.end
     } else {
       is_space = source[scanner.at].is_space()
-      scanner.skip_token()
+      match scanner.level.context {
+        :file | :hole(_) | :braces => scanner.skip_token()
+        :string(quote) => scanner.skip_text(quote)
+        :tag => scanner.skip_in_tag()
+        :element => scanner.skip_in_element()
+      }
+
       if not is_space { scanner.code_end = scanner.at }
     }
   }
@@ -89,7 +98,8 @@ fn scan(source: Str, syntax: Syntax) -> List<Comment> {
 fn Scanner.enter(edit self, take context: Context, opener_size: Size) {
   from context
 
-  @outer.push(replace(edit @level, Level { context, start: @at }))
+  is_in_string = @level.is_in_string or context is :string(_)
+  @outer.push(replace(edit @level, Level { context, start: @at, is_in_string }))
   @at += opener_size
 }
 
@@ -106,6 +116,7 @@ fn Scanner.opens(self, quote: Quote) -> Bool {
 }
 
 fn Scanner.comment_here(self) -> Comment? {
+  if @level.context is :string(_) | :element { return none }
   if @has_at(@at, @syntax.block_open) { return @block_comment() }
   if not @has_at(@at, @syntax.line_marker) { return none }
   if @syntax.grammar is :shell and not @is_word_start() { return none }
@@ -143,9 +154,7 @@ fn Scanner.block_comment(self) -> Comment {
 fn Scanner.skip_token(edit self) {
   syntax = @syntax
   for literal in syntax.literals {
-    found = literals.end_of(literal, @source, @at, @code_end) catch _ {
-      fail unclosed(@source, @at)
-    }
+    found = literals.end_of(literal, @source, @at) catch _ { fail unclosed(@source, @at) }
 
     if found is some(end) {
       @at = end
@@ -157,6 +166,8 @@ fn Scanner.skip_token(edit self) {
   if syntax.quotes.first_where(quote => @opens(quote)) is some(quote) {
     return @enter(:string(quote), quote.open.size)
   }
+
+  if syntax.grammar is :javascript(has_jsx) and @follow_javascript(has_jsx) { return }
 
   @at += 1
   if syntax.grammar is :shell { @follow_shell(start) }
@@ -171,15 +182,63 @@ fn Scanner.follow_shell(edit self, at: Size) {
   }
 }
 
-// The bracket that closes a hole leads back into its string.
+// Returns whether it has moved past a regular expression, or into an element.
+fn Scanner.follow_javascript(edit self, has_jsx: Bool) -> Bool {
+  if not @history.follow(@source[..@code_end], @source[@at]) { return false }
+  if @source[@at] == '/' {
+    @at = javascript.regex_end(@source, @at) else return false
+  } else {
+    is_shift = @source[..@at].ends_with("<")
+    if not has_jsx or is_shift or not javascript.is_element(@source[@at + 1..]) { return false }
+    @enter(:tag, 1)
+  }
+
+  true
+}
+
+// Angle brackets in a tag hold type arguments, as in <List<Row> />.
+fn Scanner.skip_in_tag(edit self) {
+  (syntax, rest) = (@syntax, @source[@at..])
+  if syntax.nested_quotes.first_where(quote => @opens(quote)) is some(quote) {
+    return @enter(:string(quote), quote.open.size)
+  }
+
+  match rest {
+    ['{', ..] => return @enter(:braces, 1)
+    ['/', '>', ..] => @leave()
+    ['<', ..] => @level.brackets += 1
+    ['>', ..] if @level.brackets > 0 => @level.brackets -= 1
+    ['>', ..] => @level.context = :element
+    else => {}
+  }
+
+  @at += if rest.first_items(2) is "/>" | "=>" { 2 } else { 1 }
+}
+
+fn Scanner.skip_in_element(edit self) {
+  match @source[@at..] {
+    ['<', '/', ..] => {
+      @at += (@source[@at..].find('>') else fail unclosed(@source, @at)) + 1
+      @leave()
+    }
+    ['<', ..] => @enter(:tag, 1)
+    ['{', ..] => @enter(:braces, 1)
+    else => @at += 1
+  }
+}
+
+// The bracket that closes a hole or braces leads back to what's around them.
 fn Scanner.count_bracket(edit self, byte: u8) {
-  :hole(quote) = @level.context else return
-  if quote.hole.ends_with("(") and byte is not '(' | ')' { return }
+  if @level.context is :file { return }
+  if @level.context is :hole(quote) {
+    if quote.hole.ends_with("(") and byte is not '(' | ')' { return }
+    if quote.has_formats and byte == ':' and @level.brackets == 0 { return @leave() }
+  }
+
   match byte {
     '(' | '[' | '{' => @level.brackets += 1
     ')' | ']' | '}' if @level.brackets > 0 => @level.brackets -= 1
     ')' | '}' if @level.nesting.cases == 0 => @leave()
-    ':' if quote.has_formats and @level.brackets == 0 => @leave()
     else => {}
   }
 }

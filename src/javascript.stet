@@ -1,0 +1,73 @@
+// Follows enough of JavaScript's grammar to tell what a "/" or a "<" means.
+import ./literals { last_name }
+
+const before_operand = ascii_set("(,=:[&|?\{};+-*%<>~^")
+const tag_name_ends = ascii_set(" \t\r\n/<>\{},=;()[]?&|+")
+
+// What the last byte of the code doesn't tell about it.
+pub data History {
+  are_conditions: List<Bool> = [],  // for each "(" that's open, whether it's an `if`'s or a loop's
+  was_condition: Bool = false,      // the same for the last to be closed
+  was_division: Bool = false,       // whether the last "/" was an operator
+}
+
+// Takes note of a byte of code, which comes after `code` and perhaps white space or comments.
+// Returns whether it's a "/" or a "<" that's where no operator could be.
+pub fn History.follow(edit self, code: [u8], byte: u8) -> Bool {
+  starts_operand = byte is '/' | '<' and @expects_operand(code)
+  match byte {
+    '(' => @are_conditions.push(last_keyword(code) is "if" | "for" | "while" | "with")
+    ')' => @was_condition = @are_conditions.pop() == true
+    '/' => @was_division = not starts_operand
+    else => {}
+  }
+
+  starts_operand
+}
+
+fn History.expects_operand(self, code: [u8]) -> Bool {
+  // A "!" may come before an operand or, in TypeScript, straight after one.
+  rest = code.trim_end_chars("!")
+  last = rest.last() else return true
+  if last == ')' { return @was_condition }
+  if last == '/' { return @was_division }
+  if rest.ends_with("++") or rest.ends_with("--") { return false }
+  last.is_space()
+    or before_operand.has(last)
+    or last_keyword(rest) is "return" | "typeof" | "case" | "else" | "in" | "of" | "yield" | "await"
+      | "default" | "throw" | "void" | "do"
+}
+
+// A property may have a keyword's name.
+fn last_keyword(code: [u8]) -> [u8] {
+  name = last_name(code)
+  if code.get(code.size - name.size - 1) is '.' | '#' | '$' { "" } else { name }
+}
+
+pub fn regex_end(source: [u8], start: Size) -> Size? {
+  var at = start + 1, is_in_class = false
+  loop {
+    match try source.get(at) {
+      '\n' => return none
+      '\\' => at += 1
+      '[' => is_in_class = true
+      ']' => is_in_class = false
+      '/' if not is_in_class => return at + 1
+      else => {}
+    }
+
+    at += 1
+  }
+}
+
+// Tells a JSX element from a function's type parameters, by what follows the "<".
+pub fn is_element(code: [u8]) -> Bool {
+  name = code[..code.find_in(tag_name_ends) else code.size]
+  rest = code[name.size..].trim_start()
+  if rest.strip_prefix(">") is some(inside) {
+    return not inside.trim_start().starts_with("(") or inside.contains(concat(["</", name]))
+  }
+
+  if name is "" | "const" or name.ends_with(":") or rest.starts_with("extends ") { return false }
+  rest.first() is some(next) and (next is '/' | '<' | '{' or not tag_name_ends.has(next))
+}
