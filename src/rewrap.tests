@@ -385,3 +385,17 @@ test "a comment on a continued line of code is untouched" {
 }
 
 expect is_untouched("\u{feff}\u{feff}/* Some words that go on past the margin. */")
+
+test "a `#!` line may have a space after its marker" {
+  source = "#! /usr/bin/env nix-shell\n#! nix-shell -i bash -p curl jq git gnused coreutils which\n"
+  expect is_untouched(source, 50, :shell)
+}
+
+test "a comment that holds live code is untouched" {
+  expect is_untouched("/*!50100 PARTITION BY KEY PARTITIONS FOUR */", language: :sql)
+  expect is_untouched(`// Some words that go on past the margin. \u000a int a`, language: :java)
+}
+
+test "a block comment that a backslash makes part of a line comment is untouched" {
+  expect is_untouched("// C:\\\n/* Some words that go on past the margin. */\n")
+}
