@@ -192,3 +192,31 @@ test "what keeps its shape stays byte for byte, while the prose around it is ref
 
   expect rewrap.run(sources[0], language, Page { width: 44 }).text == sources[1]
 }
+
+// What a tool reads, in each way that the tool lets it be written. TEXT stands for any words.
+table Input      | language: Language | outline: Str {
+  interpreter    | :shell             | "#!TEXT\n#!TEXT\n"
+  spaced         | :python            | "#! TEXT\n#!\tTEXT\n"
+  generator      | :go                | "//go:generate TEXT\n"
+  preamble       | :go                | "// TEXT\n/* TEXT */\nimport \"C\"\n"
+  in_group       | :go                | "import (\n\t// TEXT\n\t\"C\"\n)\n"
+  over_group     | :go                | "// TEXT\nimport (\n\t\"C\"\n)\n"
+  output         | :go                | "\t// Output:\n\t// TEXT\n}\n"
+  mixed_output   | :go                | "\t// Output: TEXT\n\t//! TEXT\n\t// TEXT\n}\n"
+  versioned      | :sql               | "/*!50100 TEXT */\n"
+  hint           | :sql               | "/*+ TEXT\n    TEXT */\n"
+  line_hint      | :sql               | "--+ TEXT\n"
+  escaped_feed   | :java              | "// TEXT \\u000A TEXT\n"
+  escaped_return | :java              | "// TEXT \\uu000d TEXT\n"
+  continued      | :c                 | "// a \\\n/* TEXT */\n"
+}
+
+test "what a tool reads is untouched, whatever it says" (
+  input: Input,
+  pieces: List<Piece>,
+  width: Columns,
+) {
+  words = Token.more.text + pieces.map(piece => " " + piece.text()).join("")
+  source = input.outline.replace("TEXT", words)
+  expect rewrap.run(source, input.language, Page { width }).text == source
+}
