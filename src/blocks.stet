@@ -86,8 +86,9 @@ pub fn group(source: Str, comments: [Comment]) -> List<Block> {
       else panic("the comment goes past the last row")
     spec runs = runs_of(blocks)
     prove are_in_order(runs, source, rows[shared_rows].start)
-    continues_code =
-      ends_with_continuation(source[max(last_row_end, 0)..max(first.start, last_row_end)])
+    continues_code = ends_with_continuation(
+      source[max(last_row_end, 0)..max(first.start, last_row_end)]
+    ) or (comment.is_block() and ends_with_continuation(source[..first.start]))
     last_row_end = last.start + last.text.size
     if shared_rows > 0
         or continues_code
@@ -125,7 +126,7 @@ pub fn group(source: Str, comments: [Comment]) -> List<Block> {
 // Unlike `is_blank`, this takes a no-break space or a byte-order mark for text.
 fn is_spacing(text: Str) -> Bool { text.trim().is_empty() }
 
-// A backslash at the end of a line of code makes the next line a part of it.
+// A backslash at the end of a line makes the next line a part of it.
 fn ends_with_continuation(code: Str) -> Bool { code.ends_with("\\\n") or code.ends_with("\\\r\n") }
 
 fn rows_of(source: Str, comment: Comment) -> List<Row> {

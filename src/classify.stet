@@ -53,9 +53,11 @@ pub fn stretches(block: Block) -> List<Stretch> {
   }
 }
 
-// Some languages end a comment at one of these, so what follows it may be live code.
+// Some languages end a comment at one of these, so what follows it may be live code. Java does
+// so even at the escape for one.
 fn has_stray_break(line: Line) -> Bool {
   line.whole().char_list().any(c => c is '\r' | '\u{c}' | '\u{85}' | '\u{2028}' | '\u{2029}')
+    or ["u000a", "u000A", "u000d", "u000D"].any(escape => line.text.contains(escape))
 }
 
 // Fences come first, since anything at all may be between them.

@@ -5,12 +5,12 @@ import ./audit
 import ./blocks { Block, Line }
 import ./classify { Stretch }
 import ./coverage { covers }
-import ./go_tools
 import ./languages { Language, Syntax }
 import ./page { Page }
 import ./paragraph { Margins, Paragraph, is_filled }
 import ./places { are_in_order, end_of }
 import ./scanner
+import ./tool_inputs
 import ./word_lists { words_in, words_join }
 
 // With less room than this, a paragraph would become a column of single words.
@@ -103,7 +103,7 @@ fn blocks_in(source: Str, language: Language) -> List<Block> {
   claim if succeeds { are_in_order(blocks.runs_of(result), source, source.size) }
 
   var found = blocks.group(source, scanner.find_comments(source, language.syntax()))
-  if language is :go { go_tools.mark_inputs(source, edit found) }
+  tool_inputs.mark(source, language, edit found)
   found
 }
 

@@ -83,10 +83,10 @@ fn size_through(lines: [Line], is_end: fn(Str) -> Bool) -> Size {
 pub fn is_directive(line: Line) -> Bool {
   text = line.text
   word = wording.first_word(text)
-  is_compact_directive = line.prefix.ends_with("#!")
-    or word is "export" | "line" | "sys" | "sysnb"
-    or (word.has(':') and not word.ends_with(":"))
+  is_compact_directive =
+    word is "export" | "line" | "sys" | "sysnb" or (word.has(':') and not word.ends_with(":"))
   markers.starts_directive(text)
+    or line.prefix.trim_end().ends_with("#!")
     or (line.touches_marker() and is_compact_directive)
     or is_one_line_command(word)
     or text.starts_with("type: ")
