@@ -399,3 +399,11 @@ test "a comment that holds live code is untouched" {
 test "a block comment that a backslash makes part of a line comment is untouched" {
   expect is_untouched("// C:\\\n/* Some words that go on past the margin. */\n")
 }
+
+test "a refill neither makes nor loses Python's declaration of its encoding" {
+  source = each(
+    "# This is a module that does the reading of the files\n# and\n# picks encoding: the one of it.\n",
+    "# This is a module that does the reading of the files\n# -*- coding: latin-1 -*-\n",
+  )
+  expect is_untouched(source, 50, :python)
+}
