@@ -220,3 +220,24 @@ test "what a tool reads is untouched, whatever it says" (
   source = input.outline.replace("TEXT", words)
   expect rewrap.run(source, input.language, Page { width }).text == source
 }
+
+table Opening | text: Str {
+  words       | " some plain words of the"
+  mention     | " encoding: latin-1"
+  setting     | " coding=ascii"
+  new_line    | "\n#"
+  new_block   | "\n##"
+}
+
+// The first word that Python would take for an encoding.
+fn encoding_in(source: Str) -> Str? {
+  source.lines()
+    .first_items(2)
+    .flat_map(line => line.words().list())
+    .first_where(word => word is "latin-1" | "coding=ascii")
+}
+
+test "Python reads a file in the same encoding as before" (pieces: List<Opening>, width: Columns) {
+  source = "# Here is the{pieces.map(piece => piece.text).join("")}\n"
+  expect encoding_in(rewrap.run(source, :python, Page { width }).text) == encoding_in(source)
+}
