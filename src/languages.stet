@@ -52,6 +52,7 @@ pub data Syntax {
   block_open: Text = "/*",
   block_close: Text = "*/",
   blocks_nest: Bool = false,
+  declares_encoding: Bool = false,  // whether a comment at the top may name the file's encoding
   quotes: List<Quote>,
   nested_quotes: List<Quote> = [],  // those inside a string that nests, or a JSX tag
   literals: List<Literal> = [],
@@ -124,7 +125,8 @@ pub fn Language.syntax(self) -> Syntax {
 fn python_syntax() -> Syntax {
   quotes = [long(`"""`), long("'''"), short(`"`), short("'")]
   prefixes: List<Text> = ["f", "fr", "rf", "t", "tr", "rt"]
-  with_hashes(quotes.flat_map(quote => [Quote { ..quote.formatted(), prefixes }, quote]))
+  formatted = quotes.map(quote => Quote { ..quote.formatted(), prefixes })
+  Syntax { ..with_hashes(formatted + quotes), declares_encoding: true }
 }
 
 fn shell_syntax() -> Syntax {

@@ -30,12 +30,13 @@ pub fn explain(file_name: Str, source: Str, findings: [Finding]) -> Text {
 }
 
 table verdict(outcome: Outcome) -> Str {
-  :keeps_shape => "left as it is"
-  :fits        => "fits"
-  :no_room     => "too long, but indented too far to refill"
-  :unbreakable => "too long, but no break would help"
-  :unsettling  => "too long, but new breaks would change how the lines near it are judged"
-  :refilled(_) => "refilled"
+  :keeps_shape      => "left as it is"
+  :fits             => "fits"
+  :no_room          => "too long, but indented too far to refill"
+  :unbreakable      => "too long, but no break would help"
+  :unsettling       => "too long, but new breaks would change how the lines near it are judged"
+  :changes_encoding => "too long, but new breaks would change the encoding that Python reads"
+  :refilled(_)      => "refilled"
 }
 
 // Ends the line, and keeps a file's control characters from reaching the terminal.

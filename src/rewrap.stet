@@ -19,9 +19,10 @@ const min_room = 10
 pub type Outcome =
   | keeps_shape
   | fits
-  | no_room      // its margins leave almost nothing of the width
-  | unbreakable  // no breaks would bring it any closer to the width
-  | unsettling   // new breaks would change how the lines around it are judged
+  | no_room           // its margins leave almost nothing of the width
+  | unbreakable       // no breaks would bring it any closer to the width
+  | unsettling        // new breaks would change how the lines around it are judged
+  | changes_encoding  // they would move "coding:" into or out of the lines that Python reads it in
   | refilled(List<Text>)
 
 pub type Finding { pub readonly stretch: Stretch, pub readonly outcome: Outcome }
@@ -135,14 +136,33 @@ fn review_block(source: Str, block: Block, syntax: Syntax, page: Page) -> List<F
   if not findings.any(finding => finding.is_refilled()) { return findings }
 
   text = apply(source[..block.end()], findings, start: block.lines[0].start)
+  if syntax.declares_encoding and changes_encoding(source, block, text) {
+    return held_back(findings, :changes_encoding)
+  }
+
   new_blocks =
     blocks.group(text, scanner.find_comments(text, syntax) catch _ { fail FailedAudit {} })
   if new_blocks.all(each => not judge(each, page).any(finding => finding.is_refilled())) {
     return findings
   }
 
+  held_back(findings, :unsettling)
+}
+
+fn changes_encoding(source: Str, block: Block, new_text: Str) -> Bool {
+  start = block.lines[0].start
+  if start > tool_inputs.encoding_lines(source).size { return false }
+  changed = source[..start] + new_text + source[block.end()..]
+  tool_inputs.declared_encoding(changed) != tool_inputs.declared_encoding(source)
+}
+
+fn held_back(findings: [Finding], outcome: Outcome) -> List<Finding> {
+  proved require outcome is not :refilled(_)
+  claim runs_of(result) == runs_of(findings)
+  claim every finding in result { finding.outcome is not :refilled(_) }
+
   findings.map(finding => if finding.is_refilled() {
-    Finding { ..finding, outcome: :unsettling }
+    Finding { ..finding, outcome }
   } else {
     finding
   })

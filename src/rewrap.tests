@@ -406,4 +406,5 @@ test "a refill neither makes nor loses Python's declaration of its encoding" {
     "# This is a module that does the reading of the files\n# -*- coding: latin-1 -*-\n",
   )
   expect is_untouched(source, 50, :python)
+  expect not is_untouched("# -*- coding: utf-8 -*-\n" + source, 50, :python)
 }
