@@ -408,3 +408,8 @@ test "a refill neither makes nor loses Python's declaration of its encoding" {
   expect is_untouched(source, 50, :python)
   expect not is_untouched("# -*- coding: utf-8 -*-\n" + source, 50, :python)
 }
+
+test "no break makes a link definition of a sentence" {
+  expect rewrapped("/// [for old servers]: the acknowledgement may come.", 34, :rust)
+    == "/// [for old\n/// servers]: the acknowledgement\n/// may come."
+}
