@@ -1,3 +1,4 @@
+import ./links
 import ./page { Width }
 
 fn rewrapped(source: Str, width: Width = 30, language: Language = :c) -> Text {
@@ -412,4 +413,17 @@ test "a refill neither makes nor loses Python's declaration of its encoding" {
 test "no break makes a link definition of a sentence" {
   expect rewrapped("/// [for old servers]: the acknowledgement may come.", 34, :rust)
     == "/// [for old\n/// servers]: the acknowledgement\n/// may come."
+}
+
+// In Markdown, a definition may be spread over several lines.
+test "a sentence that starts like a link definition never has a line end where that would" (
+  link: Link,
+  width: Columns,
+) {
+  opening = Link { ..link, marks: :unquoted, gap: :space }.text()
+  lines = rewrapped("// {opening} is what we wait for until it has come.", width).lines()
+  for count in 1..lines.size {
+    above = lines[..count].map(line => line.trim_prefix("//").trim()).join(" ")
+    expect not links.is_definition(above)
+  }
 }
