@@ -16,6 +16,18 @@ pub fn is_definition(text: Str) -> Bool {
   if after is some(title) { is_title(title.trim_start()) } else { not target.is_empty() }
 }
 
+// Returns which of a paragraph's words would be the target, if those before it end as a label does.
+pub fn find_target(words: [Str]) -> Size? {
+  label_end = try words.find_where(word => word.has(']'))
+  if words[label_end].ends_with("]:") { label_end + 1 } else { none }
+}
+
+// Whether a target and these words after it might be taken for the rest of a definition.
+pub fn may_complete(after_target: [Str]) -> Bool {
+  last = after_target.last() else return true
+  after_target[0].get(0) is '"' | '\'' | '(' and last.bytes.last() is '"' | '\'' | ')'
+}
+
 // A title may hold escaped marks, pairs of marks and apostrophes. Any other mark that closes it
 // early shows that a sentence goes on, as in `"this" or "that"`.
 fn is_title(text: Str) -> Bool {

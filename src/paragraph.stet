@@ -1,6 +1,7 @@
 // Sets the words of one paragraph in new lines.
 import unicode
 import ./breaks { Room, Span }
+import ./links
 import ./markers
 import ./page { Page }
 import ./wording { ends_sentence }
@@ -161,6 +162,9 @@ fn arrange(words: [Word], room: Room, suffix_width: Size, touches_marker: Bool) 
     line.size > 0 and (at == 0 or not markers.looks_like_marker(line[0].text))
   }
 
+  texts = words.map(word => word.text)
+  link_target = links.find_target(texts)
+
   // Words that can't be parted make one span. `firsts` has the first word of each.
   var spans = List<Span>(), firsts = List<Size>(), column: Size = 0
   for at, word in words {
@@ -177,7 +181,9 @@ fn arrange(words: [Word], room: Room, suffix_width: Size, touches_marker: Bool) 
     start = column + word.gap
     column = start + unicode.display_width(word.text)
     if at == words.size - 1 { column += suffix_width }
-    if at == 0 or may_break(words[at - 1].text, word.text, touches_marker) {
+    ends_link =
+      link_target is some(target) and target < at and links.may_complete(texts[target + 1..at])
+    if at == 0 or (may_break(words[at - 1].text, word.text, touches_marker) and not ends_link) {
       spans.push(Span { start, end: column })
       firsts.push(at)
     } else {

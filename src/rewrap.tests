@@ -412,7 +412,7 @@ test "a refill neither makes nor loses Python's declaration of its encoding" {
 
 test "no break makes a link definition of a sentence" {
   expect rewrapped("/// [for old servers]: the acknowledgement may come.", 34, :rust)
-    == "/// [for old\n/// servers]: the acknowledgement\n/// may come."
+    == "/// [for old servers]:\n/// the acknowledgement may come."
 }
 
 // In Markdown, a definition may be spread over several lines.
