@@ -427,3 +427,7 @@ test "a sentence that starts like a link definition never has a line end where t
     expect not links.is_definition(above)
   }
 }
+
+test "a quotation with no space after its marks is untouched" {
+  expect is_untouched("// >These are some plain words of the usual sort that\n// >go on.\n")
+}
