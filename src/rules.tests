@@ -241,3 +241,25 @@ test "Python reads a file in the same encoding as before" (pieces: List<Opening>
   source = "# Here is the{pieces.map(piece => piece.text).join("")}\n"
   expect encoding_in(rewrap.run(source, :python, Page { width }).text) == encoding_in(source)
 }
+
+table Mark | text: Str {
+  tight    | ">"
+  spaced   | "> "
+}
+
+test "each line of a quotation has all its marks, however they're spaced" (
+  more_marks: List<Mark>,
+  is_item: Bool,
+  style: Style,
+  language: Language,
+  width: Columns,
+) {
+  marks = more_marks.map(mark => mark.text).join("") + each(Mark.all).text
+  line = "{marks}{Token.more.text} and {Token.words.text}"
+  source =
+    frame_of(style, language).around(if is_item { ["- {line}", "  {line}"] } else { [line, line] })
+  for new_line in rewrap.run(source, language, Page { width }).text.lines() {
+    margin = new_line[..new_line.bytes.find_where(byte => byte.is_letter()) else 0]
+    expect source.lines().has(new_line) or margin.ends_with(marks)
+  }
+}
