@@ -323,6 +323,11 @@ fn quote_marks(text: Str) -> Str? {
   if size > 0 { text[..size] } else { none }
 }
 
+fn looks_quoted(text: Str) -> Bool { text.starts_with(">") and not text.starts_with(">=") }
+
+// Marks that touch their text, as in ">text", can't be made margin.
+fn has_odd_quote(text: Str) -> Bool { looks_quoted(text) and quote_marks(text) is none }
+
 // A quotation may hold a list, a table or code, so its marks become margin and the rest is judged.
 fn quotation(lines: [Line], marks: Str) -> List<Stretch> {
   proved require is_quote_marks(marks) and every line in lines { line.text.starts_with(marks) }
@@ -362,6 +367,12 @@ fn paragraph(lines: [Line], marks: [Reason?]) -> Stretch {
 
   lead = items.lead_of(lines[0].text)
   var size = 1
+  if has_odd_quote(lines[0].text)
+      or (lead.reason is :item and looks_quoted(lines[0].text[lead.size..])) {
+    while size < lines.size and has_odd_quote(lines[size].text) { size += 1 }
+    return Stretch { lines: lines[..size], reason: :odd_quote, lead }
+  }
+
   while size < lines.size
       and marks[size] is none
       and not is_heading(lines[size..], marks[size..])
@@ -376,7 +387,7 @@ fn paragraph(lines: [Line], marks: [Reason?]) -> Stretch {
 fn goes_on(lines: [Line], lead: items.Lead, rest: [Line]) -> Bool {
   (last, next) = (lines[lines.size - 1], rest[0])
   if next.is_blank() or is_deliberate_break(last, next) { return false }
-  if quote_marks(next.text) is not none or items.interrupts(lead, last, rest) { return false }
+  if looks_quoted(next.text) or items.interrupts(lead, last, rest) { return false }
   if items.is_lone_tag(next.text) or samples.is_directive(next) or samples.is_statement(next.text) {
     return false
   }

@@ -16,6 +16,7 @@ pub table Reason | kind: Kind | keeps_lines: Bool | explanation: Str {
   tag            | :list      | false             | "starts with a documentation tag"
   definition     | :list      | false             | "starts with a term that it defines"
   quoted         | :quotation | false             | "each line starts with >"
+  odd_quote      | :quotation | true              | "its > touches its text or follows a bullet"
   heading        | :prose     | true              | "a heading, which has to stay on one line"
   columns        | :table     | true              | "its text is lined up in columns"
   bars           | :table     | true              | "bars divide it into cells"
