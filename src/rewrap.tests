@@ -431,3 +431,11 @@ test "a sentence that starts like a link definition never has a line end where t
 test "a quotation with no space after its marks is untouched" {
   expect is_untouched("// >These are some plain words of the usual sort that\n// >go on.\n")
 }
+
+test "a list may be counted in another alphabet, or have other bullets" {
+  (first, second) = each(("а)", "б)"), ("(xxxix)", "(xl)"), ("▪", "▪"))
+  item = "these are some plain words of the usual sort that go further"
+  expect rewrapped("// {first} {item}\n// {second} {item}\n", 50).contains("\n// {second} these")
+  expect not rewrapped("// Here is one that goes on {second} as it must for some time.", 34)
+    .contains("// {second}")
+}
