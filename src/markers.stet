@@ -61,6 +61,7 @@ pub fn is_alphanumeric(c: Char) -> Bool { c.is_digit() or unicode.is_letter(c) }
 // "1.)", "(1)" or "[1]". This is apart from the code above, so as to check it.
 pub spec fn looks_like_marker(word: [u8]) -> Bool {
   word is "-" | "*" | "+" | "•" | "◦" | "‣" | "·" | "–" | "—" | "-#"
+    or word is "▪" | "●" | "○" | "◆" | "►" | "⁃" | "−"
     or has_count_between(word, "", ".")
     or has_count_between(word, "", ")")
     or has_count_between(word, "", ".)")
@@ -75,11 +76,13 @@ spec fn has_count_between(word: [u8], open: [u8], close: [u8]) -> Bool {
     and looks_like_count(word[open.size..word.size - close.size])
 }
 
-// A letter, a Roman numeral, or a number such as 12, 1.2 or 2a.
+// A letter, a Roman numeral, or a number such as 12, 1.2 or 2a. The characters of two bytes from
+// "À" on are the accented, Greek, Cyrillic, Armenian, Hebrew and Arabic ones.
 spec fn looks_like_count(text: [u8]) -> Bool {
   last = text.last() else return false
   (text.size == 1 and last is 'a'..='z' | 'A'..='Z')
-    or (every byte in text { byte is 'i' | 'v' | 'x' | 'I' | 'V' | 'X' })
+    or (text.size == 2 and text[0] >= 0xc3)
+    or (every byte in text { byte is 'i' | 'v' | 'x' | 'l' | 'I' | 'V' | 'X' | 'L' })
     or (text[0] is '0'..='9'
       and last is '0'..='9' | 'a'..='z' | 'A'..='Z'
       and every at in 0..text.size - 1 { text[at] is '0'..='9' | '.' })

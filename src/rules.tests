@@ -6,6 +6,7 @@ import ./rewrap
 
 const list_markers: List<Text> = """
   - * + • ◦ ‣ · – — -# 1. 1999. 42) 3.) (3) [3] 1.2. 1.2) 2a. b. B) (b) [x] iv. (iv) XII)
+  ▪ ● ○ ◆ ► ⁃ − α) б. (É) (xl) LII.
   """.words()
   .map(word => Text(word))
 
