@@ -1,7 +1,7 @@
 // The words that mean something special at the start of a comment's line.
 import unicode
 
-const roman_digits = ascii_set("ivxIVX")
+const roman_digits = ascii_set("ivxlIVXL")
 
 const directive_starts: List<Text> = """
   +build go: eslint @ts- prettier-ignore biome-ignore NOLINT nolint noqa pylint: mypy: flake8: ruff:
@@ -12,6 +12,7 @@ const directive_starts: List<Text> = """
 
 pub fn is_bullet(word: Str) -> Bool {
   word is "-" | "*" | "+" | "•" | "◦" | "‣" | "·" | "–" | "—" | "-#"
+    or word is "▪" | "●" | "○" | "◆" | "►" | "⁃" | "−"
 }
 
 // Returns what a numbered marker counts with: "2" for "2.", "b" for "(b)" and "3" for "[3]".
@@ -27,7 +28,7 @@ pub fn ordinal(word: Str) -> Str? {
   if is_count(count) { count } else { none }
 }
 
-// Such as 12, 1.2, 2a, b or iv.
+// Such as 12, 1.2, 2a, b, β or iv.
 fn is_count(text: Str) -> Bool {
   claim result == looks_like_count(text)
 
@@ -38,7 +39,8 @@ fn is_count(text: Str) -> Bool {
       and (last.is_digit() or last.is_letter())
   }
 
-  (text.size == 1 and first.is_letter()) or text.bytes.all(byte => roman_digits.has(byte))
+  is_letter = if text.size == 1 { first.is_letter() } else { text.size == 2 and first >= 0xc3 }
+  is_letter or text.bytes.all(byte => roman_digits.has(byte))
 }
 
 pub fn is_list_marker(word: Str) -> Bool {
