@@ -439,3 +439,9 @@ test "a list may be counted in another alphabet, or have other bullets" {
   expect not rewrapped("// Here is one that goes on {second} as it must for some time.", 34)
     .contains("// {second}")
 }
+
+test "a fence goes on past an attribute" {
+  source = "/// ```\n#[doc = \"a\"]\n/// Some words that go on past the margin.\n/// ```\n"
+  expect is_untouched(source, language: :rust)
+  expect not is_untouched(source + "\n/// Some words that go on past the margin.", language: :rust)
+}
