@@ -264,3 +264,20 @@ test "each line of a quotation has all its marks, however they're spaced" (
     expect source.lines().has(new_line) or margin.ends_with(marks)
   }
 }
+
+table Fenced | text: Str {
+  prose      | "///   Here is another run with some plain words of the usual sort.\n"
+  blank      | "///\n"
+  gap        | "\n"
+  attribute  | "#[doc = concat!(\n  \"a\")]\n"
+  remark     | "// Here is another run with some plain words of the usual sort.\n"
+  opener     | "///   ````rust\n"
+  shorter    | "///   ```\n"
+  tildes     | "///   ~~~\n"
+}
+
+test "whatever is between fences is untouched" (lines: List<Fenced>, width: Columns) {
+  opener = each("  ````", "  ````text", "- ````")
+  source = "/// {opener}\n{lines.map(line => line.text).join("")}///   ````\n"
+  expect rewrap.run(source, :rust, Page { width }).text == source
+}
