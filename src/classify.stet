@@ -49,6 +49,7 @@ pub fn stretches(block: Block) -> List<Stretch> {
     :own_lines => divide(block.lines)
     :beside_code => [Stretch { lines: block.lines, reason: :beside_code }]
     :tool_input => [Stretch { lines: block.lines, reason: :directive }]
+    :fenced => [Stretch { lines: block.lines, reason: :fenced }]
     :uneven_stars => [Stretch { lines: block.lines, reason: :uneven_stars }]
   }
 }

@@ -5,6 +5,7 @@ import ./audit
 import ./blocks { Block, Line }
 import ./classify { Stretch }
 import ./coverage { covers }
+import ./fences
 import ./languages { Language, Syntax }
 import ./page { Page }
 import ./paragraph { Margins, Paragraph, is_filled }
@@ -104,6 +105,7 @@ fn blocks_in(source: Str, language: Language) -> List<Block> {
   claim if succeeds { are_in_order(blocks.runs_of(result), source, source.size) }
 
   var found = blocks.group(source, scanner.find_comments(source, language.syntax()))
+  fences.mark_continued(source, edit found)
   tool_inputs.mark(source, language, edit found)
   found
 }

@@ -1,6 +1,7 @@
 // Recognizes code inside a comment: samples, disabled code and directives for other tools.
 import unicode
 import ./blocks { Line }
+import ./fences
 import ./markers
 import ./reasons { Reason }
 import ./wording
@@ -37,10 +38,8 @@ pub fn delimited(lines: [Line]) -> (Reason, Size)? {
   }
 
   text = lines[0].text
-  fence = text[..text.skip(0, if text.starts_with("`") { ascii_set("`") } else { ascii_set("~") })]
-  is_fence = if fence.starts_with("`") { not text[fence.size..].has('`') } else { fence.size == 3 }
-  if fence.size >= 3 and is_fence {
-    return (:fenced, size_through(lines, line => line.starts_with(fence)))
+  if fences.opened_by(text) is some(fence) {
+    return (:fenced, size_through(lines, line => fences.closes(line, fence)))
   }
 
   if tag_pairs.first_where(((open, close)) => opens_tag(text, open, close)) is some((_, close)) {
