@@ -324,7 +324,10 @@ fn quote_marks(text: Str) -> Str? {
   if size > 0 { text[..size] } else { none }
 }
 
-fn looks_quoted(text: Str) -> Bool { text.starts_with(">") and not text.starts_with(">=") }
+// A ">" may also compare, as in ">=" or ">65K".
+fn looks_quoted(text: Str) -> Bool {
+  text.starts_with(">") and text.get(1) is not '=' | ',' | '-' | '0'..='9'
+}
 
 // Marks that touch their text, as in ">text", can't be made margin.
 fn has_odd_quote(text: Str) -> Bool { looks_quoted(text) and quote_marks(text) is none }

@@ -62,6 +62,7 @@ test "a quotation is divided like any other text" {
     == [(:sentences, 1), (:quoted, 2), (:item, 1), (:quoted, 1)]
 }
 
+expect judged([long, each(">65K", ">= 2", ">-1") + " values are in it."]) == [(:sentences, 2)]
 expect judged(["42.", "is alone"]) == [(:sentences, 1), (:sentences, 1)]
 
 test "a table is told from the prose that touches it" {
