@@ -131,6 +131,9 @@ test "comments that Go compiles or compares are untouched" {
   expect not is_untouched("// {text}\n\n/* int a; */\nimport \"C\"\n", language: :go)
 }
 
+expect run("f() // a\n// Output:\n}", :go, Page {}).findings.map(finding => finding.stretch.reason)
+  == [:beside_code, :directive]
+
 test "a line that's for a tool is untouched, and no new one is made" {
   expect is_untouched("#!/usr/bin/env python with some words after it\n", language: :python)
   expect is_untouched("//go:generate and some words that come after it\n", language: :go)

@@ -36,8 +36,15 @@ fn go_inputs(source: Str, found: [Block]) -> List<Bool> {
 
     after = source[block.end()..].trim_start()
     touching = found[are_inputs.size..at + 1]
-    is_output = after.starts_with("}") and touching.any(each => is_example_output(each))
-    are_inputs.grow_to(at + 1, is_output or imports_c(after))
+    output = if after.starts_with("}") {
+      touching.find_where(each => is_example_output(each))
+    } else {
+      none
+    }
+
+    first_input = if imports_c(after) { 0 } else { output else touching.size }
+    are_inputs.grow_by(first_input, false)
+    are_inputs.grow_to(at + 1, true)
   }
 
   are_inputs
