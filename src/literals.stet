@@ -4,7 +4,7 @@ import ./languages { Literal }
 // The file ends inside a literal.
 pub data Endless {}
 
-const name_bytes = ascii_set_where(byte => byte is 'a'..='z' | 'A'..='Z' | '0'..='9' | '_')
+pub const name_bytes = ascii_set_where(byte => byte is 'a'..='z' | 'A'..='Z' | '0'..='9' | '_')
 const parameter_stops = ascii_set("}\"'`$\\\n")
 
 // Returns where the literal ends, if one of this kind starts at `at`.

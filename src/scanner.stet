@@ -150,7 +150,12 @@ fn Scanner.block_comment(self) -> Comment {
   Comment { start: @at, end: at, opener_size, closer_size }
 }
 
-// Moves past a literal, or else one byte of code.
+// Nothing opens or closes in the middle of a name.
+fn Scanner.skip_name_or_byte(edit self) {
+  @at = max(@source.skip(@at, literals.name_bytes), @at + 1)
+}
+
+// Moves past a piece of code, or into the string or the element that it opens.
 fn Scanner.skip_token(edit self) {
   syntax = @syntax
   for literal in syntax.literals {
@@ -169,7 +174,7 @@ fn Scanner.skip_token(edit self) {
 
   if syntax.grammar is :javascript(has_jsx) and @follow_javascript(has_jsx) { return }
 
-  @at += 1
+  @skip_name_or_byte()
   if syntax.grammar is :shell { @follow_shell(start) }
   @count_bracket(@source[start])
 }
@@ -264,6 +269,6 @@ fn Scanner.skip_text(edit self, quote: read Quote) {
   } else if quote.escapes and @source[start] == '\\' and start + 1 < @source.size {
     @at += if @source[start + 1..].starts_with("\r\n") { 3 } else { 2 }
   } else {
-    @at += 1
+    @skip_name_or_byte()
   }
 }
