@@ -448,3 +448,9 @@ test "a fence goes on past an attribute" {
   expect is_untouched(source, language: :rust)
   expect not is_untouched(source + "\n/// Some words that go on past the margin.", language: :rust)
 }
+
+test "a type checker's directive isn't joined to the prose above it" {
+  directive = "\n# pyre-fixme[7]: Expected a list of the names here\n"
+  above = "# These are some plain words of the usual sort that go on to the"
+  expect rewrapped(above + directive, 50, :python).ends_with(directive)
+}
