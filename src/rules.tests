@@ -199,6 +199,10 @@ table Input      | language: Language | outline: Str {
   interpreter    | :shell             | "#!TEXT\n#!TEXT\n"
   spaced         | :python            | "#! TEXT\n#!\tTEXT\n"
   generator      | :go                | "//go:generate TEXT\n"
+  pyre           | :python            | "# pyre-ignore TEXT\n"
+  coverage       | :python            | "# pragma: TEXT\n"
+  bandit         | :python            | "# nosec TEXT\n"
+  inspection     | :java              | "// noinspection TEXT\n"
   preamble       | :go                | "// TEXT\n/* TEXT */\nimport \"C\"\n"
   in_group       | :go                | "import (\n\t// TEXT\n\t\"C\"\n)\n"
   over_group     | :go                | "// TEXT\nimport (\n\t\"C\"\n)\n"
