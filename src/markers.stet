@@ -6,7 +6,7 @@ const roman_digits = ascii_set("ivxlIVXL")
 const directive_starts: List<Text> = """
   +build go: eslint @ts- prettier-ignore biome-ignore NOLINT nolint noqa pylint: mypy: flake8: ruff:
   pyright: fmt: isort: shellcheck clang-format swiftlint: lint: SPDX- -*- vim: yamllint
-  yaml-language-server: sourceMappingURL= istanbul c8
+  yaml-language-server: sourceMappingURL= istanbul c8 pyre- pragma: nosec noinspection
   """.words()
   .map(word => Text(word))
 
