@@ -1,11 +1,13 @@
 # Notes
 
 ## Open questions
-- Should a refill avoid a break that makes a line of prose read as a link definition? Here it
-  doesn't, so `[for old servers]: the reply may…` can be broken after `the` if the width is narrow.
-  That line is then left alone like any other definition.
-- Are `α)`, `б.` and `(xl)` list markers? Here only the letters a to z and the numerals i, v and x
-  count, so a break can put one of those at the start of a line.
+- Are `o`, `aa)`, `(xc)` and `一、` list markers? Here they aren't, since the likes of them are also
+  words. So such a list's items may be joined, and a break can put one at the start of a line.
+- Should users be able to name more directives? Here there's a fixed list, and any other tool's
+  directive is refilled if it reads like prose.
+- Should a file with hard links be refused? Here it's replaced, so its other names keep the old text.
+- Should a line of four or more tildes open a fence, as in Markdown? Here it's a rule or a heading's
+  underline, so prose under it is refilled.
 
 ## Rules that must always hold
 1. The words of my comments stay the same, and in the same order, each as deeply quoted as it was.
@@ -39,8 +41,15 @@
   if the paragraph has two after another.
 - A paragraph is left too long if no breaks would help, or if its margin leaves under ten columns.
 - A whole comment is left too long if new breaks would make the next run refill more of it.
-- Headings and what other tools read are untouched: `#!` lines, linter and compiler directives, cgo
-  preambles and the output of Go's examples.
+- So is one whose refill would change what Python finds after `coding:` in a file's first two lines.
+- A quoted line is untouched if its `>` touches its text or follows a bullet. `>=` and `>65K` aren't
+  quotations.
+- A fence may follow a bullet, and only a line with nothing but a fence closes it. It goes on past
+  empty lines, other markers and Rust's attributes, and then all of the comment that closes it is
+  left alone.
+- Headings and what other tools read are untouched: `#!` lines, known linter and compiler
+  directives, cgo preambles, the output of Go's examples, and SQL's `/*!` code and `+` hints.
+- No line ends where it would make a link definition of its paragraph's first words.
 - A link definition is a line whose text, after its margin and any `>` marks, is `[label]:`, white
   space, a target of one word and perhaps a title in `"…"`, `'…'` or `(…)`. The label has any number
   of words and no square bracket. A title may hold escaped marks, pairs of marks and apostrophes.
@@ -50,9 +59,10 @@
 - A line that starts with `[word]:` is untouched, whatever follows. One that starts with a bracketed
   phrase of several words and goes on as a sentence is prose.
 - A comment is untouched if only some of its lines have a star in the margin, or if it has a lone
-  carriage return, a form feed or a Unicode line separator.
-- A file is refused if it ends inside a string or a comment, since it may have been misread.
-- Text inside a JSX element isn't told from code, so a line of it that starts with `//` is taken
-  for a comment.
+  carriage return, a form feed, a Unicode line separator or Java's `u000a` or `u000d`.
+- A file is refused if it ends inside a string, a comment, a JSX element or YAML's brackets, since
+  it may have been misread. A here-document may run to the end of the file.
+- SQL is read as MySQL, Oracle, Postgres, SQLite and SQL Server would. A comment is passed over
+  unless it's one in each of those that can read the whole file.
 - Line endings, a byte-order mark, permissions and symbolic links are kept. A file that needs no
   change isn't rewritten, and each one that changes is named on standard error.

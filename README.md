@@ -28,15 +28,18 @@ then `out/rewrap --preview --width 50 codes.c` prints:
 A link definition, such as `[the design notes]: docs/design.html "An optional title"`, is left
 exactly as it is, however long, and the prose around it is still refilled.
 
-It knows C and C++, C#, CSS, Go, Java, JavaScript and TypeScript, Kotlin, Python, Rust, shell, SQL,
-Stet, Swift, TOML and YAML, by a file's extension or its `#!` line. Files have to be UTF-8.
+It knows C and C++, C#, CSS, Go, Java, JavaScript, Kotlin, Python, Rust, shell, SQL, Stet, Swift,
+TOML, TypeScript and YAML, by a file's extension or its `#!` line. JSX and TSX count as JavaScript.
+Files have to be UTF-8.
 
 It exits with 0 if all went well, 1 if some file couldn't be rewrapped, and 2 for a wrong command
 line. One bad file doesn't stop the others.
 
 The judging is guesswork, tuned for English, and it leans toward leaving text alone. Code or a table
 that reads just like sentences can be taken for prose, so preview first. To protect something,
-indent it four spaces past the text around it, or put it between ` ``` ` lines.
+put it between ` ``` ` lines, or set it off with a blank line and indent it four spaces past the
+text around it. An indent doesn't protect a list's item, or text that hangs under a tag or a title
+such as `Args:`.
 
 ## How far to trust it
 
@@ -52,15 +55,17 @@ lines, and end at the new file's text.
 - Between their margins, a paragraph's new lines have the same words as its old ones, in the same
   order. That includes the bullet or tag that it starts with.
 - No new line after a paragraph's first has a list marker as its first word. A marker is a bullet
-  (`-` `*` `+` `•` `◦` `‣` `·` `–` `—` `-#`), or a count that's written as in `1.`, `1)`, `1.)`,
-  `(1)` or `[1]`. A count is a number such as `12`, `1.2` or `2a`, a letter from a to z, or a Roman
-  numeral of i, v and x, in either case.
+  (`-` `*` `+` `•` `◦` `‣` `·` `–` `—` `-#` `▪` `●` `○` `◆` `►` `⁃` `−`), or a count that's written
+  as in `1.`, `1)`, `1.)`, `(1)` or `[1]`. A count is a number such as `12`, `1.2` or `2a`, a Roman
+  numeral of i, v, x and l, or one letter, in either case. A letter is one from a to z, or from
+  U+00C0 to U+07FF, such as `é`, `α` or `б`.
 - Given the widths of the pieces that can't be split, each line fits or is a single piece, and no
   other breaks leave a smaller sum of squares of unused columns.
 - A preview changes no file.
 
 The proofs don't say that a paragraph that's too long does get refilled, that what was taken for a
-margin is one, or that a new line's margin is the right one.
+margin is one, or that a new line's margin is the right one. They would all still hold if a string
+were taken for a comment, or a table for prose.
 
 **Checked on every run.** Before a file is saved, its new text is read afresh, and it's left as it
 was unless all of this holds:
@@ -73,10 +78,14 @@ The check finds margins and quotation marks with code of its own. It finds comme
 code as the rest of the program, so it wouldn't notice a string that was taken for a comment.
 
 **Only tested**
-- Finding comments, judging stretches, recognizing link definitions and measuring widths.
+- Finding comments, judging stretches, recognizing link definitions and measuring widths. For
+  shell, YAML, JavaScript, TypeScript, Python, C#, Kotlin, TOML and SQL, finding comments is tested
+  on drawn files whose comments are known. The other languages have only examples.
+- Leaving alone what's between fences and what other tools read, and keeping a Python file's
+  declared encoding.
 - That a paragraph that's too long is refilled, with its hanging indent and its comment's style.
 - Keeping other markup, such as `@param`, `Note:` or a marker before a no-break space, from starting
-  a new line.
+  a new line, and keeping a break from making a link definition of a paragraph's start.
 - That a second run changes nothing.
 - That the new text is what gets saved, and that a crash or a full disk leaves the old file or the
   new one. An edit that another program saves during a run is kept, unless it comes just as the new
