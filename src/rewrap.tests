@@ -406,7 +406,7 @@ test "a block comment that a backslash makes part of a line comment is untouched
 
 test "a refill neither makes nor loses Python's declaration of its encoding" {
   source = each(
-    "# This is a module that does the reading of the files\n# and\n# picks encoding: the one of it.\n",
+    "# This is a module that does the reading of the files\n# and\n# picks encoding: the one.\n",
     "# This is a module that does the reading of the files\n# -*- coding: latin-1 -*-\n",
   )
   expect is_untouched(source, 50, :python)

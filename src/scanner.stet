@@ -160,7 +160,6 @@ fn Scanner.skip_token(edit self) {
   syntax = @syntax
   for literal in syntax.literals {
     found = literals.end_of(literal, @source, @at) catch _ { fail unclosed(@source, @at) }
-
     if found is some(end) {
       @at = end
       return
