@@ -454,3 +454,9 @@ test "a type checker's directive isn't joined to the prose above it" {
   above = "# These are some plain words of the usual sort that go on to the"
   expect rewrapped(above + directive, 50, :python).ends_with(directive)
 }
+
+test "SQL is refilled though a dialect that couldn't read the old file can read the new one" {
+  source = "select '\\'';\n-- It's one that goes on past the margin of Ann's page.\n"
+  expect rewrapped(source, 36, :sql)
+    == "select '\\'';\n-- It's one that goes on past\n-- the margin of Ann's page.\n"
+}
