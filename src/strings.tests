@@ -3,6 +3,8 @@
 // but these tests know, since they put them there.
 import random
 import ./languages { Language }
+import ./page { Page }
+import ./rewrap
 import ./scanner
 
 // An opener, any run of the pieces, and a closer. CODE stands for any value.
@@ -171,10 +173,12 @@ test "no string is taken for a comment in any dialect of SQL" (seed: Int) {
   sql_server: List<Form> = [standard, form("[a", "'¦]]", "]"), form("/* /* */ ' */ 1")]
   oracle: List<Form> = [standard, form("q'[", "\n-- no\n¦'", "]'"), form("nq'!", "'", "!'")]
   for values in [postgres, mysql, sqlite, sql_server, oracle] {
-    for source in with_values(values).files("-- {remark}", seed) {
+    for source in with_values(values).files("-- Here {remark} or else one of Ann's.", seed) {
       comments = found(:sql, "-- first\n{source}")
       expect comments[0] == "-- first"
       expect (source, comments.has("-- no")) == (source, false)
+      expect rewrap.run(source, :sql, Page { width: 30 }).text.count("-- no\n")
+        == source.count("-- no\n")
     }
   }
 }
