@@ -1,7 +1,7 @@
 // Reads a rewrapped file afresh, to check that only the layout of its refilled paragraphs has
 // changed. It finds margins and quotation marks with code of its own, so that a slip in the rest of
 // the program doesn't blind it too. Only the scanner is shared.
-import ./languages { Language }
+import ./languages { Language, Syntax }
 import ./scanner { Comment }
 
 // The offsets of a paragraph in the old file.
@@ -21,8 +21,22 @@ const tab_width = 8
 // `refilled` is in the file's order.
 pub fn is_faithful(before: Str, after: Str, language: Language, refilled: [Place]) -> Bool {
   if before == after { return true }
-  old_words = words_in(before, language) catch _ { return false }
-  new_words = words_in(after, language) catch _ { return false }
+  syntax = language.syntax()
+  if syntax.dialects.is_empty() { return reads_alike(before, after, syntax, refilled) }
+
+  // A dialect that can't read the old file has no say about the new one.
+  dialects = syntax.dialects.filter(dialect => can_read(before, dialect))
+  dialects.size > 0 and dialects.all(dialect => reads_alike(before, after, dialect, refilled))
+}
+
+fn can_read(source: Str, syntax: Syntax) -> Bool {
+  _ = scanner.find_comments(source, syntax) catch _ { return false }
+  true
+}
+
+fn reads_alike(before: Str, after: Str, syntax: Syntax, refilled: [Place]) -> Bool {
+  old_words = words_in(before, syntax) catch _ { return false }
+  new_words = words_in(after, syntax) catch _ { return false }
   if new_words.size != old_words.size { return false }
 
   var old_end: Size = 0, new_end: Size = 0, places = refilled
@@ -44,12 +58,12 @@ pub fn is_faithful(before: Str, after: Str, language: Language, refilled: [Place
   before[old_end..] == after[new_end..]
 }
 
-fn words_in(source: Str, language: Language) -> List<Word> {
+fn words_in(source: Str, syntax: Syntax) -> List<Word> {
   from source
 
   // `open_end` is the end of the last comment, if its text could go on in a line comment under it.
   var words = List<Word>(), open_end: Size? = none
-  for comment in scanner.find_comments(source, language.syntax()) {
+  for comment in scanner.find_comments(source, syntax) {
     if comment.is_block() {
       read_block(source, comment, edit words)
       open_end = none
