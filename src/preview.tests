@@ -99,3 +99,37 @@ test "a bracketed phrase that goes on as a sentence is prose" {
 
     """
 }
+
+test "a raw string in a hole of another is a string" {
+  csharp_source = """
+    var s = $"""
+        \{f("""
+        // this line is in a string and is far too long for it
+        \""")}
+        \""";
+    // This is a comment that is much too long for the width.
+    """
+  expect explained(csharp_source, "a.cs", :csharp, 40) == """
+    a.cs:6: prose (reads as running text): refilled
+      - // This is a comment that is much too long for the width.
+      + // This is a comment that is
+      + // much too long for the width.
+
+    """
+
+  swift_source = """
+    let s = #"""
+        \\#(f(#"""
+        // this line is in a string and is far too long for it
+        \"""#))
+        \"""#
+    // This is a comment that is much too long for the width.
+    """
+  expect explained(swift_source, "a.swift", :swift, 40) == """
+    a.swift:6: prose (reads as running text): refilled
+      - // This is a comment that is much too long for the width.
+      + // This is a comment that is
+      + // much too long for the width.
+
+    """
+}
