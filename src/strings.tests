@@ -121,7 +121,43 @@ test "just the comments are found in C#" (seed: Int) {
     form("$\"\"\"\n", "// no\n¦\"a¦\\¦\{a}", "\n\"\"\""),
     form(`'"'`),
   ]
-  with_values(values).check(:csharp, seed)
+  with_values(values + csharp_raw_forms()).check(:csharp, seed)
+}
+
+// Fewer quotes or braces than the opener calls for are text.
+fn csharp_raw_forms() -> List<Form> {
+  var forms = List<Form>()
+  for quotes in [`"""`, `""""`] {
+    text = "\n// no\n¦\\¦ {quotes[1..]} "
+    forms.push(form("{quotes}\n", "{text}¦\{", "\n{quotes}"))
+    for count in 1..=3 {
+      (open, close) = (`{`.repeat(count), "}".repeat(count))
+      holes = "{open}f(CODE){close}¦{open[1..]}{open}(b ? CODE : c):0'//{close}¦ {open[1..]} "
+      forms.push(form("{"$".repeat(count)}{quotes}\n", "{text}¦{holes}", "\n{quotes}"))
+      forms.push(form("{"$".repeat(count)}{quotes}a", "// no¦{holes}", quotes))
+    }
+  }
+
+  forms
+}
+
+test "just the comments are found in Swift" (seed: Int) {
+  var values = List<Form>()
+  for hashes in ["", "#", "##"] {
+    escape = `\` + hashes
+    var text = "'¦{escape}\"{hashes} ¦{escape}\\{hashes}(¦{escape}(f(CODE) + g \{ [CODE] })"
+    if hashes != "" {
+      text.add("¦\\{hashes[1..]}(¦ \"\"\"{hashes[1..]} ¦\\")
+      values.push(form("{hashes}\"\"\"{hashes}"))
+      values.push(form("{hashes}/a", "\"¦\"\"\"¦\\/{hashes}¦\\\\¦{escape}(", "/{hashes}"))
+    }
+
+    values.push(form("{hashes}\"a", "// no¦{text}", "\"{hashes}"))
+    text.add("¦\n// no\n¦ \"{hashes} ¦{escape}\"\"\"{hashes} ")
+    values.push(form("{hashes}\"\"\"\n", text, "\n\"\"\"{hashes}"))
+  }
+
+  with_values(values).check(:swift, seed)
 }
 
 test "just the comments are found in Python" (seed: Int) {
@@ -139,6 +175,9 @@ test "just the comments are found in Kotlin" (seed: Int) {
   values = [
     form(`"`, `// no¦\"¦'¦${f { CODE }}`, `"`),
     form(`"""`, "\n// no\n¦\\¦ \"¦ \"\"¦$\{CODE}", `"""`),
+    form(`$$"`, `// no¦\"¦\\¦ ${¦ \$${¦$${f { CODE }}`, `"`),
+    form(`$$"""`, "\n// no\n¦\\¦ \"\"¦ $\{¦$$\{CODE}¦$$$\{CODE}", `"""`),
+    form(`$$$"""`, "\n// no\n¦ $$\{¦$$$\{CODE}", `"""`),
   ]
   with_values(values).check(:kotlin, seed)
 }
