@@ -1,4 +1,5 @@
 // How each language writes its comments, and the strings in which a comment marker means nothing.
+import ./counted_strings
 
 pub table Language | extensions: Str {
   c                | "c h cc cpp cxx hh hpp hxx"
@@ -36,12 +37,12 @@ pub data Quote {
 pub type Literal =
   | character      // 'a'
   | cpp_raw        // R"end(…)end"
-  | csharp_raw     // @"…" and """…"""
   | dollar_quoted  // $end$…$end$
   | escape         // \' outside any string
   | parameter      // ${a%% #*} outside any string
   | rust_raw       // r#"…"#
-  | swift_raw      // #"…"#
+  | swift_regex    // #/…/#
+  | verbatim       // @"…"
 
 // The languages whose strings can't be found without following some of their grammar.
 pub type Grammar = javascript(has_jsx: Bool) | shell | yaml
@@ -56,6 +57,7 @@ pub data Syntax {
   quotes: List<Quote>,
   nested_quotes: List<Quote> = [],  // those inside a string that nests, or a JSX tag
   literals: List<Literal> = [],
+  counted: counted_strings.Style? = none,
   grammar: Grammar? = none,
   dialects: List<Syntax> = [],  // if there are any, a file is read in each of them
 }
@@ -83,7 +85,8 @@ pub fn Language.syntax(self) -> Syntax {
         Quote { ..raw(`"`), open: `@$"`, plain: [`""`] }.formatted(),
         short(`"`),
       ],
-      literals: [:character, :csharp_raw],
+      literals: [:character, :verbatim],
+      counted: :csharp,
     }
     :css => Syntax { line_marker: "", quotes: [short(`"`), short("'")] }
     :go => Syntax { quotes: [short(`"`), raw("`")], literals: [:character] }
@@ -97,6 +100,7 @@ pub fn Language.syntax(self) -> Syntax {
       blocks_nest: true,
       quotes: [raw(`"""`).with_hole(`${`).closing_late(), short(`"`).with_hole(`${`), short("`")],
       literals: [:character],
+      counted: :kotlin,
     }
     :python => python_syntax()
     :rust => Syntax { blocks_nest: true, quotes: [long(`"`)], literals: [:character, :rust_raw] }
@@ -110,7 +114,8 @@ pub fn Language.syntax(self) -> Syntax {
     :swift => Syntax {
       blocks_nest: true,
       quotes: [long(`"""`).with_hole(`\(`), short(`"`).with_hole(`\(`)],
-      literals: [:swift_raw],
+      literals: [:swift_regex],
+      counted: :swift,
     }
     :toml => with_hashes([
       long(`"""`).closing_late(),

@@ -12,12 +12,12 @@ pub fn end_of(literal: Literal, source: [u8], at: Size) -> Size? fails Endless {
   match literal {
     :character => character_end(source, at)
     :cpp_raw => cpp_raw_end(source, at)
-    :csharp_raw => csharp_raw_end(source, at)
     :dollar_quoted => dollar_quoted_end(source, at)
     :escape => if source[at] == '\\' { min(at + 2, source.size) } else { none }
     :parameter => parameter_end(source, at)
     :rust_raw => rust_raw_end(source, at)
-    :swift_raw => swift_raw_end(source, at)
+    :swift_regex => swift_regex_end(source, at)
+    :verbatim => verbatim_end(source, at)
   }
 }
 
@@ -55,20 +55,6 @@ fn cpp_raw_end(source: [u8], at: Size) -> Size? {
   end_after(source, at + 1 + size, concat([")", source[at + 1..at + 1 + size], `"`]))
 }
 
-fn csharp_raw_end(source: [u8], at: Size) -> Size? {
-  if source[at..].starts_with(`$"""`) { return csharp_raw_end(source, at + 1) }
-  if source[at] != '"' { return none }
-  if source[..at].ends_with("@") or source[..at].ends_with("@$") {
-    // Two quotes stand for one.
-    var end = end_after(source, at + 1, `"`)
-    while source.get(end) == '"' { end = end_after(source, end + 1, `"`) }
-    return end
-  }
-
-  opener_end = source.skip(at, `"`)
-  if opener_end - at >= 3 { end_after(source, opener_end, source[at..opener_end]) } else { none }
-}
-
 fn dollar_quoted_end(source: [u8], at: Size) -> Size? {
   if source[at] != '$' or not last_name(source[..at]).is_empty() { return none }
   tag_end = source.skip(at + 1, name_bytes)
@@ -88,12 +74,25 @@ fn rust_raw_end(source: [u8], at: Size) -> Size? {
   end_after(source, hashes_end + 1, concat([`"`, source[at..hashes_end]]))
 }
 
-// This also covers a regular expression between "#/" and "/#".
-fn swift_raw_end(source: [u8], at: Size) -> Size? {
+fn swift_regex_end(source: [u8], at: Size) -> Size? {
   if source[at] != '#' or source[..at].ends_with("#") { return none }
   hashes_end = source.skip(at, "#")
-  if source.get(hashes_end) is not '"' | '/' { return none }
-  rest = source[hashes_end..]
-  mark = rest[..if rest.starts_with("\"\"\"\n") or rest.starts_with("\"\"\"\r") { 3 } else { 1 }]
-  end_after(source, hashes_end + mark.size, concat([mark, source[at..hashes_end]]))
+  if source.get(hashes_end) != '/' { return none }
+
+  closer = concat(["/", source[at..hashes_end]])
+  var end = hashes_end + 1
+  while source.get(end) is some(byte) {
+    if source[end..].starts_with(closer) { return end + closer.size }
+    end += if byte == '\\' { 2 } else { 1 }
+  }
+
+  fail Endless {}
+}
+
+// Two quotes stand for one.
+fn verbatim_end(source: [u8], at: Size) -> Size? {
+  if source[at] != '"' or not source[..at].ends_with("@") { return none }
+  var end = end_after(source, at + 1, `"`)
+  while source.get(end) == '"' { end = end_after(source, end + 1, `"`) }
+  end
 }

@@ -1,4 +1,5 @@
 // Finds the comments in a source file.
+import ./counted_strings { CountedString }
 import ./javascript
 import ./languages { Quote, Syntax }
 import ./literals
@@ -22,13 +23,17 @@ pub fn unclosed(source: [u8], start: Size) -> Unclosed {
   Unclosed { line_number: source[..start].count(byte => byte == '\n') + 1 }
 }
 
+// How the code inside a string ends: with a ")" or a "}", or at a colon if a format may follow.
+data Hole { is_in_parentheses: Bool, has_formats: Bool }
+
 type Context =
   | file
   | string(read Quote)
-  | hole(read Quote)  // code inside a string, as in "${name}"
-  | tag               // the opening tag of a JSX element
-  | element           // what's between its tags
-  | braces            // code inside either of those
+  | counted(CountedString)
+  | hole(Hole)  // code inside a string, as in "${name}"
+  | tag         // the opening tag of a JSX element
+  | element     // what's between its tags
+  | braces      // code inside either of those
 
 // Something that has been opened at `start`, and not yet closed.
 type Level {
@@ -78,6 +83,7 @@ fn scan(source: Str, syntax: Syntax) -> List<Comment> {
       match scanner.level.context {
         :file | :hole(_) | :braces => scanner.skip_token()
         :string(quote) => scanner.skip_text(quote)
+        :counted(string) => scanner.skip_counted_text(string)
         :tag => scanner.skip_in_tag()
         :element => scanner.skip_in_element()
       }
@@ -98,7 +104,7 @@ fn scan(source: Str, syntax: Syntax) -> List<Comment> {
 fn Scanner.enter(edit self, take context: Context, opener_size: Size) {
   from context
 
-  is_in_string = @level.is_in_string or context is :string(_)
+  is_in_string = @level.is_in_string or context is :string(_) | :counted(_)
   @outer.push(replace(edit @level, Level { context, start: @at, is_in_string }))
   @at += opener_size
 }
@@ -116,7 +122,7 @@ fn Scanner.opens(self, quote: Quote) -> Bool {
 }
 
 fn Scanner.comment_here(self) -> Comment? {
-  if @level.context is :string(_) | :element { return none }
+  if @level.context is :string(_) | :counted(_) | :element { return none }
   if @has_at(@at, @syntax.block_open) { return @block_comment() }
   if not @has_at(@at, @syntax.line_marker) { return none }
   if @syntax.grammar is :shell and not @is_word_start() { return none }
@@ -164,6 +170,10 @@ fn Scanner.skip_token(edit self) {
       @at = end
       return
     }
+  }
+
+  if syntax.counted is some(style) and style.opened_at(@source, @at) is some(string) {
+    return @enter(:counted(string), string.signs + string.quotes)
   }
 
   start = @at
@@ -234,9 +244,9 @@ fn Scanner.skip_in_element(edit self) {
 // The bracket that closes a hole or braces leads back to what's around them.
 fn Scanner.count_bracket(edit self, byte: u8) {
   if @level.context is :file { return }
-  if @level.context is :hole(quote) {
-    if quote.hole.ends_with("(") and byte is not '(' | ')' { return }
-    if quote.has_formats and byte == ':' and @level.brackets == 0 { return @leave() }
+  if @level.context is :hole(hole) {
+    if hole.is_in_parentheses and byte is not '(' | ')' { return }
+    if hole.has_formats and byte == ':' and @level.brackets == 0 { return @leave() }
   }
 
   match byte {
@@ -260,7 +270,8 @@ fn Scanner.skip_text(edit self, quote: read Quote) {
     @at += quote.close.size
     @leave()
   } else if @has_at(start, quote.hole) {
-    @enter(:hole(quote), quote.hole.size)
+    hole = Hole { is_in_parentheses: quote.hole.ends_with("("), has_formats: quote.has_formats }
+    @enter(:hole(hole), quote.hole.size)
   } else if quote.nests and syntax.nested_quotes.first_where(each => @opens(each)) is some(inner) {
     @enter(:string(inner), inner.open.size)
   } else if @source[start] == '\n' and not quote.spans_lines {
@@ -269,5 +280,22 @@ fn Scanner.skip_text(edit self, quote: read Quote) {
     @at += if @source[start + 1..].starts_with("\r\n") { 3 } else { 2 }
   } else {
     @skip_name_or_byte()
+  }
+}
+
+fn Scanner.skip_counted_text(edit self, string: CountedString) {
+  match string.next_piece(@source[@at..]) {
+    :text(size) => @at += size
+    :hole_opener(size) => {
+      style = string.style
+      @enter(
+        :hole(Hole { is_in_parentheses: style is :swift, has_formats: style is :csharp }),
+        size,
+      )
+    }
+    :closer(size) => {
+      @at += size
+      @leave()
+    }
   }
 }
