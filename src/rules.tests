@@ -284,4 +284,81 @@ test "whatever is between fences is untouched" (lines: List<Fenced>, width: Colu
   opener = each("  ````", "  ````text", "- ````")
   source = "/// {opener}\n{lines.map(line => line.text).join("")}///   ````\n"
   expect rewrap.run(source, :rust, Page { width }).text == source
+
+  with_tildes = source.replace("`", "~")
+  expect rewrap.run(with_tildes, :rust, Page { width }).text == with_tildes
+}
+
+type Tildes = Int where 4 <= it <= 12
+
+table TildeFenced | text: Str {
+  prose           | "Here is another run with some plain words of the usual sort."
+  title           | "A title"
+  blank           | ""
+  shorter         | "~~~"
+  named           | "~~~~~~~~~~~~~~~~sh"
+  backticks       | "```"
+}
+
+const too_long = "This one goes on for too long,"
+const its_end = "so it is filled once more."
+
+// Checks that just the paragraphs that PROSE stands for are refilled.
+fn check_refills(outline: Str, frame: Frame, language: Language, marks: Str = "") {
+  sources = [" ", "\n"].map(gap => {
+    text = outline.replace("PROSE", too_long + gap + its_end)
+    frame.around(text.lines().map(line => marks + line))
+  })
+
+  expect rewrap.run(sources[0], language, Page { width: 44 }).text == sources[1]
+}
+
+test "whatever is between tildes is untouched, and the prose after them is refilled" (
+  lines: List<TildeFenced>,
+  tildes: Tildes,
+  more: Bool,
+  is_quoted: Bool,
+  style: Style,
+  language: Language,
+) {
+  fence = "~".repeat(tildes)
+  inside = lines.map(line => "{line.text}\n").join("") + TildeFenced.prose.text
+  for above in ["", "PROSE\n\n", "Run it:\n", "```\na\n```\n", "Title\n---\n", "- One.\n- "] {
+    for name in ["", "sh", " c++", `{.rs}`] {
+      sample = "{fence}{name}\n{inside}\n{fence}{if more { "~" } else { "" }}\n"
+      outline = "Intro.\n\n{above}{sample}{sample}PROSE\n\nEnd."
+      check_refills(outline, frame_of(style, language), language, if is_quoted { "> " } else { "" })
+    }
+  }
+}
+
+test "tildes that underline, or that nothing closes, hide no prose" (
+  tildes: Tildes,
+  style: Style,
+  language: Language,
+) {
+  rule = "~".repeat(tildes)
+  for outline in [
+    "Title\n{rule}\nPROSE\n\nNext\n{rule}\nPROSE",
+    "It ends.\n{rule}sh\nPROSE\n\nNext\n{rule}",
+    "Run it:\n{rule}\nPROSE",
+    "Intro.\n\n{rule}~\nPROSE\n\n{rule}\nPROSE\n\n{rule}sh",
+    "Intro.\n\n{rule} Part one\n\nPROSE\n\n{rule}",
+    "Intro.\n\n{rule} One {rule}\n\nPROSE\n\n{rule}",
+  ] {
+    check_refills("{outline}\n\nEnd.", frame_of(style, language), language)
+  }
+}
+
+test "only tildes of the same comment close a fence" (style: Style, language: Language) {
+  frame = frame_of(style, language)
+  parting = each("code\n", "code {frame.opener}a{frame.closer}\n", "\n")
+  if parting == "\n" and frame.margin.contains("///") { return }  // These make one doc comment.
+
+  sources = [" ", "\n{frame.margin}"].map(gap => {
+    comment = "{frame.opener}~~~~\n{frame.margin}{too_long}{gap}{its_end}{frame.closer}\n"
+    comment + parting + comment
+  })
+
+  expect rewrap.run(sources[0], language, Page { width: 44 }).text == sources[1]
 }
