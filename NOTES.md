@@ -6,8 +6,6 @@
 - Should users be able to name more directives? Here there's a fixed list, and any other tool's
   directive is refilled if it reads like prose.
 - Should a file with hard links be refused? Here it's replaced, so its other names keep the old text.
-- Should a line of four or more tildes open a fence, as in Markdown? Here it's a rule or a heading's
-  underline, so prose under it is refilled.
 
 ## Rules that must always hold
 1. The words of my comments stay the same, and in the same order, each as deeply quoted as it was.
@@ -18,6 +16,7 @@
 6. A preview changes no file, and a save never leaves me with half a file.
 7. A link definition is never split, joined to another line or otherwise changed, and the prose
    around it is still refilled.
+8. What's between fences is untouched.
 
 ## Other rules
 - Even line lengths include a paragraph's last line, so a line that's one word too long becomes two
@@ -47,6 +46,11 @@
 - A fence may follow a bullet, and only a line with nothing but a fence closes it. It goes on past
   empty lines, other markers and Rust's attributes, and then all of the comment that closes it is
   left alone.
+- Four or more tildes, alone or before one word that may name a language, open a fence if a later
+  line of the comment has only tildes, at least as many. For this, line comments that touch are one
+  comment, and a `///` or `//!` comment also goes on past empty lines and attributes.
+- Those tildes open no fence directly under a line of text, unless it ends in a colon or they follow
+  a bullet. A rule or a closing fence isn't a line of text.
 - Headings and what other tools read are untouched: `#!` lines, known linter and compiler
   directives, cgo preambles, the output of Go's examples, and SQL's `/*!` code and `+` hints.
 - No line ends where it would make a link definition of its paragraph's first words.

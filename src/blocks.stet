@@ -49,7 +49,11 @@ pub type Setting =
   | uneven_stars  // only some lines of a block comment have a star in the margin
 
 // A block comment, or line comments that follow one another with the same margin.
-pub data Block { lines: List<Line>, setting: Setting }
+pub data Block {
+  lines: List<Line>,
+  setting: Setting,
+  tildes_below: Size = 0,  // the longest line of only tildes in the later blocks of its comment
+}
 
 pub fn Block.end(self) -> Size { @lines[@lines.size - 1].end() }
 

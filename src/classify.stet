@@ -3,6 +3,7 @@ part proofs/classify
 
 import ./blocks { Block, Line }
 import ./coverage { covers, is_quote_marks }
+import ./fences
 import ./figures
 import ./items
 import ./links
@@ -46,7 +47,7 @@ pub fn stretches(block: Block) -> List<Stretch> {
     :own_lines if block.lines.any(line => has_stray_break(line)) => [
       Stretch { lines: block.lines, reason: :stray_break },
     ]
-    :own_lines => divide(block.lines)
+    :own_lines => divide(block.lines, block.tildes_below)
     :beside_code => [Stretch { lines: block.lines, reason: :beside_code }]
     :tool_input => [Stretch { lines: block.lines, reason: :directive }]
     :fenced => [Stretch { lines: block.lines, reason: :fenced }]
@@ -62,7 +63,7 @@ fn has_stray_break(line: Line) -> Bool {
 }
 
 // Fences come first, since anything at all may be between them.
-fn divide(lines: [Line], is_quoted: Bool = false) -> List<Stretch> {
+fn divide(lines: [Line], tildes_below: Size = 0, is_quoted: Bool = false) -> List<Stretch> {
   claim covers(runs_of(result), lines) and are_safe(result)
 
   margin = margin_of(lines) else {
@@ -70,12 +71,13 @@ fn divide(lines: [Line], is_quoted: Bool = false) -> List<Stretch> {
     return []
   }
 
+  around = fences.surroundings(lines, tildes_below)
   var found = List<Stretch>(), start = 0, at = 0
   while at < lines.size {
     invariant 0 <= start <= at <= lines.size and covers(runs_of(found), lines[..start])
     invariant are_safe(found)
 
-    (reason, size) = samples.delimited(lines[at..]) else {
+    (reason, size) = samples.delimited(lines[at..], around[at]) else {
       at += 1
       continue
     }

@@ -1,16 +1,60 @@
 // Recognizes the lines of backticks or tildes that a sample is put between.
-import ./blocks { Block }
+import ./blocks { Block, Line }
 import ./items
 
-// Returns the fence that the line opens, perhaps after a bullet. More than three tildes are a rule.
-pub fn opened_by(text: Str) -> Str? {
+// What rules and closing fences are drawn with.
+const line_marks = ascii_set("`~-=_*#+ ")
+
+// What tells a fence of four or more tildes from a rule or a heading's underline.
+pub data Surroundings {
+  is_under_text: Bool,  // whether the line above has text, and doesn't end in a colon
+  tildes_below: Size,   // the size of the comment's longest later line that has only tildes
+}
+
+// Returns each line's surroundings, given `tildes_below` for the last.
+pub fn surroundings(lines: [Line], tildes_below: Size) -> List<Surroundings> {
+  var found = List<Surroundings>(), longest = tildes_below
+  for at, line in reverse lines {
+    above = if at > 0 { lines[at - 1].text[..] } else { "" }
+    is_under_text = above.skip(0, line_marks) < above.size and not above.ends_with(":")
+    found.push(Surroundings { is_under_text, tildes_below: longest })
+    longest = max(longest, lone_tildes(line))
+  }
+
+  found.reverse()
+  found
+}
+
+fn lone_tildes(line: Line) -> Size {
+  if closes(line.text, "~") { line.text.size } else { 0 }
+}
+
+// Returns the fence that the line opens, perhaps after a bullet.
+pub fn opened_by(text: Str, around: Surroundings) -> Str? {
   claim if result is not none { text.size > 0 }
 
   lead = items.lead_of(text)
   rest = if lead.reason is :item { text[lead.size..] } else { text }
   fence = rest[..rest.skip(0, if rest.starts_with("`") { ascii_set("`") } else { ascii_set("~") })]
-  is_fence = if fence.starts_with("`") { not rest[fence.size..].has('`') } else { fence.size == 3 }
-  if fence.size >= 3 and is_fence { fence } else { none }
+  if fence.size < 3 { return none }
+
+  label = rest[fence.size..].trim_start()
+  is_fence = if fence.starts_with("`") {
+    not label.has('`')
+  } else {
+    may_underline = around.is_under_text and lead.reason is not :item
+    fence.size == 3
+      or (fence.size <= around.tildes_below
+        and not may_underline
+        and (label.is_empty() or may_name_language(label)))
+  }
+
+  if is_fence { fence } else { none }
+}
+
+// Such as "sh", "c++" or Doxygen's "{.py}".
+fn may_name_language(text: Str) -> Bool {
+  text.words().count() == 1 and not text.has('~') and text.bytes.any(byte => byte.is_letter())
 }
 
 pub fn closes(text: Str, fence: Str) -> Bool {
@@ -22,20 +66,59 @@ pub fn closes(text: Str, fence: Str) -> Bool {
 pub fn mark_continued(source: Str, edit found: List<Block>) {
   claim blocks.runs_of(found) == blocks.runs_of(old found)
 
+  note_tildes_below(source, edit found)
   var open: Text? = none
   for at in 0..found.size {
     if open is not none {
-      gap = source[found[at - 1].end()..found[at].lines[0].start].trim()
-      is_attribute = gap.starts_with("#") and gap.ends_with("]")
-      if gap.is_empty() or is_attribute { found[at].setting = :fenced } else { open = none }
+      if may_be_in_sample(gap_above(source, found, at)) {
+        found[at].setting = :fenced
+      } else {
+        open = none
+      }
     }
 
-    for line in found[at].lines {
+    around = surroundings(found[at].lines, found[at].tildes_below)
+    for row, line in found[at].lines {
       if open is some(fence) {
         if closes(line.text, fence) { open = none }
       } else {
-        open = opened_by(line.text)
+        open = opened_by(line.text, around[row])
       }
     }
   }
+}
+
+// Line comments that touch are one comment, whatever their markers. One that's documentation also
+// goes on past empty lines and attributes.
+fn note_tildes_below(source: Str, edit found: List<Block>) {
+  claim blocks.runs_of(found) == blocks.runs_of(old found)
+
+  var touching: Size = 0, further: Size = 0
+  for at in reverse 0..found.size {
+    marker = found[at].lines[0].prefix.trim()
+    if found[at].setting is not :own_lines or marker.starts_with("/*") {
+      (touching, further) = (0, 0)
+      continue
+    }
+
+    found[at].tildes_below = if marker is "///" | "//!" { further } else { touching }
+    if at == 0 { break }
+
+    longest = found[at].lines.map(line => lone_tildes(line)).max() else 0
+    gap = gap_above(source, found, at)
+    touching = if gap is "\n" | "\r\n" { max(touching, longest) } else { 0 }
+    further = if may_be_in_sample(gap) { max(further, longest) } else { 0 }
+  }
+}
+
+fn gap_above(source: Str, found: [Block], at: Size) -> Str {
+  from source
+
+  source[found[at - 1].end()..found[at].lines[0].start]
+}
+
+// Whether what's between two blocks is only white space or attributes.
+fn may_be_in_sample(gap: Str) -> Bool {
+  code = gap.trim()
+  code.is_empty() or (code.starts_with("#") and code.ends_with("]"))
 }

@@ -142,8 +142,9 @@ fn review_block(source: Str, block: Block, syntax: Syntax, page: Page) -> List<F
     return held_back(findings, :changes_encoding)
   }
 
+  comments = scanner.find_comments(text, syntax) catch _ { fail FailedAudit {} }
   new_blocks =
-    blocks.group(text, scanner.find_comments(text, syntax) catch _ { fail FailedAudit {} })
+    blocks.group(text, comments).map(each => Block { ..each, tildes_below: block.tildes_below })
   if new_blocks.all(each => not judge(each, page).any(finding => finding.is_refilled())) {
     return findings
   }

@@ -460,3 +460,9 @@ test "SQL is refilled though a dialect that couldn't read the old file can read 
   expect rewrapped(source, 36, :sql)
     == "select '\\'';\n-- It's one that goes on past\n-- the margin of Ann's page.\n"
 }
+
+test "the prose above a fence is refilled, though a later block closes it" {
+  sample = "///\n/// ~~~~\n/// {Piece.words.text}\n#[doc = \"a\"]\n/// ~~~~\n"
+  expect rewrapped("/// aaaa bbbb cccc dddd\n{sample}", 20, :rust)
+    == "/// aaaa bbbb\n/// cccc dddd\n{sample}"
+}

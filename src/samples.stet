@@ -32,13 +32,13 @@ const tag_pairs: List<(Text, Text)> = [
 ]
 
 // Finds a sample whose start and end are marked. Returns its reason and its number of lines.
-pub fn delimited(lines: [Line]) -> (Reason, Size)? {
+pub fn delimited(lines: [Line], around: fences.Surroundings) -> (Reason, Size)? {
   claim if result is some((reason, size)) {
     reason.keeps_lines and size > 0 and lines[0].text.size > 0
   }
 
   text = lines[0].text
-  if fences.opened_by(text) is some(fence) {
+  if fences.opened_by(text, around) is some(fence) {
     return (:fenced, size_through(lines, line => fences.closes(line, fence)))
   }
 
