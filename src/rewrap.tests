@@ -466,3 +466,9 @@ test "the prose above a fence is refilled, though a later block closes it" {
   expect rewrapped("/// aaaa bbbb cccc dddd\n{sample}", 20, :rust)
     == "/// aaaa bbbb\n/// cccc dddd\n{sample}"
 }
+
+test "a fence in a quotation goes on past a line that has marks or a tag of its own" {
+  (fence, line) = (each("```", "~~~~"), each("> run", "<pre>"))
+  words = "// > Some words that go on past the margin.\n"
+  expect is_untouched("// > {fence}\n{words}// > {line}\n{words}// > {fence}\n")
+}
