@@ -298,6 +298,10 @@ table TildeFenced | text: Str {
   shorter         | "~~~"
   named           | "~~~~~~~~~~~~~~~~sh"
   backticks       | "```"
+  tag             | "<pre>"
+  prompt          | "> run"
+  session         | ">>> run"
+  inset           | "  run"
 }
 
 const too_long = "This one goes on for too long,"
