@@ -8,11 +8,10 @@ import ./figures
 import ./items
 import ./links
 import ./markers
+import ./quotes { quote_marks }
 import ./reasons { Reason }
 import ./samples
 import ./wording
-
-const blanks = ascii_set(" \t")
 
 // Markdown takes text that's indented this far for code.
 const sample_indent = 4
@@ -77,10 +76,18 @@ fn divide(lines: [Line], tildes_below: Size = 0, is_quoted: Bool = false) -> Lis
     invariant 0 <= start <= at <= lines.size and covers(runs_of(found), lines[..start])
     invariant are_safe(found)
 
-    (reason, size) = samples.delimited(lines[at..], around[at]) else {
-      at += 1
+    // A quotation finds its own fences, unless a ">" in the sample would cut it in two.
+    quoted_size = fences.quoted_size(lines[at..], around[at])
+    if quoted_size is some(size) and quotation_size(lines[at..at + size]) == size {
+      at += size
       continue
     }
+
+    (reason, size) = quoted_size.map(size => (Reason.fenced, size))
+      else samples.delimited(lines[at..], around[at]) else {
+        at += 1
+        continue
+      }
 
     found.append(divide_unfenced(lines[start..at], margin, is_quoted))
     sample = Stretch { lines: without_last_blanks(lines[at..at + size]), reason }
@@ -147,8 +154,7 @@ fn divide_marked(lines: [Line], marks: [Reason?], margin: Size, is_quoted: Bool)
     while item_margins.last() is some(inner) and inner > first.indent { _ = item_margins.pop() }
     depth = first.indent - (item_margins.last() else margin)
     if not is_quoted and depth < sample_indent and quote_marks(first.text) is some(quote) {
-      size = rest.find_where(line => quote_marks(line.text) != quote or line.indent != first.indent)
-        else rest.size
+      size = quotation_size(rest)
       quoted = quotation(lines[at..at + size], quote)
       proof covers_more(found, quoted, lines, at, at + size)
       found.append(quoted)
@@ -311,19 +317,10 @@ fn code(lines: [Line], depth: Int) -> Stretch {
   Stretch { lines: lines[..size], reason: :syntax }
 }
 
-// Returns the ">" marks of all the levels of quotation that the text begins with.
-fn quote_marks(text: Str) -> Str? {
-  claim if result is some(marks) { text.starts_with(marks) and is_quote_marks(marks) }
-
-  var size = 0
-  loop {
-    start = text.skip(size, blanks)
-    end = text.skip(start, ">")
-    if end - start is not 1 | 2 or text.get(end) is not none | ' ' | '\t' { break }
-    size = end
-  }
-
-  if size > 0 { text[..size] } else { none }
+// Counts the lines that have the first one's marks and indent.
+fn quotation_size(lines: [Line]) -> Size {
+  (marks, indent) = (quote_marks(lines[0].text), lines[0].indent)
+  lines.find_where(line => quote_marks(line.text) != marks or line.indent != indent) else lines.size
 }
 
 // A ">" may also compare, as in ">=" or ">65K".

@@ -1,6 +1,7 @@
 // Recognizes the lines of backticks or tildes that a sample is put between.
 import ./blocks { Block, Line }
 import ./items
+import ./quotes { part_marks }
 
 // What rules and closing fences are drawn with.
 const line_marks = ascii_set("`~-=_*#+ ")
@@ -11,22 +12,25 @@ pub data Surroundings {
   tildes_below: Size,   // the size of the comment's longest later line that has only tildes
 }
 
-// Returns each line's surroundings, given `tildes_below` for the last.
+// Returns each line's surroundings, given `tildes_below` for the last. Those of a quoted line are
+// among the lines that have its marks.
 pub fn surroundings(lines: [Line], tildes_below: Size) -> List<Surroundings> {
-  var found = List<Surroundings>(), longest = tildes_below
+  var found = List<Surroundings>(), longest_by_marks = Map<Text, Size>()
   for at, line in reverse lines {
-    above = if at > 0 { lines[at - 1].text[..] } else { "" }
+    (marks, text) = part_marks(line.text)
+    above = if at > 0 { lines[at - 1].text.strip_prefix(marks) else "" } else { "" }
     is_under_text = above.skip(0, line_marks) < above.size and not above.ends_with(":")
+    edit longest = longest_by_marks.get_or_insert(marks, if marks == "" { tildes_below } else { 0 })
     found.push(Surroundings { is_under_text, tildes_below: longest })
-    longest = max(longest, lone_tildes(line))
+    longest = max(longest, lone_tildes(text))
   }
 
   found.reverse()
   found
 }
 
-fn lone_tildes(line: Line) -> Size {
-  if closes(line.text, "~") { line.text.size } else { 0 }
+fn lone_tildes(text: Str) -> Size {
+  if closes(text, "~") { text.size } else { 0 }
 }
 
 // Returns the fence that the line opens, perhaps after a bullet.
@@ -59,6 +63,22 @@ fn may_name_language(text: Str) -> Bool {
 
 pub fn closes(text: Str, fence: Str) -> Bool {
   text.starts_with(fence) and text.bytes.all(byte => byte == text[0])
+}
+
+// Counts the lines of a sample, if the first is quoted and opens a fence. It ends with its
+// quotation.
+pub fn quoted_size(lines: [Line], around: Surroundings) -> Size? {
+  claim if result is some(size) { 0 < size <= lines.size and lines[0].text.size > 0 }
+
+  (marks, text) = part_marks(lines[0].text)
+  if marks.is_empty() { return none }
+  fence = try opened_by(text, around)
+  for at in 1..lines.size {
+    inside = lines[at].text.strip_prefix(marks) else return at
+    if closes(inside.trim_start(), fence) { return at + 1 }
+  }
+
+  lines.size
 }
 
 // A sample goes on past an empty line, another marker or one of Rust's attributes, though those end
@@ -104,7 +124,7 @@ fn note_tildes_below(source: Str, edit found: List<Block>) {
     found[at].tildes_below = if marker is "///" | "//!" { further } else { touching }
     if at == 0 { break }
 
-    longest = found[at].lines.map(line => lone_tildes(line)).max() else 0
+    longest = found[at].lines.map(line => lone_tildes(line.text)).max() else 0
     gap = gap_above(source, found, at)
     touching = if gap is "\n" | "\r\n" { max(touching, longest) } else { 0 }
     further = if may_be_in_sample(gap) { max(further, longest) } else { 0 }

@@ -1,0 +1,25 @@
+// Finds the marks that a quoted line starts with.
+import ./coverage { is_quote_marks }
+
+const blanks = ascii_set(" \t")
+
+// Returns the ">" marks of all the levels of quotation that the text begins with.
+pub fn quote_marks(text: Str) -> Str? {
+  claim if result is some(marks) { text.starts_with(marks) and is_quote_marks(marks) }
+
+  var size = 0
+  loop {
+    start = text.skip(size, blanks)
+    end = text.skip(start, ">")
+    if end - start is not 1 | 2 or text.get(end) is not none | ' ' | '\t' { break }
+    size = end
+  }
+
+  if size > 0 { text[..size] } else { none }
+}
+
+// Returns the text's marks, which may be empty, and what follows them.
+pub fn part_marks(text: Str) -> (Str, Str) {
+  marks = quote_marks(text) else ""
+  (marks, text[marks.size..].trim_start())
+}
