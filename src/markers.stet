@@ -43,8 +43,9 @@ fn is_count(text: Str) -> Bool {
   is_letter or text.bytes.all(byte => roman_digits.has(byte))
 }
 
+// Whether it's one wherever it starts a line. For "o", that depends on the other lines.
 pub fn is_list_marker(word: Str) -> Bool {
-  claim result == looks_like_marker(word)
+  claim result == (looks_like_marker(word) and word != "o")
 
   is_bullet(word) or ordinal(word) is not none
 }
@@ -63,7 +64,7 @@ pub fn is_alphanumeric(c: Char) -> Bool { c.is_digit() or unicode.is_letter(c) }
 // "1.)", "(1)" or "[1]". This is apart from the code above, so as to check it.
 pub spec fn looks_like_marker(word: [u8]) -> Bool {
   word is "-" | "*" | "+" | "•" | "◦" | "‣" | "·" | "–" | "—" | "-#"
-    or word is "▪" | "●" | "○" | "◆" | "►" | "⁃" | "−"
+    or word is "▪" | "●" | "○" | "◆" | "►" | "⁃" | "−" | "o"
     or has_count_between(word, "", ".")
     or has_count_between(word, "", ")")
     or has_count_between(word, "", ".)")

@@ -6,7 +6,7 @@ import ./rewrap
 
 const list_markers: List<Text> = """
   - * + • ◦ ‣ · – — -# 1. 1999. 42) 3.) (3) [3] 1.2. 1.2) 2a. b. B) (b) [x] iv. (iv) XII)
-  ▪ ● ○ ◆ ► ⁃ − α) б. (É) (xl) LII.
+  ▪ ● ○ ◆ ► ⁃ − α) б. (É) (xl) LII. o
   """.words()
   .map(word => Text(word))
 
@@ -365,4 +365,49 @@ test "only tildes of the same comment close a fence" (style: Style, language: La
   })
 
   expect rewrap.run(sources[0], language, Page { width: 44 }).text == sources[1]
+}
+
+// BULLET stands for either bullet.
+table ListLine | text: Str {
+  item         | "BULLET Here is another run with some plain words of the usual sort"
+  short_item   | "BULLET it"
+  checked      | "BULLET [x] some plain words of the usual sort"
+  tabbed       | "BULLET\tsome plain words of the usual sort"
+  spaced       | "BULLET    some plain words of the usual sort"
+  call         | "BULLET f(x) and then two more;"
+  quoting      | "BULLET > some plain words of the usual sort"
+  fence        | "BULLET ```"
+  stroke       | "BULLET /"
+  prose        | "some plain words of the usual sort that go on to the"
+  hanging      | "  Here is another run with a few more."
+  row          | "a row"
+  cells        | "a    b"
+  closer       | "  ```"
+  blank        | ""
+}
+
+test "a list of `o`s is judged and refilled just as one of dashes is" (
+  lines: List<(Inset, ListLine)>,
+  style: Style,
+  width: Columns,
+) {
+  // With every line there twice, each bullet has another in its column.
+  texts = lines.map(((inset, line)) => inset.text + line.text)
+  outline = frame_of(style, :c).around(["Intro."] + texts + texts)
+  results = ["o", "-"].map(bullet => {
+    rewrap.Rewrapped { text, findings } =
+      rewrap.run(outline.replace("BULLET", bullet), :c, Page { width })
+    (text.replace("o", "-"), findings.map(finding => finding.stretch.reason))
+  })
+
+  expect results[0] == results[1]
+}
+
+test "an `o` with no other in its column is a word" (style: Style, language: Language) {
+  other = each("", "  o is here too.", "o", "only this.", "> o is quoted.", "O is not it.")
+  frame = frame_of(style, language)
+  source =
+    frame.around(["Intro.", "", "o must be open before the first packet is sent.", "", other])
+  expect rewrap.run(source, language, Page { width: 44 }).text
+    == source.replace("the first", "the\n{frame.margin}first")
 }
