@@ -1,7 +1,7 @@
 # Notes
 
 ## Open questions
-- Are `o`, `aa)`, `(xc)` and `一、` list markers? Here they aren't, since the likes of them are also
+- Are `aa)`, `(xc)` and `一、` list markers? Here they aren't, since the likes of them are also
   words. So such a list's items may be joined, and a break can put one at the start of a line.
 - Should users be able to name more directives? Here there's a fixed list, and any other tool's
   directive is refilled if it reads like prose.
@@ -28,6 +28,8 @@
 - A short line ends a paragraph if it ends a sentence, or if the next line starts with a capital.
   Other short lines are ragged, and are joined.
 - Each list item, documentation tag and defined term is a paragraph of its own.
+- Where two or more lines of a comment start with the word `o` in the same column, with text after
+  it, it's a bullet just as `-` is. Elsewhere it's a word. Either way, no new line starts with it.
 - A paragraph keeps the indent of its second line. If it had only one, an item hangs under its text,
   and a tag or a term hangs by four spaces, unless extra spaces line up the tag's description.
 - If some lines of a comment have no space after their marker, indents are measured from the others.

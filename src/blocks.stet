@@ -4,6 +4,7 @@ part proofs/blocks
 import ./coverage { is_quote_marks, is_same_line }
 import ./page { Page }
 import ./places { are_in_order, end_of, has_blank_suffix, is_line_break, is_line_in, is_run_in }
+import ./quotes { part_marks }
 import ./scanner { Comment }
 import ./word_lists { is_trimmed }
 
@@ -15,12 +16,23 @@ pub type Line {
   pub readonly suffix: Text,  // white space and the end of a block comment
   pub readonly indent: Size,  // where the text starts, for comparing with the block's other lines
   pub readonly next_prefix: Text,  // how a new line would begin, to have its text under this one's
+  has_o_bullet: Bool = false,
 }
   claim is_trimmed(@text) and not @text.has('\n')
 
 pub fn Line.end(self) -> Size { @start + @prefix.size + @text.size + @suffix.size }
 pub fn Line.whole(self) -> Text { "{@prefix}{@text}{@suffix}" }
 pub fn Line.is_blank(self) -> Bool { @text.is_empty() }
+
+// Returns the text to judge the line by, which has "-" for a bullet that's written "o".
+pub fn Line.reading(self) -> Text {
+  claim result.size == @text.size
+  claim every at, byte in @text.bytes { result[at].is_space() == byte.is_space() }
+
+  if not @has_o_bullet { return @text }
+  at = @text.bytes.find('o') else panic("the line has its bullet")
+  @text[..at] + "-" + @text[at + 1..]
+}
 
 pub fn Line.touches_marker(self) -> Bool {
   @prefix.bytes.last() is some(last) and not last.is_space()
@@ -72,6 +84,15 @@ const byte_order_mark = "\u{feff}"
 pub spec fn runs_of(blocks: [Block]) -> List<List<Line>> { blocks.map(block => block.lines) }
 
 pub fn group(source: Str, comments: [Comment]) -> List<Block> {
+  claim are_in_order(runs_of(result), source, source.size)
+
+  plain = gather(source, comments)
+  marked = plain.map(block => Block { ..block, lines: with_o_bullets(block.lines) })
+  proof same_places(runs_of(plain), runs_of(marked), source, source.size)
+  marked
+}
+
+fn gather(source: Str, comments: [Comment]) -> List<Block> {
   // Each line, with its margins, is just what the file has there, and no two blocks overlap.
   claim are_in_order(runs_of(result), source, source.size)
 
@@ -126,6 +147,32 @@ pub fn group(source: Str, comments: [Comment]) -> List<Block> {
   }
 
   blocks
+}
+
+// An "o" is a bullet if it starts two lines in the same column, with text after it. The line of a
+// block comment's opener may be flush with the others and yet further right, so either will do.
+fn with_o_bullets(take lines: List<Line>) -> List<Line> {
+  claim are_alike(result, old lines)
+
+  var by_indent = Map<Size, Int>()
+  var by_column = Map<Size, Int>()
+  var starts = List<(Size, Size, Size)>()
+  for at, line in lines {
+    (marks, text) = part_marks(line.text)
+    if text.first_bytes(2) is not "o " | "o\t" { continue }
+
+    inner = line.after(marks.size)
+    column = wide_tabs.column_after(inner.prefix)
+    by_indent.increment(inner.indent)
+    by_column.increment(column)
+    starts.push((at, inner.indent, column))
+  }
+
+  for (at, indent, column) in starts {
+    lines[at].has_o_bullet = by_indent.get(indent) != 1 or by_column.get(column) != 1
+  }
+
+  lines
 }
 
 // Unlike `is_blank`, this takes a no-break space or a byte-order mark for text.

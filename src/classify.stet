@@ -121,7 +121,7 @@ fn margin_of(lines: [Line]) -> Size? {
 }
 
 fn starts_with_word(line: Line) -> Bool {
-  (wording.is_capitalized(line.text) or wording.is_lowercase(line.text))
+  (wording.is_capitalized(line.text) or wording.is_lowercase(line.reading()))
     and not samples.is_directive(line)
 }
 
@@ -265,11 +265,13 @@ fn next_stretch(lines: [Line], marks: [Reason?], depth: Int) -> Stretch {
   first = lines[0]
   if samples.is_directive(first) { return Stretch { lines: lines[..1], reason: :directive } }
   if items.is_lone_tag(first.text) { return Stretch { lines: lines[..1], reason: :lone_tag } }
-  if samples.is_statement(first.text) and marks[0] is not :strokes { return code(lines, depth) }
-  if marks[0] is :short_rows and samples.resembles_code(first.text) { return code(lines, depth) }
+
+  reading = first.reading()
+  if samples.is_statement(reading) and marks[0] is not :strokes { return code(lines, depth) }
+  if marks[0] is :short_rows and samples.resembles_code(reading) { return code(lines, depth) }
   if figure(lines, marks) is some(stretch) { return stretch }
 
-  lead = items.lead_of(first.text)
+  lead = items.lead_of(reading)
   text = first.text[lead.size..]
   if lead.reason is :item
       and (depth < sample_indent or samples.is_clearly_prose(text))
@@ -302,11 +304,12 @@ fn code(lines: [Line], depth: Int) -> Stretch {
   while size < lines.size and not lines[size].is_blank() {
     line = lines[size]
     is_inside = line.indent > first.indent or (brackets > 0 and line.indent == first.indent)
-    starts_item = items.lead_of(line.text).reason is :item | :tag
+    reading = line.reading()
+    starts_item = items.lead_of(reading).reason is :item | :tag
     if not is_inside
         and (line.indent < first.indent and depth > 1
           or starts_item
-          or samples.is_clearly_prose(line.text)) {
+          or samples.is_clearly_prose(reading)) {
       break
     }
 
@@ -368,7 +371,7 @@ fn paragraph(lines: [Line], marks: [Reason?]) -> Stretch {
   proved require lines.size > 0 and lines[0].text.size > 0
   claim begins(result, lines) and result.lead.suits(lines[0].text)
 
-  lead = items.lead_of(lines[0].text)
+  lead = items.lead_of(lines[0].reading())
   var size = 1
   if has_odd_quote(lines[0].text)
       or (lead.reason is :item and looks_quoted(lines[0].text[lead.size..])) {

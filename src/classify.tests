@@ -211,3 +211,14 @@ test "a bracketed word keeps its line, and a bracketed phrase may start a senten
   expect judged(["[one]: {long}", long]) == [(:directive, 1), (:sentences, 1)]
   expect judged(["[two words]: {long}", long]) == [(:sentences, 2)]
 }
+
+test "an `o` that's a bullet doesn't count as a word of prose" {
+  item = "{each("-", "o")} f(x) and then two more;"
+  expect judged([item, ">> {item}", item, ">> {item}"]) == [(:syntax, 2), (:syntax, 2)]
+}
+
+test "`o`s are in one column if they look it, or if one is flush with its opener" {
+  source = each("/*   o {long}\n *   o {long}\n * End. */", "/** o {long}\n * o {long} */")
+  block = blocks.group(source, scanner.find_comments(source, Language.c.syntax()))[0]
+  expect stretches(block)[..2].map(stretch => stretch.reason) == [:item, :item]
+}

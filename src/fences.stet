@@ -70,7 +70,8 @@ pub fn closes(text: Str, fence: Str) -> Bool {
 pub fn quoted_size(lines: [Line], around: Surroundings) -> Size? {
   claim if result is some(size) { 0 < size <= lines.size and lines[0].text.size > 0 }
 
-  (marks, text) = part_marks(lines[0].text)
+  reading = lines[0].reading()
+  (marks, text) = part_marks(reading)
   if marks.is_empty() { return none }
   fence = try opened_by(text, around)
   for at in 1..lines.size {
@@ -102,7 +103,8 @@ pub fn mark_continued(source: Str, edit found: List<Block>) {
       if open is some(fence) {
         if closes(line.text, fence) { open = none }
       } else {
-        open = opened_by(line.text, around[row])
+        reading = line.reading()
+        open = opened_by(reading, around[row])
       }
     }
   }

@@ -38,7 +38,7 @@ pub fn reason_for(marks: [Reason?]) -> Reason {
 
 // Judges a line by what's in it, and by what lines up with it in the lines beside it.
 fn own_mark(lines: [Line], stops: [List<Stop>], at: Size) -> Reason? {
-  text = lines[at].text
+  text = lines[at].reading()
   if text.is_empty() { return none }
   if is_rule(text) {
     return if not text.has(' ') { :rule } else if text.has('+') { :strokes } else { :columns }
@@ -115,7 +115,7 @@ fn shares_bars(text: Str, other: Str) -> Bool {
 
 // The spaces after a bullet or a tag only set a hanging indent.
 fn stops_of(line: Line) -> List<Stop> {
-  text = line.text
+  text = line.reading()
   lead = items.lead_of(text)
   start = if lead.reason is :item | :tag and not is_rule(text) { lead.size } else { 0 }
   var stops = List<Stop>(), at: Size = 0, column = Int(line.indent)
@@ -182,7 +182,7 @@ fn extend_down(lines: [Line], stops: [List<Stop>], edit marks: List<Reason?>) {
     is_between_rows = at + 1 < lines.size and marks[at + 1] is some(below) and below is not :rule
     if line.indent > left_edge
         or lines_up(stops[at], stops[at - 1])
-        or is_fragment(line.text)
+        or is_fragment(line.reading())
         or (is_between_rows and not line.text.ends_with(":")) {
       marks[at] = above
     }
@@ -198,7 +198,7 @@ fn extend_up(lines: [Line], stops: [List<Stop>], edit marks: List<Reason?>) {
 
     ends_prose = at >= 2 and marks[at - 2] is none and wording.is_mid_sentence(lines[at - 2].text)
     is_row = not line.text.ends_with(":") and lines_up(stops[at - 1], stops[at])
-    if is_pointer(lines[at].text) or is_row or (is_fragment(line.text) and not ends_prose) {
+    if is_pointer(lines[at].text) or is_row or (is_fragment(line.reading()) and not ends_prose) {
       marks[at - 1] = below
     }
   }
@@ -248,7 +248,7 @@ fn mark_short_rows(lines: [Line], edit marks: List<Reason?>) {
       run_end += 1
       if run_end == lines.size
           or lines[run_end].is_blank()
-          or not wording.is_lowercase(lines[run_end].text) {
+          or not wording.is_lowercase(lines[run_end].reading()) {
         end = run_end
       }
     }
@@ -263,4 +263,4 @@ fn mark_short_rows(lines: [Line], edit marks: List<Reason?>) {
   }
 }
 
-fn is_short_row(line: Line) -> Bool { not line.is_blank() and is_fragment(line.text) }
+fn is_short_row(line: Line) -> Bool { not line.is_blank() and is_fragment(line.reading()) }

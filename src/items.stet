@@ -112,7 +112,8 @@ fn term_word_count(text: Str) -> Int? {
 // that looks like a marker. `current` is the lead of the paragraph that `last` is in.
 pub fn interrupts(current: Lead, last: Line, rest: [Line]) -> Bool {
   next = rest[0]
-  word = wording.first_word(next.text)
+  reading = next.reading()
+  word = wording.first_word(reading)
   goes_on = wording.is_mid_sentence(last.text) and next.indent == last.indent
   if markers.is_bullet(word) or is_tag(word) or word.starts_with("<p>") { return true }
   if markers.ordinal(word) is some(count) {

@@ -50,6 +50,8 @@ pub fn is_list_marker(word: Str) -> Bool {
   is_bullet(word) or ordinal(word) is not none
 }
 
+fn may_be_marker(word: Str) -> Bool { word == "o" or is_list_marker(word) }
+
 // Such as "Note:" or "TODO(ann):".
 pub fn is_label(word: Str) -> Bool { word.size > 1 and word.ends_with(":") }
 
@@ -96,12 +98,12 @@ spec fn looks_like_count(text: [u8]) -> Bool {
 pub fn may_begin_line(word: Str) -> Bool {
   claim if looks_like_marker(word) { not result }
 
-  if is_list_marker(word) or is_label(word) or starts_directive(word) { return false }
+  if may_be_marker(word) or is_label(word) or starts_directive(word) { return false }
 
   // A no-break space looks like any other, so what comes before it reads as a word of its own.
   if not word.bytes.is_ascii()
       and unicode.words(word).first() is some(first)
-      and is_list_marker(first) {
+      and may_be_marker(first) {
     return false
   }
 

@@ -37,7 +37,7 @@ pub fn delimited(lines: [Line], around: fences.Surroundings) -> (Reason, Size)? 
     reason.keeps_lines and size > 0 and lines[0].text.size > 0
   }
 
-  text = lines[0].text
+  text = lines[0].reading()
   if fences.opened_by(text, around) is some(fence) {
     return (:fenced, size_through(lines, line => fences.closes(line, fence)))
   }

@@ -40,3 +40,23 @@ proof fn rows_make_run(runs: [List<Line>], rows: [Row], lines: [Line], source: [
     rows[rows.size - 1].start + rows[rows.size - 1].text.size,
   )
 }
+
+// Whether the lines have the same places and bytes.
+spec fn are_alike(lines: [Line], others: [Line]) -> Bool {
+  lines.size == others.size and every at, line in lines {
+    line.start == others[at].start
+      and line.prefix == others[at].prefix
+      and line.text == others[at].text
+      and line.suffix == others[at].suffix
+  }
+}
+
+proof fn same_places(runs: [List<Line>], others: [List<Line>], source: [u8], end: Int) {
+  require are_in_order(runs, source, end), others.size == runs.size
+  require every at, run in runs { are_alike(others[at], run) }
+  decreases runs.size
+  claim are_in_order(others, source, end)
+
+  last = runs.last() else return
+  same_places(runs[..runs.size - 1], others[..runs.size - 1], source, last[0].start)
+}
