@@ -411,3 +411,47 @@ test "an `o` with no other in its column is a word" (style: Style, language: Lan
   expect rewrap.run(source, language, Page { width: 44 }).text
     == source.replace("the first", "the\n{frame.margin}first")
 }
+
+type Spaces = Int where 0 <= it <= 2
+
+test "a line break's tag ends its paragraph, however it's spelled" (
+  spaces: Spaces,
+  is_closed: Bool,
+  style: Style,
+  language: Language,
+) {
+  tag = "<{each("br", "BR", "Br", "bR")}{" ".repeat(spaces)}{if is_closed { "/" } else { "" }}>"
+  frame = frame_of(style, language)
+  long = "{too_long} {its_end}"
+  source =
+    frame.around([long + tag, "{Token.words.text} that go on{tag}", "and the third one{tag}", long])
+  rewrap.Rewrapped { text, findings } = rewrap.run(source, language, Page { width: 44 })
+  expect findings.size == 4 and findings.all(finding => finding.stretch.reason is :sentences)
+  expect text.count("{tag}\n") == 3
+}
+
+type Underline = Int where 3 <= it <= 80
+
+test "a heading keeps its line, whatever the size of its underline" (
+  size: Underline,
+  is_quoted: Bool,
+  style: Style,
+  language: Language,
+) {
+  (frame, marks) = (frame_of(style, language), if is_quoted { "> " } else { "" })
+  rule = each("-", "=").repeat(size)
+  if frame.margin.ends_with(rule[..1]) { return }  // It would be a part of the marker.
+
+  heading = "How the cache decides which of its entries to throw away"
+  for above in [
+    "",
+    "PROSE\n\n",
+    "Next:\n",
+    "{rule}\n",
+    "[the notes]: https://example.com/notes\n",
+  ] {
+    check_refills("Intro.\n\n{above}{heading}\n{rule}\nPROSE\n\nEnd.", frame, language, marks)
+  }
+
+  check_refills("Intro.\n\nPROSE\n{rule}\n\nEnd.", frame, language, marks)
+}
