@@ -24,7 +24,7 @@
 - A Python docstring is left alone, like any other string. So is a comment that follows code on its
   line.
 - A paragraph ends at a blank line, after a colon, two trailing spaces or `<br>`, and around a URL
-  or a copyright notice that has its own line.
+  or a copyright notice that has its own line. `<br/>` and `<br />` count too, in either case.
 - A short line ends a paragraph if it ends a sentence, or if the next line starts with a capital.
   Other short lines are ragged, and are joined.
 - Each list item, documentation tag and defined term is a paragraph of its own.

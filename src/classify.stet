@@ -429,10 +429,8 @@ fn goes_on(lines: [Line], lead: items.Lead, rest: [Line]) -> Bool {
 // Tells a break that the author chose from one that an edit left behind.
 fn is_deliberate_break(last: Line, next: Line) -> Bool {
   // Two spaces are Markdown's line break.
-  if last.suffix.starts_with("  ") or last.text.ends_with("<br>") or last.text.ends_with(":") {
-    return true
-  }
-
+  if last.suffix.starts_with("  ") or last.text.ends_with(":") { return true }
+  if wording.through_break_tag(last.text) is not none { return true }
   if wording.is_link(last.text) or wording.is_link(next.text) { return true }
   if next.text.strip_prefix("-- ") is some(author) and wording.is_capitalized(author) {
     return true

@@ -180,9 +180,10 @@ pub fn open_brackets(text: Str) -> Int {
     - text.bytes.count(byte => byte is ')' | ']' | '}')
 }
 
-// A string counts as one symbol, whatever it says, and `inline code` as one plain word.
+// A string counts as one symbol, whatever it says, and so does a closing "<br />". `Inline code`
+// counts as one plain word.
 fn census_of(text: Str) -> Census {
-  var census = Census {}, rest = text.trim_start()
+  var census = Census {}, rest = (wording.through_break_tag(text) else text).trim_start()
   while not rest.is_empty() {
     word = next_token(rest)
     rest = rest[word.size..].trim_start()

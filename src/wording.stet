@@ -28,6 +28,12 @@ pub fn ends_sentence(text: Str) -> Bool {
 // Whether the text ends a sentence or introduces what's below it.
 pub fn comes_to_stop(text: Str) -> Bool { ends_sentence(text) or text.ends_with(":") }
 
+// If the text ends with a tag such as "<br>" or "<BR />", returns it as far as that tag's name.
+pub fn through_break_tag(text: Str) -> Str? {
+  rest = (try text.strip_suffix(">")).trim_suffix("/").trim_end()
+  if rest.last_bytes(3).equals_no_case_ascii("<br") { rest } else { none }
+}
+
 pub fn is_capitalized(text: Str) -> Bool {
   text.first_chars(1).char_list().any(c => unicode.is_upper(c))
 }
