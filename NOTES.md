@@ -53,6 +53,8 @@
   comment, and a `///` or `//!` comment also goes on past empty lines and attributes.
 - Those tildes open no fence directly under a line of text, unless it ends in a colon or they follow
   a bullet. A rule or a closing fence isn't a line of text.
+- A paragraph's only line is a heading if it doesn't end a sentence and has three or more `-` or `=`
+  alone under it, however few beside its own length. A list item's line isn't.
 - Headings and what other tools read are untouched: `#!` lines, known linter and compiler
   directives, cgo preambles, the output of Go's examples, and SQL's `/*!` code and `+` hints.
 - No line ends where it would make a link definition of its paragraph's first words.

@@ -171,7 +171,7 @@ fn divide_marked(lines: [Line], marks: [Reason?], margin: Size, is_quoted: Bool)
     parts = if stretch.reason.keeps_lines {
       part_leading_links(stretch)
     } else {
-      part_at_links(stretch, marks[at..at + size], is_quoted)
+      with_heading(part_at_links(stretch, marks[at..at + size], is_quoted), rest[size..])
     }
 
     proof covers_more(found, parts, lines, at, at + size)
@@ -364,6 +364,24 @@ fn is_heading(lines: [Line], marks: [Reason?]) -> Bool {
     and marks[1] is :rule
     and not wording.ends_sentence(text)
     and (lines[1].text.size - text.char_count()).abs() <= 2
+}
+
+// The last of the stretches is a heading if it's a paragraph of one line that's underlined by the
+// first line `below`, however short that is.
+fn with_heading(take found: List<Stretch>, below: [Line]) -> List<Stretch> {
+  claim runs_of(result) == runs_of(old found)
+  claim if are_safe(old found) { are_safe(result) }
+
+  underline = below.first()?.text else return found
+  if underline.size < 3 or underline.bytes.any(byte => byte is not '-' | '=') { return found }
+  if edit found.last() is some(last)
+      and last.reason is :sentences | :tag | :definition
+      and last.lines is [line]
+      and not wording.ends_sentence(line.text) {
+    last.reason = :heading
+  }
+
+  found
 }
 
 // Returns the paragraph or the list item that starts with the first line.

@@ -103,7 +103,14 @@ test "a drawing takes in its labels" {
 test "a heading stays on its line, and a rule doesn't take in prose" {
   expect judged([long, "=".repeat(long.size), long]) == [(:heading, 1), (:rule, 1), (:sentences, 1)]
   expect judged([long, "## {long}", long]) == [(:sentences, 1), (:heading, 1), (:sentences, 1)]
-  expect judged(["-----", long, "-----"]) == [(:rule, 1), (:sentences, 1), (:rule, 1)]
+  expect judged(["-----", "{long}.", "-----"]) == [(:rule, 1), (:sentences, 1), (:rule, 1)]
+  expect judged(["-----", long, "-----"]) == [(:rule, 1), (:heading, 1), (:rule, 1)]
+}
+
+test "a short underline makes no heading of an item or a longer paragraph, nor does another rule" {
+  expect judged([long, long, "---"]) == [(:sentences, 2), (:rule, 1)]
+  expect judged(["- {long}", "---"]) == [(:item, 1), (:rule, 1)]
+  expect judged([long, each("--", "***", "~~~~", "- - -")])[0].0 != :heading
 }
 
 test "anything may be between fences" {
