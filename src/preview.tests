@@ -254,3 +254,18 @@ test "any spelling of <br> ends a paragraph, and a heading's underline may be sh
 
     """
 }
+
+test "what's between an include's angle brackets isn't a comment" {
+  source = """
+    #include <sys/*b.h>
+    // This is a comment that is much too long for the width.
+    int b;
+    """
+  expect explained(source, "i.c", :c, 40) == """
+    i.c:2: prose (reads as running text): refilled
+      - // This is a comment that is much too long for the width.
+      + // This is a comment that is
+      + // much too long for the width.
+
+    """
+}
