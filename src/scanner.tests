@@ -121,3 +121,9 @@ test "a slash is judged by more than the byte before it" {
   code = each("if (a) /`/.test(b), `", "\{} /`/.test(b), `", "a.in / 2 + `/", "a! / 2 + `/")
   expect found(:javascript, "{code}\n// no\n` // `") == ["// `"]
 }
+
+test "a comment may come before an include's brackets, or after any other <" {
+  expect found(:c, "#include /* a */ <b/*c> // d") == ["/* a */", "// d"]
+  expect found(:c, "# /* a */ include <b/*c> // d") == ["/* a */", "// d"]
+  expect found(:c, "if (include < /* a > */ b) #if A < /* c > */") == ["/* a > */", "/* c > */"]
+}

@@ -53,7 +53,12 @@ fn found(language: Language, source: Str) -> List<Text> {
 }
 
 fn Grammar.check(self, language: Language, seed: Int) {
-  comment = "{language.syntax().line_marker} {remark}"
+  comment = if language is :css {
+    "/* {remark} */"
+  } else {
+    "{language.syntax().line_marker} {remark}"
+  }
+
   for source in @files(comment, seed) {
     expect (source, found(language, source).join("\n")) == (source, "{comment}\n{comment}")
   }
@@ -108,6 +113,48 @@ test "just the comments are found in YAML" (seed: Int) {
 // For a language whose strings may stand anywhere.
 fn with_values(values: [Form]) -> Grammar {
   Grammar { statements: [form("f(CODE", ", CODE", ")")], values }
+}
+
+test "just the comments are found in C and C++" (seed: Int) {
+  name = `a/*b¦*/¦//¦'¦"¦\¦R"(`
+  var statements: List<Form> = [form("f(CODE", ", CODE", ");"), form("#error it's \"")]
+  for opener in [
+    "#include <", "#include<", " #\tinclude_next <", "#import <", "#embed <", "#include \\\n <",
+    "%:include <",
+  ] {
+    statements.push(form(opener, name, "b.h>"))
+  }
+
+  statements.push(form("#if __has_include(<", name, "b.h>)"))
+  statements.push(form("import <", name, "b.h>;"))
+  statements.push(form("export import <", name, "b.h>;"))
+  values: List<Form> = [
+    form(`"`, "// no¦/*¦\\\"¦\\\\¦'¦\\\n// no", `"`),
+    form("g(", `'"', ¦'\'', ¦'\\', ¦'\"', ¦L'"', ¦'/*', ¦'"a', ¦1'000, ¦0xa'b, `, "CODE)"),
+    form("(", `include < ¦import < ¦aR < `, "CODE)"),
+    form(`(FOR"(`, "", `")`),
+  ]
+
+  var raw_forms = List<Form>()
+  for prefix in ["R", "LR", "uR", "UR", "u8R"] {
+    raw_forms.push(form("{prefix}\"(", "\n// no\n¦ \"¦\\¦/*", `)"`))
+    raw_forms.push(form("{prefix}\"sixteen_letters_(", "\n// no\n¦)\"¦\\", `)sixteen_letters_"`))
+  }
+
+  Grammar { statements, values: values + values + raw_forms }.check(:c, seed)
+}
+
+test "just the comments are found in CSS" (seed: Int) {
+  values = [
+    form(`"`, "/* no */¦\\\"¦\\\\¦'¦\\\n/* no */¦url(", `"`),
+    form("'", "/* no */¦\\'¦\\\\¦\"¦\\\n/* no */¦url(", "'"),
+    form("url(", `/*no*/¦a/*¦//¦\)¦\'`, ")"),
+    form("URL( ", `/*no*/¦a/*`, "\n)"),
+    form("url( \"", `)¦/* no */`, `")`),
+    form("url('", `)¦/* no */`, "')"),
+    form("a", `\'¦\"¦\/*¦\\¦//`),
+  ]
+  Grammar { statements: [form("a \{ b: CODE", " CODE", " }")], values }.check(:css, seed)
 }
 
 test "just the comments are found in C#" (seed: Int) {
