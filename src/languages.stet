@@ -35,14 +35,17 @@ pub data Quote {
 
 // Literals that need more than a pair of quotes to describe them.
 pub type Literal =
-  | character      // 'a'
-  | cpp_raw        // R"end(…)end"
-  | dollar_quoted  // $end$…$end$
-  | escape         // \' outside any string
-  | parameter      // ${a%% #*} outside any string
-  | rust_raw       // r#"…"#
-  | swift_regex    // #/…/#
-  | verbatim       // @"…"
+  | character       // 'a'
+  | cpp_raw         // R"end(…)end"
+  | dollar_quoted   // $end$…$end$
+  | escape          // \' outside any string
+  | header_name     // #include <a/*b>
+  | multicharacter  // '/*'
+  | parameter       // ${a%% #*} outside any string
+  | rust_raw        // r#"…"#
+  | swift_regex     // #/…/#
+  | url             // url(a/*b)
+  | verbatim        // @"…"
 
 // The languages whose strings can't be found without following some of their grammar.
 pub type Grammar = javascript(has_jsx: Bool) | shell | yaml
@@ -77,7 +80,10 @@ fn with_hashes(quotes: [Quote]) -> Syntax { Syntax { line_marker: "#", block_ope
 
 pub fn Language.syntax(self) -> Syntax {
   match self {
-    :c => Syntax { quotes: [short(`"`)], literals: [:character, :cpp_raw] }
+    :c => Syntax {
+      quotes: [short(`"`)],
+      literals: [:character, :multicharacter, :cpp_raw, :header_name],
+    }
     :csharp => Syntax {
       quotes: [
         Quote { ..short(`"`), open: `$"` }.formatted(),
@@ -88,7 +94,7 @@ pub fn Language.syntax(self) -> Syntax {
       literals: [:character, :verbatim],
       counted: :csharp,
     }
-    :css => Syntax { line_marker: "", quotes: [short(`"`), short("'")] }
+    :css => Syntax { line_marker: "", quotes: [short(`"`), short("'")], literals: [:escape, :url] }
     :go => Syntax { quotes: [short(`"`), raw("`")], literals: [:character] }
     :java => Syntax { quotes: [long(`"""`), short(`"`)], literals: [:character] }
     :javascript | :typescript => Syntax {

@@ -165,7 +165,10 @@ fn Scanner.skip_name_or_byte(edit self) {
 fn Scanner.skip_token(edit self) {
   syntax = @syntax
   for literal in syntax.literals {
-    found = literals.end_of(literal, @source, @at) catch _ { fail unclosed(@source, @at) }
+    found = literals.end_of(literal, @source, @at, @code_end) catch _ {
+      fail unclosed(@source, @at)
+    }
+
     if found is some(end) {
       @at = end
       return
