@@ -33,3 +33,7 @@ done
 # One long value, with many quotes in it.
 { printf 'a: '; yes "x'" | head -n 1000000 | tr -d '\n'; } > value.yaml
 timeout 60 "$PROGRAM" value.yaml
+
+# One long line, on which no regular expression ever ends.
+{ printf a; yes '=/[' | head -n 100000 | tr -d '\n'; echo; } > slashes.js
+timeout 5 "$PROGRAM" slashes.js
