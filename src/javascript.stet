@@ -11,6 +11,13 @@ pub data History {
   was_division: Bool = false,       // whether the last "/" was an operator
 }
 
+// What looking ahead in a file has shown, so that no text is searched again and again.
+pub data Lookahead {
+  dead_end: Size = 0,  // where the last search for the end of a regular expression gave up
+  // where each name's last closing tag is, once that's needed
+  closers: Map<List<u8>, Size>? = none,
+}
+
 // Takes note of a byte of code, which comes after `code` and perhaps white space or comments.
 // Returns whether it's a "/" or a "<" that's where no operator could be.
 pub fn History.follow(edit self, code: [u8], byte: u8) -> Bool {
@@ -44,12 +51,13 @@ fn last_keyword(code: [u8]) -> [u8] {
   if code.get(code.size - name.size - 1) is '.' | '#' | '$' { "" } else { name }
 }
 
-pub fn regex_end(source: [u8], start: Size) -> Size? {
+pub fn Lookahead.regex_end(edit self, source: [u8], start: Size) -> Size? {
   var at = start + 1, is_in_class = false
-  loop {
-    match try source.get(at) {
-      '\n' => return none
+  while at < source.size and source[at] != '\n' {
+    match source[at] {
       '\\' => at += 1
+      // From a bracket on, this search would go just as the one that gave up did.
+      '[' | ']' if at < @dead_end => return none
       '[' => is_in_class = true
       ']' => is_in_class = false
       '/' if not is_in_class => return at + 1
@@ -58,16 +66,33 @@ pub fn regex_end(source: [u8], start: Size) -> Size? {
 
     at += 1
   }
+
+  @dead_end = at
+  none
 }
 
-// Tells a JSX element from a function's type parameters, by what follows the "<".
-pub fn is_element(code: [u8]) -> Bool {
-  name = code[..code.find_in(tag_name_ends) else code.size]
-  rest = code[name.size..].trim_start()
+// Tells a JSX element from a function's type parameters, by what follows the "<" at `start`.
+pub fn Lookahead.is_element(edit self, source: [u8], start: Size) -> Bool {
+  name = tag_name(source[start + 1..])
+  rest = source[start + 1 + name.size..].trim_start()
   if rest.strip_prefix(">") is some(inside) {
-    return not inside.trim_start().starts_with("(") or inside.contains(concat(["</", name]))
+    if not inside.trim_start().starts_with("(") { return true }
+    if @closers is none { @closers = last_closers(source) }
+    return @closers is some(closers) and closers.get(name) is some(at) and at > start
   }
 
   if name is "" | "const" or name.ends_with(":") or rest.starts_with("extends ") { return false }
   rest.first() is some(next) and (next is '/' | '<' | '{' or not tag_name_ends.has(next))
+}
+
+fn tag_name(code: [u8]) -> [u8] { code[..code.find_in(tag_name_ends) else code.size] }
+
+fn last_closers(source: [u8]) -> Map<List<u8>, Size> {
+  var closers = Map<List<u8>, Size>(), at: Size = 0
+  while source[at..].find_bytes("</") is some(distance) {
+    at += distance + 2
+    closers[tag_name(source[at..])] = at
+  }
+
+  closers
 }

@@ -52,6 +52,7 @@ type Scanner {
   level: Level,
   outer: List<Level> = [],  // those around `level`, from the file inward
   history: javascript.History = javascript.History {},
+  lookahead: javascript.Lookahead = javascript.Lookahead {},
   here_documents: List<shell.HereDocument> = [],  // those that start when this line ends
 }
 
@@ -203,10 +204,10 @@ fn Scanner.follow_shell(edit self, at: Size) {
 fn Scanner.follow_javascript(edit self, has_jsx: Bool) -> Bool {
   if not @history.follow(@source[..@code_end], @source[@at]) { return false }
   if @source[@at] == '/' {
-    @at = javascript.regex_end(@source, @at) else return false
+    @at = @lookahead.regex_end(@source, @at) else return false
   } else {
     is_shift = @source[..@at].ends_with("<")
-    if not has_jsx or is_shift or not javascript.is_element(@source[@at + 1..]) { return false }
+    if not has_jsx or is_shift or not @lookahead.is_element(@source, @at) { return false }
     @enter(:tag, 1)
   }
 

@@ -127,3 +127,13 @@ test "a comment may come before an include's brackets, or after any other <" {
   expect found(:c, "# /* a */ include <b/*c> // d") == ["/* a */", "// d"]
   expect found(:c, "if (include < /* a > */ b) #if A < /* c > */") == ["/* a > */", "/* c > */"]
 }
+
+test "a regular expression is found after a slash that began none" {
+  expect found(:javascript, "a = \{} / b[/`/.test(c)] + `\n// no\n`\nd = /[`]/ // yes")
+    == ["// yes"]
+}
+
+test "only a later closing tag makes an element of what could be type parameters" {
+  expect found(:javascript, "a = <T>(\n// no\n)</T>; b = <T>(c) => <Table></Table> // yes")
+    == ["// yes"]
+}
