@@ -269,3 +269,62 @@ test "what's between an include's angle brackets isn't a comment" {
 
     """
 }
+
+test "a backtick in a Go character opens no string" {
+  source = """
+    package g
+    const q = '`'
+    const s = `
+    // this line is in a string and is far too long for it
+    `
+    const r = '`'
+    // The end.
+    """
+  expect explained(source, "g.go", :go, 40) == """
+    g.go:7: prose (reads as running text): fits
+        // The end.
+
+    """
+}
+
+test "a quote in a Rust character opens no string" {
+  source = """
+    const Q: char = '"';
+    const S: &str = "
+    // this line is in a string and is far too long for it
+    ";
+    const R: char = '"';
+    // The end.
+    """
+  expect explained(source, "q.rs", :rust, 40) == """
+    q.rs:6: prose (reads as running text): fits
+        // The end.
+
+    """
+}
+
+test "a raw string may have a longer prefix" {
+  c_source = """
+    auto s = u8R"(
+    // this line is in a string and is far too long for it
+    )";
+    // The end.
+    """
+  expect explained(c_source, "p.cpp", :c, 40) == """
+    p.cpp:4: prose (reads as running text): fits
+        // The end.
+
+    """
+
+  rust_source = """
+    const B: &[u8] = br#"a"
+    // this line is in a string and is far too long for it
+    "b"#;
+    // The end.
+    """
+  expect explained(rust_source, "p.rs", :rust, 40) == """
+    p.rs:4: prose (reads as running text): fits
+        // The end.
+
+    """
+}
