@@ -52,15 +52,23 @@ fn found(language: Language, source: Str) -> List<Text> {
   comments.map(comment => Text(source[comment.start..comment.end]))
 }
 
-fn Grammar.check(self, language: Language, seed: Int) {
-  comment = if language is :css {
-    "/* {remark} */"
-  } else {
-    "{language.syntax().line_marker} {remark}"
+// One comment of each kind that the language has.
+fn comments_in(language: Language) -> List<Text> {
+  (flat, nested) = ("/* /* {remark} // */", "/* /* */\n{remark} // */")
+  match language {
+    :css => [flat]
+    :kotlin | :rust | :swift => ["// {remark} /*", nested]
+    :python | :shell | :toml | :yaml => ["# {remark}"]
+    :stet => ["// {remark} /*"]
+    else => ["// {remark} /*", flat]
   }
+}
 
-  for source in @files(comment, seed) {
-    expect (source, found(language, source).join("\n")) == (source, "{comment}\n{comment}")
+fn Grammar.check(self, language: Language, seed: Int) {
+  for comment in comments_in(language) {
+    for source in @files(comment, seed) {
+      expect (source, found(language, source).join("\n")) == (source, "{comment}\n{comment}")
+    }
   }
 }
 
@@ -115,6 +123,47 @@ fn with_values(values: [Form]) -> Grammar {
   Grammar { statements: [form("f(CODE", ", CODE", ")")], values }
 }
 
+// Any run of these characters before a value. No space parts them, so if one is missed, the comma
+// after it looks like a character too.
+fn after_characters(more: Str) -> Form {
+  form("g(", `'"',¦'\'',¦'\\',¦'\"',¦'é',¦'/',¦` + more, "CODE)")
+}
+
+test "just the comments are found in Go" (seed: Int) {
+  values = [
+    form(`"`, "// no¦/*¦\\\"¦\\\\¦'¦`", `"`),
+    form("`", "\n// no\n¦/*¦\\¦\"¦'", "`"),
+    after_characters("'`',¦'\\u0022',¦'\\042',"),
+  ]
+  with_values(values).check(:go, seed)
+}
+
+test "just the comments are found in Java" (seed: Int) {
+  values = [
+    form(`"`, `// no¦/*¦\"¦\\¦'¦{`, `"`),
+    form("\"\"\"\n", "\n// no\n¦/*¦ \"\" ¦ \" ¦\\\"\"\" ¦\\\\¦'¦\\\n", `"""`),
+    after_characters(`'\u00e9',¦'\42',`),
+  ]
+  with_values(values).check(:java, seed)
+}
+
+test "just the comments are found in Rust" (seed: Int) {
+  var values: List<Form> = [
+    after_characters(`b'"',¦'\u{22}',¦'\x22',`),
+    form("h::<", "'a,¦&'static T,¦'_,", "T>(CODE)"),
+    form("'a: loop \{ ", "r#type(CODE);¦continue 'a;", " break 'a CODE }"),
+  ]
+
+  for prefix in ["", "b", "c"] {
+    values.push(form("{prefix}\"", "\n// no\n¦/*¦\\\"¦\\\\¦'¦ r#", `"`))
+    values.push(form("{prefix}r\"", "\n// no\n¦\\¦'", `"`))
+    values.push(form("{prefix}r#\"", "\n// no\n¦\\¦\"", `"#`))
+    values.push(form("{prefix}r##\"", "\n// no\n¦\\¦\"#", `"##`))
+  }
+
+  with_values(values).check(:rust, seed)
+}
+
 test "just the comments are found in C and C++" (seed: Int) {
   name = `a/*b¦*/¦//¦'¦"¦\¦R"(`
   var statements: List<Form> = [form("f(CODE", ", CODE", ");"), form("#error it's \"")]
@@ -130,7 +179,7 @@ test "just the comments are found in C and C++" (seed: Int) {
   statements.push(form("export import <", name, "b.h>;"))
   values: List<Form> = [
     form(`"`, "// no¦/*¦\\\"¦\\\\¦'¦\\\n// no", `"`),
-    form("g(", `'"', ¦'\'', ¦'\\', ¦'\"', ¦L'"', ¦'/*', ¦'"a', ¦1'000, ¦0xa'b, `, "CODE)"),
+    after_characters(`L'"',¦'\x22',¦'/*',¦'"a',¦1'000,¦0xa'b,`),
     form("(", `include < ¦import < ¦aR < `, "CODE)"),
     form(`(FOR"(`, "", `")`),
   ]
@@ -166,7 +215,7 @@ test "just the comments are found in C#" (seed: Int) {
     form(`$@"`, "\n// no\n¦\"\"¦\\¦{holes}", `"`),
     form(`@$"`, "\n// no\n¦\"\"¦\\¦{holes}", `"`),
     form("$\"\"\"\n", "// no\n¦\"a¦\\¦\{a}", "\n\"\"\""),
-    form(`'"'`),
+    after_characters(`'\u0022',¦'{',¦'}',`),
   ]
   with_values(values + csharp_raw_forms()).check(:csharp, seed)
 }
@@ -222,6 +271,7 @@ test "just the comments are found in Kotlin" (seed: Int) {
   values = [
     form(`"`, `// no¦\"¦'¦${f { CODE }}`, `"`),
     form(`"""`, "\n// no\n¦\\¦ \"¦ \"\"¦$\{CODE}", `"""`),
+    after_characters("'`',¦'}',¦`it's \"`,"),
     form(`$$"`, `// no¦\"¦\\¦ ${¦ \$${¦$${f { CODE }}`, `"`),
     form(`$$"""`, "\n// no\n¦\\¦ \"\"¦ $\{¦$$\{CODE}¦$$$\{CODE}", `"""`),
     form(`$$$"""`, "\n// no\n¦ $$\{¦$$$\{CODE}", `"""`),
