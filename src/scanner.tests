@@ -137,3 +137,8 @@ test "only a later closing tag makes an element of what could be type parameters
   expect found(:javascript, "a = <T>(\n// no\n)</T>; b = <T>(c) => <Table></Table> // yes")
     == ["// yes"]
 }
+
+test "Stet's long strings end only at the start of a line" {
+  value = each("\"\"\"\n  a \"\"\"\n  // no\n  b \"\"\"\n  \"\"\"", "`\n  a `\n  // no\n  b `\n  `")
+  expect found(:stet, "a = {value} // yes") == ["// yes"]
+}
