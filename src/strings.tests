@@ -164,6 +164,18 @@ test "just the comments are found in Rust" (seed: Int) {
   with_values(values).check(:rust, seed)
 }
 
+test "just the comments are found in Stet" (seed: Int) {
+  values = [
+    form(`"`, "// no¦\\\"¦\\\\¦\\\{¦'¦`¦\{f(CODE)}", `"`),
+    form("\"\"\"\n  a", "\n  // no¦\"\"\"¦\n  \\\"\"\"¦\n  \"\" ¦`¦\{f(`\"\"\"`)}", "\n  \"\"\""),
+    form("`a", "// no¦\\¦\"¦\{¦ `` ", "`"),
+    form("``a", "// no¦\"¦ ` ¦ ``` ", "``"),
+    form("`\n  a", "\n  // no¦`¦\\¦\n  \"\"\"", "\n  `"),
+    after_characters("'`',¦'\{',¦'\\u\{22}',"),
+  ]
+  with_values(values).check(:stet, seed)
+}
+
 test "just the comments are found in C and C++" (seed: Int) {
   name = `a/*b¦*/¦//¦'¦"¦\¦R"(`
   var statements: List<Form> = [form("f(CODE", ", CODE", ");"), form("#error it's \"")]
