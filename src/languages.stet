@@ -43,6 +43,8 @@ pub type Literal =
   | multicharacter  // '/*'
   | parameter       // ${a%% #*} outside any string
   | rust_raw        // r#"…"#
+  | stet_long       // """ or ` at the end of a line, as far as a line that starts with the same
+  | stet_raw        // `…` and ``…``
   | swift_regex     // #/…/#
   | url             // url(a/*b)
   | verbatim        // @"…"
@@ -114,8 +116,8 @@ pub fn Language.syntax(self) -> Syntax {
     :sql => sql_syntax()
     :stet => Syntax {
       block_open: "",
-      quotes: [long(`"""`), short(`"`).with_hole(`{`), raw("`")],
-      literals: [:character],
+      quotes: [short(`"`).with_hole(`{`)],
+      literals: [:character, :stet_long, :stet_raw],
     }
     :swift => Syntax {
       blocks_nest: true,

@@ -23,6 +23,8 @@ pub fn end_of(literal: Literal, source: [u8], at: Size, code_end: Size) -> Size?
     :multicharacter => multicharacter_end(source, at)
     :parameter => parameter_end(source, at)
     :rust_raw => rust_raw_end(source, at)
+    :stet_long => stet_long_end(source, at)
+    :stet_raw => stet_raw_end(source, at)
     :swift_regex => swift_regex_end(source, at)
     :url => url_end(source, at)
     :verbatim => verbatim_end(source, at)
@@ -123,6 +125,29 @@ fn rust_raw_end(source: [u8], at: Size) -> Size? {
   hashes_end = source.skip(at, "#")
   if source.get(hashes_end) != '"' { return none }
   end_after(source, hashes_end + 1, concat([`"`, source[at..hashes_end]]))
+}
+
+fn stet_long_end(source: [u8], at: Size) -> Size? {
+  mark = if source[at] == '`' { "`" } else { `"""` }
+  if (try source[at..].strip_prefix(mark)).first() is not '\n' | '\r' { return none }
+
+  var start = at
+  loop {
+    start = source.skip(end_after(source, start, "\n"), blanks)
+    if source[start..].starts_with(mark) { return start + mark.size }
+  }
+}
+
+// Only a run of just as many backticks closes it.
+fn stet_raw_end(source: [u8], at: Size) -> Size? {
+  if source[at] != '`' { return none }
+  var end = source.skip(at, "`")
+  size = end - at
+  loop {
+    start = end_after(source, end, "`") - 1
+    end = source.skip(start, "`")
+    if end - start == size { return end }
+  }
 }
 
 fn swift_regex_end(source: [u8], at: Size) -> Size? {
