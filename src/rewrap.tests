@@ -182,6 +182,9 @@ table Piece | text: Str {
   bar       | "|"
   rule      | "-----"
   fence     | "```"
+  tildes    | "~~~~"
+  small_o   | "o"
+  break_tag | "<br />"
   gap       | " "
   tab       | "\t"
   new_line  | "\n"
@@ -222,7 +225,7 @@ fn words_of(line: Str) -> List<Str> {
 }
 
 fn count_marker_lines(source: Str) -> Int {
-  source.lines().count(line => words_of(line).first() is "-" | "1." | "1999." | "(b)")
+  source.lines().count(line => words_of(line).first() is "-" | "1." | "1999." | "(b)" | "o")
 }
 
 test "the rules hold for any comment" (pieces: List<(Bool, Piece)>, style: Style, width: Columns) {

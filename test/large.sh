@@ -30,6 +30,14 @@ for name in paragraph list line; do
   cmp old_words new_words
 done
 
+# Tildes that nothing closes, quoted or not, and a long list of o's.
+repeat '// ~~~~sh' > tildes.c
+repeat '// > ~~~~sh' > quoted.c
+repeat "// o $words" > bullets.c
+timeout 60 "$PROGRAM" tildes.c quoted.c bullets.c
+tr o - < bullets.c > new_list
+tr o - < list.c | cmp - new_list
+
 # One long value, with many quotes in it.
 { printf 'a: '; yes "x'" | head -n 1000000 | tr -d '\n'; } > value.yaml
 timeout 60 "$PROGRAM" value.yaml
