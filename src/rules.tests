@@ -327,11 +327,14 @@ test "whatever is between tildes is untouched, and the prose after them is refil
 ) {
   fence = "~".repeat(tildes)
   inside = lines.map(line => "{line.text}\n").join("") + TildeFenced.prose.text
-  for above in ["", "PROSE\n\n", "Run it:\n", "```\na\n```\n", "Title\n---\n", "- One.\n- "] {
+  frame = frame_of(style, language)
+  bullet = if frame.margin.ends_with("-") { "•" } else { "-" }  // A dash would join that marker.
+  item = "{bullet} One.\n{bullet} "
+  for above in ["", "PROSE\n\n", "Run it:\n", "```\na\n```\n", "Title\n---\n", item] {
     for name in ["", "sh", " c++", `{.rs}`] {
       sample = "{fence}{name}\n{inside}\n{fence}{if more { "~" } else { "" }}\n"
       outline = "Intro.\n\n{above}{sample}{sample}PROSE\n\nEnd."
-      check_refills(outline, frame_of(style, language), language, if is_quoted { "> " } else { "" })
+      check_refills(outline, frame, language, if is_quoted { "> " } else { "" })
     }
   }
 }
