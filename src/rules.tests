@@ -234,12 +234,12 @@ table Opening | text: Str {
   new_block   | "\n##"
 }
 
-// The first word that Python would take for an encoding.
-fn encoding_in(source: Str) -> Str? {
+// The first declaration that Python would find. It has to be all on one line.
+fn encoding_in(source: Str) -> Text? {
   source.lines()
     .first_items(2)
-    .flat_map(line => line.words().list())
-    .first_where(word => word is "latin-1" | "coding=ascii")
+    .flat_map(line => line.replace("encoding: ", "encoding:").words().map(word => Text(word)))
+    .first_where(word => word is "encoding:latin-1" | "coding=ascii")
 }
 
 test "Python reads a file in the same encoding as before" (pieces: List<Opening>, width: Columns) {
