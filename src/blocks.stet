@@ -16,7 +16,7 @@ pub type Line {
   pub readonly suffix: Text,  // white space and the end of a block comment
   pub readonly indent: Size,  // where the text starts, for comparing with the block's other lines
   pub readonly next_prefix: Text,  // how a new line would begin, to have its text under this one's
-  has_o_bullet: Bool = false,
+  has_o_bullet: Bool = false,  // whether its first word is an "o" that starts a list's item
 }
   claim is_trimmed(@text) and not @text.has('\n')
 
@@ -84,6 +84,7 @@ const byte_order_mark = "\u{feff}"
 pub spec fn runs_of(blocks: [Block]) -> List<List<Line>> { blocks.map(block => block.lines) }
 
 pub fn group(source: Str, comments: [Comment]) -> List<Block> {
+  // Each line, with its margins, is just what the file has there, and no two blocks overlap.
   claim are_in_order(runs_of(result), source, source.size)
 
   plain = gather(source, comments)
@@ -93,7 +94,6 @@ pub fn group(source: Str, comments: [Comment]) -> List<Block> {
 }
 
 fn gather(source: Str, comments: [Comment]) -> List<Block> {
-  // Each line, with its margins, is just what the file has there, and no two blocks overlap.
   claim are_in_order(runs_of(result), source, source.size)
 
   var blocks = List<Block>(), takes_more = false, last_row_end = -1

@@ -292,10 +292,8 @@ fn Scanner.skip_counted_text(edit self, string: CountedString) {
     :text(size) => @at += size
     :hole_opener(size) => {
       style = string.style
-      @enter(
-        :hole(Hole { is_in_parentheses: style is :swift, has_formats: style is :csharp }),
-        size,
-      )
+      hole = Hole { is_in_parentheses: style is :swift, has_formats: style is :csharp }
+      @enter(:hole(hole), size)
     }
     :closer(size) => {
       @at += size
