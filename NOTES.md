@@ -1,11 +1,7 @@
 # Notes
 
 ## Open questions
-- Are `aa)`, `(xc)` and `一、` list markers? Here they aren't, since the likes of them are also
-  words. So such a list's items may be joined, and a break can put one at the start of a line.
-- Should users be able to name more directives? Here there's a fixed list, and any other tool's
-  directive is refilled if it reads like prose.
-- Should a file with hard links be refused? Here it's replaced, so its other names keep the old text.
+None.
 
 ## Rules that must always hold
 1. The words of my comments stay the same, and in the same order, each as deeply quoted as it was.
@@ -48,13 +44,14 @@
 - A fence may follow a bullet, and only a line with nothing but a fence closes it. It goes on past
   empty lines, other markers and Rust's attributes, and then all of the comment that closes it is
   left alone.
+- A fence in a quotation goes on past deeper `>` marks, and ends with its quotation at the latest.
 - Four or more tildes, alone or before one word that may name a language, open a fence if a later
   line of the comment has only tildes, at least as many. For this, line comments that touch are one
   comment, and a `///` or `//!` comment also goes on past empty lines and attributes.
 - Those tildes open no fence directly under a line of text, unless it ends in a colon or they follow
   a bullet. A rule or a closing fence isn't a line of text.
 - A paragraph's only line is a heading if it doesn't end a sentence and has three or more `-` or `=`
-  alone under it, however few beside its own length. A list item's line isn't.
+  alone under it, however much shorter that is. A line that starts with a bullet or a number isn't.
 - Headings and what other tools read are untouched: `#!` lines, known linter and compiler
   directives, cgo preambles, the output of Go's examples, and SQL's `/*!` code and `+` hints.
 - No line ends where it would make a link definition of its paragraph's first words.
@@ -68,6 +65,8 @@
   phrase of several words and goes on as a sentence is prose.
 - A comment is untouched if only some of its lines have a star in the margin, or if it has a lone
   carriage return, a form feed, a Unicode line separator or Java's `u000a` or `u000d`.
+- What's in a hole of a string counts as part of the string. What's between an include's angle
+  brackets, or in CSS's `url(…)`, isn't a comment.
 - A file is refused if it ends inside a string, a comment, a JSX element or YAML's brackets, since
   it may have been misread. A here-document may run to the end of the file.
 - SQL is read as MySQL, Oracle, Postgres, SQLite and SQL Server would. A comment is passed over

@@ -37,9 +37,17 @@ line. One bad file doesn't stop the others.
 
 The judging is guesswork, tuned for English, and it leans toward leaving text alone. Code or a table
 that reads just like sentences can be taken for prose, so preview first. To protect something,
-put it between ` ``` ` lines, or set it off with a blank line and indent it four spaces past the
-text around it. An indent doesn't protect a list's item, or text that hangs under a tag or a title
-such as `Args:`.
+put it between ` ``` ` or `~~~` lines, or set it off with a blank line and indent it four spaces
+past the text around it. An indent doesn't protect a list's item, or text that hangs under a tag or
+a title such as `Args:`. Four or more tildes are a fence too, if a later line of the comment closes
+them. But directly under a line of text that doesn't end in a colon, they're an underline.
+
+## Limits
+- `aa)`, `(xc)` and `一、` aren't list markers. Such a list's items may be joined, and a break can
+  put one at the start of a line.
+- The list of directives is fixed. Any other tool's directive is refilled if it reads like prose.
+- A file with hard links is replaced, and its other names keep the old text.
+- A paragraph of megabytes may be slow at a width near 1,000,000.
 
 ## How far to trust it
 
@@ -55,10 +63,10 @@ lines, and end at the new file's text.
 - Between their margins, a paragraph's new lines have the same words as its old ones, in the same
   order. That includes the bullet or tag that it starts with.
 - No new line after a paragraph's first has a list marker as its first word. A marker is a bullet
-  (`-` `*` `+` `•` `◦` `‣` `·` `–` `—` `-#` `▪` `●` `○` `◆` `►` `⁃` `−`), or a count that's written
-  as in `1.`, `1)`, `1.)`, `(1)` or `[1]`. A count is a number such as `12`, `1.2` or `2a`, a Roman
-  numeral of i, v, x and l, or one letter, in either case. A letter is one from a to z, or from
-  U+00C0 to U+07FF, such as `é`, `α` or `б`.
+  (`-` `*` `+` `•` `◦` `‣` `·` `–` `—` `-#` `▪` `●` `○` `◆` `►` `⁃` `−`), the word `o`, or a count
+  that's written as in `1.`, `1)`, `1.)`, `(1)` or `[1]`. A count is a number such as `12`, `1.2` or
+  `2a`, a Roman numeral of i, v, x and l, or one letter, in either case. A letter is one from a to
+  z, or from U+00C0 to U+07FF, such as `é`, `α` or `б`.
 - Given the widths of the pieces that can't be split, each line fits or is a single piece, and no
   other breaks leave a smaller sum of squares of unused columns.
 - A preview changes no file.
@@ -78,15 +86,16 @@ The check finds margins and quotation marks with code of its own. It finds comme
 code as the rest of the program, so it wouldn't notice a string that was taken for a comment.
 
 **Only tested**
-- Finding comments, judging stretches, recognizing link definitions and measuring widths. For
-  shell, YAML, JavaScript, TypeScript, Python, C#, Kotlin, TOML and SQL, finding comments is tested
-  on drawn files whose comments are known. The other languages have only examples.
+- Finding comments, judging stretches, recognizing link definitions and measuring widths. In every
+  language, finding comments is tested on drawn files whose comments are known.
+- Telling when `o` is a bullet, when tildes are a fence and when a line is a heading.
 - Leaving alone what's between fences and what other tools read, and keeping a Python file's
   declared encoding.
 - That a paragraph that's too long is refilled, with its hanging indent and its comment's style.
 - Keeping other markup, such as `@param`, `Note:` or a marker before a no-break space, from starting
   a new line, and keeping a break from making a link definition of a paragraph's start.
 - That a second run changes nothing.
+- That code which repeats a few marks, such as `=/[`, takes no longer than other code of its size.
 - That the new text is what gets saved, and that a crash or a full disk leaves the old file or the
   new one. An edit that another program saves during a run is kept, unless it comes just as the new
   file is being written.
