@@ -191,6 +191,7 @@ fn decide(stretch: Stretch, page: Page) -> Outcome {
   if stretch.reason.keeps_lines or not stretch.reason.kind.may_refill { return :keeps_shape }
   excess = stretch.lines.sum(line => page.excess(line.whole()))
   if excess == 0 { return :fits }
+  prove is_overlong(stretch, page)
 
   paragraph = paragraph_of(stretch)
   if page.width - page.column_after(paragraph.prefix) < min_room { return :no_room }
