@@ -13,6 +13,10 @@ None.
 7. A link definition is never split, joined to another line or otherwise changed, and the prose
    around it is still refilled.
 8. What's between fences is untouched.
+9. A paragraph with no chosen line stays the same, byte for byte.
+10. Rewrapping chosen lines and then the whole file gives the same text as rewrapping the whole file
+    at once.
+11. `--check` changes no file, and lists exactly the paragraphs that saving would refill.
 
 ## Other rules
 - Even line lengths include a paragraph's last line, so a line that's one word too long becomes two
@@ -73,3 +77,21 @@ None.
   unless it's one in each of those that can read the whole file.
 - Line endings, a byte-order mark, permissions and symbolic links are kept. A file that needs no
   change isn't rewritten, and each one that changes is named on standard error.
+- A comment's chosen paragraphs are left too long if a run on the whole file would leave them so, or
+  if refilling just them would change Python's encoding or what a later run makes of that comment.
+- The ranges of `--lines` may overlap, come in any order or pass the file's end. Zero, a backward
+  range or any other form is a wrong command line.
+- A diff's files are taken in its order, and named by their `+++` lines, up to any tab and with
+  Git's quoting undone. A leading `b/` is dropped if the `---` name starts with `a/` or is
+  `/dev/null`.
+- A name in a diff that's absolute or has a `..` part is an error for that file.
+- A file that gains no lines, or whose language can't be told, is passed over in silence, even if
+  it's missing or its part of the diff isn't UTF-8.
+- A hunk's counts say where it ends. `\ No newline at end of file` is understood, and other text
+  between files is ignored.
+- A file is left alone, with an error, unless it has each added line and context line at its place,
+  line endings aside.
+- An empty diff is fine, and so is one with only renames, modes or binary files. Other text with no
+  diff in it, a malformed or cut-short hunk, or a file named twice exits with 2 before any file is
+  touched.
+- A diff that adds 100,000 lines takes about as long as rewrapping its files whole.
