@@ -10,11 +10,14 @@ import ./preview
 import ./rewrap
 import ./scanner
 
-// A preview changes no file, and any other run changes one only by replacing the whole of it.
+// A preview or a check changes no file, and any other run changes one only by replacing the whole
+// of it.
 claim never uses files except [files.read, io.update]
 
 claim before io.update(_, _, _, _) {
-  any cli.read<Options>(_, _, _, _, _) returned options { not options.preview }
+  any cli.read<Options>(_, _, _, _, _) returned options {
+    not options.preview and not options.check
+  }
 }
 
 // Rewraps overlong prose in source comments, and saves the files in place. Tables, drawings and
@@ -22,10 +25,11 @@ claim before io.update(_, _, _, _) {
 data Options {
   files: Files,
   preview: Bool,            // explain each classification and show the changes, but save nothing
+  check: Bool,              // list what would be refilled and save nothing; exit with 3 if any
   width: Width = 80,        // refill paragraphs that go past this column
   tab_width: TabWidth = 4,  // the columns between tab stops
   language: Language?,      // the files' language, if their names don't tell
-}
+} where not (check and preview), "--check can't be used with --preview"
 
 type Files = List<cli.File> where it.size > 0
 
@@ -54,6 +58,15 @@ fn preview_file(file: cli.File, options: Options) {
   if not report.is_empty() { Console.print(report.trim_suffix("\n")) }
 }
 
+// Returns whether it listed anything.
+fn check_file(file: cli.File, options: Options) -> Bool {
+  bytes = io.read(file.path())
+  source = text_of(bytes)
+  list = preview.list_refills(file.text(), source, rewrapped(file, source, options).findings)
+  if not list.is_empty() { Console.print(list.trim_suffix("\n")) }
+  not list.is_empty()
+}
+
 // If an editor saves the file meanwhile, the update starts again from what it saved.
 fn rewrap_file(file: cli.File, options: Options) {
   var refilled = 0
@@ -69,19 +82,30 @@ fn rewrap_file(file: cli.File, options: Options) {
   }
 }
 
-fn process(file: cli.File, options: Options) {
-  // A preview changes no file.
-  claim if options.preview { io.update never called }
+// How it went with one file, from best to worst. The worst gives the run its exit code.
+table Status   | exit_code: u8 {
+  fine         | 0
+  needs_refill | 3
+  failed       | 1
+}
+
+fn process(file: cli.File, options: Options) -> Status {
+  // A preview or a check changes no file.
+  claim if options.preview or options.check { io.update never called }
   claim never uses files except [files.read, io.update]
 
+  if options.check {
+    return if check_file(file, options) { :needs_refill } else { :fine }
+  }
+
   if options.preview { preview_file(file, options) } else { rewrap_file(file, options) }
+  :fine
 }
 
 // A file that can't be rewrapped doesn't stop the others.
 fn main() -> u8 {
   options = cli.read<Options>("rewrap") catch e { return cli.report(e) }
-  var exit_code: u8 = 0
-  for file in options.files {
+  statuses = options.files.map(file => {
     process(file, options) catch e {
       problem = match e {
         Refusal(refusal) => "{file.text()}: {refusal.message}"
@@ -92,9 +116,10 @@ fn main() -> u8 {
         io.Error(error) => "{error.unquoted()}"
       }
 
-      exit_code = io.report(1, "rewrap: {system.unquoted_line(problem)}")
+      Log.line("rewrap: {system.unquoted_line(problem)}")
+      Status.failed
     }
-  }
+  })
 
-  exit_code
+  (statuses.max_by(status => Int(status)) else Status.fine).exit_code
 }

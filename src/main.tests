@@ -126,3 +126,56 @@ test "link definitions stay as they are, whatever their labels" with scenarios {
       """
   })
 }
+
+const queue = """
+  // The queue holds the requests that are waiting for a worker.
+  //
+  // - The oldest request is the first one to be given to a worker.
+  // - A request that has waited for more than a minute is dropped and
+  //   its caller is told.
+  //
+  // ```
+  // this line is fenced and so it stays as it is, however long
+  // ```
+  int queue;
+  // The pool holds the workers that have nothing to do just now.
+  int pool;
+
+  """
+
+test "a check lists what would be refilled, and not what would be left too long" with scenarios {
+  with_tool(() => {
+    write_file("queue.c", queue)
+    write_file(
+      "link.py",
+      "# https://example.com/a/very/long/address/that/cannot/be/split.html\n\n# This one fits.\nx = 1\n",
+    )
+    expect run_command("--check -w 50 link.py queue.c") == CommandResult {
+      exit_code: 3,
+      stdout: """
+        queue.c:1: would be refilled
+        queue.c:3: would be refilled
+        queue.c:4-5: would be refilled
+        queue.c:11: would be refilled
+
+        """,
+    }
+
+    expect read_file("queue.c") == queue
+  })
+}
+
+test "a check exits with 1 for an error, else with 3 if it listed anything" with scenarios {
+  with_tool(() => {
+    write_file("b.c", wrapped)
+    expect run_command("--check -w 20 b.c") == CommandResult {}
+    expect run_command("--check -w 20 a.c b.c").exit_code == 3
+    expect run_command("--check -w 20 {each("gone.c a.c", "a.c gone.c")}") == CommandResult {
+      exit_code: 1,
+      stdout: "a.c:1: would be refilled\n",
+      stderr: "rewrap: gone.c: no such file or folder\n",
+    }
+
+    expect run_command("--check --preview a.c").exit_code == 2
+  })
+}

@@ -2,17 +2,10 @@
 import ./rewrap { Finding, Outcome }
 
 pub fn explain(file_name: Str, source: Str, findings: [Finding]) -> Text {
-  var report = "", line_number = 1, counted: Size = 0
-  for finding in findings {
+  var report = ""
+  for at, place in places_of(source, findings) {
+    finding = findings[at]
     (lines, reason) = (finding.stretch.lines, finding.stretch.reason)
-    line_number += source.bytes[counted..lines[0].start].count(byte => byte == '\n')
-    counted = lines[0].start
-    place = if lines.size == 1 {
-      "{line_number}"
-    } else {
-      "{line_number}-{line_number + lines.size - 1}"
-    }
-
     report.add(
       printable(
         "{file_name}:{place}: {reason.kind.name} ({reason.explanation}): {verdict(finding.outcome)}"
@@ -27,6 +20,26 @@ pub fn explain(file_name: Str, source: Str, findings: [Finding]) -> Text {
   }
 
   report
+}
+
+// Has a line for each paragraph that's refilled.
+pub fn list_refills(file_name: Str, source: Str, findings: [Finding]) -> Text {
+  places_of(source, findings.filter(finding => finding.is_refilled()))
+    .map(place => printable("{file_name}:{place}: would be refilled"))
+    .join("")
+}
+
+// Returns each stretch's line numbers, such as "7" or "12-14".
+fn places_of(source: Str, findings: [Finding]) -> List<Text> {
+  var places = List<Text>(), first = 1, counted: Size = 0
+  for finding in findings {
+    lines = finding.stretch.lines
+    first += source.bytes[counted..lines[0].start].count(byte => byte == '\n')
+    counted = lines[0].start
+    places.push(if lines.size == 1 { "{first}" } else { "{first}-{first + lines.size - 1}" })
+  }
+
+  places
 }
 
 table verdict(outcome: Outcome) -> Str {
