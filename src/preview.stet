@@ -5,11 +5,10 @@ pub fn explain(file_name: Str, source: Str, findings: [Finding]) -> Text {
   var report = ""
   for at, place in places_of(source, findings) {
     finding = findings[at]
+    verdict = verdict_of(finding.outcome) else continue
     (lines, reason) = (finding.stretch.lines, finding.stretch.reason)
     report.add(
-      printable(
-        "{file_name}:{place}: {reason.kind.name} ({reason.explanation}): {verdict(finding.outcome)}"
-      )
+      printable("{file_name}:{place}: {reason.kind.name} ({reason.explanation}): {verdict}")
     )
     if finding.outcome is :refilled(new_lines) {
       for line in lines { report.add(printable("  - {line.whole()}")) }
@@ -42,7 +41,9 @@ fn places_of(source: Str, findings: [Finding]) -> List<Text> {
   places
 }
 
-table verdict(outcome: Outcome) -> Str {
+// A stretch that isn't chosen has none, and isn't shown.
+table verdict_of(outcome: Outcome) -> Str? {
+  :not_chosen       => none
   :keeps_shape      => "left as it is"
   :fits             => "fits"
   :no_room          => "too long, but indented too far to refill"

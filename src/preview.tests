@@ -1,3 +1,4 @@
+import ./choice
 import ./languages { Language }
 import ./page { Page, Width }
 
@@ -325,6 +326,19 @@ test "a raw string may have a longer prefix" {
   expect explained(rust_source, "p.rs", :rust, 40) == """
     p.rs:4: prose (reads as running text): fits
         // The end.
+
+    """
+}
+
+test "only chosen stretches are shown, whatever is done with them" {
+  source = "// It fits.\n//\n// a    b\n//\n// aaaa bbbb cccc dddd\n//\n// So does this.\n"
+  findings =
+    rewrap.run(source, :c, Page { width: 20 }, [choice.Range { first: 1, last: 4 }]).findings
+  expect explain("a.c", source, findings) == """
+    a.c:1: prose (reads as running text): fits
+        // It fits.
+    a.c:3: table (its text is lined up in columns): left as it is
+        // a    b
 
     """
 }

@@ -3,6 +3,7 @@ part specs/rewrap, proofs/rewrap
 
 import ./audit
 import ./blocks { Block, Line }
+import ./choice { Range }
 import ./classify { Stretch }
 import ./coverage { covers }
 import ./fences
@@ -18,6 +19,7 @@ import ./word_lists { words_in, words_join }
 const min_room = 10
 
 pub type Outcome =
+  | not_chosen
   | keeps_shape
   | fits
   | no_room           // its margins leave almost nothing of the width
@@ -27,11 +29,13 @@ pub type Outcome =
   | refilled(List<Text>)
 
 pub type Finding { pub readonly stretch: Stretch, pub readonly outcome: Outcome }
-  // A table, a drawing or code is never chosen for refilling.
-  claim if @stretch.reason.kind is :table | :drawing | :code { @outcome is :keeps_shape }
+  // A table, a drawing or code is never refilled.
+  claim if @stretch.reason.kind is :table | :drawing | :code {
+    @outcome is :keeps_shape | :not_chosen
+  }
 
   // Nor is any stretch that holds a link definition.
-  claim if @stretch.has_link_definition() { @outcome is :keeps_shape }
+  claim if @stretch.has_link_definition() { @outcome is :keeps_shape | :not_chosen }
 
   // The new lines have the old lines' words, and no break puts a list marker at the start of one.
   claim if @outcome is :refilled(new_lines) { is_refill_of(@stretch, new_lines) }
@@ -44,7 +48,8 @@ pub data Rewrapped { text: Text, findings: List<Finding> }
 // The new file didn't read back as the old one did, which only a bug in this program can cause.
 pub data FailedAudit {}
 
-pub fn run(source: Str, language: Language, page: Page) -> Rewrapped
+// If there are `ranges`, only the stretches that have a line in one of them are chosen.
+pub fn run(source: Str, language: Language, page: Page, ranges: List<Range>? = none) -> Rewrapped
     fails scanner.Unclosed | FailedAudit {
   // Each line that has words, in the comments that were found, is in one stretch. The stretches
   // hold the file's own bytes.
@@ -78,7 +83,8 @@ pub fn run(source: Str, language: Language, page: Page) -> Rewrapped
     audit.is_faithful(source, result.text, language, refilled_places(result.findings))
   }
 
-  findings = review(source, blocks_in(source, language), language.syntax(), page)
+  marks = ranges.map(chosen => choice.mark(source, chosen))
+  findings = review(source, blocks_in(source, language), language.syntax(), page, marks)
   text = apply(source, findings)
   prove every at, finding in findings {
     appears_at(text, finding.replacement(source), finding.start() + growth(source, findings[..at]))
@@ -110,7 +116,14 @@ fn blocks_in(source: Str, language: Language) -> List<Block> {
   found
 }
 
-fn review(source: Str, found: [Block], syntax: Syntax, page: Page) -> List<Finding> {
+// `marks` says which of the file's bytes are on chosen lines, unless the whole file is chosen.
+fn review(
+  source: Str,
+  found: [Block],
+  syntax: Syntax,
+  page: Page,
+  marks: List<Bool>?,
+) -> List<Finding> {
   proved require are_in_order(blocks.runs_of(found), source, source.size)
   claim if succeeds { has_reviewed(source, result, found) }
   claim if succeeds { refills_only_overlong(result, page) }
@@ -120,7 +133,8 @@ fn review(source: Str, found: [Block], syntax: Syntax, page: Page) -> List<Findi
     // Each block's stretches cover it, and come after those of the blocks above.
     invariant has_reviewed(source, findings, found[..at])
 
-    more = review_block(source, block, syntax, page)
+    whole = review_block(source, block, syntax, page)
+    more = if marks is some(chosen) { only_chosen(whole, chosen) } else { whole }
     proof reviews_one_more(source, findings, more, found, at)
     findings.append(more)
   }
@@ -150,6 +164,14 @@ fn review_block(source: Str, block: Block, syntax: Syntax, page: Page) -> List<F
   }
 
   held_back(findings, :unsettling)
+}
+
+fn only_chosen(findings: [Finding], marks: [Bool]) -> List<Finding> {
+  findings.map(finding => if finding.stretch.lines.any(line => marks[line.start]) {
+    finding
+  } else {
+    Finding { ..finding, outcome: :not_chosen }
+  })
 }
 
 fn changes_encoding(source: Str, block: Block, new_text: Str) -> Bool {

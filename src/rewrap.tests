@@ -475,3 +475,29 @@ test "a fence in a quotation goes on past a line that has marks or a tag of its 
   words = "// > Some words that go on past the margin.\n"
   expect is_untouched("// > {fence}\n{words}// > {line}\n{words}// > {fence}\n")
 }
+
+fn with_lines(
+  source: Str,
+  numbers: [Size],
+  width: Width = 20,
+  language: Language = :c,
+) -> Rewrapped {
+  run(source, language, Page { width }, numbers.map(number => Range {
+    first: number,
+    last: number,
+  }))
+}
+
+test "a paragraph is refilled in full if any of its lines is chosen, and no other is" {
+  (above, below) = ("// aaaa bbbb cccc dddd\n//\n", "int a;\n// aaaa bbbb cccc dddd\n")
+  source = "{above}// The aaaa and bbbb and\n// cccc.\n{below}"
+  expect with_lines(source, [each(3, 4)]).text
+    == "{above}// The aaaa and\n// bbbb and cccc.\n{below}"
+  expect with_lines(source, [2, 5, 7]).text == source
+  expect with_lines(source, []).text == source
+}
+
+test "lines are numbered as they were before the run, past a byte-order mark" {
+  (long, filled) = ("// aaaa bbbb cccc dddd\r\n\r\n", "// aaaa bbbb\r\n// cccc dddd\r\n\r\n")
+  expect with_lines("\u{feff}" + long.repeat(3), [1, 5]).text == "\u{feff}{filled}{long}{filled}"
+}
