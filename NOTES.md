@@ -79,6 +79,8 @@ None.
   change isn't rewritten, and each one that changes is named on standard error.
 - A comment's chosen paragraphs are left too long if a run on the whole file would leave them so, or
   if refilling just them would change Python's encoding or what a later run makes of that comment.
+- All of a file's chosen paragraphs are left too long if refilling them would change what a later run
+  makes of another comment, as when a paragraph's first word would become a fence.
 - The ranges of `--lines` may overlap, come in any order or pass the file's end. Zero, a backward
   range or any other form is a wrong command line.
 - A diff's files are taken in its order, and named by their `+++` lines, up to any tab and with

@@ -18,6 +18,8 @@ import ./word_lists { words_in, words_join }
 // With less room than this, a paragraph would become a column of single words.
 const min_room = 10
 
+const line_breaks = ascii_set("\r\n")
+
 pub type Outcome =
   | not_chosen
   | keeps_shape
@@ -84,7 +86,12 @@ pub fn run(source: Str, language: Language, page: Page, ranges: List<Range>? = n
   }
 
   marks = ranges.map(chosen => choice.mark(source, chosen))
-  findings = review(source, blocks_in(source, language), language.syntax(), page, marks)
+  found = blocks_in(source, language)
+  var findings = review(source, found, language.syntax(), page, marks)
+  if ranges is not none and unsettles_other_blocks(source, found, findings, language, page) {
+    findings = held_back(findings, :unsettling)
+  }
+
   text = apply(source, findings)
   prove every at, finding in findings {
     appears_at(text, finding.replacement(source), finding.start() + growth(source, findings[..at]))
@@ -134,7 +141,12 @@ fn review(
     invariant has_reviewed(source, findings, found[..at])
 
     whole = review_block(source, block, syntax, page)
-    more = if marks is some(chosen) { only_chosen(whole, chosen) } else { whole }
+    more = if marks is some(chosen) {
+      narrow(source, block, syntax, page, whole, chosen)
+    } else {
+      whole
+    }
+
     proof reviews_one_more(source, findings, more, found, at)
     findings.append(more)
   }
@@ -156,14 +168,90 @@ fn review_block(source: Str, block: Block, syntax: Syntax, page: Page) -> List<F
     return held_back(findings, :changes_encoding)
   }
 
-  comments = scanner.find_comments(text, syntax) catch _ { fail FailedAudit {} }
-  new_blocks =
-    blocks.group(text, comments).map(each => Block { ..each, tildes_below: block.tildes_below })
-  if new_blocks.all(each => not judge(each, page).any(finding => finding.is_refilled())) {
+  if not judge_again(text, block, syntax, page).any(finding => finding.is_refilled()) {
     return findings
   }
 
   held_back(findings, :unsettling)
+}
+
+// Returns what the next run would make of the block, if this were its new text.
+fn judge_again(text: Str, block: Block, syntax: Syntax, page: Page) -> List<Finding> {
+  comments = scanner.find_comments(text, syntax) catch _ { fail FailedAudit {} }
+  blocks.group(text, comments)
+    .flat_map(each => judge(Block { ..each, tildes_below: block.tildes_below }, page))
+}
+
+// Of the refills that a `whole` run makes in the block, this keeps the chosen ones, provided that a
+// later run would make just the rest.
+fn narrow(
+  source: Str,
+  block: Block,
+  syntax: Syntax,
+  page: Page,
+  whole: [Finding],
+  marks: [Bool],
+) -> List<Finding> {
+  findings = only_chosen(whole, marks)
+  refills = findings.count(finding => finding.is_refilled())
+  if refills == 0 or refills == whole.count(finding => finding.is_refilled()) { return findings }
+
+  // A refill copies its paragraph's line ending, so the block's last one is needed too.
+  through_block = source[..source.skip(block.end(), line_breaks)]
+  start = block.lines[0].start
+  text = apply(through_block, findings, start)
+  if syntax.declares_encoding and changes_encoding(source, block, text.trim_end()) {
+    return held_back(findings, :changes_encoding)
+  }
+
+  if apply(text, judge_again(text, block, syntax, page)) == apply(through_block, whole, start) {
+    return findings
+  }
+
+  held_back(findings, :unsettling)
+}
+
+// Very rarely, a refill changes how a later run reads another block, as when it makes a fence of a
+// paragraph's first word. Only then is the whole file rewrapped both ways, which is slow.
+fn unsettles_other_blocks(
+  source: Str,
+  found: [Block],
+  findings: [Finding],
+  language: Language,
+  page: Page,
+) -> Bool {
+  if not findings.any(finding => finding.is_refilled()) { return false }
+  text = apply(source, findings)
+  found_later = blocks_in(text, language) catch _ { fail FailedAudit {} }
+  if contexts_of(text, found_later) == contexts_of(source, found) { return false }
+
+  apply(text, review(text, found_later, language.syntax(), page, none))
+    != apply(source, review(source, found, language.syntax(), page, none))
+}
+
+// What a block's review depends on, besides its own lines. The gaps part it from its neighbors.
+data Context {
+  gap_above: Int,
+  gap_below: Int,
+  setting: blocks.Setting,
+  tildes_below: Size,
+  is_at_top: Bool,
+}
+
+fn contexts_of(source: Str, found: [Block]) -> List<Context> {
+  top_end = tool_inputs.encoding_lines(source).size
+  List.filled_by(found.size, at => {
+    block = found[at]
+    start = block.lines[0].start
+    Context {
+      gap_above: start - (found.get(at - 1)?.end() else 0),
+      gap_below: (found.get(at + 1).map(next => next.lines[0].start) else source.size)
+        - block.end(),
+      setting: block.setting,
+      tildes_below: block.tildes_below,
+      is_at_top: start <= top_end,
+    }
+  })
 }
 
 fn only_chosen(findings: [Finding], marks: [Bool]) -> List<Finding> {
