@@ -4,6 +4,7 @@
 import cli
 import io
 import system
+import ./choice { LineList }
 import ./languages { Language }
 import ./page { Page, TabWidth, Width }
 import ./preview
@@ -24,12 +25,15 @@ claim before io.update(_, _, _, _) {
 // sample code keep their shape.
 data Options {
   files: Files,
-  preview: Bool,            // explain each classification and show the changes, but save nothing
-  check: Bool,              // list what would be refilled and save nothing; exit with 3 if any
-  width: Width = 80,        // refill paragraphs that go past this column
+  preview: Bool,  // explain each classification and show the changes, but save nothing
+  check: Bool,  // list what would be refilled and save nothing; exit with 3 if any
+  lines: LineList?,  // only rewrap the paragraphs on these lines of one FILE, such as 7,12-30
+  width: Width = 80,  // refill paragraphs that go past this column
   tab_width: TabWidth = 4,  // the columns between tab stops
-  language: Language?,      // the files' language, if their names don't tell
-} where not (check and preview), "--check can't be used with --preview"
+  language: Language?,  // the files' language, if their names don't tell
+}
+  where not (check and preview), "--check can't be used with --preview",
+    lines is none or files.size == 1, "--lines takes exactly one FILE"
 
 type Files = List<cli.File> where it.size > 0
 
@@ -48,7 +52,8 @@ fn text_of(bytes: [u8]) -> Str { bytes.utf8() else fail Refusal.not_text }
 fn rewrapped(file: cli.File, source: Str, options: Options) -> rewrap.Rewrapped {
   language =
     options.language else languages.detect(file.text(), source) else fail Refusal.unknown_language
-  rewrap.run(source, language, Page { width: options.width, tab_width: options.tab_width })
+  page = Page { width: options.width, tab_width: options.tab_width }
+  rewrap.run(source, language, page, options.lines?.ranges)
 }
 
 fn preview_file(file: cli.File, options: Options) {
