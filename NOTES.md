@@ -97,3 +97,6 @@ None.
   diff in it, a malformed or cut-short hunk, or a file named twice exits with 2 before any file is
   touched.
 - A diff that adds 100,000 lines takes about as long as rewrapping its files whole.
+- Badly quoted names, a hunk with no file above it and the combined diff of a merge exit with 2 too.
+  A blank line in a hunk is a blank context line, and input with only white space is empty.
+- `a.c` and `./a.c` are the same name in a diff.
