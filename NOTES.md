@@ -100,3 +100,7 @@ None.
 - Badly quoted names, a hunk with no file above it and the combined diff of a merge exit with 2 too.
   A blank line in a hunk is a blank context line, and input with only white space is empty.
 - `a.c` and `./a.c` are the same name in a diff.
+- A symbolic link that a diff names is followed only within the current folder, and only if its name
+  or `--language` tells the language. With `--language`, no file of a diff is of unknown language.
+- A name that's absolute or has a `..` part is an error whatever its language, unless it gains no
+  lines.

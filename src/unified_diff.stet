@@ -11,6 +11,16 @@ pub type Change { pub readonly name: Text, lines: List<NewLine> }
 // The numbers are those of the diff's own lines.
 pub type Problem = no_diff | bad_name(Int) | bad_hunk(Int) | cut_short | named_twice(Text)
 
+pub fn Problem.message(self) -> Text {
+  match self {
+    :no_diff => "standard input has no diff in it"
+    :bad_name(number) => "line {number} of the diff: a name is badly quoted"
+    :bad_hunk(number) => "line {number} of the diff: a hunk is malformed"
+    :cut_short => "the diff is cut short"
+    :named_twice(name) => "the diff names {name} twice"
+  }
+}
+
 // One side of a hunk's header, such as "12,3".
 data Extent { start: Size, count: Size }
 

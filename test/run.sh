@@ -36,3 +36,31 @@ expect_text err folder
 
 expect_exit 0 "$PROGRAM" --help
 expect_text out usage
+
+# A link that leaves the current folder is followed if it's a FILE, but not if a diff names it.
+printf '# aaaa bbbb cccc dddd\n' > long
+adding() { printf -- '--- /dev/null\n+++ b/%s\n@@ -0,0 +1 @@\n+%s\n' "$1" "$(cat ../long)" > input; }
+mkdir inner
+cd inner
+cp ../long ../a.py
+cp ../long b.py
+ln -s ../a.py far.py
+ln -s ../a.py far
+ln -s .. up
+ln -s b.py near.py
+for name in far.py up/a.py; do
+  adding $name
+  expect_exit 1 "$PROGRAM" -w 20 --diff < input
+  expect_text err "rewrap: $name: "
+done
+adding far
+expect_exit 0 "$PROGRAM" -w 20 --diff < input
+[ ! -s err ]
+diff ../long ../a.py
+expect_exit 0 "$PROGRAM" -w 20 far.py
+diff ../expected ../a.py
+
+adding near.py
+expect_exit 0 "$PROGRAM" -w 20 --diff < input
+diff ../expected b.py
+[ -L near.py ]
