@@ -28,12 +28,30 @@ fn read_range(text: Str) -> Range? {
   Range { first: try first.bytes.parse_size_clamped(), last: try last.bytes.parse_size_clamped() }
 }
 
+// Whether the byte at this offset is on a line that's in one of the ranges.
+pub spec fn is_chosen(source: [u8], ranges: [Range], offset: Int) -> Bool {
+  0 <= offset < source.size and is_among(ranges, 1 + source[..offset].count(byte => byte == '\n'))
+}
+
+spec fn is_among(ranges: [Range], number: Int) -> Bool {
+  any range in ranges { range.first <= number <= range.last }
+}
+
 // Returns, for each byte of the file, whether its line is in one of the ranges.
 pub fn mark(source: [u8], ranges: [Range]) -> List<Bool> {
+  claim result.size == source.size
+  claim every offset, is_marked in result { is_marked == is_chosen(source, ranges, offset) }
+
   in_order = ranges.sorted_by(range => range.first)
   var marks = List<Bool>(), number = 1, next = 0, reach: Size = 0
-  for byte in source {
+  for at, byte in source {
+    invariant marks.size == at and number == 1 + source[..at].count(each => each == '\n')
+    invariant every offset, is_marked in marks { is_marked == is_chosen(source, ranges, offset) }
+    invariant has_reached(in_order, next, number, reach)
+
     while next < in_order.size and in_order[next].first <= number {
+      invariant has_reached(in_order, next, number, reach)
+
       reach = max(reach, in_order[next].last)
       next += 1
     }
@@ -43,4 +61,11 @@ pub fn mark(source: [u8], ranges: [Range]) -> List<Bool> {
   }
 
   marks
+}
+
+// Whether the ranges before `next` start by this line, and `reach` is the furthest that they go.
+spec fn has_reached(in_order: [Range], next: Int, number: Int, reach: Int) -> Bool {
+  0 <= next <= in_order.size
+    and (every at in 0..next { in_order[at].first <= number and in_order[at].last <= reach })
+    and (reach == 0 or any at in 0..next { in_order[at].last == reach })
 }

@@ -102,8 +102,8 @@ table Status   | exit_code: u8 {
   failed       | 1
 }
 
-fn exit_code_of(statuses: [Status]) -> u8 {
-  (statuses.max_by(status => Int(status)) else Status.fine).exit_code
+fn Status.or_worse(self, other: Status) -> Status {
+  if Int(other) > Int(self) { other } else { self }
 }
 
 fn process(name: Str, path: Path, change: Change?, options: Options) -> Status {
@@ -177,20 +177,27 @@ fn process_diff(options: Options) -> u8 {
     return io.report(2, "rewrap: {system.unquoted_line(e.message())}")
   }
 
-  statuses = changes.map(change => reporting_failure(change.name, () => {
-    // An error should name the file as the diff does, and not as "./a.c".
-    process_change(change, options) catch io.Error(e) { fail io.Error { ..e, path: change.name } }
-  }))
+  var status = Status.fine
+  for change in changes {
+    status = status.or_worse(reporting_failure(change.name, () => {
+      // An error should name the file as the diff does, and not as "./a.c".
+      process_change(change, options) catch io.Error(e) { fail io.Error { ..e, path: change.name } }
+    }))
+  }
 
-  exit_code_of(statuses)
+  status.exit_code
 }
 
 fn main() -> u8 {
   options = cli.read<Options>("rewrap") catch e { return cli.report(e) }
   if options.diff { return process_diff(options) }
-  exit_code_of(
-    options.files.map(
-      file => reporting_failure(file.text(), () => process(file.text(), file.path(), none, options))
-    )
-  )
+
+  var status = Status.fine
+  for file in options.files {
+    name = file.text()
+    status =
+      status.or_worse(reporting_failure(name, () => process(name, file.path(), none, options)))
+  }
+
+  status.exit_code
 }

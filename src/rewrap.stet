@@ -81,6 +81,11 @@ pub fn run(source: Str, language: Language, page: Page, ranges: List<Range>? = n
   // A paragraph that fits is one of those.
   claim if succeeds { refills_only_overlong(result.findings, page) }
 
+  // So is a paragraph with no chosen line.
+  claim if succeeds and ranges is some(chosen) {
+    refills_only_chosen(result.findings, source, chosen)
+  }
+
   claim if succeeds {
     audit.is_faithful(source, result.text, language, refilled_places(result.findings))
   }
@@ -134,6 +139,7 @@ fn review(
   proved require are_in_order(blocks.runs_of(found), source, source.size)
   claim if succeeds { has_reviewed(source, result, found) }
   claim if succeeds { refills_only_overlong(result, page) }
+  claim if succeeds and marks is some(chosen) { refills_only_marked(result, chosen) }
 
   var findings = List<Finding>()
   for at, block in found {
@@ -192,6 +198,12 @@ fn narrow(
   whole: [Finding],
   marks: [Bool],
 ) -> List<Finding> {
+  claim if succeeds {
+    runs_of(result) == runs_of(whole) and refills_only_marked(result, marks)
+  }
+
+  claim if succeeds and refills_only_overlong(whole, page) { refills_only_overlong(result, page) }
+
   findings = only_chosen(whole, marks)
   refills = findings.count(finding => finding.is_refilled())
   if refills == 0 or refills == whole.count(finding => finding.is_refilled()) { return findings }
@@ -220,6 +232,8 @@ fn unsettles_other_blocks(
   language: Language,
   page: Page,
 ) -> Bool {
+  proved require are_in_order(blocks.runs_of(found), source, source.size)
+
   if not findings.any(finding => finding.is_refilled()) { return false }
   text = apply(source, findings)
   found_later = blocks_in(text, language) catch _ { fail FailedAudit {} }

@@ -43,6 +43,13 @@ proof fn lead_is_text(stretch: Stretch, paragraph: Paragraph, new_lines: [Text])
   prove is_filled(new_lines, margins, lead.word_list() + words_in(texts))
 }
 
+spec fn refills_only_marked(findings: [Finding], marks: [Bool]) -> Bool {
+  every finding in findings {
+    finding.outcome is not :refilled(_)
+      or any line in finding.stretch.lines { marks.get(line.start) == true }
+  }
+}
+
 // Whether the findings cover these blocks, and reach no further into the file.
 spec fn has_reviewed(source: [u8], findings: [Finding], found: [Block]) -> Bool {
   block = found.last() else return findings.size == 0

@@ -28,6 +28,13 @@ spec fn refills_only_overlong(findings: [Finding], page: Page) -> Bool {
   }
 }
 
+spec fn refills_only_chosen(findings: [Finding], source: [u8], ranges: [Range]) -> Bool {
+  every finding in findings {
+    finding.outcome is not :refilled(_)
+      or any line in finding.stretch.lines { choice.is_chosen(source, ranges, line.start) }
+  }
+}
+
 spec fn runs_of(findings: [Finding]) -> List<List<Line>> {
   findings.map(finding => finding.stretch.lines)
 }
