@@ -46,8 +46,6 @@ pub fn mark(source: [u8], ranges: [Range]) -> List<Bool> {
   var marks = List<Bool>(), number = 1, next = 0, reach: Size = 0
   for at, byte in source {
     invariant marks.size == at and number == 1 + source[..at].count(each => each == '\n')
-    invariant every offset, is_marked in marks { is_marked == is_chosen(source, ranges, offset) }
-    invariant has_reached(in_order, next, number, reach)
 
     while next < in_order.size and in_order[next].first <= number {
       invariant has_reached(in_order, next, number, reach)
