@@ -37,12 +37,16 @@ data Options {
   language: Language?,  // the files' language, if their names don't tell
 }
   where not (check and preview), "--check can't be used with --preview",
-    lines is none or files.size == 1, "--lines takes exactly one FILE",
     not diff or (files.is_empty() and lines is none), "--diff takes no FILE and no --lines",
+    lines is none or files.size == 1, "--lines takes exactly one FILE",
     diff or files.size > 0, "too few arguments for FILE...: expected at least 1"
 
 Options is cli.Cli {
-  files as "FILE", preview as "-p --preview", width as "-w --width", language as "-l --language"
+  files as "FILE",
+  preview as "-p --preview",
+  lines as "--lines LIST",
+  width as "-w --width",
+  language as "-l --language"
 }
 
 table Refusal      | message: Str {
