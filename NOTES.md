@@ -1,7 +1,10 @@
 # Notes
 
 ## Open questions
-None.
+- Should a run on a whole file change, to keep rule 5 in one corner? If Python's first two lines
+  start two comments with different markers, and the second is left too long for the encoding's
+  sake, refilling the first moves it down, and the next run refills it. That stays for now, since
+  runs without the new options were to be as before. With chosen lines, both are left too long.
 
 ## Rules that must always hold
 1. The words of my comments stay the same, and in the same order, each as deeply quoted as it was.
@@ -79,14 +82,15 @@ None.
   change isn't rewritten, and each one that changes is named on standard error.
 - A comment's chosen paragraphs are left too long if a run on the whole file would leave them so, or
   if refilling just them would change Python's encoding or what a later run makes of that comment.
-- All of a file's chosen paragraphs are left too long if refilling them would change what a later run
-  makes of another comment, as when a paragraph's first word would become a fence.
+- All of a file's chosen paragraphs are left too long if refilling them would change what a later
+  run makes of another comment, as when a paragraph's first word would become a fence.
 - The ranges of `--lines` may overlap, come in any order or pass the file's end. Zero, a backward
   range or any other form is a wrong command line.
 - A diff's files are taken in its order, and named by their `+++` lines, up to any tab and with
   Git's quoting undone. A leading `b/` is dropped if the `---` name starts with `a/` or is
   `/dev/null`.
-- A name in a diff that's absolute or has a `..` part is an error for that file.
+- A name in a diff that's absolute or has a `..` part is an error for that file, whatever its
+  language, unless it gains no lines.
 - A file that gains no lines, or whose language can't be told, is passed over in silence, even if
   it's missing or its part of the diff isn't UTF-8.
 - A hunk's counts say where it ends. `\ No newline at end of file` is understood, and other text
@@ -99,8 +103,7 @@ None.
 - A diff that adds 100,000 lines takes about as long as rewrapping its files whole.
 - Badly quoted names, a hunk with no file above it and the combined diff of a merge exit with 2 too.
   A blank line in a hunk is a blank context line, and input with only white space is empty.
-- `a.c` and `./a.c` are the same name in a diff.
+- `a.c` and `./a.c` count as one file named twice.
 - A symbolic link that a diff names is followed only within the current folder, and only if its name
-  or `--language` tells the language. With `--language`, no file of a diff is of unknown language.
-- A name that's absolute or has a `..` part is an error whatever its language, unless it gains no
-  lines.
+  or `--language` tells the language.
+- `--language` applies to every file of a diff.

@@ -6,8 +6,11 @@ past the width is refilled, in lines of even length and with its hanging indent.
 
 Build it with `stet release -o out/rewrap`.
 
-    out/rewrap [--preview] [--width N] [--tab-width N] [--language NAME] FILE...
+    out/rewrap [OPTIONS] FILE...
+    out/rewrap [OPTIONS] --lines 7,12-30 FILE
+    git diff | out/rewrap [OPTIONS] --diff
 
+The options are `--preview` or `--check`, `--width N`, `--tab-width N` and `--language NAME`.
 The width is 80 columns and a tab is 4, unless you choose others. `--preview` saves nothing, and
 explains what each stretch was judged to be. If codes.c is:
 
@@ -33,7 +36,7 @@ TOML, TypeScript and YAML, by a file's extension or its `#!` line. JSX and TSX c
 Files have to be UTF-8.
 
 It exits with 0 if all went well, 1 if some file couldn't be rewrapped, and 2 for a wrong command
-line. One bad file doesn't stop the others.
+line or a diff that can't be read. One bad file doesn't stop the others.
 
 The judging is guesswork, tuned for English, and it leans toward leaving text alone. Code or a table
 that reads just like sentences can be taken for prose, so preview first. To protect something,
@@ -42,11 +45,42 @@ past the text around it. An indent doesn't protect a list's item, or text that h
 a title such as `Args:`. Four or more tildes are a fence too, if a later line of the comment closes
 them. But directly under a line of text that doesn't end in a colon, they're an underline.
 
+## Only the lines that you changed
+`--lines 7,12-30` chooses those lines of one file. They're numbered from 1, as the file was before
+the run, and a range includes both ends. A refill moves lines, so the same `--lines` may choose
+something else next time.
+
+`--diff` chooses the lines that a unified diff on standard input adds, as `git diff`, `git show` or
+`diff -u` prints it. Its names are relative to the current folder, so in a subfolder use
+`git diff --relative`. A file that no longer has the diff's added lines and context is left alone,
+with an error. One that gains no lines, or whose language can't be told, is passed over.
+
+A paragraph with a chosen line is refilled in full, and a preview shows only the stretches that have
+one. If refilling just those would make a later run treat the rest of their comment differently,
+they're left too long, and the preview says so.
+
+## Checking before a commit
+`--check` saves nothing. It lists each paragraph that the same run without it would refill, so not
+one that would be left too long:
+
+    queue.c:4-5: would be refilled
+
+It exits with 1 if some file had an error, else with 3 if it listed anything. To stop a commit that
+adds such a paragraph, make this an executable `.git/hooks/pre-commit`:
+
+    #!/bin/sh
+    git diff --cached -U0 --no-color --no-ext-diff --src-prefix=a/ --dst-prefix=b/ |
+      rewrap --diff --check
+
+Then `git diff --cached | rewrap --diff` mends them, and `git add` stages the result. The hook reads
+the working files, so one that's only partly staged may not match the diff.
+
 ## Limits
 - `aa)`, `(xc)` and `一、` aren't list markers. Such a list's items may be joined, and a break can
   put one at the start of a line.
 - The list of directives is fixed. Any other tool's directive is refilled if it reads like prose.
 - A file with hard links is replaced, and its other names keep the old text.
+- A diff that adds a symbolic link with a name like `a.py` doesn't match that file.
 - A paragraph of megabytes may be slow at a width near 1,000,000.
 
 ## How far to trust it
@@ -69,7 +103,9 @@ lines, and end at the new file's text.
   z, or from U+00C0 to U+07FF, such as `é`, `α` or `б`.
 - Given the widths of the pieces that can't be split, each line fits or is a single piece, and no
   other breaks leave a smaller sum of squares of unused columns.
-- A preview changes no file.
+- Given the ranges of chosen lines, a paragraph with no line in them is never refilled, so it stays
+  the same byte for byte.
+- A preview or a check changes no file.
 
 The proofs don't say that a paragraph that's too long does get refilled, that what was taken for a
 margin is one, or that a new line's margin is the right one. They would all still hold if a string
@@ -95,6 +131,13 @@ code as the rest of the program, so it wouldn't notice a string that was taken f
 - Keeping other markup, such as `@param`, `Note:` or a marker before a no-break space, from starting
   a new line, and keeping a break from making a link definition of a paragraph's start.
 - That a second run changes nothing.
+- Reading `--lines` and diffs, matching a diff to its files, and keeping its names in the current
+  folder.
+- That rewrapping chosen lines and then the whole file gives the same text as rewrapping it at once,
+  and that a chosen paragraph is otherwise refilled.
+- That `--check` lists just the paragraphs that saving would refill, and its exit codes.
+- That a diff which adds 100,000 lines is done within a time limit. Timed by hand, it takes about as
+  long as its files do whole, and up to twice that if every comment is only partly chosen.
 - That code which repeats a few marks, such as `=/[`, takes no longer than other code of its size.
 - That the new text is what gets saved, and that a crash or a full disk leaves the old file or the
   new one. An edit that another program saves during a run is kept, unless it comes just as the new
