@@ -1,10 +1,8 @@
 # Notes
 
 ## Open questions
-- Should a run on a whole file change, to keep rule 5 in one corner? If Python's first two lines
-  start two comments with different markers, and the second is left too long for the encoding's
-  sake, refilling the first moves it down, and the next run refills it. That stays for now, since
-  runs without the new options were to be as before. With chosen lines, both are left too long.
+- Should the exceptions for `--sentences` allow for brackets and capitals? They're taken to the
+  letter, so `(J.`, `B.)`, `e.g.)` and `E.g.` each end a sentence.
 
 ## Rules that must always hold
 1. The words of my comments stay the same, and in the same order, each as deeply quoted as it was.
@@ -20,6 +18,7 @@
 10. Rewrapping chosen lines and then the whole file gives the same text as rewrapping the whole file
     at once.
 11. `--check` changes no file, and lists exactly the paragraphs that saving would refill.
+12. The program can edit only the FILEs that I name and what's below the current folder.
 
 ## Other rules
 - Even line lengths include a paragraph's last line, so a line that's one word too long becomes two
@@ -43,9 +42,18 @@
 - A bullet or a number doesn't start a new line even if a no-break space ties it to the next word.
 - Spaces between the words of a line are kept. Lines that are joined after a sentence get two spaces
   if the paragraph has two after another.
+- With `--sentences`, a refill starts sentences on new lines, at the paragraph's hanging indent, and
+  evens out each sentence's lines separately.
+- For that, a sentence ends with a word that ends in `.`, `?` or `!`, perhaps before any of `)`,
+  `]`, `"` and `'`, unless the next word starts with a lowercase letter. An item's own number, an
+  initial and a word that ends in `e.g.` or `i.e.` end none. Letters of any alphabet count.
+- Where another rule forbids a break before a sentence, as before `Note:` or `2.`, that sentence is
+  filled together with the one before it.
 - A paragraph is left too long if no breaks would help, or if its margin leaves under ten columns.
 - A whole comment is left too long if new breaks would make the next run refill more of it.
 - So is one whose refill would change what Python finds after `coding:` in a file's first two lines.
+- If that comment starts on the second line, the one on the first line is left too long as well,
+  where refilling it would let the next run refill the second.
 - A quoted line is untouched if its `>` touches its text or follows a bullet. `>=` and `>65K` aren't
   quotations.
 - A fence may follow a bullet, and only a line with nothing but a fence closes it. It goes on past
@@ -80,6 +88,8 @@
   unless it's one in each of those that can read the whole file.
 - Line endings, a byte-order mark, permissions and symbolic links are kept. A file that needs no
   change isn't rewritten, and each one that changes is named on standard error.
+- A FILE that leaves the current folder through a symbolic link is refused, with exit code 1, even
+  by a preview or a check.
 - A comment's chosen paragraphs are left too long if a run on the whole file would leave them so, or
   if refilling just them would change Python's encoding or what a later run makes of that comment.
 - All of a file's chosen paragraphs are left too long if refilling them would change what a later
