@@ -38,6 +38,9 @@ Files have to be UTF-8.
 It exits with 0 if all went well, 1 if some file couldn't be rewrapped, and 2 for a wrong command
 line or a diff that can't be read. One bad file doesn't stop the others.
 
+It can edit only the FILEs that you name and what's below the current folder. A FILE that leaves the
+current folder through a symbolic link is refused, with exit code 1, so name the link's target.
+
 The judging is guesswork, tuned for English, and it leans toward leaving text alone. Code or a table
 that reads just like sentences can be taken for prose, so preview first. To protect something,
 put it between ` ``` ` or `~~~` lines, or set it off with a blank line and indent it four spaces
@@ -133,6 +136,8 @@ code as the rest of the program, so it wouldn't notice a string that was taken f
 - That a second run changes nothing.
 - Reading `--lines` and diffs, matching a diff to its files, and keeping its names in the current
   folder.
+- That a symbolic link out of the current folder is refused. Stet's runtime enforces the limit on
+  what may be edited, which is in package.stet.
 - That rewrapping chosen lines and then the whole file gives the same text as rewrapping it at once,
   and that a chosen paragraph is otherwise refilled.
 - That `--check` lists just the paragraphs that saving would refill, and its exit codes.

@@ -2,8 +2,7 @@ stet 55 sha384:26ddffcae810c9e652173bd82c143449b901fbec22662ef3d37be99e9c436ea6b
 
 // All that this program may access. If its code needs more, stet check says what to add.
 limits src/main.stet
-  // A diff names files in the current folder, and main keeps it there. Listing "args, ." would deny
-  // a FILE in that folder that's a symbolic link to somewhere else.
-  may edit anything
+  // The FILEs, and the current folder for the files that a diff names.
+  may edit args, .
   only src/main may use files
   nobody may use other opt-outs

@@ -37,7 +37,7 @@ expect_text err folder
 expect_exit 0 "$PROGRAM" --help
 expect_text out usage
 
-# A link that leaves the current folder is followed if it's a FILE, but not if a diff names it.
+# A link that leaves the current folder isn't followed, whether a diff names it or it's a FILE.
 printf '# aaaa bbbb cccc dddd\n' > long
 adding() { printf -- '--- /dev/null\n+++ b/%s\n@@ -0,0 +1 @@\n+%s\n' "$1" "$(cat ../long)" > input; }
 mkdir inner
@@ -52,13 +52,23 @@ for name in far.py up/a.py; do
   adding $name
   expect_exit 1 "$PROGRAM" -w 20 --diff < input
   expect_text err "rewrap: $name: "
+  for mode in '' --preview --check; do
+    expect_exit 1 "$PROGRAM" -w 20 $mode $name
+    expect_text err "rewrap: $name: access is denied"
+  done
 done
 adding far
 expect_exit 0 "$PROGRAM" -w 20 --diff < input
 [ ! -s err ]
 diff ../long ../a.py
-expect_exit 0 "$PROGRAM" -w 20 far.py
+
+# Its target can be named instead, and a refused FILE doesn't stop the others.
+expect_exit 0 "$PROGRAM" -w 20 ../a.py
 diff ../expected ../a.py
+cp ../long ../a.py
+expect_exit 1 "$PROGRAM" -w 20 far.py "$(dirname "$PWD")/a.py"
+diff ../expected ../a.py
+[ -L far.py ]
 
 adding near.py
 expect_exit 0 "$PROGRAM" -w 20 --diff < input
