@@ -165,6 +165,21 @@ test "a check lists what would be refilled, and not what would be left too long"
   })
 }
 
+test "a check lists neither of Python's first two comments if the encoding holds one back"
+    with scenarios {
+  source = """
+    # This is a module that does the reading of all of the files.
+    ## It is
+    ## for coding=ascii and for all of the others that there are.
+    x = 1
+
+    """
+  with_tool(() => {
+    write_file("reader.py", source)
+    expect run_command("--check -w 50 reader.py") == CommandResult {}
+  })
+}
+
 test "a check exits with 1 for an error, else with 3 if it listed anything" with scenarios {
   with_tool(() => {
     write_file("b.c", wrapped)

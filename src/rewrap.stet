@@ -146,7 +146,11 @@ fn review(
     // Each block's stretches cover it, and come after those of the blocks above.
     invariant has_reviewed(source, findings, found[..at])
 
-    whole = review_block(source, block, syntax, page)
+    var whole = review_block(source, block, syntax, page)
+    if at == 0 and frees_second_block(source, found, whole, syntax, page) {
+      whole = held_back(whole, :unsettling)
+    }
+
     more = if marks is some(chosen) {
       narrow(source, block, syntax, page, whole, chosen)
     } else {
@@ -179,6 +183,25 @@ fn review_block(source: Str, block: Block, syntax: Syntax, page: Page) -> List<F
   }
 
   held_back(findings, :unsettling)
+}
+
+// Whether the `first` block's refills would push the second out of Python's first two lines, when
+// only the encoding keeps that one from being refilled.
+fn frees_second_block(
+  source: Str,
+  found: [Block],
+  first: [Finding],
+  syntax: Syntax,
+  page: Page,
+) -> Bool {
+  second = found.get(1) else return false
+  syntax.declares_encoding
+    and is_at_top(source, second)
+    and first.any(finding => finding.is_refilled())
+    and review_block(source, second, syntax, page)
+      .any(finding => finding.outcome is :changes_encoding)
+    and review_block(source, second, Syntax { ..syntax, declares_encoding: false }, page)
+      .any(finding => finding.is_refilled())
 }
 
 // Returns what the next run would make of the block, if this were its new text.
@@ -276,10 +299,13 @@ fn only_chosen(findings: [Finding], marks: [Bool]) -> List<Finding> {
   })
 }
 
+fn is_at_top(source: Str, block: Block) -> Bool {
+  block.lines[0].start <= tool_inputs.encoding_lines(source).size
+}
+
 fn changes_encoding(source: Str, block: Block, new_text: Str) -> Bool {
-  start = block.lines[0].start
-  if start > tool_inputs.encoding_lines(source).size { return false }
-  changed = source[..start] + new_text + source[block.end()..]
+  if not is_at_top(source, block) { return false }
+  changed = source[..block.lines[0].start] + new_text + source[block.end()..]
   tool_inputs.declared_encoding(changed) != tool_inputs.declared_encoding(source)
 }
 

@@ -416,6 +416,38 @@ test "a refill neither makes nor loses Python's declaration of its encoding" {
   expect not is_untouched("# -*- coding: utf-8 -*-\n" + source, 50, :python)
 }
 
+const python_top = "# This is a module that does the reading of all of the files.\n## It is\n"
+
+const python_top_filled =
+  "# This is a module that does the\n# reading of all of the files.\n## It is\n"
+
+test "both of Python's first two comments are left too long, and later ones are refilled" {
+  above = python_top + "## for coding=ascii and for all of the others that there are.\nx = 1\n"
+  source = above + python_top
+  expect run(source, :python, Page { width: 50 }).findings.map(finding => finding.outcome)[..2]
+    == [:unsettling, :changes_encoding]
+  expect rewrapped(source, 50, :python) == above + python_top_filled
+  expect checked_choice(source, [1, 5], 50, :python) == above + python_top_filled
+  expect not rewrapped(source, 50, :shell).starts_with(python_top)
+}
+
+test "Python's first comment is refilled if that frees nothing for the next run" {
+  // The second comment fits, or would be left too long anywhere for its sample's sake.
+  rest = each(
+    "## for coding=ascii and it fits.\n",
+    """
+      ## for coding=ascii and for all of the others that there are.
+      ##
+      ## The function then goes on and compares the whole of each of the two long
+      ## strings with one another by calling
+      ## traits::compare(substring.data(), str.data(), rlen, a[0], b[0],
+
+      """,
+  )
+  expect rewrapped(python_top + rest, 60, :python) == python_top_filled + rest
+  expect is_untouched(python_top_filled + rest, 60, :python)
+}
+
 test "no break makes a link definition of a sentence" {
   expect rewrapped("/// [for old servers]: the acknowledgement may come.", 34, :rust)
     == "/// [for old servers]:\n/// the acknowledgement may come."

@@ -247,6 +247,19 @@ test "Python reads a file in the same encoding as before" (pieces: List<Opening>
   expect encoding_in(rewrap.run(source, :python, Page { width }).text) == encoding_in(source)
 }
 
+test "a second run changes nothing, whichever comments start Python's first two lines" (
+  first: List<Opening>,
+  second: List<Opening>,
+  width: Columns,
+) {
+  texts = [first, second].map(pieces => pieces.map(piece => piece.text).join(""))
+  below = texts[1].replace("\n#", "\n##")
+  source = "# {Token.more.text}{texts[0].replace("\n", " ")}\n## It is the\n## it{below}\n"
+  text = rewrap.run(source, :python, Page { width }).text
+  expect encoding_in(text) == encoding_in(source)
+  expect rewrap.run(text, :python, Page { width }).text == text
+}
+
 table Mark | text: Str {
   tight    | ">"
   spaced   | "> "
