@@ -1,8 +1,8 @@
 // Chooses where the lines of a paragraph end, so that their lengths are as even as they can be.
 
 // A piece of text that can't be split. These are the columns that it would take if the whole
-// paragraph were on one line.
-pub data Span { start: Size, end: Size }
+// paragraph were on one line. One that `begins_line` does so even if the line above has room.
+pub data Span { start: Size, end: Size, begins_line: Bool = false }
 
 // The columns that are free for text. A hanging indent gives the first line a different number.
 pub data Room { first: Int, rest: Int }
@@ -20,8 +20,9 @@ spec fn limit_of(spans: [Span], room: Room, first: Int) -> Int {
 
 // Whether the spans from `first` up to `end` can be one line. Only a lone span may overflow.
 spec fn is_line(spans: [Span], room: Room, first: Int, end: Int) -> Bool {
-  0 <= first < end <= spans.size
-    and every last in first + 1..end { spans[last].end <= limit_of(spans, room, first) }
+  0 <= first < end <= spans.size and every last in first + 1..end {
+    spans[last].end <= limit_of(spans, room, first) and not spans[last].begins_line
+  }
 }
 
 // The square of what a line leaves unused. A sum of squares is least when its parts are alike.
@@ -123,7 +124,7 @@ fn plan_line(spans: [Span], room: Room, first: Size, later: [Plan]) -> Plan {
   var best = Plan { line_end: first + 1, cost: unused * unused + later[first + 1].cost }
   for last in first + 1..spans.size {
     spare = limit - spans[last].end
-    if spare < 0 { break }
+    if spare < 0 or spans[last].begins_line { break }
 
     // In a tie, the earlier line is the longer one.
     cost = spare * spare + later[last + 1].cost

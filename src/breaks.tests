@@ -60,3 +60,25 @@ test "no other breaks are more even" (words: Lengths, first: Columns, rest: Colu
   expect chosen.last() == lengths.size
   expect score(lengths, room, chosen) == scores.min()
 }
+
+test "a span that has to begin a line does, though the line above has room" {
+  var spans = spans_of([3, 3, 3, 3])
+  spans[1].begins_line = true
+  expect choose(spans, Room { first: 20, rest: 20 }) == [1, 4]
+}
+
+test "what's on each side of such a span is set as if it were alone" (
+  above: Lengths,
+  below: Lengths,
+  first: Columns,
+  rest: Columns,
+) {
+  if above.is_empty() or below.is_empty() { return }
+  lengths = (above + below).map(length => Int(length))
+  var spans = spans_of(lengths)
+  spans[above.size].begins_line = true
+  ends_above = choose(spans_of(lengths[..above.size]), Room { first, rest })
+  ends_below = choose(spans_of(lengths[above.size..]), Room { first: rest, rest })
+  expect choose(spans, Room { first, rest })
+    == ends_above + ends_below.map(end => Size(above.size + end))
+}
