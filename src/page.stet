@@ -1,10 +1,14 @@
-// Measures text as an editor shows it.
+// How the user wants text laid out, and its measure as an editor shows it.
 import unicode
 
 pub type Width = Int where 1 <= it <= 1_000_000
 pub type TabWidth = Int where 1 <= it <= 1000
 
-pub data Page { width: Width = 80, tab_width: TabWidth = 4 }
+pub data Page {
+  width: Width = 80,
+  tab_width: TabWidth = 4,
+  breaks_sentences: Bool = false,  // whether a refill starts sentences on new lines
+}
 
 // Returns the column that `text` reaches if it starts at `start`. Columns count from 0.
 pub fn Page.column_after(self, text: Str, start: Size = 0) -> Size {

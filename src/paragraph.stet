@@ -4,7 +4,7 @@ import ./breaks { Room, Span }
 import ./links
 import ./markers
 import ./page { Page }
-import ./wording { ends_sentence }
+import ./wording { ends_sentence, is_sentence_break }
 import ./word_lists { is_word, white_space, words_in, words_join, words_of_spaces, words_of_word }
 
 pub data Paragraph {
@@ -66,7 +66,8 @@ pub fn Paragraph.refill(self, page: Page) -> List<Text> {
   }
 
   touches_marker = @prefix.size > 0 and @prefix.trim_end().size == @prefix.size
-  lines = arrange(words, room, page.column_after(@suffix.trim_end()), touches_marker)
+  suffix_width = page.column_after(@suffix.trim_end())
+  lines = arrange(words, room, suffix_width, touches_marker, page.breaks_sentences)
   spec margins = @margins()
   spec var middles = List<List<u8>>()
   var texts = List<Text>()
@@ -150,7 +151,13 @@ fn split_words(texts: [Str]) -> List<Word> {
 }
 
 // Divides the words into lines. The last line also has to hold `suffix_width` columns.
-fn arrange(words: [Word], room: Room, suffix_width: Size, touches_marker: Bool) -> List<[Word]> {
+fn arrange(
+  words: [Word],
+  room: Room,
+  suffix_width: Size,
+  touches_marker: Bool,
+  breaks_sentences: Bool,
+) -> List<[Word]> {
   // The lines have the same words, in the same order.
   claim result.flat_map(line => line) == words
   claim every line in result {
@@ -184,7 +191,8 @@ fn arrange(words: [Word], room: Room, suffix_width: Size, touches_marker: Bool) 
     ends_link =
       link_target is some(target) and target < at and links.may_complete(texts[target + 1..at])
     if at == 0 or (may_break(words[at - 1].text, word.text, touches_marker) and not ends_link) {
-      spans.push(Span { start, end: column })
+      begins_line = breaks_sentences and at > 0 and is_sentence_break(texts[at - 1], word.text)
+      spans.push(Span { start, end: column, begins_line })
       firsts.push(at)
     } else {
       spans[spans.size - 1].end = column

@@ -5,6 +5,7 @@ import unicode
 const short_width = 44
 
 const closers = ascii_set(`"')]*_`)
+const sentence_closers = ascii_set(`"')]`)
 
 // A sentence, a title or a table's row seldom ends with one of these.
 const connectives: Set<Text> = Set.of(
@@ -23,6 +24,18 @@ pub fn is_connective(word: Str) -> Bool { connectives.has(word) }
 pub fn ends_sentence(text: Str) -> Bool {
   if text.ends_with("e.g.") or text.ends_with("i.e.") { return false }
   text.trim_end_chars(closers).bytes.last() is '.' | '!' | '?' or text.ends_with("。")
+}
+
+// Whether `--sentences` finds the end of a sentence between these two words. This is the user's own
+// rule, where `ends_sentence` is a guess for judging lines.
+pub fn is_sentence_break(before: Str, after: Str) -> Bool {
+  if before.trim_end_chars(sentence_closers).bytes.last() is not '.' | '!' | '?' { return false }
+  if before.ends_with("e.g.") or before.ends_with("i.e.") { return false }
+  not is_initial(before) and not is_lowercase(after)
+}
+
+fn is_initial(word: Str) -> Bool {
+  word.char_list() is [letter, '.'] and unicode.is_upper(letter)
 }
 
 // Whether the text ends a sentence or introduces what's below it.
