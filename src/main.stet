@@ -32,6 +32,7 @@ data Options {
   check: Bool,  // list what would be refilled and save nothing; exit with 3 if any
   lines: LineList?,  // only rewrap the paragraphs on these lines of one FILE, such as 7,12-30
   diff: Bool,  // only rewrap the lines that a unified diff on standard input adds
+  sentences: Bool,  // start sentences on new lines in each paragraph that's refilled
   width: Width = 80,  // refill paragraphs that go past this column
   tab_width: TabWidth = 4,  // the columns between tab stops
   language: Language?,  // the files' language, if their names don't tell
@@ -62,7 +63,12 @@ fn text_of(bytes: [u8]) -> Str { bytes.utf8() else fail Refusal.not_text }
 // `change` is what the diff says of the file, if there's a diff.
 fn rewrapped(name: Str, source: Str, change: Change?, options: Options) -> rewrap.Rewrapped {
   language = options.language else languages.detect(name, source) else fail Refusal.unknown_language
-  page = Page { width: options.width, tab_width: options.tab_width }
+  page = Page {
+    width: options.width,
+    tab_width: options.tab_width,
+    breaks_sentences: options.sentences,
+  }
+
   some(changed) = change else return rewrap.run(source, language, page, options.lines?.ranges)
   if not changed.matches(source) { fail Refusal.mismatch }
   rewrap.run(source, language, page, changed.added())
