@@ -14,6 +14,7 @@ import ./places { are_in_order, end_of }
 import ./scanner
 import ./tool_inputs
 import ./word_lists { words_in, words_join }
+import ./wording
 
 // With less room than this, a paragraph would become a column of single words.
 const min_room = 10
@@ -343,24 +344,37 @@ fn decide(stretch: Stretch, page: Page) -> Outcome {
   if excess == 0 { return :fits }
   prove is_overlong(stretch, page)
 
-  paragraph = paragraph_of(stretch)
+  lead_size = margin_lead_size(stretch, page)
+  paragraph = paragraph_of(stretch, lead_size)
   if page.width - page.column_after(paragraph.prefix) < min_room { return :no_room }
 
   // A refill leaves the least excess that there can be, so a second run finds nothing to improve.
   lines = paragraph.refill(page)
-  proof lead_is_text(stretch, paragraph, lines)
+  proof lead_is_text(stretch, lead_size, paragraph, lines)
   if lines.sum(line => page.excess(line)) < excess { :refilled(lines) } else { :unbreakable }
 }
 
-fn paragraph_of(stretch: Stretch) -> Paragraph {
-  claim is_paragraph_of(stretch, result)
+// Returns how much of the first line's text is refilled as margin. That's its lead, unless a line
+// has to end there, as it does after "<li>Yes." and never after an item's own number.
+fn margin_lead_size(stretch: Stretch, page: Page) -> Size {
+  claim result == 0 or result == stretch.lead.size
+
+  (text, size) = (stretch.lines[0].text, stretch.lead.size)
+  ends_line = page.breaks_sentences
+    and stretch.lead.reason is :tag
+    and wording.is_sentence_break(text[..size].trim_end(), text[size..])
+  if ends_line { 0 } else { size }
+}
+
+fn paragraph_of(stretch: Stretch, lead_size: Size) -> Paragraph {
+  claim is_paragraph_of(stretch, lead_size, result)
 
   lines = stretch.lines
   (first, lead) = (lines[0], stretch.lead)
   var texts = lines.map(line => line.text[..])
-  texts[0] = first.text[lead.size..]
+  texts[0] = first.text[lead_size..]
   Paragraph {
-    first_prefix: first.prefix + first.text[..lead.size],
+    first_prefix: first.prefix + first.text[..lead_size],
     prefix: if lines.size > 1 { lines[1].prefix } else { first.next_prefix + lead.hanging_indent },
     texts,
     suffix: lines[lines.size - 1].suffix,

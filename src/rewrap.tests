@@ -634,3 +634,30 @@ test "whichever lines are rewrapped first, any file comes out the same, in any l
   numbers = List.filled_by(lines.size, at => at).filter(at => lines[at].0).map(at => Size(at + 1))
   _ = checked_choice(source, numbers, 24, language) catch scanner.Unclosed(_) { return }
 }
+
+fn by_sentence(source: Str, width: Width = 36) -> Text {
+  run(source, :c, Page { width, breaks_sentences: true }).text
+}
+
+test "a tag may end a sentence, and an item's own number doesn't" {
+  expect by_sentence("// <li>Yes. It is one that we can keep.")
+    == "// <li>Yes.\n//     It is one that we can keep."
+  expect rewrapped("// <li>Yes. It is one that we can keep.", 36).starts_with("// <li>Yes. It is")
+
+  number = each("12.", "iv.", "2a.", "1.)")
+  expect by_sentence("// {number} See step 2. Then wait for the rest.")
+    == "// {number} See step 2.\n//     Then wait for the rest."
+}
+
+test "a sentence starts at the hanging indent that the paragraph has" {
+  expect by_sentence("// @return The size. It is never less than\n//   one byte. Use it.")
+    == "// @return The size.\n//   It is never less than one byte.\n//   Use it."
+}
+
+test "sentences stay together if their paragraph fits, or if no break would help" {
+  expect by_sentence("// It fits. So does this.\n") == "// It fits. So does this.\n"
+
+  unbreakable = "// It is in the file. Its name is\n// some_name_that_is_far_too_long_for_it.\n"
+  expect run(unbreakable, :c, Page { width: 36, breaks_sentences: true }).findings[0].outcome
+    is :unbreakable
+}

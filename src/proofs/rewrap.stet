@@ -1,8 +1,8 @@
 // Why the new file has the old one's words, and all else in its place.
 part of rewrap
 
-spec fn is_paragraph_of(stretch: Stretch, paragraph: Paragraph) -> Bool {
-  (lines, size) = (stretch.lines, stretch.lead.size)
+spec fn is_paragraph_of(stretch: Stretch, size: Size, paragraph: Paragraph) -> Bool {
+  lines = stretch.lines
   lines.size > 0
     and size <= lines[0].text.size
     and paragraph.first_prefix.bytes == lines[0].prefix.bytes + lines[0].text.bytes[..size]
@@ -13,8 +13,9 @@ spec fn is_paragraph_of(stretch: Stretch, paragraph: Paragraph) -> Bool {
 }
 
 // A paragraph's lead is refilled as margin, and it still reads as the first words.
-proof fn lead_is_text(stretch: Stretch, paragraph: Paragraph, new_lines: [Text]) {
-  require is_paragraph_of(stretch, paragraph), stretch.lead.suits(stretch.lines[0].text)
+proof fn lead_is_text(stretch: Stretch, size: Size, paragraph: Paragraph, new_lines: [Text]) {
+  require is_paragraph_of(stretch, size, paragraph), stretch.lead.suits(stretch.lines[0].text)
+  require size == 0 or size == stretch.lead.size
   require is_filled(
     new_lines,
     paragraph.margins(),
@@ -22,7 +23,7 @@ proof fn lead_is_text(stretch: Stretch, paragraph: Paragraph, new_lines: [Text])
   )
   claim is_refill_of(stretch, new_lines)
 
-  (first, size) = (stretch.lines[0], stretch.lead.size)
+  first = stretch.lines[0]
   (lead, after) = (first.text.bytes[..size], first.text.bytes[size..])
   below = stretch.lines[1..].map(line => line.text.bytes)
   words_join(lead, after)
