@@ -166,6 +166,7 @@ table Piece | text: Str {
   more      | "Here is another run with a few more"
   short     | "it"
   stop      | "end."
+  sentence  | "end. Then"
   colon     | "thus:"
   wide      | "言葉 été"
   url       | "https://example.com/a/rather/long/address"
@@ -230,7 +231,8 @@ fn count_marker_lines(source: Str) -> Int {
 
 test "the rules hold for any comment" (pieces: List<(Bool, Piece)>, style: Style, width: Columns) {
   source = comment_of(text_of(pieces), style)
-  Rewrapped { text, findings } = run(source, :c, Page { width })
+  page = Page { width, breaks_sentences: each(false, true) }
+  Rewrapped { text, findings } = run(source, :c, page)
 
   // Comment and quotation marks may be added, so this leaves those characters out of both.
   margins = ascii_set("/*> \t\n")
@@ -238,12 +240,12 @@ test "the rules hold for any comment" (pieces: List<(Bool, Piece)>, style: Style
     == source.split_in(margins).filter(word => word.size > 0)
   expect text.starts_with("int a;\n") and text.ends_with("\nint b;\n")
   expect count_marker_lines(text) <= count_marker_lines(source)
-  expect rewrapped(text, width) == text
+  expect run(text, :c, page).text == text
 
   var rest = text[..]
   for finding in findings {
     old_lines = finding.stretch.lines.map(line => line.whole())
-    is_too_long = old_lines.any(line => Page { width }.excess(line) > 0)
+    is_too_long = old_lines.any(line => page.excess(line) > 0)
     if not is_too_long or finding.stretch.reason.kind is :table | :drawing | :code {
       rest = try rest.cut_text("\n" + old_lines.join("\n")).1
     }
@@ -309,10 +311,11 @@ test "a link definition keeps its line, whatever is around it" (
 ) {
   lines = [text_of(opening)] + parts.flat_map(((link, below)) => [link.text(), text_of(below)])
   source = comment_of(lines.filter(line => not line.is_empty()).join("\n"), style)
-  text = rewrapped(source, width)
+  page = Page { width, breaks_sentences: each(false, true) }
+  text = run(source, :c, page).text
   expect text.lines().filter(line => line.contains("]:"))
     == source.lines().filter(line => line.contains("]:"))
-  expect rewrapped(text, width) == text
+  expect run(text, :c, page).text == text
 }
 
 test "the prose around a link definition is refilled, in any language" (
@@ -513,8 +516,9 @@ fn with_lines(
   numbers: [Size],
   width: Width = 20,
   language: Language = :c,
+  breaks_sentences: Bool = false,
 ) -> Rewrapped {
-  run(source, language, Page { width }, numbers.map(number => Range {
+  run(source, language, Page { width, breaks_sentences }, numbers.map(number => Range {
     first: number,
     last: number,
   }))
@@ -535,10 +539,17 @@ test "lines are numbered as they were before the run, past a byte-order mark" {
 }
 
 // Checks that the chosen lines keep the rules, and returns the new file.
-fn checked_choice(source: Str, numbers: [Size], width: Width, language: Language = :c) -> Text {
-  whole = run(source, language, Page { width })
-  text = with_lines(source, numbers, width, language).text
-  expect rewrapped(text, width, language) == whole.text
+fn checked_choice(
+  source: Str,
+  numbers: [Size],
+  width: Width,
+  language: Language = :c,
+  breaks_sentences: Bool = false,
+) -> Text {
+  page = Page { width, breaks_sentences }
+  whole = run(source, language, page)
+  text = with_lines(source, numbers, width, language, breaks_sentences).text
+  expect run(text, language, page).text == whole.text
 
   var rest = text[..]
   for finding in whole.findings {
@@ -559,7 +570,7 @@ test "whichever lines are rewrapped first, the whole file comes out the same" (
 ) {
   source = comment_of(lines.map(((_, pieces)) => text_of(pieces)).join("\n"), style)
   numbers = List.filled_by(lines.size, at => at).filter(at => lines[at].0).map(at => Size(at + 2))
-  _ = checked_choice(source, numbers, width)
+  _ = checked_choice(source, numbers, width, breaks_sentences: each(false, true))
 }
 
 test "a chosen paragraph is left too long if a later run would then pass over the next one" {
@@ -660,4 +671,9 @@ test "sentences stay together if their paragraph fits, or if no break would help
   unbreakable = "// It is in the file. Its name is\n// some_name_that_is_far_too_long_for_it.\n"
   expect run(unbreakable, :c, Page { width: 36, breaks_sentences: true }).findings[0].outcome
     is :unbreakable
+}
+
+test "a sentence that starts with a symbol never joins the comment marker" {
+  expect by_sentence("//Is this one any longer? (Yes.) So it is filled.")
+    == "//Is this one any longer? (Yes.)\n//So it is filled."
 }

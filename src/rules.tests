@@ -145,7 +145,8 @@ test "each word keeps its place and its quotation marks, and none becomes a list
   )
 
   source = frame.around(texts).replace("\n", if is_crlf { "\r\n" } else { "\n" })
-  text = checked_rewrap(source, frame, language, Page { width })
+  page = Page { width, breaks_sentences: each(false, true) }
+  text = checked_rewrap(source, frame, language, page)
   expect text.count("\r\n") == if is_crlf { text.count("\n") } else { 0 }
 }
 
@@ -161,6 +162,15 @@ test "no marker begins a line, wherever it comes in a paragraph" (
       source = frame.around([words.join(" ")])
       expect checked_rewrap(source, frame, language, Page { width: 28 }) != source
     }
+  }
+}
+
+test "no marker begins a line, though it begins a sentence" (style: Style, language: Language) {
+  frame = frame_of(style, language)
+  for marker in list_markers {
+    source = frame.around(["Here is one that ends. {marker} And this is the next one."])
+    page = Page { width: 44, breaks_sentences: true }
+    expect checked_rewrap(source, frame, language, page) != source
   }
 }
 
@@ -192,6 +202,26 @@ test "what keeps its shape stays byte for byte, while the prose around it is ref
   })
 
   expect rewrap.run(sources[0], language, Page { width: 44 }).text == sources[1]
+}
+
+test "each sentence gets its line with its margin, and the shapes between are untouched" (
+  shapes: List<Shape>,
+  style: Style,
+  language: Language,
+  is_quoted: Bool,
+  is_crlf: Bool,
+) {
+  frame = frame_of(style, language)
+  (marks, ending) = (if is_quoted { "> " } else { "" }, if is_crlf { "\r\n" } else { "\n" })
+  sources = [" ", "  ", "\n"].map(gap => {
+    prose =
+      ["It is short.", "Is this one any longer?", "Yes (it is.)", "So it is filled."].join(gap)
+    text = "Intro.\n\n" + shapes.map(shape => "{shape.text}\n\n{prose}\n\n").join("") + "End."
+    frame.around(text.lines().map(line => marks + line)).replace("\n", ending)
+  })
+
+  page = Page { width: 44, breaks_sentences: true }
+  for source in sources { expect rewrap.run(source, language, page).text == sources[2] }
 }
 
 // What a tool reads, in each way that the tool lets it be written. TEXT stands for any words.
@@ -230,6 +260,7 @@ table Opening | text: Str {
   words       | " some plain words of the"
   mention     | " encoding: latin-1"
   setting     | " coding=ascii"
+  sentence    | " end. Then"
   new_line    | "\n#"
   new_block   | "\n##"
 }
@@ -244,7 +275,8 @@ fn encoding_in(source: Str) -> Text? {
 
 test "Python reads a file in the same encoding as before" (pieces: List<Opening>, width: Columns) {
   source = "# Here is the{pieces.map(piece => piece.text).join("")}\n"
-  expect encoding_in(rewrap.run(source, :python, Page { width }).text) == encoding_in(source)
+  page = Page { width, breaks_sentences: each(false, true) }
+  expect encoding_in(rewrap.run(source, :python, page).text) == encoding_in(source)
 }
 
 test "a second run changes nothing, whichever comments start Python's first two lines" (
@@ -255,9 +287,10 @@ test "a second run changes nothing, whichever comments start Python's first two 
   texts = [first, second].map(pieces => pieces.map(piece => piece.text).join(""))
   below = texts[1].replace("\n#", "\n##")
   source = "# {Token.more.text}{texts[0].replace("\n", " ")}\n## It is the\n## it{below}\n"
-  text = rewrap.run(source, :python, Page { width }).text
+  page = Page { width, breaks_sentences: each(false, true) }
+  text = rewrap.run(source, :python, page).text
   expect encoding_in(text) == encoding_in(source)
-  expect rewrap.run(text, :python, Page { width }).text == text
+  expect rewrap.run(text, :python, page).text == text
 }
 
 table Mark | text: Str {

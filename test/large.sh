@@ -30,6 +30,14 @@ for name in paragraph list line; do
   cmp old_words new_words
 done
 
+# Many sentences in one paragraph, and one sentence that's a whole paragraph.
+repeat "// It is short. Then come $words." > sentences.c
+cp paragraph.old sentence.c
+timeout 60 "$PROGRAM" --sentences sentences.c sentence.c
+[ "$(grep -cx '// It is short\.' sentences.c)" = 30000 ]
+awk 'length > 80 { exit 1 }' sentences.c
+cmp sentence.c paragraph.c
+
 # Tildes that nothing closes, quoted or not, and a long list of o's.
 repeat '// ~~~~sh' > tildes.c
 repeat '// > ~~~~sh' > quoted.c
