@@ -10,9 +10,9 @@ Build it with `stet release -o out/rewrap`.
     out/rewrap [OPTIONS] --lines 7,12-30 FILE
     git diff | out/rewrap [OPTIONS] --diff
 
-The options are `--preview` or `--check`, `--width N`, `--tab-width N` and `--language NAME`.
-The width is 80 columns and a tab is 4, unless you choose others. `--preview` saves nothing, and
-explains what each stretch was judged to be. If codes.c is:
+The options are `--preview` or `--check`, `--sentences`, `--width N`, `--tab-width N` and
+`--language NAME`. The width is 80 columns and a tab is 4, unless you choose others. `--preview`
+saves nothing, and explains what each stretch was judged to be. If codes.c is:
 
     // These are the codes that it returns when the server is busy:
     //   429   too many requests were sent in the last minute
@@ -48,6 +48,22 @@ past the text around it. An indent doesn't protect a list's item, or text that h
 a title such as `Args:`. Four or more tildes are a fence too, if a later line of the comment closes
 them. But directly under a line of text that doesn't end in a colon, they're an underline.
 
+## Sentences on new lines
+With `--sentences`, a refill starts sentences on new lines, at the paragraph's hanging indent, and
+evens out each sentence's lines separately. It works with all the other options. At a width of 50:
+
+    // Flush sends the buffered data
+    // to the client straight away.
+    // It is safe to call twice.
+    // It blocks until the write is done.
+
+A sentence ends with a word that ends in `.`, `?` or `!`, perhaps before any of `)`, `]`, `"` and
+`'`, unless the next word starts with a lowercase letter. An item's own number, an initial such as
+`B.` and a word that ends in `e.g.` or `i.e.` end no sentence.
+
+The other rules for refilling still apply. A paragraph that fits stays untouched, and a sentence
+stays with the one before it if its first word can't start a line, as `2.` and `Note:` can't.
+
 ## Only the lines that you changed
 `--lines 7,12-30` chooses those lines of one file. They're numbered from 1, as the file was before
 the run, and a range includes both ends. A refill moves lines, so the same `--lines` may choose
@@ -81,6 +97,10 @@ the working files, so one that's only partly staged may not match the diff.
 ## Limits
 - `aa)`, `(xc)` and `一、` aren't list markers. Such a list's items may be joined, and a break can
   put one at the start of a line.
+- With `--sentences`, other abbreviations do end a sentence, so `Dr. Lee` is split. So are
+  `E.g. Linux` and `(J. Lee)`.
+- If `--sentences` leaves one short sentence on a tag's line, a later run may take the text that
+  hangs under it for a sample, and leave that alone.
 - The list of directives is fixed. Any other tool's directive is refilled if it reads like prose.
 - A file with hard links is replaced, and its other names keep the old text.
 - A diff that adds a symbolic link with a name like `a.py` doesn't match that file.
@@ -104,8 +124,9 @@ lines, and end at the new file's text.
   that's written as in `1.`, `1)`, `1.)`, `(1)` or `[1]`. A count is a number such as `12`, `1.2` or
   `2a`, a Roman numeral of i, v, x and l, or one letter, in either case. A letter is one from a to
   z, or from U+00C0 to U+07FF, such as `é`, `α` or `б`.
-- Given the widths of the pieces that can't be split, each line fits or is a single piece, and no
-  other breaks leave a smaller sum of squares of unused columns.
+- Given the widths of the pieces that can't be split, and which of them have to start a line, those
+  do start one, each line fits or is a single piece, and no other such breaks leave a smaller sum of
+  squares of unused columns.
 - Given the ranges of chosen lines, a paragraph with no line in them is never refilled, so it stays
   the same byte for byte.
 - A preview or a check changes no file.
@@ -133,6 +154,7 @@ code as the rest of the program, so it wouldn't notice a string that was taken f
 - That a paragraph that's too long is refilled, with its hanging indent and its comment's style.
 - Keeping other markup, such as `@param`, `Note:` or a marker before a no-break space, from starting
   a new line, and keeping a break from making a link definition of a paragraph's start.
+- Finding where sentences end, and that `--sentences` fills each one as it would be filled alone.
 - That a second run changes nothing.
 - Reading `--lines` and diffs, matching a diff to its files, and keeping its names in the current
   folder.
