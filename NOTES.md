@@ -42,11 +42,8 @@
 - A bullet or a number doesn't start a new line even if a no-break space ties it to the next word.
 - Spaces between the words of a line are kept. Lines that are joined after a sentence get two spaces
   if the paragraph has two after another.
-- With `--sentences`, a refill starts sentences on new lines, at the paragraph's hanging indent, and
-  evens out each sentence's lines separately.
-- For that, a sentence ends with a word that ends in `.`, `?` or `!`, perhaps before any of `)`,
-  `]`, `"` and `'`, unless the next word starts with a lowercase letter. An item's own number, an
-  initial and a word that ends in `e.g.` or `i.e.` end none. Letters of any alphabet count.
+- For `--sentences`, capital and lowercase letters may be of any alphabet. A tag may end a sentence,
+  as `<li>Yes.` does. Only the marker that an item starts with is its own number.
 - Where another rule forbids a break before a sentence, as before `Note:` or `2.`, that sentence is
   filled together with the one before it.
 - A paragraph is left too long if no breaks would help, or if its margin leaves under ten columns.
@@ -88,8 +85,7 @@
   unless it's one in each of those that can read the whole file.
 - Line endings, a byte-order mark, permissions and symbolic links are kept. A file that needs no
   change isn't rewritten, and each one that changes is named on standard error.
-- A FILE that leaves the current folder through a symbolic link is refused, with exit code 1, even
-  by a preview or a check.
+- Even a preview or a check refuses a FILE that leaves the current folder through a symbolic link.
 - A comment's chosen paragraphs are left too long if a run on the whole file would leave them so, or
   if refilling just them would change Python's encoding or what a later run makes of that comment.
 - All of a file's chosen paragraphs are left too long if refilling them would change what a later
