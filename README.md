@@ -108,8 +108,8 @@ the working files, so one that's only partly staged may not match the diff.
 
 ## How far to trust it
 
-**Proved.** These start from the comments that were found and the margins that were found on their
-lines, and end at the new file's text.
+**Proved.** These take for granted that the comments, their paragraphs and their margins were found
+correctly. A line's margin is what's around its text, such as its indent and its `//`.
 - The new file is the old one byte for byte, except for the lines of the refilled paragraphs. Every
   other stretch is still in its place, with the same spaces and line breaks.
 - Each line of those comments is in exactly one stretch, unless it's blank or has only `>` marks.
@@ -124,16 +124,17 @@ lines, and end at the new file's text.
   that's written as in `1.`, `1)`, `1.)`, `(1)` or `[1]`. A count is a number such as `12`, `1.2` or
   `2a`, a Roman numeral of i, v, x and l, or one letter, in either case. A letter is one from a to
   z, or from U+00C0 to U+07FF, such as `é`, `α` or `б`.
-- Given the widths of the pieces that can't be split, and which of them have to start a line, those
-  do start one, each line fits or is a single piece, and no other such breaks leave a smaller sum of
-  squares of unused columns.
+- The search for line breaks finds the most even ones, which leave the least sum of squares of
+  unused columns. It makes each break that it's told to, and overfills a line only with a piece
+  that can't be split. Only the search is proved. That it's given the right widths and sentence
+  ends, and that the new lines are broken where it says, is only tested.
 - Given the ranges of chosen lines, a paragraph with no line in them is never refilled, so it stays
   the same byte for byte.
 - A preview or a check changes no file.
 
-The proofs don't say that a paragraph that's too long does get refilled, that what was taken for a
-margin is one, or that a new line's margin is the right one. They would all still hold if a string
-were taken for a comment, or a table for prose.
+The proofs don't say that a paragraph that's too long does get refilled, or that a new line's margin
+is the right one. They would all still hold if a string were taken for a comment, a table or fenced
+code for prose, or two items of a list for one.
 
 **Checked on every run.** Before a file is saved, its new text is read afresh, and it's left as it
 was unless all of this holds:
