@@ -119,3 +119,125 @@ README.md or NOTES.md names each of these. I tried them, and each could hurt.
 - **`--sentences` splits names and examples,** at `Dr. Wu`, `e.g.) Linux` and `E.g. Linux`. The last
   leaves `E.g.` alone on a line. This is the open question in NOTES.md.
 - **A file's other hard links keep the old text,** with no warning.
+
+## 2027-01-07, second review, at fd77d11
+
+The bugs above aren't mended yet, and aren't repeated here.
+
+### What I tried
+- About 26,000 real files in the languages that the first review had little of: Java, JavaScript,
+  YAML, Rust, shell, SQL, CSS and TOML. No panic, no valid file refused, and `--check` then listed
+  nothing, with or without `--sentences`. Kotlin, Swift, C# and JSX got only a few cases by hand.
+- Other tools as judges: javac's and Go's readings of doc comments before and after a refill, on
+  all of their own sources, and `rustdoc --test` and `go test` on small cases.
+- A long comment put between the lines of 3,500 real shell, YAML, TOML, Python and C++ files. Each
+  language's own reader found the same program after the run.
+- A Rust tree as one diff, with CRLF, byte-order marks and quoted names, which equaled a run on the
+  whole files. README.md's hook in a real repository. Six runs on one file at once, another user's
+  file and a name of 255 bytes. A 116 MB SQL dump took 17 s and 330 MB.
+
+### Bugs, worst first
+Except in bug 12, each input was run as `rewrap FILE`, which exited with 0 and gave no warning.
+
+**7. Fenced code is refilled after a fence that an attribute opens, and a doc test breaks.** lib.rs,
+whose first two lines are an idiom of Rust's standard library:
+
+    #[cfg_attr(unix, doc = "```")]
+    #[cfg_attr(not(unix), doc = "```ignore")]
+    /// let a = 1;
+    /// ```
+    ///
+    /// ```
+    /// let total = 1 + 2; // This is folded to a constant by the compiler when it is built.
+    /// ```
+    pub fn f() {}
+
+Nothing should change (rule 8). The long line is split, so that `constant by the compiler when it
+is built.` is a line of code, and `rustdoc --test lib.rs`, which passed, fails. In JSDoc, a fenced
+sample is refilled too if an earlier fence in its comment opens after a tag, as in
+`` @returns ```js ``.
+
+**8. A Go example's output is refilled if a statement follows it, and the test fails.** p_test.go:
+
+    package p
+
+    import "fmt"
+
+    func Example() {
+    	// Output:
+    	// It is a sentence that goes on past the width of the page and then some more of it, too.
+    	fmt.Println("It is a sentence that goes on past the width of the page and then some more of it, too.")
+    }
+
+The output of Go's examples is untouched (NOTES.md). It's split in two, and `go test`, which passed,
+fails. Go's compress/zlib/example_test.go has this layout, with a shorter line.
+
+**9. A statement is refilled as prose if it has a remark of its own.** Log2.java, with a line from
+the JDK's java/lang/StableValue.java:
+
+    /**
+     * {@snippet lang = java:
+     * int result = Log2Util.log2(16);   // May eventually constant fold to 4 at runtime
+     * }
+     */
+
+Sample code keeps its shape (SPEC.md), and this isn't code that "reads just like sentences"
+(README.md). Half of the remark becomes a line of the sample's code:
+
+     * int result = Log2Util.log2(16);   // May
+     * eventually constant fold to 4 at runtime
+
+Disabled code fares the same, so it no longer works once it's uncommented. pyproject.toml, after
+node-gyp's:
+
+    # It is kept in the folder of the package, so that it also works with the newer versions.
+    # dependencies = ["packaging"]  # Uncomment this line if the vendored version is removed.
+
+Its second line becomes `# with the newer versions. dependencies = ["packaging"]  #`.
+
+**10. Javadoc's `<LI>` items are run together, and text in `<PRE>` is refilled.** List.java:
+
+    /**
+     * <LI>The first item, which goes on past the width of the page and then some more.
+     * <LI>The second item.
+     */
+
+Each item is a paragraph of its own (NOTES.md), as it is with `<li>`, and HTML's tags have no case.
+The second line becomes ` * the page and then some more. <LI>The second item.` It happens to 17
+paragraphs of the JDK, as in java/sql/DatabaseMetaData.java, and to `<li class="x">` too. Likewise
+`<pre>` protects its lines and `<PRE>` doesn't, so a row is split in java/awt/event/KeyEvent.java.
+
+**11. An indent doesn't protect a sample that empty lines set off.** usage.py:
+
+    # Run it like this:
+
+    #     Usage: it is run with the name of the file to read and the name of the other one
+
+    # That is all.
+
+README.md says to protect something with a blank line and an indent of four spaces, so nothing
+should change. The sample is split after `the file`. It's kept only if the blank lines have a `#`.
+
+**12. README.md's hook refuses a commit that adds a submodule such as three.js.** With that hook:
+
+    git clone ../three.js && git add three.js && git commit -m "Add three.js"
+
+The commit should go through, since it adds no comment, and README.md's limits name only symbolic
+links. The hook prints `rewrap: three.js: it's a folder` and exits with 1. With Git's setting
+`diff.submodule=log`, it also refuses a commit that only adds a submodule of any name, with
+`standard input has no diff in it`.
+
+### Known gaps, for the owner to decide
+Each follows from a rule or a limit in README.md or NOTES.md. I tried them, and each could hurt.
+- **New margins change what `go doc` shows.** A long `// Close - closes the file and…` is a term, so
+  it hangs by four spaces. Go shows the rest of the sentence as a code block, and gofmt then
+  rewrites it as one. Go's own sources have such comments. A split `/* Open opens… */` gets ` * `,
+  which `go doc` prints in the middle of the sentence.
+- **JSDoc's types are refilled.** A long `/** @type {"read only" | … | "append only" | …} */` was
+  split in the middle of the string `"append only"`. I didn't try the result in TypeScript.
+- **More lists are run together:** `<dt>` and `<dd>`, and bullets that touch their text, as in
+  `•first` or `*first`.
+- **Some of Markdown's link definitions are split:** one whose target has a space, as in
+  `<docs/design notes.html>`, one with no space after its colon, and one that follows a bullet.
+- **Some of Markdown's fences protect nothing:** one after two markers, as in `` 2. - ``` ``, and
+  four tildes before several words, as in `~~~~ {.c caption="a b"}`.
