@@ -73,6 +73,8 @@
 - A link definition ends the paragraph above it, and the line below is never joined to it. The
   preview shows it as being for another tool to read, unless it's inside a sample or a table. If it
   looks like the first line of one, the rest of that sample or table is left alone too.
+- A line with a remark is shown as code, unless it's inside a table or a drawing. A bullet or a tag
+  counts as a word before the marker, and a quotation's `>` doesn't.
 - A line that starts with `[word]:` is untouched, whatever follows. One that starts with a bracketed
   phrase of several words and goes on as a sentence is prose.
 - A comment is untouched if only some of its lines have a star in the margin, or if it has a lone

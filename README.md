@@ -31,6 +31,10 @@ then `out/rewrap --preview --width 50 codes.c` prints:
 A link definition, such as `[the design notes]: docs/design.html "An optional title"`, is left
 exactly as it is, however long, and the prose around it is still refilled.
 
+So is a line in which the file's marker for line comments stands as a word between other words, as in
+`// retries = count(queue); // Try again.` That's taken for code with a remark. In SQL, where `--`
+is also a dash, it counts only straight after a semicolon.
+
 It knows C and C++, C#, CSS, Go, Java, JavaScript, Kotlin, Python, Rust, shell, SQL, Stet, Swift,
 TOML, TypeScript and YAML, by a file's extension or its `#!` line. JSX and TSX count as JavaScript.
 Files have to be UTF-8.
@@ -101,6 +105,8 @@ the working files, so one that's only partly staged may not match the diff.
   `E.g. Linux` and `(J. Lee)`.
 - If `--sentences` leaves one short sentence on a tag's line, a later run may take the text that
   hangs under it for a sample, and leave that alone.
+- A sentence with the comment marker in it, such as `use the # sign` in Python, is taken for code, so
+  that line is left too long.
 - The list of directives is fixed. Any other tool's directive is refilled if it reads like prose.
 - A file with hard links is replaced, and its other names keep the old text.
 - A diff that adds a symbolic link with a name like `a.py` doesn't match that file.
@@ -116,7 +122,7 @@ correctly. A line's margin is what's around its text, such as its indent and its
   The stretches are the file's own lines, in order, and don't overlap.
 - A stretch that's judged to be a table, a drawing or code is never refilled. Nor is a paragraph
   whose lines all fit, as the program measures them, or a stretch with a line that's recognized as
-  a link definition.
+  a link definition or as having a remark.
 - Between their margins, a paragraph's new lines have the same words as its old ones, in the same
   order. That includes the bullet or tag that it starts with.
 - No new line after a paragraph's first has a list marker as its first word. A marker is a bullet
@@ -147,8 +153,8 @@ The check finds margins and quotation marks with code of its own. It finds comme
 code as the rest of the program, so it wouldn't notice a string that was taken for a comment.
 
 **Only tested**
-- Finding comments, judging stretches, recognizing link definitions and measuring widths. In every
-  language, finding comments is tested on drawn files whose comments are known.
+- Finding comments, judging stretches, recognizing link definitions and remarks, and measuring
+  widths. In every language, finding comments is tested on drawn files whose comments are known.
 - Telling when `o` is a bullet, when tildes are a fence and when a line is a heading.
 - Leaving alone what's between fences and what other tools read, and keeping a Python file's
   declared encoding.

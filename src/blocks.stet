@@ -2,6 +2,7 @@
 part proofs/blocks
 
 import ./coverage { is_quote_marks, is_same_line }
+import ./languages { Syntax }
 import ./page { Page }
 import ./places { are_in_order, end_of, has_blank_suffix, is_line_break, is_line_in, is_run_in }
 import ./quotes { part_marks }
@@ -17,6 +18,7 @@ pub type Line {
   pub readonly indent: Size,  // where the text starts, for comparing with the block's other lines
   pub readonly next_prefix: Text,  // how a new line would begin, to have its text under this one's
   has_o_bullet: Bool = false,  // whether its first word is an "o" that starts a list's item
+  pub readonly has_remark: Bool = false,  // whether it's code with a comment of its own
 }
   claim is_trimmed(@text) and not @text.has('\n')
 
@@ -83,12 +85,13 @@ const byte_order_mark = "\u{feff}"
 
 pub spec fn runs_of(blocks: [Block]) -> List<List<Line>> { blocks.map(block => block.lines) }
 
-pub fn group(source: Str, comments: [Comment]) -> List<Block> {
+pub fn group(source: Str, comments: [Comment], syntax: Syntax) -> List<Block> {
   // Each line, with its margins, is just what the file has there, and no two blocks overlap.
   claim are_in_order(runs_of(result), source, source.size)
 
   plain = gather(source, comments)
-  marked = plain.map(block => Block { ..block, lines: with_o_bullets(block.lines) })
+  marked =
+    plain.map(block => Block { ..block, lines: with_remarks(with_o_bullets(block.lines), syntax) })
   proof same_places(runs_of(plain), runs_of(marked), source, source.size)
   marked
 }
@@ -173,6 +176,29 @@ fn with_o_bullets(take lines: List<Line>) -> List<Line> {
   }
 
   lines
+}
+
+fn with_remarks(take lines: List<Line>, syntax: Syntax) -> List<Line> {
+  claim are_alike(result, old lines)
+
+  for edit line in lines {
+    line.has_remark = has_remark(part_marks(line.text).1, syntax)
+  }
+
+  lines
+}
+
+// Whether the marker for line comments is a word with others on both sides. One that's also a dash
+// has to follow a semicolon.
+fn has_remark(text: Str, syntax: Syntax) -> Bool {
+  if not text.contains(syntax.line_marker) { return false }
+  words = text.words().list()
+  for at in 1..words.size - 1 {
+    is_dash = syntax.marker_is_dash and not words[at - 1].ends_with(";")
+    if words[at] == syntax.line_marker and not is_dash { return true }
+  }
+
+  false
 }
 
 // Unlike `is_blank`, this takes a no-break space or a byte-order mark for text.

@@ -1,7 +1,8 @@
 import ./languages { Language }
 
 fn blocks_of(source: Str) -> List<Block> {
-  group(source, scanner.find_comments(source, Language.c.syntax()))
+  syntax = Language.c.syntax()
+  group(source, scanner.find_comments(source, syntax), syntax)
 }
 
 // Shows each block, with brackets around the text of its lines.

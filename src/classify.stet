@@ -23,10 +23,15 @@ pub spec fn Stretch.has_link_definition(self) -> Bool {
   @lines.any(line => links.is_definition(line.text))
 }
 
+pub spec fn Stretch.has_remark(self) -> Bool { @lines.any(line => line.has_remark) }
+
 // Whether it would be safe to refill the stretch, or else its reason rules that out.
 pub spec fn Stretch.is_safe(self) -> Bool {
   @reason.keeps_lines
-    or (not @has_link_definition() and @lines.size > 0 and @lead.suits(@lines[0].text))
+    or (not @has_link_definition()
+      and not @has_remark()
+      and @lines.size > 0
+      and @lead.suits(@lines[0].text))
 }
 
 spec fn are_safe(found: [Stretch]) -> Bool { found.all(stretch => stretch.is_safe()) }
@@ -171,7 +176,7 @@ fn divide_marked(lines: [Line], marks: [Reason?], margin: Size, is_quoted: Bool)
     parts = if stretch.reason.keeps_lines {
       part_leading_links(stretch)
     } else {
-      with_heading(part_at_links(stretch, marks[at..at + size], is_quoted), rest[size..])
+      with_heading(part_at_lone_lines(stretch, marks[at..at + size], is_quoted), rest[size..])
     }
 
     proof covers_more(found, parts, lines, at, at + size)
@@ -181,8 +186,6 @@ fn divide_marked(lines: [Line], marks: [Reason?], margin: Size, is_quoted: Bool)
 
   found
 }
-
-fn link_definition(line: Line) -> Stretch { Stretch { lines: [line], reason: :directive } }
 
 // A link definition may look like the start of a sample or a table. What's under it keeps that
 // judgment, since it may really be one.
@@ -196,7 +199,7 @@ fn part_leading_links(stretch: Stretch) -> List<Stretch> {
     invariant covers(runs_of(found), lines[..at])
 
     if links.is_definition(line.text) {
-      found.push(link_definition(line))
+      found.push(Stretch { lines: [line], reason: :directive })
     } else if not line.is_blank() {
       rest = Stretch { ..stretch, lines: lines[at..] }
       proof covers_one_more(found, rest, lines, at, lines.size)
@@ -208,13 +211,14 @@ fn part_leading_links(stretch: Stretch) -> List<Stretch> {
   found
 }
 
-// A link definition ends the paragraph above it, and the lines under it are judged afresh.
-fn part_at_links(stretch: Stretch, marks: [Reason?], is_quoted: Bool) -> List<Stretch> {
+// A link definition or a line with a remark ends the paragraph above it, and the lines under it are
+// judged afresh.
+fn part_at_lone_lines(stretch: Stretch, marks: [Reason?], is_quoted: Bool) -> List<Stretch> {
   proved require stretch.lines.size > 0 and stretch.lead.suits(stretch.lines[0].text)
   claim covers(runs_of(result), stretch.lines) and are_safe(result)
 
   lines = stretch.lines
-  var found = List<Stretch>(), at = next_link(lines, 0)
+  var found = List<Stretch>(), at = next_lone_line(lines, 0)
   if at > 0 {
     above = Stretch { ..stretch, lines: lines[..at] }
     proof covers_one_more(found, above, lines, 0, at)
@@ -225,9 +229,13 @@ fn part_at_links(stretch: Stretch, marks: [Reason?], is_quoted: Bool) -> List<St
     // The stretches that have been found cover the lines above this one.
     invariant 0 <= at <= lines.size and covers(runs_of(found), lines[..at])
 
-    end = next_link(lines, at + 1)
-    found.push(link_definition(lines[at]))
-    below = divide_marked(lines[at + 1..end], marks[at + 1..end], lines[at].indent, is_quoted)
+    (line, end) = (lines[at], next_lone_line(lines, at + 1))
+    is_link = links.is_definition(line.text)
+    found.push(Stretch { lines: [line], reason: if is_link { :directive } else { :syntax } })
+
+    // A sentence may run through a line with a remark, so the paragraph's hanging indent holds.
+    margin = if is_link { line.indent } else { lines[lines.size - 1].indent }
+    below = divide_marked(lines[at + 1..end], marks[at + 1..end], margin, is_quoted)
     proof covers_more(found, below, lines, at + 1, end)
     found.append(below)
     at = end
@@ -236,10 +244,10 @@ fn part_at_links(stretch: Stretch, marks: [Reason?], is_quoted: Bool) -> List<St
   found
 }
 
-// Returns where the first link definition from `start` on is, or else the number of lines.
-fn next_link(lines: [Line], start: Size) -> Size {
-  start
-    + (lines[start..].find_where(line => links.is_definition(line.text)) else lines.size - start)
+// Returns where the first such line from `start` on is, or else the number of lines.
+fn next_lone_line(lines: [Line], start: Size) -> Size {
+  found = lines[start..].find_where(line => line.has_remark or links.is_definition(line.text))
+  start + (found else lines.size - start)
 }
 
 // Returns where later text would start if it belonged to this stretch, which `lines` begins with.

@@ -3,11 +3,15 @@ import ./scanner
 
 const long = "This line is long enough to have been ended by the margin"
 
+fn first_block(source: Str) -> Block {
+  syntax = Language.c.syntax()
+  blocks.group(source, scanner.find_comments(source, syntax), syntax)[0]
+}
+
 // Returns the reason and the number of lines of each stretch in a comment with these lines.
 fn judged(texts: [Str]) -> List<(Reason, Int)> {
   source = texts.map(text => "// {text}\n").join("")
-  block = blocks.group(source, scanner.find_comments(source, Language.c.syntax()))[0]
-  stretches(block).map(stretch => (stretch.reason, Int(stretch.lines.size)))
+  stretches(first_block(source)).map(stretch => (stretch.reason, Int(stretch.lines.size)))
 }
 
 test "ragged lines make one paragraph, which a blank line ends" {
@@ -226,6 +230,22 @@ test "an `o` that's a bullet doesn't count as a word of prose" {
 
 test "`o`s are in one column if they look it, or if one is flush with its opener" {
   source = each("/*   o {long}\n *   o {long}\n * End. */", "/** o {long}\n * o {long} */")
-  block = blocks.group(source, scanner.find_comments(source, Language.c.syntax()))[0]
-  expect stretches(block)[..2].map(stretch => stretch.reason) == [:item, :item]
+  expect stretches(first_block(source))[..2].map(stretch => stretch.reason) == [:item, :item]
 }
+
+const remarked = "f(x); // This is the number of times that it has been tried"
+
+test "a line with a remark parts its paragraph, and what hangs under it is still prose" {
+  expect judged([long, remarked, remarked, long, "and more."])
+    == [(:sentences, 1), (:syntax, 1), (:syntax, 1), (:sentences, 2)]
+  expect judged([each("10. ", "@param a ", "size: ") + remarked, "    {long}", "    {long}"])
+    == [(:syntax, 1), (:sentences, 2)]
+}
+
+test "a line with a remark exposes none of the sample or the table that it's in" {
+  expect judged(["Use:", "    {remarked}", "    {long}"]) == [(:sentences, 1), (:indented, 2)]
+  expect judged(["| a | b // c |", "| 1 | {long} |"]) == [(:bars, 2)]
+}
+
+// A quotation's mark isn't a word, and nothing follows a marker that ends its line.
+expect not first_block(each("// > // a b", "/* a b // */")).lines[0].has_remark

@@ -55,6 +55,7 @@ pub type Grammar = javascript(has_jsx: Bool) | shell | yaml
 // A marker is empty if the language has no such comment. The first quote that matches is used.
 pub data Syntax {
   line_marker: Text = "//",
+  marker_is_dash: Bool = false,  // whether prose also puts the line marker between its words
   block_open: Text = "/*",
   block_close: Text = "*/",
   blocks_nest: Bool = false,
@@ -172,7 +173,11 @@ fn sql_syntax() -> Syntax {
   postgres = Syntax { ..standard, quotes: [escaped] + standard.quotes, blocks_nest: true }
   sqlite = Syntax { ..standard, quotes: [bracketed, raw("`")] + standard.quotes }
   sql_server = Syntax { ..sqlite, blocks_nest: true }
-  Syntax { ..standard, dialects: [mysql, oracle, postgres, sqlite, sql_server] }
+  Syntax {
+    ..standard,
+    marker_is_dash: true,
+    dialects: [mysql, oracle, postgres, sqlite, sql_server],
+  }
 }
 
 // Goes by the file's extension, or else by the program that its "#!" line names.

@@ -37,8 +37,10 @@ pub type Finding { pub readonly stretch: Stretch, pub readonly outcome: Outcome 
     @outcome is :keeps_shape | :not_chosen
   }
 
-  // Nor is any stretch that holds a link definition.
-  claim if @stretch.has_link_definition() { @outcome is :keeps_shape | :not_chosen }
+  // Nor is any stretch that holds a link definition, or a line with a remark of its own.
+  claim if @stretch.has_link_definition() or @stretch.has_remark() {
+    @outcome is :keeps_shape | :not_chosen
+  }
 
   // The new lines have the old lines' words, and no break puts a list marker at the start of one.
   claim if @outcome is :refilled(new_lines) { is_refill_of(@stretch, new_lines) }
@@ -123,7 +125,8 @@ fn refilled_places(findings: [Finding]) -> List<audit.Place> {
 fn blocks_in(source: Str, language: Language) -> List<Block> {
   claim if succeeds { are_in_order(blocks.runs_of(result), source, source.size) }
 
-  var found = blocks.group(source, scanner.find_comments(source, language.syntax()))
+  syntax = language.syntax()
+  var found = blocks.group(source, scanner.find_comments(source, syntax), syntax)
   fences.mark_continued(source, edit found)
   tool_inputs.mark(source, language, edit found)
   found
@@ -208,7 +211,7 @@ fn frees_second_block(
 // Returns what the next run would make of the block, if this were its new text.
 fn judge_again(text: Str, block: Block, syntax: Syntax, page: Page) -> List<Finding> {
   comments = scanner.find_comments(text, syntax) catch _ { fail FailedAudit {} }
-  blocks.group(text, comments)
+  blocks.group(text, comments, syntax)
     .flat_map(each => judge(Block { ..each, tildes_below: block.tildes_below }, page))
 }
 
