@@ -713,3 +713,76 @@ test "a line with a remark of its own is code, and the prose around it isn't" wi
       }
   })
 }
+
+test "the next number or letter starts an item, however the line above ends" with scenarios {
+  list_c = """
+    // A request is dropped if:
+    // 1. the queue is full,
+    // 2. the client has gone away before any of the workers was free to take it up, or
+    // 3. the server is stopping.
+
+    """
+  done_py = """
+    # (a) the request has been read in full by one of the workers that were free just then, and
+    # (b) its answer has been sent.
+
+    """
+  with_tool(() => {
+    write_file("list.c", list_c)
+    write_file("done.py", done_py)
+    expect run_command("--preview list.c done.py") == CommandResult {
+      stdout: """
+        list.c:1: prose (reads as running text): fits
+            // A request is dropped if:
+        list.c:2: list (starts with a bullet or a number): fits
+            // 1. the queue is full,
+        list.c:3: list (starts with a bullet or a number): refilled
+          - // 2. the client has gone away before any of the workers was free to take it up, or
+          + // 2. the client has gone away before any of
+          + //    the workers was free to take it up, or
+        list.c:4: list (starts with a bullet or a number): fits
+            // 3. the server is stopping.
+        done.py:1: list (starts with a bullet or a number): refilled
+          - # (a) the request has been read in full by one of the workers that were free just then, and
+          + # (a) the request has been read in full by one of
+          + #     the workers that were free just then, and
+        done.py:2: list (starts with a bullet or a number): fits
+            # (b) its answer has been sent.
+
+        """,
+    }
+  })
+}
+
+test "a term under another starts an item, and a number in ordinary prose doesn't" with scenarios {
+  terms_py = """
+    # red: the request has failed and it will not be tried again by any of the workers,
+    # green: the request is done.
+
+    """
+  count_c = """
+    // The request is dropped if the client has gone away and the count of workers is 1, or
+    // 2. That is all there is to it.
+
+    """
+  with_tool(() => {
+    write_file("terms.py", terms_py)
+    write_file("count.c", count_c)
+    expect run_command("--preview terms.py count.c") == CommandResult {
+      stdout: """
+        terms.py:1: list (starts with a term that it defines): refilled
+          - # red: the request has failed and it will not be tried again by any of the workers,
+          + # red: the request has failed and it will not
+          + #     be tried again by any of the workers,
+        terms.py:2: list (starts with a term that it defines): fits
+            # green: the request is done.
+        count.c:1-2: prose (reads as running text): refilled
+          - // The request is dropped if the client has gone away and the count of workers is 1, or
+          - // 2. That is all there is to it.
+          + // The request is dropped if the client has gone away and the
+          + // count of workers is 1, or 2. That is all there is to it.
+
+        """,
+    }
+  })
+}
