@@ -546,3 +546,107 @@ test "any other marker, or one that isn't a word between words, leaves a line pr
     expect checked_rewrap(source, frame, language, Page { width: 44 }) != source
   }
 }
+
+// Each count is the next after the one before it.
+table Counts  | text: Str {
+  numbers     | "1 2 3 4 5 6 7 8 9 10 11 12"
+  hundreds    | "98 99 100 101"
+  padded      | "07 08 09 10"
+  sections    | "1.8 1.9 1.10 2.1 2.2"
+  parts       | "2a 2b 2c 3a 3b"
+  letters     | "a b c d e f g h i j k l m n o p q r s t u v w x y z"
+  roman       | "i ii iii iv v vi vii viii ix x xi xii xiii xiv xv xvi xvii xviii xix xx xxi"
+  large_roman | "xxxviii xxxix xl xli xlii xliii xliv xlv xlvi xlvii xlviii xlix l li"
+  greek       | "ο π ρ σ τ"
+  cyrillic    | "ж з и к л"
+}
+
+// How an item goes on after its marker, up to the line above the next. END stands for its end.
+table ItemBody | text: Str {
+  short        | "it isEND"
+  long         | "the client has gone away before any worker took it upEND"
+  flush        | "the client has gone away before any of the\nworkers took it upEND"
+  hanging      | "the client has gone away before any of the\n   workers took it upEND"
+  second       | "It is gone.\nThe client has gone away before any worker took it upEND"
+  inner        | "either:\n• the client has gone away before any worker took it upEND"
+  sample       | "run:\n```\nf(x)\n```\nand then wait until one of the workers takes it upEND"
+}
+
+table ItemEnd | text: Str {
+  comma       | ","
+  either      | ", or"
+  both        | " and"
+  article     | " the"
+  unmarked    | ""
+  stop        | "."
+}
+
+// Checks that the comment is refilled, and that each of these words still begins a line.
+fn check_items(text: Str, starts: [Text], style: Style, language: Language, is_quoted: Bool) {
+  (frame, marks) = (frame_of(style, language), if is_quoted { "> " } else { "" })
+  whole = "Intro.\n\n{too_long} {its_end}\n\n{text}\nEnd."
+  source = frame.around(whole.lines().map(line => marks + line))
+  page = Page { width: 44, breaks_sentences: each(false, true) }
+  rewrapped = checked_rewrap(source, frame, language, page)
+  expect rewrapped != source
+
+  words = frame.words_in(rewrapped) else panic("it was read back above")
+  expect words.filter(word => word.begins_line and starts.has(word.text)).map(word => word.text)
+    == starts
+}
+
+table Form | text: Str {
+  stop     | "_."
+  bracket  | "_)"
+  both     | "_.)"
+  round    | "(_)"
+  square   | "[_]"
+}
+
+fn Counts.markers(self, form: Form, is_upper: Bool) -> List<Text> {
+  @text.words()
+    .map(count => form.text.replace("_", if is_upper { count.upper_ascii() } else { count }))
+}
+
+test "two items that are numbered in order are never run together" (
+  counts: Counts,
+  form: Form,
+  is_upper: Bool,
+  bodies: List<(ItemBody, ItemEnd)>,
+  is_quoted: Bool,
+  style: Style,
+  language: Language,
+) {
+  starts = counts.markers(form, is_upper)
+  lines = List.filled_by(starts.size, at => {
+    (body, end) = bodies.get(at) else (ItemBody.long, ItemEnd.either)
+    "{starts[at]} {body.text.replace("END", end.text)}\n"
+  })
+
+  check_items(lines.join(""), starts, style, language, is_quoted)
+}
+
+test "each count is known to follow the one before it, in every form" {
+  starts = each(Counts.all).markers(each(Form.all), each(false, true))
+  lines = starts.map(start => "{start} {ItemBody.flush.text.replace("END", ",")}\n")
+  check_items(lines.join(""), starts, :spaced, :c, is_quoted: false)
+}
+
+test "a term that's directly under another keeps its own line" (
+  ends: List<(Bool, ItemEnd)>,
+  is_quoted: Bool,
+  style: Style,
+  language: Language,
+) {
+  starts = List.filled_by(ends.size, at => "term{at}")
+  for form in ["_ - ", "_ (int): ", "_ : ", "_: "] {
+    lines = List.filled_by(ends.size, at => {
+      (is_long, end) = ends[at]
+      body = if is_long { ItemBody.long } else { ItemBody.short }
+      "{form.replace("_", starts[at])}{body.text.replace("END", end.text)}\n"
+    })
+
+    words = starts.map(start => if form == "_: " { "{start}:" } else { start })
+    check_items(lines.join(""), words, style, language, is_quoted)
+  }
+}
