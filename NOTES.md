@@ -19,6 +19,7 @@
     at once.
 11. `--check` changes no file, and lists exactly the paragraphs that saving would refill.
 12. The program can edit only the FILEs that I name and what's below the current folder.
+13. Two items that are numbered in order are never run together.
 
 ## Other rules
 - Even line lengths include a paragraph's last line, so a line that's one word too long becomes two
@@ -30,6 +31,12 @@
 - A short line ends a paragraph if it ends a sentence, or if the next line starts with a capital.
   Other short lines are ragged, and are joined.
 - Each list item, documentation tag and defined term is a paragraph of its own.
+- A line starts an item, however the line above ends, if it starts with the next number, letter or
+  Roman numeral after an item's, in the same form and column, with no blank line between them. So
+  does a term directly under a line that starts with a term, in the same column. In ordinary prose,
+  a line that happens to start with `2.` is joined.
+- Both `1.3` and `2.1` come next after `1.2`, and both `2c` and `3a` after `2b`. An alphabet other
+  than a to z may skip one letter.
 - Where two or more lines of a comment start with the word `o` in the same column, with text after
   it, it's a bullet just as `-` is. Elsewhere it's a word. Either way, no new line starts with it.
 - A paragraph keeps the indent of its second line. If it had only one, an item hangs under its text,

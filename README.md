@@ -155,6 +155,7 @@ code as the rest of the program, so it wouldn't notice a string that was taken f
 **Only tested**
 - Finding comments, judging stretches, recognizing link definitions and remarks, and measuring
   widths. In every language, finding comments is tested on drawn files whose comments are known.
+- That items which are numbered in order, and terms under one another, aren't run together.
 - Telling when `o` is a bullet, when tildes are a fence and when a line is a heading.
 - Leaving alone what's between fences and what other tools read, and keeping a Python file's
   declared encoding.

@@ -5,7 +5,7 @@ import ./blocks { Block, Line }
 import ./coverage { covers, is_quote_marks }
 import ./fences
 import ./figures
-import ./items
+import ./items { Numbering }
 import ./links
 import ./markers
 import ./quotes { quote_marks }
@@ -76,7 +76,7 @@ fn divide(lines: [Line], tildes_below: Size = 0, is_quoted: Bool = false) -> Lis
   }
 
   around = fences.surroundings(lines, tildes_below)
-  var found = List<Stretch>(), start = 0, at = 0
+  var found = List<Stretch>(), numbering = Numbering(), start = 0, at = 0
   while at < lines.size {
     invariant 0 <= start <= at <= lines.size and covers(runs_of(found), lines[..start])
     invariant are_safe(found)
@@ -94,7 +94,7 @@ fn divide(lines: [Line], tildes_below: Size = 0, is_quoted: Bool = false) -> Lis
         continue
       }
 
-    found.append(divide_unfenced(lines[start..at], margin, is_quoted))
+    found.append(divide_unfenced(lines[start..at], margin, is_quoted, edit numbering))
     sample = Stretch { lines: without_last_blanks(lines[at..at + size]), reason }
     proof covers_one_more(found, sample, lines, at, at + size)
     found.push(sample)
@@ -102,7 +102,7 @@ fn divide(lines: [Line], tildes_below: Size = 0, is_quoted: Bool = false) -> Lis
     start = at
   }
 
-  below = divide_unfenced(lines[start..], margin, is_quoted)
+  below = divide_unfenced(lines[start..], margin, is_quoted, edit numbering)
   proof covers_more(found, below, lines, start, lines.size)
   found + below
 }
@@ -134,13 +134,24 @@ fn without_last_blanks(lines: [Line]) -> [Line] {
   lines[..(lines.find_last_where(line => not line.is_blank()) else -1) + 1]
 }
 
-fn divide_unfenced(lines: [Line], margin: Size, is_quoted: Bool) -> List<Stretch> {
+fn divide_unfenced(
+  lines: [Line],
+  margin: Size,
+  is_quoted: Bool,
+  edit numbering: Numbering,
+) -> List<Stretch> {
   claim covers(runs_of(result), lines) and are_safe(result)
 
-  divide_marked(lines, figures.mark(lines), margin, is_quoted)
+  divide_marked(lines, figures.mark(lines), margin, is_quoted, edit numbering)
 }
 
-fn divide_marked(lines: [Line], marks: [Reason?], margin: Size, is_quoted: Bool) -> List<Stretch> {
+fn divide_marked(
+  lines: [Line],
+  marks: [Reason?],
+  margin: Size,
+  is_quoted: Bool,
+  edit numbering: Numbering,
+) -> List<Stretch> {
   claim covers(runs_of(result), lines) and are_safe(result)
 
   // Where the text of each list item that's still open starts. Indents are measured from the last.
@@ -151,6 +162,7 @@ fn divide_marked(lines: [Line], marks: [Reason?], margin: Size, is_quoted: Bool)
 
     rest = lines[at..]
     first = rest[0]
+    numbering.follow(first)
     if first.is_blank() {
       at += 1
       continue
@@ -167,7 +179,7 @@ fn divide_marked(lines: [Line], marks: [Reason?], margin: Size, is_quoted: Bool)
       continue
     }
 
-    stretch = next_stretch(rest, marks[at..], depth)
+    stretch = next_stretch(rest, marks[at..], depth, numbering)
     if inner_margin(stretch, rest) is some(inner) and inner > first.indent {
       item_margins.push(inner)
     }
@@ -176,7 +188,10 @@ fn divide_marked(lines: [Line], marks: [Reason?], margin: Size, is_quoted: Bool)
     parts = if stretch.reason.keeps_lines {
       part_leading_links(stretch)
     } else {
-      with_heading(part_at_lone_lines(stretch, marks[at..at + size], is_quoted), rest[size..])
+      with_heading(
+        part_at_lone_lines(stretch, marks[at..at + size], is_quoted, edit numbering),
+        rest[size..],
+      )
     }
 
     proof covers_more(found, parts, lines, at, at + size)
@@ -213,7 +228,12 @@ fn part_leading_links(stretch: Stretch) -> List<Stretch> {
 
 // A link definition or a line with a remark ends the paragraph above it, and the lines under it are
 // judged afresh.
-fn part_at_lone_lines(stretch: Stretch, marks: [Reason?], is_quoted: Bool) -> List<Stretch> {
+fn part_at_lone_lines(
+  stretch: Stretch,
+  marks: [Reason?],
+  is_quoted: Bool,
+  edit numbering: Numbering,
+) -> List<Stretch> {
   proved require stretch.lines.size > 0 and stretch.lead.suits(stretch.lines[0].text)
   claim covers(runs_of(result), stretch.lines) and are_safe(result)
 
@@ -235,7 +255,7 @@ fn part_at_lone_lines(stretch: Stretch, marks: [Reason?], is_quoted: Bool) -> Li
 
     // A sentence may run through a line with a remark, so the paragraph's hanging indent holds.
     margin = if is_link { line.indent } else { lines[lines.size - 1].indent }
-    below = divide_marked(lines[at + 1..end], marks[at + 1..end], margin, is_quoted)
+    below = divide_marked(lines[at + 1..end], marks[at + 1..end], margin, is_quoted, edit numbering)
     proof covers_more(found, below, lines, at + 1, end)
     found.append(below)
     at = end
@@ -265,7 +285,7 @@ fn is_section_title(stretch: Stretch) -> Bool {
 }
 
 // Judges the stretch that starts with the first line, which is indented by `depth`.
-fn next_stretch(lines: [Line], marks: [Reason?], depth: Int) -> Stretch {
+fn next_stretch(lines: [Line], marks: [Reason?], depth: Int, numbering: Numbering) -> Stretch {
   proved require lines.size > 0 and lines[0].text.size > 0
   claim begins(result, lines)
   claim result.reason.keeps_lines or result.lead.suits(lines[0].text)
@@ -284,7 +304,7 @@ fn next_stretch(lines: [Line], marks: [Reason?], depth: Int) -> Stretch {
   if lead.reason is :item
       and (depth < sample_indent or samples.is_clearly_prose(text))
       and not samples.resembles_code(text) {
-    return paragraph(lines, marks)
+    return paragraph(lines, marks, numbering)
   }
 
   if depth >= sample_indent or (depth > 1 and not samples.is_clearly_prose(text)) {
@@ -293,7 +313,7 @@ fn next_stretch(lines: [Line], marks: [Reason?], depth: Int) -> Stretch {
 
   if is_heading(lines, marks) { return Stretch { lines: lines[..1], reason: :heading } }
   if lead.reason is not :tag and samples.resembles_code(text) { return code(lines, depth) }
-  paragraph(lines, marks)
+  paragraph(lines, marks, numbering)
 }
 
 // An indented sample ends where its indent does. Other code goes on until prose clearly resumes.
@@ -393,7 +413,7 @@ fn with_heading(take found: List<Stretch>, below: [Line]) -> List<Stretch> {
 }
 
 // Returns the paragraph or the list item that starts with the first line.
-fn paragraph(lines: [Line], marks: [Reason?]) -> Stretch {
+fn paragraph(lines: [Line], marks: [Reason?], numbering: Numbering) -> Stretch {
   proved require lines.size > 0 and lines[0].text.size > 0
   claim begins(result, lines) and result.lead.suits(lines[0].text)
 
@@ -407,6 +427,7 @@ fn paragraph(lines: [Line], marks: [Reason?]) -> Stretch {
 
   while size < lines.size
       and marks[size] is none
+      and not numbering.awaits(lines[size])
       and not is_heading(lines[size..], marks[size..])
       and goes_on(lines[..size], lead, lines[size..]) {
     size += 1

@@ -249,3 +249,15 @@ test "a line with a remark exposes none of the sample or the table that it's in"
 
 // A quotation's mark isn't a word, and nothing follows a marker that ends its line.
 expect not first_block(each("// > // a b", "/* a b // */")).lines[0].has_remark
+
+test "a number that isn't the next of an open list, in its form and column, may end a sentence" {
+  expect judged(["2. {long} or", each("2.", "4.", "3)", "c.") + " It goes on."]) == [(:item, 2)]
+  expect judged(["2. {long}", "   {long} or", "   3. It goes on."]) == [(:item, 3)]
+  expect judged(["1. Item", "", "{long} or", "2. It goes on."]) == [(:item, 1), (:sentences, 2)]
+  expect judged(["1. Item,", "2. {long} or", "2. It goes on."]) == [(:item, 1), (:item, 2)]
+}
+
+test "a term that isn't directly under another, in its column, may be a word of a sentence" {
+  expect judged(["red: {long} as", "    follows: it goes on."]) == [(:definition, 2)]
+  expect judged(["red: {long}", "{long} as", "follows: it goes on."]) == [(:definition, 3)]
+}

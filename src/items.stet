@@ -108,6 +108,23 @@ fn term_word_count(text: Str) -> Int? {
   if (is_separator or is_type) and after_words(text, 2) < text.size { 2 } else { none }
 }
 
+// The markers that would start the next item of a list that's still open, each with its indent.
+pub type Numbering { awaited: Set<(Size, Text)> }
+
+pub fn Numbering.new() -> Numbering { Numbering { awaited: Set() } }
+
+// Takes note of a stretch's first line, or of a blank line, which closes every list.
+pub fn Numbering.follow(edit self, line: Line) {
+  if line.is_blank() { self = Numbering() }
+  word = wording.first_word(line.text)
+  @awaited.swap_remove((line.indent, Text(word)))
+  for next in markers.successors(word) { @awaited.put((line.indent, next)) }
+}
+
+pub fn Numbering.awaits(self, line: Line) -> Bool {
+  not @awaited.is_empty() and @awaited.has((line.indent, Text(wording.first_word(line.text))))
+}
+
 // Whether the first line of `rest` starts an item, and doesn't just go on from `last` with a word
 // that looks like a marker. `current` is the lead of the paragraph that `last` is in.
 pub fn interrupts(current: Lead, last: Line, rest: [Line]) -> Bool {
@@ -124,9 +141,9 @@ pub fn interrupts(current: Lead, last: Line, rest: [Line]) -> Bool {
   }
 
   if term_word_count(next.text) is none { return false }
+  if term_word_count(last.text) is not none and next.indent == last.indent { return true }
   if wording.dangles(last.text) and next.indent >= last.indent { return false }
   not goes_on
-    or term_word_count(last.text) is not none
     or (markers.is_label(word) and wording.is_capitalized(word))
     or (rest.get(1) is some(below) and term_word_count(below.text) is not none)
 }

@@ -3,6 +3,16 @@ import unicode
 
 const roman_digits = ascii_set("ivxlIVXL")
 
+// How a Roman numeral is tidied once an "i" has been added to it, in this order.
+const roman_carries: List<(Text, Text)> = [
+  ("iiii", "iv"),
+  ("viv", "ix"),
+  ("ivi", "v"),
+  ("ixi", "x"),
+  ("xxxx", "xl"),
+  ("xlx", "l"),
+]
+
 const directive_starts: List<Text> = """
   +build go: eslint @ts- prettier-ignore biome-ignore NOLINT nolint noqa pylint: mypy: flake8: ruff:
   pyright: fmt: isort: shellcheck clang-format swiftlint: lint: SPDX- -*- vim: yamllint
@@ -41,6 +51,47 @@ fn is_count(text: Str) -> Bool {
 
   is_letter = if text.size == 1 { first.is_letter() } else { text.size == 2 and first >= 0xc3 }
   is_letter or text.bytes.all(byte => roman_digits.has(byte))
+}
+
+// Returns the markers that could come next in a list, such as "(j)" and "(ii)" after "(i)".
+pub fn successors(word: Str) -> List<Text> {
+  count = ordinal(word) else return []
+  next_counts(count).map(next => word.replace(count, next))
+}
+
+fn next_counts(count: Str) -> List<Text> {
+  last = count.char_list().last() else panic("a count isn't empty")
+  if last.is_digit() {
+    (outer, inner) = count.cut_last('.')
+    return if inner is none {
+      [next_number(count)]
+    } else {
+      [next_number(count), "{next_number(outer)}.1"]
+    }
+  }
+
+  // An alphabet may skip a character, as Greek does its final sigma.
+  stem = count[..count.size - last.utf8_size()]
+  steps: List<u32> = if last.utf8_size() == 1 { [1] } else { [1, 2] }
+  var counts = steps.filter_map(step => Char.of(u32(last) + step)).map(next => "{stem}{next}")
+  is_upper = unicode.is_upper(last)
+  if count[0].is_digit() {
+    counts.push(next_number(stem) + if is_upper { "A" } else { "a" })
+  } else if count.bytes.all(byte => roman_digits.has(byte)) {
+    var roman = count.lower_ascii() + "i"
+    for (untidy, tidy) in roman_carries { roman = roman.replace(untidy, tidy) }
+    counts.push(if is_upper { roman.upper_ascii() } else { roman })
+  }
+
+  counts
+}
+
+// Adds one to the digits that the text ends with, and keeps any zeros before them.
+fn next_number(text: Str) -> Text {
+  stem = text.trim_end_chars("9")
+  zeros = "0".repeat(text.size - stem.size)
+  digit = stem.bytes.last()?.to_digit(10) else return "{stem}1{zeros}"
+  "{stem[..stem.size - 1]}{digit + 1}{zeros}"
 }
 
 // Whether it's one wherever it starts a line. For "o", that depends on the other lines.
