@@ -650,3 +650,107 @@ test "a term that's directly under another keeps its own line" (
     check_items(lines.join(""), words, style, language, is_quoted)
   }
 }
+
+// What may come before a fence that opens, on its line or above it.
+table BeforeFence | text: Str {
+  nothing         | ""
+  bullet          | "• "
+  returns         | "@returns "
+  typed           | `@returns {Map<a, b>} `
+  parameter       | "@param a "
+  dashed          | `@param {a | b} a - `
+  described       | "@param a It has this form: "
+  field           | ":param a: "
+  example         | "@example "
+  under_example   | "@example\n"
+  titled_example  | "@example Two ways\nrun()\n\n"
+}
+
+// Each of these would end a sample of another kind, or start one.
+table InFence | text: Str {
+  decorator   | `@Operation({ summary: "Returns the list of all of the users" })`
+  tag         | "@param a Here is another run with some plain words of the usual sort."
+  prose       | "Here is another run with some plain words of the usual sort."
+  blank       | ""
+  closer      | "</pre> @endcode"
+  opener      | "@returns ``js"
+  example     | "@example"
+}
+
+fn fenced(lines: [InFence], fence: Str, name: Str) -> Text {
+  "{fence}{name}\n{lines.map(line => "{line.text}\n").join("")}{InFence.prose.text}\n{fence}\n"
+}
+
+test "every fenced sample of a comment is untouched, wherever its fence opens" (
+  samples: List<(BeforeFence, Bool, List<InFence>)>,
+  is_quoted: Bool,
+  style: Style,
+  language: Language,
+) {
+  fence = each("```", "````", "~~~")
+  texts = samples.map(((before, is_named, lines)) => {
+    "{before.text}{fenced(lines, fence, if is_named { "js" } else { "" })}@see a\n\nPROSE\n\n"
+  })
+
+  outline = "Intro.\n\n{texts.join("")}End."
+  check_refills(outline, frame_of(style, language), language, if is_quoted { "> " } else { "" })
+}
+
+test "a fenced sample is untouched, whatever other sample it starts in" (
+  first: List<InFence>,
+  second: List<InFence>,
+  style: Style,
+) {
+  opener = each("@example", ">>> run", "<pre>", "@code")
+  text = "{opener}\n{fenced(first, "```", "")}\n{fenced(second, "```", "js")}"
+  source = frame_of(style, :c).around(text.lines().map(line => Text(line)))
+  expect rewrap.run(source, :c, Page { width: 44 }).text == source
+}
+
+test "a fence that's only mentioned, or that nothing closes in another sample, hides no prose" {
+  above = each(
+    "@param a It is a mark such as ```",
+    "@param a Use ```",
+    "@param a ``` or any other mark",
+    "@returns ```a```",
+    "<pre>\n```\n</pre>",
+    ">>> run\n~~~^~~",
+  )
+  check_refills("{above}\n\nPROSE", frame_of(:starred, :c), :c)
+}
+
+// FENCE stands for a fence.
+table Attribute | text: Str {
+  plain         | `#[doc = "FENCE"]`
+  conditional   | "#[cfg_attr(unix, doc = \"FENCE\")]\n#[cfg_attr(not(unix), doc = \"FENCEignore\")]"
+  raw           | `# [doc = concat!(r#"FENCE]"#, '[')]`
+  spread        | "#[cfg_attr(\n  unix,\n  // a\n  doc = \"A list [\n\nFENCE\",\n)]"
+  remarked      | `#[doc = "FENCE"] // a`
+  among_others  | "#[inline] #[doc = \"FENCE\"]\n#[cfg(a = \"]\")]"
+}
+
+test "no sample is changed after an attribute that holds a fence, and the next item's is refilled" (
+  attribute: Attribute,
+  lines: List<Fenced>,
+  is_inner: Bool,
+) {
+  above = each("", "fn a() \{}\n", "/// Intro.\n", "/// ````\n/// a\n")
+  inside = lines.map(line => line.text).join("")
+  outer = "{above}{attribute.text}\n{inside}/// ````\n///\n/// ````\n{inside}/// ````\n"
+  comment = outer.replace("FENCE", "````")
+  item = if is_inner {
+    comment.replace("///", "//!").replace("#[", "#![").replace("# [", "#! [")
+  } else {
+    comment + each("fn b() \{}\n", "#[inline]\nfn b() \{}\n#[inline]\n")
+  }
+
+  sources = [" ", "\n/// "].map(gap => "{item}/// {too_long}{gap}{its_end}\nfn c() \{}\n")
+  expect rewrap.run(sources[0], :rust, Page { width: 44 }).text == sources[1]
+}
+
+test "a fence in any other string of Rust hides no prose" {
+  code = each(`const A: &str = "#[doc = \"FENCE\"]";`, `#[error("FENCE")]`, `#[doc = "a"]`)
+  sources =
+    [" ", "\n/// "].map(gap => "{code.replace("FENCE", "```")}\n/// {too_long}{gap}{its_end}")
+  expect rewrap.run(sources[0], :rust, Page { width: 44 }).text == sources[1]
+}
