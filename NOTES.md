@@ -63,12 +63,19 @@
 - A fence may follow a bullet, and only a line with nothing but a fence closes it. It goes on past
   empty lines, other markers and Rust's attributes, and then all of the comment that closes it is
   left alone.
+- A fence may also follow a tag, with any type and name, as in ``@param {T} a - ```js``. After a
+  longer description it has to end the line, and either follow a colon or a sentence's end, or name
+  a language without following a comma or a word such as `as` or `in`.
+- `@example` ends at the next tag that isn't between fences. If another kind of sample, such as
+  `<pre>` or `>>>`, ends between two fences, the rest of its comment is left alone.
+- After a Rust attribute that has `doc` and three backticks or tildes in it, every comment is left
+  alone up to the next code. After an inner one, as in `#![…]`, a `///` comment is refilled again.
 - A fence in a quotation goes on past deeper `>` marks, and ends with its quotation at the latest.
 - Four or more tildes, alone or before one word that may name a language, open a fence if a later
   line of the comment has only tildes, at least as many. For this, line comments that touch are one
   comment, and a `///` or `//!` comment also goes on past empty lines and attributes.
 - Those tildes open no fence directly under a line of text, unless it ends in a colon or they follow
-  a bullet. A rule or a closing fence isn't a line of text.
+  a bullet or a tag. A rule or a closing fence isn't a line of text.
 - A paragraph's only line is a heading if it doesn't end a sentence and has three or more `-` or `=`
   alone under it, however much shorter that is. A line that starts with a bullet or a number isn't.
 - Headings and what other tools read are untouched: `#!` lines, known linter and compiler

@@ -59,7 +59,7 @@ pub type Setting =
   | own_lines
   | beside_code
   | tool_input
-  | fenced        // it starts inside a sample that an earlier block opened
+  | fenced        // it starts inside a sample that an earlier block or an attribute may have opened
   | uneven_stars  // only some lines of a block comment have a star in the margin
 
 // A block comment, or line comments that follow one another with the same margin.

@@ -49,8 +49,8 @@ pub type Literal =
   | url             // url(a/*b)
   | verbatim        // @"…"
 
-// The languages whose strings can't be found without following some of their grammar.
-pub type Grammar = javascript(has_jsx: Bool) | shell | yaml
+// The languages whose comments can't be found or judged without following some of their grammar.
+pub type Grammar = javascript(has_jsx: Bool) | rust | shell | yaml
 
 // A marker is empty if the language has no such comment. The first quote that matches is used.
 pub data Syntax {
@@ -112,7 +112,12 @@ pub fn Language.syntax(self) -> Syntax {
       counted: :kotlin,
     }
     :python => python_syntax()
-    :rust => Syntax { blocks_nest: true, quotes: [long(`"`)], literals: [:character, :rust_raw] }
+    :rust => Syntax {
+      blocks_nest: true,
+      quotes: [long(`"`)],
+      literals: [:character, :rust_raw],
+      grammar: :rust,
+    }
     :shell => shell_syntax()
     :sql => sql_syntax()
     :stet => Syntax {

@@ -126,8 +126,9 @@ fn blocks_in(source: Str, language: Language) -> List<Block> {
   claim if succeeds { are_in_order(blocks.runs_of(result), source, source.size) }
 
   syntax = language.syntax()
-  var found = blocks.group(source, scanner.find_comments(source, syntax), syntax)
-  fences.mark_continued(source, edit found)
+  comments = scanner.find_comments(source, syntax)
+  var found = blocks.group(source, comments, syntax)
+  fences.mark_continued(source, comments, edit found)
   tool_inputs.mark(source, language, edit found)
   found
 }

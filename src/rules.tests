@@ -657,7 +657,7 @@ table BeforeFence | text: Str {
   bullet          | "• "
   returns         | "@returns "
   typed           | `@returns {Map<a, b>} `
-  parameter       | "@param a "
+  parameter       | "@param a\t"
   dashed          | `@param {a | b} a - `
   described       | "@param a It has this form: "
   field           | ":param a: "

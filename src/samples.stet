@@ -32,15 +32,43 @@ const tag_pairs: List<(Text, Text)> = [
 ]
 
 // Finds a sample whose start and end are marked. Returns its reason and its number of lines.
-pub fn delimited(lines: [Line], around: fences.Surroundings) -> (Reason, Size)? {
+pub fn delimited(lines: [Line], around: [fences.Surroundings]) -> (Reason, Size)? {
   claim if result is some((reason, size)) {
     reason.keeps_lines and size > 0 and lines[0].text.size > 0
   }
 
   text = lines[0].reading()
-  if fences.opened_by(text, around) is some(fence) {
+  if text == "@example" or text.starts_with("@example ") {
+    return (:session, example_size(lines, around))
+  }
+
+  if fences.opened_by(text, around[0]) is some(fence) {
     return (:fenced, size_through(lines, line => fences.closes(line, fence)))
   }
+
+  // If this ends between two fences, there's no telling which of the later ones open a sample.
+  (reason, size) = try tagged_or_prompted(lines, text)
+  var open: Text? = none
+  for at in 0..size { open = fences.open_after(open, lines[at], around[at]) }
+
+  is_cut = open is some(fence) and around[size - 1].has_closer(fence)
+  (reason, if is_cut { lines.size } else { size })
+}
+
+// An example goes on to the next tag that isn't between fences.
+fn example_size(lines: [Line], around: [fences.Surroundings]) -> Size {
+  var open: Text? = none
+  for at, line in lines {
+    if at > 0 and open is none and line.text.starts_with("@") { return at }
+    open = fences.open_after(open, line, around[at])
+  }
+
+  lines.size
+}
+
+// Finds the other kinds of sample, given the first line's `text`.
+fn tagged_or_prompted(lines: [Line], text: Str) -> (Reason, Size)? {
+  claim if result is some((reason, size)) { reason.keeps_lines and size > 0 and text.size > 0 }
 
   if tag_pairs.first_where(((open, close)) => opens_tag(text, open, close)) is some((_, close)) {
     return (:fenced, size_through(lines, line => line.contains(close)))
@@ -52,10 +80,6 @@ pub fn delimited(lines: [Line], around: fences.Surroundings) -> (Reason, Size)? 
 
   if text.starts_with(">>> ") {
     return (:session, size_before(lines, line => line.is_empty()))
-  }
-
-  if text == "@example" or text.starts_with("@example ") {
-    return (:session, size_before(lines, line => line.starts_with("@")))
   }
 
   none

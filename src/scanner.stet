@@ -1,4 +1,5 @@
 // Finds the comments in a source file.
+import ./attributes
 import ./counted_strings { CountedString }
 import ./javascript
 import ./languages { Quote, Syntax }
@@ -7,7 +8,13 @@ import ./shell
 import ./yaml_scanner
 
 // A line comment stops before its line ending, and has no closer.
-pub data Comment { start: Size, end: Size, opener_size: Size, closer_size: Size = 0 }
+pub data Comment {
+  start: Size,
+  end: Size,
+  opener_size: Size,
+  closer_size: Size = 0,
+  follows_fence: Bool = false,  // whether it goes on from an attribute that holds a fence
+}
 
 pub fn Comment.is_block(self) -> Bool { @closer_size > 0 }
 
@@ -53,6 +60,7 @@ type Scanner {
   outer: List<Level> = [],  // those around `level`, from the file inward
   history: javascript.History = javascript.History {},
   lookahead: javascript.Lookahead = javascript.Lookahead {},
+  attributes: attributes.History = attributes.History {},
   here_documents: List<shell.HereDocument> = [],  // those that start when this line ends
 }
 
@@ -77,7 +85,8 @@ fn scan(source: Str, syntax: Syntax) -> List<Comment> {
   var comments = List<Comment>()
   while scanner.at < source.size {
     if scanner.comment_here() is some(comment) {
-      if not scanner.level.is_in_string { comments.push(comment) }
+      follows_fence = scanner.attributes.follow_comment(source.bytes[comment.start..])
+      if not scanner.level.is_in_string { comments.push(Comment { ..comment, follows_fence }) }
       scanner.at = comment.end
     } else {
       is_space = source[scanner.at].is_space()
@@ -188,6 +197,7 @@ fn Scanner.skip_token(edit self) {
   if syntax.grammar is :javascript(has_jsx) and @follow_javascript(has_jsx) { return }
 
   @skip_name_or_byte()
+  if syntax.grammar is :rust { @attributes.follow(@source, start) }
   if syntax.grammar is :shell { @follow_shell(start) }
   @count_bracket(@source[start])
 }
