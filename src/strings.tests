@@ -79,6 +79,16 @@ test "just the comments are found in a shell script" (seed: Int) {
       form("cat CODE <<A\n", "# no\n¦'\n¦\"\n¦ A\n", "A"),
       form("cat CODE <<-'A'\\B\"C D\"\n", "# no\n¦A\n¦`\n", "\tABC D"),
       form("cat <<''\n", "# no\n"),
+      form("cat <<A\n", "# no\n¦a\\\nA\n¦a\\\\\\\nA\n¦A\\\nA\n¦\\\\\n¦a\\\n\\\nA\n", "A"),
+      form("cat <<-A\n", "# no\n¦\ta \\\n\tA\n", "\\\n\tA"),
+      form("cat <<'A' <<\\B <<\"\"C\n", "# no\n", "a\\\nA\nb\\\nB\nc\\\nC"),
+      form(
+        "[[ CODE =~ ^",
+        "(#|a)¦(a|#)¦|#¦( #;#)¦((#)CODE)¦\\(¦(\n# no\n)",
+        " ]] && cat <<A\n# no\nA",
+      ),
+      form("[[ a =~", " ¦\t¦ \\\n", "(#|a) && (a =~ CODE) ]] && f '\n# no\n'"),
+      form("[[ a == ", "@(#|CODE)¦!(a|#)¦*(+(#) #)¦?(#)", "@(#) ]] && cat <<A\n# no\nA"),
       form("((a = (1 << 2) +", " ¦\n", "3 << 4))"),
     ],
     values: [
@@ -298,6 +308,42 @@ test "just the comments are found in TOML" (seed: Int) {
     form(`"""`, "\n# no\n¦\\\"¦ \"¦ \"\"", `"""`),
   ]
   Grammar { statements: [form("a = [", "CODE, ", "]")], values }.check(:toml, seed)
+}
+
+test "a comment may follow a bracket or a bar that isn't in a shell's pattern" {
+  code = each("a=(", "a=~/b |", "if !(", "[[ a =~ 'b' ]] |", "[[ (a =~ (b))&&(", "f @(a)|")
+  expect found(:shell, "{code}# yes") == ["# yes"]
+}
+
+test "just the comments are found around the rows that Postgres copies" (seed: Int) {
+  rows =
+    "-- no\n¦it's\t\"\n¦/* no\n¦$$\t[\t`\t#\n¦\\\\.\n¦\\.a\n¦ \\.\n¦a\\\\\n¦\n¦COPY a FROM stdin;\n"
+  grammar = Grammar {
+    statements: [
+      form("COPY CODE FROM stdin;\n", rows, `\.`),
+      form("SELECT 1; copy CODE\nfrom\n  STDIN WITH (FORMAT csv, DELIMITER ';')\n; \n", rows, `\.`),
+      form("\\connect a\nCOPY CODE FROM stdin; COPY CODE FROM stdin;\n\\.\n", rows, `\.`),
+      form("\\copy CODE from stdin\n", rows, `\.`),
+      form("COPY CODE ", "", "TO stdout;"),
+      form("COPY CODE FROM 'stdin' WHERE stdin;"),
+      form("COPY (SELECT a FROM stdin) TO stdout;"),
+      form("SELECT\n", "a,\n", "copy FROM stdin;"),
+      form("SELECT 'a;\nCOPY CODE FROM stdin;';"),
+    ],
+    values: [form("a"), form("public.a (b", `, c¦, "from"¦, "d;"`, ")"), form(`"A b"`)],
+  }
+
+  (start, ending) = (each("", "\u{feff}"), each("\n", "\r\n"))
+  for comment in ["-- {remark} /*", "/* {remark} -- */"] {
+    for source in grammar.files(comment, seed) {
+      comments = found(:sql, start + source.replace("\n", ending))
+      expect (source, comments) == (source, [comment, comment])
+    }
+  }
+}
+
+test "a table's rows start on the line after its COPY, and may run to the end of the file" {
+  expect found(:sql, "COPY a -- one\nFROM stdin; -- two\n-- no '") == ["-- one", "-- two"]
 }
 
 // Where a file could be in either of two dialects, a real comment may be passed over.
