@@ -97,6 +97,11 @@
   brackets, or in CSS's `url(…)`, isn't a comment.
 - A file is refused if it ends inside a string, a comment, a JSX element or YAML's brackets, since
   it may have been misread. A here-document may run to the end of the file.
+- In a shell script, a `#` starts no comment in the word after `=~`, or in a glob such as `@(#|a)`.
+  If a here-document's word isn't quoted, its lines are joined at a closing backslash, as in Bash,
+  before they're compared with that word.
+- The lines under `COPY … FROM stdin;`, or psql's `\copy … from stdin`, are data as far as the line
+  `\.`, or else to the end of the file.
 - SQL is read as MySQL, Oracle, Postgres, SQLite and SQL Server would. A comment is passed over
   unless it's one in each of those that can read the whole file.
 - Line endings, a byte-order mark, permissions and symbolic links are kept. A file that needs no

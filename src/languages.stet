@@ -50,7 +50,7 @@ pub type Literal =
   | verbatim        // @"…"
 
 // The languages whose comments can't be found or judged without following some of their grammar.
-pub type Grammar = javascript(has_jsx: Bool) | rust | shell | yaml
+pub type Grammar = javascript(has_jsx: Bool) | rust | shell | sql | yaml
 
 // A marker is empty if the language has no such comment. The first quote that matches is used.
 pub data Syntax {
@@ -163,7 +163,13 @@ fn shell_syntax() -> Syntax {
 
 // A file doesn't say which database it's for, and they differ on where a string ends.
 fn sql_syntax() -> Syntax {
-  standard = Syntax { line_marker: "--", quotes: [raw("'"), raw(`"`)], literals: [:dollar_quoted] }
+  standard = Syntax {
+    line_marker: "--",
+    quotes: [raw("'"), raw(`"`)],
+    literals: [:dollar_quoted],
+    grammar: :sql,
+  }
+
   escaped = Quote { ..long("'"), prefixes: ["e"], plain: ["''"] }
   bracketed = Quote { ..raw("["), close: "]", plain: ["]]"] }
   hash_comment = Quote { open: "#", close: "\n", escapes: false }

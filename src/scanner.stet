@@ -5,6 +5,7 @@ import ./javascript
 import ./languages { Quote, Syntax }
 import ./literals
 import ./shell
+import ./sql
 import ./yaml_scanner
 
 // A line comment stops before its line ending, and has no closer.
@@ -61,6 +62,7 @@ type Scanner {
   history: javascript.History = javascript.History {},
   lookahead: javascript.Lookahead = javascript.Lookahead {},
   attributes: attributes.History = attributes.History {},
+  statement: sql.Statement = sql.Statement {},
   here_documents: List<shell.HereDocument> = [],  // those that start when this line ends
 }
 
@@ -141,6 +143,7 @@ fn Scanner.comment_here(self) -> Comment? {
 
 // A space that was escaped counts as code, and doesn't end its word.
 fn Scanner.is_word_start(self) -> Bool {
+  if @level.nesting.is_in_pattern(@at) { return false }
   before = @source[..@at]
   if before.last() is ' ' | '\t' { return @code_end < @at }
   before is "" | "\u{feff}" or before.last() is '\n' | ';' | '(' | '|' | '&'
@@ -197,17 +200,25 @@ fn Scanner.skip_token(edit self) {
   if syntax.grammar is :javascript(has_jsx) and @follow_javascript(has_jsx) { return }
 
   @skip_name_or_byte()
-  if syntax.grammar is :rust { @attributes.follow(@source, start) }
-  if syntax.grammar is :shell { @follow_shell(start) }
+  match syntax.grammar {
+    some(:rust) => @attributes.follow(@source, start)
+    some(:shell) => @follow_shell(start)
+    some(:sql) => if @statement.follow(@source[start..@at]) is some(rows) {
+      @here_documents.push(rows)
+    }
+    else => {}
+  }
+
+  if @source[start] == '\n' {
+    for document in replace(edit @here_documents, []) { @at = document.end(@source, @at) }
+  }
+
   @count_bracket(@source[start])
 }
 
 fn Scanner.follow_shell(edit self, at: Size) {
   @level.nesting.follow(@source, at)
   if @level.nesting.here_document(@source, at) is some(document) { @here_documents.push(document) }
-  if @source[at] == '\n' {
-    for document in replace(edit @here_documents, []) { @at = document.end(@source, @at) }
-  }
 }
 
 // Returns whether it has moved past a regular expression, or into an element.
