@@ -884,3 +884,66 @@ test "here-documents and a dump's rows aren't comments, and what follows them is
     }
   })
 }
+
+test "prose that hangs under a tag or a term is refilled at its indent" with scenarios {
+  buffer_java = """
+    /**
+     * @param size The size.
+     *     It is the number of bytes that the buffer can hold before it grows.
+     */
+
+    """
+  buffer_py = """
+    # size: The size.
+    #     It is the number of bytes that the buffer can hold before it grows.
+    x = 1
+
+    """
+  with_tool(() => {
+    write_file("Buffer.java", buffer_java)
+    write_file("buffer.py", buffer_py)
+    expect run_command("--preview -w 50 Buffer.java buffer.py") == CommandResult {
+      stdout: """
+        Buffer.java:2: list (starts with a documentation tag): fits
+             * @param size The size.
+        Buffer.java:3: prose (reads as running text): refilled
+          -  *     It is the number of bytes that the buffer can hold before it grows.
+          +  *     It is the number of bytes that the
+          +  *     buffer can hold before it grows.
+        buffer.py:1: list (starts with a term that it defines): fits
+            # size: The size.
+        buffer.py:2: prose (reads as running text): refilled
+          - #     It is the number of bytes that the buffer can hold before it grows.
+          + #     It is the number of bytes that the
+          + #     buffer can hold before it grows.
+
+        """,
+    }
+  })
+}
+
+test "what hangs under @example or a colon, or reads as code, is still a sample" with scenarios {
+  grow_js = """
+    /**
+     * @param size Its message is this:
+     *     It is the number of bytes that the buffer can hold before it grows.
+     * @param step The step.
+     *     grow(buffer, step * 2, \{ keep: true, fill: 0 });
+     * @param most The limit.
+     *     It is the number of bytes that the buffer can hold before it grows.
+     * @example
+     *     It is the number of bytes that the buffer can hold before it grows.
+     */
+
+    """
+  with_tool(() => {
+    write_file("grow.js", grow_js)
+    expect run_command("--check -w 50 grow.js") == CommandResult {
+      exit_code: 3,
+      stdout: """
+        grow.js:7: would be refilled
+
+        """,
+    }
+  })
+}
