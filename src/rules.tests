@@ -754,3 +754,84 @@ test "a fence in any other string of Rust hides no prose" {
     [" ", "\n/// "].map(gap => "{code.replace("FENCE", "```")}\n/// {too_long}{gap}{its_end}")
   expect rewrap.run(sources[0], :rust, Page { width: 44 }).text == sources[1]
 }
+
+// A line that text may hang under.
+table Head | text: Str {
+  tag      | "@param size The size."
+  unended  | "@param size"
+  lone     | "@returns"
+  stacked  | "@private\n@returns"
+  field    | ":param size: The size."
+  element  | `<param name="size">`
+  term     | "size: The size."
+  dashed   | "size - the size."
+  typed    | "size (int): The size."
+}
+
+table Hanging | text: Str {
+  prose       | "PROSE"
+  after_short | "It is short.\nPROSE"
+  after_code  | "grow(buffer, step * 2, \{ keep: true, fill: 0 });\nPROSE"
+  around_code | "Its message is:\n    Here is another run with some plain words.\nPROSE"
+  nested      | "step: The step.\n    It is short.\nPROSE"
+}
+
+type Indent = Int where 2 <= it <= 6
+
+test "prose that hangs under a tag or a term is refilled there, however far in that is" (
+  entries: List<(Head, Hanging, Indent)>,
+  is_quoted: Bool,
+  style: Style,
+  language: Language,
+) {
+  frame = frame_of(style, language)
+  marks = if is_quoted { "> " } else { "" }
+  sources = [" ", "\n"].map(gap => {
+    var lines: List<Text> = ["Intro.", ""]
+    for (head, hanging, indent) in entries {
+      text = hanging.text.replace("PROSE", too_long + gap + its_end)
+      for line in head.text.lines() { lines.push(line) }
+      for line in text.lines() { lines.push(" ".repeat(indent) + line) }
+    }
+
+    frame.around((lines + ["", "End."]).map(line => marks + line))
+  })
+
+  expect rewrap.run(sources[0], language, Page { width: 48 }).text == sources[1]
+}
+
+test "what --sentences hangs under a tag or a term is refilled once it's too long" (
+  style: Style,
+  language: Language,
+) {
+  frame = frame_of(style, language)
+  head = each(Head.tag, :field, :term, :dashed, :typed).text
+  source = frame.around(["Intro.", "", "{head} {too_long} {its_end}"])
+  narrow = Page { width: 48, breaks_sentences: true }
+  hung = rewrap.run(source, language, Page { ..narrow, width: 78 }).text
+  expect rewrap.run(hung, language, narrow).text == rewrap.run(source, language, narrow).text
+}
+
+test "any other text that's indented by four spaces is still a sample" (
+  style: Style,
+  language: Language,
+) {
+  if style is :tight { return }  // Its indents are measured from the lines that have some.
+
+  above = each(
+    "@example",
+    "@example Two ways",
+    "@examples",
+    "@param size Its message is this:",
+    "size: It is:",
+    "size:",
+    "Note: It is short.",
+    "It is short.",
+    "@param size The size.\n",
+    "@param size The size.\n    It is short.\n",
+    "@param size The size.\n  It prints:",
+    "@param size The size.\n    It is short.\nIt is flush.",
+  )
+  outline = "Intro.\n\n{above}\n    {too_long} {its_end}\n\nEnd."
+  check_refills(outline, frame_of(style, language), language)
+}
