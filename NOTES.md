@@ -41,6 +41,9 @@
   it, it's a bullet just as `-` is. Elsewhere it's a word. Either way, no new line starts with it.
 - A paragraph keeps the indent of its second line. If it had only one, an item hangs under its text,
   and a tag or a term hangs by four spaces, unless extra spaces line up the tag's description.
+- Text that hangs directly under a tag's or a term's line is judged by its words, as far as a blank
+  line or a smaller indent, and its prose is refilled at that indent. The tag may be alone on its
+  line. `Note:` and other capitalized labels aren't terms here.
 - If some lines of a comment have no space after their marker, indents are measured from the others.
   But if those are all four spaces past a line of words, they're a sample.
 - A one-line block comment that has to be split gets ` * ` as its margin.

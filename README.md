@@ -48,9 +48,11 @@ current folder through a symbolic link is refused, with exit code 1, so name the
 The judging is guesswork, tuned for English, and it leans toward leaving text alone. Code or a table
 that reads just like sentences can be taken for prose, so preview first. To protect something,
 put it between ` ``` ` or `~~~` lines, or set it off with a blank line and indent it four spaces
-past the text around it. An indent doesn't protect a list's item, or text that hangs under a tag or
-a title such as `Args:`. Four or more tildes are a fence too, if a later line of the comment closes
-them. But directly under a line of text that doesn't end in a colon, they're an underline.
+past the text around it. An indent doesn't protect a list's item, or text that hangs under a tag, a
+term or a title such as `Args:`. That's judged by its words, but what hangs under `@example` or any
+other line that ends in a colon is a sample. Four or more tildes are a fence too, if a later line of
+the comment closes them. But directly under a line of text that doesn't end in a colon, they're an
+underline.
 
 ## Sentences on new lines
 With `--sentences`, a refill starts sentences on new lines, at the paragraph's hanging indent, and
@@ -103,8 +105,6 @@ the working files, so one that's only partly staged may not match the diff.
   put one at the start of a line.
 - With `--sentences`, other abbreviations do end a sentence, so `Dr. Lee` is split. So are
   `E.g. Linux` and `(J. Lee)`.
-- If `--sentences` leaves one short sentence on a tag's line, a later run may take the text that
-  hangs under it for a sample, and leave that alone.
 - A sentence with the comment marker in it, such as `use the # sign` in Python, is taken for code, so
   that line is left too long.
 - The list of directives is fixed. Any other tool's directive is refilled if it reads like prose.

@@ -145,6 +145,9 @@ fn divide_unfenced(
   divide_marked(lines, figures.mark(lines), margin, is_quoted, edit numbering)
 }
 
+// Text that hangs directly under a tag or a term. Its lines go as far as `end`.
+data Hanging { indent: Size, end: Size }
+
 fn divide_marked(
   lines: [Line],
   marks: [Reason?],
@@ -156,6 +159,7 @@ fn divide_marked(
 
   // Where the text of each list item that's still open starts. Indents are measured from the last.
   var item_margins = List<Size>(), found = List<Stretch>(), at = 0
+  var hangings = List<Hanging>()
   while at < lines.size {
     // The stretches that have been found cover the lines above this one.
     invariant 0 <= at <= lines.size and covers(runs_of(found), lines[..at])
@@ -169,7 +173,16 @@ fn divide_marked(
     }
 
     while item_margins.last() is some(inner) and inner > first.indent { _ = item_margins.pop() }
-    depth = first.indent - (item_margins.last() else margin)
+    var depth = first.indent - (item_margins.last() else margin), end = lines.size
+
+    // Hanging text is judged as if it were flush, and may have a sample of its own.
+    while hangings.last() is some(inner) and inner.end <= at { _ = hangings.pop() }
+    if hangings.last() is some(hanging) {
+      inset = first.indent - hanging.indent
+      if inset == 0 { end = hanging.end }
+      if inset == 0 or inset >= sample_indent { depth = min(depth, inset) }
+    }
+
     if not is_quoted and depth < sample_indent and quote_marks(first.text) is some(quote) {
       size = quotation_size(rest)
       quoted = quotation(lines[at..at + size], quote)
@@ -179,12 +192,14 @@ fn divide_marked(
       continue
     }
 
-    stretch = next_stretch(rest, marks[at..], depth, numbering)
+    stretch = next_stretch(lines[at..end], marks[at..end], depth, numbering)
     if inner_margin(stretch, rest) is some(inner) and inner > first.indent {
       item_margins.push(inner)
     }
 
     size = stretch.lines.size
+    if size == 1 and items.has_hanging_text(rest) { hangings.push(hanging_at(lines, at + 1)) }
+
     parts = if stretch.reason.keeps_lines {
       part_leading_links(stretch)
     } else {
@@ -200,6 +215,13 @@ fn divide_marked(
   }
 
   found
+}
+
+// It ends at a blank line, or at one that's less indented than its first.
+fn hanging_at(lines: [Line], start: Size) -> Hanging {
+  indent = lines[start].indent
+  size = lines[start..].find_where(line => line.is_blank() or line.indent < indent)
+  Hanging { indent, end: start + (size else lines.size - start) }
 }
 
 // A link definition may look like the start of a sample or a table. What's under it keeps that
@@ -292,7 +314,9 @@ fn next_stretch(lines: [Line], marks: [Reason?], depth: Int, numbering: Numberin
 
   first = lines[0]
   if samples.is_directive(first) { return Stretch { lines: lines[..1], reason: :directive } }
-  if items.is_lone_tag(first.text) { return Stretch { lines: lines[..1], reason: :lone_tag } }
+  if items.is_lone_tag(first.text) or items.is_hanging_tag(lines) {
+    return Stretch { lines: lines[..1], reason: :lone_tag }
+  }
 
   reading = first.reading()
   if samples.is_statement(reading) and marks[0] is not :strokes { return code(lines, depth) }
@@ -333,7 +357,8 @@ fn code(lines: [Line], depth: Int) -> Stretch {
     line = lines[size]
     is_inside = line.indent > first.indent or (brackets > 0 and line.indent == first.indent)
     reading = line.reading()
-    starts_item = items.lead_of(reading).reason is :item | :tag
+    starts_item =
+      items.lead_of(reading).reason is :item | :tag or items.is_hanging_tag(lines[size..])
     if not is_inside
         and (line.indent < first.indent and depth > 1
           or starts_item

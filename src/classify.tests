@@ -261,3 +261,10 @@ test "a term that isn't directly under another, in its column, may be a word of 
   expect judged(["red: {long} as", "    follows: it goes on."]) == [(:definition, 2)]
   expect judged(["red: {long}", "{long} as", "follows: it goes on."]) == [(:definition, 3)]
 }
+
+test "hanging text doesn't take in the flush line under it" {
+  expect judged(["size: The size.", "    {long}", "and is flush."])
+    == [(:definition, 1), (:sentences, 1), (:sentences, 1)]
+  expect judged(["@param a The size.", "    f(a);", "und das ist alles."])
+    == [(:tag, 1), (:syntax, 1), (:sentences, 1)]
+}

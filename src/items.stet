@@ -81,6 +81,25 @@ pub fn is_lone_tag(text: Str) -> Bool {
   text.starts_with("<") and text.find('>') == text.size - 1 and not wording.is_url(text)
 }
 
+// Whether the first line is a tag or a term, and the second hangs under it. What's under an
+// example's tag or a colon is a sample instead.
+pub fn has_hanging_text(lines: [Line]) -> Bool {
+  [head, next, ..] = lines else return false
+  if next.is_blank() or next.indent <= head.indent or head.text.ends_with(":") { return false }
+
+  word = wording.first_word(head.text)
+  if is_tag(word) {
+    not word[1..].starts_with("example")
+  } else {
+    lead_of(head.reading()).reason is :definition
+  }
+}
+
+// Whether the first line is only a tag's name, such as "@returns", and its text hangs under it.
+pub fn is_hanging_tag(lines: [Line]) -> Bool {
+  has_hanging_text(lines) and lines[0].text.bytes[1..].all(byte => byte.is_letter())
+}
+
 // If extra spaces line the description up, as in "@param size  how many", it hangs there.
 fn tag_lead(text: Str) -> Lead {
   for count in reverse 1..=3 {
