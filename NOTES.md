@@ -1,8 +1,7 @@
 # Notes
 
 ## Open questions
-- Should the exceptions for `--sentences` allow for brackets and capitals? They're taken to the
-  letter, so `(J.`, `B.)`, `e.g.)` and `E.g.` each end a sentence.
+None.
 
 ## Rules that must always hold
 1. The words of my comments stay the same, and in the same order, each as deeply quoted as it was.
@@ -54,6 +53,7 @@
   if the paragraph has two after another.
 - For `--sentences`, capital and lowercase letters may be of any alphabet. A tag may end a sentence,
   as `<li>Yes.` does. Only the marker that an item starts with is its own number.
+  An initial may follow `(`, `[` or `{`.
 - Where another rule forbids a break before a sentence, as before `Note:` or `2.`, that sentence is
   filled together with the one before it.
 - A paragraph is left too long if no breaks would help, or if its margin leaves under ten columns.

@@ -65,7 +65,8 @@ evens out each sentence's lines separately. It works with all the other options.
 
 A sentence ends with a word that ends in `.`, `?` or `!`, perhaps before any of `)`, `]`, `"` and
 `'`, unless the next word starts with a lowercase letter. An item's own number, an initial such as
-`B.` and a word that ends in `e.g.` or `i.e.` end no sentence.
+`B.` or `(J.`, and a word that ends in `e.g.`, `i.e.`, `E.g.` or `I.e.` end no sentence. `B.)` and
+`e.g.)` do end one.
 
 The other rules for refilling still apply. A paragraph that fits stays untouched, and a sentence
 stays with the one before it if its first word can't start a line, as `2.` and `Note:` can't.
@@ -103,8 +104,7 @@ the working files, so one that's only partly staged may not match the diff.
 ## Limits
 - `aa)`, `(xc)` and `一、` aren't list markers. Such a list's items may be joined, and a break can
   put one at the start of a line.
-- With `--sentences`, other abbreviations do end a sentence, so `Dr. Lee` is split. So are
-  `E.g. Linux` and `(J. Lee)`.
+- With `--sentences`, other abbreviations do end a sentence, so `Dr. Lee` is split.
 - A sentence with the comment marker in it, such as `use the # sign` in Python, is taken for code, so
   that line is left too long.
 - The list of directives is fixed. Any other tool's directive is refilled if it reads like prose.

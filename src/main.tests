@@ -947,3 +947,24 @@ test "what hangs under @example or a colon, or reads as code, is still a sample"
     }
   })
 }
+
+test "an E.g. and an initial after an opening bracket end no sentence" with scenarios {
+  fix_c = """
+    // Some systems need it. E.g. Linux does, as we know (J. Lee saw it). The rest use a lock (plan B.) Both work.
+
+    """
+  with_tool(() => {
+    write_file("fix.c", fix_c)
+    expect run_command("--preview --sentences -w 60 fix.c") == CommandResult {
+      stdout: """
+        fix.c:1: prose (reads as running text): refilled
+          - // Some systems need it. E.g. Linux does, as we know (J. Lee saw it). The rest use a lock (plan B.) Both work.
+          + // Some systems need it.
+          + // E.g. Linux does, as we know (J. Lee saw it).
+          + // The rest use a lock (plan B.)
+          + // Both work.
+
+        """,
+    }
+  })
+}

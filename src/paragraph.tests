@@ -58,8 +58,13 @@ test "no sentence ends with an initial, an e.g., an i.e. or any other mark" {
   expect by_sentence(["See {last} Lee go."]) == ["// See {last} Lee go."]
 }
 
+test "nor does one end with an E.g., an I.e. or an initial after an opening bracket" {
+  last = each("E.g.", "(E.g.", "I.e.", "[I.e.", "(J.", "[É.", `{J.`, `"([J.`, "notes(J.")
+  expect by_sentence(["See {last} Lee go."]) == ["// See {last} Lee go."]
+}
+
 test "what's only like an initial or an e.g. ends a sentence" {
-  last = each("b.", "B?", "AB.", "B.)", "(J.", "e.g.)", "E.g.")
+  last = each("b.", "B?", "AB.", "B.)", "e.g.)", "E.g.)", "(J.)", "(j.", "(AB.", `"J.`)
   expect by_sentence(["See {last} Lee go."]) == ["// See {last}", "// Lee go."]
 }
 

@@ -30,12 +30,14 @@ pub fn ends_sentence(text: Str) -> Bool {
 // rule, where `ends_sentence` is a guess for judging lines.
 pub fn is_sentence_break(before: Str, after: Str) -> Bool {
   if before.trim_end_chars(sentence_closers).bytes.last() is not '.' | '!' | '?' { return false }
-  if before.ends_with("e.g.") or before.ends_with("i.e.") { return false }
+  if before.last_bytes(4) is "e.g." | "i.e." | "E.g." | "I.e." { return false }
   not is_initial(before) and not is_lowercase(after)
 }
 
+// Such as "B." or "(J.".
 fn is_initial(word: Str) -> Bool {
-  word.char_list() is [letter, '.'] and unicode.is_upper(letter)
+  start = (word.bytes.find_last_where(byte => byte is '(' | '[' | '{') else -1) + 1
+  word[start..].char_list() is [letter, '.'] and unicode.is_upper(letter)
 }
 
 // Whether the text ends a sentence or introduces what's below it.
