@@ -173,10 +173,14 @@ table Piece | text: Str {
   dash      | "-"
   star      | "*"
   number    | "1."
+  next      | "2."
   year      | "1999."
   letter    | "(b)"
   quote     | ">"
   tag       | "@param"
+  example   | "@example"
+  term      | "size:"
+  marker    | "//"
   path      | "/usr"
   call      | "f(x);"
   slash     | `a\`
@@ -226,7 +230,7 @@ fn words_of(line: Str) -> List<Str> {
 }
 
 fn count_marker_lines(source: Str) -> Int {
-  source.lines().count(line => words_of(line).first() is "-" | "1." | "1999." | "(b)" | "o")
+  source.lines().count(line => words_of(line).first() is "-" | "1." | "2." | "1999." | "(b)" | "o")
 }
 
 test "the rules hold for any comment" (pieces: List<(Bool, Piece)>, style: Style, width: Columns) {

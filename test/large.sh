@@ -4,7 +4,7 @@
 set -e
 
 words='some plain words of the usual sort that go on for rather a long way past the margin of a page'
-repeat() { yes "$1" | head -n 30000; }
+repeat() { yes -- "$1" | head -n 30000; }
 
 repeat "// $words" > paragraph.c
 repeat "// - $words" > list.c
@@ -45,6 +45,29 @@ repeat "// o $words" > bullets.c
 timeout 60 "$PROGRAM" tildes.c quoted.c bullets.c
 tr o - < bullets.c > new_list
 tr o - < list.c | cmp - new_list
+
+# Remarks in one paragraph, a long numbered list, and text that hangs under one tag and under many.
+repeat "// $words // $words" > remarks.c
+cp remarks.c remarks.old
+seq 30000 | sed "s|.*|// &. $words, or|" > numbered.c
+{ echo '// @param a It is.'; repeat "//     TODO: $words."; } > hanging.c
+awk -v words="$words" 'BEGIN {
+  for (n = 0; n < 30000; n++) printf "// @param a It is.\n//     Then come %s.\n", words
+}' > tags.c
+timeout 60 "$PROGRAM" remarks.c numbered.c hanging.c tags.c
+cmp remarks.c remarks.old
+[ "$(grep -c '^// [0-9]*\. ' numbered.c)" = 30000 ]
+awk 'length > 80 { exit 1 }' numbered.c hanging.c tags.c
+
+# Samples with fences that nothing closes, attributes that hold fences, and data that never ends.
+yes '// >>> run
+// ```sh
+//' | head -n 300000 > sessions.c
+repeat "#[doc = \"~~~\"]
+/// $words" > attributes.rs
+{ echo 'cat <<EOF'; repeat "# $words \\"; } > joined.sh
+{ echo 'COPY a FROM stdin;'; repeat "-- $words"; } > rows.sql
+timeout 60 "$PROGRAM" --check sessions.c attributes.rs joined.sh rows.sql
 
 # One long value, with many quotes in it.
 { printf 'a: '; yes "x'" | head -n 1000000 | tr -d '\n'; } > value.yaml

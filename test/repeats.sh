@@ -25,6 +25,8 @@ try_triples c "#include < R \" '"
 try_triples cs '$ " { }'
 try_triples css 'url ( " \'
 try_triples kt '$ " { \'
+try_triples rs '# ! [ ] "'
+try_triples sh '=~ ! ( ) \'
 try_triples stet '` " {'
 try_triples swift '# " \ ( /'
 
