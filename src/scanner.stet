@@ -175,7 +175,7 @@ fn Scanner.skip_name_or_byte(edit self) {
 }
 
 // Moves past a piece of code, or into the string or the element that it opens.
-fn Scanner.skip_token(edit self) {
+inline fn Scanner.skip_token(edit self) {
   syntax = @syntax
   for literal in syntax.literals {
     found = literals.end_of(literal, @source, @at, @code_end) catch _ {
@@ -203,13 +203,11 @@ fn Scanner.skip_token(edit self) {
   match syntax.grammar {
     some(:rust) => @attributes.follow(@source, start)
     some(:shell) => @follow_shell(start)
-    some(:sql) => if @statement.follow(@source[start..@at]) is some(rows) {
-      @here_documents.push(rows)
-    }
+    some(:sql) => if @statement.follow(@source[start..@at]) { @here_documents.push(sql.rows()) }
     else => {}
   }
 
-  if @source[start] == '\n' {
+  if @source[start] == '\n' and not @here_documents.is_empty() {
     for document in replace(edit @here_documents, []) { @at = document.end(@source, @at) }
   }
 

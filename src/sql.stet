@@ -11,18 +11,22 @@ pub data Statement {
   is_command: Bool = false,  // whether it's one of psql's, such as \copy, which end with their line
 }
 
-// Takes note of a name or another byte of code. Returns the rows, if it ends such a statement.
-pub fn Statement.follow(edit self, token: [u8]) -> HereDocument? {
+// Takes note of a name or another byte of code. Returns whether it ends such a statement.
+pub inline fn Statement.follow(edit self, token: [u8]) -> Bool {
   byte = token[0]
   if byte == ';' or (byte == '\n' and @is_command) {
-    ended = replace(edit self, Statement {})
-    return if ended.stage is :complete { HereDocument { end_word: copy `\.`.bytes } } else { none }
+    return replace(edit self, Statement {}).stage is :complete
   }
 
+  if byte == '\\' { @is_command = true } else if @stage is not :other { @advance(token) }
+
+  false
+}
+
+fn Statement.advance(edit self, token: [u8]) {
   // A byte-order mark may come before the first statement.
-  if byte.is_space() or byte > 127 { return none }
-  match (@stage, byte) {
-    (_, '\\') => @is_command = true
+  if token[0].is_space() or token[0] > 127 { return }
+  match (@stage, token[0]) {
     (:nothing, _) => @stage = if token.equals_no_case_ascii("copy") { :target } else { :other }
     (:target, '(') => @parentheses += 1
     (:target, ')') if @parentheses > 0 => @parentheses -= 1
@@ -30,6 +34,6 @@ pub fn Statement.follow(edit self, token: [u8]) -> HereDocument? {
     (:source, _) => @stage = if token.equals_no_case_ascii("stdin") { :complete } else { :other }
     else => {}
   }
-
-  none
 }
+
+pub fn rows() -> HereDocument { HereDocument { end_word: copy `\.`.bytes } }
