@@ -632,8 +632,11 @@ test "each count is known to follow the one before it, in every form" {
   check_items(lines.join(""), starts, :spaced, :c, is_quoted: false)
 }
 
+// For each term, whether it's long, and how it ends.
+type Terms = List<(Bool, ItemEnd)> where it.size <= 12
+
 test "a term that's directly under another keeps its own line" (
-  ends: List<(Bool, ItemEnd)>,
+  ends: Terms,
   is_quoted: Bool,
   style: Style,
   language: Language,
