@@ -31,9 +31,9 @@ then `out/rewrap --preview --width 50 codes.c` prints:
 A link definition, such as `[the design notes]: docs/design.html "An optional title"`, is left
 exactly as it is, however long, and the prose around it is still refilled.
 
-So is a line in which the file's marker for line comments stands as a word between other words, as in
-`// retries = count(queue); // Try again.` That's taken for code with a remark. In SQL, where `--`
-is also a dash, it counts only straight after a semicolon.
+So is a line in which the file's marker for line comments stands as a word between other words, as
+in `// retries = count(queue); // Try again.` That's taken for code with a remark. In SQL, where
+`--` is also a dash, it counts only straight after a semicolon.
 
 It knows C and C++, C#, CSS, Go, Java, JavaScript, Kotlin, Python, Rust, shell, SQL, Stet, Swift,
 TOML, TypeScript and YAML, by a file's extension or its `#!` line. JSX and TSX count as JavaScript.
@@ -105,8 +105,8 @@ the working files, so one that's only partly staged may not match the diff.
 - `aa)`, `(xc)` and `一、` aren't list markers. Such a list's items may be joined, and a break can
   put one at the start of a line.
 - With `--sentences`, other abbreviations do end a sentence, so `Dr. Lee` is split.
-- A sentence with the comment marker in it, such as `use the # sign` in Python, is taken for code, so
-  that line is left too long.
+- A sentence with the comment marker in it, such as `use the # sign` in Python, is taken for code,
+  so that line is left too long.
 - The list of directives is fixed. Any other tool's directive is refilled if it reads like prose.
 - A file with hard links is replaced, and its other names keep the old text.
 - A diff that adds a symbolic link with a name like `a.py` doesn't match that file.
