@@ -102,15 +102,48 @@ Then `git diff --cached | rewrap --diff` mends them, and `git add` stages the re
 the working files, so one that's only partly staged may not match the diff.
 
 ## Limits
-- `aa)`, `(xc)` and `一、` aren't list markers. Such a list's items may be joined, and a break can
-  put one at the start of a line.
-- With `--sentences`, other abbreviations do end a sentence, so `Dr. Lee` is split.
-- A sentence with the comment marker in it, such as `use the # sign` in Python, is taken for code,
-  so that line is left too long.
-- The list of directives is fixed. Any other tool's directive is refilled if it reads like prose.
-- A file with hard links is replaced, and its other names keep the old text.
+
+**Some text is refilled that should keep its shape.**
+- Code or a table that reads like sentences can be taken for prose, even inside `<PRE>` or
+  `<code language="cs">`.
+- An indent doesn't protect a sample if the blank lines around it have no comment marker.
+- A Go example's output is refilled if a statement follows it, and its test then fails.
+- The list of directives is fixed, so others are refilled, such as `tslint:disable-next-line` and an
+  init script's `Short-Description:`. So is a type in JSDoc.
+- A link definition can be split if it follows a bullet, has a space in its target, or has none
+  after its colon.
+- A fence protects nothing after two list markers, as in `` 2. - ``` ``, and neither do four tildes
+  before several words.
+
+**Some lists aren't recognized.** Their items may be run together, and a break can put such a marker
+at the start of a line. That's so for `aa)`, `(xc)`, `一、`, `Step 1.`, `#1`, a bare `[ ]`, a bullet
+that touches its text, `<LI>`, `<li class="x">`, `<dt>` and `<dd>`.
+
+**Some new breaks and margins do harm.**
+- In a Go comment with no space after its `//`, a break before the word `export` makes a cgo
+  directive, and the program may no longer build.
+- A break may fall inside `{@link Some name}`.
+- Directly under a line that starts with `Note:`, a sentence that goes on with `result: we want…` is
+  taken for a term, and hangs.
+- `go doc` shows the hanging lines of `// Close - closes the file…` as code, and prints the ` * `
+  that a split `/* … */` gets.
+- With `--sentences`, most abbreviations end a sentence, so `Dr. Lee` is split.
+
+**Some prose is left too long.** That happens to short sentences that each end in `.<br>`, to text
+under a term that reads as code, such as `ids: List[int]`, and to a sentence with the comment marker
+in it, such as `use the # sign` in Python.
+
+**A save replaces the file.** Its other hard links keep the old text, its set-user-ID and
+set-group-ID bits are lost, and a read-only file may be replaced without a warning.
+
+**Some diffs don't work.**
+- With Git's `diff.mnemonicPrefix`, `git diff | rewrap --diff` doesn't find the files. Give Git
+  `--src-prefix=a/ --dst-prefix=b/`, as the hook does.
+- The hook refuses a commit that adds a submodule with a name like `three.js`. With Git's
+  `diff.submodule=log`, it refuses one that only adds a submodule, whatever its name.
 - A diff that adds a symbolic link with a name like `a.py` doesn't match that file.
-- A paragraph of megabytes may be slow at a width near 1,000,000.
+
+**A paragraph of megabytes** may be slow at a width near 1,000,000.
 
 ## How far to trust it
 
