@@ -968,3 +968,307 @@ test "an E.g. and an initial after an opening bracket end no sentence" with scen
     }
   })
 }
+
+test "each kind of table is left as it is, and the preview says why" with scenarios {
+  source = """
+    // These are the codes that it returns when the server is busy:
+    //   429   too many requests were sent in the last minute
+    //   503   down
+    //
+    // | state | what the worker does while it is in it |
+    // |-------|----------------------------------------|
+    // | idle  | waits                                  |
+    //
+    // MAX_SIZE is the most bytes that the buffer can hold
+    // MIN_SIZE is the fewest bytes that it can be given
+    //
+    // red warm
+    // blue cold
+    int codes;
+
+    """
+  with_tool(() => {
+    write_file("codes.c", source)
+    expect run_command("--preview -w 44 codes.c") == CommandResult {
+      stdout: """
+        codes.c:1: prose (reads as running text): refilled
+          - // These are the codes that it returns when the server is busy:
+          + // These are the codes that it
+          + // returns when the server is busy:
+        codes.c:2-3: table (its text is lined up in columns): left as it is
+            //   429   too many requests were sent in the last minute
+            //   503   down
+        codes.c:5-7: table (bars divide it into cells): left as it is
+            // | state | what the worker does while it is in it |
+            // |-------|----------------------------------------|
+            // | idle  | waits                                  |
+        codes.c:9-10: table (each row starts with the same sort of key): left as it is
+            // MAX_SIZE is the most bytes that the buffer can hold
+            // MIN_SIZE is the fewest bytes that it can be given
+        codes.c:12-13: table (short rows that aren't sentences): left as it is
+            // red warm
+            // blue cold
+
+        """,
+    }
+  })
+}
+
+test "each kind of drawing is left as it is, and the preview says why" with scenarios {
+  source = """
+    # +--------+      +--------+      +--------+
+    # | reader |      | filter |      | writer |
+    # +--------+      +--------+      +--------+
+    #
+    # client --> proxy --> server --> store --> backup
+    #
+    # This banner has a border on the right of its text #
+    #
+    # Each request passes through all of them in that order.
+    x = 1
+
+    """
+  with_tool(() => {
+    write_file("flow.py", source)
+    expect run_command("--preview -w 40 flow.py") == CommandResult {
+      stdout: """
+        flow.py:1-3: drawing (has lines drawn with symbols): left as it is
+            # +--------+      +--------+      +--------+
+            # | reader |      | filter |      | writer |
+            # +--------+      +--------+      +--------+
+        flow.py:5: drawing (is joined up by arrows): left as it is
+            # client --> proxy --> server --> store --> backup
+        flow.py:7: drawing (has a border on its right): left as it is
+            # This banner has a border on the right of its text #
+        flow.py:9: prose (reads as running text): refilled
+          - # Each request passes through all of them in that order.
+          + # Each request passes through
+          + # all of them in that order.
+
+        """,
+    }
+  })
+}
+
+test "each kind of code is left as it is, and the preview says why" with scenarios {
+  source = """
+    # It prints:
+    #
+    #     the name of each of the files that it has read
+    #
+    # >>> greet(names)
+    # Hello to all of the people who are in the list
+    #
+    # total = count(first, second) + count(third, fourth)
+    x = 1  # This remark is beside code and so it stays.
+
+    """
+  with_tool(() => {
+    write_file("greet.py", source)
+    expect run_command("--preview -w 40 greet.py") == CommandResult {
+      stdout: """
+        greet.py:1: prose (reads as running text): fits
+            # It prints:
+        greet.py:3: code (is indented as a sample): left as it is
+            #     the name of each of the files that it has read
+        greet.py:5-6: code (is marked as an example): left as it is
+            # >>> greet(names)
+            # Hello to all of the people who are in the list
+        greet.py:8: code (has the words and symbols of code): left as it is
+            # total = count(first, second) + count(third, fourth)
+        greet.py:9: code (shares a line with code): left as it is
+            x = 1  # This remark is beside code and so it stays.
+
+        """,
+    }
+  })
+}
+
+test "a preview says why a paragraph is left too long" with scenarios {
+  long_c = """
+    // https://example.com/a/very/long/address/that/cannot/be/split/anywhere.html
+    int a;
+                                                        // There is no room for this one.
+    int b;
+    // The function then goes on and compares the whole of each of the two long
+    // strings with one another by calling
+    // traits::compare(substring.data(), str.data(), rlen, a[0], b[0],
+
+    """
+  old_py = """
+    # This is a module that does the reading of all of the files that we have.
+    # -*- coding: latin-1 -*-
+    x = 1
+
+    """
+  with_tool(() => {
+    write_file("long.c", long_c)
+    write_file("old.py", old_py)
+    expect run_command("--preview -w 62 long.c old.py") == CommandResult {
+      stdout: """
+        long.c:1: prose (reads as running text): too long, but no break would help
+            // https://example.com/a/very/long/address/that/cannot/be/split/anywhere.html
+        long.c:3: prose (reads as running text): too long, but indented too far to refill
+                                                                // There is no room for this one.
+        long.c:5-6: prose (reads as running text): too long, but new breaks would change how the lines near it are judged
+            // The function then goes on and compares the whole of each of the two long
+            // strings with one another by calling
+        long.c:7: code (has the words and symbols of code): left as it is
+            // traits::compare(substring.data(), str.data(), rlen, a[0], b[0],
+        old.py:1: prose (reads as running text): too long, but new breaks would change the encoding that Python reads
+            # This is a module that does the reading of all of the files that we have.
+        old.py:2: code (is for another tool to read): left as it is
+            # -*- coding: latin-1 -*-
+
+        """,
+    }
+  })
+}
+
+test "a tab and a wide character are measured by their columns" with scenarios {
+  source = "\t# The word 言葉 takes four columns of it.\r\nx = 1\r\n"
+  with_tool(() => {
+    write_file("build", source)
+    expect run_command("--preview -w 48 --tab-width 8 -l python build") == CommandResult {
+      stdout: """
+        build:1: prose (reads as running text): refilled
+          - \t# The word 言葉 takes four columns of it.
+          + \t# The word 言葉 takes
+          + \t# four columns of it.
+
+        """,
+    }
+  })
+}
+
+test "a check passes over what tools read and what's in strings, and lists the rest"
+    with scenarios {
+  c_go = """
+    package c
+
+    // It is a sentence that goes on past the width of the page.
+    import "C"
+
+    // It is a sentence that goes on past the width of the page.
+    var a int
+
+    """
+  p_test_go = """
+    package p
+
+    func Example() \{
+    \t// It is a sentence that goes on past the width of the page.
+    \tf()
+    \t// Output:
+    \t// It is a sentence that goes on past the width of the page.
+    }
+
+    """
+  hint_sql = """
+    /*+ It is a sentence that goes on past the width of the page. */
+    SELECT 1;
+    /* It is a sentence that goes on past the width of the page. */
+
+    """
+  ci_yaml = """
+    run: |
+      # It is a sentence that goes on past the width of the page.
+    # It is a sentence that goes on past the width of the page.
+    name: a
+
+    """
+  view_jsx = """
+    a = <p>
+    // It is a sentence that goes on past the width of the page.
+    </p>;
+    b = `
+    // It is a sentence that goes on past the width of the page.
+    `;
+    // It is a sentence that goes on past the width of the page.
+
+    """
+  with_tool(() => {
+    write_file("c.go", c_go)
+    write_file("p_test.go", p_test_go)
+    write_file("hint.sql", hint_sql)
+    write_file("ci.yaml", ci_yaml)
+    write_file("view.jsx", view_jsx)
+    expect run_command("--check -w 40 c.go p_test.go hint.sql ci.yaml view.jsx") == CommandResult {
+      exit_code: 3,
+      stdout: """
+        c.go:6: would be refilled
+        p_test.go:4: would be refilled
+        hint.sql:3: would be refilled
+        ci.yaml:3: would be refilled
+        view.jsx:7: would be refilled
+
+        """,
+    }
+  })
+}
+
+test "a check reports each file that it can't read, and lists the others" with scenarios {
+  open_c = """
+    // It is a sentence that goes on past the width of the page.
+    int a;
+    /* never closed
+
+    """
+  notes_txt = "// It is a sentence that goes on past the width of the page.\n"
+  good_c = "// It is a sentence that goes on past the width of the page.\n"
+  with_tool(() => {
+    write_file("open.c", open_c)
+    write_file("notes.txt", notes_txt)
+    write_file("good.c", good_c)
+    expect run_command("--check -w 40 open.c notes.txt gone.c good.c") == CommandResult {
+      exit_code: 1,
+      stdout: "good.c:1: would be refilled\n",
+      stderr: """
+        rewrap: open.c:3: a string or a comment starts here and never ends
+        rewrap: notes.txt: can't tell its language, so name one with --language
+        rewrap: gone.c: no such file or folder
+
+        """,
+    }
+  })
+}
+
+test "a tag's text hangs at its description, under its line or after its <li>" with scenarios {
+  source = """
+    /**
+     * @param size  the number of bytes that the buffer can hold
+     * @returns
+     *     The buffer that has been made for the caller to fill.
+     * <ul>
+     * <li>It is never shared with any of the other callers.
+     * </ul>
+     */
+
+    """
+  with_tool(() => {
+    write_file("make.js", source)
+    expect run_command("--preview -w 44 make.js") == CommandResult {
+      stdout: """
+        make.js:2: list (starts with a documentation tag): refilled
+          -  * @param size  the number of bytes that the buffer can hold
+          +  * @param size  the number of bytes that
+          +  *              the buffer can hold
+        make.js:3: code (a tag on a line of its own): left as it is
+             * @returns
+        make.js:4: prose (reads as running text): refilled
+          -  *     The buffer that has been made for the caller to fill.
+          +  *     The buffer that has been
+          +  *     made for the caller to fill.
+        make.js:5: code (a tag on a line of its own): left as it is
+             * <ul>
+        make.js:6: list (starts with a documentation tag): refilled
+          -  * <li>It is never shared with any of the other callers.
+          +  * <li>It is never shared with
+          +  *     any of the other callers.
+        make.js:7: code (a tag on a line of its own): left as it is
+             * </ul>
+
+        """,
+    }
+  })
+}
