@@ -2,13 +2,13 @@
 part proofs/classify
 
 import ./blocks { Block, Line }
+import ./continuation
 import ./coverage { covers, is_quote_marks }
 import ./fences
 import ./figures
 import ./items { Numbering }
 import ./links
-import ./markers
-import ./quotes { quote_marks }
+import ./quotes { has_odd_quote, looks_quoted, quote_marks }
 import ./reasons { Reason }
 import ./samples
 import ./wording
@@ -357,11 +357,10 @@ fn code(lines: [Line], depth: Int) -> Stretch {
     line = lines[size]
     is_inside = line.indent > first.indent or (brackets > 0 and line.indent == first.indent)
     reading = line.reading()
-    starts_item =
-      items.lead_of(reading).reason is :item | :tag or items.is_hanging_tag(lines[size..])
+    has_lead = items.lead_of(reading).reason is :item | :tag or items.is_hanging_tag(lines[size..])
     if not is_inside
         and (line.indent < first.indent and depth > 1
-          or starts_item
+          or has_lead
           or samples.is_clearly_prose(reading)) {
       break
     }
@@ -378,14 +377,6 @@ fn quotation_size(lines: [Line]) -> Size {
   (marks, indent) = (quote_marks(lines[0].text), lines[0].indent)
   lines.find_where(line => quote_marks(line.text) != marks or line.indent != indent) else lines.size
 }
-
-// A ">" may also compare, as in ">=" or ">65K".
-fn looks_quoted(text: Str) -> Bool {
-  text.starts_with(">") and text.get(1) is not '=' | ',' | '-' | '0'..='9'
-}
-
-// Marks that touch their text, as in ">text", can't be made margin.
-fn has_odd_quote(text: Str) -> Bool { looks_quoted(text) and quote_marks(text) is none }
 
 // A quotation may hold a list, a table or code, so its marks become margin and the rest is judged.
 fn quotation(lines: [Line], marks: Str) -> List<Stretch> {
@@ -452,73 +443,10 @@ fn paragraph(lines: [Line], marks: [Reason?], numbering: Numbering) -> Stretch {
 
   while size < lines.size
       and marks[size] is none
-      and not numbering.awaits(lines[size])
       and not is_heading(lines[size..], marks[size..])
-      and goes_on(lines[..size], lead, lines[size..]) {
+      and continuation.goes_on(lines[..size], lead, lines[size..], numbering) {
     size += 1
   }
 
   Stretch { lines: lines[..size], reason: lead.reason, lead }
-}
-
-// Whether the first line of `rest` belongs to the paragraph that has these lines so far.
-fn goes_on(lines: [Line], lead: items.Lead, rest: [Line]) -> Bool {
-  (last, next) = (lines[lines.size - 1], rest[0])
-  if next.is_blank() or is_deliberate_break(last, next) { return false }
-  if looks_quoted(next.text) or items.interrupts(lead, last, rest) { return false }
-  if items.is_lone_tag(next.text) or samples.is_directive(next) or samples.is_statement(next.text) {
-    return false
-  }
-
-  // A line may happen to be full of names and symbols, but then something shows that a sentence
-  // runs through it. A missing period isn't enough, since many comments have none.
-  is_mid_sentence = wording.is_mid_sentence(last.text)
-  is_aligned = next.indent <= last.indent or lead.size > 0
-  runs_through = wording.dangles(last.text)
-    or wording.dangles(next.text)
-    or wording.ends_sentence(next.text)
-    or samples.has_article(next.text)
-  if samples.resembles_code(next.text) and not (is_mid_sentence and is_aligned and runs_through) {
-    return false
-  }
-
-  if lines.size > 1 { return next.indent == last.indent }
-
-  // A marker that's alone on its line doesn't take words from the next.
-  if not last.text.has(' ') and not markers.may_begin_line(last.text) { return false }
-
-  // The second line sets a hanging indent, or ends a first line's indent.
-  if next.indent > last.indent {
-    return is_mid_sentence
-      or lead.reason is :tag
-      or (lead.size > 0 and next.indent <= last.indent + lead.width(last))
-  }
-
-  if next.indent == last.indent and lead.reason is not :item { return true }
-  is_mid_sentence and (wording.dangles(last.text) or not wording.is_capitalized(next.text))
-}
-
-// Tells a break that the author chose from one that an edit left behind.
-fn is_deliberate_break(last: Line, next: Line) -> Bool {
-  // Two spaces are Markdown's line break.
-  if last.suffix.starts_with("  ") or last.text.ends_with(":") { return true }
-  if wording.through_break_tag(last.text) is not none { return true }
-  if wording.is_link(last.text) or wording.is_link(next.text) { return true }
-  if next.text.strip_prefix("-- ") is some(author) and wording.is_capitalized(author) {
-    return true
-  }
-
-  if are_parallel(last.text, next.text) { return true }
-  if last.text.starts_with("Copyright ") or next.text.starts_with("Copyright ") { return true }
-  wording.is_short(last.text)
-    and not wording.dangles(last.text)
-    and (wording.ends_sentence(last.text) or wording.is_capitalized(next.text))
-}
-
-// Lines that start with the same few words and then differ are a list with no bullets.
-fn are_parallel(above: Str, below: Str) -> Bool {
-  shared = above.common_prefix(below).count(" ")
-  2 <= shared <= 3
-    and not wording.dangles(above)
-    and not wording.is_connective(wording.first_word(below))
 }

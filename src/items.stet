@@ -140,18 +140,23 @@ pub fn Numbering.follow(edit self, line: Line) {
   for next in markers.successors(word) { @awaited.put((line.indent, next)) }
 }
 
-pub fn Numbering.awaits(self, line: Line) -> Bool {
+fn Numbering.awaits(self, line: Line) -> Bool {
   not @awaited.is_empty() and @awaited.has((line.indent, Text(wording.first_word(line.text))))
 }
 
 // Whether the first line of `rest` starts an item, and doesn't just go on from `last` with a word
 // that looks like a marker. `current` is the lead of the paragraph that `last` is in.
-pub fn interrupts(current: Lead, last: Line, rest: [Line]) -> Bool {
+pub fn starts_item(current: Lead, last: Line, rest: [Line], numbering: Numbering) -> Bool {
   next = rest[0]
   reading = next.reading()
   word = wording.first_word(reading)
-  goes_on = wording.is_mid_sentence(last.text) and next.indent == last.indent
+
+  // These do however the line above ends.
   if markers.is_bullet(word) or is_tag(word) or word.starts_with("<p>") { return true }
+  if numbering.awaits(next) { return true }
+
+  // Any other number or term may be a word of a sentence.
+  goes_on = wording.is_mid_sentence(last.text) and next.indent == last.indent
   if markers.ordinal(word) is some(count) {
     return not goes_on
       or count is "0" | "1" | "a" | "A" | "i"

@@ -23,3 +23,11 @@ pub fn part_marks(text: Str) -> (Str, Str) {
   marks = quote_marks(text) else ""
   (marks, text[marks.size..].trim_start())
 }
+
+// A ">" may also compare, as in ">=" or ">65K".
+pub fn looks_quoted(text: Str) -> Bool {
+  text.starts_with(">") and text.get(1) is not '=' | ',' | '-' | '0'..='9'
+}
+
+// Marks that touch their text, as in ">text", can't be made margin.
+pub fn has_odd_quote(text: Str) -> Bool { looks_quoted(text) and quote_marks(text) is none }
