@@ -4,8 +4,10 @@ part proofs/classify
 import ./blocks { Block, Line }
 import ./continuation
 import ./coverage { covers, is_quote_marks }
+import ./excerpts { Excerpt }
 import ./fences
 import ./figures
+import ./headings
 import ./items { Numbering }
 import ./links
 import ./quotes { has_odd_quote, looks_quoted, quote_marks }
@@ -142,20 +144,17 @@ fn divide_unfenced(
 ) -> List<Stretch> {
   claim covers(runs_of(result), lines) and are_safe(result)
 
-  divide_marked(lines, figures.mark(lines), margin, is_quoted, edit numbering)
+  in_figures = figures.mark(lines)
+  divide_excerpt(Excerpt { lines, figures: in_figures, is_quoted }, margin, edit numbering)
 }
 
 // Text that hangs directly under a tag or a term. Its lines go as far as `end`.
 data Hanging { indent: Size, end: Size }
 
-fn divide_marked(
-  lines: [Line],
-  marks: [Reason?],
-  margin: Size,
-  is_quoted: Bool,
-  edit numbering: Numbering,
-) -> List<Stretch> {
-  claim covers(runs_of(result), lines) and are_safe(result)
+fn divide_excerpt(excerpt: Excerpt, margin: Size, edit numbering: Numbering) -> List<Stretch> {
+  claim covers(runs_of(result), excerpt.lines) and are_safe(result)
+
+  lines = excerpt.lines
 
   // Where the text of each list item that's still open starts. Indents are measured from the last.
   var item_margins = List<Size>(), found = List<Stretch>(), at = 0
@@ -183,7 +182,7 @@ fn divide_marked(
       if inset == 0 or inset >= sample_indent { depth = min(depth, inset) }
     }
 
-    if not is_quoted and depth < sample_indent and quote_marks(first.text) is some(quote) {
+    if not excerpt.is_quoted and depth < sample_indent and quote_marks(first.text) is some(quote) {
       size = quotation_size(rest)
       quoted = quotation(lines[at..at + size], quote)
       proof covers_more(found, quoted, lines, at, at + size)
@@ -192,7 +191,7 @@ fn divide_marked(
       continue
     }
 
-    stretch = next_stretch(lines[at..end], marks[at..end], depth, numbering)
+    stretch = next_stretch(excerpt.part(at, end), depth, numbering)
     if inner_margin(stretch, rest) is some(inner) and inner > first.indent {
       item_margins.push(inner)
     }
@@ -203,10 +202,7 @@ fn divide_marked(
     parts = if stretch.reason.keeps_lines {
       part_leading_links(stretch)
     } else {
-      with_heading(
-        part_at_lone_lines(stretch, marks[at..at + size], is_quoted, edit numbering),
-        rest[size..],
-      )
+      part_at_lone_lines(stretch, excerpt.part(at, at + size), edit numbering)
     }
 
     proof covers_more(found, parts, lines, at, at + size)
@@ -252,8 +248,7 @@ fn part_leading_links(stretch: Stretch) -> List<Stretch> {
 // judged afresh.
 fn part_at_lone_lines(
   stretch: Stretch,
-  marks: [Reason?],
-  is_quoted: Bool,
+  excerpt: Excerpt,
   edit numbering: Numbering,
 ) -> List<Stretch> {
   proved require stretch.lines.size > 0 and stretch.lead.suits(stretch.lines[0].text)
@@ -277,7 +272,7 @@ fn part_at_lone_lines(
 
     // A sentence may run through a line with a remark, so the paragraph's hanging indent holds.
     margin = if is_link { line.indent } else { lines[lines.size - 1].indent }
-    below = divide_marked(lines[at + 1..end], marks[at + 1..end], margin, is_quoted, edit numbering)
+    below = divide_excerpt(excerpt.part(at + 1, end), margin, edit numbering)
     proof covers_more(found, below, lines, at + 1, end)
     found.append(below)
     at = end
@@ -288,9 +283,11 @@ fn part_at_lone_lines(
 
 // Returns where the first such line from `start` on is, or else the number of lines.
 fn next_lone_line(lines: [Line], start: Size) -> Size {
-  found = lines[start..].find_where(line => line.has_remark or links.is_definition(line.text))
-  start + (found else lines.size - start)
+  start + (lines[start..].find_where(line => is_pinned(line)) else lines.size - start)
 }
+
+// Whether the line has to stay as it is, even in the middle of a paragraph.
+fn is_pinned(line: Line) -> Bool { line.has_remark or links.is_definition(line.text) }
 
 // Returns where later text would start if it belonged to this stretch, which `lines` begins with.
 fn inner_margin(stretch: Stretch, lines: [Line]) -> Size? {
@@ -307,11 +304,12 @@ fn is_section_title(stretch: Stretch) -> Bool {
 }
 
 // Judges the stretch that starts with the first line, which is indented by `depth`.
-fn next_stretch(lines: [Line], marks: [Reason?], depth: Int, numbering: Numbering) -> Stretch {
-  proved require lines.size > 0 and lines[0].text.size > 0
-  claim begins(result, lines)
-  claim result.reason.keeps_lines or result.lead.suits(lines[0].text)
+fn next_stretch(excerpt: Excerpt, depth: Int, numbering: Numbering) -> Stretch {
+  proved require excerpt.lines.size > 0 and excerpt.lines[0].text.size > 0
+  claim begins(result, excerpt.lines)
+  claim result.reason.keeps_lines or result.lead.suits(excerpt.lines[0].text)
 
+  (lines, marks) = (excerpt.lines, excerpt.figures)
   first = lines[0]
   if samples.is_directive(first) { return Stretch { lines: lines[..1], reason: :directive } }
   if items.is_lone_tag(first.text) or items.is_hanging_tag(lines) {
@@ -325,19 +323,25 @@ fn next_stretch(lines: [Line], marks: [Reason?], depth: Int, numbering: Numberin
 
   lead = items.lead_of(reading)
   text = first.text[lead.size..]
-  if lead.reason is :item
-      and (depth < sample_indent or samples.is_clearly_prose(text))
+  is_item = lead.reason is :item
+  is_indented = depth >= sample_indent
+  if is_item
+      and (not is_indented or samples.is_clearly_prose(text))
       and not samples.resembles_code(text) {
-    return paragraph(lines, marks, numbering)
+    return odd_quotation(lines, lead) else paragraph(excerpt, lead, numbering)
   }
 
-  if depth >= sample_indent or (depth > 1 and not samples.is_clearly_prose(text)) {
-    return code(lines, depth)
-  }
+  if is_indented or (depth > 1 and not samples.is_clearly_prose(text)) { return code(lines, depth) }
 
-  if is_heading(lines, marks) { return Stretch { lines: lines[..1], reason: :heading } }
+  heading = headings.find(excerpt)
+  if heading is :certain { return Stretch { lines: lines[..1], reason: :heading } }
   if lead.reason is not :tag and samples.resembles_code(text) { return code(lines, depth) }
-  paragraph(lines, marks, numbering)
+  if odd_quotation(lines, lead) is some(stretch) { return stretch }
+  if heading is :possible and not is_pinned(first) {
+    return Stretch { lines: lines[..1], reason: :heading }
+  }
+
+  paragraph(excerpt, lead, numbering)
 }
 
 // An indented sample ends where its indent does. Other code goes on until prose clearly resumes.
@@ -400,50 +404,25 @@ fn figure(lines: [Line], marks: [Reason?]) -> Stretch? {
   Stretch { lines: lines[..size], reason: figures.reason_for(marks[..size]) }
 }
 
-// Whether the first line starts with "#" marks, or has a rule of about its own length under it.
-fn is_heading(lines: [Line], marks: [Reason?]) -> Bool {
+// Finds the lines whose ">" can't be made margin, since it touches its text or follows a bullet.
+fn odd_quotation(lines: [Line], lead: items.Lead) -> Stretch? {
   text = lines[0].text
-  if wording.first_word(text).bytes.all(byte => byte == '#') { return true }
-  lines.size > 1
-    and marks[1] is :rule
-    and not wording.ends_sentence(text)
-    and (lines[1].text.size - text.char_count()).abs() <= 2
-}
-
-// The last of the stretches is a heading if it's a paragraph of one line that's underlined by the
-// first line `below`, however short that is.
-fn with_heading(take found: List<Stretch>, below: [Line]) -> List<Stretch> {
-  claim runs_of(result) == runs_of(old found)
-  claim if are_safe(old found) { are_safe(result) }
-
-  underline = below.first()?.text else return found
-  if underline.size < 3 or underline.bytes.any(byte => byte is not '-' | '=') { return found }
-  if edit found.last() is some(last)
-      and last.reason is :sentences | :tag | :definition
-      and last.lines is [line]
-      and not wording.ends_sentence(line.text) {
-    last.reason = :heading
+  if not has_odd_quote(text) and not (lead.reason is :item and looks_quoted(text[lead.size..])) {
+    return none
   }
 
-  found
+  var size = 1
+  while size < lines.size and has_odd_quote(lines[size].text) { size += 1 }
+  Stretch { lines: lines[..size], reason: :odd_quote }
 }
 
 // Returns the paragraph or the list item that starts with the first line.
-fn paragraph(lines: [Line], marks: [Reason?], numbering: Numbering) -> Stretch {
-  proved require lines.size > 0 and lines[0].text.size > 0
-  claim begins(result, lines) and result.lead.suits(lines[0].text)
-
-  lead = items.lead_of(lines[0].reading())
+fn paragraph(excerpt: Excerpt, lead: items.Lead, numbering: Numbering) -> Stretch {
+  lines = excerpt.lines
   var size = 1
-  if has_odd_quote(lines[0].text)
-      or (lead.reason is :item and looks_quoted(lines[0].text[lead.size..])) {
-    while size < lines.size and has_odd_quote(lines[size].text) { size += 1 }
-    return Stretch { lines: lines[..size], reason: :odd_quote, lead }
-  }
-
   while size < lines.size
-      and marks[size] is none
-      and not is_heading(lines[size..], marks[size..])
+      and excerpt.figures[size] is none
+      and headings.find(excerpt.rest(size)) is not :certain
       and continuation.goes_on(lines[..size], lead, lines[size..], numbering) {
     size += 1
   }
