@@ -3,6 +3,7 @@ part proofs/blocks
 
 import ./coverage { is_quote_marks, is_same_line }
 import ./languages { Syntax }
+import ./links
 import ./page { Page }
 import ./places { are_in_order, end_of, has_blank_suffix, is_line_break, is_line_in, is_run_in }
 import ./quotes { part_marks }
@@ -36,6 +37,9 @@ pub fn Line.reading(self) -> Text {
   @text[..at] + "-" + @text[at + 1..]
 }
 
+// Whether the line has to stay as it is, even in the middle of a paragraph.
+pub fn Line.is_pinned(self) -> Bool { @has_remark or links.is_definition(@text) }
+
 pub fn Line.touches_marker(self) -> Bool {
   @prefix.bytes.last() is some(last) and not last.is_space()
 }
@@ -53,6 +57,10 @@ pub fn Line.after(self, size: Size) -> Line {
     indent: wide_tabs.column_after(margin, @indent),
     next_prefix: @next_prefix + margin,
   }
+}
+
+pub fn without_last_blanks(lines: [Line]) -> [Line] {
+  lines[..(lines.find_last_where(line => not line.is_blank()) else -1) + 1]
 }
 
 pub type Setting =

@@ -1,25 +1,21 @@
 // Divides a block of comment into stretches, and judges what each one is.
 part proofs/classify
 
-import ./blocks { Block, Line }
-import ./continuation
+import ./blocks { Block, Line, without_last_blanks }
 import ./coverage { covers, is_quote_marks }
 import ./excerpts { Excerpt }
 import ./fences
 import ./figures
-import ./headings
-import ./items { Numbering }
+import ./items { Lead, Numbering }
 import ./links
-import ./quotes { has_odd_quote, looks_quoted, quote_marks }
+import ./passages { Passage, sample_indent }
+import ./quotes { quotation_size }
 import ./reasons { Reason }
 import ./samples
 import ./wording
 
-// Markdown takes text that's indented this far for code.
-const sample_indent = 4
-
 // Lines that are judged together. One that may be refilled is a single paragraph.
-pub data Stretch { lines: List<Line>, reason: Reason, lead: items.Lead = items.Lead {} }
+pub data Stretch { lines: List<Line>, reason: Reason, lead: Lead = Lead {} }
 
 pub spec fn Stretch.has_link_definition(self) -> Bool {
   @lines.any(line => links.is_definition(line.text))
@@ -132,10 +128,6 @@ fn starts_with_word(line: Line) -> Bool {
     and not samples.is_directive(line)
 }
 
-fn without_last_blanks(lines: [Line]) -> [Line] {
-  lines[..(lines.find_last_where(line => not line.is_blank()) else -1) + 1]
-}
-
 fn divide_unfenced(
   lines: [Line],
   margin: Size,
@@ -182,51 +174,50 @@ fn divide_excerpt(excerpt: Excerpt, margin: Size, edit numbering: Numbering) -> 
       if inset == 0 or inset >= sample_indent { depth = min(depth, inset) }
     }
 
-    if not excerpt.is_quoted and depth < sample_indent and quote_marks(first.text) is some(quote) {
-      size = quotation_size(rest)
-      quoted = quotation(lines[at..at + size], quote)
-      proof covers_more(found, quoted, lines, at, at + size)
-      found.append(quoted)
-      at += size
-      continue
-    }
-
-    stretch = next_stretch(excerpt.part(at, end), depth, numbering)
-    if inner_margin(stretch, rest) is some(inner) and inner > first.indent {
+    passage = passages.first_in(excerpt.part(at, end), depth, numbering)
+    if inner_margin(passage, rest) is some(inner) and inner > first.indent {
       item_margins.push(inner)
     }
 
-    size = stretch.lines.size
-    if size == 1 and items.has_hanging_text(rest) { hangings.push(hanging_at(lines, at + 1)) }
-
-    parts = if stretch.reason.keeps_lines {
-      part_leading_links(stretch)
-    } else {
-      part_at_lone_lines(stretch, excerpt.part(at, at + size), edit numbering)
+    if passage.size == 1 and passage.form is not :quotation(_) and items.has_hanging_text(rest) {
+      hangings.push(hanging_at(lines, at + 1))
     }
 
-    proof covers_more(found, parts, lines, at, at + size)
-    found.append(parts)
-    at += size
+    taken = excerpt.part(at, at + passage.size)
+    more = match passage.form {
+      :quotation(marks_size) => divide_quotation(taken.lines, marks_size)
+      :fixed(reason) => divide_fixed(taken.lines, reason)
+      :paragraph(lead) => divide_paragraph(taken, lead, edit numbering)
+    }
+
+    proof covers_more(found, more, lines, at, at + passage.size)
+    found.append(more)
+    at += passage.size
   }
 
   found
 }
 
-// It ends at a blank line, or at one that's less indented than its first.
-fn hanging_at(lines: [Line], start: Size) -> Hanging {
-  indent = lines[start].indent
-  size = lines[start..].find_where(line => line.is_blank() or line.indent < indent)
-  Hanging { indent, end: start + (size else lines.size - start) }
+// A quotation may hold a list, a table or code, so its marks become margin and the rest is judged.
+fn divide_quotation(lines: [Line], marks_size: Size) -> List<Stretch> {
+  proved require every line in lines {
+    marks_size <= line.text.size and is_quote_marks(line.text.bytes[..marks_size])
+  }
+
+  claim covers(runs_of(result), lines) and are_safe(result)
+
+  unquoted = lines.map(line => line.after(marks_size))
+  found = divide(unquoted, is_quoted: true)
+  proof coverage.covers_quoted(runs_of(found), unquoted, lines)
+  found
 }
 
-// A link definition may look like the start of a sample or a table. What's under it keeps that
-// judgment, since it may really be one.
-fn part_leading_links(stretch: Stretch) -> List<Stretch> {
-  claim covers(runs_of(result), stretch.lines)
-  claim if stretch.reason.keeps_lines { are_safe(result) }
+// Link definitions at the top are stretches of their own. What's under them stays as it is, since
+// it may really be a sample or a table.
+fn divide_fixed(lines: [Line], reason: Reason) -> List<Stretch> {
+  proved require reason.keeps_lines
+  claim covers(runs_of(result), lines) and are_safe(result)
 
-  lines = stretch.lines
   var found = List<Stretch>()
   for at, line in lines {
     invariant covers(runs_of(found), lines[..at])
@@ -234,7 +225,7 @@ fn part_leading_links(stretch: Stretch) -> List<Stretch> {
     if links.is_definition(line.text) {
       found.push(Stretch { lines: [line], reason: :directive })
     } else if not line.is_blank() {
-      rest = Stretch { ..stretch, lines: lines[at..] }
+      rest = Stretch { lines: lines[at..], reason }
       proof covers_one_more(found, rest, lines, at, lines.size)
       found.push(rest)
       break
@@ -244,20 +235,22 @@ fn part_leading_links(stretch: Stretch) -> List<Stretch> {
   found
 }
 
-// A link definition or a line with a remark ends the paragraph above it, and the lines under it are
+// A paragraph is one stretch as far as a pinned line. That's another, and the lines under it are
 // judged afresh.
-fn part_at_lone_lines(
-  stretch: Stretch,
-  excerpt: Excerpt,
-  edit numbering: Numbering,
-) -> List<Stretch> {
-  proved require stretch.lines.size > 0 and stretch.lead.suits(stretch.lines[0].text)
-  claim covers(runs_of(result), stretch.lines) and are_safe(result)
+fn divide_paragraph(excerpt: Excerpt, lead: Lead, edit numbering: Numbering) -> List<Stretch> {
+  proved require excerpt.lines.size > 0 and lead.suits(excerpt.lines[0].text)
+  claim covers(runs_of(result), excerpt.lines) and are_safe(result)
 
-  lines = stretch.lines
-  var found = List<Stretch>(), at = next_lone_line(lines, 0)
+  lines = excerpt.lines
+  var found = List<Stretch>(), at = next_pinned_line(lines, 0)
   if at > 0 {
-    above = Stretch { ..stretch, lines: lines[..at] }
+    reason = if excerpt.is_quoted and lead.reason is :sentences {
+      Reason.quoted
+    } else {
+      lead.reason
+    }
+
+    above = Stretch { lines: lines[..at], reason, lead }
     proof covers_one_more(found, above, lines, 0, at)
     found.push(above)
   }
@@ -266,7 +259,7 @@ fn part_at_lone_lines(
     // The stretches that have been found cover the lines above this one.
     invariant 0 <= at <= lines.size and covers(runs_of(found), lines[..at])
 
-    (line, end) = (lines[at], next_lone_line(lines, at + 1))
+    (line, end) = (lines[at], next_pinned_line(lines, at + 1))
     is_link = links.is_definition(line.text)
     found.push(Stretch { lines: [line], reason: if is_link { :directive } else { :syntax } })
 
@@ -281,151 +274,31 @@ fn part_at_lone_lines(
   found
 }
 
-// Returns where the first such line from `start` on is, or else the number of lines.
-fn next_lone_line(lines: [Line], start: Size) -> Size {
-  start + (lines[start..].find_where(line => is_pinned(line)) else lines.size - start)
+// Returns where the first one from `start` on is, or else the number of lines.
+fn next_pinned_line(lines: [Line], start: Size) -> Size {
+  start + (lines[start..].find_where(line => line.is_pinned()) else lines.size - start)
 }
 
-// Whether the line has to stay as it is, even in the middle of a paragraph.
-fn is_pinned(line: Line) -> Bool { line.has_remark or links.is_definition(line.text) }
+// It ends at a blank line, or at one that's less indented than its first.
+fn hanging_at(lines: [Line], start: Size) -> Hanging {
+  indent = lines[start].indent
+  size = lines[start..].find_where(line => line.is_blank() or line.indent < indent)
+  Hanging { indent, end: start + (size else lines.size - start) }
+}
 
-// Returns where later text would start if it belonged to this stretch, which `lines` begins with.
-fn inner_margin(stretch: Stretch, lines: [Line]) -> Size? {
-  if stretch.reason is :item { return lines[0].indent + stretch.lead.width(lines[0]) }
-  hangs = stretch.reason is :tag | :definition and stretch.lines.size > 1
-  if hangs or is_section_title(stretch) { lines.get(1)?.indent } else { none }
+// Returns where later text would start if it belonged to this passage, which `lines` begins with.
+fn inner_margin(passage: Passage, lines: [Line]) -> Size? {
+  hangs = match passage.form {
+    :paragraph(lead) if lead.reason is :item => return lines[0].indent + lead.width(lines[0])
+    :paragraph(lead) if passage.size > 1 => lead.reason is :tag | :definition
+    else => passage.size == 1 and is_section_title(lines[0].text)
+  }
+
+  if hangs { lines.get(1)?.indent } else { none }
 }
 
 // What's indented under one of these is text, and not a sample.
-fn is_section_title(stretch: Stretch) -> Bool {
-  [line] = stretch.lines else return false
-  line.text is "Args:" | "Arguments:" | "Parameters:" | "Returns:" | "Raises:" | "Note:" | "Notes:"
-    or line.text is "<ul>" | "<ol>" | "<summary>" | "<remarks>"
-}
-
-// Judges the stretch that starts with the first line, which is indented by `depth`.
-fn next_stretch(excerpt: Excerpt, depth: Int, numbering: Numbering) -> Stretch {
-  proved require excerpt.lines.size > 0 and excerpt.lines[0].text.size > 0
-  claim begins(result, excerpt.lines)
-  claim result.reason.keeps_lines or result.lead.suits(excerpt.lines[0].text)
-
-  (lines, marks) = (excerpt.lines, excerpt.figures)
-  first = lines[0]
-  if samples.is_directive(first) { return Stretch { lines: lines[..1], reason: :directive } }
-  if items.is_lone_tag(first.text) or items.is_hanging_tag(lines) {
-    return Stretch { lines: lines[..1], reason: :lone_tag }
-  }
-
-  reading = first.reading()
-  if samples.is_statement(reading) and marks[0] is not :strokes { return code(lines, depth) }
-  if marks[0] is :short_rows and samples.resembles_code(reading) { return code(lines, depth) }
-  if figure(lines, marks) is some(stretch) { return stretch }
-
-  lead = items.lead_of(reading)
-  text = first.text[lead.size..]
-  is_item = lead.reason is :item
-  is_indented = depth >= sample_indent
-  if is_item
-      and (not is_indented or samples.is_clearly_prose(text))
-      and not samples.resembles_code(text) {
-    return odd_quotation(lines, lead) else paragraph(excerpt, lead, numbering)
-  }
-
-  if is_indented or (depth > 1 and not samples.is_clearly_prose(text)) { return code(lines, depth) }
-
-  heading = headings.find(excerpt)
-  if heading is :certain { return Stretch { lines: lines[..1], reason: :heading } }
-  if lead.reason is not :tag and samples.resembles_code(text) { return code(lines, depth) }
-  if odd_quotation(lines, lead) is some(stretch) { return stretch }
-  if heading is :possible and not is_pinned(first) {
-    return Stretch { lines: lines[..1], reason: :heading }
-  }
-
-  paragraph(excerpt, lead, numbering)
-}
-
-// An indented sample ends where its indent does. Other code goes on until prose clearly resumes.
-fn code(lines: [Line], depth: Int) -> Stretch {
-  proved require lines.size > 0 and lines[0].text.size > 0
-  claim begins(result, lines) and result.reason.keeps_lines
-
-  first = lines[0]
-  if depth >= sample_indent {
-    least = first.indent - depth + sample_indent
-    size = lines.find_where(line => not line.is_blank() and line.indent < least) else lines.size
-    return Stretch { lines: without_last_blanks(lines[..size]), reason: :indented }
-  }
-
-  var size = 1, brackets = samples.open_brackets(first.text)
-  while size < lines.size and not lines[size].is_blank() {
-    line = lines[size]
-    is_inside = line.indent > first.indent or (brackets > 0 and line.indent == first.indent)
-    reading = line.reading()
-    has_lead = items.lead_of(reading).reason is :item | :tag or items.is_hanging_tag(lines[size..])
-    if not is_inside
-        and (line.indent < first.indent and depth > 1
-          or has_lead
-          or samples.is_clearly_prose(reading)) {
-      break
-    }
-
-    brackets += samples.open_brackets(line.text)
-    size += 1
-  }
-
-  Stretch { lines: lines[..size], reason: :syntax }
-}
-
-// Counts the lines that have the first one's marks and indent.
-fn quotation_size(lines: [Line]) -> Size {
-  (marks, indent) = (quote_marks(lines[0].text), lines[0].indent)
-  lines.find_where(line => quote_marks(line.text) != marks or line.indent != indent) else lines.size
-}
-
-// A quotation may hold a list, a table or code, so its marks become margin and the rest is judged.
-fn quotation(lines: [Line], marks: Str) -> List<Stretch> {
-  proved require is_quote_marks(marks) and every line in lines { line.text.starts_with(marks) }
-  claim covers(runs_of(result), lines) and are_safe(result)
-
-  unquoted = lines.map(line => line.after(marks.size))
-  var found = divide(unquoted, is_quoted: true)
-  spec runs = runs_of(found)
-  proof coverage.covers_quoted(runs, unquoted, lines)
-  for edit stretch in found {
-    if stretch.reason is :sentences { stretch.reason = :quoted }
-  }
-
-  found
-}
-
-fn figure(lines: [Line], marks: [Reason?]) -> Stretch? {
-  size = marks.find_where(mark => mark is none) else marks.size
-  if size == 0 { return none }
-  Stretch { lines: lines[..size], reason: figures.reason_for(marks[..size]) }
-}
-
-// Finds the lines whose ">" can't be made margin, since it touches its text or follows a bullet.
-fn odd_quotation(lines: [Line], lead: items.Lead) -> Stretch? {
-  text = lines[0].text
-  if not has_odd_quote(text) and not (lead.reason is :item and looks_quoted(text[lead.size..])) {
-    return none
-  }
-
-  var size = 1
-  while size < lines.size and has_odd_quote(lines[size].text) { size += 1 }
-  Stretch { lines: lines[..size], reason: :odd_quote }
-}
-
-// Returns the paragraph or the list item that starts with the first line.
-fn paragraph(excerpt: Excerpt, lead: items.Lead, numbering: Numbering) -> Stretch {
-  lines = excerpt.lines
-  var size = 1
-  while size < lines.size
-      and excerpt.figures[size] is none
-      and headings.find(excerpt.rest(size)) is not :certain
-      and continuation.goes_on(lines[..size], lead, lines[size..], numbering) {
-    size += 1
-  }
-
-  Stretch { lines: lines[..size], reason: lead.reason, lead }
+fn is_section_title(text: Str) -> Bool {
+  text is "Args:" | "Arguments:" | "Parameters:" | "Returns:" | "Raises:" | "Note:" | "Notes:"
+    or text is "<ul>" | "<ol>" | "<summary>" | "<remarks>"
 }

@@ -1,4 +1,5 @@
 // Finds the marks that a quoted line starts with.
+import ./blocks { Line }
 import ./coverage { is_quote_marks }
 
 const blanks = ascii_set(" \t")
@@ -31,3 +32,9 @@ pub fn looks_quoted(text: Str) -> Bool {
 
 // Marks that touch their text, as in ">text", can't be made margin.
 pub fn has_odd_quote(text: Str) -> Bool { looks_quoted(text) and quote_marks(text) is none }
+
+// Counts the lines that have the first one's marks and indent.
+pub fn quotation_size(lines: [Line]) -> Size {
+  (marks, indent) = (quote_marks(lines[0].text), lines[0].indent)
+  lines.find_where(line => quote_marks(line.text) != marks or line.indent != indent) else lines.size
+}
