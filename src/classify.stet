@@ -1,4 +1,9 @@
-// Divides a block of comment into stretches, and judges what each one is.
+// Divides a block of comment into stretches, and judges what each one is. An earlier step here wins
+// over a later one:
+// 1. A block that isn't an ordinary comment is one stretch.
+// 2. So is a marked sample, such as what's between fences.
+// 3. The lines between those are divided into passages, by the rules of `passages.first_in`.
+// 4. A passage is one stretch, unless it's a quotation or has pinned lines.
 part proofs/classify
 
 import ./blocks { Block, Line, without_last_blanks }
@@ -6,13 +11,13 @@ import ./coverage { covers, is_quote_marks }
 import ./excerpts { Excerpt }
 import ./fences
 import ./figures
+import ./indents { Indents }
 import ./items { Lead, Numbering }
 import ./links
-import ./passages { Passage, sample_indent }
+import ./passages
 import ./quotes { quotation_size }
 import ./reasons { Reason }
 import ./samples
-import ./wording
 
 // Lines that are judged together. One that may be refilled is a single paragraph.
 pub data Stretch { lines: List<Line>, reason: Reason, lead: Lead = Lead {} }
@@ -68,7 +73,7 @@ fn has_stray_break(line: Line) -> Bool {
 fn divide(lines: [Line], tildes_below: Size = 0, is_quoted: Bool = false) -> List<Stretch> {
   claim covers(runs_of(result), lines) and are_safe(result)
 
-  margin = margin_of(lines) else {
+  margin = indents.margin_of(lines) else {
     proof coverage.blanks_need_no_cover([], lines, 0)
     return []
   }
@@ -105,29 +110,6 @@ fn divide(lines: [Line], tildes_below: Size = 0, is_quoted: Bool = false) -> Lis
   found + below
 }
 
-// Returns the indent of the comment's ordinary text. A line with no space after its marker is
-// usually a directive or a rule, so it doesn't make the others count as indented, unless it's words
-// and they're all indented from it as a sample is.
-fn margin_of(lines: [Line]) -> Size? {
-  claim if result is none {
-    every line in lines { line.text.size == 0 }
-  }
-
-  texts = lines.filter(line => not line.is_blank())
-  spaced = texts.filter(line => not line.touches_marker()).map(line => line.indent).min()
-    else return texts.map(line => line.indent).min()
-  texts
-      .filter(line => line.indent + sample_indent <= spaced and starts_with_word(line))
-      .map(line => line.indent)
-      .min()
-    else spaced
-}
-
-fn starts_with_word(line: Line) -> Bool {
-  (wording.is_capitalized(line.text) or wording.is_lowercase(line.reading()))
-    and not samples.is_directive(line)
-}
-
 fn divide_unfenced(
   lines: [Line],
   margin: Size,
@@ -140,48 +122,25 @@ fn divide_unfenced(
   divide_excerpt(Excerpt { lines, figures: in_figures, is_quoted }, margin, edit numbering)
 }
 
-// Text that hangs directly under a tag or a term. Its lines go as far as `end`.
-data Hanging { indent: Size, end: Size }
-
+// Indents are measured afresh in each excerpt, but a list's numbering goes on from one to the next.
 fn divide_excerpt(excerpt: Excerpt, margin: Size, edit numbering: Numbering) -> List<Stretch> {
   claim covers(runs_of(result), excerpt.lines) and are_safe(result)
 
   lines = excerpt.lines
-
-  // Where the text of each list item that's still open starts. Indents are measured from the last.
-  var item_margins = List<Size>(), found = List<Stretch>(), at = 0
-  var hangings = List<Hanging>()
+  var found = List<Stretch>(), open = Indents(margin), at = 0
   while at < lines.size {
     // The stretches that have been found cover the lines above this one.
     invariant 0 <= at <= lines.size and covers(runs_of(found), lines[..at])
 
-    rest = lines[at..]
-    first = rest[0]
-    numbering.follow(first)
-    if first.is_blank() {
+    numbering.follow(lines[at])
+    if lines[at].is_blank() {
       at += 1
       continue
     }
 
-    while item_margins.last() is some(inner) and inner > first.indent { _ = item_margins.pop() }
-    var depth = first.indent - (item_margins.last() else margin), end = lines.size
-
-    // Hanging text is judged as if it were flush, and may have a sample of its own.
-    while hangings.last() is some(inner) and inner.end <= at { _ = hangings.pop() }
-    if hangings.last() is some(hanging) {
-      inset = first.indent - hanging.indent
-      if inset == 0 { end = hanging.end }
-      if inset == 0 or inset >= sample_indent { depth = min(depth, inset) }
-    }
-
-    passage = passages.first_in(excerpt.part(at, end), depth, numbering)
-    if inner_margin(passage, rest) is some(inner) and inner > first.indent {
-      item_margins.push(inner)
-    }
-
-    if passage.size == 1 and passage.form is not :quotation(_) and items.has_hanging_text(rest) {
-      hangings.push(hanging_at(lines, at + 1))
-    }
+    position = open.move_to(lines, at)
+    passage = passages.first_in(excerpt.part(at, position.end), position.depth, numbering)
+    open.follow(passage, lines, at)
 
     taken = excerpt.part(at, at + passage.size)
     more = match passage.form {
@@ -277,28 +236,4 @@ fn divide_paragraph(excerpt: Excerpt, lead: Lead, edit numbering: Numbering) -> 
 // Returns where the first one from `start` on is, or else the number of lines.
 fn next_pinned_line(lines: [Line], start: Size) -> Size {
   start + (lines[start..].find_where(line => line.is_pinned()) else lines.size - start)
-}
-
-// It ends at a blank line, or at one that's less indented than its first.
-fn hanging_at(lines: [Line], start: Size) -> Hanging {
-  indent = lines[start].indent
-  size = lines[start..].find_where(line => line.is_blank() or line.indent < indent)
-  Hanging { indent, end: start + (size else lines.size - start) }
-}
-
-// Returns where later text would start if it belonged to this passage, which `lines` begins with.
-fn inner_margin(passage: Passage, lines: [Line]) -> Size? {
-  hangs = match passage.form {
-    :paragraph(lead) if lead.reason is :item => return lines[0].indent + lead.width(lines[0])
-    :paragraph(lead) if passage.size > 1 => lead.reason is :tag | :definition
-    else => passage.size == 1 and is_section_title(lines[0].text)
-  }
-
-  if hangs { lines.get(1)?.indent } else { none }
-}
-
-// What's indented under one of these is text, and not a sample.
-fn is_section_title(text: Str) -> Bool {
-  text is "Args:" | "Arguments:" | "Parameters:" | "Returns:" | "Raises:" | "Note:" | "Notes:"
-    or text is "<ul>" | "<ol>" | "<summary>" | "<remarks>"
 }
