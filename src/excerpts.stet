@@ -7,11 +7,9 @@ pub data Excerpt {
   figures: [Reason?],    // for each line, why it's part of a table or a drawing, if it is
   is_quoted: Bool,       // whether the lines are a quotation's, with its marks as their margin
   text_below: Str = "",  // that of the line under the last, if they were cut from more
-}
+} where figures.size == lines.size
 
 pub fn Excerpt.part(self, start: Size, end: Size) -> Excerpt {
-  claim result.lines == @lines[start..end]
-
   Excerpt {
     lines: @lines[start..end],
     figures: @figures[start..end],
