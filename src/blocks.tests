@@ -1,9 +1,4 @@
-import ./languages { Language }
-
-fn blocks_of(source: Str) -> List<Block> {
-  syntax = Language.c.syntax()
-  group(source, scanner.find_comments(source, syntax), syntax)
-}
+import ./helpers { blocks_of }
 
 // Shows each block, with brackets around the text of its lines.
 fn shown(source: Str) -> List<Text> {

@@ -1,18 +1,4 @@
-import ./languages { Language }
-import ./scanner
-
-const long = "This line is long enough to have been ended by the margin"
-
-fn first_block(source: Str) -> Block {
-  syntax = Language.c.syntax()
-  blocks.group(source, scanner.find_comments(source, syntax), syntax)[0]
-}
-
-// Returns the reason and the number of lines of each stretch in a comment with these lines.
-fn judged(texts: [Str]) -> List<(Reason, Int)> {
-  source = texts.map(text => "// {text}\n").join("")
-  stretches(first_block(source)).map(stretch => (stretch.reason, Int(stretch.lines.size)))
-}
+import ./helpers { blocks_of, judged, long }
 
 test "ragged lines make one paragraph, which a blank line ends" {
   expect judged([long, "and an edit", "left the", "JSON ragged.", "", "Next."])
@@ -230,7 +216,7 @@ test "an `o` that's a bullet doesn't count as a word of prose" {
 
 test "`o`s are in one column if they look it, or if one is flush with its opener" {
   source = each("/*   o {long}\n *   o {long}\n * End. */", "/** o {long}\n * o {long} */")
-  expect stretches(first_block(source))[..2].map(stretch => stretch.reason) == [:item, :item]
+  expect stretches(blocks_of(source)[0])[..2].map(stretch => stretch.reason) == [:item, :item]
 }
 
 const remarked = "f(x); // This is the number of times that it has been tried"
@@ -248,7 +234,7 @@ test "a line with a remark exposes none of the sample or the table that it's in"
 }
 
 // A quotation's mark isn't a word, and nothing follows a marker that ends its line.
-expect not first_block(each("// > // a b", "/* a b // */")).lines[0].has_remark
+expect not blocks_of(each("// > // a b", "/* a b // */"))[0].lines[0].has_remark
 
 test "a number that isn't the next of an open list, in its form and column, may end a sentence" {
   expect judged(["2. {long} or", each("2.", "4.", "3)", "c.") + " It goes on."]) == [(:item, 2)]

@@ -1,10 +1,6 @@
 import ./choice
-import ./languages { Language }
-import ./page { Page, Width }
-
-fn explained(source: Str, name: Str = "a.c", language: Language = :c, width: Width = 24) -> Text {
-  explain(name, source, rewrap.run(source, language, Page { width }).findings)
-}
+import ./helpers { explained }
+import ./page { Page }
 
 test "each stretch has its lines, its kind, a reason and what's done with it" {
   source = """

@@ -1,13 +1,6 @@
+import ./helpers { is_untouched, rewrapped }
 import ./links
 import ./page { Width }
-
-fn rewrapped(source: Str, width: Width = 30, language: Language = :c) -> Text {
-  run(source, language, Page { width }).text
-}
-
-fn is_untouched(source: Str, width: Width = 30, language: Language = :c) -> Bool {
-  rewrapped(source, width, language) == source
-}
 
 test "only the paragraph that's too long is refilled" {
   before = """

@@ -1,8 +1,4 @@
-import ./languages { Language }
-
-fn found(language: Language, source: Str) -> List<Text> {
-  find_comments(source, language.syntax()).map(comment => Text(source[comment.start..comment.end]))
-}
+import ./helpers { found }
 
 test "line and block comments" {
   expect found(:c, "a; // one /*\r\n/* two // \n */ b; /**/")

@@ -2,10 +2,10 @@
 // mislead a scanner. The proofs and the audit take the scanner's word for where the comments are,
 // but these tests know, since they put them there.
 import random
+import ./helpers { found }
 import ./languages { Language }
 import ./page { Page }
 import ./rewrap
-import ./scanner
 
 // An opener, any run of the pieces, and a closer. CODE stands for any value.
 data Form { open: Text, pieces: List<Text>, close: Text }
@@ -47,11 +47,6 @@ fn Grammar.files(self, comment: Str, seed: Int) -> List<Text> {
   files
 }
 
-fn found(language: Language, source: Str) -> List<Text> {
-  comments = scanner.find_comments(source, language.syntax()) catch _ { panic("refused: {source}") }
-  comments.map(comment => Text(source[comment.start..comment.end]))
-}
-
 // One comment of each kind that the language has.
 fn comments_in(language: Language) -> List<Text> {
   (flat, nested) = ("/* /* {remark} // */", "/* /* */\n{remark} // */")
@@ -67,7 +62,8 @@ fn comments_in(language: Language) -> List<Text> {
 fn Grammar.check(self, language: Language, seed: Int) {
   for comment in comments_in(language) {
     for source in @files(comment, seed) {
-      expect (source, found(language, source).join("\n")) == (source, "{comment}\n{comment}")
+      comments = found(language, source) catch _ { panic("refused: {source}") }
+      expect (source, comments.join("\n")) == (source, "{comment}\n{comment}")
     }
   }
 }
