@@ -1,6 +1,9 @@
 import ./helpers { is_untouched, rewrapped }
 import ./links
 import ./page { Width }
+import ./rules/drawn {
+  Columns, Piece, Style, Token, check_refills, checked_rewrap, frame_of, text_of,
+}
 
 test "only the paragraph that's too long is refilled" {
   before = """
@@ -153,94 +156,18 @@ test "a refill never exposes a sample to the next run" {
     == [:unsettling, :keeps_shape]
 }
 
-// Pieces that each part of the classifier reacts to, among enough plain words to need refilling.
-table Piece | text: Str {
-  words     | "some plain words of the usual sort"
-  more      | "Here is another run with a few more"
-  short     | "it"
-  stop      | "end."
-  sentence  | "end. Then"
-  colon     | "thus:"
-  wide      | "言葉 été"
-  url       | "https://example.com/a/rather/long/address"
-  dash      | "-"
-  star      | "*"
-  number    | "1."
-  next      | "2."
-  year      | "1999."
-  letter    | "(b)"
-  quote     | ">"
-  tag       | "@param"
-  example   | "@example"
-  term      | "size:"
-  marker    | "//"
-  path      | "/usr"
-  call      | "f(x);"
-  slash     | `a\`
-  bar       | "|"
-  rule      | "-----"
-  fence     | "```"
-  tildes    | "~~~~"
-  small_o   | "o"
-  break_tag | "<br />"
-  gap       | " "
-  tab       | "\t"
-  new_line  | "\n"
-  hanging   | "\n  "
-  indented  | "\n    "
-  blank     | "\n\n"
-}
-
-table Style | opener: Str | margin: Str | closer: Str {
-  slashes   | "// "       | "// "       | ""
-  tight     | "//"        | "//"        | ""
-  starred   | "/*\n * "   | " * "       | "\n */"
-  compact   | "/** "      | " * "       | " */"
-  bare      | "/* "       | "   "       | "  */"
-}
-
-type Columns = Int where 10 <= it <= 90
-
-// Each piece may have plain words before it.
-fn text_of(pieces: [(Bool, Piece)]) -> Text {
-  pieces
-    .map(((is_padded, piece)) => if is_padded {
-      "{Piece.words.text} {piece.text}"
-    } else {
-      Text(piece.text)
-    })
-    .join(" ")
-}
-
-fn comment_of(text: Str, style: Style) -> Text {
-  body = text.replace(" \n", "\n").replace("\n ", "\n").replace("\n", "\n{style.margin}")
-  "int a;\n{style.opener}{body}{style.closer}\nint b;\n"
-}
-
-// A line's words, after whatever comment and quotation marks it starts with.
-fn words_of(line: Str) -> List<Str> {
-  line.trim_start_chars(ascii_set("/* >\t")).trim_suffix("*/").words().list()
-}
-
-fn count_marker_lines(source: Str) -> Int {
-  source.lines().count(line => words_of(line).first() is "-" | "1." | "2." | "1999." | "(b)" | "o")
-}
-
-test "the rules hold for any comment" (pieces: List<(Bool, Piece)>, style: Style, width: Columns) {
-  source = comment_of(text_of(pieces), style)
+test "a stretch that fits, or that's a table, a drawing or code, stays as it is in any comment" (
+  pieces: List<Piece>,
+  style: Style,
+  width: Columns,
+) {
+  frame = frame_of(style, :c)
+  source = frame.around(text_of(pieces))
   page = Page { width, breaks_sentences: each(false, true) }
-  Rewrapped { text, findings } = run(source, :c, page)
-
-  // Comment and quotation marks may be added, so this leaves those characters out of both.
-  margins = ascii_set("/*> \t\n")
-  expect text.split_in(margins).filter(word => word.size > 0)
-    == source.split_in(margins).filter(word => word.size > 0)
-  expect text.starts_with("int a;\n") and text.ends_with("\nint b;\n")
-  expect count_marker_lines(text) <= count_marker_lines(source)
-  expect run(text, :c, page).text == text
+  text = checked_rewrap(source, frame, :c, page)
 
   var rest = text[..]
-  for finding in findings {
+  for finding in run(source, :c, page).findings {
     old_lines = finding.stretch.lines.map(line => line.whole())
     is_too_long = old_lines.any(line => page.excess(line) > 0)
     if not is_too_long or finding.stretch.reason.kind is :table | :drawing | :code {
@@ -301,13 +228,13 @@ fn Link.text(self) -> Text {
 }
 
 test "a link definition keeps its line, whatever is around it" (
-  parts: List<(Link, List<(Bool, Piece)>)>,
-  opening: List<(Bool, Piece)>,
+  parts: List<(Link, List<Piece>)>,
+  opening: List<Piece>,
   style: Style,
   width: Columns,
 ) {
   lines = [text_of(opening)] + parts.flat_map(((link, below)) => [link.text(), text_of(below)])
-  source = comment_of(lines.filter(line => not line.is_empty()).join("\n"), style)
+  source = frame_of(style, :c).around(lines.filter(line => not line.is_empty()).join("\n"))
   page = Page { width, breaks_sentences: each(false, true) }
   text = run(source, :c, page).text
   expect text.lines().filter(line => line.contains("]:"))
@@ -328,10 +255,7 @@ test "the prose around a link definition is refilled, in any language" (
 
   // Wide gaps make a table, which may take in the lines beside it.
   definition = "{margin} {Link { ..link, gap: :space }.text()}\n"
-  long = "{margin} This one goes on for too long, so it is filled once more.\n"
-  filled = "{margin} This one goes on for too long,\n{margin} so it is filled once more.\n"
-  expect rewrapped(open + long + definition + long + close, 40, language)
-    == open + filled + definition + filled + close
+  check_refills("{open}{margin} PROSE\n{definition}{margin} PROSE\n{close}", language, width: 40)
 }
 
 table Scrap       | text: Str {
@@ -497,7 +421,7 @@ test "SQL is refilled though a dialect that couldn't read the old file can read 
 }
 
 test "the prose above a fence is refilled, though a later block closes it" {
-  sample = "///\n/// ~~~~\n/// {Piece.words.text}\n#[doc = \"a\"]\n/// ~~~~\n"
+  sample = "///\n/// ~~~~\n/// {Token.words.text}\n#[doc = \"a\"]\n/// ~~~~\n"
   expect rewrapped("/// aaaa bbbb cccc dddd\n{sample}", 20, :rust)
     == "/// aaaa bbbb\n/// cccc dddd\n{sample}"
 }
@@ -561,11 +485,11 @@ fn checked_choice(
 }
 
 test "whichever lines are rewrapped first, the whole file comes out the same" (
-  lines: List<(Bool, List<(Bool, Piece)>)>,
+  lines: List<(Bool, List<Piece>)>,
   style: Style,
   width: Columns,
 ) {
-  source = comment_of(lines.map(((_, pieces)) => text_of(pieces)).join("\n"), style)
+  source = frame_of(style, :c).around(lines.map(((_, pieces)) => text_of(pieces)).join("\n"))
   numbers = List.filled_by(lines.size, at => at).filter(at => lines[at].0).map(at => Size(at + 2))
   _ = checked_choice(source, numbers, width, breaks_sentences: each(false, true))
 }

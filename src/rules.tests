@@ -3,148 +3,25 @@
 import ./languages { Language }
 import ./page { Page }
 import ./rewrap
-
-const list_markers: List<Text> = """
-  - * + • ◦ ‣ · – — -# 1. 1999. 42) 3.) (3) [3] 1.2. 1.2) 2a. b. B) (b) [x] iv. (iv) XII)
-  ▪ ● ○ ◆ ► ⁃ − α) б. (É) (xl) LII. o
-  """.words()
-  .map(word => Text(word))
-
-type MarkerIndex = Int where 0 <= it < list_markers.size
-
-table Token | text: Str {
-  words     | "some plain words of the usual sort"
-  more      | "Here is another run with a few more"
-  short     | "it"
-  stop      | "end."
-  label     | "Note:"
-  wide      | "言葉 été"
-  greater   | ">"
-  tag       | "@param"
-  path      | "/usr"
-  call      | "f(x);"
-  cells     | "a    b"
-  bar       | "|"
-  fence     | "```"
-}
-
-type Piece = token(Token) | padded(Token) | marker(MarkerIndex) | padded_marker(MarkerIndex)
-
-fn Piece.text(self) -> Text {
-  match self {
-    :token(token) => token.text
-    :padded(token) => "{Token.words.text} {token.text}"
-    :marker(index) => list_markers[index]
-    :padded_marker(index) => "{Token.words.text} {list_markers[index]}"
-  }
-}
-
-table Inset | text: Str {
-  flush     | ""
-  hanging   | "  "
-  indented  | "    "
-  quoted    | "> "
-  nested    | "> > "
-  doubled   | ">> "
+import ./rules/drawn {
+  Columns, Inset, MarkerIndex, Piece, Style, Token, check_refills, checked_rewrap, frame_of,
+  its_end, list_markers, set_in, text_with_markers, too_long, with_prose,
 }
 
 // Lines that start alike.
-data Passage { inset: Inset, lines: List<List<Piece>> }
-
-type Style = spaced | tight | repeated | starred | compact | bare
-
-// How a comment is laid out. `mark` is the character that its margin is drawn with.
-data Frame { opener: Text, margin: Text, closer: Text, mark: Text }
-
-// A language that lacks the style gets one that it has.
-fn frame_of(style: Style, language: Language) -> Frame {
-  syntax = language.syntax()
-  marker = syntax.line_marker
-  if marker.is_empty() or (style is :starred | :compact | :bare and syntax.block_open == "/*") {
-    return match style {
-      :compact => Frame { opener: "/** ", margin: " * ", closer: " */", mark: "*" }
-      :bare => Frame { opener: "/* ", margin: "   ", closer: " */", mark: "*" }
-      else => Frame { opener: "/*\n * ", margin: " * ", closer: "\n */", mark: "*" }
-    }
-  }
-
-  margin = match style {
-    :tight => marker
-    :repeated => "\t{marker}{marker[..1]} "
-    else => "{marker} "
-  }
-
-  Frame { opener: margin, margin, closer: "", mark: marker[..1] }
-}
-
-const code_above = "above  the  comment\n"
-const code_below = "\nbelow  the  comment\n"
-
-fn Frame.around(self, texts: [Text]) -> Text {
-  "{code_above}{@opener}{texts.join("\n{@margin}")}{@closer}{code_below}"
-}
-
-// A word of a comment, and the number of ">" marks that its line starts with.
-data Word { text: Text, depth: Int, begins_line: Bool }
-
-// Returns none unless the code around the comment is intact, and each line has a margin.
-fn Frame.words_in(self, source: Str) -> List<Word>? {
-  whole = source.replace("\r\n", "\n")
-  comment = try (try whole.strip_prefix(code_above)).strip_suffix(code_below)
-  is_block = not @closer.is_empty()
-  inside = if is_block { try (try comment.strip_prefix("/")).strip_suffix("*/") } else { comment }
-
-  var words = List<Word>()
-  for line in inside.lines() {
-    var rest = line.trim_start(), depth = 0, begins_line = true
-    if not is_block and not rest.starts_with(@margin.trim()) { return none }
-    while rest.strip_prefix(@mark) is some(after) { rest = after }
-    for text in rest.words() {
-      if begins_line and text is ">" | ">>" {
-        depth += text.size
-      } else {
-        words.push(Word { text, depth, begins_line })
-        begins_line = false
-      }
-    }
-  }
-
-  words
-}
-
-// Rewraps the file, and checks it word by word. Returns the new one.
-fn checked_rewrap(source: Str, frame: Frame, language: Language, page: Page) -> Text {
-  text = rewrap.run(source, language, page).text
-  old_words = frame.words_in(source) else panic("the test wrote this comment")
-  new_words = frame.words_in(text) else panic("the code or a margin was changed: {text}")
-  expect new_words.map(word => (word.text, word.depth))
-    == old_words.map(word => (word.text, word.depth))
-
-  for at, word in new_words {
-    if word.begins_line and list_markers.has(word.text) { expect old_words[at].begins_line }
-  }
-
-  expect rewrap.run(text, language, page).text == text
-  text
-}
-
-type Columns = Int where 10 <= it <= 90
+data Run { inset: Inset, lines: List<List<(MarkerIndex?, Piece)>> }
 
 test "each word keeps its place and its quotation marks, and none becomes a list marker" (
-  passages: List<Passage>,
+  runs: List<Run>,
   style: Style,
   language: Language,
   width: Columns,
   is_crlf: Bool,
 ) {
   frame = frame_of(style, language)
-  texts = passages.flat_map(
-    passage => passage.lines.map(
-      pieces => passage.inset.text + pieces.map(piece => piece.text()).join(" ")
-    )
-  )
-
-  source = frame.around(texts).replace("\n", if is_crlf { "\r\n" } else { "\n" })
+  texts =
+    runs.flat_map(run => run.lines.map(line => set_in(run.inset.text, text_with_markers(line))))
+  source = frame.around(texts.join("\n")).replace("\n", if is_crlf { "\r\n" } else { "\n" })
   page = Page { width, breaks_sentences: each(false, true) }
   text = checked_rewrap(source, frame, language, page)
   expect text.count("\r\n") == if is_crlf { text.count("\n") } else { 0 }
@@ -159,7 +36,7 @@ test "no marker begins a line, wherever it comes in a paragraph" (
     for position in 3..=9 {
       var words = "Here is one that goes on for too long and is filled.".words().list()
       words.insert(position, marker)
-      source = frame.around([words.join(" ")])
+      source = frame.around(words.join(" "))
       expect checked_rewrap(source, frame, language, Page { width: 28 }) != source
     }
   }
@@ -168,7 +45,7 @@ test "no marker begins a line, wherever it comes in a paragraph" (
 test "no marker begins a line, though it begins a sentence" (style: Style, language: Language) {
   frame = frame_of(style, language)
   for marker in list_markers {
-    source = frame.around(["Here is one that ends. {marker} And this is the next one."])
+    source = frame.around("Here is one that ends. {marker} And this is the next one.")
     page = Page { width: 44, breaks_sentences: true }
     expect checked_rewrap(source, frame, language, page) != source
   }
@@ -185,6 +62,10 @@ table Shape | text: Str {
   link      | "[the design notes]: https://example.com/a/rather/long/address"
 }
 
+fn with_shapes(shapes: [Shape]) -> Text {
+  "Intro.\n\n{shapes.map(shape => "{shape.text}\n\nPROSE\n\n").join("")}End."
+}
+
 test "what keeps its shape stays byte for byte, while the prose around it is refilled" (
   shapes: List<Shape>,
   style: Style,
@@ -192,16 +73,8 @@ test "what keeps its shape stays byte for byte, while the prose around it is ref
   is_quoted: Bool,
   is_crlf: Bool,
 ) {
-  frame = frame_of(style, language)
-  (marks, ending) = (if is_quoted { "> " } else { "" }, if is_crlf { "\r\n" } else { "\n" })
-  long = "This one goes on for too long, so it is filled once more."
-  filled = "This one goes on for too long,\nso it is filled once more."
-  sources = [long, filled].map(prose => {
-    text = "Intro.\n\n" + shapes.map(shape => "{shape.text}\n\n{prose}\n\n").join("") + "End."
-    frame.around(text.lines().map(line => marks + line)).replace("\n", ending)
-  })
-
-  expect rewrap.run(sources[0], language, Page { width: 44 }).text == sources[1]
+  outline = frame_of(style, language).around(with_shapes(shapes), is_quoted)
+  check_refills(outline.replace("\n", if is_crlf { "\r\n" } else { "\n" }), language)
 }
 
 test "each sentence gets its line with its margin, and the shapes between are untouched" (
@@ -211,15 +84,10 @@ test "each sentence gets its line with its margin, and the shapes between are un
   is_quoted: Bool,
   is_crlf: Bool,
 ) {
-  frame = frame_of(style, language)
-  (marks, ending) = (if is_quoted { "> " } else { "" }, if is_crlf { "\r\n" } else { "\n" })
-  sources = [" ", "  ", "\n"].map(gap => {
-    prose =
-      ["It is short.", "Is this one any longer?", "Yes (it is.)", "So it is filled."].join(gap)
-    text = "Intro.\n\n" + shapes.map(shape => "{shape.text}\n\n{prose}\n\n").join("") + "End."
-    frame.around(text.lines().map(line => marks + line)).replace("\n", ending)
-  })
-
+  framed = frame_of(style, language).around(with_shapes(shapes), is_quoted)
+  outline = framed.replace("\n", if is_crlf { "\r\n" } else { "\n" })
+  sentences = ["It is short.", "Is this one any longer?", "Yes (it is.)", "So it is filled."]
+  sources = [" ", "  ", "\n"].map(gap => with_prose(outline, sentences.join(gap)))
   page = Page { width: 44, breaks_sentences: true }
   for source in sources { expect rewrap.run(source, language, page).text == sources[2] }
 }
@@ -248,10 +116,10 @@ table Input      | language: Language | outline: Str {
 
 test "what a tool reads is untouched, whatever it says" (
   input: Input,
-  pieces: List<Piece>,
+  pieces: List<(MarkerIndex?, Piece)>,
   width: Columns,
 ) {
-  words = Token.more.text + pieces.map(piece => " " + piece.text()).join("")
+  words = "{Token.more.text} {text_with_markers(pieces).replace("\n", " ")}".trim_end()
   source = input.outline.replace("TEXT", words)
   expect rewrap.run(source, input.language, Page { width }).text == source
 }
@@ -308,7 +176,7 @@ test "each line of a quotation has all its marks, however they're spaced" (
   marks = more_marks.map(mark => mark.text).join("") + each(Mark.all).text
   line = "{marks}{Token.more.text} and {Token.words.text}"
   source =
-    frame_of(style, language).around(if is_item { ["- {line}", "  {line}"] } else { [line, line] })
+    frame_of(style, language).around(if is_item { "- {line}\n  {line}" } else { "{line}\n{line}" })
   for new_line in rewrap.run(source, language, Page { width }).text.lines() {
     margin = new_line[..new_line.bytes.find_where(byte => byte.is_letter()) else 0]
     expect source.lines().has(new_line) or margin.ends_with(marks)
@@ -350,19 +218,6 @@ table TildeFenced | text: Str {
   inset           | "  run"
 }
 
-const too_long = "This one goes on for too long,"
-const its_end = "so it is filled once more."
-
-// Checks that just the paragraphs that PROSE stands for are refilled.
-fn check_refills(outline: Str, frame: Frame, language: Language, marks: Str = "") {
-  sources = [" ", "\n"].map(gap => {
-    text = outline.replace("PROSE", too_long + gap + its_end)
-    frame.around(text.lines().map(line => marks + line))
-  })
-
-  expect rewrap.run(sources[0], language, Page { width: 44 }).text == sources[1]
-}
-
 test "whatever is between tildes is untouched, and the prose after them is refilled" (
   lines: List<TildeFenced>,
   tildes: Tildes,
@@ -380,7 +235,7 @@ test "whatever is between tildes is untouched, and the prose after them is refil
     for name in ["", "sh", " c++", `{.rs}`] {
       sample = "{fence}{name}\n{inside}\n{fence}{if more { "~" } else { "" }}\n"
       outline = "Intro.\n\n{above}{sample}{sample}PROSE\n\nEnd."
-      check_refills(outline, frame, language, if is_quoted { "> " } else { "" })
+      check_refills(frame.around(outline, is_quoted), language)
     }
   }
 }
@@ -399,7 +254,7 @@ test "tildes that underline, or that nothing closes, hide no prose" (
     "Intro.\n\n{rule} Part one\n\nPROSE\n\n{rule}",
     "Intro.\n\n{rule} One {rule}\n\nPROSE\n\n{rule}",
   ] {
-    check_refills("{outline}\n\nEnd.", frame_of(style, language), language)
+    check_refills(frame_of(style, language).around("{outline}\n\nEnd."), language)
   }
 }
 
@@ -408,12 +263,8 @@ test "only tildes of the same comment close a fence" (style: Style, language: La
   parting = each("code\n", "code {frame.opener}a{frame.closer}\n", "\n")
   if parting == "\n" and frame.margin.contains("///") { return }  // These make one doc comment.
 
-  sources = [" ", "\n{frame.margin}"].map(gap => {
-    comment = "{frame.opener}~~~~\n{frame.margin}{too_long}{gap}{its_end}{frame.closer}\n"
-    comment + parting + comment
-  })
-
-  expect rewrap.run(sources[0], language, Page { width: 44 }).text == sources[1]
+  comment = "{frame.opener}~~~~\n{frame.margin}PROSE{frame.closer}\n"
+  check_refills(comment + parting + comment, language)
 }
 
 // BULLET stands for either bullet.
@@ -442,7 +293,7 @@ test "a list of `o`s is judged and refilled just as one of dashes is" (
 ) {
   // With every line there twice, each bullet has another in its column.
   texts = lines.map(((inset, line)) => inset.text + line.text)
-  outline = frame_of(style, :c).around(["Intro."] + texts + texts)
+  outline = frame_of(style, :c).around((["Intro."] + texts + texts).join("\n"))
   results = ["o", "-"].map(bullet => {
     rewrap.Rewrapped { text, findings } =
       rewrap.run(outline.replace("BULLET", bullet), :c, Page { width })
@@ -455,8 +306,7 @@ test "a list of `o`s is judged and refilled just as one of dashes is" (
 test "an `o` with no other in its column is a word" (style: Style, language: Language) {
   other = each("", "  o is here too.", "o", "only this.", "> o is quoted.", "O is not it.")
   frame = frame_of(style, language)
-  source =
-    frame.around(["Intro.", "", "o must be open before the first packet is sent.", "", other])
+  source = frame.around("Intro.\n\no must be open before the first packet is sent.\n\n{other}")
   expect rewrap.run(source, language, Page { width: 44 }).text
     == source.replace("the first", "the\n{frame.margin}first")
 }
@@ -473,7 +323,7 @@ test "a line break's tag ends its paragraph, however it's spelled" (
   frame = frame_of(style, language)
   long = "{too_long} {its_end}"
   source =
-    frame.around([long + tag, "{Token.words.text} that go on{tag}", "and the third one{tag}", long])
+    frame.around("{long}{tag}\n{Token.words.text} that go on{tag}\nand the third one{tag}\n{long}")
   rewrap.Rewrapped { text, findings } = rewrap.run(source, language, Page { width: 44 })
   expect findings.size == 4 and findings.all(finding => finding.stretch.reason is :sentences)
   expect text.count("{tag}\n") == 3
@@ -487,7 +337,7 @@ test "a heading keeps its line, whatever the size of its underline" (
   style: Style,
   language: Language,
 ) {
-  (frame, marks) = (frame_of(style, language), if is_quoted { "> " } else { "" })
+  frame = frame_of(style, language)
   rule = each("-", "=").repeat(size)
   if frame.margin.ends_with(rule[..1]) { return }  // It would be a part of the marker.
 
@@ -499,10 +349,13 @@ test "a heading keeps its line, whatever the size of its underline" (
     "{rule}\n",
     "[the notes]: https://example.com/notes\n",
   ] {
-    check_refills("Intro.\n\n{above}{heading}\n{rule}\nPROSE\n\nEnd.", frame, language, marks)
+    check_refills(
+      frame.around("Intro.\n\n{above}{heading}\n{rule}\nPROSE\n\nEnd.", is_quoted),
+      language,
+    )
   }
 
-  check_refills("Intro.\n\nPROSE\n{rule}\n\nEnd.", frame, language, marks)
+  check_refills(frame.around("Intro.\n\nPROSE\n{rule}\n\nEnd.", is_quoted), language)
 }
 
 // What may come before a line's own comment marker, and after it.
@@ -533,7 +386,7 @@ test "a line with a marker between its words is never split or joined, and its n
   semicolon = if language is :sql { ";" } else { "" }
   texts = lines.map(((code, remark)) => "{code.text}{semicolon} {marker} {remark.text}\nPROSE\n")
   outline = "Intro.\n\nPROSE\n{texts.join("")}\nEnd."
-  check_refills(outline, frame_of(style, language), language, if is_quoted { "> " } else { "" })
+  check_refills(frame_of(style, language).around(outline, is_quoted), language)
 }
 
 test "any other marker, or one that isn't a word between words, leaves a line prose" (
@@ -542,7 +395,7 @@ test "any other marker, or one that isn't a word between words, leaves a line pr
   (marker, frame) = (language.syntax().line_marker, frame_of(:spaced, language))
   words = ["//", "#", "--"].filter(other => other != marker or language is :sql).map(w => Text(w))
   for word in words + ["{marker}a", "a{marker}", "a;{marker}", "({marker})"] {
-    source = frame.around(["Here is one; it has a {word} in it and goes on for too long."])
+    source = frame.around("Here is one; it has a {word} in it and goes on for too long.")
     expect checked_rewrap(source, frame, language, Page { width: 44 }) != source
   }
 }
@@ -583,9 +436,9 @@ table ItemEnd | text: Str {
 
 // Checks that the comment is refilled, and that each of these words still begins a line.
 fn check_items(text: Str, starts: [Text], style: Style, language: Language, is_quoted: Bool) {
-  (frame, marks) = (frame_of(style, language), if is_quoted { "> " } else { "" })
+  frame = frame_of(style, language)
   whole = "Intro.\n\n{too_long} {its_end}\n\n{text}\nEnd."
-  source = frame.around(whole.lines().map(line => marks + line))
+  source = frame.around(whole, is_quoted)
   page = Page { width: 44, breaks_sentences: each(false, true) }
   rewrapped = checked_rewrap(source, frame, language, page)
   expect rewrapped != source
@@ -696,7 +549,7 @@ test "every fenced sample of a comment is untouched, wherever its fence opens" (
   })
 
   outline = "Intro.\n\n{texts.join("")}End."
-  check_refills(outline, frame_of(style, language), language, if is_quoted { "> " } else { "" })
+  check_refills(frame_of(style, language).around(outline, is_quoted), language)
 }
 
 test "a fenced sample is untouched, whatever other sample it starts in" (
@@ -706,7 +559,7 @@ test "a fenced sample is untouched, whatever other sample it starts in" (
 ) {
   opener = each("@example", ">>> run", "<pre>", "@code")
   text = "{opener}\n{fenced(first, "```", "")}\n{fenced(second, "```", "js")}"
-  source = frame_of(style, :c).around(text.lines().map(line => Text(line)))
+  source = frame_of(style, :c).around(text.trim_suffix("\n"))
   expect rewrap.run(source, :c, Page { width: 44 }).text == source
 }
 
@@ -719,7 +572,7 @@ test "a fence that's only mentioned, or that nothing closes in another sample, h
     "<pre>\n```\n</pre>",
     ">>> run\n~~~^~~",
   )
-  check_refills("{above}\n\nPROSE", frame_of(:starred, :c), :c)
+  check_refills(frame_of(:starred, :c).around("{above}\n\nPROSE"), :c)
 }
 
 // FENCE stands for a fence.
@@ -747,15 +600,12 @@ test "no sample is changed after an attribute that holds a fence, and the next i
     comment + each("fn b() \{}\n", "#[inline]\nfn b() \{}\n#[inline]\n")
   }
 
-  sources = [" ", "\n/// "].map(gap => "{item}/// {too_long}{gap}{its_end}\nfn c() \{}\n")
-  expect rewrap.run(sources[0], :rust, Page { width: 44 }).text == sources[1]
+  check_refills("{item}/// PROSE\nfn c() \{}\n", :rust)
 }
 
 test "a fence in any other string of Rust hides no prose" {
   code = each(`const A: &str = "#[doc = \"FENCE\"]";`, `#[error("FENCE")]`, `#[doc = "a"]`)
-  sources =
-    [" ", "\n/// "].map(gap => "{code.replace("FENCE", "```")}\n/// {too_long}{gap}{its_end}")
-  expect rewrap.run(sources[0], :rust, Page { width: 44 }).text == sources[1]
+  check_refills("{code.replace("FENCE", "```")}\n/// PROSE", :rust)
 }
 
 // A line that text may hang under.
@@ -787,20 +637,12 @@ test "prose that hangs under a tag or a term is refilled there, however far in t
   style: Style,
   language: Language,
 ) {
-  frame = frame_of(style, language)
-  marks = if is_quoted { "> " } else { "" }
-  sources = [" ", "\n"].map(gap => {
-    var lines: List<Text> = ["Intro.", ""]
-    for (head, hanging, indent) in entries {
-      text = hanging.text.replace("PROSE", too_long + gap + its_end)
-      for line in head.text.lines() { lines.push(line) }
-      for line in text.lines() { lines.push(" ".repeat(indent) + line) }
-    }
-
-    frame.around((lines + ["", "End."]).map(line => marks + line))
+  texts = entries.map(((head, hanging, indent)) => {
+    "{head.text}\n{set_in(" ".repeat(indent), hanging.text)}\n"
   })
 
-  expect rewrap.run(sources[0], language, Page { width: 48 }).text == sources[1]
+  outline = "Intro.\n\n{texts.join("")}\nEnd."
+  check_refills(frame_of(style, language).around(outline, is_quoted), language, width: 48)
 }
 
 test "what --sentences hangs under a tag or a term is refilled once it's too long" (
@@ -809,7 +651,7 @@ test "what --sentences hangs under a tag or a term is refilled once it's too lon
 ) {
   frame = frame_of(style, language)
   head = each(Head.tag, :field, :term, :dashed, :typed).text
-  source = frame.around(["Intro.", "", "{head} {too_long} {its_end}"])
+  source = frame.around("Intro.\n\n{head} {too_long} {its_end}")
   narrow = Page { width: 48, breaks_sentences: true }
   hung = rewrap.run(source, language, Page { ..narrow, width: 78 }).text
   expect rewrap.run(hung, language, narrow).text == rewrap.run(source, language, narrow).text
@@ -836,5 +678,5 @@ test "any other text that's indented by four spaces is still a sample" (
     "@param size The size.\n    It is short.\nIt is flush.",
   )
   outline = "Intro.\n\n{above}\n    {too_long} {its_end}\n\nEnd."
-  check_refills(outline, frame_of(style, language), language)
+  check_refills(frame_of(style, language).around(outline), language)
 }
