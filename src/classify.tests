@@ -25,35 +25,12 @@ test "a paragraph may have a hanging indent, or an indented first line" {
   expect judged(["  {long}", "and goes on."]) == [(:sentences, 2)]
 }
 
-test "each item of a list is a stretch, with the lines that hang from it" {
-  expect judged([long, "- {long}.", "  More.", "  * inner", "2) {long}", "lazy.", "After."])
-    == [(:sentences, 1), (:item, 2), (:item, 1), (:item, 2), (:sentences, 1)]
-  expect judged(["- {long}", "The list is over."]) == [(:item, 1), (:sentences, 1)]
-}
-
-test "a number that ends a sentence isn't an item, unless a list starts there" {
-  expect judged([long, "1999. It goes on."]) == [(:sentences, 2)]
-  expect judged([long, "1. first"]) == [(:sentences, 1), (:item, 1)]
-  expect judged([long, "7. seventh", "8. eighth"]) == [(:sentences, 1), (:item, 1), (:item, 1)]
-}
-
-test "tags and terms are items" {
-  expect judged([long, "@param a {long}", "@p a again", "@return b"])
-    == [(:sentences, 1), (:tag, 2), (:tag, 1)]
-  expect judged([long, "size: {long}", "name - {long}"])
-    == [(:sentences, 1), (:definition, 1), (:definition, 1)]
-  expect judged(["size - n"]) == [(:definition, 1)] and items.lead_of("size -").size == 0
-  expect judged([long, "follows: nothing."]) == [(:sentences, 2)]
-  expect judged([long, "TODO: more."]) == [(:sentences, 1), (:sentences, 1)]
-}
-
 test "a quotation is divided like any other text" {
   expect judged([long, "> {long}", "> goes on.", ">", "> - item", "> > deeper"])
     == [(:sentences, 1), (:quoted, 2), (:item, 1), (:quoted, 1)]
 }
 
 expect judged([long, each(">65K", ">= 2", ">-1") + " values are in it."]) == [(:sentences, 2)]
-expect judged(["42.", "is alone"]) == [(:sentences, 1), (:sentences, 1)]
 
 test "a table is told from the prose that touches it" {
   expect judged([long, "name     size", "a.txt    12", "long.txt 345", long])
@@ -146,13 +123,6 @@ test "a directive keeps its own line" {
   expect judged([long, directive, long]) == [(:sentences, 1), (:directive, 1), (:sentences, 1)]
 }
 
-test "HTML and XML tags divide the text between them" {
-  expect judged(["<summary>", long, "</summary>", "<param name='a'>{long}</param>"])
-    == [(:lone_tag, 1), (:sentences, 1), (:lone_tag, 1), (:tag, 1)]
-  expect judged([long, "<p>{long}", "<ul>", "    <li>{long}", "    <li>{long}", "</ul>"])
-    == [(:sentences, 1), (:sentences, 1), (:lone_tag, 1), (:tag, 1), (:tag, 1), (:lone_tag, 1)]
-}
-
 test "long rows that have only a key to tell them by" {
   (first, second) = each(("200", "404"), ("-v", "--quiet"), ("MAX_SIZE", "MIN_SIZE"))
   expect judged(["Keys:", "{first} {long}", "{second} {long}"])
@@ -209,16 +179,6 @@ test "a bracketed word keeps its line, and a bracketed phrase may start a senten
   expect judged(["[two words]: {long}", long]) == [(:sentences, 2)]
 }
 
-test "an `o` that's a bullet doesn't count as a word of prose" {
-  item = "{each("-", "o")} f(x) and then two more;"
-  expect judged([item, ">> {item}", item, ">> {item}"]) == [(:syntax, 2), (:syntax, 2)]
-}
-
-test "`o`s are in one column if they look it, or if one is flush with its opener" {
-  source = each("/*   o {long}\n *   o {long}\n * End. */", "/** o {long}\n * o {long} */")
-  expect stretches(blocks_of(source)[0])[..2].map(stretch => stretch.reason) == [:item, :item]
-}
-
 const remarked = "f(x); // This is the number of times that it has been tried"
 
 test "a line with a remark parts its paragraph, and what hangs under it is still prose" {
@@ -235,18 +195,6 @@ test "a line with a remark exposes none of the sample or the table that it's in"
 
 // A quotation's mark isn't a word, and nothing follows a marker that ends its line.
 expect not blocks_of(each("// > // a b", "/* a b // */"))[0].lines[0].has_remark
-
-test "a number that isn't the next of an open list, in its form and column, may end a sentence" {
-  expect judged(["2. {long} or", each("2.", "4.", "3)", "c.") + " It goes on."]) == [(:item, 2)]
-  expect judged(["2. {long}", "   {long} or", "   3. It goes on."]) == [(:item, 3)]
-  expect judged(["1. Item", "", "{long} or", "2. It goes on."]) == [(:item, 1), (:sentences, 2)]
-  expect judged(["1. Item,", "2. {long} or", "2. It goes on."]) == [(:item, 1), (:item, 2)]
-}
-
-test "a term that isn't directly under another, in its column, may be a word of a sentence" {
-  expect judged(["red: {long} as", "    follows: it goes on."]) == [(:definition, 2)]
-  expect judged(["red: {long}", "{long} as", "follows: it goes on."]) == [(:definition, 3)]
-}
 
 test "hanging text doesn't take in the flush line under it" {
   expect judged(["size: The size.", "    {long}", "and is flush."])

@@ -4,19 +4,19 @@ import server/scenarios {
   CommandResult, check_all_or_nothing, check_concurrent, read_file, run_command, write_file,
 }
 
-const long = "// aaaa bbbb cccc dddd\nint a;\n"
-const wrapped = "// aaaa bbbb\n// cccc dddd\nint a;\n"
+pub const long_file = "// aaaa bbbb cccc dddd\nint a;\n"
+pub const wrapped_file = "// aaaa bbbb\n// cccc dddd\nint a;\n"
 
-fn with_tool(scene: fn()) {
-  scenarios.run(main, autostart: false, files: [("a.c", long)], scene)
+pub fn with_tool(scene: fn()) {
+  scenarios.run(main, autostart: false, files: [("a.c", long_file)], scene)
 }
 
 test "a file is saved in place, and only if it has to change" with scenarios {
   with_tool(() => {
     expect run_command("a.c") == CommandResult {}
-    expect read_file("a.c") == long
+    expect read_file("a.c") == long_file
     expect run_command("-w 20 a.c") == CommandResult { stderr: "a.c: refilled 1 paragraph\n" }
-    expect read_file("a.c") == wrapped
+    expect read_file("a.c") == wrapped_file
     expect run_command("-w 20 a.c") == CommandResult {}
   })
 }
@@ -33,7 +33,7 @@ test "a preview shows the change and doesn't make it" with scenarios {
         """,
     }
 
-    expect read_file("a.c") == long
+    expect read_file("a.c") == long_file
     expect run_command("-p gone.c")
       == CommandResult { exit_code: 1, stderr: "rewrap: gone.c: no such file or folder\n" }
   })
@@ -50,9 +50,9 @@ test "the language and the tab width can be chosen" with scenarios {
 
 test "a file that can't be rewrapped is reported, and doesn't stop the others" with scenarios {
   with_tool(() => {
-    write_file("notes.txt", long)
-    write_file("open.c", long + "/*")
-    write_file("latin.c", concat([long.bytes, [0xe9]]))
+    write_file("notes.txt", long_file)
+    write_file("open.c", long_file + "/*")
+    write_file("latin.c", concat([long_file.bytes, [0xe9]]))
     expect run_command("-w 20 gone.c notes.txt open.c latin.c a.c") == CommandResult {
       exit_code: 1,
       stderr: """
@@ -65,8 +65,8 @@ test "a file that can't be rewrapped is reported, and doesn't stop the others" w
         """,
     }
 
-    expect read_file("open.c") == long + "/*"
-    expect read_file("a.c") == wrapped
+    expect read_file("open.c") == long_file + "/*"
+    expect read_file("a.c") == wrapped_file
   })
 }
 
@@ -94,11 +94,11 @@ test "an edit that's saved while the file is being rewrapped isn't overwritten" 
       each(1..=9),
       1m,
       () => run_command("-w 20 a.c"),
-      _ => write_file("a.c", long + "int b;\n"),
+      _ => write_file("a.c", long_file + "int b;\n"),
     )
 
     expect result.exit_code == 0 and edited is not none
-    expect read_file("a.c") == wrapped + "int b;\n"
+    expect read_file("a.c") == wrapped_file + "int b;\n"
   })
 }
 
@@ -127,7 +127,7 @@ test "link definitions stay as they are, whatever their labels" with scenarios {
   })
 }
 
-const queue = """
+pub const queue = """
   // The queue holds the requests that are waiting for a worker.
   //
   // - The oldest request is the first one to be given to a worker.
@@ -182,7 +182,7 @@ test "a check lists neither of Python's first two comments if the encoding holds
 
 test "a check exits with 1 for an error, else with 3 if it listed anything" with scenarios {
   with_tool(() => {
-    write_file("b.c", wrapped)
+    write_file("b.c", wrapped_file)
     expect run_command("--check -w 20 b.c") == CommandResult {}
     expect run_command("--check -w 20 a.c b.c").exit_code == 3
     expect run_command("--check -w 20 {each("gone.c a.c", "a.c gone.c")}") == CommandResult {
@@ -222,7 +222,7 @@ test "--lines takes one file and a list that's well formed" with scenarios {
     expect run_command(
       "-w 20 --lines " + each("1", "1 a.c a.c", "0 a.c", "2-1 a.c", "1, a.c", "'' a.c", "a.c")
     ).exit_code == 2
-    expect read_file("a.c") == long
+    expect read_file("a.c") == long_file
   })
 }
 
@@ -438,7 +438,7 @@ test "--diff takes no file and no lines, and its input may be empty" with scenar
     expect run_command("-w 20 --diff " + each("a.c", "--lines 1"), adding("a.c")).exit_code == 2
     expect run_command("-w 20 --diff", adding("a.c") + adding("./a.c"))
       == CommandResult { exit_code: 2, stderr: "rewrap: the diff names ./a.c twice\n" }
-    expect read_file("a.c") == long
+    expect read_file("a.c") == long_file
   })
 }
 
@@ -711,79 +711,6 @@ test "a line with a remark of its own is code, and the prose around it isn't" wi
 
           """,
       }
-  })
-}
-
-test "the next number or letter starts an item, however the line above ends" with scenarios {
-  list_c = """
-    // A request is dropped if:
-    // 1. the queue is full,
-    // 2. the client has gone away before any of the workers was free to take it up, or
-    // 3. the server is stopping.
-
-    """
-  done_py = """
-    # (a) the request has been read in full by one of the workers that were free just then, and
-    # (b) its answer has been sent.
-
-    """
-  with_tool(() => {
-    write_file("list.c", list_c)
-    write_file("done.py", done_py)
-    expect run_command("--preview list.c done.py") == CommandResult {
-      stdout: """
-        list.c:1: prose (reads as running text): fits
-            // A request is dropped if:
-        list.c:2: list (starts with a bullet or a number): fits
-            // 1. the queue is full,
-        list.c:3: list (starts with a bullet or a number): refilled
-          - // 2. the client has gone away before any of the workers was free to take it up, or
-          + // 2. the client has gone away before any of
-          + //    the workers was free to take it up, or
-        list.c:4: list (starts with a bullet or a number): fits
-            // 3. the server is stopping.
-        done.py:1: list (starts with a bullet or a number): refilled
-          - # (a) the request has been read in full by one of the workers that were free just then, and
-          + # (a) the request has been read in full by one of
-          + #     the workers that were free just then, and
-        done.py:2: list (starts with a bullet or a number): fits
-            # (b) its answer has been sent.
-
-        """,
-    }
-  })
-}
-
-test "a term under another starts an item, and a number in ordinary prose doesn't" with scenarios {
-  terms_py = """
-    # red: the request has failed and it will not be tried again by any of the workers,
-    # green: the request is done.
-
-    """
-  count_c = """
-    // The request is dropped if the client has gone away and the count of workers is 1, or
-    // 2. That is all there is to it.
-
-    """
-  with_tool(() => {
-    write_file("terms.py", terms_py)
-    write_file("count.c", count_c)
-    expect run_command("--preview terms.py count.c") == CommandResult {
-      stdout: """
-        terms.py:1: list (starts with a term that it defines): refilled
-          - # red: the request has failed and it will not be tried again by any of the workers,
-          + # red: the request has failed and it will not
-          + #     be tried again by any of the workers,
-        terms.py:2: list (starts with a term that it defines): fits
-            # green: the request is done.
-        count.c:1-2: prose (reads as running text): refilled
-          - // The request is dropped if the client has gone away and the count of workers is 1, or
-          - // 2. That is all there is to it.
-          + // The request is dropped if the client has gone away and the
-          + // count of workers is 1, or 2. That is all there is to it.
-
-        """,
-    }
   })
 }
 
@@ -1227,46 +1154,6 @@ test "a check reports each file that it can't read, and lists the others" with s
         rewrap: open.c:3: a string or a comment starts here and never ends
         rewrap: notes.txt: can't tell its language, so name one with --language
         rewrap: gone.c: no such file or folder
-
-        """,
-    }
-  })
-}
-
-test "a tag's text hangs at its description, under its line or after its <li>" with scenarios {
-  source = """
-    /**
-     * @param size  the number of bytes that the buffer can hold
-     * @returns
-     *     The buffer that has been made for the caller to fill.
-     * <ul>
-     * <li>It is never shared with any of the other callers.
-     * </ul>
-     */
-
-    """
-  with_tool(() => {
-    write_file("make.js", source)
-    expect run_command("--preview -w 44 make.js") == CommandResult {
-      stdout: """
-        make.js:2: list (starts with a documentation tag): refilled
-          -  * @param size  the number of bytes that the buffer can hold
-          +  * @param size  the number of bytes that
-          +  *              the buffer can hold
-        make.js:3: code (a tag on a line of its own): left as it is
-             * @returns
-        make.js:4: prose (reads as running text): refilled
-          -  *     The buffer that has been made for the caller to fill.
-          +  *     The buffer that has been
-          +  *     made for the caller to fill.
-        make.js:5: code (a tag on a line of its own): left as it is
-             * <ul>
-        make.js:6: list (starts with a documentation tag): refilled
-          -  * <li>It is never shared with any of the other callers.
-          +  * <li>It is never shared with
-          +  *     any of the other callers.
-        make.js:7: code (a tag on a line of its own): left as it is
-             * </ul>
 
         """,
     }

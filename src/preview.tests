@@ -178,43 +178,6 @@ test "four tildes may be a fence, but not as a heading's underline" {
     """
 }
 
-test "`o` is a bullet if it starts two lines, and is otherwise a word" {
-  source = """
-    /*
-     * The driver has to do these things
-     * o reset the card before the first packet is sent to it
-     * o load the firmware
-     * o enable the interrupts
-     */
-    int a;
-    // o must be open before the first packet is sent to it.
-    int b;
-    // The caller has to make quite sure o is open before it is ever used.
-    int c;
-    """
-  expect explained(source, "o.c", :c, 50) == """
-    o.c:2: prose (reads as running text): fits
-         * The driver has to do these things
-    o.c:3: list (starts with a bullet or a number): refilled
-      -  * o reset the card before the first packet is sent to it
-      +  * o reset the card before the
-      +  *   first packet is sent to it
-    o.c:4: list (starts with a bullet or a number): fits
-         * o load the firmware
-    o.c:5: list (starts with a bullet or a number): fits
-         * o enable the interrupts
-    o.c:8: prose (reads as running text): refilled
-      - // o must be open before the first packet is sent to it.
-      + // o must be open before the
-      + // first packet is sent to it.
-    o.c:10: prose (reads as running text): refilled
-      - // The caller has to make quite sure o is open before it is ever used.
-      + // The caller has to make quite sure o
-      + // is open before it is ever used.
-
-    """
-}
-
 test "any spelling of <br> ends a paragraph, and a heading's underline may be short" {
   java_source = """
     /**

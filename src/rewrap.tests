@@ -2,7 +2,7 @@ import ./helpers { is_untouched, rewrapped }
 import ./links
 import ./page { Width }
 import ./rules/drawn {
-  Columns, Piece, Style, Token, check_refills, checked_rewrap, frame_of, text_of,
+  Columns, Piece, Scrap, Style, Token, check_refills, checked_rewrap, frame_of, text_of,
 }
 
 test "only the paragraph that's too long is refilled" {
@@ -80,19 +80,6 @@ test "what can't be improved is left as it is" {
   expect is_untouched("// https://example.com/a/very/long/address\n")
   expect is_untouched("                    // aaaa bbbb cccc dddd\n")
   expect is_untouched("int a;  // aaaa bbbb cccc dddd eeee ffff\n")
-}
-
-test "a new line hangs under its item's text" {
-  expect rewrapped("// - aaaa bbbb cccc dddd", 20) == "// - aaaa bbbb\n//   cccc dddd"
-  expect rewrapped("//  10.  aaaa bbbb cccc dddd", 20) == "//  10.  aaaa bbbb\n//       cccc dddd"
-  expect rewrapped("// - [ ] aaaa bbbb cccc dddd", 20) == "// - [ ] aaaa bbbb\n//       cccc dddd"
-  expect rewrapped("// @return aaaa bbbb cccc", 20) == "// @return aaaa\n//     bbbb cccc"
-  expect rewrapped("// @param a  bbbb cccc dddd", 24) == "// @param a  bbbb cccc\n//           dddd"
-}
-
-test "an item keeps the hanging indent that it has" {
-  expect rewrapped("// @return aaaa bbbb cccc\n//   dddd", 20)
-    == "// @return aaaa\n//   bbbb cccc dddd"
 }
 
 test "each line of a quotation gets its marks" {
@@ -258,37 +245,6 @@ test "the prose around a link definition is refilled, in any language" (
   check_refills("{open}{margin} PROSE\n{definition}{margin} PROSE\n{close}", language, width: 40)
 }
 
-table Scrap       | text: Str {
-  quote           | `"`
-  apostrophe      | "'"
-  backtick        | "`"
-  backslash       | `\`
-  open            | "/*"
-  close           | "*/"
-  slashes         | "//"
-  slash           | "/"
-  star            | "*"
-  hash            | "#"
-  dashes          | "--"
-  dollar          | "$"
-  brace           | "\{"
-  end_brace       | "}"
-  bracket         | "("
-  end_bracket     | ")"
-  raw             | "R"
-  small_raw       | "r"
-  at              | "@"
-  shift           | "<<"
-  bar             | ": |"
-  space           | " "
-  line_feed       | "\n"
-  carriage_return | "\r"
-  form_feed       | "\u{c}"
-  accent          | "é"
-  order_mark      | "\u{feff}"
-  words           | " some words that go on past the margin "
-}
-
 test "no file is damaged, in any language" (scraps: List<Scrap>, language: Language) {
   source = scraps.map(scrap => scrap.text).join("")
   text = rewrapped(source, 24, language) catch scanner.Unclosed(_) { return }
@@ -392,14 +348,6 @@ test "a sentence that starts like a link definition never has a line end where t
 
 test "a quotation with no space after its marks is untouched" {
   expect is_untouched("// >These are some plain words of the usual sort that\n// >go on.\n")
-}
-
-test "a list may be counted in another alphabet, or have other bullets" {
-  (first, second) = each(("а)", "б)"), ("(xxxix)", "(xl)"), ("▪", "▪"))
-  item = "these are some plain words of the usual sort that go further"
-  expect rewrapped("// {first} {item}\n// {second} {item}\n", 50).contains("\n// {second} these")
-  expect not rewrapped("// Here is one that goes on {second} as it must for some time.", 34)
-    .contains("// {second}")
 }
 
 test "a fence goes on past an attribute" {

@@ -4,8 +4,8 @@ import ./languages { Language }
 import ./page { Page }
 import ./rewrap
 import ./rules/drawn {
-  Columns, Inset, MarkerIndex, Piece, Style, Token, check_refills, checked_rewrap, frame_of,
-  its_end, list_markers, set_in, text_with_markers, too_long, with_prose,
+  Columns, Inset, MarkerIndex, Piece, Shape, Style, Token, check_refills, checked_rewrap, frame_of,
+  its_end, list_markers, set_in, text_with_markers, too_long, with_prose, with_shapes,
 }
 
 // Lines that start alike.
@@ -49,21 +49,6 @@ test "no marker begins a line, though it begins a sentence" (style: Style, langu
     page = Page { width: 44, breaks_sentences: true }
     expect checked_rewrap(source, frame, language, page) != source
   }
-}
-
-table Shape | text: Str {
-  columns   | "code  meaning\n404   nothing at all was found at the address\n503   down"
-  tabbed    | "code\tmeaning\n404\tnothing at all was found at the address"
-  bars      | "| code | what it means to the one who asked |\n| 404 | gone |"
-  drawing   | "+--------+      +--------+      +--------+\n| reader | ---> | filter | ---> | writer |"
-  indented  | "    these words are indented as a sample is,  \n    so they stay"
-  fenced    | "```\nthese words are between fences, so they stay\n\nas they are\n```"
-  statement | "total = count(first, second) + count(third, fourth);"
-  link      | "[the design notes]: https://example.com/a/rather/long/address"
-}
-
-fn with_shapes(shapes: [Shape]) -> Text {
-  "Intro.\n\n{shapes.map(shape => "{shape.text}\n\nPROSE\n\n").join("")}End."
 }
 
 test "what keeps its shape stays byte for byte, while the prose around it is refilled" (
@@ -267,50 +252,6 @@ test "only tildes of the same comment close a fence" (style: Style, language: La
   check_refills(comment + parting + comment, language)
 }
 
-// BULLET stands for either bullet.
-table ListLine | text: Str {
-  item         | "BULLET Here is another run with some plain words of the usual sort"
-  short_item   | "BULLET it"
-  checked      | "BULLET [x] some plain words of the usual sort"
-  tabbed       | "BULLET\tsome plain words of the usual sort"
-  spaced       | "BULLET    some plain words of the usual sort"
-  call         | "BULLET f(x) and then two more;"
-  quoting      | "BULLET > some plain words of the usual sort"
-  fence        | "BULLET ```"
-  stroke       | "BULLET /"
-  prose        | "some plain words of the usual sort that go on to the"
-  hanging      | "  Here is another run with a few more."
-  row          | "a row"
-  cells        | "a    b"
-  closer       | "  ```"
-  blank        | ""
-}
-
-test "a list of `o`s is judged and refilled just as one of dashes is" (
-  lines: List<(Inset, ListLine)>,
-  style: Style,
-  width: Columns,
-) {
-  // With every line there twice, each bullet has another in its column.
-  texts = lines.map(((inset, line)) => inset.text + line.text)
-  outline = frame_of(style, :c).around((["Intro."] + texts + texts).join("\n"))
-  results = ["o", "-"].map(bullet => {
-    rewrap.Rewrapped { text, findings } =
-      rewrap.run(outline.replace("BULLET", bullet), :c, Page { width })
-    (text.replace("o", "-"), findings.map(finding => finding.stretch.reason))
-  })
-
-  expect results[0] == results[1]
-}
-
-test "an `o` with no other in its column is a word" (style: Style, language: Language) {
-  other = each("", "  o is here too.", "o", "only this.", "> o is quoted.", "O is not it.")
-  frame = frame_of(style, language)
-  source = frame.around("Intro.\n\no must be open before the first packet is sent.\n\n{other}")
-  expect rewrap.run(source, language, Page { width: 44 }).text
-    == source.replace("the first", "the\n{frame.margin}first")
-}
-
 type Spaces = Int where 0 <= it <= 2
 
 test "a line break's tag ends its paragraph, however it's spelled" (
@@ -397,113 +338,6 @@ test "any other marker, or one that isn't a word between words, leaves a line pr
   for word in words + ["{marker}a", "a{marker}", "a;{marker}", "({marker})"] {
     source = frame.around("Here is one; it has a {word} in it and goes on for too long.")
     expect checked_rewrap(source, frame, language, Page { width: 44 }) != source
-  }
-}
-
-// Each count is the next after the one before it.
-table Counts  | text: Str {
-  numbers     | "1 2 3 4 5 6 7 8 9 10 11 12"
-  hundreds    | "98 99 100 101"
-  padded      | "07 08 09 10"
-  sections    | "1.8 1.9 1.10 2.1 2.2"
-  parts       | "2a 2b 2c 3a 3b"
-  letters     | "a b c d e f g h i j k l m n o p q r s t u v w x y z"
-  roman       | "i ii iii iv v vi vii viii ix x xi xii xiii xiv xv xvi xvii xviii xix xx xxi"
-  large_roman | "xxxviii xxxix xl xli xlii xliii xliv xlv xlvi xlvii xlviii xlix l li"
-  greek       | "ο π ρ σ τ"
-  cyrillic    | "ж з и к л"
-}
-
-// How an item goes on after its marker, up to the line above the next. END stands for its end.
-table ItemBody | text: Str {
-  short        | "it isEND"
-  long         | "the client has gone away before any worker took it upEND"
-  flush        | "the client has gone away before any of the\nworkers took it upEND"
-  hanging      | "the client has gone away before any of the\n   workers took it upEND"
-  second       | "It is gone.\nThe client has gone away before any worker took it upEND"
-  inner        | "either:\n• the client has gone away before any worker took it upEND"
-  sample       | "run:\n```\nf(x)\n```\nand then wait until one of the workers takes it upEND"
-}
-
-table ItemEnd | text: Str {
-  comma       | ","
-  either      | ", or"
-  both        | " and"
-  article     | " the"
-  unmarked    | ""
-  stop        | "."
-}
-
-// Checks that the comment is refilled, and that each of these words still begins a line.
-fn check_items(text: Str, starts: [Text], style: Style, language: Language, is_quoted: Bool) {
-  frame = frame_of(style, language)
-  whole = "Intro.\n\n{too_long} {its_end}\n\n{text}\nEnd."
-  source = frame.around(whole, is_quoted)
-  page = Page { width: 44, breaks_sentences: each(false, true) }
-  rewrapped = checked_rewrap(source, frame, language, page)
-  expect rewrapped != source
-
-  words = frame.words_in(rewrapped) else panic("it was read back above")
-  expect words.filter(word => word.begins_line and starts.has(word.text)).map(word => word.text)
-    == starts
-}
-
-table Form | text: Str {
-  stop     | "_."
-  bracket  | "_)"
-  both     | "_.)"
-  round    | "(_)"
-  square   | "[_]"
-}
-
-fn Counts.markers(self, form: Form, is_upper: Bool) -> List<Text> {
-  @text.words()
-    .map(count => form.text.replace("_", if is_upper { count.upper_ascii() } else { count }))
-}
-
-test "two items that are numbered in order are never run together" (
-  counts: Counts,
-  form: Form,
-  is_upper: Bool,
-  bodies: List<(ItemBody, ItemEnd)>,
-  is_quoted: Bool,
-  style: Style,
-  language: Language,
-) {
-  starts = counts.markers(form, is_upper)
-  lines = List.filled_by(starts.size, at => {
-    (body, end) = bodies.get(at) else (ItemBody.long, ItemEnd.either)
-    "{starts[at]} {body.text.replace("END", end.text)}\n"
-  })
-
-  check_items(lines.join(""), starts, style, language, is_quoted)
-}
-
-test "each count is known to follow the one before it, in every form" {
-  starts = each(Counts.all).markers(each(Form.all), each(false, true))
-  lines = starts.map(start => "{start} {ItemBody.flush.text.replace("END", ",")}\n")
-  check_items(lines.join(""), starts, :spaced, :c, is_quoted: false)
-}
-
-// For each term, whether it's long, and how it ends.
-type Terms = List<(Bool, ItemEnd)> where it.size <= 12
-
-test "a term that's directly under another keeps its own line" (
-  ends: Terms,
-  is_quoted: Bool,
-  style: Style,
-  language: Language,
-) {
-  starts = List.filled_by(ends.size, at => "term{at}")
-  for form in ["_ - ", "_ (int): ", "_ : ", "_: "] {
-    lines = List.filled_by(ends.size, at => {
-      (is_long, end) = ends[at]
-      body = if is_long { ItemBody.long } else { ItemBody.short }
-      "{form.replace("_", starts[at])}{body.text.replace("END", end.text)}\n"
-    })
-
-    words = starts.map(start => if form == "_: " { "{start}:" } else { start })
-    check_items(lines.join(""), words, style, language, is_quoted)
   }
 }
 

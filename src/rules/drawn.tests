@@ -180,3 +180,52 @@ pub fn check_refills(outline: Str, language: Language, width: Width = 44) {
   expect rewrap.run(source, language, Page { width }).text
     == with_prose(outline, "{too_long}\n{its_end}")
 }
+
+// Scraps of any language, which needn't make a valid file.
+pub table Scrap   | text: Str {
+  quote           | `"`
+  apostrophe      | "'"
+  backtick        | "`"
+  backslash       | `\`
+  open            | "/*"
+  close           | "*/"
+  slashes         | "//"
+  slash           | "/"
+  star            | "*"
+  hash            | "#"
+  dashes          | "--"
+  dollar          | "$"
+  brace           | "\{"
+  end_brace       | "}"
+  bracket         | "("
+  end_bracket     | ")"
+  raw             | "R"
+  small_raw       | "r"
+  at              | "@"
+  shift           | "<<"
+  bar             | ": |"
+  space           | " "
+  line_feed       | "\n"
+  carriage_return | "\r"
+  form_feed       | "\u{c}"
+  accent          | "é"
+  order_mark      | "\u{feff}"
+  words           | " some words that go on past the margin "
+}
+
+// What has to keep its shape.
+pub table Shape | text: Str {
+  columns       | "code  meaning\n404   nothing at all was found at the address\n503   down"
+  tabbed        | "code\tmeaning\n404\tnothing at all was found at the address"
+  bars          | "| code | what it means to the one who asked |\n| 404 | gone |"
+  drawing       | "+--------+      +--------+      +--------+\n| reader | ---> | filter | ---> | writer |"
+  indented      | "    these words are indented as a sample is,  \n    so they stay"
+  fenced        | "```\nthese words are between fences, so they stay\n\nas they are\n```"
+  statement     | "total = count(first, second) + count(third, fourth);"
+  link          | "[the design notes]: https://example.com/a/rather/long/address"
+}
+
+// Returns a comment's text in which PROSE follows each shape.
+pub fn with_shapes(shapes: [Shape]) -> Text {
+  "Intro.\n\n{shapes.map(shape => "{shape.text}\n\nPROSE\n\n").join("")}End."
+}
