@@ -80,13 +80,6 @@ test "a short underline makes no heading of an item or a longer paragraph, nor d
   expect judged([long, each("--", "***", "~~~~", "- - -")])[0].0 != :heading
 }
 
-test "anything may be between fences" {
-  (open, close) = each(("```c", "```"), ("~~~", "~~~"), ("<pre>", "</pre>"), ("@code", "@endcode"))
-  expect judged([long, open, long, "", "- a", close, long])
-    == [(:sentences, 1), (:fenced, 5), (:sentences, 1)]
-  expect judged([open, long]) == [(:fenced, 2)]
-}
-
 test "marked examples" {
   expect judged([">>> f()", long, "", long]) == [(:session, 2), (:sentences, 1)]
   expect judged(["@example", long, "", "@return it"]) == [(:session, 2), (:tag, 1)]

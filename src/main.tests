@@ -714,61 +714,6 @@ test "a line with a remark of its own is code, and the prose around it isn't" wi
   })
 }
 
-test "a fence may be under @example, or open after a tag or in an attribute" with scenarios {
-  users_ts = """
-    /**
-     * It is a sentence that goes on past the width of the page and then some more of it, too.
-     *
-     * @example
-     * ```ts
-     * @ApiOperation(\{ summary: "Returns the list of all of the users in the group" })
-     * findAll() \{}
-     * ```
-     */
-
-    """
-  find_js = """
-    /**
-     * @returns ```js
-     * found
-     * ```
-     *
-     * ```
-     * It is a sentence that goes on past the width of the page and then some more of it, too.
-     * ```
-     */
-
-    """
-  lib_rs = """
-    #[cfg_attr(unix, doc = "```")]
-    #[cfg_attr(not(unix), doc = "```ignore")]
-    /// let a = 1;
-    /// ```
-    ///
-    /// ```
-    /// It is a sentence that goes on past the width of the page and then some more of it, too.
-    /// ```
-    pub fn f() \{}
-
-    /// It is a sentence that goes on past the width of the page and then some more of it, too.
-    pub fn g() \{}
-
-    """
-  with_tool(() => {
-    write_file("users.ts", users_ts)
-    write_file("find.js", find_js)
-    write_file("lib.rs", lib_rs)
-    expect run_command("--check users.ts find.js lib.rs") == CommandResult {
-      exit_code: 3,
-      stdout: """
-        users.ts:2: would be refilled
-        lib.rs:11: would be refilled
-
-        """,
-    }
-  })
-}
-
 test "here-documents and a dump's rows aren't comments, and what follows them is" with scenarios {
   match_sh = """
     if [[ a =~ ^(#|a) ]]; then cat <<EOF

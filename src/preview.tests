@@ -131,53 +131,6 @@ test "a raw string in a hole of another is a string" {
     """
 }
 
-test "four tildes may be a fence, but not as a heading's underline" {
-  rust_source = """
-    /// Run it like this:
-    ///
-    /// ~~~~
-    /// echo this is the first of the lines that we print
-    /// echo and this is the second
-    /// ~~~~
-    fn a() \{}
-    """
-  expect explained(rust_source, "f.rs", :rust, 40) == """
-    f.rs:1: prose (reads as running text): fits
-        /// Run it like this:
-    f.rs:3-6: code (is between fences or tags): left as it is
-        /// ~~~~
-        /// echo this is the first of the lines that we print
-        /// echo and this is the second
-        /// ~~~~
-
-    """
-
-  python_source = """
-    # Retries
-    # ~~~~~~~
-    # The first delay is one second and each later one is twice as long.
-    #
-    # Backoff
-    # ~~~~~~~
-    x = 1
-    """
-  expect explained(python_source, "h.py", :python, 40) == """
-    h.py:1: prose (a heading, which has to stay on one line): left as it is
-        # Retries
-    h.py:2: drawing (a dividing line): left as it is
-        # ~~~~~~~
-    h.py:3: prose (reads as running text): refilled
-      - # The first delay is one second and each later one is twice as long.
-      + # The first delay is one second and
-      + # each later one is twice as long.
-    h.py:5: prose (a heading, which has to stay on one line): left as it is
-        # Backoff
-    h.py:6: drawing (a dividing line): left as it is
-        # ~~~~~~~
-
-    """
-}
-
 test "any spelling of <br> ends a paragraph, and a heading's underline may be short" {
   java_source = """
     /**

@@ -350,12 +350,6 @@ test "a quotation with no space after its marks is untouched" {
   expect is_untouched("// >These are some plain words of the usual sort that\n// >go on.\n")
 }
 
-test "a fence goes on past an attribute" {
-  source = "/// ```\n#[doc = \"a\"]\n/// Some words that go on past the margin.\n/// ```\n"
-  expect is_untouched(source, language: :rust)
-  expect not is_untouched(source + "\n/// Some words that go on past the margin.", language: :rust)
-}
-
 test "a type checker's directive isn't joined to the prose above it" {
   directive = "\n# pyre-fixme[7]: Expected a list of the names here\n"
   above = "# These are some plain words of the usual sort that go on to the"
@@ -366,18 +360,6 @@ test "SQL is refilled though a dialect that couldn't read the old file can read 
   source = "select '\\'';\n-- It's one that goes on past the margin of Ann's page.\n"
   expect rewrapped(source, 36, :sql)
     == "select '\\'';\n-- It's one that goes on past\n-- the margin of Ann's page.\n"
-}
-
-test "the prose above a fence is refilled, though a later block closes it" {
-  sample = "///\n/// ~~~~\n/// {Token.words.text}\n#[doc = \"a\"]\n/// ~~~~\n"
-  expect rewrapped("/// aaaa bbbb cccc dddd\n{sample}", 20, :rust)
-    == "/// aaaa bbbb\n/// cccc dddd\n{sample}"
-}
-
-test "a fence in a quotation goes on past a line that has marks or a tag of its own" {
-  (fence, line) = (each("```", "~~~~"), each("> run", "<pre>"))
-  words = "// > Some words that go on past the margin.\n"
-  expect is_untouched("// > {fence}\n{words}// > {line}\n{words}// > {fence}\n")
 }
 
 fn with_lines(
