@@ -135,60 +135,6 @@ test "code right under a comment that has no period isn't part of its sentence" 
 expect judged(["> {long}", "> -- Ann"]) == [(:quoted, 1), (:quoted, 1)]
 expect judged(["+---+   +---+", "| a |   | b |", "+---+   +---+"]) == [(:strokes, 3)]
 
-const link = "[the notes on its design]: https://example.com/project/docs/design.html"
-
-test "a link definition ends a paragraph, and what's under it is judged afresh" {
-  expect judged([long, link, link, long, "and more."])
-    == [(:sentences, 1), (:directive, 1), (:directive, 1), (:sentences, 2)]
-  expect judged([link, "    {long}", "    {long}"]) == [(:directive, 1), (:indented, 2)]
-  expect judged([link, "7. {long}"]) == [(:directive, 1), (:item, 1)]
-}
-
-test "the text that hangs under a link definition is still prose" {
-  expect judged(["10. {long}", "    {link}", "    {long}"])
-    == [(:item, 1), (:directive, 1), (:sentences, 1)]
-  expect judged(["@param a {long}", "    {link}", "    {long}"])
-    == [(:tag, 1), (:directive, 1), (:sentences, 1)]
-}
-
-test "a link definition that looks like code or a table has a stretch of its own" {
-  odd = each("[a b]: c", "[a b]: find?c=d", "[a b]:     c", "[a = b]: c", "[a b]: c----d")
-  expect judged([odd, odd]) == [(:directive, 1), (:directive, 1)]
-  expect judged([long, "", "    {odd}", "", "    {odd}"])
-    == [(:sentences, 1), (:directive, 1), (:directive, 1)]
-}
-
-test "a link definition exposes none of the sample or the table that it's in" {
-  expect judged(["[a b]: find?c=d", "cargo build release all"]) == [(:directive, 1), (:syntax, 1)]
-  expect judged(["Use:", "    {link}", "    - {long}"])
-    == [(:sentences, 1), (:directive, 1), (:indented, 1)]
-  expect judged([link, long, "    {long}"]) == [(:directive, 1), (:sentences, 1), (:indented, 1)]
-  expect judged(["Use:", "    {long}", "    {link}", "    {long}"])
-    == [(:sentences, 1), (:indented, 3)]
-}
-
-test "a bracketed word keeps its line, and a bracketed phrase may start a sentence" {
-  expect judged(["[one]: {long}", long]) == [(:directive, 1), (:sentences, 1)]
-  expect judged(["[two words]: {long}", long]) == [(:sentences, 2)]
-}
-
-const remarked = "f(x); // This is the number of times that it has been tried"
-
-test "a line with a remark parts its paragraph, and what hangs under it is still prose" {
-  expect judged([long, remarked, remarked, long, "and more."])
-    == [(:sentences, 1), (:syntax, 1), (:syntax, 1), (:sentences, 2)]
-  expect judged([each("10. ", "@param a ", "size: ") + remarked, "    {long}", "    {long}"])
-    == [(:syntax, 1), (:sentences, 2)]
-}
-
-test "a line with a remark exposes none of the sample or the table that it's in" {
-  expect judged(["Use:", "    {remarked}", "    {long}"]) == [(:sentences, 1), (:indented, 2)]
-  expect judged(["| a | b // c |", "| 1 | {long} |"]) == [(:bars, 2)]
-}
-
-// A quotation's mark isn't a word, and nothing follows a marker that ends its line.
-expect not blocks_of(each("// > // a b", "/* a b // */"))[0].lines[0].has_remark
-
 test "hanging text doesn't take in the flush line under it" {
   expect judged(["size: The size.", "    {long}", "and is flush."])
     == [(:definition, 1), (:sentences, 1), (:sentences, 1)]

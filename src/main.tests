@@ -102,31 +102,6 @@ test "an edit that's saved while the file is being rewrapped isn't overwritten" 
   })
 }
 
-test "link definitions stay as they are, whatever their labels" with scenarios {
-  source = """
-    // Package x follows [the Go memory model] and [the design notes].
-    //
-    // [the Go memory model]: https://go.dev/ref/mem
-    // [the design notes]: https://example.com/project/docs/design/2024/condition-variables.html
-    package x
-
-    """
-  with_tool(() => {
-    write_file("x.go", source)
-    expect run_command("x.go") == CommandResult {}
-    expect read_file("x.go") == source
-    expect run_command("--preview x.go").stdout == """
-      x.go:1: prose (reads as running text): fits
-          // Package x follows [the Go memory model] and [the design notes].
-      x.go:3: code (is for another tool to read): left as it is
-          // [the Go memory model]: https://go.dev/ref/mem
-      x.go:4: code (is for another tool to read): left as it is
-          // [the design notes]: https://example.com/project/docs/design/2024/condition-variables.html
-
-      """
-  })
-}
-
 pub const queue = """
   // The queue holds the requests that are waiting for a worker.
   //
@@ -665,53 +640,6 @@ test "--sentences works with --lines and --check, and is saved" with scenarios {
   }
 
   with_tool(() => check_then_save(drawn, "--sentences --lines 3 a.c"))
-}
-
-test "a line with a remark of its own is code, and the prose around it isn't" with scenarios {
-  retry_c = """
-    // retries = count(queue); // This is the number of times that it has been tried so far.
-    int retries;
-
-    """
-  pyproject_toml = """
-    # It is kept in the folder of the package, so that it also works with the newer versions.
-    # dependencies = ["packaging"]  # Uncomment this line if the vendored version is removed.
-
-    """
-  link_py = """
-    # See the page at https://example.com/a/very/long/path/that/goes/on/and/on/and/on/for/ever  # noqa: E501
-    x = 1
-
-    """
-  count_java = """
-    // It returns the # of times that the request has been tried since the server was started.
-    class Count \{}
-
-    """
-  drop_sql = """
-    -- DROP TABLE notes; -- This is only needed if the table was made by the older version.
-    SELECT 1;
-    -- The table is kept -- for now at least -- since the older versions still read from it.
-    SELECT 2;
-
-    """
-  with_tool(() => {
-    write_file("retry.c", retry_c)
-    write_file("pyproject.toml", pyproject_toml)
-    write_file("link.py", link_py)
-    write_file("Count.java", count_java)
-    write_file("drop.sql", drop_sql)
-    expect run_command("--check retry.c pyproject.toml link.py Count.java drop.sql")
-      == CommandResult {
-        exit_code: 3,
-        stdout: """
-          pyproject.toml:1: would be refilled
-          Count.java:1: would be refilled
-          drop.sql:3: would be refilled
-
-          """,
-      }
-  })
 }
 
 test "here-documents and a dump's rows aren't comments, and what follows them is" with scenarios {

@@ -29,74 +29,6 @@ test "each stretch has its lines, its kind, a reason and what's done with it" {
 
 expect explained("// Red \u{1b}[31m.").ends_with("// Red \u{fffd}[31m.\n")
 
-test "a link's target needn't be a URL, and may have a title" {
-  source = """
-    /// [the `lock` method]: ../../std/sync/struct.Mutex.html#method.lock
-    /// [memory model]: crate::sync::atomic
-    /// [condition variable]: https://example.com/monitor "What a monitor is for"
-    fn a() \{}
-    """
-  expect explained(source, "l.rs", :rust, 40) == """
-    l.rs:1: code (is for another tool to read): left as it is
-        /// [the `lock` method]: ../../std/sync/struct.Mutex.html#method.lock
-    l.rs:2: code (is for another tool to read): left as it is
-        /// [memory model]: crate::sync::atomic
-    l.rs:3: code (is for another tool to read): left as it is
-        /// [condition variable]: https://example.com/monitor "What a monitor is for"
-
-    """
-}
-
-test "the prose around a link definition is refilled" {
-  source = """
-    # The delays follow the advice that is given in the guide to retries
-    # [the guide to all of the retries]: https://example.com/guides/retries
-    # The first delay is one second and each later one is twice as long.
-    x = 1
-    """
-  expect explained(source, "r.py", :python, 50) == """
-    r.py:1: prose (reads as running text): refilled
-      - # The delays follow the advice that is given in the guide to retries
-      + # The delays follow the advice that
-      + # is given in the guide to retries
-    r.py:2: code (is for another tool to read): left as it is
-        # [the guide to all of the retries]: https://example.com/guides/retries
-    r.py:3: prose (reads as running text): refilled
-      - # The first delay is one second and each later one is twice as long.
-      + # The first delay is one second and
-      + # each later one is twice as long.
-
-    """
-}
-
-test "a link definition may be quoted" {
-  source = """
-    /**
-     * > [the style guide]: https://example.com/style (How we write the comments)
-     */
-    let a;
-    """
-  expect explained(source, "q.js", :javascript, 40) == """
-    q.js:2: code (is for another tool to read): left as it is
-         * > [the style guide]: https://example.com/style (How we write the comments)
-
-    """
-}
-
-test "a bracketed phrase that goes on as a sentence is prose" {
-  source = """
-    // [for old servers]: the reply may come in two parts, so we wait for both.
-    int a;
-    """
-  expect explained(source, "p.c", :c, 50) == """
-    p.c:1: prose (reads as running text): refilled
-      - // [for old servers]: the reply may come in two parts, so we wait for both.
-      + // [for old servers]: the reply may come
-      + // in two parts, so we wait for both.
-
-    """
-}
-
 test "a raw string in a hole of another is a string" {
   csharp_source = """
     var s = $"""

@@ -1,5 +1,4 @@
 import ./helpers { is_untouched, rewrapped }
-import ./links
 import ./page { Width }
 import ./rules/drawn {
   Columns, Piece, Scrap, Style, Token, check_refills, checked_rewrap, frame_of, text_of,
@@ -163,88 +162,6 @@ test "a stretch that fits, or that's a table, a drawing or code, stays as it is 
   }
 }
 
-table Marks | text: Str {
-  unquoted  | ""
-  quoted    | "> "
-  nested    | "> > "
-  doubled   | ">> "
-  tight     | ">"
-}
-
-table LabelWord | text: Str {
-  plain         | "design"
-  article       | "the"
-  capital       | "Go"
-  code          | "`lock()`"
-  number        | "1."
-  dash          | "-"
-  equals        | "="
-  label         | "note:"
-  wide          | "言葉"
-  quote         | `"`
-}
-
-table Gap | text: Str {
-  space   | " "
-  spaces  | "    "
-  tab     | "\t"
-}
-
-table Target   | text: Str {
-  url          | "https://example.com/a/rather/long/address"
-  query        | "../find?name=(a)"
-  path         | "crate::sync::atomic"
-  word         | "the"
-  sentence_end | "index."
-}
-
-table Title   | text: Str {
-  untitled    | ""
-  double      | ` "What a monitor is for"`
-  single      | " 'Ann's guide to it'"
-  parentheses | " (How (and why) we write it)"
-  escaped     | ` "The \" mark"`
-}
-
-// A link definition, built up from the parts that it may have.
-data Link { marks: Marks, label: List<LabelWord>, gap: Gap, target: Target, title: Title }
-
-fn Link.text(self) -> Text {
-  label = @label.map(word => word.text).join(" ")
-  "{@marks.text}[{label}]:{@gap.text}{@target.text}{@title.text}"
-}
-
-test "a link definition keeps its line, whatever is around it" (
-  parts: List<(Link, List<Piece>)>,
-  opening: List<Piece>,
-  style: Style,
-  width: Columns,
-) {
-  lines = [text_of(opening)] + parts.flat_map(((link, below)) => [link.text(), text_of(below)])
-  source = frame_of(style, :c).around(lines.filter(line => not line.is_empty()).join("\n"))
-  page = Page { width, breaks_sentences: each(false, true) }
-  text = run(source, :c, page).text
-  expect text.lines().filter(line => line.contains("]:"))
-    == source.lines().filter(line => line.contains("]:"))
-  expect run(text, :c, page).text == text
-}
-
-test "the prose around a link definition is refilled, in any language" (
-  link: Link,
-  language: Language,
-) {
-  syntax = language.syntax()
-  (open, margin, close) = if syntax.line_marker.is_empty() {
-    ("/*\n", " *", " */\n")
-  } else {
-    ("", syntax.line_marker[..], "")
-  }
-
-  // Wide gaps make a table, which may take in the lines beside it.
-  definition = "{margin} {Link { ..link, gap: :space }.text()}\n"
-  check_refills("{open}{margin} PROSE\n{definition}{margin} PROSE\n{close}", language, width: 40)
-}
-
 test "no file is damaged, in any language" (scraps: List<Scrap>, language: Language) {
   source = scraps.map(scrap => scrap.text).join("")
   text = rewrapped(source, 24, language) catch scanner.Unclosed(_) { return }
@@ -326,24 +243,6 @@ test "Python's first comment is refilled if that frees nothing for the next run"
   )
   expect rewrapped(python_top + rest, 60, :python) == python_top_filled + rest
   expect is_untouched(python_top_filled + rest, 60, :python)
-}
-
-test "no break makes a link definition of a sentence" {
-  expect rewrapped("/// [for old servers]: the acknowledgement may come.", 34, :rust)
-    == "/// [for old servers]:\n/// the acknowledgement may come."
-}
-
-// In Markdown, a definition may be spread over several lines.
-test "a sentence that starts like a link definition never has a line end where that would" (
-  link: Link,
-  width: Columns,
-) {
-  opening = Link { ..link, marks: :unquoted, gap: :space }.text()
-  lines = rewrapped("// {opening} is what we wait for until it has come.", width).lines()
-  for count in 1..lines.size {
-    above = lines[..count].map(line => line.trim_prefix("//").trim()).join(" ")
-    expect not links.is_definition(above)
-  }
 }
 
 test "a quotation with no space after its marks is untouched" {

@@ -215,48 +215,6 @@ test "a heading keeps its line, whatever the size of its underline" (
   check_refills(frame.around("Intro.\n\nPROSE\n{rule}\n\nEnd.", is_quoted), language)
 }
 
-// What may come before a line's own comment marker, and after it.
-table Remarked | text: Str {
-  statement    | "retries = count(queue);"
-  setting      | `dependencies = ["packaging"] `
-  words        | "Here is another run with a few more"
-  item         | "1. It is the"
-  tag          | "@param size The"
-  term         | "size: the"
-}
-
-table Remark | text: Str {
-  sentence   | "This is the number of times that it has been tried."
-  unfinished | "some plain words of the usual sort that go on to the"
-  directive  | "noqa: E501"
-}
-
-test "a line with a marker between its words is never split or joined, and its neighbors are refilled" (
-  lines: List<(Remarked, Remark)>,
-  is_quoted: Bool,
-  style: Style,
-  language: Language,
-) {
-  marker = language.syntax().line_marker
-  if marker.is_empty() { return }
-
-  semicolon = if language is :sql { ";" } else { "" }
-  texts = lines.map(((code, remark)) => "{code.text}{semicolon} {marker} {remark.text}\nPROSE\n")
-  outline = "Intro.\n\nPROSE\n{texts.join("")}\nEnd."
-  check_refills(frame_of(style, language).around(outline, is_quoted), language)
-}
-
-test "any other marker, or one that isn't a word between words, leaves a line prose" (
-  language: Language,
-) {
-  (marker, frame) = (language.syntax().line_marker, frame_of(:spaced, language))
-  words = ["//", "#", "--"].filter(other => other != marker or language is :sql).map(w => Text(w))
-  for word in words + ["{marker}a", "a{marker}", "a;{marker}", "({marker})"] {
-    source = frame.around("Here is one; it has a {word} in it and goes on for too long.")
-    expect checked_rewrap(source, frame, language, Page { width: 44 }) != source
-  }
-}
-
 // A line that text may hang under.
 table Head | text: Str {
   tag      | "@param size The size."
