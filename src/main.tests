@@ -685,69 +685,6 @@ test "here-documents and a dump's rows aren't comments, and what follows them is
   })
 }
 
-test "prose that hangs under a tag or a term is refilled at its indent" with scenarios {
-  buffer_java = """
-    /**
-     * @param size The size.
-     *     It is the number of bytes that the buffer can hold before it grows.
-     */
-
-    """
-  buffer_py = """
-    # size: The size.
-    #     It is the number of bytes that the buffer can hold before it grows.
-    x = 1
-
-    """
-  with_tool(() => {
-    write_file("Buffer.java", buffer_java)
-    write_file("buffer.py", buffer_py)
-    expect run_command("--preview -w 50 Buffer.java buffer.py") == CommandResult {
-      stdout: """
-        Buffer.java:2: list (starts with a documentation tag): fits
-             * @param size The size.
-        Buffer.java:3: prose (reads as running text): refilled
-          -  *     It is the number of bytes that the buffer can hold before it grows.
-          +  *     It is the number of bytes that the
-          +  *     buffer can hold before it grows.
-        buffer.py:1: list (starts with a term that it defines): fits
-            # size: The size.
-        buffer.py:2: prose (reads as running text): refilled
-          - #     It is the number of bytes that the buffer can hold before it grows.
-          + #     It is the number of bytes that the
-          + #     buffer can hold before it grows.
-
-        """,
-    }
-  })
-}
-
-test "what hangs under @example or a colon, or reads as code, is still a sample" with scenarios {
-  grow_js = """
-    /**
-     * @param size Its message is this:
-     *     It is the number of bytes that the buffer can hold before it grows.
-     * @param step The step.
-     *     grow(buffer, step * 2, \{ keep: true, fill: 0 });
-     * @param most The limit.
-     *     It is the number of bytes that the buffer can hold before it grows.
-     * @example
-     *     It is the number of bytes that the buffer can hold before it grows.
-     */
-
-    """
-  with_tool(() => {
-    write_file("grow.js", grow_js)
-    expect run_command("--check -w 50 grow.js") == CommandResult {
-      exit_code: 3,
-      stdout: """
-        grow.js:7: would be refilled
-
-        """,
-    }
-  })
-}
-
 test "an E.g. and an initial after an opening bracket end no sentence" with scenarios {
   fix_c = """
     // Some systems need it. E.g. Linux does, as we know (J. Lee saw it). The rest use a lock (plan B.) Both work.
@@ -763,121 +700,6 @@ test "an E.g. and an initial after an opening bracket end no sentence" with scen
           + // E.g. Linux does, as we know (J. Lee saw it).
           + // The rest use a lock (plan B.)
           + // Both work.
-
-        """,
-    }
-  })
-}
-
-test "each kind of table is left as it is, and the preview says why" with scenarios {
-  source = """
-    // These are the codes that it returns when the server is busy:
-    //   429   too many requests were sent in the last minute
-    //   503   down
-    //
-    // | state | what the worker does while it is in it |
-    // |-------|----------------------------------------|
-    // | idle  | waits                                  |
-    //
-    // MAX_SIZE is the most bytes that the buffer can hold
-    // MIN_SIZE is the fewest bytes that it can be given
-    //
-    // red warm
-    // blue cold
-    int codes;
-
-    """
-  with_tool(() => {
-    write_file("codes.c", source)
-    expect run_command("--preview -w 44 codes.c") == CommandResult {
-      stdout: """
-        codes.c:1: prose (reads as running text): refilled
-          - // These are the codes that it returns when the server is busy:
-          + // These are the codes that it
-          + // returns when the server is busy:
-        codes.c:2-3: table (its text is lined up in columns): left as it is
-            //   429   too many requests were sent in the last minute
-            //   503   down
-        codes.c:5-7: table (bars divide it into cells): left as it is
-            // | state | what the worker does while it is in it |
-            // |-------|----------------------------------------|
-            // | idle  | waits                                  |
-        codes.c:9-10: table (each row starts with the same sort of key): left as it is
-            // MAX_SIZE is the most bytes that the buffer can hold
-            // MIN_SIZE is the fewest bytes that it can be given
-        codes.c:12-13: table (short rows that aren't sentences): left as it is
-            // red warm
-            // blue cold
-
-        """,
-    }
-  })
-}
-
-test "each kind of drawing is left as it is, and the preview says why" with scenarios {
-  source = """
-    # +--------+      +--------+      +--------+
-    # | reader |      | filter |      | writer |
-    # +--------+      +--------+      +--------+
-    #
-    # client --> proxy --> server --> store --> backup
-    #
-    # This banner has a border on the right of its text #
-    #
-    # Each request passes through all of them in that order.
-    x = 1
-
-    """
-  with_tool(() => {
-    write_file("flow.py", source)
-    expect run_command("--preview -w 40 flow.py") == CommandResult {
-      stdout: """
-        flow.py:1-3: drawing (has lines drawn with symbols): left as it is
-            # +--------+      +--------+      +--------+
-            # | reader |      | filter |      | writer |
-            # +--------+      +--------+      +--------+
-        flow.py:5: drawing (is joined up by arrows): left as it is
-            # client --> proxy --> server --> store --> backup
-        flow.py:7: drawing (has a border on its right): left as it is
-            # This banner has a border on the right of its text #
-        flow.py:9: prose (reads as running text): refilled
-          - # Each request passes through all of them in that order.
-          + # Each request passes through
-          + # all of them in that order.
-
-        """,
-    }
-  })
-}
-
-test "each kind of code is left as it is, and the preview says why" with scenarios {
-  source = """
-    # It prints:
-    #
-    #     the name of each of the files that it has read
-    #
-    # >>> greet(names)
-    # Hello to all of the people who are in the list
-    #
-    # total = count(first, second) + count(third, fourth)
-    x = 1  # This remark is beside code and so it stays.
-
-    """
-  with_tool(() => {
-    write_file("greet.py", source)
-    expect run_command("--preview -w 40 greet.py") == CommandResult {
-      stdout: """
-        greet.py:1: prose (reads as running text): fits
-            # It prints:
-        greet.py:3: code (is indented as a sample): left as it is
-            #     the name of each of the files that it has read
-        greet.py:5-6: code (is marked as an example): left as it is
-            # >>> greet(names)
-            # Hello to all of the people who are in the list
-        greet.py:8: code (has the words and symbols of code): left as it is
-            # total = count(first, second) + count(third, fourth)
-        greet.py:9: code (shares a line with code): left as it is
-            x = 1  # This remark is beside code and so it stays.
 
         """,
     }

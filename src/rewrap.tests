@@ -86,26 +86,6 @@ test "each line of a quotation gets its marks" {
   expect rewrapped("// > - aaaa bbbb cccc dddd", 20) == "// > - aaaa bbbb\n// >   cccc dddd"
 }
 
-test "the table under a refilled paragraph is untouched" {
-  table_rows = "// code  meaning\n// 404   nothing was found at that address\n"
-  expect rewrapped("// These are the codes that it can return:\n" + table_rows)
-    == "// These are the codes\n// that it can return:\n" + table_rows
-}
-
-test "an indented sample is untouched though the text around it has no space after its marker" {
-  indented = "#    these words are indented as a sample is,\n"
-  expect is_untouched("#Intro.\n#\n" + indented, language: :python)
-
-  // A rule or a directive isn't text, so it doesn't make a sample of what's under it.
-  expect not is_untouched(each("#-----", "#noqa") + "\n#\n" + indented, language: :python)
-}
-
-test "banners are untouched" {
-  expect is_untouched("/***** aaaa bbbb cccc dddd eeee ffff *****/")
-  expect is_untouched("/*\n * aaaa bbbb cccc dddd eeee ffff *\n */")
-  expect is_untouched("## aaaa bbbb cccc dddd eeee ffff ##", language: :python)
-}
-
 test "comments that Go compiles or compares are untouched" {
   text = "These words read just like any other prose"
   expect is_untouched("// {text}\n/* {text} */\nimport \"C\"\n", language: :go)

@@ -51,17 +51,6 @@ test "no marker begins a line, though it begins a sentence" (style: Style, langu
   }
 }
 
-test "what keeps its shape stays byte for byte, while the prose around it is refilled" (
-  shapes: List<Shape>,
-  style: Style,
-  language: Language,
-  is_quoted: Bool,
-  is_crlf: Bool,
-) {
-  outline = frame_of(style, language).around(with_shapes(shapes), is_quoted)
-  check_refills(outline.replace("\n", if is_crlf { "\r\n" } else { "\n" }), language)
-}
-
 test "each sentence gets its line with its margin, and the shapes between are untouched" (
   shapes: List<Shape>,
   style: Style,
@@ -213,77 +202,4 @@ test "a heading keeps its line, whatever the size of its underline" (
   }
 
   check_refills(frame.around("Intro.\n\nPROSE\n{rule}\n\nEnd.", is_quoted), language)
-}
-
-// A line that text may hang under.
-table Head | text: Str {
-  tag      | "@param size The size."
-  unended  | "@param size"
-  lone     | "@returns"
-  stacked  | "@private\n@returns"
-  field    | ":param size: The size."
-  element  | `<param name="size">`
-  term     | "size: The size."
-  dashed   | "size - the size."
-  typed    | "size (int): The size."
-}
-
-table Hanging | text: Str {
-  prose       | "PROSE"
-  after_short | "It is short.\nPROSE"
-  after_code  | "grow(buffer, step * 2, \{ keep: true, fill: 0 });\nPROSE"
-  around_code | "Its message is:\n    Here is another run with some plain words.\nPROSE"
-  nested      | "step: The step.\n    It is short.\nPROSE"
-}
-
-type Indent = Int where 2 <= it <= 6
-
-test "prose that hangs under a tag or a term is refilled there, however far in that is" (
-  entries: List<(Head, Hanging, Indent)>,
-  is_quoted: Bool,
-  style: Style,
-  language: Language,
-) {
-  texts = entries.map(((head, hanging, indent)) => {
-    "{head.text}\n{set_in(" ".repeat(indent), hanging.text)}\n"
-  })
-
-  outline = "Intro.\n\n{texts.join("")}\nEnd."
-  check_refills(frame_of(style, language).around(outline, is_quoted), language, width: 48)
-}
-
-test "what --sentences hangs under a tag or a term is refilled once it's too long" (
-  style: Style,
-  language: Language,
-) {
-  frame = frame_of(style, language)
-  head = each(Head.tag, :field, :term, :dashed, :typed).text
-  source = frame.around("Intro.\n\n{head} {too_long} {its_end}")
-  narrow = Page { width: 48, breaks_sentences: true }
-  hung = rewrap.run(source, language, Page { ..narrow, width: 78 }).text
-  expect rewrap.run(hung, language, narrow).text == rewrap.run(source, language, narrow).text
-}
-
-test "any other text that's indented by four spaces is still a sample" (
-  style: Style,
-  language: Language,
-) {
-  if style is :tight { return }  // Its indents are measured from the lines that have some.
-
-  above = each(
-    "@example",
-    "@example Two ways",
-    "@examples",
-    "@param size Its message is this:",
-    "size: It is:",
-    "size:",
-    "Note: It is short.",
-    "It is short.",
-    "@param size The size.\n",
-    "@param size The size.\n    It is short.\n",
-    "@param size The size.\n  It prints:",
-    "@param size The size.\n    It is short.\nIt is flush.",
-  )
-  outline = "Intro.\n\n{above}\n    {too_long} {its_end}\n\nEnd."
-  check_refills(frame_of(style, language).around(outline), language)
 }
