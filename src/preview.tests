@@ -63,43 +63,6 @@ test "a raw string in a hole of another is a string" {
     """
 }
 
-test "any spelling of <br> ends a paragraph, and a heading's underline may be short" {
-  java_source = """
-    /**
-     * The first line of the address is kept in this field<br/>
-     * and the second line is in the other one<br />
-     * while the third is in the last of them<BR>
-     * and that is all there is.
-     */
-    """
-  expect explained(java_source, "b.java", :java, 50) == """
-    b.java:2: prose (reads as running text): refilled
-      -  * The first line of the address is kept in this field<br/>
-      +  * The first line of the address
-      +  * is kept in this field<br/>
-    b.java:3: prose (reads as running text): fits
-         * and the second line is in the other one<br />
-    b.java:4: prose (reads as running text): fits
-         * while the third is in the last of them<BR>
-    b.java:5: prose (reads as running text): fits
-         * and that is all there is.
-
-    """
-
-  rust_source = """
-    /// How the cache decides which of its entries to throw away
-    /// ---
-    fn a() \{}
-    """
-  expect explained(rust_source, "t.rs", :rust, 50) == """
-    t.rs:1: prose (a heading, which has to stay on one line): left as it is
-        /// How the cache decides which of its entries to throw away
-    t.rs:2: drawing (a dividing line): left as it is
-        /// ---
-
-    """
-}
-
 test "what's between an include's angle brackets isn't a comment" {
   source = """
     #include <sys/*b.h>

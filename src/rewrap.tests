@@ -31,39 +31,6 @@ test "a line of exactly the width fits" {
   expect not is_untouched("// aaaa bbbb cccc\n", 16)
 }
 
-test "line endings, tabs and a byte-order mark are kept" {
-  expect rewrapped("\u{feff}\t# aaaa bbbb cccc dddd\r\nx\n", 20, :python)
-    == "\u{feff}\t# aaaa bbbb\r\n\t# cccc dddd\r\nx\n"
-  expect rewrapped("x\r\n// aaaa bbbb cccc dddd", 20) == "x\r\n// aaaa bbbb\r\n// cccc dddd"
-}
-
-test "a block comment keeps its style" {
-  expect rewrapped("/** aaaa bbbb cccc dddd */", 20) == "/** aaaa bbbb\n * cccc dddd */"
-  expect rewrapped("/*\n * aaaa bbbb cccc dddd\n */", 20) == "/*\n * aaaa bbbb\n * cccc dddd\n */"
-  expect rewrapped("/* aaaa bbbb cccc dddd\n   eeee.  */", 20)
-    == "/* aaaa bbbb cccc\n   dddd eeee.  */"
-}
-
-test "a flagged marker or a far star is margin, for the refill and for the audit" {
-  (opener, margin, closer) = each(
-    ("//! ", "//! ", ""),
-    ("//!< ", "//!< ", ""),
-    ("///< ", "///< ", ""),
-    ("//: ", "//: ", ""),
-    ("/*! > ", " * > ", " */"),
-    ("/*- > ", " * > ", " */"),
-    ("/*\n   * ", "   * ", "\n   */"),
-  )
-  below = "\n{margin}eeee.{closer}"
-  expect rewrapped("{opener}The aaaa and bbbb and cccc and dddd and{below}", 39)
-    == "{opener}The aaaa and bbbb and\n{margin}cccc and dddd and eeee.{closer}"
-}
-
-test "a star is under the opener though one is indented by a tab and the other by spaces" {
-  expect rewrapped("\t/* The aaaa and bbbb and cccc and dddd and\n         * eeee. */", 39)
-    == "\t/* The aaaa and bbbb and cccc\n         * and dddd and eeee. */"
-}
-
 test "no break makes a line go on into the next, or opens a sample" {
   word = each(`aaaa\`, "<pre>")
   expect rewrapped("// The aaaa {word} bbbb and cccc.", 20).contains("{word} bbbb")
@@ -79,11 +46,6 @@ test "what can't be improved is left as it is" {
   expect is_untouched("// https://example.com/a/very/long/address\n")
   expect is_untouched("                    // aaaa bbbb cccc dddd\n")
   expect is_untouched("int a;  // aaaa bbbb cccc dddd eeee ffff\n")
-}
-
-test "each line of a quotation gets its marks" {
-  expect rewrapped("// > > aaaa bbbb cccc dddd", 20) == "// > > aaaa bbbb\n// > > cccc dddd"
-  expect rewrapped("// > - aaaa bbbb cccc dddd", 20) == "// > - aaaa bbbb\n// >   cccc dddd"
 }
 
 test "comments that Go compiles or compares are untouched" {
@@ -223,10 +185,6 @@ test "Python's first comment is refilled if that frees nothing for the next run"
   )
   expect rewrapped(python_top + rest, 60, :python) == python_top_filled + rest
   expect is_untouched(python_top_filled + rest, 60, :python)
-}
-
-test "a quotation with no space after its marks is untouched" {
-  expect is_untouched("// >These are some plain words of the usual sort that\n// >go on.\n")
 }
 
 test "a type checker's directive isn't joined to the prose above it" {

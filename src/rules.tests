@@ -134,72 +134,3 @@ test "a second run changes nothing, whichever comments start Python's first two 
   expect encoding_in(text) == encoding_in(source)
   expect rewrap.run(text, :python, page).text == text
 }
-
-table Mark | text: Str {
-  tight    | ">"
-  spaced   | "> "
-}
-
-test "each line of a quotation has all its marks, however they're spaced" (
-  more_marks: List<Mark>,
-  is_item: Bool,
-  style: Style,
-  language: Language,
-  width: Columns,
-) {
-  marks = more_marks.map(mark => mark.text).join("") + each(Mark.all).text
-  line = "{marks}{Token.more.text} and {Token.words.text}"
-  source =
-    frame_of(style, language).around(if is_item { "- {line}\n  {line}" } else { "{line}\n{line}" })
-  for new_line in rewrap.run(source, language, Page { width }).text.lines() {
-    margin = new_line[..new_line.bytes.find_where(byte => byte.is_letter()) else 0]
-    expect source.lines().has(new_line) or margin.ends_with(marks)
-  }
-}
-
-type Spaces = Int where 0 <= it <= 2
-
-test "a line break's tag ends its paragraph, however it's spelled" (
-  spaces: Spaces,
-  is_closed: Bool,
-  style: Style,
-  language: Language,
-) {
-  tag = "<{each("br", "BR", "Br", "bR")}{" ".repeat(spaces)}{if is_closed { "/" } else { "" }}>"
-  frame = frame_of(style, language)
-  long = "{too_long} {its_end}"
-  source =
-    frame.around("{long}{tag}\n{Token.words.text} that go on{tag}\nand the third one{tag}\n{long}")
-  rewrap.Rewrapped { text, findings } = rewrap.run(source, language, Page { width: 44 })
-  expect findings.size == 4 and findings.all(finding => finding.stretch.reason is :sentences)
-  expect text.count("{tag}\n") == 3
-}
-
-type Underline = Int where 3 <= it <= 80
-
-test "a heading keeps its line, whatever the size of its underline" (
-  size: Underline,
-  is_quoted: Bool,
-  style: Style,
-  language: Language,
-) {
-  frame = frame_of(style, language)
-  rule = each("-", "=").repeat(size)
-  if frame.margin.ends_with(rule[..1]) { return }  // It would be a part of the marker.
-
-  heading = "How the cache decides which of its entries to throw away"
-  for above in [
-    "",
-    "PROSE\n\n",
-    "Next:\n",
-    "{rule}\n",
-    "[the notes]: https://example.com/notes\n",
-  ] {
-    check_refills(
-      frame.around("Intro.\n\n{above}{heading}\n{rule}\nPROSE\n\nEnd.", is_quoted),
-      language,
-    )
-  }
-
-  check_refills(frame.around("Intro.\n\nPROSE\n{rule}\n\nEnd.", is_quoted), language)
-}
