@@ -1,5 +1,6 @@
 // These tests run the real main on a simulated machine.
 import sim
+import ./rules/chosen_lines { Drawn, Pick, check_then_save, drawn_from }
 import server/scenarios {
   CommandResult, check_all_or_nothing, check_concurrent, read_file, run_command, write_file,
 }
@@ -140,21 +141,6 @@ test "a check lists what would be refilled, and not what would be left too long"
   })
 }
 
-test "a check lists neither of Python's first two comments if the encoding holds one back"
-    with scenarios {
-  source = """
-    # This is a module that does the reading of all of the files.
-    ## It is
-    ## for coding=ascii and for all of the others that there are.
-    x = 1
-
-    """
-  with_tool(() => {
-    write_file("reader.py", source)
-    expect run_command("--check -w 50 reader.py") == CommandResult {}
-  })
-}
-
 test "a check exits with 1 for an error, else with 3 if it listed anything" with scenarios {
   with_tool(() => {
     write_file("b.c", wrapped_file)
@@ -168,91 +154,6 @@ test "a check exits with 1 for an error, else with 3 if it listed anything" with
 
     expect run_command("--check --preview a.c").exit_code == 2
   })
-}
-
-test "a preview of some lines shows each stretch that has one of them" with scenarios {
-  with_tool(() => {
-    write_file("queue.c", queue)
-    expect run_command("--preview -w 50 --lines 8,12-99,5-6,5 queue.c") == CommandResult {
-      stdout: """
-        queue.c:4-5: list (starts with a bullet or a number): refilled
-          - // - A request that has waited for more than a minute is dropped and
-          - //   its caller is told.
-          + // - A request that has waited for more than a
-          + //   minute is dropped and its caller is told.
-        queue.c:7-9: code (is between fences or tags): left as it is
-            // ```
-            // this line is fenced and so it stays as it is, however long
-            // ```
-
-        """,
-    }
-
-    expect run_command("--check -w 50 --lines 2,6-10,12 queue.c") == CommandResult {}
-  })
-}
-
-test "--lines takes one file and a list that's well formed" with scenarios {
-  with_tool(() => {
-    expect run_command(
-      "-w 20 --lines " + each("1", "1 a.c a.c", "0 a.c", "2-1 a.c", "1, a.c", "'' a.c", "a.c")
-    ).exit_code == 2
-    expect read_file("a.c") == long_file
-  })
-}
-
-// A piece of a file, as it is at first and as it is once it has been refilled at a width of 20.
-table Part | before: Str                                    | after: Str {
-  prose    | "// aaaa bbbb cccc dddd\n//\n"                 | "// aaaa bbbb\n// cccc dddd\n//\n"
-  item     | "// - The aaaa and bbbb and\n//   cccc.\n//\n" | "// - The aaaa and\n//   bbbb and cccc.\n//\n"
-  fitting  | "// It fits.\n//\n"                            | "// It fits.\n//\n"
-  address  | "// https://example.com/long\n//\n"            | "// https://example.com/long\n//\n"
-  code     | "int a;\n\n"                                   | "int a;\n\n"
-}
-
-// A part ends with a line that isn't in its paragraph.
-data Pick { part: Part, has_first_line: Bool, has_last_line: Bool, has_line_below: Bool }
-
-// A file, some of its lines, and what checking and rewrapping those should give.
-data Drawn { source: Text = "", numbers: List<Int> = [], listing: Text = "", saved: Text = "" }
-
-fn drawn_from(picks: [Pick]) -> Drawn {
-  var drawn = Drawn {}
-  for pick in picks {
-    (part, first) = (pick.part, drawn.source.count("\n") + 1)
-    last = first + part.before.count("\n") - 2
-    if pick.has_first_line { drawn.numbers.push_unique(first) }
-    if pick.has_last_line { drawn.numbers.push_unique(last) }
-    if pick.has_line_below { drawn.numbers.push(last + 1) }
-
-    is_refilled = (pick.has_first_line or pick.has_last_line) and part.after != part.before
-    place = if first == last { "{first}" } else { "{first}-{last}" }
-    if is_refilled { drawn.listing.add("a.c:{place}: would be refilled\n") }
-    drawn.source.add(part.before)
-    drawn.saved.add(if is_refilled { part.after } else { part.before })
-  }
-
-  drawn
-}
-
-fn check_then_save(drawn: Drawn, arguments: Str, input: [u8] = []) {
-  write_file("a.c", drawn.source)
-  expect run_command("--check -w 20 {arguments}", input) == CommandResult {
-    exit_code: if drawn.listing.is_empty() { 0 } else { 3 },
-    stdout: drawn.listing,
-  }
-
-  expect read_file("a.c") == drawn.source
-
-  expect run_command("-w 20 {arguments}", input).exit_code == 0
-  expect read_file("a.c") == drawn.saved
-}
-
-test "the chosen paragraphs, and no others, are listed and then refilled" (picks: List<Pick>)
-    with scenarios {
-  drawn = drawn_from(picks)
-  numbers = drawn.numbers.reversed().map(number => ",{number}").join("")
-  with_tool(() => check_then_save(drawn, "--lines 999999{numbers} a.c"))
 }
 
 test "a diff from Git may have quoted names, deleted files and unknown languages" with scenarios {

@@ -146,47 +146,6 @@ test "a block comment that a backslash makes part of a line comment is untouched
   expect is_untouched("// C:\\\n/* Some words that go on past the margin. */\n")
 }
 
-test "a refill neither makes nor loses Python's declaration of its encoding" {
-  source = each(
-    "# This is a module that does the reading of the files\n# and\n# picks encoding: the one.\n",
-    "# This is a module that does the reading of the files\n# -*- coding: latin-1 -*-\n",
-  )
-  expect is_untouched(source, 50, :python)
-  expect not is_untouched("# -*- coding: utf-8 -*-\n" + source, 50, :python)
-}
-
-const python_top = "# This is a module that does the reading of all of the files.\n## It is\n"
-
-const python_top_filled =
-  "# This is a module that does the\n# reading of all of the files.\n## It is\n"
-
-test "both of Python's first two comments are left too long, and later ones are refilled" {
-  above = python_top + "## for coding=ascii and for all of the others that there are.\nx = 1\n"
-  source = above + python_top
-  expect run(source, :python, Page { width: 50 }).findings.map(finding => finding.outcome)[..2]
-    == [:unsettling, :changes_encoding]
-  expect rewrapped(source, 50, :python) == above + python_top_filled
-  expect checked_choice(source, [1, 5], 50, :python) == above + python_top_filled
-  expect not rewrapped(source, 50, :shell).starts_with(python_top)
-}
-
-test "Python's first comment is refilled if that frees nothing for the next run" {
-  // The second comment fits, or would be left too long anywhere for its sample's sake.
-  rest = each(
-    "## for coding=ascii and it fits.\n",
-    """
-      ## for coding=ascii and for all of the others that there are.
-      ##
-      ## The function then goes on and compares the whole of each of the two long
-      ## strings with one another by calling
-      ## traits::compare(substring.data(), str.data(), rlen, a[0], b[0],
-
-      """,
-  )
-  expect rewrapped(python_top + rest, 60, :python) == python_top_filled + rest
-  expect is_untouched(python_top_filled + rest, 60, :python)
-}
-
 test "a type checker's directive isn't joined to the prose above it" {
   directive = "\n# pyre-fixme[7]: Expected a list of the names here\n"
   above = "# These are some plain words of the usual sort that go on to the"
@@ -197,141 +156,6 @@ test "SQL is refilled though a dialect that couldn't read the old file can read 
   source = "select '\\'';\n-- It's one that goes on past the margin of Ann's page.\n"
   expect rewrapped(source, 36, :sql)
     == "select '\\'';\n-- It's one that goes on past\n-- the margin of Ann's page.\n"
-}
-
-fn with_lines(
-  source: Str,
-  numbers: [Size],
-  width: Width = 20,
-  language: Language = :c,
-  breaks_sentences: Bool = false,
-) -> Rewrapped {
-  run(source, language, Page { width, breaks_sentences }, numbers.map(number => Range {
-    first: number,
-    last: number,
-  }))
-}
-
-test "a paragraph is refilled in full if any of its lines is chosen, and no other is" {
-  (above, below) = ("// aaaa bbbb cccc dddd\n//\n", "int a;\n// aaaa bbbb cccc dddd\n")
-  source = "{above}// The aaaa and bbbb and\n// cccc.\n{below}"
-  expect with_lines(source, [each(3, 4)]).text
-    == "{above}// The aaaa and\n// bbbb and cccc.\n{below}"
-  expect with_lines(source, [2, 5, 7]).text == source
-  expect with_lines(source, []).text == source
-}
-
-test "lines are numbered as they were before the run, past a byte-order mark" {
-  (long, filled) = ("// aaaa bbbb cccc dddd\r\n\r\n", "// aaaa bbbb\r\n// cccc dddd\r\n\r\n")
-  expect with_lines("\u{feff}" + long.repeat(3), [1, 5]).text == "\u{feff}{filled}{long}{filled}"
-}
-
-// Checks that the chosen lines keep the rules, and returns the new file.
-fn checked_choice(
-  source: Str,
-  numbers: [Size],
-  width: Width,
-  language: Language = :c,
-  breaks_sentences: Bool = false,
-) -> Text {
-  page = Page { width, breaks_sentences }
-  whole = run(source, language, page)
-  text = with_lines(source, numbers, width, language, breaks_sentences).text
-  expect run(text, language, page).text == whole.text
-
-  var rest = text[..]
-  for finding in whole.findings {
-    lines = finding.stretch.lines
-    first = source[..lines[0].start].count("\n") + 1
-    if numbers.any(number => first <= number < first + lines.size) { continue }
-    kept = source[lines[0].start..lines[lines.size - 1].end()]
-    rest = rest.cut_text(kept).1 else panic("a stretch that wasn't chosen has changed: {kept}")
-  }
-
-  text
-}
-
-test "whichever lines are rewrapped first, the whole file comes out the same" (
-  lines: List<(Bool, List<Piece>)>,
-  style: Style,
-  width: Columns,
-) {
-  source = frame_of(style, :c).around(lines.map(((_, pieces)) => text_of(pieces)).join("\n"))
-  numbers = List.filled_by(lines.size, at => at).filter(at => lines[at].0).map(at => Size(at + 2))
-  _ = checked_choice(source, numbers, width, breaks_sentences: each(false, true))
-}
-
-test "a chosen paragraph is left too long if a later run would then pass over the next one" {
-  // Once it's refilled, the first line opens a fence.
-  unsettled = "// ``` aaaa bbbb cccc dddd `e`\n//\n// aaaa bbbb cccc dddd\n"
-  source = unsettled + "int a;\n// aaaa bbbb cccc dddd\n"
-  expect with_lines(source, [1]).findings[0].outcome is :unsettling
-  expect checked_choice(source, [1, 5], 20) == unsettled + "int a;\n// aaaa bbbb\n// cccc dddd\n"
-  expect checked_choice(source, [1, 3, 5], 20) == rewrapped(source, 20)
-}
-
-test "a chosen paragraph is left too long if a run on the whole file would leave it so" {
-  source = """
-    // This first one could be refilled by itself, and no harm would come of it.
-    //
-    // The function then goes on and compares the whole of each of the two long
-    // strings with one another by calling
-    // traits::compare(substring.data(), str.data(), rlen, a[0], b[0],
-    """
-  expect with_lines(source, [1], 62).findings.map(finding => finding.outcome)
-    == [:unsettling, :not_chosen, :not_chosen]
-}
-
-test "a chosen paragraph is left too long if a later run would then pass over another block" {
-  source = "// ``` aaaa bbbb cccc dddd `e`\n{each("///", "\n//")} aaaa bbbb cccc dddd\n"
-  expect checked_choice(source, [1], 20) == source
-  expect with_lines(source, [1]).findings[0].outcome is :unsettling
-
-  // It does no harm to hide a block that fits.
-  harmless = "// ``` aaaa bbbb cccc dddd `e`\n/// It fits.\n"
-  expect checked_choice(harmless, [1], 20) != harmless
-}
-
-test "a chosen paragraph is left too long if another SQL dialect could then read the file" {
-  above = "select '\\'';\n-- This one goes on past the margin of the page.\nselect 1;\n"
-  source = above + "-- It's one that goes on past the margin of Ann's page.\n"
-  expect checked_choice(source, [4], 36, :sql) == source
-}
-
-test "a chosen paragraph is left too long if Python's first two lines would then hold back less" {
-  // The second block can't be refilled where it is, since that would declare an encoding.
-  source = """
-    # This is a module that does the reading of all of the files.
-    ## It is
-    ## for coding=ascii and for all of the others that there are.
-
-    """
-  expect checked_choice(source, [1], 50, :python) == source
-}
-
-test "a chosen paragraph doesn't declare an encoding, though it wouldn't if the one above grew too" {
-  source = """
-    # - This is a module that does the reading of all of the files.
-    # - It is
-    #   for coding=ascii and for all of the others that there are.
-
-    """
-  expect with_lines(source, [2], 50, :python).findings[1].outcome is :changes_encoding
-  expect checked_choice(source, [1, 2], 50, :python) != source
-}
-
-test "the next run would copy the same line endings into the paragraphs that aren't chosen" {
-  source = "// - aaaa bbbb cccc dddd\n// - aaaa bbbb cccc dddd\r\nint a;\n"
-  expect checked_choice(source, [each(1, 2)], 20) != source
-}
-
-test "whichever lines are rewrapped first, any file comes out the same, in any language" (
-  lines: List<(Bool, List<Scrap>)>,
-  language: Language,
-) {
-  source = lines.map(((_, scraps)) => scraps.map(scrap => scrap.text).join("")).join("\n")
-  numbers = List.filled_by(lines.size, at => at).filter(at => lines[at].0).map(at => Size(at + 1))
-  _ = checked_choice(source, numbers, 24, language) catch scanner.Unclosed(_) { return }
 }
 
 fn by_sentence(source: Str, width: Width = 36) -> Text {

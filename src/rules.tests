@@ -97,40 +97,3 @@ test "what a tool reads is untouched, whatever it says" (
   source = input.outline.replace("TEXT", words)
   expect rewrap.run(source, input.language, Page { width }).text == source
 }
-
-table Opening | text: Str {
-  words       | " some plain words of the"
-  mention     | " encoding: latin-1"
-  setting     | " coding=ascii"
-  sentence    | " end. Then"
-  new_line    | "\n#"
-  new_block   | "\n##"
-}
-
-// The first declaration that Python would find. It has to be all on one line.
-fn encoding_in(source: Str) -> Text? {
-  source.lines()
-    .first_items(2)
-    .flat_map(line => line.replace("encoding: ", "encoding:").words().map(word => Text(word)))
-    .first_where(word => word is "encoding:latin-1" | "coding=ascii")
-}
-
-test "Python reads a file in the same encoding as before" (pieces: List<Opening>, width: Columns) {
-  source = "# Here is the{pieces.map(piece => piece.text).join("")}\n"
-  page = Page { width, breaks_sentences: each(false, true) }
-  expect encoding_in(rewrap.run(source, :python, page).text) == encoding_in(source)
-}
-
-test "a second run changes nothing, whichever comments start Python's first two lines" (
-  first: List<Opening>,
-  second: List<Opening>,
-  width: Columns,
-) {
-  texts = [first, second].map(pieces => pieces.map(piece => piece.text).join(""))
-  below = texts[1].replace("\n#", "\n##")
-  source = "# {Token.more.text}{texts[0].replace("\n", " ")}\n## It is the\n## it{below}\n"
-  page = Page { width, breaks_sentences: each(false, true) }
-  text = rewrap.run(source, :python, page).text
-  expect encoding_in(text) == encoding_in(source)
-  expect rewrap.run(text, :python, page).text == text
-}
