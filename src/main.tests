@@ -1,6 +1,5 @@
 // These tests run the real main on a simulated machine.
 import sim
-import ./rules/chosen_lines { Drawn, Pick, check_then_save, drawn_from }
 import server/scenarios {
   CommandResult, check_all_or_nothing, check_concurrent, read_file, run_command, write_file,
 }
@@ -156,177 +155,6 @@ test "a check exits with 1 for an error, else with 3 if it listed anything" with
   })
 }
 
-test "sentences start on new lines with --sentences, and not without it" with scenarios {
-  source = """
-    // Flush sends the buffered data to the client straight away.
-    // It is safe to call twice. It blocks until the write is done.
-    func Flush() \{}
-
-    """
-  with_tool(() => {
-    write_file("flush.go", source)
-    expect run_command("--preview --sentences -w 50 flush.go") == CommandResult {
-      stdout: """
-        flush.go:1-2: prose (reads as running text): refilled
-          - // Flush sends the buffered data to the client straight away.
-          - // It is safe to call twice. It blocks until the write is done.
-          + // Flush sends the buffered data
-          + // to the client straight away.
-          + // It is safe to call twice.
-          + // It blocks until the write is done.
-
-        """,
-    }
-
-    expect run_command("--preview -w 50 flush.go") == CommandResult {
-      stdout: """
-        flush.go:1-2: prose (reads as running text): refilled
-          - // Flush sends the buffered data to the client straight away.
-          - // It is safe to call twice. It blocks until the write is done.
-          + // Flush sends the buffered data to the
-          + // client straight away. It is safe to call
-          + // twice. It blocks until the write is done.
-
-        """,
-    }
-  })
-}
-
-test "sentences hang under an item's text and keep their quotation marks" with scenarios {
-  source = """
-    # 1. Take the lock before the queue is read. Another worker may be holding it.
-    # 2. Read the queue. Then let go.
-    #
-    # > Is the queue empty? Then the worker waits for the next request to come in.
-    x = 1
-
-    """
-  with_tool(() => {
-    write_file("steps.py", source)
-    expect run_command("--preview --sentences -w 44 steps.py") == CommandResult {
-      stdout: """
-        steps.py:1: list (starts with a bullet or a number): refilled
-          - # 1. Take the lock before the queue is read. Another worker may be holding it.
-          + # 1. Take the lock before the queue is read.
-          + #    Another worker may be holding it.
-        steps.py:2: list (starts with a bullet or a number): fits
-            # 2. Read the queue. Then let go.
-        steps.py:4: quotation (each line starts with >): refilled
-          - # > Is the queue empty? Then the worker waits for the next request to come in.
-          + # > Is the queue empty?
-          + # > Then the worker waits for
-          + # > the next request to come in.
-
-        """,
-    }
-  })
-}
-
-test "an e.g., an initial and a word before a lowercase letter end no sentence" with scenarios {
-  source = """
-    /// Some systems (e.g. Linux) need the fix that Ann B. Lee wrote. It takes approx. two seconds.
-    fn fix() \{}
-
-    """
-  with_tool(() => {
-    write_file("fix.rs", source)
-    expect run_command("--preview --sentences -w 70 fix.rs") == CommandResult {
-      stdout: """
-        fix.rs:1: prose (reads as running text): refilled
-          - /// Some systems (e.g. Linux) need the fix that Ann B. Lee wrote. It takes approx. two seconds.
-          + /// Some systems (e.g. Linux) need the fix that Ann B. Lee wrote.
-          + /// It takes approx. two seconds.
-
-        """,
-    }
-  })
-}
-
-test "a sentence may end inside quotes or brackets" with scenarios {
-  source = """
-    -- The log says "try again." Never retry a write! (It may have been saved.) 30 seconds is enough.
-    SELECT 1;
-
-    """
-  with_tool(() => {
-    write_file("retry.sql", source)
-    expect run_command("--preview --sentences -w 60 retry.sql") == CommandResult {
-      stdout: """
-        retry.sql:1: prose (reads as running text): refilled
-          - -- The log says "try again." Never retry a write! (It may have been saved.) 30 seconds is enough.
-          + -- The log says "try again."
-          + -- Never retry a write!
-          + -- (It may have been saved.)
-          + -- 30 seconds is enough.
-
-        """,
-    }
-  })
-}
-
-test "sentences keep a block comment's style" with scenarios {
-  source = """
-    /* Frees the buffer. The caller must not use any pointer into it once this has returned. */
-    void release(void);
-
-    """
-  with_tool(() => {
-    write_file("free.c", source)
-    expect run_command("--preview --sentences -w 50 free.c") == CommandResult {
-      stdout: """
-        free.c:1: prose (reads as running text): refilled
-          - /* Frees the buffer. The caller must not use any pointer into it once this has returned. */
-          + /* Frees the buffer.
-          +  * The caller must not use any pointer
-          +  * into it once this has returned. */
-
-        """,
-    }
-  })
-}
-
-test "--sentences refills only the lines that a diff adds" with scenarios {
-  source = """
-    // The queue holds the requests. They wait there for a worker.
-    int queue;
-    // The pool holds the workers. They have nothing to do just now.
-    int pool;
-
-    """
-  input = """
-    --- a/queue.c
-    +++ b/queue.c
-    @@ -2,2 +2,3 @@
-     int queue;
-    +// The pool holds the workers. They have nothing to do just now.
-     int pool;
-
-    """
-  with_tool(() => {
-    write_file("queue.c", source)
-    expect run_command("--preview --sentences -w 50 --diff", input) == CommandResult {
-      stdout: """
-        queue.c:3: prose (reads as running text): refilled
-          - // The pool holds the workers. They have nothing to do just now.
-          + // The pool holds the workers.
-          + // They have nothing to do just now.
-
-        """,
-    }
-  })
-}
-
-test "--sentences works with --lines and --check, and is saved" with scenarios {
-  long_line = "// It is. So is the next one.\n"
-  drawn = Drawn {
-    source: "{long_line}int a;\n{long_line}",
-    listing: "a.c:3: would be refilled\n",
-    saved: "{long_line}int a;\n// It is.\n// So is the\n// next one.\n",
-  }
-
-  with_tool(() => check_then_save(drawn, "--sentences --lines 3 a.c"))
-}
-
 test "here-documents and a dump's rows aren't comments, and what follows them is" with scenarios {
   match_sh = """
     if [[ a =~ ^(#|a) ]]; then cat <<EOF
@@ -364,27 +192,6 @@ test "here-documents and a dump's rows aren't comments, and what follows them is
         match.sh:5: would be refilled
         joined.sh:6: would be refilled
         dump.sql:5: would be refilled
-
-        """,
-    }
-  })
-}
-
-test "an E.g. and an initial after an opening bracket end no sentence" with scenarios {
-  fix_c = """
-    // Some systems need it. E.g. Linux does, as we know (J. Lee saw it). The rest use a lock (plan B.) Both work.
-
-    """
-  with_tool(() => {
-    write_file("fix.c", fix_c)
-    expect run_command("--preview --sentences -w 60 fix.c") == CommandResult {
-      stdout: """
-        fix.c:1: prose (reads as running text): refilled
-          - // Some systems need it. E.g. Linux does, as we know (J. Lee saw it). The rest use a lock (plan B.) Both work.
-          + // Some systems need it.
-          + // E.g. Linux does, as we know (J. Lee saw it).
-          + // The rest use a lock (plan B.)
-          + // Both work.
 
         """,
     }

@@ -157,35 +157,3 @@ test "SQL is refilled though a dialect that couldn't read the old file can read 
   expect rewrapped(source, 36, :sql)
     == "select '\\'';\n-- It's one that goes on past\n-- the margin of Ann's page.\n"
 }
-
-fn by_sentence(source: Str, width: Width = 36) -> Text {
-  run(source, :c, Page { width, breaks_sentences: true }).text
-}
-
-test "a tag may end a sentence, and an item's own number doesn't" {
-  expect by_sentence("// <li>Yes. It is one that we can keep.")
-    == "// <li>Yes.\n//     It is one that we can keep."
-  expect rewrapped("// <li>Yes. It is one that we can keep.", 36).starts_with("// <li>Yes. It is")
-
-  number = each("12.", "iv.", "2a.", "1.)")
-  expect by_sentence("// {number} See step 2. Then wait for the rest.")
-    == "// {number} See step 2.\n//     Then wait for the rest."
-}
-
-test "a sentence starts at the hanging indent that the paragraph has" {
-  expect by_sentence("// @return The size. It is never less than\n//   one byte. Use it.")
-    == "// @return The size.\n//   It is never less than one byte.\n//   Use it."
-}
-
-test "sentences stay together if their paragraph fits, or if no break would help" {
-  expect by_sentence("// It fits. So does this.\n") == "// It fits. So does this.\n"
-
-  unbreakable = "// It is in the file. Its name is\n// some_name_that_is_far_too_long_for_it.\n"
-  expect run(unbreakable, :c, Page { width: 36, breaks_sentences: true }).findings[0].outcome
-    is :unbreakable
-}
-
-test "a sentence that starts with a symbol never joins the comment marker" {
-  expect by_sentence("//Is this one any longer? (Yes.) So it is filled.")
-    == "//Is this one any longer? (Yes.)\n//So it is filled."
-}

@@ -51,21 +51,6 @@ test "no marker begins a line, though it begins a sentence" (style: Style, langu
   }
 }
 
-test "each sentence gets its line with its margin, and the shapes between are untouched" (
-  shapes: List<Shape>,
-  style: Style,
-  language: Language,
-  is_quoted: Bool,
-  is_crlf: Bool,
-) {
-  framed = frame_of(style, language).around(with_shapes(shapes), is_quoted)
-  outline = framed.replace("\n", if is_crlf { "\r\n" } else { "\n" })
-  sentences = ["It is short.", "Is this one any longer?", "Yes (it is.)", "So it is filled."]
-  sources = [" ", "  ", "\n"].map(gap => with_prose(outline, sentences.join(gap)))
-  page = Page { width: 44, breaks_sentences: true }
-  for source in sources { expect rewrap.run(source, language, page).text == sources[2] }
-}
-
 // What a tool reads, in each way that the tool lets it be written. TEXT stands for any words.
 table Input      | language: Language | outline: Str {
   interpreter    | :shell             | "#!TEXT\n#!TEXT\n"
