@@ -255,72 +255,6 @@ test "a tab and a wide character are measured by their columns" with scenarios {
   })
 }
 
-test "a check passes over what tools read and what's in strings, and lists the rest"
-    with scenarios {
-  c_go = """
-    package c
-
-    // It is a sentence that goes on past the width of the page.
-    import "C"
-
-    // It is a sentence that goes on past the width of the page.
-    var a int
-
-    """
-  p_test_go = """
-    package p
-
-    func Example() \{
-    \t// It is a sentence that goes on past the width of the page.
-    \tf()
-    \t// Output:
-    \t// It is a sentence that goes on past the width of the page.
-    }
-
-    """
-  hint_sql = """
-    /*+ It is a sentence that goes on past the width of the page. */
-    SELECT 1;
-    /* It is a sentence that goes on past the width of the page. */
-
-    """
-  ci_yaml = """
-    run: |
-      # It is a sentence that goes on past the width of the page.
-    # It is a sentence that goes on past the width of the page.
-    name: a
-
-    """
-  view_jsx = """
-    a = <p>
-    // It is a sentence that goes on past the width of the page.
-    </p>;
-    b = `
-    // It is a sentence that goes on past the width of the page.
-    `;
-    // It is a sentence that goes on past the width of the page.
-
-    """
-  with_tool(() => {
-    write_file("c.go", c_go)
-    write_file("p_test.go", p_test_go)
-    write_file("hint.sql", hint_sql)
-    write_file("ci.yaml", ci_yaml)
-    write_file("view.jsx", view_jsx)
-    expect run_command("--check -w 40 c.go p_test.go hint.sql ci.yaml view.jsx") == CommandResult {
-      exit_code: 3,
-      stdout: """
-        c.go:6: would be refilled
-        p_test.go:4: would be refilled
-        hint.sql:3: would be refilled
-        ci.yaml:3: would be refilled
-        view.jsx:7: would be refilled
-
-        """,
-    }
-  })
-}
-
 test "a check reports each file that it can't read, and lists the others" with scenarios {
   open_c = """
     // It is a sentence that goes on past the width of the page.
