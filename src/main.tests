@@ -155,49 +155,6 @@ test "a check exits with 1 for an error, else with 3 if it listed anything" with
   })
 }
 
-test "here-documents and a dump's rows aren't comments, and what follows them is" with scenarios {
-  match_sh = """
-    if [[ a =~ ^(#|a) ]]; then cat <<EOF
-    # It is a sentence that goes on past the width of the page and then some more of it, too.
-    EOF
-    fi
-    # It is a sentence that goes on past the width of the page and then some more of it, too.
-
-    """
-  joined_sh = """
-    cat <<EOF
-    foo \\
-    EOF
-    # It is a sentence that goes on past the width of the page and then some more of it, too.
-    EOF
-    # It is a sentence that goes on past the width of the page and then some more of it, too.
-
-    """
-  dump_sql = """
-    COPY notes (body) FROM stdin;
-    -- It is a sentence that goes on past the width of the page and then some more of it, too.
-    \\.
-
-    -- It is a sentence that goes on past the width of the page and then some more of it, too.
-    SELECT 1;
-
-    """
-  with_tool(() => {
-    write_file("match.sh", match_sh)
-    write_file("joined.sh", joined_sh)
-    write_file("dump.sql", dump_sql)
-    expect run_command("--check match.sh joined.sh dump.sql") == CommandResult {
-      exit_code: 3,
-      stdout: """
-        match.sh:5: would be refilled
-        joined.sh:6: would be refilled
-        dump.sql:5: would be refilled
-
-        """,
-    }
-  })
-}
-
 test "a preview says why a paragraph is left too long" with scenarios {
   long_c = """
     // https://example.com/a/very/long/address/that/cannot/be/split/anywhere.html

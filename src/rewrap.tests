@@ -50,9 +50,3 @@ test "a refill never exposes a sample to the next run" {
   expect run(source, :c, Page { width: 62 }).findings.map(finding => finding.outcome)
     == [:unsettling, :keeps_shape]
 }
-
-test "SQL is refilled though a dialect that couldn't read the old file can read the new one" {
-  source = "select '\\'';\n-- It's one that goes on past the margin of Ann's page.\n"
-  expect rewrapped(source, 36, :sql)
-    == "select '\\'';\n-- It's one that goes on past\n-- the margin of Ann's page.\n"
-}

@@ -1,11 +1,172 @@
-// Draws files from the ways that a language writes its strings, and fills those with what could
-// mislead a scanner. The proofs and the audit take the scanner's word for where the comments are,
-// but these tests know, since they put them there.
+// What's in a string, a here-document or a table's rows isn't a comment.
 import random
-import ./helpers { found }
-import ./languages { Language }
-import ./page { Page }
-import ./rewrap
+import server/scenarios { CommandResult, run_command, write_file }
+import ../helpers { explained, found, rewrapped }
+import ../languages { Language }
+import ../main { with_tool }
+import ../page { Page }
+import ../rewrap
+
+test "a backtick in a Go character opens no string" {
+  source = """
+    package g
+    const q = '`'
+    const s = `
+    // this line is in a string and is far too long for it
+    `
+    const r = '`'
+    // The end.
+    """
+  expect explained(source, "g.go", :go, 40) == """
+    g.go:7: prose (reads as running text): fits
+        // The end.
+
+    """
+}
+
+test "a quote in a Rust character opens no string" {
+  source = """
+    const Q: char = '"';
+    const S: &str = "
+    // this line is in a string and is far too long for it
+    ";
+    const R: char = '"';
+    // The end.
+    """
+  expect explained(source, "q.rs", :rust, 40) == """
+    q.rs:6: prose (reads as running text): fits
+        // The end.
+
+    """
+}
+
+test "a raw string may have a longer prefix" {
+  c_source = """
+    auto s = u8R"(
+    // this line is in a string and is far too long for it
+    )";
+    // The end.
+    """
+  expect explained(c_source, "p.cpp", :c, 40) == """
+    p.cpp:4: prose (reads as running text): fits
+        // The end.
+
+    """
+
+  rust_source = """
+    const B: &[u8] = br#"a"
+    // this line is in a string and is far too long for it
+    "b"#;
+    // The end.
+    """
+  expect explained(rust_source, "p.rs", :rust, 40) == """
+    p.rs:4: prose (reads as running text): fits
+        // The end.
+
+    """
+}
+
+test "a raw string in a hole of another is a string" {
+  csharp_source = """
+    var s = $"""
+        \{f("""
+        // this line is in a string and is far too long for it
+        \""")}
+        \""";
+    // This is a comment that is much too long for the width.
+    """
+  expect explained(csharp_source, "a.cs", :csharp, 40) == """
+    a.cs:6: prose (reads as running text): refilled
+      - // This is a comment that is much too long for the width.
+      + // This is a comment that is
+      + // much too long for the width.
+
+    """
+
+  swift_source = """
+    let s = #"""
+        \\#(f(#"""
+        // this line is in a string and is far too long for it
+        \"""#))
+        \"""#
+    // This is a comment that is much too long for the width.
+    """
+  expect explained(swift_source, "a.swift", :swift, 40) == """
+    a.swift:6: prose (reads as running text): refilled
+      - // This is a comment that is much too long for the width.
+      + // This is a comment that is
+      + // much too long for the width.
+
+    """
+}
+
+test "what's between an include's angle brackets isn't a comment" {
+  source = """
+    #include <sys/*b.h>
+    // This is a comment that is much too long for the width.
+    int b;
+    """
+  expect explained(source, "i.c", :c, 40) == """
+    i.c:2: prose (reads as running text): refilled
+      - // This is a comment that is much too long for the width.
+      + // This is a comment that is
+      + // much too long for the width.
+
+    """
+}
+
+test "here-documents and a dump's rows aren't comments, and what follows them is" with scenarios {
+  match_sh = """
+    if [[ a =~ ^(#|a) ]]; then cat <<EOF
+    # It is a sentence that goes on past the width of the page and then some more of it, too.
+    EOF
+    fi
+    # It is a sentence that goes on past the width of the page and then some more of it, too.
+
+    """
+  joined_sh = """
+    cat <<EOF
+    foo \\
+    EOF
+    # It is a sentence that goes on past the width of the page and then some more of it, too.
+    EOF
+    # It is a sentence that goes on past the width of the page and then some more of it, too.
+
+    """
+  dump_sql = """
+    COPY notes (body) FROM stdin;
+    -- It is a sentence that goes on past the width of the page and then some more of it, too.
+    \\.
+
+    -- It is a sentence that goes on past the width of the page and then some more of it, too.
+    SELECT 1;
+
+    """
+  with_tool(() => {
+    write_file("match.sh", match_sh)
+    write_file("joined.sh", joined_sh)
+    write_file("dump.sql", dump_sql)
+    expect run_command("--check match.sh joined.sh dump.sql") == CommandResult {
+      exit_code: 3,
+      stdout: """
+        match.sh:5: would be refilled
+        joined.sh:6: would be refilled
+        dump.sql:5: would be refilled
+
+        """,
+    }
+  })
+}
+
+test "SQL is refilled though a dialect that couldn't read the old file can read the new one" {
+  source = "select '\\'';\n-- It's one that goes on past the margin of Ann's page.\n"
+  expect rewrapped(source, 36, :sql)
+    == "select '\\'';\n-- It's one that goes on past\n-- the margin of Ann's page.\n"
+}
+
+// The rest of these tests draw files from the ways that a language writes its strings, and fill
+// those with what could mislead a scanner. The proofs and the audit take the scanner's word for
+// where the comments are, but these tests know, since they put them there.
 
 // An opener, any run of the pieces, and a closer. CODE stands for any value.
 data Form { open: Text, pieces: List<Text>, close: Text }
