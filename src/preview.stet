@@ -1,5 +1,5 @@
 // Explains what each stretch was judged to be, and shows what would change.
-import ./rewrap { Finding, Outcome }
+import ./findings { Finding, Outcome }
 
 pub fn explain(file_name: Str, source: Str, findings: [Finding]) -> Text {
   var report = ""

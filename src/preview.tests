@@ -1,6 +1,7 @@
 import ./choice
 import ./helpers { explained }
 import ./page { Page }
+import ./rewrap
 
 test "each stretch has its lines, its kind, a reason and what's done with it" {
   source = """

@@ -1,51 +1,22 @@
 // Decides what to do with each stretch of a file's comments, and makes the new file.
-part specs/rewrap, proofs/rewrap
+part proofs/rewrap
 
 import ./audit
-import ./blocks { Block, Line }
+import ./blocks { Block }
 import ./choice { Range }
-import ./classify { Stretch }
 import ./coverage { covers }
 import ./fences
+import ./findings {
+  Finding, apply, growth, held_back, only_chosen, part_of, propose, refills_only_overlong,
+  replacement_is_in_place, rewritten, runs_of,
+}
 import ./languages { Language, Syntax }
 import ./page { Page }
-import ./paragraph { Margins, Paragraph, is_filled }
 import ./places { are_in_order, end_of }
 import ./scanner
 import ./tool_inputs
-import ./word_lists { words_in, words_join }
-import ./wording
-
-// With less room than this, a paragraph would become a column of single words.
-const min_room = 10
 
 const line_breaks = ascii_set("\r\n")
-
-pub type Outcome =
-  | not_chosen
-  | keeps_shape
-  | fits
-  | no_room           // its margins leave almost nothing of the width
-  | unbreakable       // no breaks would bring it any closer to the width
-  | unsettling        // new breaks would change how the lines around it are judged
-  | changes_encoding  // they would move "coding:" into or out of the lines that Python reads it in
-  | refilled(List<Text>)
-
-pub type Finding { pub readonly stretch: Stretch, pub readonly outcome: Outcome }
-  // A table, a drawing or code is never refilled.
-  claim if @stretch.reason.kind is :table | :drawing | :code {
-    @outcome is :keeps_shape | :not_chosen
-  }
-
-  // Nor is any stretch that holds a link definition, or a line with a remark of its own.
-  claim if @stretch.has_link_definition() or @stretch.has_remark() {
-    @outcome is :keeps_shape | :not_chosen
-  }
-
-  // The new lines have the old lines' words, and no break puts a list marker at the start of one.
-  claim if @outcome is :refilled(new_lines) { is_refill_of(@stretch, new_lines) }
-
-pub fn Finding.is_refilled(self) -> Bool { @outcome is :refilled(_) }
 
 // `text` is the new file, and `findings` are about the old one.
 pub data Rewrapped { text: Text, findings: List<Finding> }
@@ -114,6 +85,13 @@ pub fn run(source: Str, language: Language, page: Page, ranges: List<Range>? = n
   Rewrapped { text, findings }
 }
 
+spec fn refills_only_chosen(findings: [Finding], source: [u8], ranges: [Range]) -> Bool {
+  every finding in findings {
+    finding.outcome is not :refilled(_)
+      or any line in finding.stretch.lines { choice.is_chosen(source, ranges, line.start) }
+  }
+}
+
 fn refilled_places(findings: [Finding]) -> List<audit.Place> {
   findings.filter_map(finding => {
     if not finding.is_refilled() { return none }
@@ -175,7 +153,7 @@ fn review_block(source: Str, block: Block, syntax: Syntax, page: Page) -> List<F
   claim if succeeds and block.lines.size > 0 { covers(runs_of(result), block.lines) }
   claim if succeeds { refills_only_overlong(result, page) }
 
-  findings = judge(block, page)
+  findings = propose(block, page)
   if not findings.any(finding => finding.is_refilled()) { return findings }
 
   text = apply(source[..block.end()], findings, start: block.lines[0].start)
@@ -183,7 +161,7 @@ fn review_block(source: Str, block: Block, syntax: Syntax, page: Page) -> List<F
     return held_back(findings, :changes_encoding)
   }
 
-  if not judge_again(text, block, syntax, page).any(finding => finding.is_refilled()) {
+  if not propose_again(text, block, syntax, page).any(finding => finding.is_refilled()) {
     return findings
   }
 
@@ -210,10 +188,10 @@ fn frees_second_block(
 }
 
 // Returns what the next run would make of the block, if this were its new text.
-fn judge_again(text: Str, block: Block, syntax: Syntax, page: Page) -> List<Finding> {
+fn propose_again(text: Str, block: Block, syntax: Syntax, page: Page) -> List<Finding> {
   comments = scanner.find_comments(text, syntax) catch _ { fail FailedAudit {} }
   blocks.group(text, comments, syntax)
-    .flat_map(each => judge(Block { ..each, tildes_below: block.tildes_below }, page))
+    .flat_map(each => propose(Block { ..each, tildes_below: block.tildes_below }, page))
 }
 
 // Of the refills that a `whole` run makes in the block, this keeps the chosen ones, provided that a
@@ -244,7 +222,7 @@ fn narrow(
     return held_back(findings, :changes_encoding)
   }
 
-  if apply(text, judge_again(text, block, syntax, page)) == apply(through_block, whole, start) {
+  if apply(text, propose_again(text, block, syntax, page)) == apply(through_block, whole, start) {
     return findings
   }
 
@@ -296,14 +274,6 @@ fn contexts_of(source: Str, found: [Block]) -> List<Context> {
   })
 }
 
-fn only_chosen(findings: [Finding], marks: [Bool]) -> List<Finding> {
-  findings.map(finding => if finding.stretch.lines.any(line => marks[line.start]) {
-    finding
-  } else {
-    Finding { ..finding, outcome: :not_chosen }
-  })
-}
-
 fn is_at_top(source: Str, block: Block) -> Bool {
   block.lines[0].start <= tool_inputs.encoding_lines(source).size
 }
@@ -312,132 +282,4 @@ fn changes_encoding(source: Str, block: Block, new_text: Str) -> Bool {
   if not is_at_top(source, block) { return false }
   changed = source[..block.lines[0].start] + new_text + source[block.end()..]
   tool_inputs.declared_encoding(changed) != tool_inputs.declared_encoding(source)
-}
-
-fn held_back(findings: [Finding], outcome: Outcome) -> List<Finding> {
-  proved require outcome is not :refilled(_)
-  claim runs_of(result) == runs_of(findings)
-  claim every finding in result { finding.outcome is not :refilled(_) }
-
-  findings.map(finding => if finding.is_refilled() {
-    Finding { ..finding, outcome }
-  } else {
-    finding
-  })
-}
-
-fn judge(block: Block, page: Page) -> List<Finding> {
-  claim if block.lines.size > 0 { covers(runs_of(result), block.lines) }
-  claim refills_only_overlong(result, page)
-
-  stretches = classify.stretches(block)
-  findings = stretches.map(stretch => Finding { stretch, outcome: decide(stretch, page) })
-  prove runs_of(findings) == classify.runs_of(stretches)
-  findings
-}
-
-fn decide(stretch: Stretch, page: Page) -> Outcome {
-  proved require stretch.is_safe()
-  claim if result is :refilled(new_lines) { is_refill_of(stretch, new_lines) }
-
-  // Only a paragraph that exceeds the width is refilled.
-  claim if result is :refilled(_) { is_overlong(stretch, page) }
-
-  if stretch.reason.keeps_lines or not stretch.reason.kind.may_refill { return :keeps_shape }
-  excess = stretch.lines.sum(line => page.excess(line.whole()))
-  if excess == 0 { return :fits }
-  prove is_overlong(stretch, page)
-
-  lead_size = margin_lead_size(stretch, page)
-  paragraph = paragraph_of(stretch, lead_size)
-  if page.width - page.column_after(paragraph.prefix) < min_room { return :no_room }
-
-  // A refill leaves the least excess that there can be, so a second run finds nothing to improve.
-  lines = paragraph.refill(page)
-  proof lead_is_text(stretch, lead_size, paragraph, lines)
-  if lines.sum(line => page.excess(line)) < excess { :refilled(lines) } else { :unbreakable }
-}
-
-// Returns how much of the first line's text is refilled as margin. That's its lead, unless a line
-// has to end there, as it does after "<li>Yes." and never after an item's own number.
-fn margin_lead_size(stretch: Stretch, page: Page) -> Size {
-  claim result == 0 or result == stretch.lead.size
-
-  (text, size) = (stretch.lines[0].text, stretch.lead.size)
-  ends_line = page.breaks_sentences
-    and stretch.lead.reason is :tag
-    and wording.is_sentence_break(text[..size].trim_end(), text[size..])
-  if ends_line { 0 } else { size }
-}
-
-fn paragraph_of(stretch: Stretch, lead_size: Size) -> Paragraph {
-  claim is_paragraph_of(stretch, lead_size, result)
-
-  lines = stretch.lines
-  (first, lead) = (lines[0], stretch.lead)
-  var texts = lines.map(line => line.text[..])
-  texts[0] = first.text[lead_size..]
-  Paragraph {
-    first_prefix: first.prefix + first.text[..lead_size],
-    prefix: if lines.size > 1 { lines[1].prefix } else { first.next_prefix + lead.hanging_indent },
-    texts,
-    suffix: lines[lines.size - 1].suffix,
-  }
-}
-
-// Returns the file from `start` on, with its refilled paragraphs in place of the old ones.
-fn apply(source: Str, findings: [Finding], start: Size = 0) -> Text {
-  claim if start == 0 and are_in_order(runs_of(findings), source, source.size) {
-    result.bytes == rewritten(source, findings, source.size)
-  }
-
-  spec is_whole = start == 0 and are_in_order(runs_of(findings), source, source.size)
-  var output = "", copied = start
-  for at, finding in findings {
-    invariant if is_whole {
-      copied <= reach(findings[..at]) <= source.size
-        and output.bytes + source.bytes[copied..reach(findings[..at])]
-          == rewritten(source, findings[..at], reach(findings[..at]))
-    }
-
-    prove if is_whole { is_next(source, findings, at) } by { each_is_next(source, findings, at) }
-    prove if is_whole {
-      source.bytes[copied..finding.start()]
-        == source.bytes[copied..reach(findings[..at])]
-          + source.bytes[reach(findings[..at])..finding.start()]
-    }
-
-    prove if is_whole {
-      source.bytes[copied..finding.end()]
-        == source.bytes[copied..finding.start()] + source.bytes[finding.start()..finding.end()]
-    }
-
-    :refilled(new_lines) = finding.outcome else continue
-    old_lines = finding.stretch.lines
-    output.add(source[copied..old_lines[0].start])
-    copied = old_lines[old_lines.size - 1].end()
-    output.add(new_lines.join(line_ending(source, copied)))
-  }
-
-  prove findings[..findings.size] == findings
-  prove if is_whole {
-    source.bytes[copied..]
-      == source.bytes[copied..reach(findings)] + source.bytes[reach(findings)..]
-  }
-
-  output.add(source[copied..])
-  output
-}
-
-// Returns the line ending at `at`, or the one before it if the file ends there.
-fn line_ending(source: Str, at: Size) -> Str {
-  claim result == if has_crlf(source, at) { "\r\n" } else { "\n" }
-
-  is_crlf = if at < source.size {
-    source[at] == '\r'
-  } else {
-    source.cut_last('\n').0.ends_with("\r") and source.has('\n')
-  }
-
-  if is_crlf { "\r\n" } else { "\n" }
 }

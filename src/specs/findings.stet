@@ -1,5 +1,5 @@
 // The terms that the claims about a new file are stated in. None of this is built.
-part of rewrap
+part of findings
 
 // The new lines keep the first line's left margin and the last line's right one.
 spec fn is_refill_of(stretch: Stretch, new_lines: [Text]) -> Bool {
@@ -22,37 +22,30 @@ spec fn is_overlong(stretch: Stretch, page: Page) -> Bool {
   any line in stretch.lines { page.column_after(line.whole().trim_end()) > page.width }
 }
 
-spec fn refills_only_overlong(findings: [Finding], page: Page) -> Bool {
+pub spec fn refills_only_overlong(findings: [Finding], page: Page) -> Bool {
   every finding in findings {
     finding.outcome is not :refilled(_) or is_overlong(finding.stretch, page)
   }
 }
 
-spec fn refills_only_chosen(findings: [Finding], source: [u8], ranges: [Range]) -> Bool {
-  every finding in findings {
-    finding.outcome is not :refilled(_)
-      or any line in finding.stretch.lines { choice.is_chosen(source, ranges, line.start) }
-  }
-}
-
-spec fn runs_of(findings: [Finding]) -> List<List<Line>> {
+pub spec fn runs_of(findings: [Finding]) -> List<List<Line>> {
   findings.map(finding => finding.stretch.lines)
 }
 
-spec fn Finding.start(self) -> Int {
+pub spec fn Finding.start(self) -> Int {
   if @stretch.lines.first() is some(line) { line.start } else { 0 }
 }
 
-spec fn Finding.end(self) -> Int {
+pub spec fn Finding.end(self) -> Int {
   if @stretch.lines.last() is some(line) { end_of(line) } else { 0 }
 }
 
-spec fn part_of(source: [u8], start: Int, end: Int) -> [u8] {
+pub spec fn part_of(source: [u8], start: Int, end: Int) -> [u8] {
   if 0 <= start <= end <= source.size { source[start..end] } else { [] }
 }
 
 // What the new file has in place of the stretch.
-spec fn Finding.replacement(self, source: [u8]) -> [u8] {
+pub spec fn Finding.replacement(self, source: [u8]) -> [u8] {
   :refilled(new_lines) = @outcome else return part_of(source, @start(), @end())
   new_lines.map(line => line.bytes).join(if has_crlf(source, @end()) { "\r\n" } else { "\n" })
 }
@@ -64,7 +57,7 @@ spec fn has_crlf(source: [u8], at: Int) -> Bool {
 }
 
 // The file up to `end`, with each stretch's replacement, and all that's between them as it was.
-spec fn rewritten(source: [u8], findings: [Finding], end: Int) -> [u8] {
+pub spec fn rewritten(source: [u8], findings: [Finding], end: Int) -> [u8] {
   last = findings.last() else return part_of(source, 0, end)
   rewritten(source, findings[..findings.size - 1], last.start())
     + last.replacement(source)
@@ -72,6 +65,6 @@ spec fn rewritten(source: [u8], findings: [Finding], end: Int) -> [u8] {
 }
 
 // How far these stretches' replacements move what comes after them.
-spec fn growth(source: [u8], findings: [Finding]) -> Int {
+pub spec fn growth(source: [u8], findings: [Finding]) -> Int {
   findings.sum(finding => finding.replacement(source).size - (finding.end() - finding.start()))
 }
