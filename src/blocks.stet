@@ -77,6 +77,7 @@ pub data Block {
   tildes_below: Size = 0,  // the longest line of only tildes in the later blocks of its comment
 }
 
+pub fn Block.start(self) -> Size { @lines[0].start }
 pub fn Block.end(self) -> Size { @lines[@lines.size - 1].end() }
 
 // A whole line of the file, without its line ending.

@@ -13,14 +13,18 @@ import ./wording
 // With less room than this, a paragraph would become a column of single words.
 const min_room = 10
 
+// Why refills that were proposed aren't made.
+pub type Objection =
+  | unsettling        // new breaks would change how the lines around them are judged
+  | changes_encoding  // they would move "coding:" into or out of the lines that Python reads it in
+
 pub type Outcome =
   | not_chosen
   | keeps_shape
   | fits
-  | no_room           // its margins leave almost nothing of the width
-  | unbreakable       // no breaks would bring it any closer to the width
-  | unsettling        // new breaks would change how the lines around it are judged
-  | changes_encoding  // they would move "coding:" into or out of the lines that Python reads it in
+  | no_room      // its margins leave almost nothing of the width
+  | unbreakable  // no breaks would bring it any closer to the width
+  | held_back(Objection)
   | refilled(List<Text>)
 
 pub type Finding { pub readonly stretch: Stretch, pub readonly outcome: Outcome }
@@ -38,6 +42,8 @@ pub type Finding { pub readonly stretch: Stretch, pub readonly outcome: Outcome 
   claim if @outcome is :refilled(new_lines) { is_refill_of(@stretch, new_lines) }
 
 pub fn Finding.is_refilled(self) -> Bool { @outcome is :refilled(_) }
+
+pub fn has_refills(findings: [Finding]) -> Bool { findings.any(finding => finding.is_refilled()) }
 
 // Returns what would be done with each of the block's stretches, if nothing else were at stake.
 pub fn propose(block: Block, page: Page) -> List<Finding> {
@@ -99,21 +105,22 @@ fn paragraph_of(stretch: Stretch, lead_size: Size) -> Paragraph {
   }
 }
 
-pub fn only_chosen(findings: [Finding], marks: [Bool]) -> List<Finding> {
-  findings.map(finding => if finding.stretch.lines.any(line => marks[line.start]) {
+pub fn only_chosen(findings: [Finding], chosen_bytes: [Bool]) -> List<Finding> {
+  findings.map(finding => if finding.stretch.lines.any(line => chosen_bytes[line.start]) {
     finding
   } else {
     Finding { ..finding, outcome: :not_chosen }
   })
 }
 
-pub fn held_back(findings: [Finding], outcome: Outcome) -> List<Finding> {
-  proved require outcome is not :refilled(_)
-  claim runs_of(result) == runs_of(findings)
-  claim every finding in result { finding.outcome is not :refilled(_) }
+// Returns the findings without their refills, if there's an objection to those.
+pub fn held_back(take findings: List<Finding>, objection: Objection?) -> List<Finding> {
+  claim runs_of(result) == runs_of(old findings)
+  claim if objection is none { result == old findings } else { not has_refills(result) }
 
+  reason = objection else return findings
   findings.map(finding => if finding.is_refilled() {
-    Finding { ..finding, outcome }
+    Finding { ..finding, outcome: :held_back(reason) }
   } else {
     finding
   })

@@ -43,14 +43,14 @@ fn places_of(source: Str, findings: [Finding]) -> List<Text> {
 
 // A stretch that isn't chosen has none, and isn't shown.
 table verdict_of(outcome: Outcome) -> Str? {
-  :not_chosen       => none
-  :keeps_shape      => "left as it is"
-  :fits             => "fits"
-  :no_room          => "too long, but indented too far to refill"
-  :unbreakable      => "too long, but no break would help"
-  :unsettling       => "too long, but new breaks would change how the lines near it are judged"
-  :changes_encoding => "too long, but new breaks would change the encoding that Python reads"
-  :refilled(_)      => "refilled"
+  :not_chosen                   => none
+  :keeps_shape                  => "left as it is"
+  :fits                         => "fits"
+  :no_room                      => "too long, but indented too far to refill"
+  :unbreakable                  => "too long, but no break would help"
+  :held_back(:unsettling)       => "too long, but new breaks would change how the lines near it are judged"
+  :held_back(:changes_encoding) => "too long, but new breaks would change the encoding that Python reads"
+  :refilled(_)                  => "refilled"
 }
 
 // Ends the line, and keeps a file's control characters from reaching the terminal.

@@ -48,5 +48,5 @@ test "a refill never exposes a sample to the next run" {
     // traits::compare(substring.data(), str.data(), rlen, a[0], b[0],
     """
   expect run(source, :c, Page { width: 62 }).findings.map(finding => finding.outcome)
-    == [:unsettling, :keeps_shape]
+    == [:held_back(:unsettling), :keeps_shape]
 }

@@ -2,11 +2,6 @@
 import ./blocks { Block }
 import ./languages { Language }
 
-const blanks = ascii_set(" \t")
-
-const encoding_bytes =
-  ascii_set_where(byte => byte is 'a'..='z' | 'A'..='Z' | '0'..='9' | '-' | '_' | '.')
-
 pub fn mark(source: Str, language: Language, edit found: List<Block>) {
   claim blocks.runs_of(found) == blocks.runs_of(old found)
 
@@ -58,23 +53,4 @@ fn is_example_output(block: Block) -> Bool {
   first = block.lines.first_where(line => not line.is_blank()) else return false
   text = first.text.lower_ascii()
   text.starts_with("output:") or text.starts_with("unordered output:")
-}
-
-// The lines in which Python looks for the name of a file's encoding.
-pub fn encoding_lines(source: Str) -> Str {
-  rest = source.cut('\n').1 else return source
-  source[..source.size - rest.size + rest.find_or_end('\n')]
-}
-
-// Any "coding:" or "coding=" there declares it, even in the middle of a sentence.
-pub fn declared_encoding(source: Str) -> Str? {
-  var rest = encoding_lines(source)
-  loop {
-    rest = try rest.cut_text("coding").1
-    if rest.get(0) is not ':' | '=' { continue }
-
-    start = rest.skip(1, blanks)
-    end = rest.skip(start, encoding_bytes)
-    if end > start { return rest[start..end] }
-  }
 }

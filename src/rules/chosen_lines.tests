@@ -174,14 +174,14 @@ test "a chosen paragraph is left too long if a run on the whole file would leave
     // traits::compare(substring.data(), str.data(), rlen, a[0], b[0],
     """
   expect with_lines(source, [1], 62).findings.map(finding => finding.outcome)
-    == [:unsettling, :not_chosen, :not_chosen]
+    == [:held_back(:unsettling), :not_chosen, :not_chosen]
 }
 
 test "a chosen paragraph is left too long if a later run would then pass over the next one" {
   // Once it's refilled, the first line opens a fence.
   unsettled = "// ``` aaaa bbbb cccc dddd `e`\n//\n// aaaa bbbb cccc dddd\n"
   source = unsettled + "int a;\n// aaaa bbbb cccc dddd\n"
-  expect with_lines(source, [1]).findings[0].outcome is :unsettling
+  expect with_lines(source, [1]).findings[0].outcome is :held_back(:unsettling)
   expect checked_choice(source, [1, 5], 20) == unsettled + "int a;\n// aaaa bbbb\n// cccc dddd\n"
   expect checked_choice(source, [1, 3, 5], 20) == rewrapped(source, 20)
 }
@@ -189,7 +189,7 @@ test "a chosen paragraph is left too long if a later run would then pass over th
 test "a chosen paragraph is left too long if a later run would then pass over another block" {
   source = "// ``` aaaa bbbb cccc dddd `e`\n{each("///", "\n//")} aaaa bbbb cccc dddd\n"
   expect checked_choice(source, [1], 20) == source
-  expect with_lines(source, [1]).findings[0].outcome is :unsettling
+  expect with_lines(source, [1]).findings[0].outcome is :held_back(:unsettling)
 
   // It does no harm to hide a block that fits.
   harmless = "// ``` aaaa bbbb cccc dddd `e`\n/// It fits.\n"

@@ -49,7 +49,7 @@ test "both of Python's first two comments are left too long, and later ones are 
   source = above + python_top
   expect rewrap.run(source, :python, Page { width: 50 }).findings
       .map(finding => finding.outcome)[..2]
-    == [:unsettling, :changes_encoding]
+    == [:held_back(:unsettling), :held_back(:changes_encoding)]
   expect rewrapped(source, 50, :python) == above + python_top_filled
   expect checked_choice(source, [1, 5], 50, :python) == above + python_top_filled
   expect not rewrapped(source, 50, :shell).starts_with(python_top)
@@ -119,6 +119,6 @@ test "a chosen paragraph doesn't declare an encoding, though it wouldn't if the 
     #   for coding=ascii and for all of the others that there are.
 
     """
-  expect with_lines(source, [2], 50, :python).findings[1].outcome is :changes_encoding
+  expect with_lines(source, [2], 50, :python).findings[1].outcome is :held_back(:changes_encoding)
   expect checked_choice(source, [1, 2], 50, :python) != source
 }
