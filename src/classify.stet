@@ -85,7 +85,7 @@ fn divide(lines: [Line], tildes_below: Size = 0, is_quoted: Bool = false) -> Lis
     invariant are_safe(found)
 
     // A quotation finds its own fences, unless a ">" in the sample would cut it in two.
-    quoted_size = fences.quoted_size(lines[at..], around[at])
+    quoted_size = fences.opened_in_quotation(lines[at], around[at])?.sample_size(lines[at..])
     if quoted_size is some(size) and quotation_size(lines[at..at + size]) == size {
       at += size
       continue

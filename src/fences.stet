@@ -1,12 +1,47 @@
-// Recognizes the lines of backticks or tildes that a sample is put between.
-import ./blocks { Block, Line }
+// Recognizes the lines of backticks or tildes that a sample is put between, and finds its end.
+import ./blocks { Line }
 import ./items
-import ./quotes { part_marks }
-import ./scanner { Comment }
+import ./quotes { part_marks, quote_marks }
 import ./wording
 
 // What rules and closing fences are drawn with.
-const line_marks = ascii_set("`~-=_*#+ ")
+const rule_bytes = ascii_set("`~-=_*#+ ")
+
+// The `run` of backticks or tildes that opens a sample. If it's quoted, it comes after `marks`.
+pub type Fence { run: Text, marks: Text = "" }
+
+// Counts the lines under the fence that its sample takes: as far as a line that closes it, or else
+// to the end of its quotation. Returns none if it's still open under the last.
+fn Fence.end_in(self, below: [Line]) -> Size? {
+  for at, line in below {
+    inside = line.text.strip_prefix(@marks) else return at
+    if closes(inside.trim_start(), @run) { return at + 1 }
+  }
+
+  none
+}
+
+fn closes(text: Str, run: Str) -> Bool {
+  text.starts_with(run) and text.bytes.all(byte => byte == text[0])
+}
+
+// Counts the lines of the sample that the fence opens in the first. One that never ends takes all.
+pub fn Fence.sample_size(self, lines: [Line]) -> Size {
+  1 + (@end_in(lines[1..]) else lines.size - 1)
+}
+
+// Returns the fence that's open under these lines, given the one that's `open` above them.
+pub fn left_open(lines: [Line], around: [Surroundings], take open: Fence? = none) -> Fence? {
+  var at: Size = 0
+  if open is some(fence) { at = fence.end_in(lines) else return open }
+  while at < lines.size {
+    fence = opened_by(lines[at], around[at])
+    at += 1
+    if fence is some(opened) { at += opened.end_in(lines[at..]) else return fence }
+  }
+
+  none
+}
 
 // What tells a fence of four or more tildes from a rule or a heading's underline.
 pub data Surroundings {
@@ -15,9 +50,12 @@ pub data Surroundings {
   backticks_below: Size,  // the same for backticks, within the block
 }
 
-pub fn Surroundings.has_closer(self, fence: Str) -> Bool {
-  fence.size <= if fence.starts_with("`") { @backticks_below } else { @tildes_below }
+// Whether a later line could close a fence with this run.
+fn Surroundings.has_closer(self, run: Str) -> Bool {
+  run.size <= if run.starts_with("`") { @backticks_below } else { @tildes_below }
 }
+
+pub fn Fence.is_closed_later(self, around: Surroundings) -> Bool { around.has_closer(@run) }
 
 // Returns each line's surroundings, given `tildes_below` for the last. Those of a quoted line are
 // among the lines that have its marks.
@@ -26,10 +64,10 @@ pub fn surroundings(lines: [Line], tildes_below: Size) -> List<Surroundings> {
   for at, line in reverse lines {
     (marks, text) = part_marks(line.text)
     above = if at > 0 { lines[at - 1].text.strip_prefix(marks) else "" } else { "" }
-    is_under_text = above.skip(0, line_marks) < above.size and not above.ends_with(":")
+    is_under_text = above.skip(0, rule_bytes) < above.size and not above.ends_with(":")
     edit longest = longest_by_marks.get_or_insert(marks, if marks == "" { tildes_below } else { 0 })
     found.push(Surroundings { is_under_text, tildes_below: longest, backticks_below })
-    longest = max(longest, lone_tildes(text))
+    longest = max(longest, closing_tildes(text))
     if closes(line.text, "`") { backticks_below = max(backticks_below, line.text.size) }
   }
 
@@ -37,12 +75,30 @@ pub fn surroundings(lines: [Line], tildes_below: Size) -> List<Surroundings> {
   found
 }
 
-fn lone_tildes(text: Str) -> Size {
+// The size of the text if it has only tildes, or else 0.
+pub fn closing_tildes(text: Str) -> Size {
   if closes(text, "~") { text.size } else { 0 }
 }
 
-// Returns the fence that the line opens, perhaps after a bullet or a tag.
-pub fn opened_by(text: Str, around: Surroundings) -> Str? {
+// Returns the fence that the line opens, unless the line is quoted.
+pub fn opened_by(line: Line, around: Surroundings) -> Fence? {
+  claim if result is not none { line.text.size > 0 }
+
+  reading = line.reading()
+  Fence { run: try opening_run(reading, around) }
+}
+
+// The same for a line that is.
+pub fn opened_in_quotation(line: Line, around: Surroundings) -> Fence? {
+  claim if result is not none { line.text.size > 0 }
+
+  marks = try quote_marks(line.text)
+  reading = line.reading()
+  Fence { run: try opening_run(reading[marks.size..].trim_start(), around), marks }
+}
+
+// Returns the run that the text opens a fence with, perhaps after a bullet or a tag.
+fn opening_run(text: Str, around: Surroundings) -> Str? {
   claim if result is not none { text.size > 0 }
 
   lead = items.lead_of(text)
@@ -52,21 +108,21 @@ pub fn opened_by(text: Str, around: Surroundings) -> Str? {
     else => text
   }
 
-  fence = rest[..rest.skip(0, if rest.starts_with("`") { ascii_set("`") } else { ascii_set("~") })]
-  if fence.size < 3 { return none }
+  run = rest[..rest.skip(0, if rest.starts_with("`") { ascii_set("`") } else { ascii_set("~") })]
+  if run.size < 3 { return none }
 
-  label = rest[fence.size..].trim_start()
-  is_fence = if fence.starts_with("`") {
+  label = rest[run.size..].trim_start()
+  is_fence = if run.starts_with("`") {
     not label.has('`')
   } else {
     may_underline = around.is_under_text and lead.reason is not :item | :tag
-    fence.size == 3
-      or (around.has_closer(fence)
+    run.size == 3
+      or (around.has_closer(run)
         and not may_underline
         and (label.is_empty() or may_name_language(label)))
   }
 
-  if is_fence { fence } else { none }
+  if is_fence { run } else { none }
 }
 
 // Returns a tag's line from its fence on. A type and a name may come before that, and so may a
@@ -90,99 +146,4 @@ fn after_tag(text: Str) -> Str? {
 // Such as "sh", "c++" or Doxygen's "{.py}".
 fn may_name_language(text: Str) -> Bool {
   text.words().count() == 1 and not text.has('~') and text.bytes.any(byte => byte.is_letter())
-}
-
-pub fn closes(text: Str, fence: Str) -> Bool {
-  text.starts_with(fence) and text.bytes.all(byte => byte == text[0])
-}
-
-// Returns the fence that's open under the line, given the one that's `open` above it.
-pub fn open_after(take open: Text?, line: Line, around: Surroundings) -> Text? {
-  if open is some(fence) {
-    return if closes(line.text, fence) { none } else { open }
-  }
-
-  reading = line.reading()
-  Text(try opened_by(reading, around))
-}
-
-// Counts the lines of a sample, if the first is quoted and opens a fence. It ends with its
-// quotation.
-pub fn quoted_size(lines: [Line], around: Surroundings) -> Size? {
-  claim if result is some(size) { 0 < size <= lines.size and lines[0].text.size > 0 }
-
-  reading = lines[0].reading()
-  (marks, text) = part_marks(reading)
-  if marks.is_empty() { return none }
-  fence = try opened_by(text, around)
-  for at in 1..lines.size {
-    inside = lines[at].text.strip_prefix(marks) else return at
-    if closes(inside.trim_start(), fence) { return at + 1 }
-  }
-
-  lines.size
-}
-
-// A sample goes on past an empty line, another marker or one of Rust's attributes, though those end
-// a block. This marks the blocks that start inside one. There's no telling whether an attribute's
-// fence opens or closes, so it marks all of the comment that goes on from one.
-pub fn mark_continued(source: Str, comments: [Comment], edit found: List<Block>) {
-  claim blocks.runs_of(found) == blocks.runs_of(old found)
-
-  note_tildes_below(source, edit found)
-  var open: Text? = none
-  for at in 0..found.size {
-    start = found[at].lines[0].start
-    if comments[comments.partition_point(comment => comment.end <= start)].follows_fence {
-      found[at].setting = :fenced
-      open = none
-      continue
-    }
-
-    if open is not none {
-      if may_be_in_sample(gap_above(source, found, at)) {
-        found[at].setting = :fenced
-      } else {
-        open = none
-      }
-    }
-
-    around = surroundings(found[at].lines, found[at].tildes_below)
-    for row, line in found[at].lines { open = open_after(open, line, around[row]) }
-  }
-}
-
-// Line comments that touch are one comment, whatever their markers. One that's documentation also
-// goes on past empty lines and attributes.
-fn note_tildes_below(source: Str, edit found: List<Block>) {
-  claim blocks.runs_of(found) == blocks.runs_of(old found)
-
-  var touching: Size = 0, further: Size = 0
-  for at in reverse 0..found.size {
-    marker = found[at].lines[0].prefix.trim()
-    if found[at].setting is not :own_lines or marker.starts_with("/*") {
-      (touching, further) = (0, 0)
-      continue
-    }
-
-    found[at].tildes_below = if marker is "///" | "//!" { further } else { touching }
-    if at == 0 { break }
-
-    longest = found[at].lines.map(line => lone_tildes(line.text)).max() else 0
-    gap = gap_above(source, found, at)
-    touching = if gap is "\n" | "\r\n" { max(touching, longest) } else { 0 }
-    further = if may_be_in_sample(gap) { max(further, longest) } else { 0 }
-  }
-}
-
-fn gap_above(source: Str, found: [Block], at: Size) -> Str {
-  from source
-
-  source[found[at - 1].end()..found[at].lines[0].start]
-}
-
-// Whether what's between two blocks is only white space or attributes.
-fn may_be_in_sample(gap: Str) -> Bool {
-  code = gap.trim()
-  code.is_empty() or (code.starts_with("#") and code.ends_with("]"))
 }

@@ -37,39 +37,38 @@ pub fn delimited(lines: [Line], around: [fences.Surroundings]) -> (Reason, Size)
     reason.keeps_lines and size > 0 and lines[0].text.size > 0
   }
 
-  text = lines[0].reading()
+  text = lines[0].text
   if text == "@example" or text.starts_with("@example ") {
     return (:session, example_size(lines, around))
   }
 
-  if fences.opened_by(text, around[0]) is some(fence) {
-    return (:fenced, size_through(lines, line => fences.closes(line, fence)))
+  if fences.opened_by(lines[0], around[0]) is some(fence) {
+    return (:fenced, fence.sample_size(lines))
   }
 
   // If this ends between two fences, there's no telling which of the later ones open a sample.
-  (reason, size) = try tagged_or_prompted(lines, text)
-  var open: Text? = none
-  for at in 0..size { open = fences.open_after(open, lines[at], around[at]) }
-
-  is_cut = open is some(fence) and around[size - 1].has_closer(fence)
+  (reason, size) = try tagged_or_prompted(lines)
+  is_cut = fences.left_open(lines[..size], around) is some(fence)
+    and fence.is_closed_later(around[size - 1])
   (reason, if is_cut { lines.size } else { size })
 }
 
 // An example goes on to the next tag that isn't between fences.
 fn example_size(lines: [Line], around: [fences.Surroundings]) -> Size {
-  var open: Text? = none
-  for at, line in lines {
-    if at > 0 and open is none and line.text.starts_with("@") { return at }
-    open = fences.open_after(open, line, around[at])
+  var size: Size = 0
+  loop {
+    size += fences.opened_by(lines[size], around[size])?.sample_size(lines[size..]) else 1
+    if size == lines.size or lines[size].text.starts_with("@") { return size }
   }
-
-  lines.size
 }
 
-// Finds the other kinds of sample, given the first line's `text`.
-fn tagged_or_prompted(lines: [Line], text: Str) -> (Reason, Size)? {
-  claim if result is some((reason, size)) { reason.keeps_lines and size > 0 and text.size > 0 }
+// Finds the other kinds of sample.
+fn tagged_or_prompted(lines: [Line]) -> (Reason, Size)? {
+  claim if result is some((reason, size)) {
+    reason.keeps_lines and size > 0 and lines[0].text.size > 0
+  }
 
+  text = lines[0].text
   if tag_pairs.first_where(((open, close)) => opens_tag(text, open, close)) is some((_, close)) {
     return (:fenced, size_through(lines, line => line.contains(close)))
   }

@@ -1,6 +1,6 @@
 // A file to be rewrapped, with the blocks of comment that were found in it.
 import ./blocks { Block }
-import ./fences
+import ./continued_fences
 import ./languages { Language, Syntax }
 import ./places { are_in_order }
 import ./scanner
@@ -31,7 +31,7 @@ pub fn blocks_in(source: Str, language: Language) -> List<Block> {
   syntax = language.syntax()
   comments = scanner.find_comments(source, syntax)
   var found = blocks.group(source, comments, syntax)
-  fences.mark_continued(source, comments, edit found)
+  continued_fences.set_apart(source, comments, edit found)
   tool_inputs.mark(source, language, edit found)
   found
 }
