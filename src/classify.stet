@@ -92,7 +92,7 @@ fn divide(lines: [Line], tildes_below: Size = 0, is_quoted: Bool = false) -> Lis
     }
 
     (reason, size) = quoted_size.map(size => (Reason.fenced, size))
-      else samples.delimited(lines[at..], around[at..]) else {
+      else samples.starting(lines[at..], around[at..]) else {
         at += 1
         continue
       }

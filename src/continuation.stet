@@ -1,9 +1,10 @@
 // Tells whether a paragraph goes on in the next line.
 import ./blocks { Line }
+import ./code_words
+import ./directives
 import ./items { Lead, Numbering }
 import ./markers
 import ./quotes { looks_quoted }
-import ./samples
 import ./wording
 
 // Whether the first line of `rest` belongs to the paragraph that has these lines so far.
@@ -11,7 +12,9 @@ pub fn goes_on(lines: [Line], lead: Lead, rest: [Line], numbering: Numbering) ->
   (last, next) = (lines[lines.size - 1], rest[0])
   if next.is_blank() or is_deliberate_break(last, next) { return false }
   if looks_quoted(next.text) or items.starts_item(lead, last, rest, numbering) { return false }
-  if items.is_lone_tag(next.text) or samples.is_directive(next) or samples.is_statement(next.text) {
+  if items.is_lone_tag(next.text)
+      or directives.is_directive(next)
+      or code_words.is_statement(next.text) {
     return false
   }
 
@@ -22,8 +25,9 @@ pub fn goes_on(lines: [Line], lead: Lead, rest: [Line], numbering: Numbering) ->
   runs_through = wording.dangles(last.text)
     or wording.dangles(next.text)
     or wording.ends_sentence(next.text)
-    or samples.has_article(next.text)
-  if samples.resembles_code(next.text) and not (is_mid_sentence and is_aligned and runs_through) {
+    or code_words.has_article(next.text)
+  if code_words.resembles_code(next.text)
+      and not (is_mid_sentence and is_aligned and runs_through) {
     return false
   }
 

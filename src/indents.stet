@@ -1,8 +1,8 @@
 // Measures a line's indent from the items and the hanging text that are still open above it.
 import ./blocks { Line }
+import ./directives
 import ./items
 import ./passages { Passage, sample_indent }
-import ./samples
 import ./wording
 
 // Text that hangs directly under a tag or a term. Its lines go as far as `end`.
@@ -95,5 +95,5 @@ pub fn margin_of(lines: [Line]) -> Size? {
 
 fn starts_with_word(line: Line) -> Bool {
   (wording.is_capitalized(line.text) or wording.is_lowercase(line.reading()))
-    and not samples.is_directive(line)
+    and not directives.is_directive(line)
 }

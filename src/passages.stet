@@ -1,14 +1,15 @@
 // Judges what a line starts, and finds how many lines go with it.
 import ./blocks { Line, without_last_blanks }
+import ./code_words
 import ./continuation
 import ./coverage { is_quote_marks }
+import ./directives
 import ./excerpts { Excerpt }
 import ./figures
 import ./headings
 import ./items { Lead, Numbering }
 import ./quotes { has_odd_quote, looks_quoted, quotation_size, quote_marks }
 import ./reasons { Reason }
-import ./samples
 
 // Markdown takes text that's indented this far for code.
 pub const sample_indent = 4
@@ -44,30 +45,32 @@ pub fn first_in(excerpt: Excerpt, depth: Int, numbering: Numbering) -> Passage {
     return Passage { form: :quotation(marks.size), size: quotation_size(lines) }
   }
 
-  if samples.is_directive(first) { return fixed(:directive) }
+  if directives.is_directive(first) { return fixed(:directive) }
   if items.is_lone_tag(first.text) or items.is_hanging_tag(lines) { return fixed(:lone_tag) }
 
   // Code often lines up as a table does.
   (reading, in_figure) = (first.reading(), excerpt.figures[0])
-  if samples.is_statement(reading) and in_figure is not :strokes { return code(lines, depth) }
-  if in_figure is :short_rows and samples.resembles_code(reading) { return code(lines, depth) }
+  if code_words.is_statement(reading) and in_figure is not :strokes { return code(lines, depth) }
+  if in_figure is :short_rows and code_words.resembles_code(reading) { return code(lines, depth) }
   if in_figure is not none { return figure(excerpt) }
 
   // An indent makes a sample of anything but an item that's clearly prose.
   lead = items.lead_of(reading)
   text = first.text[lead.size..]
   if lead.reason is :item
-      and (not is_indented or samples.is_clearly_prose(text))
-      and not samples.resembles_code(text) {
+      and (not is_indented or code_words.is_clearly_prose(text))
+      and not code_words.resembles_code(text) {
     if looks_quoted(text) { return odd_quotation(lines) }
     return paragraph(excerpt, lead, numbering)
   }
 
-  if is_indented or (depth > 1 and not samples.is_clearly_prose(text)) { return code(lines, depth) }
+  if is_indented or (depth > 1 and not code_words.is_clearly_prose(text)) {
+    return code(lines, depth)
+  }
 
   heading = headings.find(excerpt)
   if heading is :certain { return fixed(:heading) }
-  if lead.reason is not :tag and samples.resembles_code(text) { return code(lines, depth) }
+  if lead.reason is not :tag and code_words.resembles_code(text) { return code(lines, depth) }
   if has_odd_quote(first.text) { return odd_quotation(lines) }
   if heading is :possible and not first.is_pinned() { return fixed(:heading) }
   paragraph(excerpt, lead, numbering)
@@ -87,7 +90,7 @@ fn code(lines: [Line], depth: Int) -> Passage {
     return fixed(:indented, without_last_blanks(lines[..size]).size)
   }
 
-  var size = 1, brackets = samples.open_brackets(first.text)
+  var size = 1, brackets = code_words.open_brackets(first.text)
   while size < lines.size and not lines[size].is_blank() {
     line = lines[size]
     is_inside = line.indent > first.indent or (brackets > 0 and line.indent == first.indent)
@@ -96,11 +99,11 @@ fn code(lines: [Line], depth: Int) -> Passage {
     if not is_inside
         and (line.indent < first.indent and depth > 1
           or has_lead
-          or samples.is_clearly_prose(reading)) {
+          or code_words.is_clearly_prose(reading)) {
       break
     }
 
-    brackets += samples.open_brackets(line.text)
+    brackets += code_words.open_brackets(line.text)
     size += 1
   }
 
