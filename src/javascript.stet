@@ -4,6 +4,28 @@ import ./literals { last_name }
 const before_operand = ascii_set("(,=:[&|?\{};+-*%<>~^")
 const tag_name_ends = ascii_set(" \t\r\n/<>\{},=;()[]?&|+")
 
+pub data Script {
+  has_jsx: Bool,
+  history: History = History {},
+  lookahead: Lookahead = Lookahead {},
+}
+
+// Takes note of the name or the other byte of code from `start` to `end`. Returns where code goes
+// on, which may be after a regular expression, or none if an element opens.
+pub inline fn Script.follow(
+  edit self,
+  source: [u8],
+  start: Size,
+  end: Size,
+  code_end: Size,
+) -> Size? {
+  if not @history.follow(source[..code_end], source[start]) { return end }
+  if source[start] == '/' { return @lookahead.regex_end(source, start) else end }
+
+  is_shift = source[..start].ends_with("<")
+  if @has_jsx and not is_shift and @lookahead.is_element(source, start) { none } else { end }
+}
+
 // What the last byte of the code doesn't tell about it.
 pub data History {
   are_conditions: List<Bool> = [],  // for each "(" that's open, whether it's an `if`'s or a loop's
@@ -20,7 +42,7 @@ pub data Lookahead {
 
 // Takes note of a byte of code, which comes after `code` and perhaps white space or comments.
 // Returns whether it's a "/" or a "<" that's where no operator could be.
-pub fn History.follow(edit self, code: [u8], byte: u8) -> Bool {
+fn History.follow(edit self, code: [u8], byte: u8) -> Bool {
   starts_operand = byte is '/' | '<' and @expects_operand(code)
   match byte {
     '(' => @are_conditions.push(last_keyword(code) is "if" | "for" | "while" | "with")
@@ -51,7 +73,7 @@ fn last_keyword(code: [u8]) -> [u8] {
   if code.get(code.size - name.size - 1) is '.' | '#' | '$' { "" } else { name }
 }
 
-pub fn Lookahead.regex_end(edit self, source: [u8], start: Size) -> Size? {
+fn Lookahead.regex_end(edit self, source: [u8], start: Size) -> Size? {
   var at = start + 1, is_in_class = false
   while at < source.size and source[at] != '\n' {
     match source[at] {
@@ -72,7 +94,7 @@ pub fn Lookahead.regex_end(edit self, source: [u8], start: Size) -> Size? {
 }
 
 // Tells a JSX element from a function's type parameters, by what follows the "<" at `start`.
-pub fn Lookahead.is_element(edit self, source: [u8], start: Size) -> Bool {
+fn Lookahead.is_element(edit self, source: [u8], start: Size) -> Bool {
   name = tag_name(source[start + 1..])
   rest = source[start + 1 + name.size..].trim_start()
   if rest.strip_prefix(">") is some(inside) {

@@ -50,7 +50,7 @@ pub type Literal =
   | verbatim        // @"…"
 
 // The languages whose comments can't be found or judged without following some of their grammar.
-pub type Grammar = javascript(has_jsx: Bool) | rust | shell | sql | yaml
+pub type Grammar = javascript(has_jsx: Bool) | rust | shell | sql(has_hash_comments: Bool) | yaml
 
 // A marker is empty if the language has no such comment. The first quote that matches is used.
 pub data Syntax {
@@ -167,19 +167,23 @@ fn sql_syntax() -> Syntax {
     line_marker: "--",
     quotes: [raw("'"), raw(`"`)],
     literals: [:dollar_quoted],
-    grammar: :sql,
+    grammar: :sql(has_hash_comments: false),
   }
 
   escaped = Quote { ..long("'"), prefixes: ["e"], plain: ["''"] }
   bracketed = Quote { ..raw("["), close: "]", plain: ["]]"] }
-  hash_comment = Quote { open: "#", close: "\n", escapes: false }
   delimited = ["[]", "()", `{}`, "<>", "!!", "##", "||", "~~"].map(pair => Quote {
     ..raw("'" + pair[..1]),
     close: pair[1..] + "'",
     prefixes: ["q", "nq"],
   })
 
-  mysql = Syntax { ..standard, quotes: [long("'"), long(`"`), raw("`"), hash_comment] }
+  mysql = Syntax {
+    ..standard,
+    quotes: [long("'"), long(`"`), raw("`")],
+    grammar: :sql(has_hash_comments: true),
+  }
+
   oracle = Syntax { ..standard, quotes: delimited + standard.quotes }
   postgres = Syntax { ..standard, quotes: [escaped] + standard.quotes, blocks_nest: true }
   sqlite = Syntax { ..standard, quotes: [bracketed, raw("`")] + standard.quotes }

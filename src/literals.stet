@@ -4,7 +4,7 @@ import ./languages { Literal }
 // The file ends inside a literal.
 pub data Endless {}
 
-pub const name_bytes = ascii_set_where(byte => byte is 'a'..='z' | 'A'..='Z' | '0'..='9' | '_')
+const name_bytes = ascii_set_where(byte => byte is 'a'..='z' | 'A'..='Z' | '0'..='9' | '_')
 const blanks = ascii_set(" \t")
 const line_joiners = ascii_set(" \t\r\n\\")
 const header_stops = ascii_set(">\n")
@@ -46,6 +46,9 @@ fn end_after_unescaped(source: [u8], from: Size, closer: [u8]) -> Size {
 
   fail Endless {}
 }
+
+// Returns where the name or the other byte at `at` ends. Nothing opens or closes inside a name.
+pub fn token_end(source: [u8], at: Size) -> Size { max(source.skip(at, name_bytes), at + 1) }
 
 // Returns the name or the keyword that the code ends with, which may be empty.
 pub fn last_name(code: [u8]) -> [u8] {

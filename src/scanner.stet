@@ -1,11 +1,9 @@
 // Finds the comments in a source file.
-import ./attributes
 import ./counted_strings { CountedString }
-import ./javascript
+import ./grammars { Follower }
 import ./languages { Quote, Syntax }
 import ./literals
 import ./shell
-import ./sql
 import ./yaml_scanner
 
 // A line comment stops before its line ending, and has no closer.
@@ -59,11 +57,7 @@ type Scanner {
   code_end: Size = 0,  // where the last thing ended that wasn't white space or a comment
   level: Level,
   outer: List<Level> = [],  // those around `level`, from the file inward
-  history: javascript.History = javascript.History {},
-  lookahead: javascript.Lookahead = javascript.Lookahead {},
-  attributes: attributes.History = attributes.History {},
-  statement: sql.Statement = sql.Statement {},
-  here_documents: List<shell.HereDocument> = [],  // those that start when this line ends
+  follower: Follower,
 }
 
 pub fn find_comments(source: Str, syntax: Syntax) -> List<Comment> fails Unclosed {
@@ -83,11 +77,17 @@ fn scan_each(source: Str, dialects: [Syntax]) -> List<Comment> {
 }
 
 fn scan(source: Str, syntax: Syntax) -> List<Comment> {
-  var scanner = Scanner { source: source.bytes, syntax, level: Level { context: :file, start: 0 } }
+  var scanner = Scanner {
+    source: source.bytes,
+    syntax,
+    level: Level { context: :file, start: 0 },
+    follower: Follower(syntax.grammar),
+  }
+
   var comments = List<Comment>()
   while scanner.at < source.size {
     if scanner.comment_here() is some(comment) {
-      follows_fence = scanner.attributes.follow_comment(source.bytes[comment.start..])
+      follows_fence = scanner.follower.follow_comment(source.bytes[comment.start..])
       if not scanner.level.is_in_string { comments.push(Comment { ..comment, follows_fence }) }
       scanner.at = comment.end
     } else {
@@ -169,67 +169,41 @@ fn Scanner.block_comment(self) -> Comment {
   Comment { start: @at, end: at, opener_size, closer_size }
 }
 
-// Nothing opens or closes in the middle of a name.
-fn Scanner.skip_name_or_byte(edit self) {
-  @at = max(@source.skip(@at, literals.name_bytes), @at + 1)
-}
-
 // Moves past a piece of code, or into the string or the element that it opens.
 inline fn Scanner.skip_token(edit self) {
+  // Much of a file is white space, where nothing opens.
+  start = @at
+  if not @source[start].is_space() and (@skip_literal() or @enter_string()) { return }
+
+  @at = @follower.follow(@source, start, @code_end, edit @level.nesting) else return @enter(:tag, 1)
+  @count_bracket(@source[start])
+}
+
+// Returns whether there was one to move past.
+inline fn Scanner.skip_literal(edit self) -> Bool {
   syntax = @syntax
   for literal in syntax.literals {
     found = literals.end_of(literal, @source, @at, @code_end) catch _ {
       fail unclosed(@source, @at)
     }
 
-    if found is some(end) {
-      @at = end
-      return
-    }
+    @at = found else continue
+    return true
   }
 
+  false
+}
+
+// Returns whether there was one to enter.
+inline fn Scanner.enter_string(edit self) -> Bool {
+  syntax = @syntax
   if syntax.counted is some(style) and style.opened_at(@source, @at) is some(string) {
-    return @enter(:counted(string), string.signs + string.quotes)
+    @enter(:counted(string), string.signs + string.quotes)
+    return true
   }
 
-  start = @at
-  if syntax.quotes.first_where(quote => @opens(quote)) is some(quote) {
-    return @enter(:string(quote), quote.open.size)
-  }
-
-  if syntax.grammar is :javascript(has_jsx) and @follow_javascript(has_jsx) { return }
-
-  @skip_name_or_byte()
-  match syntax.grammar {
-    some(:rust) => @attributes.follow(@source, start)
-    some(:shell) => @follow_shell(start)
-    some(:sql) => if @statement.follow(@source[start..@at]) { @here_documents.push(sql.rows()) }
-    else => {}
-  }
-
-  if @source[start] == '\n' and not @here_documents.is_empty() {
-    for document in replace(edit @here_documents, []) { @at = document.end(@source, @at) }
-  }
-
-  @count_bracket(@source[start])
-}
-
-fn Scanner.follow_shell(edit self, at: Size) {
-  @level.nesting.follow(@source, at)
-  if @level.nesting.here_document(@source, at) is some(document) { @here_documents.push(document) }
-}
-
-// Returns whether it has moved past a regular expression, or into an element.
-fn Scanner.follow_javascript(edit self, has_jsx: Bool) -> Bool {
-  if not @history.follow(@source[..@code_end], @source[@at]) { return false }
-  if @source[@at] == '/' {
-    @at = @lookahead.regex_end(@source, @at) else return false
-  } else {
-    is_shift = @source[..@at].ends_with("<")
-    if not has_jsx or is_shift or not @lookahead.is_element(@source, @at) { return false }
-    @enter(:tag, 1)
-  }
-
+  quote = syntax.quotes.first_where(each => @opens(each)) else return false
+  @enter(:string(quote), quote.open.size)
   true
 }
 
@@ -302,7 +276,7 @@ fn Scanner.skip_text(edit self, quote: read Quote) {
   } else if quote.escapes and @source[start] == '\\' and start + 1 < @source.size {
     @at += if @source[start + 1..].starts_with("\r\n") { 3 } else { 2 }
   } else {
-    @skip_name_or_byte()
+    @at = literals.token_end(@source, start)
   }
 }
 

@@ -5,6 +5,28 @@ const word_ends = ascii_set(" \t\r\n;&|<>()")
 const regex_ends = ascii_set(" \t\r\n;&<>)")
 const line_joiners = ascii_set(" \t\r\n\\")
 
+pub data Script {
+  here_documents: List<HereDocument> = [],  // those that start when this line ends
+}
+
+// Takes note of the name or the other byte of code from `start` to `end`. Returns where code goes
+// on.
+pub inline fn Script.follow(
+  edit self,
+  source: [u8],
+  start: Size,
+  end: Size,
+  edit nesting: Nesting,
+) -> Size {
+  nesting.follow(source, start)
+  if nesting.here_document(source, start) is some(document) { @here_documents.push(document) }
+  if source[start] != '\n' or @here_documents.is_empty() { return end }
+
+  var at = end
+  for document in replace(edit @here_documents, []) { at = document.end(source, at) }
+  at
+}
+
 // What's open in a script, or in one "$(…)" of it.
 pub data Nesting {
   arithmetic: Size = 0,  // the parentheses from the second of a "((" on. In them, "<<" is a shift.
@@ -19,7 +41,7 @@ pub fn Nesting.is_in_pattern(self, at: Size) -> Bool {
 }
 
 // Takes note of the byte of code at `at`.
-pub fn Nesting.follow(edit self, source: [u8], at: Size) {
+fn Nesting.follow(edit self, source: [u8], at: Size) {
   @follow_pattern(source, at)
   match source[at] {
     '(' if @arithmetic > 0 or source[..at].ends_with("(") => @arithmetic += 1
@@ -67,12 +89,12 @@ fn is_keyword(source: [u8], at: Size, keyword: Str) -> Bool {
 // Text that starts on the line after the code that announces it.
 pub data HereDocument {
   end_word: List<u8>,
-  strips_tabs: Bool = false,
-  joins_lines: Bool = false,  // whether a closing backslash makes the next line a part of its own
+  strips_tabs: Bool,
+  joins_lines: Bool,  // whether a closing backslash makes the next line a part of its own
 }
 
 // Returns the here-document that the code at `at` announces, if it does.
-pub fn Nesting.here_document(self, source: [u8], at: Size) -> HereDocument? {
+fn Nesting.here_document(self, source: [u8], at: Size) -> HereDocument? {
   if @arithmetic > 0 or source[..at].ends_with("<") { return none }
   rest = try source[at..].strip_prefix("<<")
   code = (rest.strip_prefix("-") else rest).trim_start_chars(blanks)
@@ -100,7 +122,7 @@ fn first_word(code: [u8]) -> List<u8>? {
 }
 
 // Returns where it ends, if its first line is at `start`.
-pub fn HereDocument.end(self, source: [u8], start: Size) -> Size {
+fn HereDocument.end(self, source: [u8], start: Size) -> Size {
   var at = start, joined = List<u8>()
   while at < source.size {
     line = source[at..].cut('\n').0

@@ -1,8 +1,44 @@
-// Follows enough of SQL's grammar to find the statements that have rows of data under them, as
-// Postgres's "COPY notes FROM stdin;" does.
-import ./shell { HereDocument }
+// Follows enough of SQL's grammar to pass over the rows of data under a statement such as
+// Postgres's "COPY notes FROM stdin;", and over MySQL's "#" comments.
 
-// How much of such a statement has been seen.
+pub data Script {
+  has_hash_comments: Bool,
+  statement: Statement = Statement {},
+  tables_due: Size = 0,  // those whose rows start when this line ends
+}
+
+// Takes note of the name or the other byte of code from `start` to `end`. Returns where code goes
+// on.
+pub inline fn Script.follow(edit self, source: [u8], start: Size, end: Size) -> Size {
+  // A quote in such a comment opens no string. The other dialects may take it for code, so it
+  // doesn't count as a comment that could be refilled.
+  if source[start] == '#' and @has_hash_comments { return next_line(source, start) }
+
+  if @statement.follow(source[start..end]) { @tables_due += 1 }
+  if source[start] != '\n' { return end }
+
+  var at = end
+  for _ in 0..replace(edit @tables_due, 0) { at = rows_end(source, at) }
+  at
+}
+
+// A table's rows go as far as the line "\.", or else to the end of the file.
+fn rows_end(source: [u8], start: Size) -> Size {
+  var at = start
+  while at < source.size {
+    row = source[at..].cut('\n').0
+    at = min(at + row.size + 1, source.size)
+    if row is `\.` | "\\.\r" { break }
+  }
+
+  at
+}
+
+fn next_line(source: [u8], at: Size) -> Size {
+  min(at + source[at..].find_or_end('\n') + 1, source.size)
+}
+
+// How much of a statement that has rows under it has been seen.
 pub type Stage = nothing | target | source | complete | other
 
 pub data Statement {
@@ -12,7 +48,7 @@ pub data Statement {
 }
 
 // Takes note of a name or another byte of code. Returns whether it ends such a statement.
-pub inline fn Statement.follow(edit self, token: [u8]) -> Bool {
+inline fn Statement.follow(edit self, token: [u8]) -> Bool {
   byte = token[0]
   if byte == ';' or (byte == '\n' and @is_command) {
     return replace(edit self, Statement {}).stage is :complete
@@ -35,5 +71,3 @@ fn Statement.advance(edit self, token: [u8]) {
     else => {}
   }
 }
-
-pub fn rows() -> HereDocument { HereDocument { end_word: copy `\.`.bytes } }
