@@ -1,6 +1,7 @@
 // Groups a file's comments into blocks, and parts each line's text from its margins.
 part proofs/blocks
 
+import ./characters { blanks, byte_order_mark }
 import ./coverage { is_quote_marks, is_same_line }
 import ./languages { Syntax }
 import ./links
@@ -88,9 +89,7 @@ type Row { start: Size, text: Str }
 // marks sample code in Go is clearly deeper than a space.
 const wide_tabs = Page { tab_width: 8 }
 
-const blanks = ascii_set(" \t")
 const stars = ascii_set("*")
-const byte_order_mark = "\u{feff}"
 
 pub spec fn runs_of(blocks: [Block]) -> List<List<Line>> { blocks.map(block => block.lines) }
 

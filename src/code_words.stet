@@ -12,8 +12,8 @@ data Census {
   articles: Int = 0,
 }
 
-const openers = ascii_set(`("'[*_`)
-const closers = ascii_set(`)"']*_.,;:!?`)
+const leading_punctuation = ascii_set(`("'[*_`)
+const trailing_punctuation = ascii_set(`)"']*_.,;:!?`)
 const operators = ascii_set("=()[]\{}<>|&$;\\")
 
 // Whether the line is code even if it comes in the middle of a sentence.
@@ -103,7 +103,7 @@ fn census_of(text: Str) -> Census {
   while not rest.is_empty() {
     word = next_token(rest)
     rest = rest[word.size..].trim_start()
-    core = word.trim_start_chars(openers).trim_end_chars(closers)
+    core = word.trim_start_chars(leading_punctuation).trim_end_chars(trailing_punctuation)
     if core.starts_with("`") or core.contains("://") or is_markup(core) {
       census.plain += 1
     } else if word.has('"') and word.has(' ') {

@@ -1,10 +1,9 @@
 // Keeps a refill from changing the encoding that Python finds at the top of a file.
+import ./characters { blanks }
 import ./findings { Finding, Objection, apply, has_refills, propose }
 import ./later_runs
 import ./page { Page }
 import ./source_files { SourceFile, top_of }
-
-const blanks = ascii_set(" \t")
 
 const encoding_bytes =
   ascii_set_where(byte => byte is 'a'..='z' | 'A'..='Z' | '0'..='9' | '-' | '_' | '.')

@@ -1,6 +1,7 @@
 // Finds the lines of a comment that belong to tables and drawings.
 import unicode
 import ./blocks { Line }
+import ./characters { blanks }
 import ./items
 import ./markers
 import ./reasons { Reason }
@@ -9,7 +10,6 @@ import ./wording
 // A place where a table's column may start. It follows `words` words and `gap` spaces.
 data Stop { column: Int, words: Int, gap: Int, follows_sentence: Bool }
 
-const blanks = ascii_set(" \t")
 const rule_marks = ascii_set("-=~_*#+")
 const tab_gap = 8
 

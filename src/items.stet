@@ -1,9 +1,10 @@
 // Recognizes the start of a list's item: a bullet, a number, a documentation tag or a term.
 import unicode
 import ./blocks { Line }
+import ./characters { white_space }
 import ./markers
 import ./reasons { Reason }
-import ./word_lists { is_trimmed, white_space }
+import ./word_lists { is_trimmed }
 import ./wording
 
 // What comes before a paragraph's first ordinary word, which is `size` bytes of its first line.

@@ -1,6 +1,6 @@
 // Recognizes the lines that define links, as in `[the label]: target "A title"`.
+import ./characters { blanks }
 
-const blanks = ascii_set(" \t")
 const quotation = ascii_set("> \t")
 const brackets = ascii_set("[]")
 

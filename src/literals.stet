@@ -1,12 +1,11 @@
 // Recognizes the literals that need more than a pair of quotes to describe them.
+import ./characters { blanks, line_joiners }
 import ./languages { Literal }
 
 // The file ends inside a literal.
 pub data Endless {}
 
 const name_bytes = ascii_set_where(byte => byte is 'a'..='z' | 'A'..='Z' | '0'..='9' | '_')
-const blanks = ascii_set(" \t")
-const line_joiners = ascii_set(" \t\r\n\\")
 const header_stops = ascii_set(">\n")
 const character_stops = ascii_set("'\\\n")
 const parameter_stops = ascii_set("}\"'`$\\\n")

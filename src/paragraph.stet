@@ -1,11 +1,12 @@
 // Sets the words of one paragraph in new lines.
 import unicode
 import ./breaks { Room, Span }
+import ./characters { white_space }
 import ./links
 import ./markers
 import ./page { Page }
 import ./wording { ends_sentence, is_sentence_break }
-import ./word_lists { is_word, white_space, words_in, words_join, words_of_spaces, words_of_word }
+import ./word_lists { is_word, words_in, words_join, words_of_spaces, words_of_word }
 
 pub data Paragraph {
   first_prefix: Text,  // all that's before the first word: indent, comment marker and bullet

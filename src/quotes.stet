@@ -1,8 +1,7 @@
 // Finds the marks that a quoted line starts with.
 import ./blocks { Line }
+import ./characters { blanks }
 import ./coverage { is_quote_marks }
-
-const blanks = ascii_set(" \t")
 
 // Returns the ">" marks of all the levels of quotation that the text begins with.
 pub fn quote_marks(text: Str) -> Str? {

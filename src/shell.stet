@@ -1,9 +1,8 @@
 // Follows enough of a shell's grammar to tell what a "<<", a ")" or a "#" means.
+import ./characters { blanks, line_joiners }
 
-const blanks = ascii_set(" \t")
 const word_ends = ascii_set(" \t\r\n;&|<>()")
 const regex_ends = ascii_set(" \t\r\n;&<>)")
-const line_joiners = ascii_set(" \t\r\n\\")
 
 pub data Script {
   here_documents: List<HereDocument> = [],  // those that start when this line ends

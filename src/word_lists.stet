@@ -1,7 +1,5 @@
 // What a text's words are, and some facts about them for the proofs.
 
-pub const white_space = ascii_set(" \t\n\r\u{c}")
-
 // The words of all these texts, as white space parts them.
 pub spec fn words_in(texts: [[u8]]) -> List<List<u8>> { texts.flat_map(text => text.word_list()) }
 

@@ -1,12 +1,11 @@
 // Finds the comments in a YAML file. A quote or a bar means something only at the start of a value,
 // and where a value ends depends on its indent, so this goes a whole token at a time.
+import ./characters { blanks, byte_order_mark }
 import ./scanner { Comment, Unclosed, line_comment, unclosed }
 
-const blanks = ascii_set(" \t")
-const white_space = ascii_set(" \t\r\n")
+const separators = ascii_set(" \t\r\n")  // To YAML, a form feed is text.
 const block_flags = ascii_set("+-123456789")
 const flow_marks = ascii_set(",[]\{}")
-const byte_order_mark = "\u{feff}"
 
 type Scanner {
   source: [u8],
@@ -38,7 +37,7 @@ pub fn find_comments(source: [u8]) -> List<Comment> fails Unclosed {
 // Takes note of the next token, and returns where it ends.
 fn Scanner.read_token(edit self) -> Size {
   (byte, column) = (@source[@at], @at - @line_start)
-  if white_space.has(byte) { return @at + 1 }
+  if separators.has(byte) { return @at + 1 }
   if byte == '#' { return @read_comment(@at) }
   if column == 0 and @is_document_mark(@at) {
     @parent = -1
@@ -71,7 +70,7 @@ fn Scanner.read_comment(edit self, start: Size) -> Size {
 }
 
 fn Scanner.is_in_flow(self) -> Bool { not @flows.is_empty() }
-fn Scanner.is_gap(self, at: Size) -> Bool { at >= @source.size or white_space.has(@source[at]) }
+fn Scanner.is_gap(self, at: Size) -> Bool { at >= @source.size or separators.has(@source[at]) }
 
 fn Scanner.ends_word(self, at: Size) -> Bool {
   @is_gap(at) or (@is_in_flow() and flow_marks.has(@source[at]))
@@ -103,7 +102,7 @@ fn Scanner.quoted_end(self) -> Size {
 fn Scanner.plain_end(self) -> Size {
   var end = @at + 1
   loop {
-    next = @source.skip(end, white_space)
+    next = @source.skip(end, separators)
     if @ends_word(next) or (@source[next] == ':' and @ends_word(next + 1)) { return end }
     if next > end and @source[next] == '#' { return end }
     if @source[end..next].cut_last('\n').1 is some(indent) and not @is_in_flow() {
@@ -121,7 +120,7 @@ fn Scanner.read_block(edit self) -> Size {
   var least_indent = digit.map(depth => @parent + Int(depth)), end = @source.skip(flags_end, blanks)
   if @source.get(end) == '#' { end = @read_comment(end) }
   loop {
-    next = @source.skip(end, white_space)
+    next = @source.skip(end, separators)
     margin = @source[end..next].cut_last('\n').1 else return end
     indent = margin.skip(0, " ")
     if indent <= @parent or indent < (least_indent else 0) { return end }
