@@ -74,20 +74,19 @@ fn rewrapped(name: Str, source: Str, change: Change?, options: Options) -> rewra
   rewrap.run(source, language, page, changed.added())
 }
 
-fn preview_file(name: Str, path: Path, change: Change?, options: Options) {
+// Prints a preview or a check of the file. Returns whether there was anything to print.
+fn report_on_file(name: Str, path: Path, change: Change?, options: Options) -> Bool {
   bytes = io.read(path)
   source = text_of(bytes)
-  report = preview.explain(name, source, rewrapped(name, source, change, options).findings)
-  if not report.is_empty() { Console.print(report.trim_suffix("\n")) }
-}
+  findings = rewrapped(name, source, change, options).findings
+  report = if options.check {
+    preview.list_refills(name, source, findings)
+  } else {
+    preview.explain(name, source, findings)
+  }
 
-// Returns whether it listed anything.
-fn check_file(name: Str, path: Path, change: Change?, options: Options) -> Bool {
-  bytes = io.read(path)
-  source = text_of(bytes)
-  list = preview.list_refills(name, source, rewrapped(name, source, change, options).findings)
-  if not list.is_empty() { Console.print(list.trim_suffix("\n")) }
-  not list.is_empty()
+  if not report.is_empty() { Console.print(report.trim_suffix("\n")) }
+  not report.is_empty()
 }
 
 // If an editor saves the file meanwhile, the update starts again from what it saved.
@@ -121,16 +120,12 @@ fn process(name: Str, path: Path, change: Change?, options: Options) -> Status {
   claim if options.preview or options.check { io.update never called }
   claim never uses files except [files.read, io.update]
 
-  if options.check {
-    return if check_file(name, path, change, options) { :needs_refill } else { :fine }
+  if options.preview or options.check {
+    has_reported = report_on_file(name, path, change, options)
+    return if options.check and has_reported { :needs_refill } else { :fine }
   }
 
-  if options.preview {
-    preview_file(name, path, change, options)
-  } else {
-    rewrap_file(name, path, change, options)
-  }
-
+  rewrap_file(name, path, change, options)
   :fine
 }
 
