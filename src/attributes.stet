@@ -32,8 +32,8 @@ pub fn History.follow(edit self, source: [u8], at: Size) {
 }
 
 fn target_after(code: [u8]) -> Target? {
-  marks = code.trim_end()
-  if marks.ends_with("#!") { :inner } else if marks.ends_with("#") { :outer } else { none }
+  before = code.trim_end()
+  if before.ends_with("#!") { :inner } else if before.ends_with("#") { :outer } else { none }
 }
 
 fn holds_fence(attribute: [u8]) -> Bool {

@@ -98,10 +98,10 @@ pub fn group(source: Str, comments: [Comment], syntax: Syntax) -> List<Block> {
   claim are_in_order(runs_of(result), source, source.size)
 
   plain = gather(source, comments)
-  marked =
+  annotated =
     plain.map(block => Block { ..block, lines: with_remarks(with_o_bullets(block.lines), syntax) })
-  proof same_places(runs_of(plain), runs_of(marked), source, source.size)
-  marked
+  proof same_places(runs_of(plain), runs_of(annotated), source, source.size)
+  annotated
 }
 
 fn gather(source: Str, comments: [Comment]) -> List<Block> {

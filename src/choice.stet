@@ -38,14 +38,14 @@ spec fn is_among(ranges: [Range], number: Int) -> Bool {
 }
 
 // Returns, for each byte of the file, whether its line is in one of the ranges.
-pub fn mark(source: [u8], ranges: [Range]) -> List<Bool> {
+pub fn chosen_bytes(source: [u8], ranges: [Range]) -> List<Bool> {
   claim result.size == source.size
-  claim every offset, is_marked in result { is_marked == is_chosen(source, ranges, offset) }
+  claim every offset, is_in in result { is_in == is_chosen(source, ranges, offset) }
 
   in_order = ranges.sorted_by(range => range.first)
-  var marks = List<Bool>(), number = 1, next = 0, reach: Size = 0
+  var chosen = List<Bool>(), number = 1, next = 0, reach: Size = 0
   for at, byte in source {
-    invariant marks.size == at and number == 1 + source[..at].count(each => each == '\n')
+    invariant chosen.size == at and number == 1 + source[..at].count(each => each == '\n')
 
     while next < in_order.size and in_order[next].first <= number {
       invariant has_reached(in_order, next, number, reach)
@@ -54,11 +54,11 @@ pub fn mark(source: [u8], ranges: [Range]) -> List<Bool> {
       next += 1
     }
 
-    marks.push(number <= reach)
+    chosen.push(number <= reach)
     if byte == '\n' { number += 1 }
   }
 
-  marks
+  chosen
 }
 
 // Whether the ranges before `next` start by this line, and `reach` is the furthest that they go.

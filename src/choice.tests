@@ -1,6 +1,6 @@
-test "a line is marked along with its ending, whatever the order of the ranges" {
+test "a line is chosen along with its ending, whatever the order of the ranges" {
   ranges = [Range { first: 4, last: 9 }, Range { first: 1, last: 2 }, Range { first: 1, last: 1 }]
-  expect mark("a\n\nb\r\nc", ranges) == [true, true, true, false, false, false, true]
+  expect chosen_bytes("a\n\nb\r\nc", ranges) == [true, true, true, false, false, false, true]
 }
 
 test "numbers and ranges are read in any order" {
@@ -10,7 +10,7 @@ test "numbers and ranges are read in any order" {
 
 test "a range may pass the end of any file" {
   huge = "9".repeat(30)
-  expect mark("a\nb", (try LineList.read("2-{huge}")).ranges) == [false, false, true]
+  expect chosen_bytes("a\nb", (try LineList.read("2-{huge}")).ranges) == [false, false, true]
   expect LineList.read("1{huge}-{huge}") is none
 }
 

@@ -118,8 +118,8 @@ fn divide_unfenced(
 ) -> List<Stretch> {
   claim covers(runs_of(result), lines) and are_safe(result)
 
-  in_figures = figures.mark(lines)
-  divide_excerpt(Excerpt { lines, figures: in_figures, is_quoted }, margin, edit numbering)
+  reasons = figures.reasons_by_line(lines)
+  divide_excerpt(Excerpt { lines, figures: reasons, is_quoted }, margin, edit numbering)
 }
 
 // Indents are measured afresh in each excerpt, but a list's numbering goes on from one to the next.

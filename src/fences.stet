@@ -5,7 +5,7 @@ import ./quotes { part_marks, quote_marks }
 import ./wording
 
 // What rules and closing fences are drawn with.
-const rule_bytes = ascii_set("`~-=_*#+ ")
+const line_drawing_bytes = ascii_set("`~-=_*#+ ")
 
 // The `run` of backticks or tildes that opens a sample. If it's quoted, it comes after `marks`.
 pub type Fence { run: Text, marks: Text = "" }
@@ -64,7 +64,7 @@ pub fn surroundings(lines: [Line], tildes_below: Size) -> List<Surroundings> {
   for at, line in reverse lines {
     (marks, text) = part_marks(line.text)
     above = if at > 0 { lines[at - 1].text.strip_prefix(marks) else "" } else { "" }
-    is_under_text = above.skip(0, rule_bytes) < above.size and not above.ends_with(":")
+    is_under_text = above.skip(0, line_drawing_bytes) < above.size and not above.ends_with(":")
     edit longest = longest_by_marks.get_or_insert(marks, if marks == "" { tildes_below } else { 0 })
     found.push(Surroundings { is_under_text, tildes_below: longest, backticks_below })
     longest = max(longest, closing_tildes(text))

@@ -10,7 +10,7 @@ import ./wording
 // A place where a table's column may start. It follows `words` words and `gap` spaces.
 data Stop { column: Int, words: Int, gap: Int, follows_sentence: Bool }
 
-const rule_marks = ascii_set("-=~_*#+")
+const rule_bytes = ascii_set("-=~_*#+")
 const tab_gap = 8
 
 const strokes: List<Text> = [
@@ -18,26 +18,26 @@ const strokes: List<Text> = [
 ]
 
 // Returns, for each line, why it's part of a figure, or none if it isn't.
-pub fn mark(lines: [Line]) -> List<Reason?> {
+pub fn reasons_by_line(lines: [Line]) -> List<Reason?> {
   stops = lines.map(line => stops_of(line))
-  var marks = List.filled_by(lines.size, at => own_mark(lines, stops, at))
-  extend_down(lines, stops, edit marks)
-  extend_up(lines, stops, edit marks)
-  mark_keyed_rows(lines, edit marks)
-  mark_short_rows(lines, edit marks)
-  marks
+  var reasons = List.filled_by(lines.size, at => own_reason(lines, stops, at))
+  extend_down(lines, stops, edit reasons)
+  extend_up(lines, stops, edit reasons)
+  add_keyed_rows(lines, edit reasons)
+  add_short_rows(lines, edit reasons)
+  reasons
 }
 
-// Chooses one reason for marked lines that touch. Borders don't make a table into a drawing.
-pub fn reason_for(marks: [Reason?]) -> Reason {
-  if marks.has(:arrows) { return :arrows }
-  if marks.count(mark => mark is :bars) >= 2 { return :bars }
+// Chooses one reason for the lines of one figure. Borders don't make a table into a drawing.
+pub fn reason_for(reasons: [Reason?]) -> Reason {
+  if reasons.has(:arrows) { return :arrows }
+  if reasons.count(reason => reason is :bars) >= 2 { return :bars }
   in_order: [Reason; 7] = [:strokes, :frame, :columns, :bars, :keyed_rows, :short_rows, :rule]
-  in_order.first_where(reason => marks.has(reason)) else panic("a figure has a marked line")
+  in_order.first_where(reason => reasons.has(reason)) else panic("a line of a figure has a reason")
 }
 
 // Judges a line by what's in it, and by what lines up with it in the lines beside it.
-fn own_mark(lines: [Line], stops: [List<Stop>], at: Size) -> Reason? {
+fn own_reason(lines: [Line], stops: [List<Stop>], at: Size) -> Reason? {
   text = lines[at].reading()
   if text.is_empty() { return none }
   if is_rule(text) {
@@ -66,7 +66,7 @@ fn own_mark(lines: [Line], stops: [List<Stop>], at: Size) -> Reason? {
 }
 
 fn is_rule(text: Str) -> Bool {
-  text.size >= 3 and text.bytes.all(byte => byte == ' ' or rule_marks.has(byte))
+  text.size >= 3 and text.bytes.all(byte => byte == ' ' or rule_bytes.has(byte))
 }
 
 // A sentence may have an arrow or two, but they're few beside its words.
@@ -167,39 +167,39 @@ fn is_fragment(text: Str) -> Bool {
 }
 
 // Adds the lines under a figure that belong to it, such as a cell's second line.
-fn extend_down(lines: [Line], stops: [List<Stop>], edit marks: List<Reason?>) {
+fn extend_down(lines: [Line], stops: [List<Stop>], edit reasons: List<Reason?>) {
   var left_edge = Int.max_value()
   for at in 1..lines.size {
-    above = marks[at - 1] else {
+    above = reasons[at - 1] else {
       left_edge = Int.max_value()
       continue
     }
 
     line = lines[at]
     left_edge = min(left_edge, lines[at - 1].indent)
-    if marks[at] is not none or line.is_blank() or above is :rule | :frame { continue }
+    if reasons[at] is not none or line.is_blank() or above is :rule | :frame { continue }
 
-    is_between_rows = at + 1 < lines.size and marks[at + 1] is some(below) and below is not :rule
+    is_between_rows = at + 1 < lines.size and reasons[at + 1] is some(below) and below is not :rule
     if line.indent > left_edge
         or lines_up(stops[at], stops[at - 1])
         or is_fragment(line.reading())
         or (is_between_rows and not line.text.ends_with(":")) {
-      marks[at] = above
+      reasons[at] = above
     }
   }
 }
 
 // Adds the lines over a figure that belong to it, such as a header or a line that's pointed at.
-fn extend_up(lines: [Line], stops: [List<Stop>], edit marks: List<Reason?>) {
+fn extend_up(lines: [Line], stops: [List<Stop>], edit reasons: List<Reason?>) {
   for at in reverse 1..lines.size {
-    below = marks[at] else continue
+    below = reasons[at] else continue
     line = lines[at - 1]
-    if marks[at - 1] is not none or line.is_blank() or below is :rule | :frame { continue }
+    if reasons[at - 1] is not none or line.is_blank() or below is :rule | :frame { continue }
 
-    ends_prose = at >= 2 and marks[at - 2] is none and wording.is_mid_sentence(lines[at - 2].text)
+    ends_prose = at >= 2 and reasons[at - 2] is none and wording.is_mid_sentence(lines[at - 2].text)
     is_row = not line.text.ends_with(":") and lines_up(stops[at - 1], stops[at])
     if is_pointer(lines[at].text) or is_row or (is_fragment(line.reading()) and not ends_prose) {
-      marks[at - 1] = below
+      reasons[at - 1] = below
     }
   }
 }
@@ -214,19 +214,19 @@ fn key_shape(text: Str) -> KeyShape? {
   if key.has('_') and key == key.upper_ascii() { :constant } else { none }
 }
 
-// Marks the tables that have only a key to tell their rows by, as in "404 not found".
-fn mark_keyed_rows(lines: [Line], edit marks: List<Reason?>) {
+// Adds the tables that have only a key to tell their rows by, as in "404 not found".
+fn add_keyed_rows(lines: [Line], edit reasons: List<Reason?>) {
   var start = 0
   while start < lines.size {
     var end = start + 1
-    if marks[start] is none and key_shape(lines[start].text) is some(shape) {
-      while end < lines.size and marks[end] is none and key_shape(lines[end].text) == shape {
+    if reasons[start] is none and key_shape(lines[start].text) is some(shape) {
+      while end < lines.size and reasons[end] is none and key_shape(lines[end].text) == shape {
         end += 1
       }
     }
 
     if end - start >= 3 or (end - start == 2 and is_introduced(lines, start)) {
-      for at in start..end { marks[at] = :keyed_rows }
+      for at in start..end { reasons[at] = :keyed_rows }
     }
 
     start = end
@@ -238,13 +238,13 @@ fn is_introduced(lines: [Line], at: Size) -> Bool {
   at == 0 or not wording.is_mid_sentence(lines[at - 1].text)
 }
 
-// Marks the small tables that nothing lines up in, such as "1 apple" over "12 pears". Unlike the
+// Adds the small tables that nothing lines up in, such as "1 apple" over "12 pears". Unlike the
 // ragged lines of a paragraph, they don't run on into the text around them.
-fn mark_short_rows(lines: [Line], edit marks: List<Reason?>) {
+fn add_short_rows(lines: [Line], edit reasons: List<Reason?>) {
   var start = 0
   while start < lines.size {
     var run_end = start, end = start
-    while run_end < lines.size and marks[run_end] is none and is_short_row(lines[run_end]) {
+    while run_end < lines.size and reasons[run_end] is none and is_short_row(lines[run_end]) {
       run_end += 1
       if run_end == lines.size
           or lines[run_end].is_blank()
@@ -256,7 +256,7 @@ fn mark_short_rows(lines: [Line], edit marks: List<Reason?>) {
     rows = lines[start..end]
     has_numbers = rows.any(row => row.text.bytes.any(byte => byte.is_digit()))
     if rows.size >= 3 or (rows.size == 2 and (is_introduced(lines, start) or has_numbers)) {
-      for at in start..end { marks[at] = :short_rows }
+      for at in start..end { reasons[at] = :short_rows }
     }
 
     start = run_end + 1

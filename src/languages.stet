@@ -68,9 +68,9 @@ pub data Syntax {
   dialects: List<Syntax> = [],  // if there are any, a file is read in each of them
 }
 
-fn short(mark: Str) -> Quote { Quote { open: mark, close: mark } }
-fn long(mark: Str) -> Quote { Quote { ..short(mark), spans_lines: true } }
-fn raw(mark: Str) -> Quote { Quote { ..long(mark), escapes: false } }
+fn short(sign: Str) -> Quote { Quote { open: sign, close: sign } }
+fn long(sign: Str) -> Quote { Quote { ..short(sign), spans_lines: true } }
+fn raw(sign: Str) -> Quote { Quote { ..long(sign), escapes: false } }
 fn Quote.with_hole(self, hole: Str) -> Quote { Quote { ..self, hole } }
 fn Quote.closing_late(self) -> Quote { Quote { ..self, closes_late: true } }
 

@@ -107,7 +107,7 @@ fn expects_header(code: [u8]) -> Bool {
 
   // "%:" stands for "#", and a comment may follow either.
   name is "include" | "include_next" | "import" | "embed"
-    and ["#", "%:", "*/"].any(mark => before.ends_with(mark))
+    and ["#", "%:", "*/"].any(sign => before.ends_with(sign))
 }
 
 // An int holds up to four characters. An apostrophe after a digit is a separator.
@@ -130,13 +130,13 @@ fn rust_raw_end(source: [u8], at: Size) -> Size? {
 }
 
 fn stet_long_end(source: [u8], at: Size) -> Size? {
-  mark = if source[at] == '`' { "`" } else { `"""` }
-  if (try source[at..].strip_prefix(mark)).first() is not '\n' | '\r' { return none }
+  delimiter = if source[at] == '`' { "`" } else { `"""` }
+  if (try source[at..].strip_prefix(delimiter)).first() is not '\n' | '\r' { return none }
 
   var start = at
   loop {
     start = source.skip(end_after(source, start, "\n"), blanks)
-    if source[start..].starts_with(mark) { return start + mark.size }
+    if source[start..].starts_with(delimiter) { return start + delimiter.size }
   }
 }
 

@@ -65,7 +65,7 @@ pub fn run(source: Str, language: Language, page: Page, ranges: List<Range>? = n
   }
 
   file = SourceFile(source, language)
-  var findings = plan(file, page, ranges.map(chosen => choice.mark(source, chosen)))
+  var findings = plan(file, page, ranges.map(chosen => choice.chosen_bytes(source, chosen)))
   if ranges is not none {
     findings = held_back(findings, later_runs.objection_across_blocks(file, findings, page))
   }

@@ -123,8 +123,8 @@ fn Scanner.enter(edit self, take context: Context, opener_size: Size) {
 
 fn Scanner.leave(edit self) { @level = @outer.pop() else panic("the file is never left") }
 
-fn Scanner.has_at(self, at: Size, mark: Str) -> Bool {
-  mark.size > 0 and @source[at] == mark[0] and @source[at..].starts_with(mark)
+fn Scanner.has_at(self, at: Size, text: Str) -> Bool {
+  text.size > 0 and @source[at] == text[0] and @source[at..].starts_with(text)
 }
 
 fn Scanner.opens(self, quote: Quote) -> Bool {

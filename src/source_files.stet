@@ -32,7 +32,7 @@ pub fn blocks_in(source: Str, language: Language) -> List<Block> {
   comments = scanner.find_comments(source, syntax)
   var found = blocks.group(source, comments, syntax)
   continued_fences.set_apart(source, comments, edit found)
-  tool_inputs.mark(source, language, edit found)
+  tool_inputs.set_apart(source, language, edit found)
   found
 }
 

@@ -2,7 +2,7 @@
 import ./blocks { Block }
 import ./languages { Language }
 
-pub fn mark(source: Str, language: Language, edit found: List<Block>) {
+pub fn set_apart(source: Str, language: Language, edit found: List<Block>) {
   claim blocks.runs_of(found) == blocks.runs_of(old found)
 
   are_inputs = match language {

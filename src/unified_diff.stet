@@ -144,11 +144,11 @@ fn read_hunk(lines: [[u8]], edit at: Int) -> List<NewLine> fails Problem {
     at += 1
 
     // A blank context line may be printed without its space.
-    (mark, text) = if line.is_empty() { (u8(' '), line) } else { (line[0], line[1..]) }
-    if mark is not ' ' | '-' | '+' { fail Problem.bad_hunk(at) }
-    if mark != '+' { old_count += 1 }
-    if mark != '-' {
-      found.push(NewLine { number: after.start + found.size, text, is_added: mark == '+' })
+    (sign, text) = if line.is_empty() { (u8(' '), line) } else { (line[0], line[1..]) }
+    if sign is not ' ' | '-' | '+' { fail Problem.bad_hunk(at) }
+    if sign != '+' { old_count += 1 }
+    if sign != '-' {
+      found.push(NewLine { number: after.start + found.size, text, is_added: sign == '+' })
     }
 
     if old_count > before.count or found.size > after.count { fail Problem.bad_hunk(at) }

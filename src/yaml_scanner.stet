@@ -5,7 +5,7 @@ import ./scanner { Comment, Unclosed, line_comment, unclosed }
 
 const separators = ascii_set(" \t\r\n")  // To YAML, a form feed is text.
 const block_flags = ascii_set("+-123456789")
-const flow_marks = ascii_set(",[]\{}")
+const flow_signs = ascii_set(",[]\{}")
 
 type Scanner {
   source: [u8],
@@ -39,7 +39,7 @@ fn Scanner.read_token(edit self) -> Size {
   (byte, column) = (@source[@at], @at - @line_start)
   if separators.has(byte) { return @at + 1 }
   if byte == '#' { return @read_comment(@at) }
-  if column == 0 and @is_document_mark(@at) {
+  if column == 0 and @is_document_boundary(@at) {
     @parent = -1
     return @at + 3
   }
@@ -73,10 +73,10 @@ fn Scanner.is_in_flow(self) -> Bool { not @flows.is_empty() }
 fn Scanner.is_gap(self, at: Size) -> Bool { at >= @source.size or separators.has(@source[at]) }
 
 fn Scanner.ends_word(self, at: Size) -> Bool {
-  @is_gap(at) or (@is_in_flow() and flow_marks.has(@source[at]))
+  @is_gap(at) or (@is_in_flow() and flow_signs.has(@source[at]))
 }
 
-fn Scanner.is_document_mark(self, at: Size) -> Bool {
+fn Scanner.is_document_boundary(self, at: Size) -> Bool {
   @source[at..].first_items(3) is "---" | "..." and @is_gap(at + 3)
 }
 
@@ -106,7 +106,9 @@ fn Scanner.plain_end(self) -> Size {
     if @ends_word(next) or (@source[next] == ':' and @ends_word(next + 1)) { return end }
     if next > end and @source[next] == '#' { return end }
     if @source[end..next].cut_last('\n').1 is some(indent) and not @is_in_flow() {
-      if indent.size <= @parent or (indent.is_empty() and @is_document_mark(next)) { return end }
+      if indent.size <= @parent or (indent.is_empty() and @is_document_boundary(next)) {
+        return end
+      }
     }
 
     end = next + 1
@@ -124,7 +126,7 @@ fn Scanner.read_block(edit self) -> Size {
     margin = @source[end..next].cut_last('\n').1 else return end
     indent = margin.skip(0, " ")
     if indent <= @parent or indent < (least_indent else 0) { return end }
-    if margin.is_empty() and @is_document_mark(next) { return end }
+    if margin.is_empty() and @is_document_boundary(next) { return end }
 
     least_indent = least_indent else indent
     end = next + @source[next..].find_or_end('\n')
