@@ -1,39 +1,130 @@
 # rewrap
 
-Rewraps overlong prose in source comments, and saves the files in place. It judges each stretch of
-a comment to be prose, a list, a quotation, a table, a drawing or code. Only a paragraph that goes
-past the width is refilled, in lines of even length and with its hanging indent.
+Editing a comment leaves ragged lines, and most tools that wrap them also wreck the table or the
+sample code underneath. rewrap is a command that rewraps only the prose. It finds the comments in
+your source files, and judges each stretch of them to be prose, a list, a quotation, a table, a
+drawing or code. Then it refills the paragraphs that are too wide, in lines of even length, and
+saves the files in place.
 
-Build it with `stet release -o out/rewrap`.
+## Rewrapping a file
+Build the program in this folder, and make a file to try it on:
+
+```sh
+stet release -o out/rewrap
+cat > codes.c <<'END'
+// These are the codes that it returns when the server is busy:
+//   429   too many requests were sent in the last minute
+//   503   down
+END
+```
+
+Rewrap the file to 50 columns:
+
+```sh
+out/rewrap --width 50 codes.c
+```
+
+That prints `codes.c: refilled 1 paragraph`, and saves the file. The sentence now fits, and the
+table is as it was, although it's too wide:
+
+```c
+// These are the codes that it
+// returns when the server is busy:
+//   429   too many requests were sent in the last minute
+//   503   down
+```
+
+You can name several files at once, and the width is 80 if you don't give one. The judging is
+guesswork that's tuned for English, so it's wise to look first. With `--preview`, the same command
+saves nothing, and explains each stretch of the original file:
+
+```
+codes.c:1: prose (reads as running text): refilled
+  - // These are the codes that it returns when the server is busy:
+  + // These are the codes that it
+  + // returns when the server is busy:
+codes.c:2-3: table (its text is lined up in columns): left as it is
+    //   429   too many requests were sent in the last minute
+    //   503   down
+```
+
+## How far to trust it
+It's proved that a refill keeps a paragraph's words and changes nothing else in the file. Telling a
+comment from a string, and prose from a table or code, is only tested, and it has known
+[limits](#limits).
+
+### What's proved
+The proofs take for granted that the comments, their paragraphs and their margins were found
+correctly. A line's margin is what's around its text, such as its indent and its `//`.
+- The new file is the old one byte for byte, except for the lines of the refilled paragraphs. Every
+  other stretch is still in its place, with the same spaces and line breaks.
+- Each line of those comments is in exactly one stretch, unless it's blank or has only `>` marks.
+  The stretches are the file's own lines, in order, and don't overlap.
+- A stretch that's judged to be a table, a drawing or code is never refilled. Nor is a paragraph
+  whose lines all fit, as the program measures them, or a stretch with a line that's recognized as
+  a link definition or as having a remark.
+- Between their margins, a paragraph's new lines have the same words as its old ones, in the same
+  order. That includes the bullet or tag that it starts with.
+- No new line after a paragraph's first has one of the known [list markers](#list-markers) as its
+  first word.
+- The search for line breaks finds the most even ones, which leave the least sum of squares of
+  unused columns. It makes each break that it's told to, and overfills a line only with a piece
+  that can't be split. Only the search is proved. That it's given the right widths and sentence
+  ends, and that the new lines are broken where it says, is only tested.
+- Given the ranges of chosen lines, a paragraph with no line in them is never refilled, so it stays
+  the same byte for byte.
+- A preview or a check changes no file.
+
+The proofs don't say that a paragraph that's too long does get refilled, or that a new line's margin
+is the right one. They would all still hold if a string were taken for a comment, a table or fenced
+code for prose, or two items of a list for one.
+
+### What's checked on every run
+Before a file is saved, its new text is read afresh, and it's left as it was unless all of this
+holds:
+- The comments have the same words in the same order. Each word is under as many `>` marks as
+  before, and in a line comment it has the same marker.
+- Only spaces, line breaks and margins have changed, and only between two words of one refilled
+  paragraph. No blank line was lost or added, and code is the same byte for byte.
+
+The check finds margins and quotation marks with code of its own. It finds comments with the same
+code as the rest of the program, so it wouldn't notice a string that was taken for a comment.
+
+### What's only tested
+**Reading a file.** The tests generate files in every language, with comments in known places, and
+check that the program finds them and takes no string for one. They also check how it judges each
+stretch: that it recognizes lists, headings, link definitions and remarks, keeps a list's items
+apart, and leaves alone what's between fences and what other tools read.
+
+**Refilling.** The tests check that widths are measured correctly, that a paragraph that's too long
+is refilled with its hanging indent and its comment's style, and that a second run changes nothing.
+They check that no break puts other markup, such as `@param` or `Note:`, at the start of a line,
+makes a link definition, or changes a Python file's declared encoding. With `--sentences`, they
+check where sentences end, and that each is filled as it would be alone.
+
+**Choosing lines.** The tests check that `--lines` and diffs are read correctly, and that a diff is
+matched to its files. Rewrapping some lines and then the whole file has to give the same text as
+rewrapping it at once, and a chosen paragraph has to be refilled unless that would prevent it.
+`--check` has to list just the paragraphs that saving would refill, and exit with the right code.
+
+**Saving.** The tests check that the new text is what gets saved, and that a crash or a full disk
+leaves the old file or the new one. An edit that another program saves during a run is kept, unless
+it comes just as the new file is being written. They also check that neither a diff's names nor a
+symbolic link can lead out of the current folder. Stet's runtime enforces the limit on what may be
+edited, which is in package.stet.
+
+**Speed.** Very large comments, code that repeats a few signs such as `=/[`, and a diff that adds
+100,000 lines each have to be done within a time limit. Timed by hand, such a diff takes about as
+long as its files do whole, and up to twice that if every comment is only partly chosen.
+
+## The command line
 
     out/rewrap [OPTIONS] FILE...
     out/rewrap [OPTIONS] --lines 7,12-30 FILE
     git diff | out/rewrap [OPTIONS] --diff
 
 The options are `--preview` or `--check`, `--sentences`, `--width N`, `--tab-width N` and
-`--language NAME`. The width is 80 columns and a tab is 4, unless you choose others. `--preview`
-saves nothing, and explains what each stretch was judged to be. If codes.c is:
-
-    // These are the codes that it returns when the server is busy:
-    //   429   too many requests were sent in the last minute
-    //   503   down
-
-then `out/rewrap --preview --width 50 codes.c` prints:
-
-    codes.c:1: prose (reads as running text): refilled
-      - // These are the codes that it returns when the server is busy:
-      + // These are the codes that it
-      + // returns when the server is busy:
-    codes.c:2-3: table (its text is lined up in columns): left as it is
-        //   429   too many requests were sent in the last minute
-        //   503   down
-
-A link definition, such as `[the design notes]: docs/design.html "An optional title"`, is left
-exactly as it is, however long, and the prose around it is still refilled.
-
-So is a line in which the file's marker for line comments stands as a word between other words, as
-in `// retries = count(queue); // Try again.` That's taken for code with a remark. In SQL, where
-`--` is also a dash, it counts only straight after a semicolon.
+`--language NAME`. A tab is 4 columns, unless you choose another width for it.
 
 It knows C and C++, C#, CSS, Go, Java, JavaScript, Kotlin, Python, Rust, shell, SQL, Stet, Swift,
 TOML, TypeScript and YAML, by a file's extension or its `#!` line. JSX and TSX count as JavaScript.
@@ -43,16 +134,31 @@ It exits with 0 if all went well, 1 if some file couldn't be rewrapped, and 2 fo
 line or a diff that can't be read. One bad file doesn't stop the others.
 
 It can edit only the FILEs that you name and what's below the current folder. A FILE that leaves the
-current folder through a symbolic link is refused, with exit code 1, so name the link's target.
+current folder through a symbolic link is refused with exit code 1, even by a preview or a check, so
+name the link's target.
 
-The judging is guesswork, tuned for English, and it leans toward leaving text alone. Code or a table
-that reads just like sentences can be taken for prose, so preview first. To protect something,
-put it between ` ``` ` or `~~~` lines, or set it off with a blank line and indent it four spaces
+## What keeps its shape
+The judging leans toward leaving text alone. To protect something yourself, put it between ` ``` `
+or `~~~` lines. Four or more tildes are a fence too, if a later line of the comment closes them. But
+directly under a line of text that doesn't end in a colon, they're an underline.
+
+You can also set it off with a line that has only the comment's margin, and indent it four spaces
 past the text around it. An indent doesn't protect a list's item, or text that hangs under a tag, a
 term or a title such as `Args:`. That's judged by its words, but what hangs under `@example` or any
-other line that ends in a colon is a sample. Four or more tildes are a fence too, if a later line of
-the comment closes them. But directly under a line of text that doesn't end in a colon, they're an
-underline.
+other line that ends in a colon is a sample.
+
+A link definition, such as `[the design notes]: docs/design.html "An optional title"`, is left
+exactly as it is, however long, and the prose around it is still refilled.
+
+So is a line in which the file's marker for line comments stands as a word between other words, as
+in `// retries = count(queue); // Try again.` That's taken for code with a remark. In SQL, where
+`--` is also a dash, it counts only straight after a semicolon.
+
+## List markers
+A list marker is a bullet (`-` `*` `+` `•` `◦` `‣` `·` `–` `—` `-#` `▪` `●` `○` `◆` `►` `⁃` `−`),
+the word `o`, or a count that's written as in `1.`, `1)`, `1.)`, `(1)` or `[1]`. A count is a number
+such as `12`, `1.2` or `2a`, a Roman numeral of i, v, x and l, or one letter, in either case. A
+letter is one from a to z, or from U+00C0 to U+07FF, such as `é`, `α` or `б`.
 
 ## Sentences on new lines
 With `--sentences`, a refill starts sentences on new lines, at the paragraph's hanging indent, and
@@ -144,69 +250,3 @@ set-group-ID bits are lost, and a read-only file may be replaced without a warni
 - A diff that adds a symbolic link with a name like `a.py` doesn't match that file.
 
 **A paragraph of megabytes** may be slow at a width near 1,000,000.
-
-## How far to trust it
-
-**Proved.** These take for granted that the comments, their paragraphs and their margins were found
-correctly. A line's margin is what's around its text, such as its indent and its `//`.
-- The new file is the old one byte for byte, except for the lines of the refilled paragraphs. Every
-  other stretch is still in its place, with the same spaces and line breaks.
-- Each line of those comments is in exactly one stretch, unless it's blank or has only `>` marks.
-  The stretches are the file's own lines, in order, and don't overlap.
-- A stretch that's judged to be a table, a drawing or code is never refilled. Nor is a paragraph
-  whose lines all fit, as the program measures them, or a stretch with a line that's recognized as
-  a link definition or as having a remark.
-- Between their margins, a paragraph's new lines have the same words as its old ones, in the same
-  order. That includes the bullet or tag that it starts with.
-- No new line after a paragraph's first has a list marker as its first word. A marker is a bullet
-  (`-` `*` `+` `•` `◦` `‣` `·` `–` `—` `-#` `▪` `●` `○` `◆` `►` `⁃` `−`), the word `o`, or a count
-  that's written as in `1.`, `1)`, `1.)`, `(1)` or `[1]`. A count is a number such as `12`, `1.2` or
-  `2a`, a Roman numeral of i, v, x and l, or one letter, in either case. A letter is one from a to
-  z, or from U+00C0 to U+07FF, such as `é`, `α` or `б`.
-- The search for line breaks finds the most even ones, which leave the least sum of squares of
-  unused columns. It makes each break that it's told to, and overfills a line only with a piece
-  that can't be split. Only the search is proved. That it's given the right widths and sentence
-  ends, and that the new lines are broken where it says, is only tested.
-- Given the ranges of chosen lines, a paragraph with no line in them is never refilled, so it stays
-  the same byte for byte.
-- A preview or a check changes no file.
-
-The proofs don't say that a paragraph that's too long does get refilled, or that a new line's margin
-is the right one. They would all still hold if a string were taken for a comment, a table or fenced
-code for prose, or two items of a list for one.
-
-**Checked on every run.** Before a file is saved, its new text is read afresh, and it's left as it
-was unless all of this holds:
-- The comments have the same words in the same order. Each word is under as many `>` marks as
-  before, and in a line comment it has the same marker.
-- Only spaces, line breaks and margins have changed, and only between two words of one refilled
-  paragraph. No blank line was lost or added, and code is the same byte for byte.
-
-The check finds margins and quotation marks with code of its own. It finds comments with the same
-code as the rest of the program, so it wouldn't notice a string that was taken for a comment.
-
-**Only tested**
-- Finding comments, judging stretches, recognizing link definitions and remarks, and measuring
-  widths. In every language, finding comments is tested on drawn files whose comments are known.
-- That items which are numbered in order, and terms under one another, aren't run together.
-- Telling when `o` is a bullet, when tildes are a fence and when a line is a heading.
-- Leaving alone what's between fences and what other tools read, and keeping a Python file's
-  declared encoding.
-- That a paragraph that's too long is refilled, with its hanging indent and its comment's style.
-- Keeping other markup, such as `@param`, `Note:` or a marker before a no-break space, from starting
-  a new line, and keeping a break from making a link definition of a paragraph's start.
-- Finding where sentences end, and that `--sentences` fills each one as it would be filled alone.
-- That a second run changes nothing.
-- Reading `--lines` and diffs, matching a diff to its files, and keeping its names in the current
-  folder.
-- That a symbolic link out of the current folder is refused. Stet's runtime enforces the limit on
-  what may be edited, which is in package.stet.
-- That rewrapping chosen lines and then the whole file gives the same text as rewrapping it at once,
-  and that a chosen paragraph is otherwise refilled.
-- That `--check` lists just the paragraphs that saving would refill, and its exit codes.
-- That a diff which adds 100,000 lines is done within a time limit. Timed by hand, it takes about as
-  long as its files do whole, and up to twice that if every comment is only partly chosen.
-- That code which repeats a few marks, such as `=/[`, takes no longer than other code of its size.
-- That the new text is what gets saved, and that a crash or a full disk leaves the old file or the
-  new one. An edit that another program saves during a run is kept, unless it comes just as the new
-  file is being written.

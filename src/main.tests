@@ -21,6 +21,17 @@ test "a file is saved in place, and only if it has to change" with scenarios {
   })
 }
 
+test "README.md's first example runs as shown" with scenarios {
+  rows = "//   429   too many requests were sent in the last minute\n//   503   down\n"
+  with_tool(() => {
+    write_file("codes.c", "// These are the codes that it returns when the server is busy:\n{rows}")
+    expect run_command("--width 50 codes.c")
+      == CommandResult { stderr: "codes.c: refilled 1 paragraph\n" }
+    expect read_file("codes.c")
+      == "// These are the codes that it\n// returns when the server is busy:\n{rows}"
+  })
+}
+
 test "a preview shows the change and doesn't make it" with scenarios {
   with_tool(() => {
     expect run_command("--preview -w 20 a.c") == CommandResult {
