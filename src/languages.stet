@@ -33,7 +33,8 @@ pub data Quote {
   nests: Bool = false,        // whether the language's nested quotes open strings inside it
 }
 
-// Literals that need more than a pair of quotes to describe them.
+// Literals that need more than a pair of quotes to describe them. The byte that each is recognized
+// at has to be among the scanner's `opening_bytes`.
 pub type Literal =
   | character       // 'a'
   | cpp_raw         // R"end(…)end"

@@ -6,6 +6,9 @@ import ./literals
 import ./shell
 import ./yaml_scanner
 
+// Every literal and string starts with one of these, so most code needs no search for one.
+const opening_bytes = ascii_set("\"'`$@#\\<([")
+
 // A line comment stops before its line ending, and has no closer.
 pub data Comment {
   start: Size,
@@ -171,9 +174,8 @@ fn Scanner.block_comment(self) -> Comment {
 
 // Moves past a piece of code, or into the string or the element that it opens.
 inline fn Scanner.skip_token(edit self) {
-  // Much of a file is white space, where nothing opens.
   start = @at
-  if not @source[start].is_space() and (@skip_literal() or @enter_string()) { return }
+  if opening_bytes.has(@source[start]) and (@skip_literal() or @enter_string()) { return }
 
   @at = @follower.follow(@source, start, @code_end, edit @level.nesting) else return @enter(:tag, 1)
   @count_bracket(@source[start])

@@ -1,4 +1,12 @@
 import ./helpers { found }
+import ./languages { Language }
+
+test "every language's strings start with a byte that the scanner looks out for" {
+  syntax = each(Language.all).syntax()
+  for quote in syntax.quotes + syntax.dialects.flat_map(dialect => dialect.quotes) {
+    expect opening_bytes.has(quote.open[0])
+  }
+}
 
 test "line and block comments" {
   expect found(:c, "a; // one /*\r\n/* two // \n */ b; /**/")
@@ -85,6 +93,8 @@ test "a here-document is found, whatever is before it and however its word is qu
   command = each("grep \"((\" <<A\n# no\nA", "cat <<\"\"\n# no\n", "cat <<\"A\"B\nA\n# no\nAB")
   expect found(:shell, "{command}\n# yes") == ["# yes"]
 }
+
+expect found(:shell, "cat <<A\r\n# no\r\nA\r\n# yes") == ["# yes"]
 
 test "a quote or a hash in YAML's plain text is only text" {
   entry = each("a: rock, 'n roll", "a: the\n  '90s", "a: echo -\"b", "a (#12): |\n  # no")
